@@ -1,0 +1,34 @@
+# Notes
+
+## Open questions for the owner
+- **May a designer clear their own proposal?** The brief asks for "at least one reviewer", so today anyone on the team counts, colorblind or not. The keeper is warned when a pair rests on the proposer's word alone.
+- **Should an objection outlive its author's account?** Today it does, since otherwise disabling someone would overrule them. The way past it is another shade.
+- **Should a chart be refused if its pairs aren't cleared?** Today it isn't, because the register has to describe dashboards as they are. So a designer can take a color out of a chart and put it back after an adoption, or put a new color in its place. The chart then shows its uncleared pairs, and the history shows who did it.
+
+## Rules that must always hold
+1. A pair is cleared only when someone can tell those exact shades apart, and nobody says that they can't.
+2. Nobody can give, change or remove a judgment in my name, not even an admin.
+3. A color's shade changes only when a keeper adopts an open proposal for that shade.
+4. A shade is adopted only if it's cleared against every color that it shares a chart with, as those colors and charts stand at that moment.
+5. A proposal's color and shade never change, and one that's closed stays as it was closed.
+6. Only a keeper adopts or declines a proposal, and only its author withdraws it.
+7. Only designers enter colors and charts and propose shades, and only teammates judge.
+8. A chart never lists a color that isn't in the palette.
+9. Someone who hasn't been let in sees nothing of the register.
+10. Nobody learns what kind of color vision I have unless I choose to share it.
+11. The history is never rewritten.
+
+Each role may do all that the ones before it may.
+
+| Role | May see | May do |
+|-|-|-|
+| Waiting | Their own account | Change their own name, password and color vision |
+| Reviewer | The whole register, with who judged what | Judge pairs, and change or take back their own judgments |
+| Designer | The same | Enter colors and charts, propose shades, and withdraw their own proposals |
+| Keeper | Also everyone's email address | Adopt or decline proposals. Let in, invite and disable reviewers and designers |
+| Admin | The same | Give any role, and demote or disable other admins |
+
+## Other rules
+- A shade is an opaque sRGB color. Shades that differ by one digit are different, and share no judgments.
+- A judgment is about two shades, in either order. It counts wherever they meet, whatever the colors are called.
+- Two colors with the very same shade can't be judged, and are never cleared.

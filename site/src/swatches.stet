@@ -1,0 +1,40 @@
+// Drawing a shade, and entering one.
+import calls
+import ../../share/shades { Shade }
+
+// A patch of one shade. Its size comes from where it's put.
+pub view Patch(shade: Shade) {
+  <span class="patch" style.background-color="{shades.to_color(shade)}"></span>
+}
+
+// A text field and the browser's color picker, which follow each other.
+pub view ShadeField(label: Str, edit text: Text) {
+  live picked = shades.hex(shades.parse(@text) else 0x808080).lower_ascii()
+
+  <div class="shade-field">
+    <div>
+      <label>
+        {label}
+        <input
+          name="shade"
+          value={edit @text}
+          placeholder="#1F77B4"
+          required
+          autocomplete="off"
+          spellcheck="false"
+        />
+      </label>
+    </div>
+    <input
+      type="color"
+      aria-label="Pick a shade"
+      value={@picked}
+      on.input={@text = value.upper_ascii()}
+    />
+  </div>
+}
+
+// Reads what's in a ShadeField, or else stops its form with a message.
+pub fn entered_shade(text: Str) -> Shade {
+  shades.parse(text) else fail calls.invalid("Enter a shade such as #1F77B4.", field: "shade")
+}

@@ -1,0 +1,23 @@
+// The register: what the team has saved about its palette.
+import unicode
+import server/store
+import ../share/shades { Shade }
+
+// A form shows the message that follows each `where`.
+pub type Name = Text
+  where not unicode.trim(it).is_empty() and it.char_count() <= 60,
+    "Enter a name of up to 60 characters."
+
+pub type Remark = Text where it.char_count() <= 300, "Keep this to 300 characters."
+
+pub data Color { name: Name, usage: Remark, shade: Shade }
+
+pub data ColorIndexes { name: store.Index<Text> }
+
+pub ColorIndexes is store.Indexes<Text, Color> {
+  fn add_keys(edit self, _id: Text, color: Color) { @name.add_unique(unicode.name_key(color.name)) }
+}
+
+pub data Register { colors: store.Table<Text, Color, store.InMemory, ColorIndexes> = store.Table() }
+
+pub Register is store.Tables

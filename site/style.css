@@ -24,7 +24,15 @@ h1, h2, h3, p { overflow-wrap: anywhere }
 .color-card > .patch { display: block; width: 100%; height: 6rem; border-radius: 0; box-shadow: 0 1px #8884 }
 .color-card > div { display: grid; gap: .25rem; justify-items: start; padding: .75rem .875rem .875rem }
 
-/* Signing in. */
+/* Accounts. */
+.my-name { max-width: 9rem; overflow: hidden; text-overflow: ellipsis }
+.row-buttons { justify-content: end; flex-wrap: nowrap }
+.settings { max-width: 36rem }
+.refusal { padding-top: 20vh }
+.welcome { display: grid; grid-template-columns: repeat(auto-fit, minmax(min(20rem, 100%), 1fr)); gap: 3rem; align-content: center; align-items: center; max-width: 60rem; min-height: 90dvh; margin-inline: auto; padding: 1.5rem }
+.welcome h1 { font-size: 2.75rem; line-height: 1.1 }
+.welcome h1 + p { font-size: 1.125rem }
+:is(.welcome, .refusal) .logo { width: 3.5rem; height: 3.5rem }
 .sign-in { width: 100%; max-width: 24rem; margin-inline: auto }
 .signed-out { visibility: hidden }
 .sign-in-again { width: 26rem; border: 0; background: none; box-shadow: none }

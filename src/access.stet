@@ -2,5 +2,36 @@
 // it from these functions.
 part of state
 
-pub fn State.register_for(self, _user: User) -> read Register { @register }
-pub fn State.register_to_change(edit self) -> edit Register { @register }
+pub table Work | least_role: Role | refusal: Str {
+  review       | :reviewer        | "A palette keeper has to let you in first."
+  design       | :designer        | "Only a designer can do that."
+  keep         | :keeper          | "Only a palette keeper can do that."
+}
+
+pub fn may(rank: Int, work: Work) -> Bool { rank >= work.least_role.rank() }
+
+fn permit(rank: Int, work: Work) {
+  if not may(rank, work) { fail calls.forbidden(work.refusal) }
+}
+
+// Everyone who has been let in may read all of it.
+pub fn State.register_for(self, user: User) -> read Register {
+  claim succeeds == (user.role >= Role.reviewer.rank())
+
+  permit(user.role, :review)
+  @register
+}
+
+pub fn State.register_to(edit self, work: Work, rank: Int) -> edit Register fails calls.CallError {
+  permit(rank, work)
+  @register
+}
+
+// Keepers let in reviewers and designers, and only an admin can give a higher role.
+pub fn roles_given_by(rank: Int) -> List<Role> {
+  Role.all.filter(role => role != :waiting and (role.rank() < rank or rank >= Role.admin.rank()))
+}
+
+pub fn permit_giving(rank: Int, role: Role) {
+  if not roles_given_by(rank).has(role) { fail calls.forbidden("You can't give that role.") }
+}

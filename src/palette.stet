@@ -16,7 +16,7 @@ export query overview(user: User, db: State) -> List<Swatch> {
 }
 
 export mutation add(edit db: State, edit tx: Tx, shade: Shade, name: Name, usage: Remark) -> Text {
-  edit register = db.register_to_change()
+  edit register = db.register_to(:design, tx.role)
   id = tx.new_id()
   check_name_is_free(register, name, id)
   register.colors.insert(id, Color { name, usage, shade })

@@ -2,26 +2,37 @@
 // import that file here.
 import calls { CallError }
 import site
-import ./layout { Layout }
 import ./account_screen
+import ./layout { Layout, Logo }
 import ./palette_screen
 import ./people_screen
 import ./reset_screens
-import ./sign_in { SignInForm }
+import ./sign_in { Welcome }
 
-// The page's settings, which an ordinary app leaves as they are.
 const config = site.Config {}
 
 // This takes a screen's place if there's no such address, or if a query that the screen awaits is
 // refused.
 view ErrorPage(error: CallError) at else in Layout {
   // If a session has just ended, the layout is already offering a sign-in.
-  <main class="flow narrow">
-    if error.kind is :signed_out and not Server.session_ended {
-      <SignInForm/>
-    } else {
-      <h1>{error.message}</h1>
-      <a href="/">"Go to the palette"</a>
-    }
+  if error.kind is :signed_out and not Server.session_ended {
+    <Welcome/>
+  } else {
+    <Refusal message={error.message}/>
+  }
+}
+
+view Refusal(message: Str) {
+  // So that someone who is waiting gets the palette as soon as they're let in.
+  task live { await Server.follow_changes() }
+
+  <main class="flow narrow refusal">
+    <Logo/>
+    <h1>{message}</h1>
+    <div class="row">
+      <a class="button" href="/">"Go to the palette"</a>
+      <a class="button ghost" href="/account">"Your account"</a>
+      <button class="ghost" on.click={Server.sign_out("/")}>"Sign out"</button>
+    </div>
   </main>
 }

@@ -2,6 +2,9 @@
 import avatar { Avatar }
 import icons { Icon }
 import router
+import widgets/dialog
+import widgets/menus
+import widgets/toasts
 import ../../src/account
 import ./sign_in { SignInAgain }
 
@@ -12,6 +15,8 @@ pub view Layout(children: view()) {
 
   // An invisible screen keeps its typing and its scroll position.
   <div class.signed-out={Server.session_ended}>children()</div>
+  <dialog.ConfirmDialog/>
+  <toasts.ToastList/>
 
   // The last title wins, and the screen's may be private.
   if Server.session_ended { <title>"Sign in again"</title> }
@@ -19,7 +24,7 @@ pub view Layout(children: view()) {
 
 // Goes around the screens that need an account.
 pub view Shell(children: view()) in Layout {
-  live name = await Server.account.my_name()
+  live me = await Server.account.me()
 
   task live { await Server.follow_changes() }
 
@@ -31,14 +36,22 @@ pub view Shell(children: view()) in Layout {
           <Icon name={icons.palette}/>"Palette"
         </a>
       </nav>
-      <div class="row">
-        <Avatar name={@name}/>
-        <a href="/account">{@name}</a>
-        <button on.click={Server.sign_out("/")}>"Sign out"</button>
-      </div>
+      <div class="row"><AccountMenu me={@me}/></div>
     </header>
     <main class="flow">children()</main>
   </div>
+}
+
+view AccountMenu(me: account.Me) {
+  <menus.Menu class="ghost" aria-label="Your menu">
+    view label() {
+      <Avatar name={me.name}/>
+      <span class="wide-only my-name">{me.name}</span>
+    }
+    <menus.MenuLink href="/account">"Your account"</menus.MenuLink>
+    if me.may_keep { <menus.MenuLink href="/people">"People"</menus.MenuLink> }
+    <menus.MenuItem on.click={Server.sign_out("/")}>"Sign out"</menus.MenuItem>
+  </menus.Menu>
 }
 
 // A link's `aria-current`, which marks it while the address begins with one of these sections.

@@ -1,6 +1,7 @@
 // The first screen, which has every color.
 import icons { Icon }
 import ../../share/shades
+import ../../src/account
 import ../../src/palette { Swatch }
 import ./color_forms { NewColorDialog }
 import ./layout { Empty, Shell }
@@ -8,6 +9,7 @@ import ./swatches { Patch }
 
 view PaletteScreen() at "/" in Shell {
   live overview = await Server.palette.overview()
+  live me = await Server.account.me()
   var is_adding = false
 
   <title>"Palette · Distinct"</title>
@@ -16,9 +18,11 @@ view PaletteScreen() at "/" in Shell {
       <h1>"Palette"</h1>
       <p>"The named colors in your team's dashboards."</p>
     </hgroup>
-    <button class="primary" on.click={@is_adding = true}>
-      <Icon name={icons.plus}/>"Add a color"
-    </button>
+    if @me.may_design {
+      <button class="primary" on.click={@is_adding = true}>
+        <Icon name={icons.plus}/>"Add a color"
+      </button>
+    }
   </header>
   if @overview.is_empty() {
     <Empty title="No colors yet">

@@ -24,6 +24,24 @@ h1, h2, h3, p { overflow-wrap: anywhere }
 .color-card > .patch { display: block; width: 100%; height: 6rem; border-radius: 0; box-shadow: 0 1px #8884 }
 .color-card > div { display: grid; gap: .25rem; justify-items: start; padding: .75rem .875rem .875rem }
 
+.with-aside { display: grid; grid-template-columns: minmax(0, 5fr) minmax(0, 3fr); gap: 2.5rem; align-items: start }
+@media (max-width: 52rem) { .with-aside { grid-template-columns: minmax(0, 1fr) } }
+
+/* Standings differ in lightness and outline as well as in hue. */
+.standing-cleared { background: light-dark(#e0effa, #12334a); color: light-dark(#05507e, #a9d6f5) }
+.standing-unjudged { background: none; color: var(--foreground); outline: 1px dashed var(--muted-foreground); outline-offset: -1px }
+.standing-too_alike, .standing-same_shade { background: light-dark(#7a3400, #ffc58f); color: light-dark(#fff, #3b1900) }
+
+/* Judging. */
+.drawing { border-radius: .75rem; background: #fff }
+.drawing svg, svg.drawing { display: block; width: 100%; height: auto }
+.pair-drawing { display: grid; grid-template-columns: 1fr 1fr; gap: 1rem; padding: clamp(.75rem, 3vw, 1.5rem); border: 1px solid var(--border) }
+.pair-swatches { grid-column: 1 / -1 }
+.verdicts { display: grid; grid-template-columns: repeat(auto-fit, minmax(14rem, 1fr)); gap: .75rem }
+.verdicts button { width: 100%; min-height: 3rem; font-size: 1rem }
+.verdicts [aria-pressed=true] { background: var(--foreground); color: var(--background) }
+.opinion { display: grid; grid-template-columns: auto 1fr auto; gap: .75rem; align-items: start }
+
 /* Accounts. */
 .my-name { max-width: 9rem; overflow: hidden; text-overflow: ellipsis }
 .row-buttons { justify-content: end; flex-wrap: nowrap }

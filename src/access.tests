@@ -2,6 +2,7 @@ import server/access_test { Customer }
 import server/scenarios { anonymous }
 import server/two_worlds
 import ./account { joined, signed_in }
+import ./helpers { blue, orange, say }
 import ./main { play }
 import ./people { invited }
 
@@ -34,6 +35,7 @@ const beyond_waiting = """
 
 const beyond_reviewers = """
   {beyond_waiting} /_calls/palette/overview
+  /_calls/judging/*
   """
 
 // This is called twice, on one server.
@@ -46,6 +48,7 @@ fn set_up_team(name: Str) -> Customer {
   admin.send(Server.people.set_disabled(leaver_id, true))
   signed_out = signed_in(name)
   expect signed_out.post("/_calls/sign_out", "").status() == 204
+  say(reviewer, blue, orange, :distinct)
   Customer {
     people: [copy designer],
     staff: [admin, keeper],

@@ -1,13 +1,13 @@
 import test_tabs { css }
 import server/scenarios
+import ./helpers { designer }
 import ./main { play }
-import ./people { invited }
 
 with scenarios
 
 test "a designer enters colors, which are listed by name" with test_tabs {
   play(() => {
-    tab = invited("dee", :designer).0.open_tab("/")
+    tab = designer("dee").open_tab("/")
     expect tab.is_visible("No colors yet")
     for (name, shade) in [("Revenue", "1f77b4"), ("cost", "#f80")] {
       tab.click("Add a color")
@@ -23,7 +23,7 @@ test "a designer enters colors, which are listed by name" with test_tabs {
 
 test "a bad shade or a name that's taken is explained, and what was typed stays" with test_tabs {
   play(() => {
-    dee = invited("dee", :designer).0
+    dee = designer("dee")
     _ = dee.send(Server.palette.add(0x1F77B4, "Revenue", ""))
     tab = dee.open_tab("/")
     tab.click("Add a color")

@@ -18,6 +18,22 @@ pub ColorIndexes is store.Indexes<Text, Color> {
   fn add_keys(edit self, _id: Text, color: Color) { @name.add_unique(unicode.name_key(color.name)) }
 }
 
-pub data Register { colors: store.Table<Text, Color, store.InMemory, ColorIndexes> = store.Table() }
+// Whether someone can tell two shades apart.
+pub type Verdict = distinct | alike
+
+pub data Judgment { reviewer_id: Text, verdict: Verdict, note: Remark, at: Moment }
+
+// The lower shade, the higher one and the reviewer's id. So a pair's judgments are next to each
+// other, and each person has just one.
+pub type JudgmentKey = (Int, Int, Text)
+
+pub fn judgment_key(a: Shade, b: Shade, reviewer_id: Str) -> JudgmentKey {
+  (min(a, b), max(a, b), reviewer_id)
+}
+
+pub data Register {
+  colors: store.Table<Text, Color, store.InMemory, ColorIndexes> = store.Table(),
+  judgments: store.Table<JudgmentKey, Judgment> = store.Table(),
+}
 
 pub Register is store.Tables

@@ -8,6 +8,7 @@ import server/members
 import server/saved_state
 import server/store
 import ./register { Register }
+import ./register_rules
 import ./roles { Role }
 
 // A form shows the message that follows each `where`.
@@ -41,15 +42,16 @@ pub State is saved_state.Stored {
   staff_role = Role.keeper.rank()  // The lowest rank for an export that takes `Staff`.
 
   // This runs after every change, whichever mutation, job or sign-up made it. If a rule is broken,
-  // nothing is saved. To add a rule, copy one of these, and test it in state.tests.
+  // nothing is saved.
   fn rules(before: State, after: State, edit tx: saved_state.Tx) {
-    // A new table won't compile until it's listed here. Give it a rule, or write `name: _`.
-    State { names, register: _ } = after
+    State { names, register } = after
 
     only_own_name = names.all_changes(before.names, (member_id, _, _) => member_id == tx.user_id)
     tx.guard_rule(
       "only a keeper can set someone else's name",
       only_own_name or tx.role >= Role.keeper.rank(),
     )
+
+    register_rules.check_change(before.register, register, edit tx)
   }
 }

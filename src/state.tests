@@ -1,17 +1,58 @@
-// These tests break each rule in `State.rules` on purpose. The mutations never do, so nothing else
-// would notice if a rule were weakened or removed. The same works for a rule that you add.
+// These tests break each rule on purpose. The mutations never do, so nothing else would notice if
+// one were weakened.
+import ./helpers { blue, green, orange }
+import ./register { Color, Judgment, Verdict, judgment_key }
 
-// Returns whether the rules let `user_id` make this edit.
-fn is_allowed(user_id: Str, role: Int = 0, make_edit: fn(edit State)) -> Bool {
-  before = State {}
-  var after = copy before, tx = saved_state.fake_tx(user_id, Moment.epoch(), role)
+// Ray can't tell green from orange.
+fn sample() -> State {
+  var register = Register {}
+  register.colors.put("revenue", Color { name: "Revenue", usage: "", shade: blue })
+  register.colors.put("cost", Color { name: "Cost", usage: "", shade: orange })
+  put_judgment(edit register, "ray", green, orange, :alike)
+  State { register }
+}
+
+fn put_judgment(edit register: Register, reviewer_id: Str, a: Int, b: Int, verdict: Verdict) {
+  judgment = Judgment { reviewer_id, verdict, note: "", at: Moment.epoch() }
+  register.judgments.put(judgment_key(a, b, reviewer_id), judgment)
+}
+
+fn is_allowed(user_id: Str, role: Role, make_edit: fn(edit State)) -> Bool {
+  before = sample()
+  var after = copy before, tx = saved_state.fake_tx(user_id, Moment.epoch(), role.rank())
   make_edit(edit after)
   saved_state.run_rules(before, after, edit tx)
-  tx.broken_rule is none  // It's an Error, whose text() is the rule's message, or else its name.
+  tx.broken_rule is none
 }
 
 test "only a keeper can set someone else's name" {
-  expect is_allowed("ann", current => current.names.put("ann", "Ann"))
-  expect not is_allowed("bo", current => current.names.put("ann", "Ann"))
-  expect is_allowed("bo", Role.keeper.rank(), current => current.names.put("ann", "Ann"))
+  expect is_allowed("ann", :waiting, db => db.names.put("ann", "Ann"))
+  expect not is_allowed("bo", :designer, db => db.names.put("ann", "Ann"))
+  expect is_allowed("bo", :keeper, db => db.names.put("ann", "Ann"))
+}
+
+test "only its author can change or remove a judgment" {
+  (who, role) = each(("ray", Role.reviewer), ("sam", Role.reviewer), ("ada", Role.admin))
+  rays = judgment_key(green, orange, "ray")
+  expect is_allowed(who, role, db => db.register.judgments.remove(rays)) == (who == "ray")
+  expect is_allowed(
+    who,
+    role,
+    db => put_judgment(edit db.register, "ray", green, each(orange, blue), :distinct),
+  ) == (who == "ray")
+}
+
+test "someone who is waiting can't judge" {
+  expect not is_allowed(
+    "new",
+    :waiting,
+    db => put_judgment(edit db.register, "new", blue, orange, :alike),
+  )
+}
+
+test "only a designer adds a color" {
+  (role, margin) =
+    (each(Role.reviewer, Role.designer), Color { name: "Margin", usage: "", shade: green })
+  expect is_allowed("dee", role, db => db.register.colors.put("margin", margin))
+    == (role == :designer)
 }

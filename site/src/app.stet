@@ -4,6 +4,7 @@ import calls { CallError }
 import site
 import ./account_screen
 import ./layout { Layout, Logo }
+import ./pair_screen
 import ./palette_screen
 import ./people_screen
 import ./reset_screens

@@ -1,0 +1,93 @@
+// One pair of shades, and everything that has been said about it.
+import avatar { Avatar }
+import calls
+import widgets/relative_time { RelativeTime }
+import ../../share/shades { hex }
+import ../../src/judging { Ballot, Opinion }
+import ../../src/register { Verdict }
+import ./drawings { PairDrawing }
+import ./layout { Field, Shell }
+import ./standings { StandingBadge, VerdictIcon, verdict_words }
+
+view PairScreen(first: Text, second: Text) at "/pairs/{first}/{second}" in Shell {
+  live record = await Server.judging.record(first, second)
+  live ballot = @record.ballot
+  live heading = "{hex(@ballot.first)} and {hex(@ballot.second)}"
+
+  <title>"{@heading} · Distinct"</title>
+  <header>
+    <hgroup>
+      <h1>{@heading}</h1>
+      <p>"A judgment counts wherever these exact shades meet."</p>
+    </hgroup>
+    <StandingBadge standing={@record.standing}/>
+  </header>
+  <div class="with-aside">
+    <div class="stack">
+      <PairDrawing first={@ballot.first} second={@ballot.second}/>
+      if @record.standing is :same_shade {
+        <p class="alert">"These are the very same shade, so there's nothing to judge."</p>
+      } else {
+        <BallotForm ballot={@ballot}/>
+      }
+    </div>
+    <aside class="stack">
+      <h2>"On record"</h2>
+      if @record.opinions.is_empty() { <p class="muted">"Nobody has judged this pair yet."</p> }
+      for opinion in @record.opinions { <OpinionRow opinion={opinion}/> }
+    </aside>
+  </div>
+}
+
+view BallotForm(ballot: Ballot) {
+  live decision = calls.deciding_on(ballot)
+
+  // Enter in the note does nothing, since it mustn't choose a verdict for them.
+  <form on.submit={}>
+    <Field
+      label="Note (optional)"
+      name="note"
+      value={ballot.note}
+      placeholder="What you see, saved with your answer"
+      autocomplete="off"
+    />
+    <div class="verdicts">
+      for verdict in Verdict.all {
+        <button
+          type="button"
+          aria-pressed={ballot.verdict == verdict}
+          on.click={await Server.judging.judge(@decision.seen, verdict, form)}
+        >
+          <VerdictIcon verdict={verdict}/>
+          "I {verdict_words(verdict)}"
+        </button>
+      }
+    </div>
+    if ballot.verdict is not none {
+      <p class="muted">
+        "Only you can change your answer. "
+        <button
+          type="button"
+          class="link"
+          on.click={await Server.judging.take_back(@decision.seen)}
+        >
+          "Take back my judgment"
+        </button>
+      </p>
+    }
+  </form>
+}
+
+view OpinionRow(opinion: Opinion) {
+  <div class="opinion">
+    <Avatar name={opinion.reviewer}/>
+    <div>
+      <p class="opinion-line">
+        <strong>{opinion.reviewer}</strong>" {verdict_words(opinion.verdict)}"
+      </p>
+      if not opinion.note.is_blank() { <p><q>{opinion.note}</q></p> }
+      <small class="muted"><RelativeTime at={opinion.at} is_past={true}/></small>
+    </div>
+    <VerdictIcon verdict={opinion.verdict}/>
+  </div>
+}

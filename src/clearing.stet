@@ -1,0 +1,31 @@
+// When a pair of shades counts as cleared.
+import ../share/shades { Shade }
+import ./register { Judgment, Register, Verdict }
+
+// These go from worst to best.
+pub type Standing = same_shade | too_alike | unjudged | cleared
+
+pub fn judgments_of(register: Register, a: Shade, b: Shade) -> List<Judgment> {
+  register.judgments.all().under((min(a, b), max(a, b))).values()
+}
+
+pub fn standing(register: Register, a: Shade, b: Shade) -> Standing {
+  claim (result == :cleared) == is_cleared(register, a, b)
+
+  if a == b { return :same_shade }
+  judgments = judgments_of(register, a, b)
+  if judgments.any(judgment => judgment.verdict == :alike) { return :too_alike }
+  if judgments.is_empty() { :unjudged } else { :cleared }
+}
+
+// ## The brief's rule, which the code above is proved against
+
+spec fn is_cleared(register: Register, a: Shade, b: Shade) -> Bool {
+  a != b and someone_says(register, a, b, :distinct) and not someone_says(register, a, b, :alike)
+}
+
+spec fn someone_says(register: Register, a: Shade, b: Shade, verdict: Verdict) -> Bool {
+  any reviewer_id: Text {
+    register.judgments.row((min(a, b), max(a, b), reviewer_id))?.verdict == verdict
+  }
+}

@@ -1,0 +1,68 @@
+// What people say about a pair of shades.
+import calls { Seen }
+import server/backend { Tx, User }
+import ../share/shades { Shade }
+import ./account
+import ./clearing { Standing }
+import ./register { Judgment, Register, Remark, Verdict, judgment_key }
+import ./state { State }
+
+// A pair, and what the caller has said of it so far. The page passes it back, so that a late
+// request can't undo something that they've said since.
+pub data Ballot { first: Shade, second: Shade, verdict: Verdict? = none, note: Text = "" }
+
+pub data Opinion { key reviewer_id: Text, reviewer: Text, verdict: Verdict, note: Text, at: Moment }
+pub data PairRecord { ballot: Ballot, standing: Standing, opinions: List<Opinion> }
+
+export query record(user: User, db: State, first: Text, second: Text) -> PairRecord {
+  register = db.register_for(user)
+  (some(a), some(b)) = (shades.parse(first), shades.parse(second))
+    else fail calls.not_found("That isn't a pair of shades.")
+  PairRecord {
+    ballot: ballot_of(register, user.id, a, b),
+    standing: clearing.standing(register, a, b),
+    opinions: opinions_of(db, user, a, b),
+  }
+}
+
+// Objections come first, and otherwise the oldest does.
+pub fn opinions_of(db: State, user: User, a: Shade, b: Shade) -> List<Opinion> {
+  opinions = clearing.judgments_of(db.register_for(user), a, b).map(judgment => Opinion {
+    reviewer_id: judgment.reviewer_id,
+    reviewer: account.name_of(db, judgment.reviewer_id),
+    verdict: judgment.verdict,
+    note: judgment.note,
+    at: judgment.at,
+  })
+
+  opinions.sorted_by(opinion => (opinion.verdict == :distinct, opinion.at))
+}
+
+fn ballot_of(register: Register, reviewer_id: Str, first: Shade, second: Shade) -> Ballot {
+  saved = register.judgments.get(judgment_key(first, second, reviewer_id))
+  Ballot { first, second, verdict: saved?.verdict, note: saved?.note else "" }
+}
+
+export mutation judge(
+  edit db: State,
+  edit tx: Tx,
+  seen: Seen<Ballot>,
+  verdict: Verdict,
+  note: Remark,
+) {
+  edit register = db.register_to(:review, tx.role)
+  Ballot { first, second, .. } = seen.value
+  if first == second { fail calls.invalid("Those are the very same shade.") }
+  seen.check_unchanged(ballot_of(register, tx.user_id, first, second), judged_elsewhere)
+  judgment = Judgment { reviewer_id: tx.user_id, verdict, note, at: tx.now }
+  register.judgments.put(judgment_key(first, second, tx.user_id), judgment)
+}
+
+export mutation take_back(edit db: State, edit tx: Tx, seen: Seen<Ballot>) {
+  edit register = db.register_to(:review, tx.role)
+  Ballot { first, second, .. } = seen.value
+  seen.check_unchanged(ballot_of(register, tx.user_id, first, second), judged_elsewhere)
+  register.judgments.remove(judgment_key(first, second, tx.user_id))
+}
+
+const judged_elsewhere = "Your judgment of this pair has changed in another window. Look again."

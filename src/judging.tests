@@ -1,0 +1,92 @@
+import tasks
+import test_tabs { css }
+import server/scenarios { becomes_true, kill, start }
+import ./account { signed_in }
+import ./helpers { blue, green, keeper, orange, record_of, reviewer, say }
+import ./main { play }
+import ./people { invited }
+
+with scenarios
+
+test "one reviewer clears a pair, in either order, but only for those exact shades" {
+  play(() => {
+    ray = reviewer("ray")
+    expect record_of(ray, blue, orange).standing == :unjudged
+    say(ray, orange, blue, :distinct)
+    expect record_of(ray, blue, orange).standing == :cleared
+    expect record_of(ray, orange, blue).standing == :cleared
+    expect record_of(ray, blue + 1, orange).standing == :unjudged
+    expect record_of(ray, blue, green).standing == :unjudged
+    expect say(ray, blue, blue, :distinct) fails e and e.message == "Those are the very same shade."
+  })
+}
+
+test "an objection stands against a majority, an admin, its author's leaving and a restart" {
+  play(() => {
+    ((ray, ray_id), admin) = (invited("ray"), signed_in("admin"))
+    say(ray, green, orange, :alike)
+    rays_ballot = Seen.of(record_of(ray, green, orange).ballot)
+    for other in [reviewer("sam"), keeper("kim"), copy admin] {
+      say(other, orange, green, :distinct)
+    }
+
+    expect admin.send(Server.judging.take_back(rays_ballot)) fails e
+      and e.code == "changed_elsewhere"
+    admin.send(Server.people.set_disabled(ray_id, true))
+    kill()
+    start([])
+    after = record_of(admin, green, orange)
+    expect after.standing == :too_alike and after.opinions.size == 4
+  })
+}
+
+test "a late request doesn't undo what the reviewer has said since" {
+  play(() => {
+    ray = reviewer("ray")
+    late = Server.judging.judge(Seen.of(record_of(ray, green, orange).ballot), :distinct, "")
+    say(ray, green, orange, :alike)
+    expect ray.send(late) fails e and e.message == judged_elsewhere
+    expect record_of(ray, green, orange).standing == :too_alike
+  })
+}
+
+test "reviewers who judge at the same time are all on record" {
+  play(() => {
+    team = ["ray", "sam", "tia"].map(name => reviewer(name))
+    simulate(only: [], () => {
+      _ = tasks.map_index(
+        3,
+        i => say(team[i], blue, green, if i == 1 { :alike } else { :distinct }),
+      )
+    })
+
+    after = record_of(team[0], blue, green)
+    expect after.standing == :too_alike and after.opinions.size == 3
+  })
+}
+
+test "a reviewer objects, changes their mind and takes it back, while another watches"
+    with test_tabs {
+  play(() => {
+    sam = reviewer("sam")
+    say(sam, green, orange, :distinct)
+    (tab, watching) =
+      (reviewer("ray").open_tab("/pairs/2ca02c/ff7f0e"), sam.open_tab("/pairs/ff7f0e/2ca02c"))
+    expect tab.attribute(css(".pair-swatches rect:first-child"), "fill") == "#2ca02cff"
+    expect tab.attribute(css(".pair-swatches rect:last-child"), "fill") == "#ff7f0eff"
+
+    tab.type("Note (optional)", "Both look olive")
+    tab.click("I can't tell them apart")
+    expect becomes_true(20s, () => watching.texts(css("header .standing")) == ["Too alike"])
+    expect watching.texts(css(".opinion-line"))
+      == ["ray can't tell them apart", "sam can tell them apart"]
+    expect watching.is_visible("Both look olive")
+
+    tab.click("I can tell them apart")
+    expect tab.texts(css("header .standing")) == ["Cleared"]
+    tab.click("Take back my judgment")
+    expect tab.texts(css(".opinion-line")) == ["sam can tell them apart"]
+    tab.visit("/pairs/2ca02c/nonsense")
+    expect tab.is_visible("That isn't a pair of shades.")
+  })
+}

@@ -13,9 +13,15 @@ pub fn standing(register: Register, a: Shade, b: Shade) -> Standing {
   claim (result == :cleared) == is_cleared(register, a, b)
 
   if a == b { return :same_shade }
-  judgments = judgments_of(register, a, b)
-  if judgments.any(judgment => judgment.verdict == :alike) { return :too_alike }
-  if judgments.is_empty() { :unjudged } else { :cleared }
+  if has_verdict(register, a, b, :alike) { return :too_alike }
+  if has_verdict(register, a, b, :distinct) { :cleared } else { :unjudged }
+}
+
+fn has_verdict(register: Register, a: Shade, b: Shade, verdict: Verdict) -> Bool {
+  claim result == someone_says(register, a, b, verdict)
+
+  keys = register.judgments.keys_in(:under((min(a, b), max(a, b))))
+  keys.any(key => register.judgments.get(key)?.verdict == verdict)
 }
 
 // ## The brief's rule, which the code above is proved against

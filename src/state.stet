@@ -5,11 +5,11 @@ part access
 import calls
 import server/backend { User }
 import server/members
-import server/saved_state
+import server/saved_state { Tx }
 import server/store
 import ./register { Register }
-import ./register_rules
 import ./roles { Role }
+import ./rules
 
 // A form shows the message that follows each `where`.
 pub type UserName = Text
@@ -42,8 +42,8 @@ pub State is saved_state.Stored {
   staff_role = Role.keeper.rank()  // The lowest rank for an export that takes `Staff`.
 
   // This runs after every change, whichever mutation, job or sign-up made it. If a rule is broken,
-  // nothing is saved.
-  fn rules(before: State, after: State, edit tx: saved_state.Tx) {
+  // nothing is saved. Those that say `keeps_rule` are also proved, for every mutation.
+  fn rules(before: State, after: State, edit tx: Tx) {
     State { names, register } = after
 
     only_own_name = names.all_changes(before.names, (member_id, _, _) => member_id == tx.user_id)
@@ -52,6 +52,16 @@ pub State is saved_state.Stored {
       only_own_name or tx.role >= Role.keeper.rank(),
     )
 
-    register_rules.check_change(before.register, register, edit tx)
+    kept_judgments = tx.keeps_rule(
+      "only a teammate judges, and only in their own name",
+      rules.judges_as_self(before.register, register, tx.user_id, tx.role),
+    )
+    proved require kept_judgments
+
+    kept_design = tx.keeps_rule(
+      "only a designer changes colors and charts",
+      rules.designs_as_designer(before.register, register, tx.role),
+    )
+    proved require kept_design
   }
 }

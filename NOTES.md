@@ -32,3 +32,4 @@ Each role may do all that the ones before it may.
 - A shade is an opaque sRGB color. Shades that differ by one digit are different, and share no judgments.
 - A judgment is about two shades, in either order. It counts wherever they meet, whatever the colors are called.
 - Two colors with the very same shade can't be judged, and are never cleared.
+- Two colors can't have the same name, whatever its capitals. A chart lists from 2 to 20 different colors.

@@ -2,7 +2,7 @@ import server/access_test { Customer }
 import server/scenarios { anonymous }
 import server/two_worlds
 import ./account { joined, signed_in }
-import ./helpers { blue, orange, say }
+import ./helpers { add_chart, add_color, blue, orange, say }
 import ./main { play }
 import ./people { invited }
 
@@ -36,6 +36,7 @@ const beyond_waiting = """
 const beyond_reviewers = """
   {beyond_waiting} /_calls/palette/overview
   /_calls/judging/*
+  /_calls/charts/list /_calls/charts/one
   """
 
 // This is called twice, on one server.
@@ -49,6 +50,8 @@ fn set_up_team(name: Str) -> Customer {
   signed_out = signed_in(name)
   expect signed_out.post("/_calls/sign_out", "").status() == 204
   say(reviewer, blue, orange, :distinct)
+  (first, second) = (add_color(designer, "{name} 1", blue), add_color(designer, "{name} 2", orange))
+  _ = add_chart(designer, name, [first, second])
   Customer {
     people: [copy designer],
     staff: [admin, keeper],

@@ -2,9 +2,11 @@
 import calls { Seen }
 import server/scenarios { TestClient }
 import ../share/shades { Shade, hex }
+import ./charts { Details }
 import ./judging { PairRecord }
+import ./palette
 import ./people { invited }
-import ./register { Verdict }
+import ./register { ColorIds, Verdict }
 
 pub const blue = 0x1F77B4
 pub const orange = 0xFF7F0E
@@ -20,4 +22,35 @@ pub fn record_of(person: TestClient, a: Shade, b: Shade) -> PairRecord {
 
 pub fn say(person: TestClient, a: Shade, b: Shade, verdict: Verdict, note: Str = "") {
   person.send(Server.judging.judge(Seen.of(record_of(person, a, b).ballot), verdict, note))
+}
+
+pub fn add_color(person: TestClient, name: Str, shade: Shade) -> Text {
+  person.send(Server.palette.add(shade, name, ""))
+}
+
+pub fn add_chart(person: TestClient, name: Str, color_ids: ColorIds) -> Text {
+  person.send(Server.charts.add(Details { name, dashboard: "Finance", color_ids }))
+}
+
+// Three people, and the ids of three colors and a chart.
+pub data Team {
+  ray: TestClient,
+  dee: TestClient,
+  kim: TestClient,
+  revenue: Text,
+  cost: Text,
+  margin: Text,
+  profit: Text,
+}
+
+// Blue Revenue shares Profit with orange Cost, which shares Spending with green Margin. So Revenue
+// and Margin never meet. Nothing has been judged yet.
+pub fn finance() -> Team {
+  (ray, dee, kim) = (reviewer("ray"), designer("dee"), keeper("kim"))
+  revenue = add_color(dee, "Revenue", blue)
+  cost = add_color(dee, "Cost", orange)
+  margin = add_color(dee, "Margin", green)
+  profit = add_chart(dee, "Profit", [revenue, cost])
+  _ = add_chart(dee, "Spending", [cost, margin])
+  Team { ray, dee, kim, revenue, cost, margin, profit }
 }

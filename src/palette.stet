@@ -3,10 +3,9 @@ import calls
 import unicode
 import server/backend { Tx, User }
 import ../share/shades { Shade }
+import ./pairs { Swatch }
 import ./register { Color, Name, Register, Remark }
 import ./state { State }
-
-pub data Swatch { key id: Text, name: Text, shade: Shade }
 
 export query overview(user: User, db: State) -> List<Swatch> {
   saved = db.register_for(user).colors.all().to_list()

@@ -18,6 +18,14 @@ pub ColorIndexes is store.Indexes<Text, Color> {
   fn add_keys(edit self, _id: Text, color: Color) { @name.add_unique(unicode.name_key(color.name)) }
 }
 
+pub type ChartKind = bars | lines | dots | pie
+
+// Twenty colors already make 190 pairs for people to judge.
+pub type ColorIds = List<Text>
+  where 2 <= it.size <= 20 and Set.of(it).size == it.size, "Choose from 2 to 20 different colors."
+
+pub data Chart { name: Name, dashboard: Name, kind: ChartKind, color_ids: ColorIds }
+
 // Whether someone can tell two shades apart.
 pub type Verdict = distinct | alike
 
@@ -33,6 +41,7 @@ pub fn judgment_key(a: Shade, b: Shade, reviewer_id: Str) -> JudgmentKey {
 
 pub data Register {
   colors: store.Table<Text, Color, store.InMemory, ColorIndexes> = store.Table(),
+  charts: store.Table<Text, Chart> = store.Table(),
   judgments: store.Table<JudgmentKey, Judgment> = store.Table(),
 }
 

@@ -13,4 +13,13 @@ pub fn judges_as_self(before: Register, after: Register, user_id: Str, rank: Int
 pub fn designs_as_designer(before: Register, after: Register, rank: Int) -> Bool {
   is_designer = rank >= Role.designer.rank()
   after.colors.all_changes(before.colors, (_, _, _) => is_designer)
+    and after.charts.all_changes(before.charts, (_, _, _) => is_designer)
+}
+
+pub fn charts_list_real_colors(before: Register, after: Register) -> Bool {
+  after.charts.all_new_values(
+    before.charts,
+    chart => chart.color_ids,
+    ids => ids.all(id => after.colors.has(id)),
+  )
 }

@@ -64,4 +64,12 @@ pub State is saved_state.Stored {
     )
     proved require kept_design
   }
+
+  fn invariants(before: State, after: State, edit checks: saved_state.Checks) {
+    kept_charts = checks.keeps_rule(
+      "a chart's colors are in the palette",
+      rules.charts_list_real_colors(before.register, after.register),
+    )
+    proved require kept_charts
+  }
 }

@@ -1,15 +1,20 @@
 // These tests break each rule on purpose. The mutations never do, so nothing else would notice if
 // one were weakened.
 import ./helpers { blue, green, orange }
-import ./register { Color, Judgment, Verdict, judgment_key }
+import ./register { Chart, Color, ColorIds, Judgment, Verdict, judgment_key }
 
-// Ray can't tell green from orange.
+// Revenue and Cost share a chart, and Ray can't tell green from orange.
 fn sample() -> State {
   var register = Register {}
   register.colors.put("revenue", Color { name: "Revenue", usage: "", shade: blue })
   register.colors.put("cost", Color { name: "Cost", usage: "", shade: orange })
+  register.charts.put("profit", chart_of(["revenue", "cost"]))
   put_judgment(edit register, "ray", green, orange, :alike)
   State { register }
+}
+
+fn chart_of(color_ids: ColorIds) -> Chart {
+  Chart { name: "Profit", dashboard: "Finance", kind: :bars, color_ids }
 }
 
 fn put_judgment(edit register: Register, reviewer_id: Str, a: Int, b: Int, verdict: Verdict) {
@@ -55,4 +60,12 @@ test "only a designer adds a color" {
     (each(Role.reviewer, Role.designer), Color { name: "Margin", usage: "", shade: green })
   expect is_allowed("dee", role, db => db.register.colors.put("margin", margin))
     == (role == :designer)
+}
+
+test "only a designer changes a chart, and its colors have to exist" {
+  expect is_allowed("dee", :designer, db => db.register.charts.remove("profit"))
+  expect not is_allowed("ray", :reviewer, db => db.register.charts.remove("profit"))
+  expect not is_allowed("dee", :designer, db => db.register.charts.put("odd", chart_of([
+    "cost", "nothing",
+  ])))
 }

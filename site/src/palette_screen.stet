@@ -2,7 +2,8 @@
 import icons { Icon }
 import ../../share/shades
 import ../../src/account
-import ../../src/palette { Swatch }
+import ../../src/pairs { Swatch }
+import ../../src/palette
 import ./color_forms { NewColorDialog }
 import ./layout { Empty, Shell }
 import ./swatches { Patch }

@@ -1,0 +1,74 @@
+// The charts, which say what colors appear together.
+import calls { Edit, Seen }
+import unicode
+import server/backend { Tx, User }
+import ./clearing
+import ./pairs { Pair, Swatch, Tally }
+import ./register { Chart, ChartKind, ColorIds, Name, Register }
+import ./state { State }
+
+pub data Details { name: Name, dashboard: Name, kind: ChartKind = :bars, color_ids: ColorIds }
+pub data ChartCard { key id: Text, details: Details, series: List<Swatch>, tally: Tally }
+pub data ChartPage { card: ChartCard, pairs: List<Pair> }
+
+export query list(user: User, db: State) -> List<ChartCard> {
+  register = db.register_for(user)
+  in_order(register.charts.all().to_list().map(((id, chart)) => card_of(register, id, chart)))
+}
+
+export query one(user: User, db: State, id: Text) -> ChartPage {
+  register = db.register_for(user)
+  card = card_of(register, id, find(register, id))
+  listed = pairs.among(card.series).map(((first, second)) => pairs.pair_of(db, user, first, second))
+  ChartPage { card, pairs: listed.sorted_by(pair => Int(pair.standing)) }
+}
+
+fn in_order(cards: [ChartCard]) -> List<ChartCard> {
+  cards.sorted_by(
+    card => (unicode.name_key(card.details.dashboard), unicode.name_key(card.details.name))
+  )
+}
+
+fn card_of(register: Register, id: Str, chart: Chart) -> ChartCard {
+  series = chart.color_ids.map(color_id => pairs.swatch_of(register, color_id))
+  standings = pairs.among(series).map(((a, b)) => clearing.standing(register, a.shade, b.shade))
+  ChartCard { id, details: details_of(chart), series, tally: pairs.tally(standings) }
+}
+
+fn details_of(chart: Chart) -> Details {
+  Chart { name, dashboard, kind, color_ids } = chart
+  Details { name, dashboard, kind, color_ids }
+}
+
+fn find(register: Register, id: Str) -> Chart {
+  register.charts.get(id) else fail calls.not_found("That chart isn't in the register.")
+}
+
+export mutation add(edit db: State, edit tx: Tx, details: Details) -> Text {
+  edit register = db.register_to(:design, tx.role)
+  id = tx.new_id()
+  save(edit register, id, details)
+  id
+}
+
+export mutation update(edit db: State, edit tx: Tx, id: Text, change: Edit<Details>) -> Details {
+  edit register = db.register_to(:design, tx.role)
+  details = change.over(details_of(find(register, id)))
+  save(edit register, id, details)
+  details
+}
+
+export mutation remove(edit db: State, edit tx: Tx, id: Text, seen: Seen<Details>) {
+  edit register = db.register_to(:design, tx.role)
+  seen.check_unchanged(details_of(find(register, id)))
+  register.charts.remove(id)
+}
+
+fn save(edit register: Register, id: Str, details: Details) {
+  Details { name, dashboard, kind, color_ids } = details
+  if not color_ids.all(color_id => register.colors.has(color_id)) {
+    fail calls.invalid("One of those colors is no longer in the palette.")
+  }
+
+  register.charts.put(id, Chart { name, dashboard, kind, color_ids })
+}

@@ -1,0 +1,48 @@
+// Pairs of named colors, as the screens list them.
+import server/backend { User }
+import ../share/shades { Shade }
+import ./clearing { Standing }
+import ./judging { Opinion }
+import ./register { Register }
+import ./state { State }
+
+pub data Swatch { key id: Text, name: Text, shade: Shade }
+
+pub fn swatch_of(register: Register, color_id: Str) -> Swatch {
+  color = register.colors.get(color_id) else panic("a color that's in use is never removed")
+  Swatch { id: color_id, name: color.name, shade: color.shade }
+}
+
+pub data Pair { first: Swatch, second: Swatch, standing: Standing, opinions: List<Opinion> }
+
+pub fn pair_of(db: State, user: User, first: Swatch, second: Swatch) -> Pair {
+  Pair {
+    first,
+    second,
+    standing: clearing.standing(db.register_for(user), first.shade, second.shade),
+    opinions: judging.opinions_of(db, user, first.shade, second.shade),
+  }
+}
+
+// Every way to choose two of the items.
+pub fn among<T: Copy + Owned>(items: [T]) -> List<(T, T)> {
+  var found = List<(T, T)>()
+  for i, first in items {
+    for second in items[i + 1..] { found.push((first, second)) }
+  }
+
+  found
+}
+
+expect among([1, 2, 3]) == [(1, 2), (1, 3), (2, 3)]
+
+// How some pairs stand. One clashes if it's too alike, or has the same shade twice.
+pub data Tally { cleared: Int, unjudged: Int, clashing: Int }
+
+pub fn tally(standings: [Standing]) -> Tally {
+  Tally {
+    cleared: standings.count(it => it is :cleared),
+    unjudged: standings.count(it => it is :unjudged),
+    clashing: standings.count(it => it is :too_alike | :same_shade),
+  }
+}

@@ -42,6 +42,29 @@ h1, h2, h3, p { overflow-wrap: anywhere }
 .verdicts [aria-pressed=true] { background: var(--foreground); color: var(--background) }
 .opinion { display: grid; grid-template-columns: auto 1fr auto; gap: .75rem; align-items: start }
 
+/* Pairs. */
+.tally { display: inline-flex; flex-wrap: wrap; gap: .375rem }
+.named-patch { display: inline-flex; align-items: center; gap: .4rem }
+.pair-patch { display: inline-flex; flex: none; gap: 2px }
+.pair-patch .patch { width: 2rem; height: 2.25rem }
+.pair-list { padding: 0; list-style: none }
+.pair-list li { position: relative; display: flex; align-items: center; gap: .875rem; padding: .625rem .25rem; border-top: 1px solid var(--border) }
+.pair-list li:hover { background: var(--muted) }
+.pair-list li > div { display: grid; flex: 1; min-width: 0; overflow-wrap: anywhere }
+.pair-list a { color: inherit; font-weight: 500; text-decoration: none }
+.pair-list a::after { content: ""; position: absolute; inset: 0 }
+
+/* Charts. */
+.chart-search { max-width: 22rem }
+.chart-grid { display: grid; grid-template-columns: repeat(auto-fill, minmax(min(17rem, 100%), 1fr)); gap: 1rem; padding: 0; list-style: none }
+.chart-card { display: grid; grid-template-rows: 1fr auto }
+.chart-card > div { display: grid; gap: .25rem; padding: .75rem 1rem 1rem; border-top: 1px solid var(--border) }
+.chart-figure { margin: 0; padding: 1rem; border-radius: 0 }
+.chart-figure figcaption { display: flex; flex-wrap: wrap; gap: .125rem .75rem; margin-top: .75rem; color: #444; font-size: .75rem; overflow-wrap: anywhere }
+.chart-figure figcaption .patch { width: .7rem; height: .7rem; margin-inline-end: .3rem; border-radius: 2px; vertical-align: -1px }
+.framed { overflow: hidden; border: 1px solid var(--border); border-radius: .75rem }
+.color-picker { display: grid; gap: .375rem }
+
 /* Accounts. */
 .my-name { max-width: 9rem; overflow: hidden; text-overflow: ellipsis }
 .row-buttons { justify-content: end; flex-wrap: nowrap }

@@ -34,7 +34,7 @@ const beyond_waiting = """
   """
 
 const beyond_reviewers = """
-  {beyond_waiting} /_calls/palette/overview
+  {beyond_waiting} /_calls/palette/swatches
   /_calls/judging/*
   /_calls/charts/list /_calls/charts/one
   """

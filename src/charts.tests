@@ -1,3 +1,4 @@
+import test_tabs { css, role }
 import server/scenarios
 import ./helpers { add_chart, add_color, blue, finance, green, orange, say }
 import ./main { play }
@@ -45,5 +46,56 @@ test "a chart isn't edited or removed from a screen that's out of date" {
     expect team.dee.send(renaming) fails e and e.code == "changed_elsewhere"
     expect team.dee.send(Server.charts.remove(team.profit, Seen.of(was))) fails e
       and e.code == "changed_elsewhere"
+  })
+}
+
+// ## Through the page
+
+test "a designer lists a chart's colors, edits it and removes it" with test_tabs {
+  play(() => {
+    tab = finance().dee.open_tab("/charts")
+    tab.click("Add a chart")
+    tab.type("Name", "Growth")
+    tab.type("Dashboard", "Board")
+    tab.type("Colors that appear together", "mar")
+    tab.click(role(:option, "Margin"))
+    tab.click("Save chart")
+    expect tab.is_visible("Choose from 2 to 20 different colors.")
+    tab.type("Colors that appear together", "rev")
+    tab.click(role(:option, "Revenue"))
+    tab.click("Save chart")
+    expect tab.texts(css(".pair-list a")) == ["Margin and Revenue"]
+    expect tab.attribute(css(".chart-figure g:first-child"), "fill") == "#2ca02cff"
+    expect tab.attribute(css(".chart-figure g:last-child"), "fill") == "#1f77b4ff"
+
+    tab.click("Edit")
+    tab.type("Colors that appear together", "cost")
+    tab.click(role(:option, "Cost"))
+    tab.type("Drawn as", each("lines", "pie"))
+    tab.click("Save chart")
+    expect tab.texts(css(".tally .standing")) == ["3 to judge"]
+    expect tab.attribute(css(".chart-figure svg > :nth-child(3)"), "stroke") == "#ff7f0eff"
+
+    tab.click("Remove")
+    tab.click("Remove it")
+    expect tab.texts(css(".chart-card h2")) == ["Profit", "Spending"]
+  })
+}
+
+test "a reviewer sees how each chart stands and searches them, but has nothing to edit"
+    with test_tabs {
+  play(() => {
+    team = finance()
+    say(team.ray, blue, orange, :distinct)
+    say(team.ray, green, orange, :alike)
+    say(team.dee, green, orange, :distinct)
+    tab = team.ray.open_tab("/charts")
+    expect tab.texts(css(".chart-card .standing")) == ["All cleared", "1 too alike"]
+    expect not tab.is_visible("Add a chart")
+    tab.type("Search", "margin")
+    expect tab.texts(css(".chart-card h2")) == ["Spending"]
+    tab.click("Spending")
+    expect tab.is_visible("ray can't tell them apart. dee can tell them apart.")
+    expect not tab.is_visible("Edit")
   })
 }

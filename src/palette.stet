@@ -7,7 +7,7 @@ import ./pairs { Swatch }
 import ./register { Color, Name, Register, Remark }
 import ./state { State }
 
-export query overview(user: User, db: State) -> List<Swatch> {
+export query swatches(user: User, db: State) -> List<Swatch> {
   saved = db.register_for(user).colors.all().to_list()
   saved
     .map(((id, color)) => Swatch { id, name: color.name, shade: color.shade })

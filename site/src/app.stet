@@ -3,6 +3,7 @@
 import calls { CallError }
 import site
 import ./account_screen
+import ./chart_screens
 import ./layout { Layout, Logo }
 import ./pair_screen
 import ./palette_screen

@@ -35,6 +35,9 @@ pub view Shell(children: view()) in Layout {
         <a href="/" aria-current={current_in(["", "colors"])}>
           <Icon name={icons.palette}/>"Palette"
         </a>
+        <a href="/charts" aria-current={current_in(["charts"])}>
+          <Icon name={icons.chart_column}/>"Charts"
+        </a>
       </nav>
       <div class="row"><AccountMenu me={@me}/></div>
     </header>

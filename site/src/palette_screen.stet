@@ -9,7 +9,7 @@ import ./layout { Empty, Shell }
 import ./swatches { Patch }
 
 view PaletteScreen() at "/" in Shell {
-  live overview = await Server.palette.overview()
+  live overview = await Server.palette.swatches()
   live me = await Server.account.me()
   var is_adding = false
 

@@ -2,6 +2,7 @@
 // telling colors apart.
 import icons { Icon }
 import ../../src/clearing { Standing }
+import ../../src/pairs { Tally }
 import ../../src/register { Verdict }
 
 pub table standing_label(standing: Standing) -> Str {
@@ -24,6 +25,21 @@ pub view StandingBadge(standing: Standing, label: Str? = none) {
       :cleared => <Icon name={icons.check}/>
     }
     {label else standing_label(standing)}
+  </span>
+}
+
+// Says what's left to settle among some pairs, or else that they're all cleared.
+pub view TallyBadges(tally: Tally) {
+  <span class="tally">
+    if tally.clashing > 0 {
+      <StandingBadge standing={:too_alike} label="{tally.clashing} too alike"/>
+    }
+    if tally.unjudged > 0 {
+      <StandingBadge standing={:unjudged} label="{tally.unjudged} to judge"/>
+    }
+    if tally.clashing + tally.unjudged == 0 and tally.cleared > 0 {
+      <StandingBadge standing={:cleared} label="All cleared"/>
+    }
   </span>
 }
 

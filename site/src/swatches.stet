@@ -7,6 +7,10 @@ pub view Patch(shade: Shade) {
   <span class="patch" style.background-color="{shades.to_color(shade)}"></span>
 }
 
+pub view PairPatch(first: Shade, second: Shade) {
+  <span class="pair-patch"><Patch shade={first}/><Patch shade={second}/></span>
+}
+
 // A text field and the browser's color picker, which follow each other.
 pub view ShadeField(label: Str, edit text: Text) {
   live picked = shades.hex(shades.parse(@text) else 0x808080).lower_ascii()

@@ -1,0 +1,39 @@
+// A list of pairs, with who has said what about each.
+import ../../share/shades { Shade }
+import ../../src/pairs { Pair }
+import ../../src/register { Verdict }
+import ./standings { StandingBadge, verdict_words }
+import ./swatches { PairPatch }
+
+pub fn pair_address(first: Shade, second: Shade) -> Href { "/pairs/{first.hex(6)}/{second.hex(6)}" }
+
+pub view PairList(pairs: [Pair]) {
+  <ul class="pair-list">
+    for pair in pairs key "{pair.first.id} {pair.second.id}" {
+      <li>
+        <PairPatch first={pair.first.shade} second={pair.second.shade}/>
+        <div>
+          <a href={pair_address(pair.first.shade, pair.second.shade)}>
+            "{pair.first.name} and {pair.second.name}"
+          </a>
+          <small class="muted">{who_said_what(pair)}</small>
+        </div>
+        <StandingBadge standing={pair.standing}/>
+      </li>
+    }
+  </ul>
+}
+
+fn who_said_what(pair: Pair) -> Text {
+  if pair.standing is :same_shade { return "Both are {shades.hex(pair.first.shade)}." }
+  if pair.opinions.is_empty() { return "Nobody has judged these shades." }
+  var sentences = List<Text>()
+  for verdict in [Verdict.alike, Verdict.distinct] {
+    names = pair.opinions.filter(it => it.verdict == verdict).map(it => it.reviewer)
+    if not names.is_empty() {
+      sentences.push("{names.join(", ")} {verdict_words(verdict)}.")
+    }
+  }
+
+  sentences.join(" ")
+}

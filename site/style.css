@@ -22,6 +22,7 @@ h1, h2, h3, p { overflow-wrap: anywhere }
 
 .color-grid { display: grid; grid-template-columns: repeat(auto-fill, minmax(min(13rem, 40vw), 1fr)); gap: 1rem; padding: 0; list-style: none }
 .color-card > .patch { display: block; width: 100%; height: 6rem; border-radius: 0; box-shadow: 0 1px #8884 }
+.color-header > .patch { width: 3.75rem; height: 3.75rem; border-radius: .75rem }
 .color-card > div { display: grid; gap: .25rem; justify-items: start; padding: .75rem .875rem .875rem }
 
 .with-aside { display: grid; grid-template-columns: minmax(0, 5fr) minmax(0, 3fr); gap: 2.5rem; align-items: start }

@@ -34,7 +34,7 @@ const beyond_waiting = """
   """
 
 const beyond_reviewers = """
-  {beyond_waiting} /_calls/palette/swatches
+  {beyond_waiting} /_calls/palette/swatches /_calls/palette/one
   /_calls/judging/*
   /_calls/charts/list /_calls/charts/one
   """
@@ -51,6 +51,7 @@ fn set_up_team(name: Str) -> Customer {
   expect signed_out.post("/_calls/sign_out", "").status() == 204
   say(reviewer, blue, orange, :distinct)
   (first, second) = (add_color(designer, "{name} 1", blue), add_color(designer, "{name} 2", orange))
+  _ = add_color(designer, "{name} unused", blue)
   _ = add_chart(designer, name, [first, second])
   Customer {
     people: [copy designer],

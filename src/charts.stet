@@ -23,6 +23,21 @@ export query one(user: User, db: State, id: Text) -> ChartPage {
   ChartPage { card, pairs: listed.sorted_by(pair => Int(pair.standing)) }
 }
 
+// The charts that use a color, drawn with the shade that it has here. Each one's tally is of just
+// that color's pairs.
+pub fn cards_with(register: Register, color: Swatch) -> List<ChartCard> {
+  var cards = List<ChartCard>()
+  for (id, chart) in register.charts.all().to_list() {
+    if not chart.color_ids.has(color.id) { continue }
+    series =
+      chart.color_ids.map(it => if it == color.id { color } else { pairs.swatch_of(register, it) })
+    tally = pairs.tally_against(register, color.shade, chart.color_ids.filter(it => it != color.id))
+    cards.push(ChartCard { id, details: details_of(chart), series, tally })
+  }
+
+  in_order(cards)
+}
+
 fn in_order(cards: [ChartCard]) -> List<ChartCard> {
   cards.sorted_by(
     card => (unicode.name_key(card.details.dashboard), unicode.name_key(card.details.name))

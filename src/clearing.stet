@@ -1,4 +1,4 @@
-// When a pair of shades counts as cleared.
+// Which pairs have to be cleared, and when one is.
 import ../share/shades { Shade }
 import ./register { Judgment, Register, Verdict }
 
@@ -24,7 +24,19 @@ fn has_verdict(register: Register, a: Shade, b: Shade, verdict: Verdict) -> Bool
   keys.any(key => register.judgments.get(key)?.verdict == verdict)
 }
 
-// ## The brief's rule, which the code above is proved against
+// The ids of the colors that share a chart with this one, each once.
+pub fn neighbors_of(register: Register, color_id: Str) -> List<Text> {
+  claim every other_id: Text {
+    result.has(other_id) == share_a_chart(register, color_id, other_id)
+  }
+
+  its_charts = register.charts.all().values().filter(chart => chart.color_ids.has(color_id))
+  register.colors.all()
+    .keys()
+    .filter(id => id != color_id and its_charts.any(chart => chart.color_ids.has(id)))
+}
+
+// ## The brief's rules, which the code above is proved against
 
 spec fn is_cleared(register: Register, a: Shade, b: Shade) -> Bool {
   a != b and someone_says(register, a, b, :distinct) and not someone_says(register, a, b, :alike)
@@ -33,5 +45,13 @@ spec fn is_cleared(register: Register, a: Shade, b: Shade) -> Bool {
 spec fn someone_says(register: Register, a: Shade, b: Shade, verdict: Verdict) -> Bool {
   any reviewer_id: Text {
     register.judgments.row((min(a, b), max(a, b), reviewer_id))?.verdict == verdict
+  }
+}
+
+spec fn share_a_chart(register: Register, color_id: Str, other_id: Str) -> Bool {
+  other_id != color_id and register.colors.row(other_id) is not none and any chart_id: Text {
+    register.charts.row(chart_id) is some(chart)
+      and chart.color_ids.has(color_id)
+      and chart.color_ids.has(other_id)
   }
 }

@@ -46,3 +46,7 @@ pub fn tally(standings: [Standing]) -> Tally {
     clashing: standings.count(it => it is :too_alike | :same_shade),
   }
 }
+
+pub fn tally_against(register: Register, shade: Shade, color_ids: [Text]) -> Tally {
+  tally(color_ids.map(id => clearing.standing(register, shade, swatch_of(register, id).shade)))
+}

@@ -1,11 +1,17 @@
 // The named colors.
-import calls
+import calls { Edit, Seen }
 import unicode
 import server/backend { Tx, User }
 import ../share/shades { Shade }
 import ./pairs { Swatch }
 import ./register { Color, Name, Register, Remark }
 import ./state { State }
+import ./surroundings { Surroundings }
+
+// All that a designer can edit directly. A shade changes only by a proposal.
+pub data Label { name: Name, usage: Remark }
+
+pub data ColorPage { swatch: Swatch, label: Label, surroundings: Surroundings, may_remove: Bool }
 
 export query swatches(user: User, db: State) -> List<Swatch> {
   saved = db.register_for(user).colors.all().to_list()
@@ -14,12 +20,49 @@ export query swatches(user: User, db: State) -> List<Swatch> {
     .sorted_by(swatch => unicode.name_key(swatch.name))
 }
 
+export query one(user: User, db: State, id: Text) -> ColorPage {
+  register = db.register_for(user)
+  Color { name, usage, shade } = find(register, id)
+  swatch = Swatch { id, name, shade }
+  ColorPage {
+    swatch,
+    label: Label { name, usage },
+    surroundings: surroundings.around(db, user, swatch),
+    may_remove: not register.uses_color(id),
+  }
+}
+
+pub fn find(register: Register, id: Str) -> Color {
+  register.colors.get(id) else fail calls.not_found("That color isn't in the palette.")
+}
+
 export mutation add(edit db: State, edit tx: Tx, shade: Shade, name: Name, usage: Remark) -> Text {
   edit register = db.register_to(:design, tx.role)
   id = tx.new_id()
   check_name_is_free(register, name, id)
   register.colors.insert(id, Color { name, usage, shade })
   id
+}
+
+export mutation relabel(edit db: State, edit tx: Tx, id: Text, change: Edit<Label>) -> Label {
+  edit register = db.register_to(:design, tx.role)
+  Color { name, usage, shade } = find(register, id)
+  label = change.over(Label { name, usage })
+  check_name_is_free(register, label.name, id)
+  register.colors.put(id, Color { name: label.name, usage: label.usage, shade })
+  label
+}
+
+export mutation remove(edit db: State, edit tx: Tx, seen: Seen<Swatch>) {
+  edit register = db.register_to(:design, tx.role)
+  id = seen.value.id
+  Color { name, shade, .. } = find(register, id)
+  seen.check_unchanged(Swatch { id, name, shade })
+  if register.uses_color(id) {
+    fail calls.invalid("{name} can't be removed, since it's in a chart.")
+  }
+
+  register.colors.remove(id)
 }
 
 fn check_name_is_free(register: Register, name: Str, color_id: Str) {

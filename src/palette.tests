@@ -1,6 +1,6 @@
 import test_tabs { css }
 import server/scenarios
-import ./helpers { designer }
+import ./helpers { add_chart, add_color, blue, designer, finance, orange, say }
 import ./main { play }
 
 with scenarios
@@ -35,5 +35,51 @@ test "a bad shade or a name that's taken is explained, and what was typed stays"
     tab.click("Add to the palette")
     expect tab.is_visible("There's already a color called Revenue.")
     expect tab.value("Name") == "REVENUE "
+  })
+}
+
+test "a color's screen lists each neighbor once, and only the charts that it's in" with test_tabs {
+  play(() => {
+    team = finance()
+    _ = add_chart(team.dee, "Forecast", [team.cost, team.revenue])
+    say(team.ray, blue, orange, :distinct)
+    tab = team.ray.open_tab("/colors/{team.revenue}")
+    expect tab.texts(css(".pair-list a")) == ["Revenue and Cost"]
+    expect tab.texts(css(".chart-card h2")) == ["Forecast", "Profit"]
+    expect not tab.is_visible("Edit")
+    tab.visit("/colors/{team.cost}")
+    expect tab.texts(css(".pair-list a")) == ["Cost and Margin", "Cost and Revenue"]
+    expect tab.texts(css(".pair-list .standing")) == ["Needs judgment", "Cleared"]
+  })
+}
+
+test "renaming a color keeps its judgments" with test_tabs {
+  play(() => {
+    team = finance()
+    say(team.ray, blue, orange, :alike)
+    tab = team.dee.open_tab("/")
+    tab.click("Revenue")
+    tab.click("Edit")
+    tab.type("Name", "cost")
+    tab.click("Save")
+    expect tab.is_visible("There's already a color called Cost.")
+    tab.type("Name", "Income")
+    tab.click("Save")
+    expect tab.is_visible("Income and Cost") and tab.is_visible("Too alike")
+  })
+}
+
+test "only a color that isn't in use can be removed" with test_tabs {
+  play(() => {
+    team = finance()
+    expect not team.dee.open_tab("/colors/{team.cost}").is_visible("Remove")
+    cost = Swatch { id: team.cost, name: "Cost", shade: orange }
+    expect team.dee.send(Server.palette.remove(Seen.of(cost))) fails e
+      and e.message.starts_with("Cost can't be removed")
+
+    tab = team.dee.open_tab("/colors/{add_color(team.dee, "Spare", blue)}")
+    tab.click("Remove")
+    tab.click("Remove it")
+    expect tab.texts(css(".color-card h2")) == ["Cost", "Margin", "Revenue"]
   })
 }

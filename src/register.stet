@@ -46,3 +46,7 @@ pub data Register {
 }
 
 pub Register is store.Tables
+
+pub fn Register.uses_color(self, id: Str) -> Bool {
+  @charts.all().values().any(chart => chart.color_ids.has(id))
+}

@@ -23,3 +23,10 @@ pub fn charts_list_real_colors(before: Register, after: Register) -> Bool {
     ids => ids.all(id => after.colors.has(id)),
   )
 }
+
+pub fn keeps_used_colors(before: Register, after: Register) -> Bool {
+  after.colors.all_changes(
+    before.colors,
+    (id, _, color) => color is not none or not after.uses_color(id),
+  )
+}

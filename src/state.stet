@@ -71,5 +71,11 @@ pub State is saved_state.Stored {
       rules.charts_list_real_colors(before.register, after.register),
     )
     proved require kept_charts
+
+    kept_colors = checks.keeps_rule(
+      "a color that's in use isn't removed",
+      rules.keeps_used_colors(before.register, after.register),
+    )
+    proved require kept_colors
   }
 }

@@ -69,3 +69,7 @@ test "only a designer changes a chart, and its colors have to exist" {
     "cost", "nothing",
   ])))
 }
+
+test "a color that's in use isn't removed" {
+  expect not is_allowed("dee", :designer, db => db.register.colors.remove("cost"))
+}

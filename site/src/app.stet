@@ -4,6 +4,7 @@ import calls { CallError }
 import site
 import ./account_screen
 import ./chart_screens
+import ./color_screen
 import ./layout { Layout, Logo }
 import ./pair_screen
 import ./palette_screen

@@ -1,6 +1,7 @@
-// The dialogs in which a designer enters a color.
+// The dialogs in which a designer enters a color, or renames one.
+import editing { Draft }
 import widgets/dialog
-import ../../src/palette
+import ../../src/palette { Label }
 import ./layout { Field }
 import ./swatches { ShadeField, entered_shade }
 
@@ -21,6 +22,30 @@ pub view NewColorDialog(on.close) {
       <footer>
         <button type="button" on.click={on.close()}>"Cancel"</button>
         <button class="primary">"Add to the palette"</button>
+      </footer>
+    </form>
+  </dialog.Dialog>
+}
+
+pub view EditColorDialog(id: Text, label: Label, on.close) {
+  var draft = Draft.of(label)
+
+  <dialog.Dialog aria-label="Edit color" on.close={on.close()}>
+    <h2>"Edit color"</h2>
+    <form
+      edits={edit @draft}
+      key={id}
+      on.submit={
+        await Server.palette.relabel(id, form)
+        on.close()
+      }
+    >
+      <Field label="Name" value={edit @draft.name} required autofocus/>
+      <Field label="What it stands for (optional)" value={edit @draft.usage}/>
+      <p class="muted">"To change its shade, propose a new one."</p>
+      <footer>
+        <button type="button" on.click={on.close()}>"Cancel"</button>
+        <button class="primary">"Save"</button>
       </footer>
     </form>
   </dialog.Dialog>

@@ -40,7 +40,7 @@ view ColorCard(color: Swatch) {
   <li class="color-card tile">
     <Patch shade={color.shade}/>
     <div>
-      <h2>{color.name}</h2>
+      <h2><a href="/colors/{color.id}">{color.name}</a></h2>
       <code>{shades.hex(color.shade)}</code>
     </div>
   </li>

@@ -1,0 +1,21 @@
+// What a color appears beside, either in its own shade or in one that's proposed for it.
+import unicode
+import server/backend { User }
+import ./charts { ChartCard }
+import ./clearing
+import ./pairs { Pair, Swatch, Tally }
+import ./state { State }
+
+// Each pair has the color first and a neighbor second, and the worst pairs come first.
+pub data Surroundings { pairs: List<Pair>, tally: Tally, charts: List<ChartCard> }
+
+pub fn around(db: State, user: User, color: Swatch) -> Surroundings {
+  register = db.register_for(user)
+  neighbors = clearing.neighbors_of(register, color.id).map(id => pairs.swatch_of(register, id))
+  listed = neighbors.map(neighbor => pairs.pair_of(db, user, color, neighbor))
+  Surroundings {
+    pairs: listed.sorted_by(pair => (Int(pair.standing), unicode.name_key(pair.second.name))),
+    tally: pairs.tally(listed.map(pair => pair.standing)),
+    charts: charts.cards_with(register, color),
+  }
+}

@@ -30,10 +30,20 @@ pub fn neighbors_of(register: Register, color_id: Str) -> List<Text> {
     result.has(other_id) == share_a_chart(register, color_id, other_id)
   }
 
-  its_charts = register.charts.all().values().filter(chart => chart.color_ids.has(color_id))
-  register.colors.all()
-    .keys()
-    .filter(id => id != color_id and its_charts.any(chart => chart.color_ids.has(id)))
+  its_charts = charts_listing(register, color_id)
+  register.colors.all().keys().filter(id => id != color_id and is_in_any(register, its_charts, id))
+}
+
+fn charts_listing(register: Register, color_id: Str) -> List<Text> {
+  claim every id: Text { result.has(id) == lists(register, id, color_id) }
+
+  register.charts.all().keys().filter(id => register.chart_lists(id, color_id))
+}
+
+fn is_in_any(register: Register, chart_ids: [Text], color_id: Str) -> Bool {
+  claim result == any id: Text { chart_ids.has(id) and lists(register, id, color_id) }
+
+  chart_ids.any(id => register.chart_lists(id, color_id))
 }
 
 // ## The brief's rules, which the code above is proved against
@@ -49,9 +59,11 @@ spec fn someone_says(register: Register, a: Shade, b: Shade, verdict: Verdict) -
 }
 
 spec fn share_a_chart(register: Register, color_id: Str, other_id: Str) -> Bool {
-  other_id != color_id and register.colors.row(other_id) is not none and any chart_id: Text {
-    register.charts.row(chart_id) is some(chart)
-      and chart.color_ids.has(color_id)
-      and chart.color_ids.has(other_id)
+  other_id != color_id and register.colors.row(other_id) is not none and any id: Text {
+    lists(register, id, color_id) and lists(register, id, other_id)
   }
+}
+
+spec fn lists(register: Register, chart_id: Str, color_id: Str) -> Bool {
+  register.charts.row(chart_id) is some(chart) and chart.color_ids.has(color_id)
 }

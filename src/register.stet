@@ -47,6 +47,10 @@ pub data Register {
 
 pub Register is store.Tables
 
+pub fn Register.chart_lists(self, chart_id: Str, color_id: Str) -> Bool {
+  @charts.read(chart_id, chart => chart.color_ids.has(color_id)) else false
+}
+
 pub fn Register.uses_color(self, id: Str) -> Bool {
   @charts.all().values().any(chart => chart.color_ids.has(id))
 }

@@ -37,6 +37,7 @@ const beyond_reviewers = """
   {beyond_waiting} /_calls/palette/swatches /_calls/palette/one
   /_calls/judging/*
   /_calls/charts/list /_calls/charts/one
+  /_calls/overview/*
   """
 
 // This is called twice, on one server.

@@ -1,4 +1,5 @@
 // Pairs of named colors, as the screens list them.
+import unicode
 import server/backend { User }
 import ../share/shades { Shade }
 import ./clearing { Standing }
@@ -22,6 +23,24 @@ pub fn pair_of(db: State, user: User, first: Swatch, second: Swatch) -> Pair {
     standing: clearing.standing(db.register_for(user), first.shade, second.shade),
     opinions: judging.opinions_of(db, user, first.shade, second.shade),
   }
+}
+
+// Two colors that appear together, and where.
+pub data Meeting { first: Swatch, second: Swatch, chart_names: List<Text> = [] }
+
+pub fn meetings(register: Register) -> List<Meeting> {
+  var found = Map<(Text, Text), Meeting>()
+  for chart in register.charts.all().values() {
+    // Names are unique, so this puts two colors in the same order in every chart.
+    series =
+      chart.color_ids.map(id => swatch_of(register, id)).sorted_by(it => unicode.name_key(it.name))
+    for (first, second) in among(series) {
+      edit meeting = found.get_or_insert((first.id, second.id), Meeting { first, second })
+      meeting.chart_names.push(chart.name)
+    }
+  }
+
+  found.values()
 }
 
 // Every way to choose two of the items.

@@ -5,6 +5,7 @@ import ./account
 import ./account_mail
 import ./charts
 import ./judging
+import ./overview
 import ./palette
 import ./people
 import ./reset
@@ -22,6 +23,7 @@ pub fn add(edit router: backend.Router) {
   account.add_routes(edit router)
   charts.add_routes(edit router)
   judging.add_routes(edit router)
+  overview.add_routes(edit router)
   palette.add_routes(edit router)
   people.add_routes(edit router)
   reset.add_routes(edit router)

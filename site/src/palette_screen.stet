@@ -1,15 +1,23 @@
-// The first screen, which has every color.
+// The first screen, which has every color, and says how its pairs stand.
 import icons { Icon }
+import widgets/tabs
 import ../../share/shades
 import ../../src/account
-import ../../src/pairs { Swatch }
-import ../../src/palette
+import ../../src/overview { ColorCard }
+import ../../src/pairs { Tally }
 import ./color_forms { NewColorDialog }
 import ./layout { Empty, Shell }
+import ./pairs_table { PairsTable }
+import ./standings { TallyBadges }
 import ./swatches { Patch }
 
-view PaletteScreen() at "/" in Shell {
-  live overview = await Server.palette.swatches()
+table Tab | label: Str {
+  colors  | "Colors"
+  pairs   | "Pairs"
+}
+
+view PaletteScreen(edit show: Tab = :colors) at "/" in Shell {
+  live summary = await Server.overview.summary()
   live me = await Server.account.me()
   var is_adding = false
 
@@ -25,23 +33,55 @@ view PaletteScreen() at "/" in Shell {
       </button>
     }
   </header>
-  if @overview.is_empty() {
+  if @summary.colors.is_empty() {
     <Empty title="No colors yet">
       "Designers enter the colors first, and then the charts that use them."
     </Empty>
+  } else {
+    <Totals tally={@summary.tally}/>
+    <tabs.Tabs
+      id="palette"
+      aria-label="Views"
+      items={Tab.all}
+      selected={@show}
+      on.select={@show = value}
+    >
+      view label(tab) { {tab.label} }
+    </tabs.Tabs>
+    <tabs.Panel id="palette">
+      match @show {
+        :colors => <ul class="color-grid">
+          for card in @summary.colors key card.swatch.id { <ColorTile card={card}/> }
+        </ul>
+        :pairs => <PairsTable/>
+      }
+    </tabs.Panel>
   }
-  <ul class="color-grid">
-    for color in @overview { <ColorCard color={color}/> }
-  </ul>
   if @is_adding { <NewColorDialog on.close={@is_adding = false}/> }
 }
 
-view ColorCard(color: Swatch) {
+view Totals(tally: Tally) {
+  <dl class="stats">
+    <div><dt>"Pairs in use"</dt><dd>{tally.cleared + tally.unjudged + tally.clashing}</dd></div>
+    <div><dt>"Cleared"</dt><dd>{tally.cleared}</dd></div>
+    <div><dt>"Need judgment"</dt><dd>{tally.unjudged}</dd></div>
+    <div><dt>"Too alike"</dt><dd>{tally.clashing}</dd></div>
+  </dl>
+}
+
+view ColorTile(card: ColorCard) {
+  color = card.swatch
+
   <li class="color-card tile">
     <Patch shade={color.shade}/>
     <div>
       <h2><a href="/colors/{color.id}">{color.name}</a></h2>
-      <code>{shades.hex(color.shade)}</code>
+      <p class="muted">
+        <code>{shades.hex(color.shade)}</code>
+        " · "
+        <small>{card.chart_count.with_noun("chart", "charts")}</small>
+      </p>
+      <TallyBadges tally={card.tally}/>
     </div>
   </li>
 }

@@ -1,0 +1,34 @@
+// Every pair of colors that share a chart.
+import extra/data_table { DataTable, FilterOption }
+import ../../src/clearing { Standing }
+import ../../src/overview
+import ./pair_list { pair_address }
+import ./standings { StandingBadge, standing_label }
+import ./swatches { PairPatch }
+
+pub view PairsTable() {
+  live rows = Server.overview.pair_rows()
+  live standings =
+    Standing.all.map(it => FilterOption { value: it.name, label: standing_label(it) })
+  live columns = [
+    data_table.column("names", "Pair"),
+    data_table.column("standing", "Standing", filter: true, options: @standings),
+    data_table.column("distinct_count", "Can tell", numeric: true),
+    data_table.column("alike_count", "Can't tell", numeric: true),
+    data_table.column("charts", "Charts"),
+  ]
+  live table = data_table.table(@rows, row => row.id, @columns, default_sort: "standing")
+
+  <DataTable table={@table} label="Pairs in use" empty="No two colors share a chart yet.">
+    view cell(row, field) {
+      match field {
+        "names" => <a class="row-link named-patch" href={pair_address(row.first, row.second)}>
+          <PairPatch first={row.first} second={row.second}/>
+          {row.names}
+        </a>
+        "standing" => <StandingBadge standing={row.standing}/>
+        else => "{@table.cell_text(row, field)}"
+      }
+    }
+  </DataTable>
+}

@@ -1,0 +1,34 @@
+import test_tabs { css, role }
+import server/scenarios
+import ./helpers { add_chart, add_color, blue, finance, green, orange, say }
+import ./main { play }
+
+test "the palette counts each pair once, and leaves out colors that never meet"
+    with scenarios, test_tabs {
+  play(() => {
+    team = finance()
+    (tax, _) = (add_color(team.dee, "Tax", 0x777777), add_color(team.dee, "Unused", 0x111111))
+    _ = add_chart(team.dee, "Forecast", [tax, team.cost, team.revenue])
+    say(team.ray, blue, orange, :distinct)
+    say(team.ray, blue, green, :alike)
+    say(team.ray, green, orange, :alike)
+    for person in [team.dee, team.kim] { say(person, green, orange, :distinct) }
+
+    tab = team.ray.open_tab("/")
+    expect tab.texts(css(".stats dd")) == ["4", "1", "2", "1"]
+    expect tab.texts(css(".color-card small"))
+      == ["3 charts", "1 chart", "2 charts", "1 chart", "0 charts"]
+    expect tab.texts(css(".color-card .standing"))
+      == ["1 too alike", "1 to judge", "1 too alike", "1 to judge", "2 to judge"]
+
+    tab.click(role(:tab, "Pairs"))
+    expect tab.texts(css("tbody a"))
+      == ["Cost and Margin", "Cost and Tax", "Revenue and Tax", "Cost and Revenue"]
+    expect tab.texts(css("tbody tr:first-child td"))[1..] == ["Too alike", "2", "1", "Spending"]
+    expect tab.is_visible("Profit, Forecast")
+
+    say(team.ray, green, orange, :distinct)
+    tab.reload()
+    expect tab.texts(css(".stats dd")) == ["4", "2", "2", "0"]
+  })
+}

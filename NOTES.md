@@ -33,3 +33,5 @@ Each role may do all that the ones before it may.
 - A judgment is about two shades, in either order. It counts wherever they meet, whatever the colors are called.
 - Two colors with the very same shade can't be judged, and are never cleared.
 - Two colors can't have the same name, whatever its capitals. A chart lists from 2 to 20 different colors.
+- A color can have several open proposals, for different shades. Adopting one leaves the others open.
+- A color can't be removed while a chart or an open proposal uses it. Judgments and closed proposals outlive it.

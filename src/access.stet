@@ -27,6 +27,8 @@ pub fn State.register_to(edit self, work: Work, rank: Int) -> edit Register fail
   @register
 }
 
+pub fn may_withdraw(user_id: Str, proposal: Proposal) -> Bool { proposal.author_id == user_id }
+
 // Keepers let in reviewers and designers, and only an admin can give a higher role.
 pub fn roles_given_by(rank: Int) -> List<Role> {
   Role.all.filter(role => role != :waiting and (role.rank() < rank or rank >= Role.admin.rank()))

@@ -2,7 +2,7 @@ import server/access_test { Customer }
 import server/scenarios { anonymous }
 import server/two_worlds
 import ./account { joined, signed_in }
-import ./helpers { add_chart, add_color, blue, orange, say }
+import ./helpers { add_chart, add_color, blue, navy, orange, propose, say }
 import ./main { play }
 import ./people { invited }
 
@@ -38,6 +38,7 @@ const beyond_reviewers = """
   /_calls/judging/*
   /_calls/charts/list /_calls/charts/one
   /_calls/overview/*
+  /_calls/proposals/* /_calls/proposing/preview /_calls/proposing/withdraw
   """
 
 // This is called twice, on one server.
@@ -54,6 +55,7 @@ fn set_up_team(name: Str) -> Customer {
   (first, second) = (add_color(designer, "{name} 1", blue), add_color(designer, "{name} 2", orange))
   _ = add_color(designer, "{name} unused", blue)
   _ = add_chart(designer, name, [first, second])
+  _ = propose(designer, first, navy)
   Customer {
     people: [copy designer],
     staff: [admin, keeper],

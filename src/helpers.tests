@@ -6,9 +6,11 @@ import ./charts { Details }
 import ./judging { PairRecord }
 import ./palette
 import ./people { invited }
+import ./proposing
 import ./register { ColorIds, Verdict }
 
 pub const blue = 0x1F77B4
+pub const navy = 0x0B3C6F
 pub const orange = 0xFF7F0E
 pub const green = 0x2CA02C
 
@@ -30,6 +32,10 @@ pub fn add_color(person: TestClient, name: Str, shade: Shade) -> Text {
 
 pub fn add_chart(person: TestClient, name: Str, color_ids: ColorIds) -> Text {
   person.send(Server.charts.add(Details { name, dashboard: "Finance", color_ids }))
+}
+
+pub fn propose(person: TestClient, color_id: Str, shade: Shade) -> Text {
+  person.send(Server.proposing.propose(color_id, shade, ""))
 }
 
 // Three people, and the ids of three colors and a chart.

@@ -59,7 +59,7 @@ export mutation remove(edit db: State, edit tx: Tx, seen: Seen<Swatch>) {
   Color { name, shade, .. } = find(register, id)
   seen.check_unchanged(Swatch { id, name, shade })
   if register.uses_color(id) {
-    fail calls.invalid("{name} can't be removed, since it's in a chart.")
+    fail calls.invalid("{name} can't be removed, since a chart or an open proposal uses it.")
   }
 
   register.colors.remove(id)

@@ -39,9 +39,33 @@ pub fn judgment_key(a: Shade, b: Shade, reviewer_id: Str) -> JudgmentKey {
   (min(a, b), max(a, b), reviewer_id)
 }
 
+pub type Outcome = adopted | declined | withdrawn
+
+// `color` is a copy of the color from just before the proposal closed, so that the record still
+// makes sense after it has changed or gone.
+pub data Closing { outcome: Outcome, by_id: Text, at: Moment, note: Remark, color: Color }
+
+pub data Proposal {
+  color_id: Text,
+  shade: Shade,
+  reason: Remark,
+  author_id: Text,
+  at: Moment,
+  closing: Closing? = none,
+}
+
+pub fn Proposal.is_open(self) -> Bool { @closing is none }
+
+pub data ProposalIndexes { color: store.Index<Text> }
+
+pub ProposalIndexes is store.Indexes<Text, Proposal> {
+  fn add_keys(edit self, _id: Text, proposal: Proposal) { @color.add(proposal.color_id) }
+}
+
 pub data Register {
   colors: store.Table<Text, Color, store.InMemory, ColorIndexes> = store.Table(),
   charts: store.Table<Text, Chart> = store.Table(),
+  proposals: store.Table<Text, Proposal, store.InMemory, ProposalIndexes> = store.Table(),
   judgments: store.Table<JudgmentKey, Judgment> = store.Table(),
 }
 
@@ -53,4 +77,5 @@ pub fn Register.chart_lists(self, chart_id: Str, color_id: Str) -> Bool {
 
 pub fn Register.uses_color(self, id: Str) -> Bool {
   @charts.all().values().any(chart => chart.color_ids.has(id))
+    or @proposals.all().values().any(proposal => proposal.is_open() and proposal.color_id == id)
 }

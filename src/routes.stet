@@ -8,6 +8,8 @@ import ./judging
 import ./overview
 import ./palette
 import ./people
+import ./proposals
+import ./proposing
 import ./reset
 import ./state { database }
 
@@ -26,6 +28,8 @@ pub fn add(edit router: backend.Router) {
   overview.add_routes(edit router)
   palette.add_routes(edit router)
   people.add_routes(edit router)
+  proposals.add_routes(edit router)
+  proposing.add_routes(edit router)
   reset.add_routes(edit router)
   backend.add_sign_out(edit router, database)
   router.background(() => account_mail.send_codes(database))

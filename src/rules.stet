@@ -1,5 +1,5 @@
 // What each rule in `State.rules` means. These compare the register before a change and after it.
-import ./register { Register }
+import ./register { Proposal, Register }
 import ./roles { Role }
 
 pub fn judges_as_self(before: Register, after: Register, user_id: Str, rank: Int) -> Bool {
@@ -16,12 +16,35 @@ pub fn designs_as_designer(before: Register, after: Register, rank: Int) -> Bool
     and after.charts.all_changes(before.charts, (_, _, _) => is_designer)
 }
 
-pub fn charts_list_real_colors(before: Register, after: Register) -> Bool {
+// A proposal starts open, in its author's name. All that can happen to it after that is to close.
+pub fn closes_proposals_once(before: Register, after: Register, user_id: Str, rank: Int) -> Bool {
+  after.proposals.all_changes(before.proposals, (_, old_row, new_row) => match (old_row, new_row) {
+    (none, some(made)) =>
+      made.is_open() and made.author_id == user_id and rank >= Role.designer.rank()
+    (some(was), some(closed)) =>
+      was == Proposal { ..closed, closing: none } and may_close(closed, user_id, rank)
+    (_, none) => false
+  })
+}
+
+fn may_close(proposal: Proposal, user_id: Str, rank: Int) -> Bool {
+  closing = proposal.closing else return false
+  closing.by_id == user_id and match closing.outcome {
+    :withdrawn => proposal.author_id == user_id
+    :adopted | :declined => rank >= Role.keeper.rank()
+  }
+}
+
+pub fn names_real_colors(before: Register, after: Register) -> Bool {
   after.charts.all_new_values(
     before.charts,
     chart => chart.color_ids,
     ids => ids.all(id => after.colors.has(id)),
   )
+    and after.proposals.all_changes(before.proposals, (_, _, row) => {
+      proposal = row else return true
+      not proposal.is_open() or after.colors.has(proposal.color_id)
+    })
 }
 
 pub fn keeps_used_colors(before: Register, after: Register) -> Bool {

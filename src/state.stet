@@ -7,7 +7,7 @@ import server/backend { User }
 import server/members
 import server/saved_state { Tx }
 import server/store
-import ./register { Register }
+import ./register { Proposal, Register }
 import ./roles { Role }
 import ./rules
 
@@ -63,14 +63,20 @@ pub State is saved_state.Stored {
       rules.designs_as_designer(before.register, register, tx.role),
     )
     proved require kept_design
+
+    kept_proposals = tx.keeps_rule(
+      "a proposal is closed once, by a keeper or its author, and is never edited",
+      rules.closes_proposals_once(before.register, register, tx.user_id, tx.role),
+    )
+    proved require kept_proposals
   }
 
   fn invariants(before: State, after: State, edit checks: saved_state.Checks) {
-    kept_charts = checks.keeps_rule(
-      "a chart's colors are in the palette",
-      rules.charts_list_real_colors(before.register, after.register),
+    kept_references = checks.keeps_rule(
+      "charts and open proposals name colors that are in the palette",
+      rules.names_real_colors(before.register, after.register),
     )
-    proved require kept_charts
+    proved require kept_references
 
     kept_colors = checks.keeps_rule(
       "a color that's in use isn't removed",

@@ -1,20 +1,33 @@
 // These tests break each rule on purpose. The mutations never do, so nothing else would notice if
 // one were weakened.
-import ./helpers { blue, green, orange }
-import ./register { Chart, Color, ColorIds, Judgment, Verdict, judgment_key }
+import ./helpers { blue, green, navy, orange }
+import ./register { Chart, Closing, Color, ColorIds, Judgment, Outcome, Verdict, judgment_key }
 
-// Revenue and Cost share a chart, and Ray can't tell green from orange.
+// Revenue and Cost share a chart, and Ray can't tell green from orange. Dee has proposed navy for
+// Revenue.
 fn sample() -> State {
   var register = Register {}
   register.colors.put("revenue", Color { name: "Revenue", usage: "", shade: blue })
   register.colors.put("cost", Color { name: "Cost", usage: "", shade: orange })
   register.charts.put("profit", chart_of(["revenue", "cost"]))
   put_judgment(edit register, "ray", green, orange, :alike)
+  register.proposals.put("darker", dees_proposal("revenue", navy))
   State { register }
 }
 
 fn chart_of(color_ids: ColorIds) -> Chart {
   Chart { name: "Profit", dashboard: "Finance", kind: :bars, color_ids }
+}
+
+fn dees_proposal(color_id: Str, shade: Int) -> Proposal {
+  Proposal { color_id, shade, reason: "", author_id: "dee", at: Moment.epoch() }
+}
+
+fn force_close(edit register: Register, id: Str, outcome: Outcome, by_id: Str) {
+  proposal = register.proposals.get(id) else never
+  color = register.colors.get(proposal.color_id) else never
+  closing = Closing { outcome, by_id, at: Moment.epoch(), note: "", color }
+  register.proposals.put(id, Proposal { ..proposal, closing })
 }
 
 fn put_judgment(edit register: Register, reviewer_id: Str, a: Int, b: Int, verdict: Verdict) {
@@ -72,4 +85,30 @@ test "only a designer changes a chart, and its colors have to exist" {
 
 test "a color that's in use isn't removed" {
   expect not is_allowed("dee", :designer, db => db.register.colors.remove("cost"))
+}
+
+test "only a designer proposes, in their own name, for a color that exists" {
+  proposal = dees_proposal("cost", navy)
+  expect is_allowed("dee", :designer, db => db.register.proposals.put("new", proposal))
+  expect not is_allowed("dee", :reviewer, db => db.register.proposals.put("new", proposal))
+  expect not is_allowed("kim", :keeper, db => db.register.proposals.put("new", proposal))
+  expect not is_allowed(
+    "dee",
+    :designer,
+    db => db.register.proposals.put("new", dees_proposal("nothing", navy)),
+  )
+}
+
+test "a proposal can't be edited or removed, and only the right person closes it" {
+  expect not is_allowed(
+    "dee",
+    :admin,
+    db => db.register.proposals.put("darker", dees_proposal("revenue", green)),
+  )
+  expect not is_allowed("dee", :admin, db => db.register.proposals.remove("darker"))
+  outcome = each(Outcome.withdrawn, Outcome.declined)
+  expect is_allowed("dee", :designer, db => force_close(edit db.register, "darker", outcome, "dee"))
+    == (outcome == :withdrawn)
+  expect is_allowed("kim", :keeper, db => force_close(edit db.register, "darker", outcome, "kim"))
+    == (outcome == :declined)
 }

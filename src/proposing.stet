@@ -1,0 +1,77 @@
+// Proposing a shade, and closing a proposal.
+import calls
+import server/backend { Tx, User }
+import ../share/shades { Shade, hex }
+import ./pairs { Swatch }
+import ./palette
+import ./proposals
+import ./register { Closing, Outcome, Proposal, Register, Remark }
+import ./state { State }
+import ./surroundings { Surroundings }
+
+// What a shade would need if it were proposed.
+export query preview(user: User, db: State, color_id: Text, shade: Shade) -> Surroundings {
+  color = palette.find(db.register_for(user), color_id)
+  surroundings.around(db, user, Swatch { id: color_id, name: color.name, shade })
+}
+
+export mutation propose(
+  edit db: State,
+  edit tx: Tx,
+  color_id: Text,
+  shade: Shade,
+  reason: Remark,
+) -> Text {
+  edit register = db.register_to(:design, tx.role)
+  color = palette.find(register, color_id)
+  if shade == color.shade {
+    fail calls.invalid("{color.name} is already {hex(shade)}.", field: "shade")
+  }
+
+  earlier = register.proposals.all_with_key(it => it.color, color_id).values()
+  if earlier.any(other => other.is_open() and other.shade == shade) {
+    fail calls.invalid("{hex(shade)} has already been proposed for {color.name}.", field: "shade")
+  }
+
+  id = tx.new_id()
+  register.proposals.insert(id, Proposal {
+    color_id,
+    shade,
+    reason,
+    author_id: tx.user_id,
+    at: tx.now,
+  })
+
+  id
+}
+
+// An author who is no longer a designer may still do this.
+export mutation withdraw(edit db: State, edit tx: Tx, id: Text) {
+  edit register = db.register_to(:review, tx.role)
+  if not state.may_withdraw(tx.user_id, proposals.find(register, id)) {
+    fail calls.forbidden("Only its author can withdraw a proposal.")
+  }
+
+  close(edit register, edit tx, id, :withdrawn)
+}
+
+export mutation decline(edit db: State, edit tx: Tx, id: Text, note: Remark) {
+  edit register = db.register_to(:keep, tx.role)
+  close(edit register, edit tx, id, :declined, note)
+}
+
+fn find_open(register: Register, id: Str) -> Proposal {
+  proposal = proposals.find(register, id)
+  if proposal.closing is some(closing) {
+    fail calls.invalid("This proposal has already been {closing.outcome.name}.")
+  }
+
+  proposal
+}
+
+fn close(edit register: Register, edit tx: Tx, id: Str, outcome: Outcome, note: Remark = "") {
+  proposal = find_open(register, id)
+  color = palette.find(register, proposal.color_id)
+  closing = Closing { outcome, by_id: tx.user_id, at: tx.now, note, color }
+  register.proposals.put(id, Proposal { ..proposal, closing })
+}

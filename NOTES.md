@@ -35,3 +35,5 @@ Each role may do all that the ones before it may.
 - Two colors can't have the same name, whatever its capitals. A chart lists from 2 to 20 different colors.
 - A color can have several open proposals, for different shades. Adopting one leaves the others open.
 - A color can't be removed while a chart or an open proposal uses it. Judgments and closed proposals outlive it.
+- A color that's in no chart has no pairs, so a keeper can adopt a shade for it at once.
+- An objection that comes after an adoption doesn't undo it. The pair and its charts are shown as too alike.

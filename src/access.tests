@@ -56,6 +56,7 @@ fn set_up_team(name: Str) -> Customer {
   _ = add_color(designer, "{name} unused", blue)
   _ = add_chart(designer, name, [first, second])
   _ = propose(designer, first, navy)
+  say(reviewer, navy, orange, :distinct)
   Customer {
     people: [copy designer],
     staff: [admin, keeper],
@@ -66,6 +67,7 @@ fn set_up_team(name: Str) -> Customer {
       (leaver, beyond_waiting),
       (newcomer, beyond_waiting),
       (reviewer, beyond_reviewers),
+      (designer, "/_calls/proposing/adopt /_calls/proposing/decline"),
     ],
   }
 }

@@ -1,6 +1,6 @@
 // Which pairs have to be cleared, and when one is.
 import ../share/shades { Shade }
-import ./register { Judgment, Register, Verdict }
+import ./register { Judgment, Register, Verdict, judgment_key }
 
 // These go from worst to best.
 pub type Standing = same_shade | too_alike | unjudged | cleared
@@ -22,6 +22,25 @@ fn has_verdict(register: Register, a: Shade, b: Shade, verdict: Verdict) -> Bool
 
   keys = register.judgments.keys_in(:under((min(a, b), max(a, b))))
   keys.any(key => register.judgments.get(key)?.verdict == verdict)
+}
+
+// Whether a color may take this shade, given its neighbors as they are in `register`.
+pub fn fits(register: Register, color_id: Str, shade: Shade) -> Bool {
+  claim result == every other_id: Text {
+    if share_a_chart(register, color_id, other_id) {
+      register.colors.row(other_id) is some(other) and is_cleared(register, shade, other.shade)
+    }
+  }
+
+  neighbors_of(register, color_id).all(id => is_cleared_against(register, shade, id))
+}
+
+pub fn is_cleared_against(register: Register, shade: Shade, color_id: Str) -> Bool {
+  claim result
+    == (register.colors.row(color_id) is some(other) and is_cleared(register, shade, other.shade))
+
+  register.colors.get(color_id) is some(color)
+    and standing(register, shade, color.shade) == :cleared
 }
 
 // The ids of the colors that share a chart with this one, each once.
@@ -66,4 +85,25 @@ spec fn share_a_chart(register: Register, color_id: Str, other_id: Str) -> Bool 
 
 spec fn lists(register: Register, chart_id: Str, color_id: Str) -> Bool {
   register.charts.row(chart_id) is some(chart) and chart.color_ids.has(color_id)
+}
+
+// The harm that this app is for: a new shade never lands in a chart beside its twin, or beside one
+// that anybody has said they can't tell it from.
+pub proof fn nobody_is_overruled(
+  register: Register,
+  chart_id: Text,
+  color_id: Text,
+  other_id: Text,
+  shade: Shade,
+  reader_id: Text,
+) {
+  claim if fits(register, color_id, shade)
+      and other_id != color_id
+      and lists(register, chart_id, color_id)
+      and lists(register, chart_id, other_id)
+      and register.colors.row(other_id) is some(other) {
+    other.shade != shade
+      and register.judgments.row(judgment_key(shade, other.shade, reader_id))?.verdict != :alike
+      and register.judgments.row(judgment_key(other.shade, shade, reader_id))?.verdict != :alike
+  }
 }

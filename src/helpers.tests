@@ -6,6 +6,7 @@ import ./charts { Details }
 import ./judging { PairRecord }
 import ./palette
 import ./people { invited }
+import ./proposals
 import ./proposing
 import ./register { ColorIds, Verdict }
 
@@ -36,6 +37,14 @@ pub fn add_chart(person: TestClient, name: Str, color_ids: ColorIds) -> Text {
 
 pub fn propose(person: TestClient, color_id: Str, shade: Shade) -> Text {
   person.send(Server.proposing.propose(color_id, shade, ""))
+}
+
+pub fn adopt(person: TestClient, id: Str) {
+  person.send(Server.proposing.adopt(Seen.of(person.send(Server.proposals.one(id)).card.change)))
+}
+
+pub fn shade_of(person: TestClient, color_id: Str) -> Shade {
+  person.send(Server.palette.one(color_id)).swatch.shade
 }
 
 // Three people, and the ids of three colors and a chart.

@@ -22,7 +22,7 @@ export query swatches(user: User, db: State) -> List<Swatch> {
 
 export query one(user: User, db: State, id: Text) -> ColorPage {
   register = db.register_for(user)
-  Color { name, usage, shade } = find(register, id)
+  Color { name, usage, shade, .. } = find(register, id)
   swatch = Swatch { id, name, shade }
   ColorPage {
     swatch,
@@ -46,10 +46,10 @@ export mutation add(edit db: State, edit tx: Tx, shade: Shade, name: Name, usage
 
 export mutation relabel(edit db: State, edit tx: Tx, id: Text, change: Edit<Label>) -> Label {
   edit register = db.register_to(:design, tx.role)
-  Color { name, usage, shade } = find(register, id)
-  label = change.over(Label { name, usage })
+  saved = find(register, id)
+  label = change.over(Label { name: saved.name, usage: saved.usage })
   check_name_is_free(register, label.name, id)
-  register.colors.put(id, Color { name: label.name, usage: label.usage, shade })
+  register.colors.put(id, Color { ..saved, name: label.name, usage: label.usage })
   label
 }
 

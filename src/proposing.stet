@@ -1,11 +1,12 @@
 // Proposing a shade, and closing a proposal.
-import calls
+import calls { Seen }
 import server/backend { Tx, User }
 import ../share/shades { Shade, hex }
+import ./clearing
 import ./pairs { Swatch }
 import ./palette
-import ./proposals
-import ./register { Closing, Outcome, Proposal, Register, Remark }
+import ./proposals { ShadeChange }
+import ./register { Clearance, Closing, Color, Outcome, Proposal, Register, Remark }
 import ./state { State }
 import ./surroundings { Surroundings }
 
@@ -60,6 +61,37 @@ export mutation decline(edit db: State, edit tx: Tx, id: Text, note: Remark) {
   close(edit register, edit tx, id, :declined, note)
 }
 
+// The neighbors and the judgments are read in this transaction, whatever the keeper's screen said.
+export mutation adopt(edit db: State, edit tx: Tx, seen: Seen<ShadeChange>) {
+  edit register = db.register_to(:keep, tx.role)
+  id = seen.value.id
+  proposal = find_open(register, id)
+  seen.check_unchanged(proposals.change_of(register, id, proposal))
+  Proposal { color_id, shade, .. } = proposal
+  if not clearing.fits(register, color_id, shade) {
+    fail calls.invalid(why_not(register, proposal))
+  }
+
+  color = palette.find(register, color_id)
+  close(edit register, edit tx, id, :adopted, clearances: clearances_of(register, proposal))
+  register.colors.put(color_id, Color { ..color, shade, proposal_id: id })
+}
+
+fn why_not(register: Register, proposal: Proposal) -> Text {
+  names = clearing.neighbors_of(register, proposal.color_id)
+    .filter(id => not clearing.is_cleared_against(register, proposal.shade, id))
+    .map(id => pairs.swatch_of(register, id).name)
+  "As things stand now, {hex(proposal.shade)} isn't cleared against {names.join(", ")}."
+}
+
+fn clearances_of(register: Register, proposal: Proposal) -> List<Clearance> {
+  clearing.neighbors_of(register, proposal.color_id).map(id => {
+    Swatch { name, shade, .. } = pairs.swatch_of(register, id)
+    judgments = clearing.judgments_of(register, proposal.shade, shade)
+    Clearance { name, shade, reviewer_ids: judgments.map(it => it.reviewer_id) }
+  })
+}
+
 fn find_open(register: Register, id: Str) -> Proposal {
   proposal = proposals.find(register, id)
   if proposal.closing is some(closing) {
@@ -69,9 +101,16 @@ fn find_open(register: Register, id: Str) -> Proposal {
   proposal
 }
 
-fn close(edit register: Register, edit tx: Tx, id: Str, outcome: Outcome, note: Remark = "") {
+fn close(
+  edit register: Register,
+  edit tx: Tx,
+  id: Str,
+  outcome: Outcome,
+  note: Remark = "",
+  clearances: [Clearance] = [],
+) {
   proposal = find_open(register, id)
   color = palette.find(register, proposal.color_id)
-  closing = Closing { outcome, by_id: tx.user_id, at: tx.now, note, color }
+  closing = Closing { outcome, by_id: tx.user_id, at: tx.now, note, color, clearances }
   register.proposals.put(id, Proposal { ..proposal, closing })
 }

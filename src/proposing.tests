@@ -1,5 +1,8 @@
+import tasks
 import server/scenarios
-import ./helpers { add_color, blue, finance, green, navy, orange, propose, say }
+import ./helpers {
+  add_chart, add_color, adopt, blue, finance, green, navy, orange, propose, say, shade_of,
+}
 import ./main { play }
 
 with scenarios
@@ -48,10 +51,86 @@ test "a color stays while a proposal for it is open, and a closed one outlives i
     team = finance()
     spare = Swatch { id: add_color(team.dee, "Spare", blue), name: "Spare", shade: blue }
     id = propose(team.dee, spare.id, navy)
-    removal = Server.palette.remove(calls.Seen.of(spare))
+    removal = Server.palette.remove(Seen.of(spare))
     expect team.dee.send(removal) fails e and e.message.starts_with("Spare can't be removed")
     team.dee.send(Server.proposing.withdraw(id))
     team.dee.send(removal)
     expect team.ray.send(Server.proposals.one(id)).card.change.color == spare
+  })
+}
+
+// ## Adopting
+
+test "a keeper adopts a shade only once every one of its pairs is cleared" {
+  play(() => {
+    team = finance()
+    id = propose(team.dee, team.cost, navy)
+    expect adopt(team.kim, id) fails e
+      and e.message == "As things stand now, #0B3C6F isn't cleared against Revenue, Margin."
+    say(team.ray, navy, green, :distinct)
+    say(team.ray, navy, blue, :alike)
+    say(team.kim, navy, blue, :distinct)
+    expect adopt(team.kim, id) fails e and e.message.ends_with("against Revenue.")
+    say(team.ray, navy, blue, :distinct)
+    expect adopt(team.dee, id) fails e and e.message == "Only a palette keeper can do that."
+    adopt(team.kim, id)
+    expect shade_of(team.ray, team.cost) == navy
+    expect adopt(team.kim, id) fails e and e.message == "This proposal has already been adopted."
+  })
+}
+
+test "a neighbor that's added after the pairs were cleared has to be cleared too" {
+  play(() => {
+    team = finance()
+    id = propose(team.dee, team.revenue, navy)
+    say(team.ray, navy, orange, :distinct)
+    _ = add_chart(team.dee, "Growth", [team.margin, team.revenue])
+    expect adopt(team.kim, id) fails e and e.message.ends_with("against Margin.")
+  })
+}
+
+test "of two neighbors' shades that are adopted at once, the second needs a fresh judgment" {
+  play(() => {
+    team = finance()
+    ids = [propose(team.dee, team.revenue, navy), propose(team.dee, team.cost, navy + 1)]
+    for (a, b) in [(navy, orange), (navy + 1, blue), (navy + 1, green)] {
+      say(team.ray, a, b, :distinct)
+    }
+
+    changes = ids.map(id => team.kim.send(Server.proposals.one(id)).card.change)
+    simulate(only: [], () => {
+      replies =
+        tasks.map_index(2, i => team.kim.post_call(Server.proposing.adopt(Seen.of(changes[i]))))
+      expect replies.count(reply => reply.status() == 200) == 1
+      expect replies.count(reply => reply.contains("cleared against")) == 1
+    })
+  })
+}
+
+test "a color with no neighbors needs no judgment, but a keeper has to see what they replace" {
+  play(() => {
+    team = finance()
+    spare = add_color(team.dee, "Spare", blue)
+    (first, rival) = (propose(team.dee, spare, navy), propose(team.dee, spare, green))
+    stale = Seen.of(team.kim.send(Server.proposals.one(rival)).card.change)
+    adopt(team.kim, first)
+    expect team.kim.send(Server.proposing.adopt(stale)) fails e and e.code == "changed_elsewhere"
+    adopt(team.kim, rival)
+    expect shade_of(team.ray, spare) == green
+  })
+}
+
+test "an adoption is saved whole and once, even if the server crashes or its disk fails" {
+  play(() => {
+    team = finance()
+    id = propose(team.dee, team.revenue, navy)
+    say(team.ray, navy, orange, :distinct)
+    adoption = Server.proposing.adopt(Seen.of(team.kim.send(Server.proposals.one(id)).card.change))
+    same_call = team.kim.with_header("idempotency-key", "adoption")
+    _ = simulate(() => same_call.post_call(adoption))
+    same_call.send(adoption)
+    card = team.ray.send(Server.proposals.one(id)).card
+    expect card.status is :closed(ending) and ending.outcome == :adopted
+    expect card.change.color.shade == blue and shade_of(team.ray, team.revenue) == navy
   })
 }

@@ -10,7 +10,8 @@ pub type Name = Text
 
 pub type Remark = Text where it.char_count() <= 300, "Keep this to 300 characters."
 
-pub data Color { name: Name, usage: Remark, shade: Shade }
+// `proposal_id` is the proposal that gave it this shade, or none while it has its first.
+pub data Color { name: Name, usage: Remark, shade: Shade, proposal_id: Text? = none }
 
 pub data ColorIndexes { name: store.Index<Text> }
 
@@ -41,9 +42,19 @@ pub fn judgment_key(a: Shade, b: Shade, reviewer_id: Str) -> JudgmentKey {
 
 pub type Outcome = adopted | declined | withdrawn
 
+// A neighbor as it stood at an adoption, and who could tell it from the new shade.
+pub data Clearance { name: Text, shade: Shade, reviewer_ids: List<Text> }
+
 // `color` is a copy of the color from just before the proposal closed, so that the record still
 // makes sense after it has changed or gone.
-pub data Closing { outcome: Outcome, by_id: Text, at: Moment, note: Remark, color: Color }
+pub data Closing {
+  outcome: Outcome,
+  by_id: Text,
+  at: Moment,
+  note: Remark,
+  color: Color,
+  clearances: List<Clearance> = [],
+}
 
 pub data Proposal {
   color_id: Text,

@@ -1,4 +1,5 @@
 // What each rule in `State.rules` means. These compare the register before a change and after it.
+import ./clearing
 import ./register { Proposal, Register }
 import ./roles { Role }
 
@@ -14,6 +15,26 @@ pub fn designs_as_designer(before: Register, after: Register, rank: Int) -> Bool
   is_designer = rank >= Role.designer.rank()
   after.colors.all_changes(before.colors, (_, _, _) => is_designer)
     and after.charts.all_changes(before.charts, (_, _, _) => is_designer)
+}
+
+// This looks at the neighbors after the change, so two shades can't be adopted past each other.
+pub fn new_shades_fit(before: Register, after: Register) -> Bool {
+  after.colors.all_changes(before.colors, (id, old_row, new_row) => {
+    (some(was), some(color)) = (old_row, new_row) else return true
+    color.shade == was.shade or clearing.fits(after, id, color.shade)
+  })
+}
+
+pub fn new_shades_are_adopted(before: Register, after: Register) -> Bool {
+  after.colors.all_changes(before.colors, (id, old_row, new_row) => {
+    (some(was), some(color)) = (old_row, new_row) else return true
+    if color.shade == was.shade { return true }
+    proposal_id = color.proposal_id else return false
+    proposal = before.proposals.get(proposal_id) else return false
+    proposal.is_open()
+      and (proposal.color_id == id and proposal.shade == color.shade)
+      and after.proposals.get(proposal_id)?.closing?.outcome == :adopted
+  })
 }
 
 // A proposal starts open, in its author's name. All that can happen to it after that is to close.

@@ -69,6 +69,18 @@ pub State is saved_state.Stored {
       rules.closes_proposals_once(before.register, register, tx.user_id, tx.role),
     )
     proved require kept_proposals
+
+    kept_adoption = tx.keeps_rule(
+      "a shade changes only by adopting an open proposal for it",
+      rules.new_shades_are_adopted(before.register, register),
+    )
+    proved require kept_adoption
+
+    kept_fit = tx.keeps_rule(
+      "a new shade is cleared against every neighbor",
+      rules.new_shades_fit(before.register, register),
+    )
+    proved require kept_fit
   }
 
   fn invariants(before: State, after: State, edit checks: saved_state.Checks) {

@@ -112,3 +112,18 @@ test "a proposal can't be edited or removed, and only the right person closes it
   expect is_allowed("kim", :keeper, db => force_close(edit db.register, "darker", outcome, "kim"))
     == (outcome == :declined)
 }
+
+// Kim gives Revenue a shade in the name of Dee's proposal, without any of the mutation's checks.
+fn force_adoption(edit register: Register, shade: Int, outcome: Outcome?, kims_verdict: Verdict?) {
+  if kims_verdict is some(verdict) { put_judgment(edit register, "kim", shade, orange, verdict) }
+  if outcome is some(ending) { force_close(edit register, "darker", ending, "kim") }
+  register.colors.put("revenue", Color { name: "Revenue", usage: "", shade, proposal_id: "darker" })
+}
+
+test "a shade changes only to the one proposed, by adopting it, once it's cleared" {
+  outcomes: List<Outcome?> = [none, :declined, :adopted]
+  verdicts: List<Verdict?> = [none, :alike, :distinct]
+  (shade, outcome, verdict) = (each(navy, navy + 1), outcomes[each(0..3)], verdicts[each(0..3)])
+  expect is_allowed("kim", :keeper, db => force_adoption(edit db.register, shade, outcome, verdict))
+    == (shade == navy and outcome == :adopted and verdict == :distinct)
+}

@@ -26,6 +26,7 @@ h1, h2, h3, p { overflow-wrap: anywhere }
 .color-card > div { display: grid; gap: .25rem; justify-items: start; padding: .75rem .875rem .875rem }
 
 .with-aside { display: grid; grid-template-columns: minmax(0, 5fr) minmax(0, 3fr); gap: 2.5rem; align-items: start }
+.aside-first { grid-template-columns: minmax(0, 3fr) minmax(0, 5fr) }
 @media (max-width: 52rem) { .with-aside { grid-template-columns: minmax(0, 1fr) } }
 
 /* Standings differ in lightness and outline as well as in hue. */
@@ -46,14 +47,14 @@ h1, h2, h3, p { overflow-wrap: anywhere }
 /* Pairs. */
 .tally { display: inline-flex; flex-wrap: wrap; gap: .375rem }
 .named-patch { display: inline-flex; align-items: center; gap: .4rem }
-.pair-patch { display: inline-flex; flex: none; gap: 2px }
+.pair-patch { display: inline-flex; flex: none; align-items: center; gap: 2px }
 .pair-patch .patch { width: 2rem; height: 2.25rem }
-.pair-list { padding: 0; list-style: none }
-.pair-list li { position: relative; display: flex; align-items: center; gap: .875rem; padding: .625rem .25rem; border-top: 1px solid var(--border) }
-.pair-list li:hover { background: var(--muted) }
-.pair-list li > div { display: grid; flex: 1; min-width: 0; overflow-wrap: anywhere }
-.pair-list a { color: inherit; font-weight: 500; text-decoration: none }
-.pair-list a::after { content: ""; position: absolute; inset: 0 }
+.link-list { padding: 0; list-style: none }
+.link-list li { position: relative; display: flex; align-items: center; gap: .875rem; padding: .625rem .25rem; border-top: 1px solid var(--border) }
+.link-list li:hover { background: var(--muted) }
+.link-list li > div { display: grid; flex: 1; min-width: 0; overflow-wrap: anywhere }
+.link-list a { color: inherit; font-weight: 500; text-decoration: none }
+.link-list a::after { content: ""; position: absolute; inset: 0 }
 
 /* Charts. */
 .chart-search { max-width: 22rem }
@@ -65,6 +66,11 @@ h1, h2, h3, p { overflow-wrap: anywhere }
 .chart-figure figcaption .patch { width: .7rem; height: .7rem; margin-inline-end: .3rem; border-radius: 2px; vertical-align: -1px }
 .framed { overflow: hidden; border: 1px solid var(--border); border-radius: .75rem }
 .color-picker { display: grid; gap: .375rem }
+
+/* Proposals. */
+.before-after { display: grid; grid-template-columns: 1fr 1fr; gap: .5rem; font-size: .8125rem }
+.before-after .patch { display: block; width: 100%; height: 6rem; margin-bottom: .375rem; border-radius: .5rem }
+.outlook { font-weight: 500 }
 
 /* Accounts. */
 .my-name { max-width: 9rem; overflow: hidden; text-overflow: ellipsis }

@@ -4,7 +4,7 @@ import server/backend { User }
 import ../share/shades { Shade }
 import ./account
 import ./clearing
-import ./pairs { Swatch, Tally }
+import ./pairs { Pair, Swatch, Tally }
 import ./register { Outcome, Proposal, Register }
 import ./state { State }
 import ./surroundings { Surroundings }
@@ -23,8 +23,20 @@ pub data ProposalCard {
   status: Status,
 }
 
-// `surroundings` is none once it's closed.
-pub data ProposalPage { card: ProposalCard, surroundings: Surroundings?, may_withdraw: Bool }
+pub data ClearedNeighbor { name: Text, shade: Shade, reviewers: List<Text> }
+
+pub data ProposalPage {
+  card: ProposalCard,
+
+  // These are for an open proposal. `nearby` has the open proposals for its neighbors.
+  surroundings: Surroundings? = none,
+  nearby: List<ProposalCard> = [],
+  cautions: List<Text> = [],
+  may_withdraw: Bool = false,
+
+  // This is for one that was adopted.
+  clearances: List<ClearedNeighbor> = [],
+}
 
 // The newest come first.
 export query list(user: User, db: State) -> List<ProposalCard> {
@@ -41,13 +53,40 @@ export query for_color(user: User, db: State, color_id: Text) -> List<ProposalCa
 export query one(user: User, db: State, id: Text) -> ProposalPage {
   proposal = find(db.register_for(user), id)
   card = card_of(db, user, id, proposal)
-  proposed = Swatch { ..card.change.color, shade: proposal.shade }
+  if proposal.closing is some(closing) {
+    clearances = closing.clearances.map(it => ClearedNeighbor {
+      name: it.name,
+      shade: it.shade,
+      reviewers: it.reviewer_ids.map(reviewer_id => account.name_of(db, reviewer_id)),
+    })
+
+    return ProposalPage { card, clearances }
+  }
+
+  around = surroundings.around(db, user, Swatch { ..card.change.color, shade: proposal.shade })
+  for_neighbors = around.pairs.flat_map(pair => for_color(user, db, pair.second.id))
   ProposalPage {
     card,
-    surroundings: if proposal.is_open() { surroundings.around(db, user, proposed) } else { none },
+    surroundings: around,
+    nearby: for_neighbors.filter(other => other.status is :open(_)),
+    cautions: cautions_about(around.pairs, proposal.author_id),
     may_withdraw: state.may_withdraw(user.id, proposal),
   }
 }
+
+// Where the evidence is thin. These pairs are still cleared, and the keeper decides.
+fn cautions_about(listed: [Pair], author_id: Str) -> List<Text> {
+  cleared = listed.filter(pair => pair.standing is :cleared)
+  by_author = cleared.filter(pair => pair.opinions.all(it => it.reviewer_id == author_id))
+  var cautions = List<Text>()
+  if not by_author.is_empty() {
+    cautions.push("Only its proposer has cleared it against {neighbor_names(by_author)}.")
+  }
+
+  cautions
+}
+
+fn neighbor_names(listed: [Pair]) -> Text { listed.map(pair => pair.second.name).join(", ") }
 
 pub fn find(register: Register, id: Str) -> Proposal {
   register.proposals.get(id) else fail calls.not_found("There's no such proposal.")

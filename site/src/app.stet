@@ -9,6 +9,8 @@ import ./layout { Layout, Logo }
 import ./pair_screen
 import ./palette_screen
 import ./people_screen
+import ./proposal_list
+import ./proposal_screen
 import ./reset_screens
 import ./sign_in { Welcome }
 

@@ -1,4 +1,4 @@
-// One color, with its neighbors and its charts.
+// One color, with its neighbors, its charts and the shades proposed for it.
 import calls
 import icons { Icon }
 import router
@@ -6,15 +6,18 @@ import widgets/dialog
 import ../../share/shades { hex }
 import ../../src/account
 import ../../src/palette { ColorPage }
+import ../../src/proposals
 import ./chart_cards { ChartGrid }
 import ./color_forms { EditColorDialog }
 import ./layout { Empty, Shell }
 import ./pair_list { PairList }
+import ./proposal_list { ProposalList }
 import ./standings { TallyBadges }
 import ./swatches { Patch }
 
 view ColorScreen(id: Text) at "/colors/{id}" in Shell {
   live color = await Server.palette.one(id)
+  live proposed = await Server.proposals.for_color(id)
   live me = await Server.account.me()
   live around = @color.surroundings
 
@@ -36,6 +39,10 @@ view ColorScreen(id: Text) at "/colors/{id}" in Shell {
     <PairList pairs={@around.pairs}/>
     <h2>"Charts"</h2>
     <ChartGrid cards={@around.charts}/>
+  }
+  if not @proposed.is_empty() {
+    <h2>"Proposals"</h2>
+    <ProposalList cards={@proposed}/>
   }
 }
 

@@ -38,6 +38,9 @@ pub view Shell(children: view()) in Layout {
         <a href="/charts" aria-current={current_in(["charts"])}>
           <Icon name={icons.chart_column}/>"Charts"
         </a>
+        <a href="/proposals" aria-current={current_in(["proposals"])}>
+          <Icon name={icons.pipette}/>"Proposals"
+        </a>
       </nav>
       <div class="row"><AccountMenu me={@me}/></div>
     </header>

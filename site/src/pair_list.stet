@@ -8,7 +8,7 @@ import ./swatches { PairPatch }
 pub fn pair_address(first: Shade, second: Shade) -> Href { "/pairs/{first.hex(6)}/{second.hex(6)}" }
 
 pub view PairList(pairs: [Pair]) {
-  <ul class="pair-list">
+  <ul class="link-list pair-list">
     for pair in pairs key "{pair.first.id} {pair.second.id}" {
       <li>
         <PairPatch first={pair.first.shade} second={pair.second.shade}/>

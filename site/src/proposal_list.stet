@@ -1,0 +1,71 @@
+// The list of proposals.
+import icons { Icon }
+import widgets/relative_time { RelativeTime }
+import ../../share/shades { hex }
+import ../../src/proposals { ProposalCard, Status }
+import ../../src/register { Outcome }
+import ./layout { Empty, Shell }
+import ./standings { StandingBadge, TallyBadges }
+import ./swatches { Patch }
+
+view ProposalsScreen() at "/proposals" in Shell {
+  live cards = await Server.proposals.list()
+  live open = @cards.filter(card => card.status is :open(_))
+  live closed = @cards.filter(card => card.status is :closed(_))
+
+  <title>"Proposals · Distinct"</title>
+  <header>
+    <hgroup>
+      <h1>"Proposals"</h1>
+      <p>"A keeper can adopt a new shade once it's cleared against every color beside it."</p>
+    </hgroup>
+  </header>
+  if @open.is_empty() {
+    <Empty title="No open proposals">
+      "A designer starts one from a color in the "<a href="/">"palette"</a>"."
+    </Empty>
+  } else {
+    <ProposalList cards={@open}/>
+  }
+  if not @closed.is_empty() {
+    <h2>"Closed"</h2>
+    <ProposalList cards={@closed}/>
+  }
+}
+
+pub view ProposalList(cards: [ProposalCard]) {
+  <ul class="link-list proposal-list">
+    for card in cards key card.change.id {
+      change = card.change
+      <li>
+        <span class="pair-patch">
+          <Patch shade={change.color.shade}/>
+          <Icon name={icons.arrow_right}/>
+          <Patch shade={change.shade}/>
+        </span>
+        <div>
+          <a href="/proposals/{change.id}">"{hex(change.shade)} for {change.color.name}"</a>
+          <small class="muted">"{card.author} · "<RelativeTime at={card.at} is_past={true}/></small>
+        </div>
+        <StatusBadge status={card.status}/>
+      </li>
+    }
+  </ul>
+}
+
+pub view StatusBadge(status: Status) {
+  match status {
+    :open(tally) if tally.clashing + tally.unjudged == 0 => <StandingBadge
+      standing={:cleared}
+      label="Ready to adopt"
+    />
+    :open(tally) => <TallyBadges tally={tally}/>
+    :closed(ending) => <span class="badge">{outcome_label(ending.outcome)}</span>
+  }
+}
+
+pub table outcome_label(outcome: Outcome) -> Str {
+  :adopted   => "Adopted"
+  :declined  => "Declined"
+  :withdrawn => "Withdrawn"
+}

@@ -1,0 +1,139 @@
+// One proposal: what it still needs, and the keeper's decision.
+import calls
+import widgets/dialog
+import widgets/relative_time { RelativeTime }
+import ../../share/shades { hex }
+import ../../src/account
+import ../../src/pairs { Tally }
+import ../../src/proposals { Ending, ProposalPage }
+import ../../src/proposing
+import ./layout { Field, Shell }
+import ./pair_list { pair_address }
+import ./proposal_list { ProposalList, StatusBadge, outcome_label }
+import ./stakes { BeforeAndAfter, ChartsAtStake, PairsAtStake }
+import ./swatches { PairPatch }
+
+view ProposalScreen(id: Text) at "/proposals/{id}" in Shell {
+  live proposal = await Server.proposals.one(id)
+  live me = await Server.account.me()
+  live card = @proposal.card
+  live change = @card.change
+
+  <title>"A new shade for {@change.color.name} · Distinct"</title>
+  <header>
+    <hgroup>
+      <h1>"A new shade for {@change.color.name}"</h1>
+      <p>"Proposed by {@card.author} · "<RelativeTime at={@card.at} is_past={true}/></p>
+    </hgroup>
+    <StatusBadge status={@card.status}/>
+  </header>
+  <div class="with-aside aside-first">
+    <aside class="card stack">
+      <BeforeAndAfter before={@change.color.shade} after={@change.shade}/>
+      if not @card.reason.is_blank() { <p><q>{@card.reason}</q></p> }
+      match @card.status {
+        :open(tally) => <Decision proposal={@proposal} tally={tally} may_keep={@me.may_keep}/>
+        :closed(ending) => <EndingNote ending={ending}/>
+      }
+    </aside>
+    <div class="stack">
+      if @proposal.surroundings is some(around) { <PairsAtStake pairs={around.pairs}/> }
+      if not @proposal.clearances.is_empty() { <Clearances proposal={@proposal}/> }
+      if not @proposal.nearby.is_empty() {
+        <h2>"Neighbors that may change"</h2>
+        <p class="muted">
+          "If one of these is adopted first, this shade has to be cleared against it."
+        </p>
+        <ProposalList cards={@proposal.nearby}/>
+      }
+    </div>
+  </div>
+  if @proposal.surroundings is some(around) { <ChartsAtStake cards={around.charts}/> }
+}
+
+view Decision(proposal: ProposalPage, tally: Tally, may_keep: Bool) {
+  live id = proposal.card.change.id
+  live decision = calls.deciding_on(proposal.card.change)
+  var is_declining = false
+
+  <p class="outlook" role="status">{outlook(tally)}</p>
+  for caution in proposal.cautions { <p class="alert warning">{caution}</p> }
+  <div class="row">
+    if may_keep {
+      <button
+        class="primary"
+        disabled={tally.clashing + tally.unjudged > 0}
+        on.click={await Server.proposing.adopt(@decision.seen)}
+      >
+        "Adopt this shade"
+      </button>
+      <button on.click={@is_declining = true}>"Decline"</button>
+    }
+    if proposal.may_withdraw {
+      <button
+        on.click={
+          if await dialog.confirm("Withdraw this proposal?", accept: "Withdraw it") {
+            await Server.proposing.withdraw(@id)
+          }
+        }
+      >
+        "Withdraw"
+      </button>
+    }
+  </div>
+  if @is_declining {
+    <DeclineDialog id={@id} on.close={@is_declining = false}/>
+  }
+}
+
+fn outlook(tally: Tally) -> Text {
+  total = tally.cleared + tally.unjudged + tally.clashing
+  progress = "{tally.cleared} of {total.with_noun("pair", "pairs")} cleared."
+  if total == 0 { return "A keeper can adopt it." }
+  if tally.clashing > 0 {
+    return "{progress} It can't be adopted while a pair is too alike."
+  }
+
+  if tally.unjudged > 0 {
+    "{progress} It's waiting for reviewers."
+  } else {
+    "{progress} A keeper can adopt it."
+  }
+}
+
+view DeclineDialog(id: Text, on.close) {
+  <dialog.Dialog aria-label="Decline this proposal" on.close={on.close()}>
+    <h2>"Decline this proposal"</h2>
+    <form on.submit={await Server.proposing.decline(id, form)}>
+      <Field label="Why (optional)" name="note" autocomplete="off"/>
+      <footer>
+        <button type="button" on.click={on.close()}>"Cancel"</button>
+        <button class="primary">"Decline it"</button>
+      </footer>
+    </form>
+  </dialog.Dialog>
+}
+
+view EndingNote(ending: Ending) {
+  <p class="outlook" role="status">
+    "{outcome_label(ending.outcome)} by {ending.by} · "<RelativeTime at={ending.at} is_past={true}/>
+  </p>
+  if not ending.note.is_blank() { <p><q>{ending.note}</q></p> }
+}
+
+view Clearances(proposal: ProposalPage) {
+  shade = proposal.card.change.shade
+
+  <h2>"Its neighbors when it was adopted"</h2>
+  <ul class="link-list clearances">
+    for neighbor in proposal.clearances key neighbor.name {
+      <li>
+        <PairPatch first={shade} second={neighbor.shade}/>
+        <div>
+          <a href={pair_address(shade, neighbor.shade)}>"{neighbor.name}, {hex(neighbor.shade)}"</a>
+          <small class="muted">"Cleared by {neighbor.reviewers.join(", ")}"</small>
+        </div>
+      </li>
+    }
+  </ul>
+}

@@ -1,0 +1,116 @@
+import test_tabs { css }
+import server/scenarios { becomes_true, wait }
+import ./helpers {
+  add_chart, add_color, adopt, blue, finance, green, navy, orange, propose, say, shade_of,
+}
+import ./main { play }
+
+with scenarios
+
+test "a proposal's screen sorts its pairs, and draws the charts at stake in the new shade"
+    with test_tabs {
+  play(() => {
+    team = finance()
+    _ = add_chart(team.dee, "Taxes", [team.cost, team.margin, add_color(team.dee, "Tax", 0x777777)])
+    _ = add_chart(team.dee, "Growth", [team.revenue, team.margin])
+    _ = propose(team.dee, team.cost, navy)
+    say(team.ray, navy, blue, :alike)
+    say(team.ray, navy, green, :distinct)
+    tab = team.ray.open_tab("/proposals")
+    expect tab.texts(css(".proposal-list .badge")) == ["1 too alike", "1 to judge"]
+    tab.click("#0B3C6F for Cost")
+    expect tab.texts(css(".before-after p")) == ["From #FF7F0E", "To #0B3C6F"]
+    expect tab.texts(css(".pair-group"))
+      == ["Too alike (1)", "Needs fresh judgment (1)", "Already cleared (1)"]
+    expect tab.texts(css(".pair-list a")) == ["Cost and Revenue", "Cost and Tax", "Cost and Margin"]
+    expect tab.is_visible("1 of 3 pairs cleared. It can't be adopted while a pair is too alike.")
+    expect tab.texts(css(".chart-card h2")) == ["Profit", "Spending", "Taxes"]
+    expect tab.texts(css(".chart-card .badge")) == ["1 too alike", "All cleared", "1 to judge"]
+    expect tab.attribute(css(".chart-card:first-child g:last-child"), "fill") == "#0b3c6fff"
+    expect not tab.is_visible(each("Adopt this shade", "Decline", "Withdraw"))
+  })
+}
+
+test "a keeper adopts a shade once it's cleared, and the record stays as it was then"
+    with test_tabs {
+  play(() => {
+    team = finance()
+    tab = team.kim.open_tab("/proposals/{propose(team.dee, team.revenue, navy)}")
+    expect tab.is_disabled("Adopt this shade")
+    say(team.ray, navy, orange, :distinct)
+    expect becomes_true(20s, () => tab.is_enabled("Adopt this shade"))
+    tab.set_network(each(:ok, :lost_reply(1)))
+    tab.click("Adopt this shade")
+    wait(45s)
+    expect tab.has_text(css(".outlook"), "Adopted by kim")
+
+    say(team.dee, navy, orange, :alike)
+    tab.reload()
+    expect tab.texts(css(".before-after p")) == ["From #1F77B4", "To #0B3C6F"]
+    expect tab.texts(css(".clearances a")) == ["Cost, #FF7F0E"] and tab.is_visible("Cleared by ray")
+    tab.visit("/colors/{team.revenue}")
+    expect tab.texts(css(".color-header code")) == ["#0B3C6F"]
+    expect tab.texts(css(".pair-list .badge")) == ["Too alike"]
+    expect tab.texts(css(".proposal-list .badge")) == ["Adopted"]
+  })
+}
+
+test "an objection that overtakes the keeper's click stops the adoption" with test_tabs {
+  play(() => {
+    team = finance()
+    say(team.dee, navy, orange, :distinct)
+    tab = team.kim.open_tab("/proposals/{propose(team.dee, team.revenue, navy)}")
+    tab.set_network(:late_request(2s))
+    tab.click("Adopt this shade")
+    say(team.ray, navy, orange, :alike)
+    expect becomes_true(
+      10s,
+      () => tab.is_visible("As things stand now, #0B3C6F isn't cleared against Cost."),
+    )
+    expect shade_of(team.ray, team.revenue) == blue
+  })
+}
+
+test "a proposal that was ready needs a fresh judgment after its neighbor changes" with test_tabs {
+  play(() => {
+    team = finance()
+    for other in [blue, green] { say(team.ray, 0xAA0000, other, :distinct) }
+    say(team.ray, navy, orange, :distinct)
+    (redder, _) = (propose(team.dee, team.cost, 0xAA0000), propose(team.dee, team.margin, 0x00AA00))
+    tab = team.kim.open_tab("/proposals/{propose(team.dee, team.revenue, navy)}")
+    expect tab.is_enabled("Adopt this shade")
+    expect tab.texts(css(".proposal-list a")) == ["#AA0000 for Cost"]
+    adopt(team.kim, redder)
+    expect becomes_true(
+      20s,
+      () => tab.is_visible("0 of 1 pair cleared. It's waiting for reviewers."),
+    )
+  })
+}
+
+test "the keeper is told when a pair rests on the proposer's word alone" with test_tabs {
+  play(() => {
+    team = finance()
+    for other in [blue, green] { say(team.dee, navy, other, :distinct) }
+    say(team.ray, navy, green, :distinct)
+    tab = team.kim.open_tab("/proposals/{propose(team.dee, team.cost, navy)}")
+    expect tab.is_visible("Only its proposer has cleared it against Revenue.")
+  })
+}
+
+test "one proposal is withdrawn, and another is declined with a reason" with test_tabs {
+  play(() => {
+    team = finance()
+    dee = team.dee.open_tab("/proposals/{propose(team.dee, team.cost, navy)}")
+    dee.click("Withdraw")
+    dee.click("Withdraw it")
+    kim = team.kim.open_tab("/proposals/{propose(team.dee, team.revenue, navy)}")
+    kim.click("Decline")
+    kim.type("Why (optional)", "Off brand")
+    kim.click("Decline it")
+    expect kim.is_visible("Off brand")
+    kim.visit("/proposals")
+    expect kim.is_visible("No open proposals")
+    expect kim.texts(css(".proposal-list .badge")) == ["Declined", "Withdrawn"]
+  })
+}

@@ -1,5 +1,6 @@
 import tasks
-import server/scenarios
+import test_tabs { css }
+import server/scenarios { wait }
 import ./helpers {
   add_chart, add_color, adopt, blue, finance, green, navy, orange, propose, say, shade_of,
 }
@@ -132,5 +133,31 @@ test "an adoption is saved whole and once, even if the server crashes or its dis
     card = team.ray.send(Server.proposals.one(id)).card
     expect card.status is :closed(ending) and ending.outcome == :adopted
     expect card.change.color.shade == blue and shade_of(team.ray, team.revenue) == navy
+  })
+}
+
+// ## Through the page
+
+test "a designer tries shades, and proposes one once, whatever the network does" with test_tabs {
+  play(() => {
+    team = finance()
+    say(team.ray, green, orange, :alike)
+    tab = team.dee.open_tab("/colors/{team.revenue}")
+    tab.click("Propose a shade")
+    tab.click("Propose it")
+    expect tab.is_visible("Revenue is already #1F77B4.")
+    for (shade, standing) in [
+      ("#2ca02c", "Too alike"), ("ff7f0e", "Same shade"), ("#0B3C6F", "Needs judgment"),
+    ] {
+      tab.type("New shade", shade)
+      expect tab.texts(css(".pair-list .standing")) == [standing]
+    }
+
+    tab.type("Why (optional)", "For print")
+    tab.set_network(each(:lost_request(1), :lost_reply(1), :repeat(5s)))
+    tab.click("Propose it")
+    wait(45s)
+    expect tab.is_visible("A new shade for Revenue") and tab.is_visible("For print")
+    expect team.ray.send(Server.proposals.list()).map(card => card.change.shade) == [navy]
   })
 }

@@ -11,6 +11,7 @@ import ./palette_screen
 import ./people_screen
 import ./proposal_list
 import ./proposal_screen
+import ./propose_screen
 import ./reset_screens
 import ./sign_in { Welcome }
 

@@ -68,6 +68,7 @@ view ColorButtons(color: ColorPage) {
       <button class="ghost" on.click={remove()}>"Remove"</button>
     }
     <button on.click={@is_editing = true}><Icon name={icons.pencil}/>"Edit"</button>
+    <a class="button primary" href="/colors/{color.swatch.id}/propose">"Propose a shade"</a>
   </div>
   if @is_editing {
     <EditColorDialog id={color.swatch.id} label={color.label} on.close={@is_editing = false}/>

@@ -1,0 +1,60 @@
+// Where a designer tries shades for a color, and sees what each would need before proposing it.
+import calls
+import router
+import ../../share/shades
+import ../../src/account
+import ../../src/pairs { Swatch }
+import ../../src/palette
+import ../../src/proposing
+import ./layout { Field, Shell }
+import ./stakes { BeforeAndAfter, ChartsAtStake, PairsAtStake }
+import ./swatches { ShadeField, entered_shade }
+
+view ProposeScreen(id: Text) at "/colors/{id}/propose" in Shell {
+  live saved = await Server.palette.one(id)
+  live me = await Server.account.me()
+  live color = @saved.swatch
+  var text = shades.hex(@saved.swatch.shade)
+  live shade = shades.parse(@text) else @color.shade
+  live latest = Server.proposing.preview(id, @shade)
+  live preview = calls.keep_previous(@latest)
+  live around = @preview.value else @saved.surroundings
+
+  <title>"Try a shade for {@color.name} · Distinct"</title>
+  <header>
+    <hgroup>
+      <h1>"Try a shade for {@color.name}"</h1>
+      <p>
+        "Earlier judgments of the same shades still count. Nothing is saved until you propose it."
+      </p>
+    </hgroup>
+  </header>
+  <div class="with-aside aside-first">
+    <aside class="card stack">
+      <BeforeAndAfter before={@color.shade} after={@shade}/>
+      <ProposalForm color={@color} text={edit @text} may_design={@me.may_design}/>
+    </aside>
+    <div class="stack"><PairsAtStake pairs={@around.pairs}/></div>
+  </div>
+  <ChartsAtStake cards={@around.charts}/>
+}
+
+view ProposalForm(color: Swatch, edit text: Text, may_design: Bool) {
+  <form
+    on.submit={
+      id = await Server.proposing.propose(color.id, entered_shade(@text), form)
+      router.push("/proposals/{id}")
+    }
+  >
+    <ShadeField label="New shade" text={edit @text}/>
+    if may_design {
+      <Field label="Why (optional)" name="reason" autocomplete="off"/>
+      <footer>
+        <button type="button" on.click={router.push("/colors/{color.id}")}>"Cancel"</button>
+        <button class="primary">"Propose it"</button>
+      </footer>
+    } else {
+      <p class="muted">"Only a designer can propose it."</p>
+    }
+  </form>
+}

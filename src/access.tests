@@ -39,6 +39,7 @@ const beyond_reviewers = """
   /_calls/charts/list /_calls/charts/one
   /_calls/overview/*
   /_calls/proposals/* /_calls/proposing/preview /_calls/proposing/withdraw
+  /_calls/review/*
   """
 
 // This is called twice, on one server.

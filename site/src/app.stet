@@ -13,6 +13,7 @@ import ./proposal_list
 import ./proposal_screen
 import ./propose_screen
 import ./reset_screens
+import ./review_screen
 import ./sign_in { Welcome }
 
 const config = site.Config {}

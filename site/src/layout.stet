@@ -6,6 +6,7 @@ import widgets/dialog
 import widgets/menus
 import widgets/toasts
 import ../../src/account
+import ../../src/review
 import ./sign_in { SignInAgain }
 
 // Goes around every screen.
@@ -41,11 +42,21 @@ pub view Shell(children: view()) in Layout {
         <a href="/proposals" aria-current={current_in(["proposals"])}>
           <Icon name={icons.pipette}/>"Proposals"
         </a>
+        if @me.role != :waiting { <ReviewLink/> }
       </nav>
       <div class="row"><AccountMenu me={@me}/></div>
     </header>
     <main class="flow">children()</main>
   </div>
+}
+
+view ReviewLink() {
+  live count = Server.review.queue_size()
+
+  <a href="/review" aria-current={current_in(["review", "pairs"])}>
+    <Icon name={icons.eye}/>"Review"
+    if @count is some(count) and count > 0 { <span class="badge primary">{count}</span> }
+  </a>
 }
 
 view AccountMenu(me: account.Me) {

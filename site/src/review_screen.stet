@@ -1,0 +1,127 @@
+// Where someone judges the pairs that are waiting for them, one at a time.
+import calls { Seen }
+import widgets/shortcuts { Command }
+import ../../src/judging { Ballot }
+import ../../src/register { Verdict }
+import ../../src/review { Question }
+import ./drawings { PairDrawing }
+import ./layout { Empty, Shell }
+import ./pair_list { pair_address }
+import ./standings { VerdictIcon, verdict_words }
+import ./swatches { PairPatch }
+
+type Answer = judge(Verdict) | skip
+
+const commands: List<Command<Answer>> = [
+  Command { id: :judge(:distinct), label: "I {verdict_words(:distinct)}", keys: "y" },
+  Command { id: :judge(:alike), label: "I {verdict_words(:alike)}", keys: "n" },
+  Command { id: :skip, label: "Skip", keys: "s" },
+]
+
+view ReviewScreen() at "/review" in Shell {
+  live queue = await Server.review.queue()
+  var skipped: List<Text> = []
+  var listener = shortcuts.Listener()
+  var last_answer: Ballot? = none
+
+  // The pair that they're looking at keeps its place, however others' work reorders the queue.
+  var looking_at = ""
+  live waiting = @queue.filter(question => not @skipped.has(question.id))
+  live current = @waiting.first_where(question => question.id == @looking_at) else @waiting.first()
+
+  // A pair takes no answer at first, so that a double click can't judge one that they haven't seen.
+  task settle {
+    restart on @current?.id
+
+    await sleep(400ms)
+    @looking_at = @current?.id else ""
+  }
+
+  action give(answer: Answer) {
+    skip if running
+
+    question = copy (@current else return)
+    if question.id != @looking_at { return }
+    :judge(verdict) = answer else return @skipped.push(question.id)
+    blank = Ballot { first: question.first, second: question.second }
+    await Server.judging.judge(Seen.of(blank), verdict, "")
+    @last_answer = Ballot { ..blank, verdict }
+  }
+
+  <title>"Review · Distinct"</title>
+  <div
+    class="review stack"
+    on.keydown={
+      if @listener.press(event, commands) is some(answer) and not event.repeat { give(answer) }
+    }
+  >
+    <hgroup>
+      <h1>"Can you tell these apart?"</h1>
+      <p>"Answer for your own eyes, as you'd read a chart. Nobody can overrule you."</p>
+    </hgroup>
+    if @current is some(question) {
+      <QuestionCard question={question} left={@waiting.size} on.answer={give(value)}/>
+    } else if @queue.is_empty() {
+      <Empty title="You're all caught up">
+        "New pairs appear here when a shade is proposed or a chart changes."
+      </Empty>
+    } else {
+      <Empty title="Only skipped pairs are left">
+        <button on.click={@skipped = []}>"Look at them again"</button>
+      </Empty>
+    }
+    if @last_answer is some(ballot) {
+      <LastAnswer
+        ballot={ballot}
+        on.undo={
+          @last_answer = none
+          @looking_at = ""
+        }
+      />
+    }
+  </div>
+}
+
+view QuestionCard(question: Question, left: Int, on.answer: Answer) {
+  <div class="row">
+    <span class="badge">
+      if question.is_for_proposal { "Part of a proposal" } else { "In use today" }
+    </span>
+    <span class="muted end" role="status">"{left.with_noun("pair", "pairs")} left"</span>
+  </div>
+  <PairDrawing first={question.first} second={question.second}/>
+  <div class="verdicts">
+    for command in commands key command.keys {
+      <button
+        aria-label={command.label}
+        class.ghost={command.id is :skip}
+        on.click={on.answer(command.id)}
+      >
+        if command.id is :judge(verdict) { <VerdictIcon verdict={verdict}/> }
+        {command.label}
+        <span class="wide-only"><shortcuts.KeyCaps keys={command.keys}/></span>
+      </button>
+    }
+  </div>
+}
+
+view LastAnswer(ballot: Ballot, on.undo) {
+  verdict = ballot.verdict else return
+
+  <div class="row last-answer">
+    <PairPatch first={ballot.first} second={ballot.second}/>
+    <span>"You {verdict_words(verdict)}."</span>
+    <a class="button ghost small end" href={pair_address(ballot.first, ballot.second)}>
+      "Add a note"
+    </a>
+    <button
+      class="ghost small"
+      on.click={
+        await Server.judging.take_back(Seen.of(ballot))
+        await on.undo()
+      }
+    >
+      "Undo"
+    </button>
+  </div>
+}

@@ -6,6 +6,7 @@
 code { padding: 0; border: 0; background: none; color: var(--muted-foreground); font-size: .8125rem }
 h1, h2, h3, p { overflow-wrap: anywhere }
 .logo { width: 1.5rem; height: 1.5rem }
+nav .badge { border-radius: 1rem; background: var(--foreground); color: var(--background) }
 
 /* Shades keep their exact color on paper and in a high-contrast mode. */
 .patch, .drawing { forced-color-adjust: none; print-color-adjust: exact }
@@ -17,6 +18,8 @@ h1, h2, h3, p { overflow-wrap: anywhere }
 .tile { position: relative; overflow: hidden; border: 1px solid var(--border); border-radius: .75rem; background: var(--card) }
 .tile:hover { border-color: var(--muted-foreground) }
 .tile h2 { font-size: 1rem }
+.tile :is(h2, p) { margin: 0 }
+.tile .tally { margin-top: .375rem }
 .tile h2 a { color: inherit; text-decoration: none }
 .tile h2 a::after { content: ""; position: absolute; inset: 0 }
 
@@ -42,13 +45,18 @@ h1, h2, h3, p { overflow-wrap: anywhere }
 .verdicts { display: grid; grid-template-columns: repeat(auto-fit, minmax(14rem, 1fr)); gap: .75rem }
 .verdicts button { width: 100%; min-height: 3rem; font-size: 1rem }
 .verdicts [aria-pressed=true] { background: var(--foreground); color: var(--background) }
+.review { width: 100%; max-width: 42rem; margin-inline: auto }
+@media (min-width: 44rem) { .review .verdicts { grid-template-columns: 1fr 1fr auto } }
+.opinion p { margin: 0 0 .125rem }
 .opinion { display: grid; grid-template-columns: auto 1fr auto; gap: .75rem; align-items: start }
 
 /* Pairs. */
 .tally { display: inline-flex; flex-wrap: wrap; gap: .375rem }
-.named-patch { display: inline-flex; align-items: center; gap: .4rem }
+.named-patch { display: inline-flex; align-items: center; gap: .5rem; vertical-align: middle }
 .pair-patch { display: inline-flex; flex: none; align-items: center; gap: 2px }
 .pair-patch .patch { width: 2rem; height: 2.25rem }
+td .pair-patch .patch { width: 1.625rem; height: 1.625rem }
+.stack > .link-list { margin-top: -.5rem }
 .link-list { padding: 0; list-style: none }
 .link-list li { position: relative; display: flex; align-items: center; gap: .875rem; padding: .625rem .25rem; border-top: 1px solid var(--border) }
 .link-list li:hover { background: var(--muted) }
@@ -70,7 +78,7 @@ h1, h2, h3, p { overflow-wrap: anywhere }
 /* Proposals. */
 .before-after { display: grid; grid-template-columns: 1fr 1fr; gap: .5rem; font-size: .8125rem }
 .before-after .patch { display: block; width: 100%; height: 6rem; margin-bottom: .375rem; border-radius: .5rem }
-.outlook { font-weight: 500 }
+.outlook { font-weight: 600 }
 
 /* Accounts. */
 .my-name { max-width: 9rem; overflow: hidden; text-overflow: ellipsis }

@@ -4,6 +4,7 @@ import server/backend { Tx, User }
 import ../share/shades { Shade }
 import ./account
 import ./clearing { Standing }
+import ./pairs
 import ./register { Judgment, Register, Remark, Verdict, judgment_key }
 import ./state { State }
 
@@ -12,7 +13,13 @@ import ./state { State }
 pub data Ballot { first: Shade, second: Shade, verdict: Verdict? = none, note: Text = "" }
 
 pub data Opinion { key reviewer_id: Text, reviewer: Text, verdict: Verdict, note: Text, at: Moment }
-pub data PairRecord { ballot: Ballot, standing: Standing, opinions: List<Opinion> }
+
+pub data PairRecord {
+  ballot: Ballot,
+  standing: Standing,
+  opinions: List<Opinion>,
+  places: List<Text>,
+}
 
 export query record(user: User, db: State, first: Text, second: Text) -> PairRecord {
   register = db.register_for(user)
@@ -22,7 +29,15 @@ export query record(user: User, db: State, first: Text, second: Text) -> PairRec
     ballot: ballot_of(register, user.id, a, b),
     standing: clearing.standing(register, a, b),
     opinions: opinions_of(db, user, a, b),
+    places: places_of(register, a, b),
   }
+}
+
+// Where two shades appear together today.
+fn places_of(register: Register, a: Shade, b: Shade) -> List<Text> {
+  pairs.meetings(register)
+    .filter(it => [(a, b), (b, a)].has((it.first.shade, it.second.shade)))
+    .map(it => "{it.first.name} and {it.second.name}, in {it.chart_names.join(", ")}")
 }
 
 // Objections come first, and otherwise the oldest does.

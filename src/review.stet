@@ -1,9 +1,10 @@
-// The pairs that are waiting for one person's judgment.
+// The pairs that are waiting for one person's judgment, and those that they've judged.
+import fields
 import server/backend { User }
-import ../share/shades { Shade }
+import ../share/shades { Shade, hex }
 import ./clearing { Standing }
 import ./pairs
-import ./register { Register, judgment_key }
+import ./register { Judgment, Register, Verdict, judgment_key }
 import ./state { State }
 
 // This leaves out the colors' names and what others have said, which could sway the reviewer.
@@ -19,6 +20,36 @@ export query queue(user: User, db: State) -> List<Question> {
 
 export query queue_size(user: User, db: State) -> Int {
   unanswered(db.register_for(user), user.id).size
+}
+
+pub data OwnJudgment {
+  shades: Text,
+  first: Shade,
+  second: Shade,
+  verdict: Verdict,
+  note: Text,
+  at: Moment,
+}
+
+pub OwnJudgment is fields.Fields
+
+export query my_judgments(user: User, db: State) -> List<OwnJudgment> {
+  var own = List<OwnJudgment>()
+  for row in db.register_for(user).judgments.all() {
+    (first, second, reviewer_id) = row.key()
+    if reviewer_id != user.id { continue }
+    Judgment { verdict, note, at, .. } = row.value()
+    own.push(OwnJudgment {
+      shades: "{hex(first)} and {hex(second)}",
+      first,
+      second,
+      verdict,
+      note,
+      at,
+    })
+  }
+
+  own
 }
 
 // The lowest goes first. A proposal's cleared pair is urgent, since it may soon be adopted.

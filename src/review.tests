@@ -67,3 +67,23 @@ test "an answer goes to the pair that was seen, despite a new proposal or a doub
     expect tab.is_visible("2 pairs left") and drawn(tab) == [navy, orange]
   })
 }
+
+test "a reviewer looks back over their own judgments, and adds a note to one" with test_tabs {
+  play(() => {
+    team = finance()
+    say(team.ray, blue, orange, :distinct)
+    say(team.dee, blue, green, :distinct)
+    wait(1m)
+    say(team.ray, orange, green, :alike)
+    tab = team.ray.open_tab("/review/mine")
+    expect tab.texts(css("tbody a")) == ["#2CA02C and #FF7F0E", "#1F77B4 and #FF7F0E"]
+    expect tab.texts(css("tbody td:nth-child(2)"))
+      == ["I can't tell them apart", "I can tell them apart"]
+    tab.click("#2CA02C and #FF7F0E")
+    expect tab.texts(css(".uses li")) == ["Cost and Margin, in Spending"]
+    tab.type("Note (optional)", "Both look olive")
+    tab.click("Save note")
+    ballot = record_of(team.ray, green, orange).ballot
+    expect ballot.verdict == :alike and ballot.note == "Both look olive"
+  })
+}

@@ -6,6 +6,7 @@ import ./account_screen
 import ./chart_screens
 import ./color_screen
 import ./layout { Layout, Logo }
+import ./my_judgments_screen
 import ./pair_screen
 import ./palette_screen
 import ./people_screen

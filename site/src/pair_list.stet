@@ -7,6 +7,14 @@ import ./swatches { PairPatch }
 
 pub fn pair_address(first: Shade, second: Shade) -> Href { "/pairs/{first.hex(6)}/{second.hex(6)}" }
 
+// The first cell of a table's row, which links the whole row to the pair.
+pub view PairLink(first: Shade, second: Shade, label: Str) {
+  <a class="row-link named-patch" href={pair_address(first, second)}>
+    <PairPatch first={first} second={second}/>
+    {label}
+  </a>
+}
+
 pub view PairList(pairs: [Pair]) {
   <ul class="link-list pair-list">
     for pair in pairs key "{pair.first.id} {pair.second.id}" {

@@ -35,6 +35,12 @@ view PairScreen(first: Text, second: Text) at "/pairs/{first}/{second}" in Shell
       <h2>"On record"</h2>
       if @record.opinions.is_empty() { <p class="muted">"Nobody has judged this pair yet."</p> }
       for opinion in @record.opinions { <OpinionRow opinion={opinion}/> }
+      if not @record.places.is_empty() {
+        <h2>"In use as"</h2>
+        <ul class="uses">
+          for place in @record.places { <li>{place}</li> }
+        </ul>
+      }
     </aside>
   </div>
 }
@@ -42,8 +48,13 @@ view PairScreen(first: Text, second: Text) at "/pairs/{first}/{second}" in Shell
 view BallotForm(ballot: Ballot) {
   live decision = calls.deciding_on(ballot)
 
-  // Enter in the note does nothing, since it mustn't choose a verdict for them.
-  <form on.submit={}>
+  // Enter in the note keeps their verdict, and never chooses one for them.
+  <form
+    on.submit={
+      verdict = ballot.verdict else fail calls.invalid("Choose an answer to save your note with.")
+      await Server.judging.judge(@decision.seen, verdict, form)
+    }
+  >
     <Field
       label="Note (optional)"
       name="note"
@@ -64,16 +75,17 @@ view BallotForm(ballot: Ballot) {
       }
     </div>
     if ballot.verdict is not none {
-      <p class="muted">
-        "Only you can change your answer. "
+      <div class="row">
+        <span class="muted">"Only you can change your answer."</span>
+        <button class="ghost small end">"Save note"</button>
         <button
           type="button"
-          class="link"
+          class="ghost small"
           on.click={await Server.judging.take_back(@decision.seen)}
         >
           "Take back my judgment"
         </button>
-      </p>
+      </div>
     }
   </form>
 }

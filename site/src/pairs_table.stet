@@ -2,9 +2,8 @@
 import extra/data_table { DataTable, FilterOption }
 import ../../src/clearing { Standing }
 import ../../src/overview
-import ./pair_list { pair_address }
+import ./pair_list { PairLink }
 import ./standings { StandingBadge, standing_label }
-import ./swatches { PairPatch }
 
 pub view PairsTable() {
   live rows = Server.overview.pair_rows()
@@ -22,10 +21,7 @@ pub view PairsTable() {
   <DataTable table={@table} label="Pairs in use" empty="No two colors share a chart yet.">
     view cell(row, field) {
       match field {
-        "names" => <a class="row-link named-patch" href={pair_address(row.first, row.second)}>
-          <PairPatch first={row.first} second={row.second}/>
-          {row.names}
-        </a>
+        "names" => <PairLink first={row.first} second={row.second} label={row.names}/>
         "standing" => <StandingBadge standing={row.standing}/>
         else => "{@table.cell_text(row, field)}"
       }

@@ -40,10 +40,10 @@ view ProposalScreen(id: Text) at "/proposals/{id}" in Shell {
       if @proposal.surroundings is some(around) { <PairsAtStake pairs={around.pairs}/> }
       if not @proposal.clearances.is_empty() { <Clearances proposal={@proposal}/> }
       if not @proposal.nearby.is_empty() {
-        <h2>"Neighbors that may change"</h2>
-        <p class="muted">
-          "If one of these is adopted first, this shade has to be cleared against it."
-        </p>
+        <hgroup>
+          <h2>"Neighbors that may change"</h2>
+          <p>"If one of these is adopted first, this shade has to be cleared against it."</p>
+        </hgroup>
         <ProposalList cards={@proposal.nearby}/>
       }
     </div>

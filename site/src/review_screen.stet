@@ -79,6 +79,7 @@ view ReviewScreen() at "/review" in Shell {
         }
       />
     }
+    <a href="/review/mine">"Your judgments so far"</a>
   </div>
 }
 

@@ -27,6 +27,22 @@ pub fn State.register_to(edit self, work: Work, rank: Int) -> edit Register fail
   @register
 }
 
+// This is about someone's health, so no role can see it unless they share it.
+pub fn State.vision_of(self, person_id: Str, seen_by: User?) -> VisionProfile? {
+  claim if result is some(shown) { shown.is_shared or seen_by?.id == person_id }
+
+  stored = try @visions.get(person_id)
+  profile = try stored.read(private_rows.read_as(person_id))
+  if profile.is_shared or seen_by?.id == person_id { profile } else { none }
+}
+
+pub fn State.set_own_vision(edit self, tx: Tx, profile: VisionProfile?) {
+  match profile {
+    some(chosen) => @visions.put(tx.user_id, Private(tx.user_id, chosen))
+    none => @visions.remove(tx.user_id)
+  }
+}
+
 pub fn may_withdraw(user_id: Str, proposal: Proposal) -> Bool { proposal.author_id == user_id }
 
 // Keepers let in reviewers and designers, and only an admin can give a higher role.

@@ -30,7 +30,8 @@ test "only keepers can tell what a member's email address is" with scenarios {
 // Each of these lists what a role may use after `except`, so a route that's added later has to be
 // listed here, or else refuse them.
 const beyond_waiting = """
-  /_calls/* except /_calls/account/* /_calls/reset/* /_calls/session /_calls/sign_out
+  /_calls/* except /_calls/account/* /_calls/visions/* /_calls/reset/*
+  /_calls/session /_calls/sign_out
   """
 
 const beyond_reviewers = """

@@ -2,6 +2,7 @@
 import calls { Seen }
 import server/backend { Tx, User }
 import ../share/shades { Shade }
+import ../share/vision { Vision }
 import ./account
 import ./clearing { Standing }
 import ./pairs
@@ -12,7 +13,14 @@ import ./state { State }
 // request can't undo something that they've said since.
 pub data Ballot { first: Shade, second: Shade, verdict: Verdict? = none, note: Text = "" }
 
-pub data Opinion { key reviewer_id: Text, reviewer: Text, verdict: Verdict, note: Text, at: Moment }
+pub data Opinion {
+  key reviewer_id: Text,
+  reviewer: Text,
+  vision: Vision?,
+  verdict: Verdict,
+  note: Text,
+  at: Moment,
+}
 
 pub data PairRecord {
   ballot: Ballot,
@@ -45,6 +53,7 @@ pub fn opinions_of(db: State, user: User, a: Shade, b: Shade) -> List<Opinion> {
   opinions = clearing.judgments_of(db.register_for(user), a, b).map(judgment => Opinion {
     reviewer_id: judgment.reviewer_id,
     reviewer: account.name_of(db, judgment.reviewer_id),
+    vision: db.vision_of(judgment.reviewer_id, seen_by: none)?.kind,
     verdict: judgment.verdict,
     note: judgment.note,
     at: judgment.at,

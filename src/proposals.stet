@@ -83,6 +83,12 @@ fn cautions_about(listed: [Pair], author_id: Str) -> List<Text> {
     cautions.push("Only its proposer has cleared it against {neighbor_names(by_author)}.")
   }
 
+  unseen = cleared.filter(pair => pair.opinions.all(it => it.vision is none | some(:typical)))
+  if not unseen.is_empty() {
+    names = neighbor_names(unseen)
+    cautions.push("Nobody who has said they're colorblind has judged it against {names}.")
+  }
+
   cautions
 }
 

@@ -5,8 +5,10 @@ part access
 import calls
 import server/backend { User }
 import server/members
+import server/private_rows { Private }
 import server/saved_state { Tx }
 import server/store
+import ../share/vision { Vision }
 import ./register { Proposal, Register }
 import ./roles { Role }
 import ./rules
@@ -15,9 +17,12 @@ import ./rules
 pub type UserName = Text
   where not it.is_blank() and it.char_count() <= 100, "Enter a name of up to 100 characters."
 
+pub data VisionProfile { kind: Vision, is_shared: Bool }
+
 pub type State {
   // By user id. Show these to others, and not email addresses.
   pub names: store.Table<Text, UserName> = store.Table(),
+  visions: store.Table<Text, Private<VisionProfile>> = store.Table(),  // by user id
   register: Register = Register {},
 }
 
@@ -44,13 +49,17 @@ pub State is saved_state.Stored {
   // This runs after every change, whichever mutation, job or sign-up made it. If a rule is broken,
   // nothing is saved. Those that say `keeps_rule` are also proved, for every mutation.
   fn rules(before: State, after: State, edit tx: Tx) {
-    State { names, register } = after
+    State { names, visions, register } = after
 
     only_own_name = names.all_changes(before.names, (member_id, _, _) => member_id == tx.user_id)
     tx.guard_rule(
       "only a keeper can set someone else's name",
       only_own_name or tx.role >= Role.keeper.rank(),
     )
+
+    only_own_vision = visions.all_changes(before.visions, (id, _, _) => id == tx.user_id)
+    kept_visions = tx.keeps_rule("nobody sets or shares another's color vision", only_own_vision)
+    proved require kept_visions
 
     kept_judgments = tx.keeps_rule(
       "only a teammate judges, and only in their own name",

@@ -127,3 +127,9 @@ test "a shade changes only to the one proposed, by adopting it, once it's cleare
   expect is_allowed("kim", :keeper, db => force_adoption(edit db.register, shade, outcome, verdict))
     == (shade == navy and outcome == :adopted and verdict == :distinct)
 }
+
+test "nobody sets or shares another's color vision" {
+  rays = Private("ray", VisionProfile { kind: :deutan, is_shared: true })
+  expect is_allowed("ray", :reviewer, db => db.visions.put("ray", rays))
+  expect not is_allowed("ada", :admin, db => db.visions.put("ray", rays))
+}

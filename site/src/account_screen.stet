@@ -1,11 +1,14 @@
 // A user's own account.
 import editing { Draft }
 import widgets/toasts
+import ../../share/vision { Vision }
 import ../../src/account { UserName }
+import ../../src/visions { VisionChoice }
 import ./layout { Field, Shell }
 
 view AccountScreen() at "/account" in Shell {
   live me = await Server.account.me()
+  live choice = await Server.visions.mine()
 
   <title>"Your account · Distinct"</title>
   <header>
@@ -13,6 +16,7 @@ view AccountScreen() at "/account" in Shell {
   </header>
   <div class="stack settings">
     <NameForm name={@me.name}/>
+    <VisionForm choice={@choice}/>
     <PasswordForm/>
   </div>
 }
@@ -32,6 +36,37 @@ view NameForm(name: UserName) {
     <h2>"Name"</h2>
     <Field label="What your teammates call you" value={edit @draft} required autocomplete="name"/>
     <footer><button>"Save name"</button></footer>
+  </form>
+}
+
+view VisionForm(choice: VisionChoice) {
+  var draft = Draft.of(choice)
+
+  <form
+    class="card"
+    data-never-store=""
+    edits={edit @draft}
+    key={1}
+    on.submit={
+      await Server.visions.choose(form)
+      toasts.show("Your choice has been saved.")
+    }
+  >
+    <h2>"Color vision"</h2>
+    <p class="muted">
+      "Sharing this tells keepers whether a colorblind reader has seen a new shade. Your judgments count the same either way."
+    </p>
+    <label>
+      "How you see color"
+      <select value={edit @draft.kind}>
+        <option value="">"I'd rather not say"</option>
+        for kind in Vision.all { <option value={kind.name}>{kind.description}</option> }
+      </select>
+    </label>
+    <label>
+      <input type="checkbox" checked={edit @draft.is_shared}/>"Show this beside my judgments"
+    </label>
+    <footer><button>"Save color vision"</button></footer>
   </form>
 }
 

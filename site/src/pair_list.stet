@@ -1,5 +1,6 @@
 // A list of pairs, with who has said what about each.
 import ../../share/shades { Shade }
+import ../../src/judging { Opinion }
 import ../../src/pairs { Pair }
 import ../../src/register { Verdict }
 import ./standings { StandingBadge, verdict_words }
@@ -37,11 +38,16 @@ fn who_said_what(pair: Pair) -> Text {
   if pair.opinions.is_empty() { return "Nobody has judged these shades." }
   var sentences = List<Text>()
   for verdict in [Verdict.alike, Verdict.distinct] {
-    names = pair.opinions.filter(it => it.verdict == verdict).map(it => it.reviewer)
+    names = pair.opinions.filter(it => it.verdict == verdict).map(name_and_vision)
     if not names.is_empty() {
       sentences.push("{names.join(", ")} {verdict_words(verdict)}.")
     }
   }
 
   sentences.join(" ")
+}
+
+fn name_and_vision(opinion: Opinion) -> Text {
+  kind = opinion.vision else return opinion.reviewer
+  "{opinion.reviewer} ({kind.label.lower_ascii()})"
 }

@@ -98,7 +98,10 @@ view OpinionRow(opinion: Opinion) {
         <strong>{opinion.reviewer}</strong>" {verdict_words(opinion.verdict)}"
       </p>
       if not opinion.note.is_blank() { <p><q>{opinion.note}</q></p> }
-      <small class="muted"><RelativeTime at={opinion.at} is_past={true}/></small>
+      <small class="muted">
+        if opinion.vision is some(kind) { "{kind.label} · " }
+        <RelativeTime at={opinion.at} is_past={true}/>
+      </small>
     </div>
     <VerdictIcon verdict={opinion.verdict}/>
   </div>

@@ -1,0 +1,51 @@
+import test_tabs
+import server/scenarios { anonymous }
+import server/two_worlds
+import ./account { signed_in }
+import ./helpers { finance, navy, orange, propose, record_of, say }
+import ./main { play }
+
+with scenarios
+
+const caution = "Nobody who has said they're colorblind has judged it against Cost."
+
+test "a reviewer's color vision is shown with their judgments only while they share it"
+    with test_tabs {
+  play(() => {
+    team = finance()
+    say(team.ray, navy, orange, :distinct)
+    kim = team.kim.open_tab("/proposals/{propose(team.dee, team.revenue, navy)}")
+    ray = team.ray.open_tab("/account")
+    ray.type("How you see color", "deutan")
+    for is_shared in [true, false] {
+      ray.click("Show this beside my judgments")
+      ray.click("Save color vision")
+      kim.reload()
+      who = if is_shared { "ray (deutan)" } else { "ray" }
+      expect kim.is_visible("{who} can tell them apart.")
+      expect kim.is_visible(caution) != is_shared
+    }
+
+    expect team.ray.send(Server.visions.mine()) == VisionChoice { kind: :deutan, is_shared: false }
+    ray.type("How you see color", "")
+    ray.click("Save color vision")
+    expect team.ray.send(Server.visions.mine()).kind is none
+  })
+}
+
+test "not even an admin can tell whether someone has a color vision that they don't share" {
+  set_time_limit(5m)
+  two_worlds.run(play, worlds => {
+    (team, admin) = (finance(), signed_in("admin"))
+    say(team.ray, navy, orange, :distinct)
+    _ = propose(team.dee, team.revenue, navy)
+    change =
+      Edit.of(VisionChoice { is_shared: false }, VisionChoice { kind: :protan, is_shared: false })
+    _ = worlds.secretly(
+      owner: team.ray,
+      outsiders: [admin, anonymous()],
+      () => team.ray.post_call(Server.visions.choose(change)),
+    )
+    _ = record_of(admin, navy, orange)
+  })
+}

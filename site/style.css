@@ -78,6 +78,10 @@ td .pair-patch .patch { width: 1.625rem; height: 1.625rem }
 /* Proposals. */
 .before-after { display: grid; grid-template-columns: 1fr 1fr; gap: .5rem; font-size: .8125rem }
 .before-after .patch { display: block; width: 100%; height: 6rem; margin-bottom: .375rem; border-radius: .5rem }
+.suggestions { display: grid; grid-template-columns: repeat(4, 1fr); gap: .5rem }
+.suggestions small { grid-column: 1 / -1 }
+.suggestions button { display: grid; gap: .125rem; justify-content: stretch }
+.suggestions .patch { width: 100%; height: 2rem }
 .outlook { font-weight: 600 }
 
 /* Accounts. */

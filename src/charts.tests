@@ -99,3 +99,13 @@ test "a reviewer sees how each chart stands and searches them, but has nothing t
     expect not tab.is_visible("Edit")
   })
 }
+
+test "a chart can be drawn as a colorblind reader may see it" with test_tabs {
+  play(() => {
+    team = finance()
+    id = add_chart(team.dee, "Alarms", [add_color(team.dee, "Red", 0xFF0000), team.cost])
+    tab = team.dee.open_tab("/charts/{id}")
+    tab.click("Gray")
+    expect tab.attribute(css(".chart-figure g:first-child"), "fill") == "#7f7f7fff"
+  })
+}

@@ -161,3 +161,13 @@ test "a designer tries shades, and proposes one once, whatever the network does"
     expect team.ray.send(Server.proposals.list()).map(card => card.change.shade) == [navy]
   })
 }
+
+test "a suggested shade fills the field, and still needs people's judgment" with test_tabs {
+  play(() => {
+    team = finance()
+    tab = team.dee.open_tab("/colors/{team.margin}/propose")
+    tab.click(css(".suggestions button:nth-child(2)"))
+    expect tab.value("New shade") == tab.texts(css(".suggestions code"))[0]
+    expect tab.texts(css(".pair-list .standing")) == ["Needs judgment"]
+  })
+}

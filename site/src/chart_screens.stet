@@ -4,10 +4,11 @@ import icons { Icon }
 import router
 import text_search
 import widgets/dialog
+import ../../share/vision { Vision }
 import ../../src/account
 import ../../src/charts { ChartCard }
 import ../../src/palette
-import ./chart_cards { ChartFigure, ChartGrid }
+import ./chart_cards { ChartFigure, ChartGrid, LensPicker }
 import ./chart_form { EditChartDialog, NewChartDialog }
 import ./layout { Empty, Shell }
 import ./pair_list { PairList }
@@ -64,6 +65,7 @@ view ChartScreen(id: Text) at "/charts/{id}" in Shell {
   live me = await Server.account.me()
   live details = @chart.card.details
   live decision = calls.deciding_on(@details)
+  var lens = Vision.typical
   var is_editing = false
 
   action remove() {
@@ -95,7 +97,10 @@ view ChartScreen(id: Text) at "/charts/{id}" in Shell {
       <div class="row"><h2>"Pairs"</h2><TallyBadges tally={@chart.card.tally}/></div>
       <PairList pairs={@chart.pairs}/>
     </div>
-    <aside class="stack"><div class="framed"><ChartFigure card={@chart.card}/></div></aside>
+    <aside class="stack">
+      <div class="framed"><ChartFigure card={@chart.card} lens={@lens}/></div>
+      <LensPicker lens={edit @lens}/>
+    </aside>
   </div>
   if @is_editing {
     <EditChartDialog card={@chart.card} palette={@swatches} on.close={@is_editing = false}/>

@@ -1,14 +1,15 @@
 // Where a designer tries shades for a color, and sees what each would need before proposing it.
 import calls
 import router
-import ../../share/shades
+import ../../share/shades { Shade }
+import ../../share/simulation
 import ../../src/account
 import ../../src/pairs { Swatch }
-import ../../src/palette
+import ../../src/palette { ColorPage }
 import ../../src/proposing
 import ./layout { Field, Shell }
 import ./stakes { BeforeAndAfter, ChartsAtStake, PairsAtStake }
-import ./swatches { ShadeField, entered_shade }
+import ./swatches { Patch, ShadeField, entered_shade }
 
 view ProposeScreen(id: Text) at "/colors/{id}/propose" in Shell {
   live saved = await Server.palette.one(id)
@@ -32,11 +33,28 @@ view ProposeScreen(id: Text) at "/colors/{id}/propose" in Shell {
   <div class="with-aside aside-first">
     <aside class="card stack">
       <BeforeAndAfter before={@color.shade} after={@shade}/>
+      <Suggestions color={@saved} on.pick={@text = shades.hex(value)}/>
       <ProposalForm color={@color} text={edit @text} may_design={@me.may_design}/>
     </aside>
     <div class="stack"><PairsAtStake pairs={@around.pairs}/></div>
   </div>
   <ChartsAtStake cards={@around.charts}/>
+}
+
+view Suggestions(color: ColorPage, on.pick: Shade) {
+  live neighbors = color.surroundings.pairs.map(pair => pair.second.shade)
+  live suggested = simulation.suggestions(color.swatch.shade, @neighbors)
+
+  if @suggested.is_empty() { return }
+  <div class="suggestions">
+    <small class="muted">"In a simulation, these stand further from its neighbors:"</small>
+    for shade in @suggested {
+      <button class="plain" aria-label="Try {shades.hex(shade)}" on.click={on.pick(shade)}>
+        <Patch shade={shade}/>
+        <code>{shades.hex(shade)}</code>
+      </button>
+    }
+  </div>
 }
 
 view ProposalForm(color: Swatch, edit text: Text, may_design: Bool) {

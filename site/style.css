@@ -84,6 +84,10 @@ td .pair-patch .patch { width: 1.625rem; height: 1.625rem }
 .suggestions .patch { width: 100%; height: 2rem }
 .outlook { font-weight: 600 }
 
+/* The history. */
+.history p { margin: 0 }
+.history-shades { display: flex; flex-wrap: wrap; justify-content: end; gap: 2px; max-width: 35% }
+
 /* Accounts. */
 .my-name { max-width: 9rem; overflow: hidden; text-overflow: ellipsis }
 .row-buttons { justify-content: end; flex-wrap: nowrap }

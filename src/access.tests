@@ -41,6 +41,7 @@ const beyond_reviewers = """
   /_calls/overview/*
   /_calls/proposals/* /_calls/proposing/preview /_calls/proposing/withdraw
   /_calls/review/*
+  /_calls/history/list
   """
 
 // This is called twice, on one server.

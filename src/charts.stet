@@ -3,6 +3,7 @@ import calls { Edit, Seen }
 import unicode
 import server/backend { Tx, User }
 import ./clearing
+import ./history
 import ./pairs { Pair, Swatch, Tally }
 import ./register { Chart, ChartKind, ColorIds, Name, Register }
 import ./state { State }
@@ -62,14 +63,15 @@ fn find(register: Register, id: Str) -> Chart {
 export mutation add(edit db: State, edit tx: Tx, details: Details) -> Text {
   edit register = db.register_to(:design, tx.role)
   id = tx.new_id()
-  save(edit register, id, details)
+  save(edit register, edit tx, id, details, verb: "added")
   id
 }
 
 export mutation update(edit db: State, edit tx: Tx, id: Text, change: Edit<Details>) -> Details {
   edit register = db.register_to(:design, tx.role)
-  details = change.over(details_of(find(register, id)))
-  save(edit register, id, details)
+  saved = details_of(find(register, id))
+  details = change.over(saved)
+  if details != saved { save(edit register, edit tx, id, details, verb: "edited") }
   details
 }
 
@@ -77,13 +79,17 @@ export mutation remove(edit db: State, edit tx: Tx, id: Text, seen: Seen<Details
   edit register = db.register_to(:design, tx.role)
   seen.check_unchanged(details_of(find(register, id)))
   register.charts.remove(id)
+  history.record(edit register, edit tx, "removed the chart {seen.value.name}", [])
 }
 
-fn save(edit register: Register, id: Str, details: Details) {
+fn save(edit register: Register, edit tx: Tx, id: Str, details: Details, verb: Str) {
   Details { name, dashboard, kind, color_ids } = details
   if not color_ids.all(color_id => register.colors.has(color_id)) {
     fail calls.invalid("One of those colors is no longer in the palette.")
   }
 
   register.charts.put(id, Chart { name, dashboard, kind, color_ids })
+  series = color_ids.map(color_id => pairs.swatch_of(register, color_id))
+  deed = "{verb} the chart {name}, which has {series.map(it => it.name).join(", ")}"
+  history.record(edit register, edit tx, deed, series.map(it => it.shade))
 }

@@ -1,10 +1,11 @@
 // What people say about a pair of shades.
 import calls { Seen }
 import server/backend { Tx, User }
-import ../share/shades { Shade }
+import ../share/shades { Shade, hex }
 import ../share/vision { Vision }
 import ./account
 import ./clearing { Standing }
+import ./history
 import ./pairs
 import ./register { Judgment, Register, Remark, Verdict, judgment_key }
 import ./state { State }
@@ -80,13 +81,20 @@ export mutation judge(
   seen.check_unchanged(ballot_of(register, tx.user_id, first, second), judged_elsewhere)
   judgment = Judgment { reviewer_id: tx.user_id, verdict, note, at: tx.now }
   register.judgments.put(judgment_key(first, second, tx.user_id), judgment)
+  if seen.value.verdict == verdict { return }
+  could = if verdict is :distinct { "could" } else { "couldn't" }
+  deed = "{could} tell {hex(first)} from {hex(second)}"
+  history.record(edit register, edit tx, deed, [first, second])
 }
 
 export mutation take_back(edit db: State, edit tx: Tx, seen: Seen<Ballot>) {
   edit register = db.register_to(:review, tx.role)
   Ballot { first, second, .. } = seen.value
   seen.check_unchanged(ballot_of(register, tx.user_id, first, second), judged_elsewhere)
+  if seen.value.verdict is none { return }
   register.judgments.remove(judgment_key(first, second, tx.user_id))
+  deed = "took back their judgment of {hex(first)} and {hex(second)}"
+  history.record(edit register, edit tx, deed, [first, second])
 }
 
 const judged_elsewhere = "Your judgment of this pair has changed in another window. Look again."

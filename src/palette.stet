@@ -2,7 +2,8 @@
 import calls { Edit, Seen }
 import unicode
 import server/backend { Tx, User }
-import ../share/shades { Shade }
+import ../share/shades { Shade, hex }
+import ./history
 import ./pairs { Swatch }
 import ./register { Color, Name, Register, Remark }
 import ./state { State }
@@ -41,6 +42,7 @@ export mutation add(edit db: State, edit tx: Tx, shade: Shade, name: Name, usage
   id = tx.new_id()
   check_name_is_free(register, name, id)
   register.colors.insert(id, Color { name, usage, shade })
+  history.record(edit register, edit tx, "added the color {name}, {hex(shade)}", [shade])
   id
 }
 
@@ -48,8 +50,16 @@ export mutation relabel(edit db: State, edit tx: Tx, id: Text, change: Edit<Labe
   edit register = db.register_to(:design, tx.role)
   saved = find(register, id)
   label = change.over(Label { name: saved.name, usage: saved.usage })
+  if label.name == saved.name and label.usage == saved.usage { return label }
   check_name_is_free(register, label.name, id)
   register.colors.put(id, Color { ..saved, name: label.name, usage: label.usage })
+  deed = if label.name == saved.name {
+    "changed what {saved.name} stands for"
+  } else {
+    "renamed {saved.name} to {label.name}"
+  }
+
+  history.record(edit register, edit tx, deed, [saved.shade])
   label
 }
 
@@ -63,6 +73,7 @@ export mutation remove(edit db: State, edit tx: Tx, seen: Seen<Swatch>) {
   }
 
   register.colors.remove(id)
+  history.record(edit register, edit tx, "removed the color {name}", [shade])
 }
 
 fn check_name_is_free(register: Register, name: Str, color_id: Str) {

@@ -3,6 +3,7 @@ import calls { Seen }
 import server/backend { Tx, User }
 import ../share/shades { Shade, hex }
 import ./clearing
+import ./history
 import ./pairs { Swatch }
 import ./palette
 import ./proposals { ShadeChange }
@@ -43,6 +44,8 @@ export mutation propose(
     at: tx.now,
   })
 
+  deed = "proposed {hex(shade)} for {color.name}"
+  history.record(edit register, edit tx, deed, [color.shade, shade])
   id
 }
 
@@ -113,4 +116,6 @@ fn close(
   color = palette.find(register, proposal.color_id)
   closing = Closing { outcome, by_id: tx.user_id, at: tx.now, note, color, clearances }
   register.proposals.put(id, Proposal { ..proposal, closing })
+  deed = "{outcome.name} {hex(proposal.shade)} for {color.name}"
+  history.record(edit register, edit tx, deed, [color.shade, proposal.shade])
 }

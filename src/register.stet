@@ -73,11 +73,15 @@ pub ProposalIndexes is store.Indexes<Text, Proposal> {
   fn add_keys(edit self, _id: Text, proposal: Proposal) { @color.add(proposal.color_id) }
 }
 
+// `deed` follows the person's name, as in "adopted #0B3C6F for Revenue".
+pub data Event { actor_id: Text, deed: Text, shades: List<Shade>, at: Moment }
+
 pub data Register {
   colors: store.Table<Text, Color, store.InMemory, ColorIndexes> = store.Table(),
   charts: store.Table<Text, Chart> = store.Table(),
   proposals: store.Table<Text, Proposal, store.InMemory, ProposalIndexes> = store.Table(),
   judgments: store.Table<JudgmentKey, Judgment> = store.Table(),
+  history: store.Table<Text, Event> = store.Table(),
 }
 
 pub Register is store.Tables

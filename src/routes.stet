@@ -4,6 +4,7 @@ import server/http
 import ./account
 import ./account_mail
 import ./charts
+import ./history
 import ./judging
 import ./overview
 import ./palette
@@ -26,6 +27,7 @@ pub fn config() -> http.Config {
 pub fn add(edit router: backend.Router) {
   account.add_routes(edit router)
   charts.add_routes(edit router)
+  history.add_routes(edit router)
   judging.add_routes(edit router)
   overview.add_routes(edit router)
   palette.add_routes(edit router)

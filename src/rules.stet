@@ -56,6 +56,10 @@ fn may_close(proposal: Proposal, user_id: Str, rank: Int) -> Bool {
   }
 }
 
+pub fn keeps_history(before: Register, after: Register) -> Bool {
+  after.history.all_old_rows(before.history, _ => false)
+}
+
 pub fn names_real_colors(before: Register, after: Register) -> Bool {
   after.charts.all_new_values(
     before.charts,

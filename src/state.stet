@@ -90,6 +90,12 @@ pub State is saved_state.Stored {
       rules.new_shades_fit(before.register, register),
     )
     proved require kept_fit
+
+    kept_history = tx.keeps_rule(
+      "the history is never rewritten",
+      rules.keeps_history(before.register, register),
+    )
+    proved require kept_history
   }
 
   fn invariants(before: State, after: State, edit checks: saved_state.Checks) {

@@ -5,6 +5,7 @@ import site
 import ./account_screen
 import ./chart_screens
 import ./color_screen
+import ./history_screen
 import ./layout { Layout, Logo }
 import ./my_judgments_screen
 import ./pair_screen

@@ -38,15 +38,22 @@ pub view LensPicker(edit lens: Vision) {
         </button>
       }
     </div>
-    if @lens != :typical { <small class="muted">"This is an estimate. Only people can clear a pair."</small> }
+    if @lens != :typical {
+      <small class="muted">"This is an estimate. Only people can clear a pair."</small>
+    }
   </div>
 }
 
 pub view ChartFigure(card: ChartCard, lens: Vision) {
   <figure class="drawing chart-figure">
-    <ChartDrawing kind={card.details.kind} series={card.series.map(color => as_seen(color.shade, lens))}/>
+    <ChartDrawing
+      kind={card.details.kind}
+      series={card.series.map(color => as_seen(color.shade, lens))}
+    />
     <figcaption>
-      for color in card.series { <span><Patch shade={as_seen(color.shade, lens)}/>{color.name}</span> }
+      for color in card.series {
+        <span><Patch shade={as_seen(color.shade, lens)}/>{color.name}</span>
+      }
     </figcaption>
   </figure>
 }

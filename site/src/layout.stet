@@ -43,6 +43,9 @@ pub view Shell(children: view()) in Layout {
           <Icon name={icons.pipette}/>"Proposals"
         </a>
         if @me.role != :waiting { <ReviewLink/> }
+        <a href="/history" aria-current={current_in(["history"])}>
+          <Icon name={icons.history}/>"History"
+        </a>
       </nav>
       <div class="row"><AccountMenu me={@me}/></div>
     </header>

@@ -1,6 +1,6 @@
-import test_tabs { css }
+import test_tabs { css, role }
 import server/scenarios
-import ./helpers { add_chart, add_color, blue, designer, finance, orange, say }
+import ./helpers { add_chart, add_color, blue, designer, finance, navy, orange, propose, say }
 import ./main { play }
 
 with scenarios
@@ -81,5 +81,17 @@ test "only a color that isn't in use can be removed" with test_tabs {
     tab.click("Remove")
     tab.click("Remove it")
     expect tab.texts(css(".color-card h2")) == ["Cost", "Margin", "Revenue"]
+  })
+}
+
+test "an export has the shades that are in use, and not those that are proposed" with test_tabs {
+  play(() => {
+    team = finance()
+    _ = propose(team.dee, team.revenue, navy)
+    tab = team.ray.open_tab("/")
+    tab.click("Export")
+    expect tab.has_text(css("dialog"), "--chart-revenue: #1F77B4;")
+    tab.click(role(:tab, "JSON"))
+    expect tab.has_text(css("dialog"), `"Revenue": "#1F77B4"`)
   })
 }

@@ -6,6 +6,7 @@ import ../../src/account
 import ../../src/overview { ColorCard }
 import ../../src/pairs { Tally }
 import ./color_forms { NewColorDialog }
+import ./export_dialog { ExportDialog }
 import ./layout { Empty, Shell }
 import ./pairs_table { PairsTable }
 import ./standings { TallyBadges }
@@ -20,6 +21,7 @@ view PaletteScreen(edit show: Tab = :colors) at "/" in Shell {
   live summary = await Server.overview.summary()
   live me = await Server.account.me()
   var is_adding = false
+  var is_exporting = false
 
   <title>"Palette · Distinct"</title>
   <header>
@@ -27,6 +29,9 @@ view PaletteScreen(edit show: Tab = :colors) at "/" in Shell {
       <h1>"Palette"</h1>
       <p>"The named colors in your team's dashboards."</p>
     </hgroup>
+    if not @summary.colors.is_empty() {
+      <button class="ghost" on.click={@is_exporting = true}><Icon name={icons.code}/>"Export"</button>
+    }
     if @me.may_design {
       <button class="primary" on.click={@is_adding = true}>
         <Icon name={icons.plus}/>"Add a color"
@@ -58,6 +63,9 @@ view PaletteScreen(edit show: Tab = :colors) at "/" in Shell {
     </tabs.Panel>
   }
   if @is_adding { <NewColorDialog on.close={@is_adding = false}/> }
+  if @is_exporting {
+    <ExportDialog palette={@summary.colors.map(card => card.swatch)} on.close={@is_exporting = false}/>
+  }
 }
 
 view Totals(tally: Tally) {

@@ -1,0 +1,71 @@
+// The palette as text, to paste into a dashboard's theme.
+import json
+import unicode
+import extra/code_view
+import widgets/dialog
+import widgets/tabs
+import ../../share/shades { hex }
+import ../../src/pairs { Swatch }
+
+type Format = css | json
+
+pub view ExportDialog(palette: [Swatch], on.close) {
+  var format = Format.css
+  live text = if @format is :css { as_css(palette) } else { as_json(palette) }
+
+  <dialog.Dialog aria-label="Export the palette" on.close={on.close()}>
+    <h2>"Export the palette"</h2>
+    <tabs.Tabs
+      id="export"
+      aria-label="Formats"
+      items={Format.all}
+      selected={@format}
+      on.select={@format = value}
+    >
+      view label(choice) { "{choice.name.upper_ascii()}" }
+    </tabs.Tabs>
+    <tabs.Panel id="export">
+      <code_view.Code text={@text} title="palette.{@format.name}" line_numbers={false}/>
+    </tabs.Panel>
+    <footer><button on.click={on.close()}>"Close"</button></footer>
+  </dialog.Dialog>
+}
+
+fn as_json(palette: [Swatch]) -> Text {
+  lines = palette.map(color => "  {json.encode(color.name)}: {json.encode(hex(color.shade))}")
+  "\{\n{lines.join(",\n")}\n}"
+}
+
+fn as_css(palette: [Swatch]) -> Text {
+  var taken = Set<Text>(), lines = List<Text>()
+  for color in palette {
+    // Names such as "Self serve" and "Self-serve" mustn't end up as one variable.
+    var variable = slug(color.name)
+    while taken.has(variable) { variable.add("_") }
+    taken.add(variable)
+    lines.push("  --chart-{variable}: {hex(color.shade)};")
+  }
+
+  ":root \{\n{lines.join("\n")}\n}"
+}
+
+// CSS allows any character beyond ASCII in a name.
+fn slug(name: Str) -> Text {
+  var spaced = ""
+  for character in unicode.lower(name).chars {
+    is_kept = character is 'a'..='z' | '0'..='9' or Int(character) > 127
+    spaced.push_char(if is_kept { character } else { ' ' })
+  }
+
+  spaced.words().list().join("-")
+}
+
+test "each color gets a valid variable of its own" {
+  palette =
+    ["Self serve", "Self-serve", "Coût; (net)"].map(name => Swatch { id: name, name, shade: 255 })
+  expect as_css(palette).lines()[1..4] == [
+    "  --chart-self-serve: #0000FF;",
+    "  --chart-self-serve_: #0000FF;",
+    "  --chart-coût-net: #0000FF;",
+  ]
+}

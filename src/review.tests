@@ -87,3 +87,20 @@ test "a reviewer looks back over their own judgments, and adds a note to one" wi
     expect ballot.verdict == :alike and ballot.note == "Both look olive"
   })
 }
+
+test "Undo brings back its own pair, even if more urgent ones have come since" with test_tabs {
+  play(() => {
+    team = finance()
+    tab = team.ray.open_tab("/")
+    tab.click(css("nav a[href='/review']"))
+    wait(1s)
+    _ = propose(team.dee, team.revenue, navy)
+    tab.press("y")
+    wait(1s)
+    tab.click("Undo")
+    wait(1s)
+    expect drawn(tab) == [blue, orange]
+    tab.press("n")
+    expect record_of(team.ray, blue, orange).standing == :too_alike
+  })
+}

@@ -22,7 +22,7 @@ view ReviewScreen() at "/review" in Shell {
   live queue = await Server.review.queue()
   var skipped: List<Text> = []
   var listener = shortcuts.Listener()
-  var last_answer: Ballot? = none
+  var last_answer: (Question, Verdict)? = none
 
   // The pair that they're looking at keeps its place, however others' work reorders the queue.
   var looking_at = ""
@@ -44,8 +44,9 @@ view ReviewScreen() at "/review" in Shell {
     if question.id != @looking_at { return }
     :judge(verdict) = answer else return @skipped.push(question.id)
     blank = Ballot { first: question.first, second: question.second }
+    // allow(unchecked-edit): A queued pair has no answer yet, and `looking_at` says that it was seen.
     await Server.judging.judge(Seen.of(blank), verdict, "")
-    @last_answer = Ballot { ..blank, verdict }
+    @last_answer = (question, verdict)
   }
 
   <title>"Review · Distinct"</title>
@@ -70,12 +71,13 @@ view ReviewScreen() at "/review" in Shell {
         <button on.click={@skipped = []}>"Look at them again"</button>
       </Empty>
     }
-    if @last_answer is some(ballot) {
+    if @last_answer is some((answered, verdict)) {
       <LastAnswer
-        ballot={ballot}
+        question={answered}
+        verdict={verdict}
         on.undo={
+          @looking_at = answered.id
           @last_answer = none
-          @looking_at = ""
         }
       />
     }
@@ -106,8 +108,8 @@ view QuestionCard(question: Question, left: Int, on.answer: Answer) {
   </div>
 }
 
-view LastAnswer(ballot: Ballot, on.undo) {
-  verdict = ballot.verdict else return
+view LastAnswer(question: Question, verdict: Verdict, on.undo) {
+  ballot = Ballot { first: question.first, second: question.second, verdict }
 
   <div class="row last-answer">
     <PairPatch first={ballot.first} second={ballot.second}/>
@@ -118,6 +120,7 @@ view LastAnswer(ballot: Ballot, on.undo) {
     <button
       class="ghost small"
       on.click={
+        // allow(unchecked-edit): This is the answer that they gave, which no refresh changes.
         await Server.judging.take_back(Seen.of(ballot))
         await on.undo()
       }

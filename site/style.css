@@ -3,7 +3,7 @@
 /* The frame is gray, so that it doesn't tint the shades that people judge. */
 @palette { color: #0072b2; gray: neutral; buttons: ink }
 
-code { padding: 0; border: 0; background: none; color: var(--muted-foreground); font-size: .8125rem }
+p > code, button > code { padding: 0; border: 0; background: none; color: var(--muted-foreground); font-size: .8125rem }
 h1, h2, h3, p { overflow-wrap: anywhere }
 .logo { width: 1.5rem; height: 1.5rem }
 nav .badge { border-radius: 1rem; background: var(--foreground); color: var(--background) }
@@ -25,7 +25,8 @@ nav .badge { border-radius: 1rem; background: var(--foreground); color: var(--ba
 
 .color-grid { display: grid; grid-template-columns: repeat(auto-fill, minmax(min(13rem, 40vw), 1fr)); gap: 1rem; padding: 0; list-style: none }
 .color-card > .patch { display: block; width: 100%; height: 6rem; border-radius: 0; box-shadow: 0 1px #8884 }
-.color-header > .patch { width: 3.75rem; height: 3.75rem; border-radius: .75rem }
+.color-header > .patch { width: 3.75rem; height: 3.75rem; margin-inline-end: .5rem; border-radius: .75rem }
+.color-header code { margin-inline-end: .5rem }
 .color-card > div { display: grid; gap: .25rem; justify-items: start; padding: .75rem .875rem .875rem }
 
 .with-aside { display: grid; grid-template-columns: minmax(0, 5fr) minmax(0, 3fr); gap: 2.5rem; align-items: start }
@@ -63,6 +64,10 @@ td .pair-patch .patch { width: 1.625rem; height: 1.625rem }
 .link-list li > div { display: grid; flex: 1; min-width: 0; overflow-wrap: anywhere }
 .link-list a { color: inherit; font-weight: 500; text-decoration: none }
 .link-list a::after { content: ""; position: absolute; inset: 0 }
+@media (max-width: 30rem) {
+  .link-list li { display: grid; grid-template-columns: auto 1fr; row-gap: .25rem }
+  .link-list li > :is(.badge, .tally) { grid-column: 2; justify-self: start }
+}
 
 /* Charts. */
 .chart-search { max-width: 22rem }
@@ -82,9 +87,12 @@ td .pair-patch .patch { width: 1.625rem; height: 1.625rem }
 .suggestions small { grid-column: 1 / -1 }
 .suggestions button { display: grid; gap: .125rem; justify-content: stretch }
 .suggestions .patch { width: 100%; height: 2rem }
+.aside-first .alert { text-wrap: wrap }
+@media (min-width: 52.01rem) and (min-height: 44rem) { .aside-first > aside { position: sticky; top: 4.5rem } }
 .outlook { font-weight: 600 }
 
 /* The history. */
+.history { max-width: 44rem }
 .history p { margin: 0 }
 .history-shades { display: flex; flex-wrap: wrap; justify-content: end; gap: 2px; max-width: 35% }
 

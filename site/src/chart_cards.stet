@@ -38,9 +38,13 @@ pub view LensPicker(edit lens: Vision) {
         </button>
       }
     </div>
-    if @lens != :typical {
-      <small class="muted">"This is an estimate. Only people can clear a pair."</small>
-    }
+    <small class="muted">
+      if @lens is :typical {
+        "Simulate color blindness"
+      } else {
+        "{@lens.description}. This is only an estimate."
+      }
+    </small>
   </div>
 }
 

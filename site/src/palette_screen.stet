@@ -30,7 +30,9 @@ view PaletteScreen(edit show: Tab = :colors) at "/" in Shell {
       <p>"The named colors in your team's dashboards."</p>
     </hgroup>
     if not @summary.colors.is_empty() {
-      <button class="ghost" on.click={@is_exporting = true}><Icon name={icons.code}/>"Export"</button>
+      <button class="ghost" on.click={@is_exporting = true}>
+        <Icon name={icons.code}/>"Export"
+      </button>
     }
     if @me.may_design {
       <button class="primary" on.click={@is_adding = true}>
@@ -64,7 +66,10 @@ view PaletteScreen(edit show: Tab = :colors) at "/" in Shell {
   }
   if @is_adding { <NewColorDialog on.close={@is_adding = false}/> }
   if @is_exporting {
-    <ExportDialog palette={@summary.colors.map(card => card.swatch)} on.close={@is_exporting = false}/>
+    <ExportDialog
+      palette={@summary.colors.map(card => card.swatch)}
+      on.close={@is_exporting = false}
+    />
   }
 }
 

@@ -37,7 +37,10 @@ view ProposalScreen(id: Text) at "/proposals/{id}" in Shell {
       }
     </aside>
     <div class="stack">
-      if @proposal.surroundings is some(around) { <PairsAtStake pairs={around.pairs}/> }
+      if @proposal.surroundings is some(around) {
+        <PairsAtStake pairs={around.pairs}/>
+        <ChartsAtStake cards={around.charts}/>
+      }
       if not @proposal.clearances.is_empty() { <Clearances proposal={@proposal}/> }
       if not @proposal.nearby.is_empty() {
         <hgroup>
@@ -48,7 +51,6 @@ view ProposalScreen(id: Text) at "/proposals/{id}" in Shell {
       }
     </div>
   </div>
-  if @proposal.surroundings is some(around) { <ChartsAtStake cards={around.charts}/> }
 }
 
 view Decision(proposal: ProposalPage, tally: Tally, may_keep: Bool) {

@@ -36,9 +36,11 @@ view ProposeScreen(id: Text) at "/colors/{id}/propose" in Shell {
       <Suggestions color={@saved} on.pick={@text = shades.hex(value)}/>
       <ProposalForm color={@color} text={edit @text} may_design={@me.may_design}/>
     </aside>
-    <div class="stack"><PairsAtStake pairs={@around.pairs}/></div>
+    <div class="stack">
+      <PairsAtStake pairs={@around.pairs}/>
+      <ChartsAtStake cards={@around.charts}/>
+    </div>
   </div>
-  <ChartsAtStake cards={@around.charts}/>
 }
 
 view Suggestions(color: ColorPage, on.pick: Shade) {

@@ -44,6 +44,7 @@ view ReviewScreen() at "/review" in Shell {
     if question.id != @looking_at { return }
     :judge(verdict) = answer else return @skipped.push(question.id)
     blank = Ballot { first: question.first, second: question.second }
+
     // allow(unchecked-edit): A queued pair has no answer yet, and `looking_at` says that it was seen.
     await Server.judging.judge(Seen.of(blank), verdict, "")
     @last_answer = (question, verdict)

@@ -68,7 +68,9 @@ test "a newcomer sees the palette only once a keeper lets them in" with scenario
   play(() => {
     tab = joined("new").open_tab("/")
     expect tab.is_visible("A palette keeper has to let you in first.")
-    invited("kim", :keeper).0.open_tab("/people").click("Let in new@example.com")
+    kim = invited("kim", :keeper).0.open_tab("/")
+    kim.click("1 person is waiting to be let in")
+    kim.click("Let in new@example.com")
     expect becomes_true(20s, () => tab.is_visible("No colors yet"))
     expect not tab.is_visible("Add a color")
   })

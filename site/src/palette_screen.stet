@@ -9,6 +9,7 @@ import ./color_forms { NewColorDialog }
 import ./export_dialog { ExportDialog }
 import ./layout { Empty, Shell }
 import ./pairs_table { PairsTable }
+import ./people_screen { NewcomersNotice }
 import ./standings { TallyBadges }
 import ./swatches { Patch }
 
@@ -40,6 +41,7 @@ view PaletteScreen(edit show: Tab = :colors) at "/" in Shell {
       </button>
     }
   </header>
+  if @me.may_keep { <NewcomersNotice/> }
   if @summary.colors.is_empty() {
     <Empty title="No colors yet">
       "Designers enter the colors first, and then the charts that use them."

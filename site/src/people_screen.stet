@@ -46,6 +46,15 @@ view PeopleScreen() at "/people" in Shell {
   }
 }
 
+pub view NewcomersNotice() {
+  live everyone = Server.people.list()
+  live count = (@everyone else []).count(person => person.role is :waiting and not person.is_disabled)
+
+  if @count > 0 {
+    <p class="alert"><a href="/people">"{@count.with_noun("person is", "people are")} waiting to be let in"</a></p>
+  }
+}
+
 view RoleCell(person: Person) {
   <span class="badge" class.warning={person.role is :waiting}>
     {person.role.name}

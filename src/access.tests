@@ -1,7 +1,9 @@
+import calls { Edit, Seen }
 import server/access_test { Customer }
 import server/scenarios { anonymous }
 import server/two_worlds
 import ./account { joined, signed_in }
+import ./charts { Details }
 import ./helpers { add_chart, add_color, blue, navy, orange, propose, say }
 import ./main { play }
 import ./people { invited }
@@ -24,6 +26,14 @@ test "only keepers can tell what a member's email address is" with scenarios {
       () => admin.post_call(Server.people.invite("Ann", "ann@example.com", :reviewer)),
       () => admin.post_call(Server.people.invite("Ann", "amy@example.com", :reviewer)),
     )
+
+    // The test can't make up a valid chart by itself.
+    chart = Details { name: "Profit", dashboard: "Finance", color_ids: ["a", "b"] }
+    for outsider in [bo, anonymous()] {
+      _ = outsider.post_call(Server.charts.add(chart))
+      _ = outsider.post_call(Server.charts.update("id", Edit.of(chart, chart)))
+      _ = outsider.post_call(Server.charts.remove("id", Seen.of(chart)))
+    }
   })
 }
 
@@ -35,13 +45,9 @@ const beyond_waiting = """
   """
 
 const beyond_reviewers = """
-  {beyond_waiting} /_calls/palette/swatches /_calls/palette/one
-  /_calls/judging/*
-  /_calls/charts/list /_calls/charts/one
-  /_calls/overview/*
-  /_calls/proposals/* /_calls/proposing/preview /_calls/proposing/withdraw
-  /_calls/review/*
-  /_calls/history/list
+  {beyond_waiting} /_calls/judging/* /_calls/review/* /_calls/overview/* /_calls/proposals/*
+  /_calls/palette/swatches /_calls/palette/one /_calls/charts/list /_calls/charts/one
+  /_calls/history/list /_calls/proposing/preview /_calls/proposing/withdraw
   """
 
 // This is called twice, on one server.

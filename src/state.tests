@@ -1,10 +1,12 @@
 // These tests break each rule on purpose. The mutations never do, so nothing else would notice if
 // one were weakened.
 import ./helpers { blue, green, navy, orange }
-import ./register { Chart, Closing, Color, ColorIds, Judgment, Outcome, Verdict, judgment_key }
+import ./register {
+  Chart, Closing, Color, ColorIds, Event, Judgment, Outcome, Verdict, judgment_key,
+}
 
 // Revenue and Cost share a chart, and Ray can't tell green from orange. Dee has proposed navy for
-// Revenue.
+// Revenue, and withdrawn an earlier proposal.
 fn sample() -> State {
   var register = Register {}
   register.colors.put("revenue", Color { name: "Revenue", usage: "", shade: blue })
@@ -12,6 +14,9 @@ fn sample() -> State {
   register.charts.put("profit", chart_of(["revenue", "cost"]))
   put_judgment(edit register, "ray", green, orange, :alike)
   register.proposals.put("darker", dees_proposal("revenue", navy))
+  register.proposals.put("earlier", dees_proposal("revenue", green))
+  force_close(edit register, "earlier", :withdrawn, "dee")
+  register.history.put("1", dees_event("added a color"))
   State { register }
 }
 
@@ -21,6 +26,10 @@ fn chart_of(color_ids: ColorIds) -> Chart {
 
 fn dees_proposal(color_id: Str, shade: Int) -> Proposal {
   Proposal { color_id, shade, reason: "", author_id: "dee", at: Moment.epoch() }
+}
+
+fn dees_event(deed: Str) -> Event {
+  Event { actor_id: "dee", deed, shades: [], at: Moment.epoch() }
 }
 
 fn force_close(edit register: Register, id: Str, outcome: Outcome, by_id: Str) {
@@ -132,4 +141,24 @@ test "nobody sets or shares another's color vision" {
   rays = Private("ray", VisionProfile { kind: :deutan, is_shared: true })
   expect is_allowed("ray", :reviewer, db => db.visions.put("ray", rays))
   expect not is_allowed("ada", :admin, db => db.visions.put("ray", rays))
+}
+
+test "a closed proposal can't be reopened, or closed another way" {
+  expect not is_allowed(
+    "dee",
+    :admin,
+    db => db.register.proposals.put("earlier", dees_proposal("revenue", green)),
+  )
+  expect not is_allowed(
+    "dee",
+    :admin,
+    db => force_close(edit db.register, "earlier", :declined, "dee"),
+  )
+}
+
+test "the history can only grow" {
+  event = dees_event("did something else")
+  expect is_allowed("dee", :designer, db => db.register.history.put("2", event))
+  expect not is_allowed("dee", :admin, db => db.register.history.put("1", event))
+  expect not is_allowed("dee", :admin, db => db.register.history.remove("1"))
 }

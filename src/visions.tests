@@ -4,6 +4,7 @@ import server/two_worlds
 import ./account { signed_in }
 import ./helpers { finance, navy, orange, propose, record_of, say }
 import ./main { play }
+import ./people
 
 with scenarios
 
@@ -47,5 +48,9 @@ test "not even an admin can tell whether someone has a color vision that they do
       () => team.ray.post_call(Server.visions.choose(change)),
     )
     _ = record_of(admin, navy, orange)
+
+    // The test tries every other call by itself.
+    admin.send(Server.people.invite("Zed", "zed@example.com", :reviewer))
+    admin.send(Server.people.withdraw(people.id_of(admin, "zed")))
   })
 }

@@ -48,10 +48,13 @@ view PeopleScreen() at "/people" in Shell {
 
 pub view NewcomersNotice() {
   live everyone = Server.people.list()
-  live count = (@everyone else []).count(person => person.role is :waiting and not person.is_disabled)
+  live count =
+    (@everyone else []).count(person => person.role is :waiting and not person.is_disabled)
 
   if @count > 0 {
-    <p class="alert"><a href="/people">"{@count.with_noun("person is", "people are")} waiting to be let in"</a></p>
+    <p class="alert">
+      <a href="/people">"{@count.with_noun("person is", "people are")} waiting to be let in"</a>
+    </p>
   }
 }
 

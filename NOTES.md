@@ -15,7 +15,7 @@
 7. Only designers enter colors and charts and propose shades, and only teammates judge.
 8. A chart never lists a color that isn't in the palette.
 9. Someone who hasn't been let in sees nothing of the register.
-10. Nobody learns what kind of color vision I have unless I choose to share it.
+10. Nobody sees what I've said about my color vision unless I choose to share it.
 11. The history is never rewritten.
 
 Each role may do all that the ones before it may.
@@ -37,3 +37,8 @@ Each role may do all that the ones before it may.
 - A color can't be removed while a chart or an open proposal uses it. Judgments and closed proposals outlive it.
 - A color that's in no chart has no pairs, so a keeper can adopt a shade for it at once.
 - An objection that comes after an adoption doesn't undo it. The pair and its charts are shown as too alike.
+- My queue has each pair that's in use or proposed and that I haven't judged, even if others have. Proposals' pairs come first, and those already too alike come last. It doesn't show what others said.
+- The queue ignores an answer in the first 0.4 seconds of a pair, so that a double click can't judge it unseen.
+- Judgments are never anonymous. People choose their own names, which needn't be unique.
+- A proposal warns if no one who shares that they're colorblind has judged a cleared pair. That doesn't stop its adoption.
+- The history has each change of a verdict, but not of its note, and has nothing about accounts.

@@ -70,7 +70,7 @@ td .pair-patch .patch { width: 1.625rem; height: 1.625rem }
 }
 
 /* Charts. */
-.chart-search { max-width: 22rem }
+.chart-search { width: 100%; max-width: 22rem }
 .chart-grid { display: grid; grid-template-columns: repeat(auto-fill, minmax(min(17rem, 100%), 1fr)); gap: 1rem; padding: 0; list-style: none }
 .chart-card { display: grid; grid-template-rows: 1fr auto }
 .chart-card > div { display: grid; gap: .25rem; padding: .75rem 1rem 1rem; border-top: 1px solid var(--border) }

@@ -25,7 +25,7 @@ NOTES.md has the rules, the roles and the open questions. To read the code, star
 `stet test --thorough --scripts` tests the rest, including races, lost replies, stale screens and crashes.
 
 - That what should be allowed succeeds, and saves what was asked for, as when a cleared shade is adopted.
-- Everything that the screens show: totals, lists, drawings, the charts at stake, the review queue and the export.
+- What the screens show: totals, lists, drawings, the charts at stake, the review queue and the export.
 - That the history gets its entries.
 - That no reply shows the register to a stranger, an email address to a reviewer, or an unshared color vision to anyone else.
 - The simulation and the suggestions, which are estimates. No test can vouch for a reviewer's monitor.

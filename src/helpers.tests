@@ -1,5 +1,6 @@
 // What the scenes share: a small team, and short ways to make its calls.
 import calls { Seen }
+import test_tabs { BrowserTab, css }
 import server/scenarios { TestClient }
 import ../share/shades { Shade, hex }
 import ./charts { Details }
@@ -45,6 +46,12 @@ pub fn adopt(person: TestClient, id: Str) {
 
 pub fn shade_of(person: TestClient, color_id: Str) -> Shade {
   person.send(Server.palette.one(color_id)).swatch.shade
+}
+
+// The shade that a patch on the screen is painted in.
+pub fn painted(tab: BrowserTab, selector: Str) -> Shade? {
+  style = try tab.attribute(css(selector), "style")
+  shades.parse((try style.cut(':').1).replace(";", ""))
 }
 
 // Three people, and the ids of three colors and a chart.

@@ -2,7 +2,7 @@ import tasks
 import test_tabs { css }
 import server/scenarios { becomes_true, kill, start }
 import ./account { signed_in }
-import ./helpers { blue, green, keeper, orange, record_of, reviewer, say }
+import ./helpers { blue, finance, green, keeper, orange, record_of, reviewer, say }
 import ./main { play }
 import ./people { invited }
 
@@ -88,5 +88,16 @@ test "a reviewer objects, changes their mind and takes it back, while another wa
     expect tab.texts(css(".opinion-line")) == ["sam can tell them apart"]
     tab.visit("/pairs/2ca02c/nonsense")
     expect tab.is_visible("That isn't a pair of shades.")
+  })
+}
+
+test "a pair's record says where it's in use, whichever shade comes first" {
+  play(() => {
+    ray = finance().ray
+    for (a, b) in [(blue, orange), (orange, blue)] {
+      expect record_of(ray, a, b).places == ["Cost and Revenue, in Profit"]
+    }
+
+    expect record_of(ray, blue, green).places.is_empty()
   })
 }

@@ -1,7 +1,7 @@
 import test_tabs { css }
 import server/scenarios { becomes_true, wait }
 import ./helpers {
-  add_chart, add_color, adopt, blue, finance, green, navy, orange, propose, say, shade_of,
+  add_chart, add_color, adopt, blue, finance, green, navy, orange, painted, propose, say, shade_of,
 }
 import ./main { play }
 
@@ -85,6 +85,7 @@ test "a proposal that was ready needs a fresh judgment after its neighbor change
       20s,
       () => tab.is_visible("0 of 1 pair cleared. It's waiting for reviewers."),
     )
+    expect tab.count(css(".proposal-list a")) == 0
   })
 }
 
@@ -112,5 +113,22 @@ test "one proposal is withdrawn, and another is declined with a reason" with tes
     kim.visit("/proposals")
     expect kim.is_visible("No open proposals")
     expect kim.texts(css(".proposal-list .badge")) == ["Declined", "Withdrawn"]
+  })
+}
+
+test "a reviewer follows a proposal to its pair, and their answer decides if it's ready"
+    with test_tabs {
+  play(() => {
+    team = finance()
+    tab = team.ray.open_tab("/proposals/{propose(team.dee, team.revenue, navy)}")
+    expect painted(tab, ".before-after div:first-child .patch") == blue
+    expect painted(tab, ".before-after div:last-child .patch") == navy
+    expect painted(tab, ".pair-list .patch:first-child") == navy
+    expect painted(tab, ".pair-list .patch:last-child") == orange
+    tab.click("Revenue and Cost")
+    (answer, status) = each(("can", "Ready to adopt"), ("can't", "1 too alike"))
+    tab.click("I {answer} tell them apart")
+    tab.visit("/proposals")
+    expect tab.texts(css(".proposal-list .badge")) == [status]
   })
 }

@@ -5,6 +5,7 @@ import ./account { signed_in }
 import ./helpers { finance, navy, orange, propose, record_of, say }
 import ./main { play }
 import ./people
+import ./proposals
 
 with scenarios
 
@@ -31,6 +32,17 @@ test "a reviewer's color vision is shown with their judgments only while they sh
     ray.type("How you see color", "")
     ray.click("Save color vision")
     expect team.ray.send(Server.visions.mine()).kind is none
+  })
+}
+
+test "a reviewer who shares that they aren't colorblind doesn't lift the caution" {
+  play(() => {
+    team = finance()
+    typical = VisionChoice { kind: :typical, is_shared: true }
+    _ = team.ray.send(Server.visions.choose(Edit.of(VisionChoice { is_shared: false }, typical)))
+    say(team.ray, navy, orange, :distinct)
+    id = propose(team.dee, team.revenue, navy)
+    expect team.kim.send(Server.proposals.one(id)).cautions == [caution]
   })
 }
 

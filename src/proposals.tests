@@ -118,6 +118,7 @@ test "one proposal is withdrawn, and another is declined with a reason" with tes
 
 test "a reviewer follows a proposal to its pair, and their answer decides if it's ready"
     with test_tabs {
+  set_time_limit(2m)  // Reading a style takes Chromium, which can be slow to start.
   play(() => {
     team = finance()
     tab = team.ray.open_tab("/proposals/{propose(team.dee, team.revenue, navy)}")

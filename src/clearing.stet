@@ -1,16 +1,30 @@
 // Which pairs have to be cleared, and when one is.
 import ../share/shades { Shade }
-import ./register { Judgment, Register, Verdict, judgment_key }
+import ./register { Judgment, JudgmentKey, Register, Verdict, judgment_key }
 
 // These go from worst to best.
 pub type Standing = same_shade | too_alike | unjudged | cleared
 
 pub fn judgments_of(register: Register, a: Shade, b: Shade) -> List<Judgment> {
-  register.judgments.all().under((min(a, b), max(a, b))).values()
+  claim every judgment: Judgment {
+    result.has(judgment) == any reviewer_id: Text {
+      register.judgments.row((min(a, b), max(a, b), reviewer_id)) == judgment
+    }
+  }
+
+  judgment_keys(register, a, b).filter_map(key => register.judgments.get(key))
+}
+
+fn judgment_keys(register: Register, a: Shade, b: Shade) -> List<JudgmentKey> {
+  register.judgments.keys_in(:under((min(a, b), max(a, b))))
 }
 
 pub fn standing(register: Register, a: Shade, b: Shade) -> Standing {
   claim (result == :cleared) == is_cleared(register, a, b)
+  claim (result == :same_shade) == (a == b)
+  claim (result == :too_alike) == (a != b and someone_says(register, a, b, :alike))
+  claim (result == :unjudged)
+    == (a != b and every reviewer_id: Text { verdict_of(register, a, b, reviewer_id) is none })
 
   if a == b { return :same_shade }
   if has_verdict(register, a, b, :alike) { return :too_alike }
@@ -20,8 +34,7 @@ pub fn standing(register: Register, a: Shade, b: Shade) -> Standing {
 fn has_verdict(register: Register, a: Shade, b: Shade, verdict: Verdict) -> Bool {
   claim result == someone_says(register, a, b, verdict)
 
-  keys = register.judgments.keys_in(:under((min(a, b), max(a, b))))
-  keys.any(key => register.judgments.get(key)?.verdict == verdict)
+  judgment_keys(register, a, b).any(key => register.judgments.get(key)?.verdict == verdict)
 }
 
 // Whether a color may take this shade, given its neighbors as they are in `register`.
@@ -72,9 +85,11 @@ spec fn is_cleared(register: Register, a: Shade, b: Shade) -> Bool {
 }
 
 spec fn someone_says(register: Register, a: Shade, b: Shade, verdict: Verdict) -> Bool {
-  any reviewer_id: Text {
-    register.judgments.row((min(a, b), max(a, b), reviewer_id))?.verdict == verdict
-  }
+  any reviewer_id: Text { verdict_of(register, a, b, reviewer_id) == verdict }
+}
+
+pub spec fn verdict_of(register: Register, a: Shade, b: Shade, reviewer_id: Text) -> Verdict? {
+  register.judgments.row((min(a, b), max(a, b), reviewer_id))?.verdict
 }
 
 spec fn share_a_chart(register: Register, color_id: Str, other_id: Str) -> Bool {

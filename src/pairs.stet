@@ -59,6 +59,11 @@ expect among([1, 2, 3]) == [(1, 2), (1, 3), (2, 3)]
 pub data Tally { cleared: Int, unjudged: Int, clashing: Int }
 
 pub fn tally(standings: [Standing]) -> Tally {
+  // The screens say "All cleared" and "Ready to adopt" when nothing is unjudged or clashing.
+  claim (result.unjudged + result.clashing == 0) == standings.all(it => it is :cleared)
+  claim result.cleared + result.unjudged + result.clashing == standings.size
+  claim (result.clashing > 0) == (standings.has(:too_alike) or standings.has(:same_shade))
+
   Tally {
     cleared: standings.count(it => it is :cleared),
     unjudged: standings.count(it => it is :unjudged),

@@ -120,13 +120,7 @@ fn card_of(db: State, user: User, id: Str, proposal: Proposal) -> ProposalCard {
       at: closing.at,
       note: closing.note,
     })
-    none => :open(
-      pairs.tally_against(
-        register,
-        proposal.shade,
-        clearing.neighbors_of(register, proposal.color_id),
-      )
-    )
+    none => :open(progress_of(register, proposal))
   }
 
   ProposalCard {
@@ -136,4 +130,12 @@ fn card_of(db: State, user: User, id: Str, proposal: Proposal) -> ProposalCard {
     reason: proposal.reason,
     status,
   }
+}
+
+fn progress_of(register: Register, proposal: Proposal) -> Tally {
+  // So a proposal is shown as ready exactly when its shade can be adopted.
+  claim (result.unjudged + result.clashing == 0)
+    == clearing.fits(register, proposal.color_id, proposal.shade)
+
+  pairs.tally_against(register, proposal.shade, clearing.neighbors_of(register, proposal.color_id))
 }

@@ -1,5 +1,5 @@
 // These tests break each rule on purpose. The mutations never do, so nothing else would notice if
-// one were weakened.
+// one were weakened. Each names the rule that it expects, so that another can't stand in for it.
 import ./helpers { blue, green, navy, orange }
 import ./register {
   Chart, Closing, Color, ColorIds, Event, Judgment, Outcome, Verdict, judgment_key,
@@ -44,83 +44,140 @@ fn put_judgment(edit register: Register, reviewer_id: Str, a: Int, b: Int, verdi
   register.judgments.put(judgment_key(a, b, reviewer_id), judgment)
 }
 
-fn is_allowed(user_id: Str, role: Role, make_edit: fn(edit State)) -> Bool {
+// The name of the first rule that the edit breaks, or `allowed`.
+fn ruling(user_id: Str, role: Role, make_edit: fn(edit State)) -> Text {
   before = sample()
   var after = copy before, tx = saved_state.fake_tx(user_id, Moment.epoch(), role.rank())
   make_edit(edit after)
   saved_state.run_rules(before, after, edit tx)
-  tx.broken_rule is none
+  tx.broken_rule?.text() else allowed
 }
 
+const allowed = "allowed"
+const own_judgments = "only a teammate judges, and only in their own name"
+const designers_only = "only a designer changes colors and charts"
+const closed_once = "a proposal is closed once, by a keeper or its author, and is never edited"
+const by_adoption = "a shade changes only by adopting an open proposal for it"
+const fitting = "a new shade is cleared against every neighbor"
+const fixed_history = "the history is never rewritten"
+const real_colors = "charts and open proposals name colors that are in the palette"
+const kept_colors = "a color that's in use isn't removed"
+
+// ## People
+
 test "only a keeper can set someone else's name" {
-  expect is_allowed("ann", :waiting, db => db.names.put("ann", "Ann"))
-  expect not is_allowed("bo", :designer, db => db.names.put("ann", "Ann"))
-  expect is_allowed("bo", :keeper, db => db.names.put("ann", "Ann"))
+  expect ruling("ann", :waiting, db => db.names.put("ann", "Ann")) == allowed
+  expect ruling("bo", :designer, db => db.names.put("ann", "Ann"))
+    == "only a keeper can set someone else's name"
+  expect ruling("bo", :keeper, db => db.names.put("ann", "Ann")) == allowed
 }
+
+test "nobody sets or shares another's color vision" {
+  rays = Private("ray", VisionProfile { kind: :deutan, is_shared: true })
+  expect ruling("ray", :reviewer, db => db.visions.put("ray", rays)) == allowed
+  expect ruling("ada", :admin, db => db.visions.put("ray", rays))
+    == "nobody sets or shares another's color vision"
+}
+
+// ## Judgments
 
 test "only its author can change or remove a judgment" {
   (who, role) = each(("ray", Role.reviewer), ("sam", Role.reviewer), ("ada", Role.admin))
+  expected = if who == "ray" { allowed } else { own_judgments }
   rays = judgment_key(green, orange, "ray")
-  expect is_allowed(who, role, db => db.register.judgments.remove(rays)) == (who == "ray")
-  expect is_allowed(
+  expect ruling(who, role, db => db.register.judgments.remove(rays)) == expected
+  expect ruling(
     who,
     role,
     db => put_judgment(edit db.register, "ray", green, each(orange, blue), :distinct),
-  ) == (who == "ray")
+  ) == expected
+}
+
+test "nobody signs their own judgment with another's name" {
+  forged = Judgment { reviewer_id: "ray", verdict: :distinct, note: "", at: Moment.epoch() }
+  key = judgment_key(blue, orange, "sam")
+  expect ruling("sam", :admin, db => db.register.judgments.put(key, forged)) == own_judgments
 }
 
 test "someone who is waiting can't judge" {
-  expect not is_allowed(
-    "new",
-    :waiting,
-    db => put_judgment(edit db.register, "new", blue, orange, :alike),
-  )
+  expect ruling("new", :waiting, db => put_judgment(edit db.register, "new", blue, orange, :alike))
+    == own_judgments
 }
 
+// ## Colors and charts
+
 test "only a designer adds a color" {
-  (role, margin) =
-    (each(Role.reviewer, Role.designer), Color { name: "Margin", usage: "", shade: green })
-  expect is_allowed("dee", role, db => db.register.colors.put("margin", margin))
-    == (role == :designer)
+  margin = Color { name: "Margin", usage: "", shade: green }
+  expect ruling("dee", :designer, db => db.register.colors.put("margin", margin)) == allowed
+  expect ruling("dee", :reviewer, db => db.register.colors.put("margin", margin)) == designers_only
 }
 
 test "only a designer changes a chart, and its colors have to exist" {
-  expect is_allowed("dee", :designer, db => db.register.charts.remove("profit"))
-  expect not is_allowed("ray", :reviewer, db => db.register.charts.remove("profit"))
-  expect not is_allowed("dee", :designer, db => db.register.charts.put("odd", chart_of([
-    "cost", "nothing",
-  ])))
+  expect ruling("dee", :designer, db => db.register.charts.remove("profit")) == allowed
+  expect ruling("ray", :reviewer, db => db.register.charts.remove("profit")) == designers_only
+  odd = chart_of(["cost", "nothing"])
+  expect ruling("dee", :designer, db => db.register.charts.put(each("odd", "profit"), odd))
+    == real_colors
 }
 
-test "a color that's in use isn't removed" {
-  expect not is_allowed("dee", :designer, db => db.register.colors.remove("cost"))
+test "a color isn't removed while a chart or an open proposal uses it" {
+  expect ruling("dee", :designer, db => db.register.colors.remove("cost")) == kept_colors
+  (id, expected) = each(("cost", allowed), ("revenue", kept_colors))
+  expect ruling("dee", :designer, db => {
+    db.register.charts.remove("profit")
+    db.register.colors.remove(id)
+  }) == expected
 }
+
+// ## Proposals
 
 test "only a designer proposes, in their own name, for a color that exists" {
   proposal = dees_proposal("cost", navy)
-  expect is_allowed("dee", :designer, db => db.register.proposals.put("new", proposal))
-  expect not is_allowed("dee", :reviewer, db => db.register.proposals.put("new", proposal))
-  expect not is_allowed("kim", :keeper, db => db.register.proposals.put("new", proposal))
-  expect not is_allowed(
-    "dee",
-    :designer,
-    db => db.register.proposals.put("new", dees_proposal("nothing", navy)),
-  )
+  expect ruling("dee", :designer, db => db.register.proposals.put("new", proposal)) == allowed
+  expect ruling("dee", :reviewer, db => db.register.proposals.put("new", proposal)) == closed_once
+  expect ruling("kim", :keeper, db => db.register.proposals.put("new", proposal)) == closed_once
+  for_nothing = dees_proposal("nothing", navy)
+  expect ruling("dee", :designer, db => db.register.proposals.put("new", for_nothing))
+    == real_colors
 }
 
-test "a proposal can't be edited or removed, and only the right person closes it" {
-  expect not is_allowed(
-    "dee",
-    :admin,
-    db => db.register.proposals.put("darker", dees_proposal("revenue", green)),
-  )
-  expect not is_allowed("dee", :admin, db => db.register.proposals.remove("darker"))
-  outcome = each(Outcome.withdrawn, Outcome.declined)
-  expect is_allowed("dee", :designer, db => force_close(edit db.register, "darker", outcome, "dee"))
-    == (outcome == :withdrawn)
-  expect is_allowed("kim", :keeper, db => force_close(edit db.register, "darker", outcome, "kim"))
-    == (outcome == :declined)
+test "a proposal can't be made already closed, edited or removed" {
+  expect ruling("dee", :admin, db => {
+    db.register.proposals.put("new", dees_proposal("cost", navy))
+    force_close(edit db.register, "new", :withdrawn, "dee")
+  }) == closed_once
+
+  edited = each(dees_proposal("revenue", green), dees_proposal("cost", navy))
+  is_closed_too = each(false, true)
+  expect ruling("dee", :admin, db => {
+    db.register.proposals.put("darker", edited)
+    if is_closed_too { force_close(edit db.register, "darker", :withdrawn, "dee") }
+  }) == closed_once
+
+  expect ruling("dee", :admin, db => db.register.proposals.remove("darker")) == closed_once
 }
+
+test "only the right person closes a proposal, and in their own name" {
+  (who, role, outcome, by_id, expected) = each(
+    ("dee", Role.designer, Outcome.withdrawn, "dee", allowed),
+    ("dee", Role.designer, Outcome.declined, "dee", closed_once),
+    ("dee", Role.designer, Outcome.adopted, "dee", closed_once),
+    ("kim", Role.keeper, Outcome.withdrawn, "kim", closed_once),
+    ("kim", Role.keeper, Outcome.declined, "kim", allowed),
+    ("kim", Role.keeper, Outcome.declined, "ada", closed_once),
+  )
+  expect ruling(who, role, db => force_close(edit db.register, "darker", outcome, by_id))
+    == expected
+}
+
+test "a closed proposal can't be reopened, or closed another way" {
+  reopened = dees_proposal("revenue", green)
+  expect ruling("dee", :admin, db => db.register.proposals.put("earlier", reopened)) == closed_once
+  expect ruling("dee", :admin, db => force_close(edit db.register, "earlier", :declined, "dee"))
+    == closed_once
+}
+
+// ## Adoptions
 
 // Kim gives Revenue a shade in the name of Dee's proposal, without any of the mutation's checks.
 fn force_adoption(edit register: Register, shade: Int, outcome: Outcome?, kims_verdict: Verdict?) {
@@ -133,32 +190,34 @@ test "a shade changes only to the one proposed, by adopting it, once it's cleare
   outcomes: List<Outcome?> = [none, :declined, :adopted]
   verdicts: List<Verdict?> = [none, :alike, :distinct]
   (shade, outcome, verdict) = (each(navy, navy + 1), outcomes[each(0..3)], verdicts[each(0..3)])
-  expect is_allowed("kim", :keeper, db => force_adoption(edit db.register, shade, outcome, verdict))
-    == (shade == navy and outcome == :adopted and verdict == :distinct)
+  expected = if shade != navy or outcome != :adopted {
+    by_adoption
+  } else if verdict != :distinct {
+    fitting
+  } else {
+    allowed
+  }
+
+  expect ruling("kim", :keeper, db => force_adoption(edit db.register, shade, outcome, verdict))
+    == expected
 }
 
-test "nobody sets or shares another's color vision" {
-  rays = Private("ray", VisionProfile { kind: :deutan, is_shared: true })
-  expect is_allowed("ray", :reviewer, db => db.visions.put("ray", rays))
-  expect not is_allowed("ada", :admin, db => db.visions.put("ray", rays))
+test "adopting a shade for one color doesn't change another" {
+  expect ruling("kim", :keeper, db => {
+    force_close(edit db.register, "darker", :adopted, "kim")
+    put_judgment(edit db.register, "kim", navy, blue, :distinct)
+    _ = db.register.colors.update("cost", cost => {
+      cost.shade = navy
+      cost.proposal_id = "darker"
+    })
+  }) == by_adoption
 }
 
-test "a closed proposal can't be reopened, or closed another way" {
-  expect not is_allowed(
-    "dee",
-    :admin,
-    db => db.register.proposals.put("earlier", dees_proposal("revenue", green)),
-  )
-  expect not is_allowed(
-    "dee",
-    :admin,
-    db => force_close(edit db.register, "earlier", :declined, "dee"),
-  )
-}
+// ## The history
 
 test "the history can only grow" {
   event = dees_event("did something else")
-  expect is_allowed("dee", :designer, db => db.register.history.put("2", event))
-  expect not is_allowed("dee", :admin, db => db.register.history.put("1", event))
-  expect not is_allowed("dee", :admin, db => db.register.history.remove("1"))
+  expect ruling("dee", :designer, db => db.register.history.put("2", event)) == allowed
+  expect ruling("dee", :admin, db => db.register.history.put("1", event)) == fixed_history
+  expect ruling("dee", :admin, db => db.register.history.remove("1")) == fixed_history
 }

@@ -122,3 +122,11 @@ pub proof fn nobody_is_overruled(
       and register.judgments.row(judgment_key(other.shade, shade, reader_id))?.verdict != :alike
   }
 }
+
+// Nor is an objection ever overlooked, whichever way round it was saved or is asked about.
+pub proof fn every_objection_shows(register: Register, a: Shade, b: Shade, reviewer_id: Text) {
+  claim if register.is_filed_in_order()
+      and register.judgments.row((a, b, reviewer_id))?.verdict == :alike {
+    standing(register, a, b) == :too_alike and standing(register, b, a) == :too_alike
+  }
+}

@@ -86,6 +86,13 @@ pub data Register {
 
 pub Register is store.Tables
 
+// `State.invariants` proves this of every register that's saved.
+pub spec fn Register.is_filed_in_order(self) -> Bool {
+  every key: JudgmentKey {
+    if @judgments.row(key) is some(judgment) { key.0 < key.1 and judgment.reviewer_id == key.2 }
+  }
+}
+
 pub fn Register.chart_lists(self, chart_id: Str, color_id: Str) -> Bool {
   @charts.read(chart_id, chart => chart.color_ids.has(color_id)) else false
 }

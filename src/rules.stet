@@ -11,6 +11,15 @@ pub fn judges_as_self(before: Register, after: Register, user_id: Str, rank: Int
   })
 }
 
+// Clearing looks a pair up with its lower shade first, and would miss a judgment filed otherwise.
+pub fn files_judgments_in_order(before: Register, after: Register) -> Bool {
+  after.judgments.all_changes(before.judgments, (key, _, row) => {
+    judgment = row else return true
+    (lower, higher, reviewer_id) = key
+    0 <= lower < higher <= 0xFFFFFF and judgment.reviewer_id == reviewer_id
+  })
+}
+
 pub fn designs_as_designer(before: Register, after: Register, rank: Int) -> Bool {
   is_designer = rank >= Role.designer.rank()
   after.colors.all_changes(before.colors, (_, _, _) => is_designer)

@@ -110,5 +110,16 @@ pub State is saved_state.Stored {
       rules.keeps_used_colors(before.register, after.register),
     )
     proved require kept_colors
+
+    kept_order = checks.keeps_rule(
+      "a judgment is filed under its lower shade, its higher one and its reviewer",
+      rules.files_judgments_in_order(before.register, after.register),
+    )
+    proved require kept_order
+    proved require if before.register.is_filed_in_order() and checks.have_passed() {
+      after.register.is_filed_in_order()
+    }
   }
 }
+
+pub proof fn new_register_is_filed_in_order() { claim State {}.register.is_filed_in_order() }

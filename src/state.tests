@@ -55,6 +55,7 @@ fn ruling(user_id: Str, role: Role, make_edit: fn(edit State)) -> Text {
 
 const allowed = "allowed"
 const own_judgments = "only a teammate judges, and only in their own name"
+const in_order = "a judgment is filed under its lower shade, its higher one and its reviewer"
 const designers_only = "only a designer changes colors and charts"
 const closed_once = "a proposal is closed once, by a keeper or its author, and is never edited"
 const by_adoption = "a shade changes only by adopting an open proposal for it"
@@ -97,6 +98,20 @@ test "nobody signs their own judgment with another's name" {
   forged = Judgment { reviewer_id: "ray", verdict: :distinct, note: "", at: Moment.epoch() }
   key = judgment_key(blue, orange, "sam")
   expect ruling("sam", :admin, db => db.register.judgments.put(key, forged)) == own_judgments
+}
+
+test "a judgment can't be saved where clearing wouldn't find it" {
+  objection = Judgment { reviewer_id: "ray", verdict: :alike, note: "", at: Moment.epoch() }
+  (a, b, expected) = each(
+    (blue, orange, allowed),
+    (0, 0xFFFFFF, allowed),
+    (orange, blue, in_order),
+    (blue, blue, in_order),
+    (-1, blue, in_order),
+    (blue, 0x1000000, in_order),
+  )
+  expect ruling("ray", :reviewer, db => db.register.judgments.put((a, b, "ray"), objection))
+    == expected
 }
 
 test "someone who is waiting can't judge" {

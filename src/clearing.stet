@@ -15,6 +15,15 @@ pub fn judgments_of(register: Register, a: Shade, b: Shade) -> List<Judgment> {
   judgment_keys(register, a, b).filter_map(key => register.judgments.get(key))
 }
 
+// The ids of those who have judged a pair.
+pub fn reviewers_of(register: Register, a: Shade, b: Shade) -> List<Text> {
+  claim every id: Text {
+    result.has(id) == (verdict_of(register, a, b, id) is not none)
+  }
+
+  judgment_keys(register, a, b).map(key => key.2)
+}
+
 fn judgment_keys(register: Register, a: Shade, b: Shade) -> List<JudgmentKey> {
   register.judgments.keys_in(:under((min(a, b), max(a, b))))
 }

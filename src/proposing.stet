@@ -8,6 +8,7 @@ import ./pairs { Swatch }
 import ./palette
 import ./proposals { ShadeChange }
 import ./register { Clearance, Closing, Color, Outcome, Proposal, Register, Remark }
+import ./rules
 import ./state { State }
 import ./surroundings { Surroundings }
 
@@ -88,11 +89,21 @@ fn why_not(register: Register, proposal: Proposal) -> Text {
 }
 
 fn clearances_of(register: Register, proposal: Proposal) -> List<Clearance> {
-  clearing.neighbors_of(register, proposal.color_id).map(id => {
-    Swatch { name, shade, .. } = pairs.swatch_of(register, id)
-    judgments = clearing.judgments_of(register, proposal.shade, shade)
-    Clearance { name, shade, reviewer_ids: judgments.map(it => it.reviewer_id) }
-  })
+  claim if clearing.fits(register, proposal.color_id, proposal.shade) {
+    rules.are_true_clearances(register, proposal, result)
+  }
+
+  ids = clearing.neighbors_of(register, proposal.color_id)
+  ids.map(id => clearance_of(register, proposal.shade, id))
+}
+
+fn clearance_of(register: Register, new_shade: Shade, neighbor_id: Str) -> Clearance {
+  claim if clearing.is_cleared_against(register, new_shade, neighbor_id) {
+    rules.is_true_of(register, new_shade, neighbor_id, result)
+  }
+
+  Swatch { name, shade, .. } = pairs.swatch_of(register, neighbor_id)
+  Clearance { name, shade, reviewer_ids: clearing.reviewers_of(register, new_shade, shade) }
 }
 
 fn find_open(register: Register, id: Str) -> Proposal {

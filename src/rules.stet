@@ -1,6 +1,7 @@
 // What each rule in `State.rules` means. These compare the register before a change and after it.
+import ../share/shades { Shade }
 import ./clearing
-import ./register { Proposal, Register }
+import ./register { Clearance, Proposal, Register }
 import ./roles { Role }
 
 pub fn judges_as_self(before: Register, after: Register, user_id: Str, rank: Int) -> Bool {
@@ -63,6 +64,62 @@ fn may_close(proposal: Proposal, user_id: Str, rank: Int) -> Bool {
     :withdrawn => proposal.author_id == user_id
     :adopted | :declined => rank >= Role.keeper.rank()
   }
+}
+
+// The rules above start from a color whose shade changed. These start from a proposal that closed.
+pub fn adoptions_take_effect(before: Register, after: Register) -> Bool {
+  after.proposals.all_changes(before.proposals, (id, _, row) => {
+    proposal = row else return true
+    if proposal.closing?.outcome != :adopted { return true }
+    color = after.colors.get(proposal.color_id) else return false
+    color.shade == proposal.shade
+      and color.proposal_id == id
+      and clearing.fits(after, proposal.color_id, proposal.shade)
+  })
+}
+
+// A closing describes the register as it was just before.
+pub fn closings_are_true(before: Register, after: Register, now: Moment) -> Bool {
+  after.proposals.all_changes(before.proposals, (_, _, row) => {
+    proposal = row else return true
+    closing = proposal.closing else return true
+    closing.at == now
+      and before.colors.get(proposal.color_id) == closing.color
+      and if closing.outcome == :adopted {
+        are_true_clearances(before, proposal, closing.clearances)
+      } else {
+        closing.clearances.is_empty()
+      }
+  })
+}
+
+// No neighbor is left out, and none is made up.
+pub fn are_true_clearances(
+  register: Register,
+  proposal: Proposal,
+  clearances: [Clearance],
+) -> Bool {
+  ids = clearing.neighbors_of(register, proposal.color_id)
+  clearances.size == ids.size
+    and ids.all(id => clearances.any(it => is_true_of(register, proposal.shade, id, it)))
+    and clearances.all(it => ids.any(id => is_true_of(register, proposal.shade, id, it)))
+}
+
+// It has this neighbor's name and shade, and just the people who can tell that from the new shade.
+pub fn is_true_of(
+  register: Register,
+  shade: Shade,
+  neighbor_id: Str,
+  clearance: Clearance,
+) -> Bool {
+  neighbor = register.colors.get(neighbor_id) else return false
+  (lower, higher) = (min(shade, neighbor.shade), max(shade, neighbor.shade))
+  (clearance.name == neighbor.name and clearance.shade == neighbor.shade)
+    and clearance.reviewer_ids.all(
+      id => register.judgments.get((lower, higher, id))?.verdict == :distinct
+    )
+    and register.judgments.keys_in(:under((lower, higher)))
+      .all(key => clearance.reviewer_ids.has(key.2))
 }
 
 pub fn keeps_history(before: Register, after: Register) -> Bool {

@@ -91,6 +91,18 @@ pub State is saved_state.Stored {
     )
     proved require kept_fit
 
+    kept_effect = tx.keeps_rule(
+      "an adopted proposal is cleared, and its color takes its shade",
+      rules.adoptions_take_effect(before.register, register),
+    )
+    proved require kept_effect
+
+    kept_closings = tx.keeps_rule(
+      "a closed proposal records its color, its neighbors and who cleared them as they stood",
+      rules.closings_are_true(before.register, register, tx.now),
+    )
+    proved require kept_closings
+
     kept_history = tx.keeps_rule(
       "the history is never rewritten",
       rules.keeps_history(before.register, register),

@@ -2,7 +2,7 @@
 // one were weakened. Each names the rule that it expects, so that another can't stand in for it.
 import ./helpers { blue, green, navy, orange }
 import ./register {
-  Chart, Closing, Color, ColorIds, Event, Judgment, Outcome, Verdict, judgment_key,
+  Chart, Clearance, Closing, Color, ColorIds, Event, Judgment, Outcome, Verdict, judgment_key,
 }
 
 // Revenue and Cost share a chart, and Ray can't tell green from orange. Dee has proposed navy for
@@ -46,7 +46,10 @@ fn put_judgment(edit register: Register, reviewer_id: Str, a: Int, b: Int, verdi
 
 // The name of the first rule that the edit breaks, or `allowed`.
 fn ruling(user_id: Str, role: Role, make_edit: fn(edit State)) -> Text {
-  before = sample()
+  ruling_on(sample(), user_id, role, make_edit)
+}
+
+fn ruling_on(before: State, user_id: Str, role: Role, make_edit: fn(edit State)) -> Text {
   var after = copy before, tx = saved_state.fake_tx(user_id, Moment.epoch(), role.rank())
   make_edit(edit after)
   saved_state.run_rules(before, after, edit tx)
@@ -60,6 +63,11 @@ const designers_only = "only a designer changes colors and charts"
 const closed_once = "a proposal is closed once, by a keeper or its author, and is never edited"
 const by_adoption = "a shade changes only by adopting an open proposal for it"
 const fitting = "a new shade is cleared against every neighbor"
+const in_effect = "an adopted proposal is cleared, and its color takes its shade"
+
+const true_record =
+  "a closed proposal records its color, its neighbors and who cleared them as they stood"
+
 const fixed_history = "the history is never rewritten"
 const real_colors = "charts and open proposals name colors that are in the palette"
 const kept_colors = "a color that's in use isn't removed"
@@ -194,11 +202,32 @@ test "a closed proposal can't be reopened, or closed another way" {
 
 // ## Adoptions
 
+// Sam and Tia have given this verdict on the shade and Cost's orange.
+fn judged(shade: Int, verdict: Verdict?) -> State {
+  var db = sample()
+  if verdict is some(said) {
+    for who in ["sam", "tia"] { put_judgment(edit db.register, who, shade, orange, said) }
+  }
+
+  db
+}
+
+const against_cost = Clearance { name: "Cost", shade: orange, reviewer_ids: ["sam", "tia"] }
+
 // Kim gives Revenue a shade in the name of Dee's proposal, without any of the mutation's checks.
-fn force_adoption(edit register: Register, shade: Int, outcome: Outcome?, kims_verdict: Verdict?) {
-  if kims_verdict is some(verdict) { put_judgment(edit register, "kim", shade, orange, verdict) }
-  if outcome is some(ending) { force_close(edit register, "darker", ending, "kim") }
+fn force_adoption(edit register: Register, shade: Int, outcome: Outcome?) {
+  if outcome is some(ending) {
+    force_close(edit register, "darker", ending, "kim")
+    edit_closing(edit register, closing => { closing.clearances = [against_cost] })
+  }
+
   register.colors.put("revenue", Color { name: "Revenue", usage: "", shade, proposal_id: "darker" })
+}
+
+fn edit_closing(edit register: Register, change: fn(edit Closing)) {
+  var proposal = register.proposals.get("darker") else never
+  if edit proposal.closing is some(closing) { change(edit closing) }
+  register.proposals.put("darker", proposal)
 }
 
 test "a shade changes only to the one proposed, by adopting it, once it's cleared" {
@@ -213,8 +242,53 @@ test "a shade changes only to the one proposed, by adopting it, once it's cleare
     allowed
   }
 
-  expect ruling("kim", :keeper, db => force_adoption(edit db.register, shade, outcome, verdict))
+  before = judged(shade, verdict)
+  expect ruling_on(before, "kim", :keeper, db => force_adoption(edit db.register, shade, outcome))
     == expected
+}
+
+test "a proposal isn't recorded as adopted while its color keeps its shade" {
+  expect ruling_on(judged(navy, :distinct), "kim", :keeper, db => {
+    force_adoption(edit db.register, blue, :adopted)
+  }) == in_effect
+}
+
+test "nor while it's uncleared, even if its color has that shade already" {
+  verdicts: List<Verdict?> = [none, :alike]
+  var before = judged(navy, verdicts[each(0..2)])
+  before.register.colors.put("revenue", Color { name: "Revenue", usage: "", shade: navy })
+  expect ruling_on(before, "kim", :keeper, db => force_adoption(edit db.register, navy, :adopted))
+    == in_effect
+}
+
+test "an adoption can't leave out, make up or misdescribe a clearance" {
+  false_lists: List<List<Clearance>> = [
+    [],
+    [against_cost, against_cost],
+    [against_cost, Clearance { ..against_cost, name: "Margin" }],
+    [Clearance { ..against_cost, name: "Margin" }],
+    [Clearance { ..against_cost, shade: green }],
+    [Clearance { ..against_cost, reviewer_ids: ["sam"] }],
+    [Clearance { ..against_cost, reviewer_ids: ["ray", "sam", "tia"] }],
+  ]
+  clearances = false_lists[each(0..false_lists.size)]
+  expect ruling_on(judged(navy, :distinct), "kim", :keeper, db => {
+    force_adoption(edit db.register, navy, :adopted)
+    edit_closing(edit db.register, closing => { closing.clearances = clearances })
+  }) == true_record
+}
+
+test "a declined proposal has its true time and color, and no clearances" {
+  lie = each("time", "shade", "name", "clearance")
+  expect ruling_on(judged(navy, :distinct), "kim", :keeper, db => {
+    force_close(edit db.register, "darker", :declined, "kim")
+    edit_closing(edit db.register, closing => match lie {
+      "time" => closing.at = Moment.epoch() + 1s
+      "shade" => closing.color.shade = green
+      "name" => closing.color.name = "Income"
+      else => closing.clearances = [against_cost]
+    })
+  }) == true_record
 }
 
 test "adopting a shade for one color doesn't change another" {

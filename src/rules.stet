@@ -126,6 +126,46 @@ pub fn keeps_history(before: Register, after: Register) -> Bool {
   after.history.all_old_rows(before.history, _ => false)
 }
 
+pub fn signs_history(
+  before: Register,
+  after: Register,
+  user_id: Str,
+  rank: Int,
+  now: Moment,
+) -> Bool {
+  after.history.all_changes(before.history, (_, _, row) => {
+    event = row else return true
+    event.actor_id == user_id and event.at == now and rank >= Role.reviewer.rank()
+  })
+}
+
+// A change's entry shows its shades, unless it's to a chart. A judgment's note needs no entry.
+pub fn records_changes(before: Register, after: Register) -> Bool {
+  after.judgments.all_changes(before.judgments, (key, was, judgment) => {
+    was?.verdict == judgment?.verdict
+      or (has_entry(before, after, key.0) and has_entry(before, after, key.1))
+  })
+    and after.colors.all_changes(before.colors, (_, was, color) => {
+      [was, color].all(row => row.map(it => has_entry(before, after, it.shade)) else true)
+    })
+    and after.proposals.all_changes(before.proposals, (_, _, row) => {
+      proposal = row else return true
+      has_entry(before, after, proposal.shade)
+    })
+    and after.charts.all_changes(
+      before.charts,
+      (_, _, _) => after.history.size() > before.history.size(),
+    )
+}
+
+// Whether this change added an entry that shows the shade.
+fn has_entry(before: Register, after: Register, shade: Int) -> Bool {
+  not after.history.all_changes(before.history, (_, _, row) => {
+    event = row else return true
+    not event.shades.any(it => it == shade)
+  })
+}
+
 pub fn names_real_colors(before: Register, after: Register) -> Bool {
   after.charts.all_new_values(
     before.charts,

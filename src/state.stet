@@ -108,6 +108,18 @@ pub State is saved_state.Stored {
       rules.keeps_history(before.register, register),
     )
     proved require kept_history
+
+    kept_signatures = tx.keeps_rule(
+      "an entry in the history has its own author and time",
+      rules.signs_history(before.register, register, tx.user_id, tx.role, tx.now),
+    )
+    proved require kept_signatures
+
+    kept_record = tx.keeps_rule(
+      "each change to the register has an entry in the history",
+      rules.records_changes(before.register, register),
+    )
+    proved require kept_record
   }
 
   fn invariants(before: State, after: State, edit checks: saved_state.Checks) {

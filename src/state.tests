@@ -1,16 +1,18 @@
 // These tests break each rule on purpose. The mutations never do, so nothing else would notice if
 // one were weakened. Each names the rule that it expects, so that another can't stand in for it.
+import ../share/shades { Shade }
 import ./helpers { blue, green, navy, orange }
 import ./register {
   Chart, Clearance, Closing, Color, ColorIds, Event, Judgment, Outcome, Verdict, judgment_key,
 }
 
-// Revenue and Cost share a chart, and Ray can't tell green from orange. Dee has proposed navy for
-// Revenue, and withdrawn an earlier proposal.
+// Revenue and Cost share a chart, and Spare is in none. Ray can't tell green from orange. Dee has
+// proposed navy for Revenue, and withdrawn an earlier proposal.
 fn sample() -> State {
   var register = Register {}
   register.colors.put("revenue", Color { name: "Revenue", usage: "", shade: blue })
   register.colors.put("cost", Color { name: "Cost", usage: "", shade: orange })
+  register.colors.put("spare", Color { name: "Spare", usage: "", shade: navy })
   register.charts.put("profit", chart_of(["revenue", "cost"]))
   put_judgment(edit register, "ray", green, orange, :alike)
   register.proposals.put("darker", dees_proposal("revenue", navy))
@@ -49,7 +51,17 @@ fn ruling(user_id: Str, role: Role, make_edit: fn(edit State)) -> Text {
   ruling_on(sample(), user_id, role, make_edit)
 }
 
+// Unless the caller is waiting, the edit comes with an entry that will do for any of the shades.
 fn ruling_on(before: State, user_id: Str, role: Role, make_edit: fn(edit State)) -> Text {
+  bare_ruling(before, user_id, role, db => {
+    make_edit(edit db)
+    shades: List<Shade> = [blue, navy, orange, green, 0, 0xFFFFFF]
+    entry = Event { ..dees_event("did this"), actor_id: user_id, shades }
+    if role != :waiting { db.register.history.put("latest", entry) }
+  })
+}
+
+fn bare_ruling(before: State, user_id: Str, role: Role, make_edit: fn(edit State)) -> Text {
   var after = copy before, tx = saved_state.fake_tx(user_id, Moment.epoch(), role.rank())
   make_edit(edit after)
   saved_state.run_rules(before, after, edit tx)
@@ -69,6 +81,8 @@ const true_record =
   "a closed proposal records its color, its neighbors and who cleared them as they stood"
 
 const fixed_history = "the history is never rewritten"
+const signed = "an entry in the history has its own author and time"
+const recorded = "each change to the register has an entry in the history"
 const real_colors = "charts and open proposals name colors that are in the palette"
 const kept_colors = "a color that's in use isn't removed"
 
@@ -115,11 +129,21 @@ test "a judgment can't be saved where clearing wouldn't find it" {
     (0, 0xFFFFFF, allowed),
     (orange, blue, in_order),
     (blue, blue, in_order),
-    (-1, blue, in_order),
-    (blue, 0x1000000, in_order),
   )
   expect ruling("ray", :reviewer, db => db.register.judgments.put((a, b, "ray"), objection))
     == expected
+}
+
+// No entry in the history could show these, but a start has only the invariants to go by.
+test "a saved judgment has to be of real shades, and under its own reviewer" {
+  (before, objection) =
+    (Register {}, Judgment { reviewer_id: "ray", verdict: :alike, note: "", at: Moment.epoch() })
+  var after = copy before
+  after.judgments.put(
+    each((-1, blue, "ray"), (blue, 0x1000000, "ray"), (blue, orange, "sam")),
+    objection,
+  )
+  expect not rules.files_judgments_in_order(before, after)
 }
 
 test "someone who is waiting can't judge" {
@@ -309,4 +333,69 @@ test "the history can only grow" {
   expect ruling("dee", :designer, db => db.register.history.put("2", event)) == allowed
   expect ruling("dee", :admin, db => db.register.history.put("1", event)) == fixed_history
   expect ruling("dee", :admin, db => db.register.history.remove("1")) == fixed_history
+}
+
+test "nobody adds an entry in another's name, or backdates one" {
+  event = dees_event("did something else")
+  expect ruling("ada", :admin, db => db.register.history.put("2", event)) == signed
+  expect ruling("dee", :waiting, db => db.register.history.put("2", event)) == signed
+  earlier = Event { ..event, at: Moment.epoch() - 1s }
+  expect ruling("dee", :admin, db => db.register.history.put("2", earlier)) == signed
+}
+
+// A change to one row, and the shades that its entry has to show.
+table Deed   | shades: List<Shade> {
+  judge      | [blue, navy]
+  reverse_it | [green, orange]
+  take_back  | [green, orange]
+  add        | [green]
+  rename     | [orange]
+  remove     | [navy]
+  propose    | [green]
+  decline    | [navy]
+  edit_chart | []
+  drop_chart | []
+}
+
+fn Deed.do_as_ray(self, edit register: Register) {
+  match self {
+    :judge => put_judgment(edit register, "ray", blue, navy, :distinct)
+    :reverse_it => put_judgment(edit register, "ray", green, orange, :distinct)
+    :take_back => register.judgments.remove(judgment_key(green, orange, "ray"))
+    :add => register.colors.put("margin", Color { name: "Margin", usage: "", shade: green })
+    :rename => register.colors.put("cost", Color { name: "Spend", usage: "", shade: orange })
+    :remove => register.colors.remove("spare")
+    :propose =>
+      register.proposals.put("new", Proposal { ..dees_proposal("cost", green), author_id: "ray" })
+    :decline => force_close(edit register, "darker", :declined, "ray")
+    :edit_chart => register.charts.put("profit", chart_of(["cost", "spare"]))
+    :drop_chart => register.charts.remove("profit")
+  }
+}
+
+// What the rules say if Ray does the deed, and adds an entry that shows these shades, or adds none.
+fn ruling_with_entry(deed: Deed, shown: List<Shade>?) -> Text {
+  bare_ruling(sample(), "ray", :keeper, db => {
+    deed.do_as_ray(edit db.register)
+    shades = shown else return
+    db.register.history.put("2", Event { ..dees_event(deed.name), actor_id: "ray", shades })
+  })
+}
+
+test "each change needs an entry, which shows its shades" {
+  for deed in Deed.all {
+    expect ruling_with_entry(deed, deed.shades) == allowed
+    expect ruling_with_entry(deed, none) == recorded
+    for left_out in deed.shades {
+      expect ruling_with_entry(deed, deed.shades.filter(it => it != left_out)) == recorded
+    }
+  }
+}
+
+test "a judgment's note changes with no entry" {
+  expect bare_ruling(sample(), "ray", :reviewer, db => {
+    _ = db.register.judgments.update(judgment_key(green, orange, "ray"), it => {
+      it.note = "Olive"
+    })
+  }) == allowed
 }

@@ -22,8 +22,9 @@ pub fn State.register_for(self, user: User) -> read Register {
   @register
 }
 
-pub fn State.register_to(edit self, work: Work, rank: Int) -> edit Register fails calls.CallError {
-  permit(rank, work)
+// This takes the Tx and not a rank, which a mutation could make up.
+pub fn State.register_to(edit self, work: Work, tx: Tx) -> edit Register fails calls.CallError {
+  permit(tx.role, work)
   @register
 }
 

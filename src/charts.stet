@@ -20,7 +20,7 @@ export query list(user: User, db: State) -> List<ChartCard> {
 export query one(user: User, db: State, id: Text) -> ChartPage {
   register = db.register_for(user)
   card = card_of(register, id, find(register, id))
-  listed = pairs.among(card.series).map(((first, second)) => pairs.pair_of(db, user, first, second))
+  listed = pairs.pairs_of(db, register, pairs.among(card.series))
   ChartPage { card, pairs: listed.sorted_by(pair => Int(pair.standing)) }
 }
 
@@ -61,14 +61,14 @@ fn find(register: Register, id: Str) -> Chart {
 }
 
 export mutation add(edit db: State, edit tx: Tx, details: Details) -> Text {
-  edit register = db.register_to(:design, tx.role)
+  edit register = db.register_to(:design, tx)
   id = tx.new_id()
   save(edit register, edit tx, id, details, verb: "added")
   id
 }
 
 export mutation update(edit db: State, edit tx: Tx, id: Text, change: Edit<Details>) -> Details {
-  edit register = db.register_to(:design, tx.role)
+  edit register = db.register_to(:design, tx)
   saved = details_of(find(register, id))
   details = change.over(saved)
   if details != saved { save(edit register, edit tx, id, details, verb: "edited") }
@@ -76,7 +76,7 @@ export mutation update(edit db: State, edit tx: Tx, id: Text, change: Edit<Detai
 }
 
 export mutation remove(edit db: State, edit tx: Tx, id: Text, seen: Seen<Details>) {
-  edit register = db.register_to(:design, tx.role)
+  edit register = db.register_to(:design, tx)
   seen.check_unchanged(details_of(find(register, id)))
   register.charts.remove(id)
   history.record(edit register, edit tx, "removed the chart {seen.value.name}", [])

@@ -16,7 +16,7 @@ export query list(user: User, db: State, before: Text?) -> HistoryPage {
   newest_first = db.register_for(user).history.all().reversed()
   page = newest_first.page(before else "", page_size, (id, event) => {
     Event { actor_id, deed, shades, at } = event
-    Entry { id, actor: account.name_of(db, actor_id), deed, shades, at }
+    Entry { id, actor: account.name_of(db.names, actor_id), deed, shades, at }
   })
 
   HistoryPage { entries: page.items, next: page.next }

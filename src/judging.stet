@@ -37,7 +37,7 @@ export query record(user: User, db: State, first: Text, second: Text) -> PairRec
   PairRecord {
     ballot: ballot_of(register, user.id, a, b),
     standing: clearing.standing(register, a, b),
-    opinions: opinions_of(db, user, a, b),
+    opinions: opinions_of(db, register, a, b),
     places: places_of(register, a, b),
   }
 }
@@ -50,17 +50,16 @@ fn places_of(register: Register, a: Shade, b: Shade) -> List<Text> {
 }
 
 // Objections come first, and otherwise the oldest does.
-pub fn opinions_of(db: State, user: User, a: Shade, b: Shade) -> List<Opinion> {
-  opinions = clearing.judgments_of(db.register_for(user), a, b).map(judgment => Opinion {
+pub fn opinions_of(db: State, register: Register, a: Shade, b: Shade) -> List<Opinion> {
+  judgments = clearing.judgments_of(register, a, b)
+  judgments.sorted_by(it => (it.verdict == :distinct, it.at)).map(judgment => Opinion {
     reviewer_id: judgment.reviewer_id,
-    reviewer: account.name_of(db, judgment.reviewer_id),
+    reviewer: account.name_of(db.names, judgment.reviewer_id),
     vision: db.vision_of(judgment.reviewer_id, seen_by: none)?.kind,
     verdict: judgment.verdict,
     note: judgment.note,
     at: judgment.at,
   })
-
-  opinions.sorted_by(opinion => (opinion.verdict == :distinct, opinion.at))
 }
 
 fn ballot_of(register: Register, reviewer_id: Str, first: Shade, second: Shade) -> Ballot {
@@ -75,7 +74,7 @@ export mutation judge(
   verdict: Verdict,
   note: Remark,
 ) {
-  edit register = db.register_to(:review, tx.role)
+  edit register = db.register_to(:review, tx)
   Ballot { first, second, .. } = seen.value
   if first == second { fail calls.invalid("Those are the very same shade.") }
   seen.check_unchanged(ballot_of(register, tx.user_id, first, second), judged_elsewhere)
@@ -88,7 +87,7 @@ export mutation judge(
 }
 
 export mutation take_back(edit db: State, edit tx: Tx, seen: Seen<Ballot>) {
-  edit register = db.register_to(:review, tx.role)
+  edit register = db.register_to(:review, tx)
   Ballot { first, second, .. } = seen.value
   seen.check_unchanged(ballot_of(register, tx.user_id, first, second), judged_elsewhere)
   if seen.value.verdict is none { return }

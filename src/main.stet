@@ -12,12 +12,29 @@ import server/earlier_pages
 import server/http
 import server/private_rows
 import server/saved_state
+import ./charts
+import ./judging
+import ./palette
 import ./people
+import ./proposals
+import ./proposing
 import ./routes
 import ./state { database }
+import ./visions
 
 // Nothing else can look at anyone's color vision.
 claim never uses private_rows.read_as except [state.State.vision_of]
+
+// Only these ask for it, and privacy.stet has a proof for each. Don't list a mutation that could
+// save a copy, since that would still show after its owner had stopped sharing.
+claim never uses state.State.vision_of except [
+  visions.mine,
+  judging.record,
+  charts.one,
+  palette.one,
+  proposals.one,
+  proposing.preview,
+]
 
 fn main() {
   system.private_file_modes()  // so that this machine's other users can't read what it saves

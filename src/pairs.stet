@@ -1,6 +1,5 @@
 // Pairs of named colors, as the screens list them.
 import unicode
-import server/backend { User }
 import ../share/shades { Shade }
 import ./clearing { Standing }
 import ./judging { Opinion }
@@ -16,13 +15,17 @@ pub fn swatch_of(register: Register, color_id: Str) -> Swatch {
 
 pub data Pair { first: Swatch, second: Swatch, standing: Standing, opinions: List<Opinion> }
 
-pub fn pair_of(db: State, user: User, first: Swatch, second: Swatch) -> Pair {
+pub fn pair_of(db: State, register: Register, first: Swatch, second: Swatch) -> Pair {
   Pair {
     first,
     second,
-    standing: clearing.standing(db.register_for(user), first.shade, second.shade),
-    opinions: judging.opinions_of(db, user, first.shade, second.shade),
+    standing: clearing.standing(register, first.shade, second.shade),
+    opinions: judging.opinions_of(db, register, first.shade, second.shade),
   }
+}
+
+pub fn pairs_of(db: State, register: Register, listed: [(Swatch, Swatch)]) -> List<Pair> {
+  listed.map(((first, second)) => pair_of(db, register, first, second))
 }
 
 // Two colors that appear together, and where.

@@ -38,7 +38,7 @@ pub fn find(register: Register, id: Str) -> Color {
 }
 
 export mutation add(edit db: State, edit tx: Tx, shade: Shade, name: Name, usage: Remark) -> Text {
-  edit register = db.register_to(:design, tx.role)
+  edit register = db.register_to(:design, tx)
   id = tx.new_id()
   check_name_is_free(register, name, id)
   register.colors.insert(id, Color { name, usage, shade })
@@ -47,7 +47,7 @@ export mutation add(edit db: State, edit tx: Tx, shade: Shade, name: Name, usage
 }
 
 export mutation relabel(edit db: State, edit tx: Tx, id: Text, change: Edit<Label>) -> Label {
-  edit register = db.register_to(:design, tx.role)
+  edit register = db.register_to(:design, tx)
   saved = find(register, id)
   label = change.over(Label { name: saved.name, usage: saved.usage })
   if label.name == saved.name and label.usage == saved.usage { return label }
@@ -64,7 +64,7 @@ export mutation relabel(edit db: State, edit tx: Tx, id: Text, change: Edit<Labe
 }
 
 export mutation remove(edit db: State, edit tx: Tx, seen: Seen<Swatch>) {
-  edit register = db.register_to(:design, tx.role)
+  edit register = db.register_to(:design, tx)
   id = seen.value.id
   Color { name, shade, .. } = find(register, id)
   seen.check_unchanged(Swatch { id, name, shade })

@@ -42,7 +42,7 @@ export query roles_to_give(staff: Staff) -> List<Role> { state.roles_given_by(st
 export query list(staff: Staff) -> List<Person> {
   database.members().list().items.map(member => Person {
     id: member.id,
-    name: account.name_of(database.state(), member.id),
+    name: account.name_of(database.state().names, member.id),
     email: member.name,
     role: roles.with_rank(member.role),
     is_invited: member.invited,

@@ -6,7 +6,7 @@ import ./account
 import ./clearing
 import ./pairs { Pair, Swatch, Tally }
 import ./register { Outcome, Proposal, Register }
-import ./state { State }
+import ./state { Names, State }
 import ./surroundings { Surroundings }
 
 // What a proposal asks for. `color` is as it stands now, or as it stood when the proposal closed.
@@ -40,31 +40,36 @@ pub data ProposalPage {
 
 // The newest come first.
 export query list(user: User, db: State) -> List<ProposalCard> {
-  saved = db.register_for(user).proposals.all().reversed().to_list()
-  saved.map(((id, proposal)) => card_of(db, user, id, proposal))
+  register = db.register_for(user)
+  saved = register.proposals.all().reversed().to_list()
+  saved.map(((id, proposal)) => card_of(db.names, register, id, proposal))
 }
 
 export query for_color(user: User, db: State, color_id: Text) -> List<ProposalCard> {
-  saved =
-    db.register_for(user).proposals.all_with_key(it => it.color, color_id).reversed().to_list()
-  saved.map(((id, proposal)) => card_of(db, user, id, proposal))
+  cards_for(db.names, db.register_for(user), color_id)
+}
+
+fn cards_for(names: Names, register: Register, color_id: Str) -> List<ProposalCard> {
+  saved = register.proposals.all_with_key(it => it.color, color_id).reversed().to_list()
+  saved.map(((id, proposal)) => card_of(names, register, id, proposal))
 }
 
 export query one(user: User, db: State, id: Text) -> ProposalPage {
-  proposal = find(db.register_for(user), id)
-  card = card_of(db, user, id, proposal)
+  register = db.register_for(user)
+  proposal = find(register, id)
+  card = card_of(db.names, register, id, proposal)
   if proposal.closing is some(closing) {
     clearances = closing.clearances.map(it => ClearedNeighbor {
       name: it.name,
       shade: it.shade,
-      reviewers: it.reviewer_ids.map(reviewer_id => account.name_of(db, reviewer_id)),
+      reviewers: it.reviewer_ids.map(reviewer_id => account.name_of(db.names, reviewer_id)),
     })
 
     return ProposalPage { card, clearances }
   }
 
   around = surroundings.around(db, user, Swatch { ..card.change.color, shade: proposal.shade })
-  for_neighbors = around.pairs.flat_map(pair => for_color(user, db, pair.second.id))
+  for_neighbors = around.pairs.flat_map(pair => cards_for(db.names, register, pair.second.id))
   ProposalPage {
     card,
     surroundings: around,
@@ -111,12 +116,11 @@ pub fn change_of(register: Register, id: Str, proposal: Proposal) -> ShadeChange
   ShadeChange { id, color, shade: proposal.shade }
 }
 
-fn card_of(db: State, user: User, id: Str, proposal: Proposal) -> ProposalCard {
-  register = db.register_for(user)
+fn card_of(names: Names, register: Register, id: Str, proposal: Proposal) -> ProposalCard {
   status: Status = match proposal.closing {
     some(closing) => :closed(Ending {
       outcome: closing.outcome,
-      by: account.name_of(db, closing.by_id),
+      by: account.name_of(names, closing.by_id),
       at: closing.at,
       note: closing.note,
     })
@@ -125,7 +129,7 @@ fn card_of(db: State, user: User, id: Str, proposal: Proposal) -> ProposalCard {
 
   ProposalCard {
     change: change_of(register, id, proposal),
-    author: account.name_of(db, proposal.author_id),
+    author: account.name_of(names, proposal.author_id),
     at: proposal.at,
     reason: proposal.reason,
     status,

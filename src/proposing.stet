@@ -25,7 +25,7 @@ export mutation propose(
   shade: Shade,
   reason: Remark,
 ) -> Text {
-  edit register = db.register_to(:design, tx.role)
+  edit register = db.register_to(:design, tx)
   color = palette.find(register, color_id)
   if shade == color.shade {
     fail calls.invalid("{color.name} is already {hex(shade)}.", field: "shade")
@@ -52,7 +52,7 @@ export mutation propose(
 
 // An author who is no longer a designer may still do this.
 export mutation withdraw(edit db: State, edit tx: Tx, id: Text) {
-  edit register = db.register_to(:review, tx.role)
+  edit register = db.register_to(:review, tx)
   if not state.may_withdraw(tx.user_id, proposals.find(register, id)) {
     fail calls.forbidden("Only its author can withdraw a proposal.")
   }
@@ -61,13 +61,13 @@ export mutation withdraw(edit db: State, edit tx: Tx, id: Text) {
 }
 
 export mutation decline(edit db: State, edit tx: Tx, id: Text, note: Remark) {
-  edit register = db.register_to(:keep, tx.role)
+  edit register = db.register_to(:keep, tx)
   close(edit register, edit tx, id, :declined, note)
 }
 
 // The neighbors and the judgments are read in this transaction, whatever the keeper's screen said.
 export mutation adopt(edit db: State, edit tx: Tx, seen: Seen<ShadeChange>) {
-  edit register = db.register_to(:keep, tx.role)
+  edit register = db.register_to(:keep, tx)
   id = seen.value.id
   proposal = find_open(register, id)
   seen.check_unchanged(proposals.change_of(register, id, proposal))

@@ -1,6 +1,7 @@
 // What the server saves, and the rules that it follows. Rows are held in memory, and each change is
 // synced to a log on disk before the reply is sent.
 part access
+part privacy
 
 import calls
 import server/backend { User }
@@ -17,6 +18,7 @@ import ./rules
 pub type UserName = Text
   where not it.is_blank() and it.char_count() <= 100, "Enter a name of up to 100 characters."
 
+pub type Names = store.Table<Text, UserName>
 pub data VisionProfile { kind: Vision, is_shared: Bool }
 
 pub type State {

@@ -12,7 +12,7 @@ pub data Surroundings { pairs: List<Pair>, tally: Tally, charts: List<ChartCard>
 pub fn around(db: State, user: User, color: Swatch) -> Surroundings {
   register = db.register_for(user)
   neighbors = clearing.neighbors_of(register, color.id).map(id => pairs.swatch_of(register, id))
-  listed = neighbors.map(neighbor => pairs.pair_of(db, user, color, neighbor))
+  listed = pairs.pairs_of(db, register, neighbors.map(neighbor => (color, neighbor)))
   Surroundings {
     pairs: listed.sorted_by(pair => (Int(pair.standing), unicode.name_key(pair.second.name))),
     tally: pairs.tally(listed.map(pair => pair.standing)),

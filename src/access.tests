@@ -1,6 +1,7 @@
 import calls { Edit, Seen }
+import test_tabs
 import server/access_test { Customer }
-import server/scenarios { anonymous }
+import server/scenarios { TestClient, anonymous, becomes_true, wait }
 import server/two_worlds
 import ./account { joined, signed_in }
 import ./charts { Details }
@@ -27,14 +28,47 @@ test "only keepers can tell what a member's email address is" with scenarios {
       () => admin.post_call(Server.people.invite("Ann", "amy@example.com", :reviewer)),
     )
 
-    // The test can't make up a valid chart by itself.
-    chart = Details { name: "Profit", dashboard: "Finance", color_ids: ["a", "b"] }
-    for outsider in [bo, anonymous()] {
-      _ = outsider.post_call(Server.charts.add(chart))
-      _ = outsider.post_call(Server.charts.update("id", Edit.of(chart, chart)))
-      _ = outsider.post_call(Server.charts.remove("id", Seen.of(chart)))
-    }
+    try_chart_mutations([bo, anonymous()])
   })
+}
+
+// privacy.stet proves this of the exports. This also covers the server around them.
+test "someone who hasn't been let in can't tell whether the register has anything in it"
+    with scenarios {
+  set_time_limit(5m)
+  two_worlds.run(play, worlds => {
+    (admin, newcomer) = (signed_in("admin"), joined("new"))
+    _ = invited("bo")  // This shows the test how a mailed link is used.
+    _ = worlds.secretly(owner: admin, outsiders: [newcomer, anonymous()], () => {
+      ids = [add_color(admin, "Revenue", blue), add_color(admin, "Cost", orange)]
+      _ = add_chart(admin, "Profit", ids)
+      say(admin, navy, orange, :distinct)
+      admin.post_call(Server.proposing.propose(ids[0], navy, ""))
+    })
+
+    try_chart_mutations([newcomer, anonymous()])
+  })
+}
+
+test "nor does their open page, which follows changes, get any of it" with scenarios, test_tabs {
+  play(() => {
+    (admin, tab) = (signed_in("admin"), joined("new").open_tab("/"))
+    _ = add_color(admin, "Revenue", blue)
+    wait(30s)
+    expect not tab.received_text().contains("Revenue")
+    admin.send(Server.people.set_role(people.id_of(admin, "new"), :reviewer))
+    expect becomes_true(20s, () => tab.received_text().contains("Revenue"))
+  })
+}
+
+// two_worlds can't make up a valid chart by itself.
+fn try_chart_mutations(outsiders: [TestClient]) {
+  chart = Details { name: "Profit", dashboard: "Finance", color_ids: ["a", "b"] }
+  for outsider in outsiders {
+    _ = outsider.post_call(Server.charts.add(chart))
+    _ = outsider.post_call(Server.charts.update("id", Edit.of(chart, chart)))
+    _ = outsider.post_call(Server.charts.remove("id", Seen.of(chart)))
+  }
 }
 
 // Each of these lists what a role may use after `except`, so a route that's added later has to be

@@ -1,8 +1,8 @@
 import test_tabs
-import server/scenarios { anonymous }
+import server/scenarios { Reply, anonymous }
 import server/two_worlds
 import ./account { signed_in }
-import ./helpers { finance, navy, orange, propose, record_of, say }
+import ./helpers { Team, adopt, blue, finance, green, navy, orange, propose, record_of, say }
 import ./main { play }
 import ./people
 import ./proposals
@@ -62,6 +62,42 @@ test "not even an admin can tell whether someone has a color vision that they do
     _ = record_of(admin, navy, orange)
 
     // The test tries every other call by itself.
+    admin.send(Server.people.invite("Zed", "zed@example.com", :reviewer))
+    admin.send(Server.people.withdraw(people.id_of(admin, "zed")))
+  })
+}
+
+// While Ray shares this kind, he judges, and Kim reads that and adopts a shade on his word. Then he
+// stops sharing it.
+fn share_for_a_while(team: Team, kind: Vision, proposal_id: Str) -> Reply {
+  shared = VisionChoice { kind, is_shared: true }
+  _ = team.ray.send(Server.visions.choose(Edit.of(VisionChoice { is_shared: false }, shared)))
+  for other in [navy, blue, green] { say(team.ray, other, orange, :distinct) }
+  expect record_of(team.kim, navy, orange).opinions[0].vision == kind
+  expect team.kim.send(Server.proposals.one(proposal_id)).cautions.has(caution)
+    == (kind == :typical)
+  adopt(team.kim, proposal_id)
+  team.ray.post_call(Server.visions.choose(Edit.of(shared, VisionChoice {
+    kind,
+    is_shared: false,
+  })))
+}
+
+test "a color vision that's no longer shared leaves no trace in what was done meanwhile" {
+  set_time_limit(5m)
+  two_worlds.run(play, worlds => {
+    (team, admin) = (finance(), signed_in("admin"))
+    (adopted, open) =
+      (propose(team.dee, team.revenue, navy), propose(team.dee, team.revenue, green))
+    _ = worlds.secretly_either(
+      owner: team.ray,
+      outsiders: [admin, anonymous()],
+      () => share_for_a_while(team, :deutan, adopted),
+      () => share_for_a_while(team, :typical, adopted),
+    )
+    _ = record_of(admin, navy, orange)
+    for id in [adopted, open] { _ = admin.send(Server.proposals.one(id)) }
+
     admin.send(Server.people.invite("Zed", "zed@example.com", :reviewer))
     admin.send(Server.people.withdraw(people.id_of(admin, "zed")))
   })

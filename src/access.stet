@@ -28,6 +28,9 @@ pub fn State.register_to(edit self, work: Work, tx: Tx) -> edit Register fails c
   @register
 }
 
+// For claims only. It's never built, so nothing can show what it returns.
+pub spec fn State.saved(self) -> Register { @register }
+
 // This is about someone's health, so no role can see it unless they share it.
 pub fn State.vision_of(self, person_id: Str, seen_by: User?) -> VisionProfile? {
   claim if result is some(shown) { shown.is_shared or seen_by?.id == person_id }

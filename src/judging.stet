@@ -8,6 +8,7 @@ import ./clearing { Standing }
 import ./history
 import ./pairs
 import ./register { Judgment, Register, Remark, Verdict, judgment_key }
+import ./roles { Role }
 import ./state { State }
 
 // A pair, and what the caller has said of it so far. The page passes it back, so that a late
@@ -74,6 +75,21 @@ export mutation judge(
   verdict: Verdict,
   note: Remark,
 ) {
+  spec shown = seen.value
+  spec key = judgment_key(shown.first, shown.second, (old tx).user_id)
+
+  // The answer is saved for the pair that was shown, and for no other.
+  claim if succeeds {
+    clearing.verdict_of(db.saved(), shown.first, shown.second, tx.user_id) == verdict
+      and db.saved().judgments.differs_only_at(old db.saved().judgments, key)
+  }
+
+  // A teammate whose screen is up to date is never refused.
+  claim succeeds
+    == (tx.role >= Role.reviewer.rank()
+      and shown.first != shown.second
+      and shown == ballot_of((old db).saved(), tx.user_id, shown.first, shown.second))
+
   edit register = db.register_to(:review, tx)
   Ballot { first, second, .. } = seen.value
   if first == second { fail calls.invalid("Those are the very same shade.") }
@@ -87,6 +103,17 @@ export mutation judge(
 }
 
 export mutation take_back(edit db: State, edit tx: Tx, seen: Seen<Ballot>) {
+  spec shown = seen.value
+  spec key = judgment_key(shown.first, shown.second, (old tx).user_id)
+  claim if succeeds {
+    clearing.verdict_of(db.saved(), shown.first, shown.second, tx.user_id) is none
+      and db.saved().judgments.differs_only_at(old db.saved().judgments, key)
+  }
+
+  claim succeeds
+    == (tx.role >= Role.reviewer.rank()
+      and shown == ballot_of((old db).saved(), tx.user_id, shown.first, shown.second))
+
   edit register = db.register_to(:review, tx)
   Ballot { first, second, .. } = seen.value
   seen.check_unchanged(ballot_of(register, tx.user_id, first, second), judged_elsewhere)

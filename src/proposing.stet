@@ -8,6 +8,7 @@ import ./pairs { Swatch }
 import ./palette
 import ./proposals { ShadeChange }
 import ./register { Clearance, Closing, Color, Outcome, Proposal, Register, Remark }
+import ./roles { Role }
 import ./rules
 import ./state { State }
 import ./surroundings { Surroundings }
@@ -67,6 +68,24 @@ export mutation decline(edit db: State, edit tx: Tx, id: Text, note: Remark) {
 
 // The neighbors and the judgments are read in this transaction, whatever the keeper's screen said.
 export mutation adopt(edit db: State, edit tx: Tx, seen: Seen<ShadeChange>) {
+  spec shown = seen.value
+  spec before = (old db).saved()
+
+  // The keeper gets just the change that they were shown.
+  claim if succeeds {
+    before.colors.row(shown.color.id)?.shade == shown.color.shade
+      and db.saved().colors.row(shown.color.id)?.shade == shown.shade
+      and db.saved().colors.differs_only_at(before.colors, shown.color.id)
+  }
+
+  // If it's cleared and their screen is up to date, they're never refused.
+  claim if tx.role >= Role.keeper.rank()
+      and before.proposals.row(shown.id) is some(open)
+      and (open.is_open() and shown == proposals.change_of(before, shown.id, open))
+      and clearing.fits(before, open.color_id, open.shade) {
+    succeeds
+  }
+
   edit register = db.register_to(:keep, tx)
   id = seen.value.id
   proposal = find_open(register, id)

@@ -1,0 +1,189 @@
+// A plain model of the register, written from SPEC.md and NOTES.md. It calls none of the server's
+// code, so that one slip can't be in both. walks.tests and races.tests compare the two.
+import ../share/shades { Shade, hex }
+import ../share/vision { Vision }
+
+pub table Person | may_design: Bool | may_keep: Bool {
+  ray            | false            | false
+  sam            | false            | false
+  dee            | true             | false
+  kim            | true             | true
+}
+
+pub type Step =
+  | add_color(name: Text, shade: Shade)
+  | rename(color_id: Text, name: Text)
+  | remove_color(color_id: Text)
+  | add_chart(name: Text, color_ids: List<Text>)
+  | edit_chart(chart_id: Text, color_ids: List<Text>)
+  | remove_chart(chart_id: Text)
+  | judge(a: Shade, b: Shade, can_tell: Bool, note: Text)
+  | take_back(a: Shade, b: Shade)
+  | propose(color_id: Text, shade: Shade)
+  | withdraw(proposal_id: Text)
+  | decline(proposal_id: Text)
+  | adopt(proposal_id: Text)
+  | set_vision(kind: Vision, is_shared: Bool)
+
+pub data Color { id: Text, name: Text, shade: Shade }
+pub data Chart { id: Text, name: Text, color_ids: List<Text> }
+pub data Judgment { who: Person, a: Shade, b: Shade, can_tell: Bool, note: Text }
+
+pub data Closing { outcome: Text, by: Person, color: Color, cleared_by: List<(Color, List<Person>)> }
+pub data Proposal { id: Text, color_id: Text, shade: Shade, author: Person, closing: Closing? = none }
+
+// Each list has its oldest item first.
+pub data Model {
+  colors: List<Color> = [],
+  charts: List<Chart> = [],
+  judgments: List<Judgment> = [],
+  proposals: List<Proposal> = [],
+  visions: Map<Person, (Vision, Bool)> = Map(),
+  history: List<(Text, List<Shade>)> = [],
+}
+
+// ## Questions
+
+pub fn Model.color(self, id: Str) -> Color { @colors.first_where(it => it.id == id) else never }
+pub fn Model.chart(self, id: Str) -> Chart { @charts.first_where(it => it.id == id) else never }
+pub fn Model.proposal(self, id: Str) -> Proposal { @proposals.first_where(it => it.id == id) else never }
+
+pub fn Model.open_proposals(self) -> List<Proposal> { @proposals.filter(it => it.closing is none) }
+
+pub fn Model.charts_with(self, color_ids: [Text]) -> List<Chart> {
+  @charts.filter(chart => color_ids.all(id => chart.color_ids.has(id)))
+}
+
+pub fn Model.neighbors(self, id: Str) -> List<Color> {
+  @colors.filter(other => other.id != id and not @charts_with([id, other.id]).is_empty())
+}
+
+pub fn Model.is_used(self, id: Str) -> Bool {
+  not @charts_with([id]).is_empty() or @open_proposals().any(it => it.color_id == id)
+}
+
+pub fn Model.said_of(self, a: Shade, b: Shade) -> List<Judgment> {
+  @judgments.filter(it => (it.a, it.b) == (a, b) or (it.a, it.b) == (b, a))
+}
+
+pub fn Model.said_by(self, who: Person, a: Shade, b: Shade) -> Judgment? {
+  @said_of(a, b).first_where(it => it.who == who)
+}
+
+pub fn Model.standing(self, a: Shade, b: Shade) -> Str {
+  said = @said_of(a, b)
+  if a == b { return "same_shade" }
+  if said.is_empty() { return "unjudged" }
+  if said.all(it => it.can_tell) { "cleared" } else { "too_alike" }
+}
+
+// ## Steps
+
+pub fn Model.allows(self, who: Person, step: Step) -> Bool {
+  match step {
+    :add_color(name, _) => who.may_design and @is_free(name, "")
+    :rename(id, name) => who.may_design and @has_colors([id]) and @is_free(name, id)
+    :remove_color(id) => who.may_design and @has_colors([id]) and not @is_used(id)
+    :add_chart(_, ids) => who.may_design and @has_colors(ids)
+    :edit_chart(id, ids) => who.may_design and @charts.any(it => it.id == id) and @has_colors(ids)
+    :remove_chart(id) => who.may_design and @charts.any(it => it.id == id)
+    :judge(a, b, _, _) => a != b
+    :take_back(_, _) | :set_vision(_, _) => true
+    :propose(id, shade) => who.may_design
+      and (@has_colors([id]) and @color(id).shade != shade)
+      and not @open_proposals().any(it => it.color_id == id and it.shade == shade)
+    :withdraw(id) => @proposal(id).closing is none and @proposal(id).author == who
+    :decline(id) => @proposal(id).closing is none and who.may_keep
+    :adopt(id) => {
+      Proposal { color_id, shade, closing, .. } = @proposal(id)
+      (closing is none and who.may_keep)
+        and @neighbors(color_id).all(other => @standing(shade, other.shade) == "cleared")
+    }
+  }
+}
+
+fn Model.has_colors(self, ids: [Text]) -> Bool { ids.all(id => @colors.any(it => it.id == id)) }
+
+fn Model.is_free(self, name: Str, for_id: Str) -> Bool {
+  @colors.all(it => it.id == for_id or it.name.lower_ascii() != name.lower_ascii())
+}
+
+// Takes a step that's allowed. `new_id` is for whatever it adds.
+pub fn Model.apply(edit self, who: Person, step: Step, new_id: Str) {
+  match step {
+    :add_color(name, shade) => {
+      @colors.push(Color { id: new_id, name, shade })
+      @log(who, "added the color {name}, {hex(shade)}", [shade])
+    }
+    :rename(id, name) => {
+      was = @color(id)
+      for edit color in @colors { if color.id == id { color.name = name } }
+      if name != was.name { @log(who, "renamed {was.name} to {name}", [was.shade]) }
+    }
+    :remove_color(id) => {
+      was = @color(id)
+      @colors.retain(it => it.id != id)
+      @log(who, "removed the color {was.name}", [was.shade])
+    }
+    :add_chart(name, color_ids) => {
+      @charts.push(Chart { id: new_id, name, color_ids })
+      @log_chart(who, "added", new_id)
+    }
+    :edit_chart(id, color_ids) => if @chart(id).color_ids != color_ids {
+      for edit chart in @charts { if chart.id == id { chart.color_ids = color_ids } }
+      @log_chart(who, "edited", id)
+    }
+    :remove_chart(id) => {
+      was = @chart(id)
+      @charts.retain(it => it.id != id)
+      @log(who, "removed the chart {was.name}", [])
+    }
+    :judge(a, b, can_tell, note) => {
+      was = @forget(who, a, b)
+      @judgments.push(Judgment { who, a, b, can_tell, note })
+      could = if can_tell { "could" } else { "couldn't" }
+      if was?.can_tell != can_tell { @log(who, "{could} tell {hex(a)} from {hex(b)}", [a, b]) }
+    }
+    :take_back(a, b) => if @forget(who, a, b) is not none {
+      @log(who, "took back their judgment of {hex(a)} and {hex(b)}", [a, b])
+    }
+    :propose(color_id, shade) => {
+      color = @color(color_id)
+      @proposals.push(Proposal { id: new_id, color_id, shade, author: who })
+      @log(who, "proposed {hex(shade)} for {color.name}", [color.shade, shade])
+    }
+    :withdraw(id) => @close(who, id, "withdrawn")
+    :decline(id) => @close(who, id, "declined")
+    :adopt(id) => @close(who, id, "adopted")
+    :set_vision(kind, is_shared) => @visions[who] = (kind, is_shared)
+  }
+}
+
+fn Model.forget(edit self, who: Person, a: Shade, b: Shade) -> Judgment? {
+  was = @said_by(who, a, b)
+  @judgments.retain(it => it != was)
+  was
+}
+
+fn Model.close(edit self, who: Person, id: Str, outcome: Str) {
+  Proposal { color_id, shade, .. } = @proposal(id)
+  var closing = Closing { outcome, by: who, color: @color(color_id), cleared_by: [] }
+  if outcome == "adopted" {
+    closing.cleared_by = @neighbors(color_id).map(other => (other, @said_of(shade, other.shade).map(it => it.who)))
+    for edit color in @colors { if color.id == color_id { color.shade = shade } }
+  }
+
+  for edit proposal in @proposals { if proposal.id == id { proposal.closing = closing } }
+  @log(who, "{outcome} {hex(shade)} for {closing.color.name}", [closing.color.shade, shade])
+}
+
+fn Model.log_chart(edit self, who: Person, verb: Str, id: Str) {
+  chart = @chart(id)
+  series = chart.color_ids.map(it => @color(it))
+  names = series.map(it => it.name).join(", ")
+  @log(who, "{verb} the chart {chart.name}, which has {names}", series.map(it => it.shade))
+}
+
+fn Model.log(edit self, who: Person, deed: Str, shades: [Shade]) {
+  @history.push(("{who.name} {deed}", shades))
+}

@@ -1,0 +1,99 @@
+// Takes the model's steps on the real server.
+import calls { Edit, Seen }
+import server/scenarios { Reply, TestClient }
+import ../share/shades { Shade }
+import ./charts { Details }
+import ./helpers { designer, keeper, reviewer }
+import ./judging { Ballot }
+import ./model { Model, Person, Step }
+import ./pairs { Swatch }
+import ./palette { Label }
+import ./proposals { ShadeChange }
+import ./proposing
+import ./register { Verdict }
+import ./visions { VisionChoice }
+
+pub data Players { clients: List<TestClient> }
+
+pub fn sign_everyone_in() -> Players {
+  Players { clients: [reviewer("ray"), reviewer("sam"), designer("dee"), keeper("kim")] }
+}
+
+pub fn Players.of(self, who: Person) -> TestClient { @clients[Int(who)] }
+
+// Takes a step on the server, and in the model too if that allows it. They have to agree on that.
+pub fn Players.step(self, edit model: Model, who: Person, step: Step) {
+  reply = @post(who, step, seen: model)
+  expect is_accepted(reply) == model.allows(who, step)
+  if is_accepted(reply) { model.apply(who, step, id_in(reply)) }
+}
+
+// A 500 is never a proper refusal. It would mean that only `State.rules` had stopped the call.
+pub fn is_accepted(reply: Reply) -> Bool {
+  expect reply.status() == 200 or 400 <= reply.status() < 500
+  reply.status() == 200
+}
+
+pub fn id_in(reply: Reply) -> Text { reply.body.replace("\"", "") }
+
+// Sends what the page would, from a screen that shows `seen`.
+pub fn Players.post(self, who: Person, step: Step, seen: Model) -> Reply {
+  client = @of(who)
+  match step {
+    :add_color(name, shade) => client.post_call(Server.palette.add(shade, name, ""))
+    :rename(id, name) => {
+      was = Label { name: seen.color(id).name, usage: "" }
+      client.post_call(Server.palette.relabel(id, Edit.of(was, Label { ..was, name })))
+    }
+    :remove_color(id) => client.post_call(Server.palette.remove(Seen.of(swatch(seen.color(id)))))
+    :add_chart(name, ids) => client.post_call(Server.charts.add(details(name, ids)))
+    :edit_chart(id, ids) => {
+      was = seen.chart(id)
+      change = Edit.of(details(was.name, was.color_ids), details(was.name, ids))
+      client.post_call(Server.charts.update(id, change))
+    }
+    :remove_chart(id) => {
+      was = seen.chart(id)
+      client.post_call(Server.charts.remove(id, Seen.of(details(was.name, was.color_ids))))
+    }
+    :judge(a, b, can_tell, note) =>
+      client.post_call(Server.judging.judge(Seen.of(ballot(seen, who, a, b)), verdict(can_tell), note))
+    :take_back(a, b) => client.post_call(Server.judging.take_back(Seen.of(ballot(seen, who, a, b))))
+    :propose(id, shade) => client.post_call(Server.proposing.propose(id, shade, ""))
+    :withdraw(id) => client.post_call(Server.proposing.withdraw(id))
+    :decline(id) => client.post_call(Server.proposing.decline(id, ""))
+    :adopt(id) => client.post_call(Server.proposing.adopt(Seen.of(shade_change(seen, id))))
+    :set_vision(kind, is_shared) => {
+      change = Edit.of(vision_choice(seen, who), VisionChoice { kind, is_shared })
+      client.post_call(Server.visions.choose(change))
+    }
+  }
+}
+
+// ## The model's values, as the page has them
+
+pub fn swatch(color: model.Color) -> Swatch {
+  Swatch { id: color.id, name: color.name, shade: color.shade }
+}
+
+pub fn details(name: Str, color_ids: List<Text>) -> Details {
+  Details { name, dashboard: "Finance", color_ids }
+}
+
+pub fn verdict(can_tell: Bool) -> Verdict { if can_tell { :distinct } else { :alike } }
+
+pub fn ballot(seen: Model, who: Person, first: Shade, second: Shade) -> Ballot {
+  said = seen.said_by(who, first, second) else return Ballot { first, second }
+  Ballot { first, second, verdict: verdict(said.can_tell), note: said.note }
+}
+
+pub fn shade_change(seen: Model, id: Str) -> ShadeChange {
+  proposal = seen.proposal(id)
+  color = proposal.closing?.color else seen.color(proposal.color_id)
+  ShadeChange { id, color: swatch(color), shade: proposal.shade }
+}
+
+pub fn vision_choice(seen: Model, who: Person) -> VisionChoice {
+  (kind, is_shared) = seen.visions.get(who) else return VisionChoice { is_shared: false }
+  VisionChoice { kind, is_shared }
+}

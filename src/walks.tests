@@ -1,0 +1,98 @@
+// Four people take random steps, on the server and in the plain model.
+import random { Rng }
+import server/scenarios
+import ../share/shades { Shade }
+import ../share/vision { Vision }
+import ./helpers { blue, green, orange }
+import ./main { play }
+import ./model { Model, Person, Step }
+import ./players
+
+// There are few of each, so that steps often meet the same one.
+const some_shades: List<Shade> = [0, blue, blue + 1, green, orange, 0xFFFFFF]
+const names: List<Text> = ["Cost", "COST", "margin", "Revenue", "Tax", "Churn"]
+
+const walk_length = 120
+
+// This is none if there's nothing yet for the step that it chose. Most are by someone who may take
+// them.
+fn try_step(edit rng: Rng, model: Model) -> (Person, Step)? {
+  anyone = try rng.choice(Person.all)
+  is_careless = rng.chance(0.15)
+  (dee, kim) = if is_careless { (anyone, anyone) } else { (Person.dee, Person.kim) }
+  (a, b) = (try rng.choice(some_shades), try rng.choice(some_shades))
+  name = try rng.choice(names)
+  color_ids = model.colors.map(it => it.id)
+  chart_ids = model.charts.map(it => it.id)
+  series = rng.sample(color_ids, min(color_ids.size, rng.between(2, 3)))
+  open = model.open_proposals()
+  (can_tell, note) = (rng.chance(0.8), if rng.chance(0.3) { "Olive" } else { "" })
+  match rng.below(28) {
+    0..=2 => (dee, :add_color(name, a))
+    3 => (dee, :rename(try rng.choice(color_ids), name))
+    4 => (dee, :remove_color(try rng.choice(color_ids)))
+    5 | 6 if series.size > 1 and chart_ids.size < 3 =>
+      (dee, :add_chart("{name} {model.history.size}", series))
+    7 | 8 if series.size > 1 => (dee, :edit_chart(try rng.choice(chart_ids), series))
+    9 => (dee, :remove_chart(try rng.choice(chart_ids)))
+    10 | 11 => (anyone, :judge(a, b, can_tell, note))
+    12 => {
+      said = try rng.choice(model.judgments)
+      (said.who, :judge(said.b, said.a, rng.chance(0.5), note))
+    }
+    13 => {
+      said = try rng.choice(model.judgments)
+      (if is_careless { anyone } else { said.who }, :take_back(said.b, said.a))
+    }
+    14..=16 => (dee, :propose(try rng.choice(color_ids), a))
+    17..=21 => {
+      proposal = try rng.choice(open)
+      neighbor = try rng.choice(model.neighbors(proposal.color_id))
+      (anyone, :judge(proposal.shade, neighbor.shade, can_tell, note))
+    }
+    22..=24 => (kim, :adopt((try rng.choice(if is_careless { model.proposals } else { open })).id))
+    25 => (dee, :withdraw((try rng.choice(model.proposals)).id))
+    26 => (kim, :decline((try rng.choice(model.proposals)).id))
+    27 => (anyone, :set_vision(try rng.choice([Vision.typical, Vision.deutan]), rng.chance(0.7)))
+    else => none
+  }
+}
+
+fn next_step(edit rng: Rng, model: Model) -> (Person, Step) {
+  loop {
+    if try_step(edit rng, model) is some(found) { return found }
+  }
+}
+
+test "the server takes and refuses the same steps as the model" (seed: u32) with scenarios {
+  set_time_limit(3m)
+  play(() => {
+    team = players.sign_everyone_in()
+    var rng = random.new(seed), model = Model {}
+    for _ in 0..walk_length {
+      (who, step) = next_step(edit rng, model)
+      team.step(edit model, who, step)
+    }
+  })
+}
+
+// Random steps could easily miss what matters most, and the test above would still pass.
+test "most walks adopt a shade beside a neighbor, and have an adoption refused" {
+  var adopting = 0, refusing = 0
+  for seed in 0..100 {
+    var rng = random.new(seed), model = Model {}, was_refused = false
+    for number in 0..walk_length {
+      (who, step) = next_step(edit rng, model)
+      if model.allows(who, step) {
+        model.apply(who, step, "{number}")
+      } else if step is :adopt(id) and who.may_keep and model.proposal(id).closing is none {
+        was_refused = true
+      }
+    }
+
+    if model.proposals.any(it => it.closing?.cleared_by.is_empty() == false) { adopting += 1 }
+    if was_refused { refusing += 1 }
+  }
+
+  expect adopting > 50 and refusing > 50
+}

@@ -29,8 +29,20 @@ pub data Color { id: Text, name: Text, shade: Shade }
 pub data Chart { id: Text, name: Text, color_ids: List<Text> }
 pub data Judgment { who: Person, a: Shade, b: Shade, can_tell: Bool, note: Text }
 
-pub data Closing { outcome: Text, by: Person, color: Color, cleared_by: List<(Color, List<Person>)> }
-pub data Proposal { id: Text, color_id: Text, shade: Shade, author: Person, closing: Closing? = none }
+pub data Closing {
+  outcome: Text,
+  by: Person,
+  color: Color,
+  cleared_by: List<(Color, List<Person>)>,
+}
+
+pub data Proposal {
+  id: Text,
+  color_id: Text,
+  shade: Shade,
+  author: Person,
+  closing: Closing? = none,
+}
 
 // Each list has its oldest item first.
 pub data Model {
@@ -46,7 +58,10 @@ pub data Model {
 
 pub fn Model.color(self, id: Str) -> Color { @colors.first_where(it => it.id == id) else never }
 pub fn Model.chart(self, id: Str) -> Chart { @charts.first_where(it => it.id == id) else never }
-pub fn Model.proposal(self, id: Str) -> Proposal { @proposals.first_where(it => it.id == id) else never }
+
+pub fn Model.proposal(self, id: Str) -> Proposal {
+  @proposals.first_where(it => it.id == id) else never
+}
 
 pub fn Model.open_proposals(self) -> List<Proposal> { @proposals.filter(it => it.closing is none) }
 
@@ -117,7 +132,10 @@ pub fn Model.apply(edit self, who: Person, step: Step, new_id: Str) {
     }
     :rename(id, name) => {
       was = @color(id)
-      for edit color in @colors { if color.id == id { color.name = name } }
+      for edit color in @colors {
+        if color.id == id { color.name = name }
+      }
+
       if name != was.name { @log(who, "renamed {was.name} to {name}", [was.shade]) }
     }
     :remove_color(id) => {
@@ -130,7 +148,10 @@ pub fn Model.apply(edit self, who: Person, step: Step, new_id: Str) {
       @log_chart(who, "added", new_id)
     }
     :edit_chart(id, color_ids) => if @chart(id).color_ids != color_ids {
-      for edit chart in @charts { if chart.id == id { chart.color_ids = color_ids } }
+      for edit chart in @charts {
+        if chart.id == id { chart.color_ids = color_ids }
+      }
+
       @log_chart(who, "edited", id)
     }
     :remove_chart(id) => {
@@ -169,11 +190,17 @@ fn Model.close(edit self, who: Person, id: Str, outcome: Str) {
   Proposal { color_id, shade, .. } = @proposal(id)
   var closing = Closing { outcome, by: who, color: @color(color_id), cleared_by: [] }
   if outcome == "adopted" {
-    closing.cleared_by = @neighbors(color_id).map(other => (other, @said_of(shade, other.shade).map(it => it.who)))
-    for edit color in @colors { if color.id == color_id { color.shade = shade } }
+    closing.cleared_by =
+      @neighbors(color_id).map(other => (other, @said_of(shade, other.shade).map(it => it.who)))
+    for edit color in @colors {
+      if color.id == color_id { color.shade = shade }
+    }
   }
 
-  for edit proposal in @proposals { if proposal.id == id { proposal.closing = closing } }
+  for edit proposal in @proposals {
+    if proposal.id == id { proposal.closing = closing }
+  }
+
   @log(who, "{outcome} {hex(shade)} for {closing.color.name}", [closing.color.shade, shade])
 }
 

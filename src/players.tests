@@ -56,8 +56,9 @@ pub fn Players.post(self, who: Person, step: Step, seen: Model) -> Reply {
       was = seen.chart(id)
       client.post_call(Server.charts.remove(id, Seen.of(details(was.name, was.color_ids))))
     }
-    :judge(a, b, can_tell, note) =>
-      client.post_call(Server.judging.judge(Seen.of(ballot(seen, who, a, b)), verdict(can_tell), note))
+    :judge(a, b, can_tell, note) => client.post_call(
+      Server.judging.judge(Seen.of(ballot(seen, who, a, b)), verdict(can_tell), note)
+    )
     :take_back(a, b) => client.post_call(Server.judging.take_back(Seen.of(ballot(seen, who, a, b))))
     :propose(id, shade) => client.post_call(Server.proposing.propose(id, shade, ""))
     :withdraw(id) => client.post_call(Server.proposing.withdraw(id))
@@ -80,7 +81,9 @@ pub fn details(name: Str, color_ids: List<Text>) -> Details {
   Details { name, dashboard: "Finance", color_ids }
 }
 
-pub fn verdict(can_tell: Bool) -> Verdict { if can_tell { :distinct } else { :alike } }
+pub fn verdict(can_tell: Bool) -> Verdict {
+  if can_tell { :distinct } else { :alike }
+}
 
 pub fn ballot(seen: Model, who: Person, first: Shade, second: Shade) -> Ballot {
   said = seen.said_by(who, first, second) else return Ballot { first, second }

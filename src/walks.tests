@@ -1,12 +1,13 @@
 // Four people take random steps, on the server and in the plain model.
 import random { Rng }
-import server/scenarios
+import server/scenarios { wait }
 import ../share/shades { Shade }
 import ../share/vision { Vision }
 import ./helpers { blue, green, orange }
 import ./main { play }
 import ./model { Model, Person, Step }
 import ./players
+import ./readback
 
 // There are few of each, so that steps often meet the same one.
 const some_shades: List<Shade> = [0, blue, blue + 1, green, orange, 0xFFFFFF]
@@ -64,14 +65,20 @@ fn next_step(edit rng: Rng, model: Model) -> (Person, Step) {
   }
 }
 
-test "the server takes and refuses the same steps as the model" (seed: u32) with scenarios {
+test "the server takes and refuses the same steps as the model, and every query agrees with it" (
+  seed: u32,
+) with scenarios {
   set_time_limit(3m)
   play(() => {
     team = players.sign_everyone_in()
     var rng = random.new(seed), model = Model {}
-    for _ in 0..walk_length {
+    for number in 1..=walk_length {
       (who, step) = next_step(edit rng, model)
       team.step(edit model, who, step)
+      wait(1s)  // so that judgments have an order
+      if number % 3 == 0 {
+        readback.check_every_query(team, model, Person.all[number % 4])
+      }
     }
   })
 }

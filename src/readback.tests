@@ -1,0 +1,263 @@
+// Works out from the plain model what each query should say, and expects that of the server.
+import server/scenarios { TestClient }
+import ../share/shades { Shade, hex }
+import ./charts { ChartCard }
+import ./history
+import ./judging { Opinion }
+import ./model { Chart, Color, Model, Person, Proposal }
+import ./overview { ColorCard, Overview, PairRow }
+import ./pairs { Pair, Tally }
+import ./palette
+import ./players { Players, ballot, details, shade_change, swatch, verdict, vision_choice }
+import ./proposals { ProposalCard }
+import ./proposing
+import ./review
+import ./surroundings { Surroundings }
+import ./visions
+
+pub fn check_every_query(team: Players, model: Model, who: Person) {
+  client = team.of(who)
+  check_palette(client, model)
+  check_charts(client, model)
+  check_proposals(client, model, who)
+  check_judgments(client, model, who)
+  check_queue(client, model, who)
+  expect client.send(Server.visions.mine()) == vision_choice(model, who)
+  entries = client.send(Server.history.list(none)).entries
+  expect entries.map(it => ("{it.actor} {it.deed}", it.shades))
+    == model.history.reversed()[..min(model.history.size, 50)]
+}
+
+// ## Colors and charts
+
+fn check_palette(client: TestClient, model: Model) {
+  colors = by_name(model.colors)
+  in_use = pairs_in_use(model)
+  expect client.send(Server.palette.swatches()) == colors.map(swatch)
+  expect client.send(Server.overview.summary()) == Overview {
+    colors: colors.map(color => ColorCard {
+      swatch: swatch(color),
+      chart_count: model.charts_with([color.id]).size,
+      tally: tally(model, beside(color, model.neighbors(color.id))),
+    }),
+    tally: tally(model, in_use),
+  }
+
+  rows = client.send(Server.overview.pair_rows()).sorted_by(row => row.names.lower_ascii())
+  expect rows.map(row => (row.names, row.first, row.second, Text(row.standing.name), row.charts))
+    == in_use.map(
+      ((a, b)) => (
+        "{a.name} and {b.name}",
+        a.shade,
+        b.shade,
+        Text(model.standing(a.shade, b.shade)),
+        chart_names(model, a, b),
+      )
+    )
+  for row in rows {
+    said = model.said_of(row.first, row.second)
+    expect row.distinct_count == said.count(it => it.can_tell)
+    expect row.alike_count == said.count(it => not it.can_tell)
+  }
+
+  for color in colors {
+    page = client.send(Server.palette.one(color.id))
+    expect page.swatch == swatch(color) and page.may_remove != model.is_used(color.id)
+    check_surroundings(page.surroundings, model, color)
+  }
+}
+
+fn check_charts(client: TestClient, model: Model) {
+  listed = model.charts.sorted_by(chart => chart.name.lower_ascii())
+  cards = client.send(Server.charts.list())
+  expect cards.size == listed.size
+  for i, chart in listed {
+    series = chart.color_ids.map(id => model.color(id))
+    page = client.send(Server.charts.one(chart.id))
+    expect cards[i] == chart_card(chart, series, tally(model, every_two(series)))
+    expect page.card == cards[i]
+    check_pairs(page.pairs, model, every_two(series))
+  }
+}
+
+// `color` has either its own shade or one that's proposed for it.
+fn check_surroundings(around: Surroundings, model: Model, color: Color) {
+  its_pairs = beside(color, by_name(model.neighbors(color.id)))
+  check_pairs(around.pairs, model, its_pairs)
+  expect around.tally == tally(model, its_pairs)
+  at_stake = model.charts_with([color.id]).sorted_by(chart => chart.name.lower_ascii())
+  expect around.charts == at_stake.map(chart => {
+    series = chart.color_ids.map(id => if id == color.id { color } else { model.color(id) })
+    chart_card(chart, series, tally(model, beside(color, series.filter(it => it != color))))
+  })
+}
+
+fn chart_card(chart: Chart, series: [Color], counts: Tally) -> ChartCard {
+  ChartCard {
+    id: chart.id,
+    details: details(chart.name, chart.color_ids),
+    series: series.map(swatch),
+    tally: counts,
+  }
+}
+
+// ## Proposals
+
+fn check_proposals(client: TestClient, model: Model, who: Person) {
+  newest_first = model.proposals.reversed()
+  cards = client.send(Server.proposals.list())
+  expect cards.map(card => card.change) == newest_first.map(it => shade_change(model, it.id))
+  for color in model.colors {
+    expect client.send(Server.proposals.for_color(color.id))
+      == cards.filter(it => it.change.color.id == color.id)
+  }
+
+  for i, proposal in newest_first {
+    page = client.send(Server.proposals.one(proposal.id))
+    expect page.card == cards[i] and page.card.author == proposal.author.name
+    if proposal.closing is some(closing) {
+      expect page.card.status is :closed(ending)
+        and (ending.outcome.name, ending.by[..]) == (closing.outcome[..], closing.by.name)
+      expect page.clearances.map(it => (it.name, it.shade, it.reviewers.sorted()))
+        == closing.cleared_by.map(
+          ((color, people)) => (color.name, color.shade, people.map(it => Text(it.name)).sorted())
+        )
+      continue
+    }
+
+    neighbors = model.neighbors(proposal.color_id)
+    proposed = Color { ..model.color(proposal.color_id), shade: proposal.shade }
+    expect page.card.status == :open(tally(model, beside(proposed, neighbors)))
+    expect page.may_withdraw == (proposal.author == who)
+    expect page.cautions == cautions(model, proposal)
+    expect page.nearby.sorted_by(card => card.change.id) == cards.reversed().filter(
+      card => card.status is :open(_) and neighbors.any(it => it.id == card.change.color.id)
+    )
+    around = client.send(Server.proposing.preview(proposal.color_id, proposal.shade))
+    check_surroundings(around, model, proposed)
+    expect page.surroundings == around
+  }
+}
+
+fn cautions(model: Model, proposal: Proposal) -> List<Text> {
+  var own_word = List<Text>(), unseen = List<Text>(), found = List<Text>()
+  for other in by_name(model.neighbors(proposal.color_id)) {
+    if model.standing(proposal.shade, other.shade) != "cleared" { continue }
+    judges = model.said_of(proposal.shade, other.shade).map(it => it.who)
+    if judges == [proposal.author] { own_word.push(other.name) }
+    if not judges.any(it => model.visions.get(it) == some((:deutan, true))) {
+      unseen.push(other.name)
+    }
+  }
+
+  if own_word.size > 0 {
+    found.push("Only its proposer has cleared it against {own_word.join(", ")}.")
+  }
+
+  if unseen.size > 0 {
+    found.push("Nobody who has said they're colorblind has judged it against {unseen.join(", ")}.")
+  }
+
+  found
+}
+
+// ## Judgments
+
+fn check_judgments(client: TestClient, model: Model, who: Person) {
+  own = model.judgments.filter(it => it.who == who)
+  listed = client.send(Server.review.my_judgments())
+  expect listed.map(it => ((it.first, it.second), it.verdict, it.note))
+    == own.map(it => (ordered(it.a, it.b), verdict(it.can_tell), it.note)).sorted_by(it => it.0)
+
+  latest = model.judgments.last() else return
+  record = client.send(Server.judging.record(hex(latest.b), hex(latest.a)))
+  expect record.ballot == ballot(model, who, latest.b, latest.a)
+  expect record.standing.name == model.standing(latest.a, latest.b)
+  check_opinions(record.opinions, model, latest.a, latest.b)
+  meeting =
+    pairs_in_use(model).filter(((a, b)) => ordered(a.shade, b.shade) == ordered(latest.a, latest.b))
+  expect record.places.sorted()
+    == meeting.map(((a, b)) => "{a.name} and {b.name}, in {chart_names(model, a, b)}").sorted()
+}
+
+fn check_queue(client: TestClient, model: Model, who: Person) {
+  proposed = model.open_proposals()
+    .flat_map(it => model.neighbors(it.color_id).map(other => ordered(it.shade, other.shade)))
+  var waiting = List<(Shade, Shade)>()
+  for (a, b) in proposed + pairs_in_use(model).map(((x, y)) => ordered(x.shade, y.shade)) {
+    if a != b and model.said_by(who, a, b) is none and not waiting.has((a, b)) {
+      waiting.push((a, b))
+    }
+  }
+
+  queue = client.send(Server.review.queue())
+  expect queue.map(it => (it.first, it.second)).sorted() == waiting.sorted()
+  expect queue.all(it => it.is_for_proposal == proposed.has((it.first, it.second)))
+  expect client.send(Server.review.queue_size()) == waiting.size
+  places = queue.map(it => if model.standing(it.first, it.second) == "too_alike" {
+    2
+  } else if it.is_for_proposal {
+    0
+  } else {
+    1
+  })
+
+  expect places == places.sorted()
+}
+
+// The worst come first, and otherwise they keep their order.
+fn check_pairs(listed: [Pair], model: Model, expected: [(Color, Color)]) {
+  in_order = ["same_shade", "too_alike", "unjudged", "cleared"].flat_map(standing => {
+    expected.filter(((a, b)) => model.standing(a.shade, b.shade) == standing)
+  })
+
+  expect listed.map(it => (it.first, it.second)) == in_order.map(((a, b)) => (swatch(a), swatch(b)))
+  for pair in listed {
+    expect pair.standing.name == model.standing(pair.first.shade, pair.second.shade)
+    check_opinions(pair.opinions, model, pair.first.shade, pair.second.shade)
+  }
+}
+
+fn check_opinions(opinions: [Opinion], model: Model, a: Shade, b: Shade) {
+  said = model.said_of(a, b)
+  objections_first = said.filter(it => not it.can_tell) + said.filter(it => it.can_tell)
+  expect opinions.map(it => (it.reviewer, it.verdict, it.note, it.vision))
+    == objections_first.map(it => {
+      choice = vision_choice(model, it.who)
+      (
+        Text(it.who.name),
+        verdict(it.can_tell),
+        it.note,
+        if choice.is_shared { choice.kind } else { none },
+      )
+    })
+}
+
+// ## Pairs, worked out plainly
+
+fn by_name(colors: [Color]) -> List<Color> { colors.sorted_by(it => it.name.lower_ascii()) }
+
+fn ordered(a: Shade, b: Shade) -> (Shade, Shade) {
+  if a < b { (a, b) } else { (b, a) }
+}
+
+fn beside(color: Color, others: [Color]) -> List<(Color, Color)> { others.map(it => (color, it)) }
+
+fn every_two(colors: [Color]) -> List<(Color, Color)> {
+  first = colors.first() else return []
+  beside(first, colors[1..]) + every_two(colors[1..])
+}
+
+fn pairs_in_use(model: Model) -> List<(Color, Color)> {
+  every_two(by_name(model.colors)).filter(((a, b)) => model.neighbors(a.id).has(b))
+}
+
+fn chart_names(model: Model, a: Color, b: Color) -> Text {
+  model.charts_with([a.id, b.id]).map(chart => chart.name).join(", ")
+}
+
+fn tally(model: Model, listed: [(Color, Color)]) -> Tally {
+  cleared = listed.count(((a, b)) => model.standing(a.shade, b.shade) == "cleared")
+  unjudged = listed.count(((a, b)) => model.standing(a.shade, b.shade) == "unjudged")
+  Tally { cleared, unjudged, clashing: listed.size - cleared - unjudged }
+}

@@ -8,6 +8,8 @@ import ./people { invited }
 
 with scenarios
 
+type Place = Int where 0 <= it <= 2
+
 test "one reviewer clears a pair, in either order, but only for those exact shades" {
   play(() => {
     ray = reviewer("ray")
@@ -50,13 +52,13 @@ test "a late request doesn't undo what the reviewer has said since" {
   })
 }
 
-test "reviewers who judge at the same time are all on record" {
+test "reviewers who judge at the same time are all on record" (objector: Place) {
   play(() => {
     team = ["ray", "sam", "tia"].map(name => reviewer(name))
     simulate(only: [], () => {
       _ = tasks.map_index(
         3,
-        i => say(team[i], blue, green, if i == 1 { :alike } else { :distinct }),
+        i => say(team[i], blue, green, if i == objector { :alike } else { :distinct }),
       )
     })
 

@@ -90,7 +90,9 @@ test "a neighbor that's added after the pairs were cleared has to be cleared too
   })
 }
 
-test "of two neighbors' shades that are adopted at once, the second needs a fresh judgment" {
+test "of two neighbors' shades that are adopted at once, the second needs a fresh judgment" (
+  is_swapped: Bool,
+) {
   play(() => {
     team = finance()
     ids = [propose(team.dee, team.revenue, navy), propose(team.dee, team.cost, navy + 1)]
@@ -98,7 +100,8 @@ test "of two neighbors' shades that are adopted at once, the second needs a fres
       say(team.ray, a, b, :distinct)
     }
 
-    changes = ids.map(id => team.kim.send(Server.proposals.one(id)).card.change)
+    var changes = ids.map(id => team.kim.send(Server.proposals.one(id)).card.change)
+    if is_swapped { changes.reverse() }
     simulate(only: [], () => {
       replies =
         tasks.map_index(2, i => team.kim.post_call(Server.proposing.adopt(Seen.of(changes[i]))))

@@ -1,95 +1,164 @@
 #!/usr/bin/env python3
-"""Fills the built server with a large register, and compares its answers with a plain model's."""
-import http.cookiejar
+"""Has a team work on a large register in the built server, and compares it with a plain model."""
+import collections
+import concurrent.futures
 import itertools
-import json
-import os
 import random
-import subprocess
 import time
-import urllib.request
 
-URL = os.environ["URL"].rstrip("/")
-ADMIN = {"email": "admin@example.com", "password": "a-password"}
-browser = urllib.request.build_opener(
-    urllib.request.ProxyHandler({}),
-    urllib.request.HTTPCookieProcessor(
-        # Browsers send a secure cookie to the loopback address, so this does too.
-        http.cookiejar.CookieJar(http.cookiejar.DefaultCookiePolicy(secure_protocols=["http"]))
-    ),
-)
+from team import Refused, running_server
 
 
-def call(export, **arguments):
-    headers = {"content-type": "application/json", "origin": URL}
-    body = json.dumps(arguments).encode()
-    with browser.open(urllib.request.Request(f"{URL}/_calls/{export}", body, headers), timeout=60) as reply:
-        return json.load(reply)
-
-
-def timed_call(export, **arguments):
+def timed(person, export, **arguments):
     start = time.monotonic()
-    result = call(export, **arguments)
+    result = person.call(export, **arguments)
     print(f"{export}: {1000 * (time.monotonic() - start):.0f} ms")
     return result
-
-
-def wait_for_server():
-    for _ in range(300):
-        try:
-            return browser.open(f"{URL}/healthz", timeout=5).close()
-        except OSError:
-            time.sleep(0.1)
-    raise SystemExit("The server didn't start.")
 
 
 def pairs_in(charts):
     return {frozenset(pair) for chart in charts for pair in itertools.combinations(chart, 2)}
 
 
-def tally(pairs, verdicts):
-    said = [verdicts.get(pair) for pair in pairs]
-    return {"cleared": said.count("distinct"), "unjudged": said.count(None), "clashing": said.count("alike")}
+class Register:
+    """The plain model. Each method that changes it makes the same change on the server."""
+
+    def __init__(self, admin):
+        self.admin = admin
+        self.ids = {}  # by shade, since each color here has its own
+        self.charts = {}  # each one's shades, by its id
+        self.verdicts = collections.defaultdict(dict)  # by pair, and then by reviewer
+
+    def add_color(self, shade):
+        self.ids[shade] = self.admin.call("palette/add", shade=shade, name=f"{shade:060}", usage="u" * 300)
+
+    def add_chart(self, shades):
+        color_ids = [self.ids[shade] for shade in shades]
+        details = {"name": f"{len(self.charts):060}", "dashboard": "All", "color_ids": color_ids}
+        self.charts[self.admin.call("charts/add", details=details)] = shades
+
+    def edit_chart(self, chart_id, shades):
+        was = self.admin.call("charts/one", id=chart_id)["card"]["details"]
+        now = was | {"color_ids": [self.ids[shade] for shade in shades]}
+        self.admin.call("charts/update", id=chart_id, change={"was": was, "now": now})
+        self.charts[chart_id] = shades
+
+    def judge(self, reviewer, first, second, verdict):
+        """A verdict of None takes theirs back."""
+        said = self.verdicts[frozenset((first, second))]
+        seen = {"first": first, "second": second, "verdict": said.pop(reviewer, None)}
+        if verdict is None:
+            reviewer.call("judging/take_back", seen=seen)
+        else:
+            reviewer.call("judging/judge", seen=seen, verdict=verdict, note="")
+            said[reviewer] = verdict
+
+    def propose(self, shade, new_shade):
+        proposal_id = self.admin.call("proposing/propose", color_id=self.ids[shade], shade=new_shade, reason="")
+        return timed(self.admin, "proposals/one", id=proposal_id)
+
+    def adopt(self, change):
+        timed(self.admin, "proposing/adopt", seen=change)
+        old, new = change["color"]["shade"], change["shade"]
+        self.ids[new] = self.ids.pop(old)
+        self.charts = {key: [new if it == old else it for it in chart] for key, chart in self.charts.items()}
+
+    def neighbors(self, shade):
+        return sorted({other for chart in self.charts.values() if shade in chart for other in chart} - {shade})
+
+    def tally(self, pairs):
+        said = [set(self.verdicts[pair].values()) for pair in pairs]
+        clashing = sum("alike" in verdicts for verdicts in said)
+        return {"cleared": said.count({"distinct"}), "unjudged": said.count(set()), "clashing": clashing}
 
 
-def fill_register(rng):
-    """Adds 120 colors and 300 charts of up to 20, and judges 1,000 of their pairs."""
-    shades = rng.sample(range(1, 1 << 24), 120)
-    ids = {shade: call("palette/add", shade=shade, name=f"{shade:060}", usage="u" * 300) for shade in shades}
-    charts = [rng.sample(shades, 2 + number % 19) for number in range(300)]
-    for number, chart in enumerate(charts):
-        color_ids = [ids[shade] for shade in chart]
-        call("charts/add", details={"name": f"{number:060}", "dashboard": "All", "color_ids": color_ids})
+def fill(register, reviewers, rng):
+    """Adds 120 colors and 300 charts of up to 20, and has some of their pairs judged 2,000 times."""
+    shades = rng.sample(range(1000, 1 << 24), 120)
+    for shade in shades:
+        register.add_color(shade)
+    for number in range(300):
+        register.add_chart(rng.sample(shades, 2 + number % 19))
 
-    verdicts = {}
-    for first, second in rng.sample(sorted(map(sorted, pairs_in(charts))), 1000):
-        verdict = verdicts[frozenset((first, second))] = rng.choice(["distinct", "alike"])
-        call("judging/judge", seen={"first": first, "second": second}, verdict=verdict, note="")
-    return ids, charts, verdicts
-
-
-def check_answers(ids, charts, verdicts):
-    in_use = pairs_in(charts)
-    assert timed_call("overview/summary")["tally"] == tally(in_use, verdicts)
-    assert len(timed_call("overview/pair_rows")) == len(in_use)
-    assert len(timed_call("review/queue")) == len(in_use) - len(verdicts)
-    tallies = [card["tally"] for card in timed_call("charts/list")]
-    assert tallies == [tally(pairs_in([chart]), verdicts) for chart in charts]
-
-    shade = charts[-1][0]
-    proposal_id = call("proposing/propose", color_id=ids[shade], shade=0, reason="")
-    stakes = timed_call("proposals/one", id=proposal_id)["surroundings"]
-    assert len(stakes["pairs"]) == sum(shade in pair for pair in in_use)
-    assert len(stakes["charts"]) == sum(shade in chart for chart in charts)
+    judged = rng.sample(sorted(map(sorted, pairs_in(register.charts.values()))), 1000)
+    for pair in judged + rng.choices(judged[:200], k=1000):
+        verdict = rng.choice(["distinct", "distinct", "alike", None])
+        register.judge(rng.choice(reviewers), *rng.sample(pair, 2), verdict)
+    for chart_id in rng.sample(list(register.charts), 30):
+        register.edit_chart(chart_id, rng.sample(shades, rng.randint(2, 20)))
 
 
-settings = {"DATA": "data", "ADMIN_EMAIL": ADMIN["email"], "ADMIN_PASSWORD": ADMIN["password"]}
-with open("server.log", "w") as log:
-    server = subprocess.Popen([os.environ["PROGRAM"]], env=os.environ | settings, stderr=log)
-try:
-    wait_for_server()
-    call("account/sign_in", **ADMIN)
-    check_answers(*fill_register(random.Random(1)))
-finally:
-    server.terminate()
-    server.wait()
+def check_answers(register, reviewer):
+    in_use = pairs_in(register.charts.values())
+    assert timed(reviewer, "overview/summary")["tally"] == register.tally(in_use)
+    assert len(timed(reviewer, "overview/pair_rows")) == len(in_use)
+    queued = [frozenset((it["first"], it["second"])) for it in timed(reviewer, "review/queue")]
+    unanswered = {pair for pair in in_use if reviewer not in register.verdicts[pair]}
+    assert len(queued) == len(unanswered) and set(queued) == unanswered
+    tallies = [card["tally"] for card in timed(reviewer, "charts/list")]
+    assert tallies == [register.tally(pairs_in([chart])) for chart in register.charts.values()]
+
+
+def is_refused(attempt):
+    try:
+        attempt()
+    except Refused as refusal:
+        assert "isn't cleared against" in refusal.body, refusal.body
+        return True
+    return False
+
+
+def adopt_a_busy_color(register, ray, sam):
+    shade = max(register.ids, key=lambda it: len(register.neighbors(it)))
+    neighbors = register.neighbors(shade)
+    page = register.propose(shade, 0)
+    change, stakes = page["card"]["change"], page["surroundings"]
+    assert sorted(pair["second"]["shade"] for pair in stakes["pairs"]) == neighbors
+    assert len(stakes["charts"]) == sum(shade in chart for chart in register.charts.values())
+
+    for neighbor in neighbors[:-1]:
+        register.judge(ray, 0, neighbor, "distinct")
+    assert is_refused(lambda: register.adopt(change))
+    register.judge(ray, 0, neighbors[-1], "distinct")
+    register.judge(sam, neighbors[-1], 0, "alike")
+    assert is_refused(lambda: register.adopt(change))
+    register.judge(sam, neighbors[-1], 0, "distinct")
+    register.adopt(change)
+    clearances = ray.call("proposals/one", id=change["id"])["clearances"]
+    cleared_by = {it["shade"]: sorted(it["reviewers"]) for it in clearances}
+    assert cleared_by == {neighbor: ["ray"] for neighbor in neighbors} | {neighbors[-1]: ["ray", "sam"]}
+
+
+def race_objections(register, ray, sam):
+    """The simulated races have one core. Here an adoption stands only if it's saved first."""
+    admin, (fixed, shade) = register.admin, (1, 2)
+    for it in (fixed, shade):
+        register.add_color(it)
+    register.add_chart([fixed, shade])
+    refusals = 0
+    with concurrent.futures.ThreadPoolExecutor(2) as pool:
+        for new_shade in range(3, 103):
+            proposal_id = admin.call("proposing/propose", color_id=register.ids[shade], shade=new_shade, reason="")
+            change = admin.call("proposals/one", id=proposal_id)["card"]["change"]
+            register.judge(ray, fixed, new_shade, "distinct")
+            calls = [
+                lambda: is_refused(lambda: admin.call("proposing/adopt", seen=change)),
+                lambda: register.judge(sam, fixed, new_shade, "alike"),
+            ]
+            was_refused = any(list(pool.map(lambda call: call(), calls[:: 1 if new_shade % 2 else -1])))
+            newest = [entry["actor"] for entry in admin.call("history/list")["entries"][:2]]
+            assert newest == (["sam", "ray"] if was_refused else ["sam", "Admin"]), newest
+            now = admin.call("palette/one", id=register.ids[shade])["swatch"]["shade"]
+            assert (now == new_shade) != was_refused
+            refusals += was_refused
+    print(f"The objection won {refusals} of 100 races.")
+
+
+with running_server() as admin:
+    reviewers = [admin.invite(name) for name in ("ray", "sam", "tia")]
+    register = Register(admin)
+    fill(register, reviewers, random.Random(1))
+    check_answers(register, reviewers[0])
+    adopt_a_busy_color(register, *reviewers[:2])
+    check_answers(register, reviewers[1])
+    race_objections(register, *reviewers[:2])

@@ -1,10 +1,13 @@
 import tasks
 import test_tabs { css }
-import server/scenarios { becomes_true, kill, start }
+import server/scenarios { becomes_true, kill, start, wait }
 import ./account { signed_in }
 import ./helpers { blue, finance, green, keeper, orange, record_of, reviewer, say }
 import ./main { play }
 import ./people { invited }
+import ./screens { drawn_pair, icon_in }
+import ./visions { VisionChoice }
+import ./review
 
 with scenarios
 
@@ -101,5 +104,76 @@ test "a pair's record says where it's in use, whichever shade comes first" {
     }
 
     expect record_of(ray, blue, green).places.is_empty()
+  })
+}
+
+// ## The pair's screen
+
+test "a pair's screen draws and judges its own shades, whatever was open before" (
+  a: Shade,
+  b: Shade,
+) with test_tabs {
+  set_time_limit(2m)
+  if a == b { return }
+  play(() => {
+    ray = finance().ray
+    tab = ray.open_tab("/pairs/{a.hex(6)}/{b.hex(6)}")
+    tab.click(css("nav a[href='/charts']"))
+    tab.click("Profit")
+    tab.click("Revenue and Cost")
+    expect drawn_pair(tab) == [blue, orange]
+    for _ in 0..3 { tab.back() }
+    expect drawn_pair(tab) == [a, b] and tab.texts(css("h1")) == ["{hex(a)} and {hex(b)}"]
+    tab.click("I can't tell them apart")
+    expect ray.send(Server.review.my_judgments()).map(it => (it.first, it.second, it.verdict))
+      == [(min(a, b), max(a, b), Verdict.alike)]
+  })
+}
+
+test "a pair's screen shows my own answer and note, and when and how each person saw it"
+    with test_tabs {
+  play(() => {
+    (ray, sam) = (reviewer("ray"), reviewer("sam"))
+    deutan = VisionChoice { kind: :deutan, is_shared: true }
+    _ = ray.send(Server.visions.choose(calls.Edit.of(VisionChoice { is_shared: false }, deutan)))
+    say(sam, green, orange, :distinct, "Easy")
+    wait(15m)
+    say(ray, green, orange, :alike, "Both look olive")
+    wait(5m)
+    for (person, note, answer) in [(ray, "Both look olive", "can't"), (sam, "Easy", "can")] {
+      tab = person.open_tab("/pairs/2ca02c/ff7f0e")
+      expect tab.texts(css(".opinion small")) == ["Deutan · 5 minutes ago", "20 minutes ago"]
+      expect tab.texts(css(".opinion q")) == ["Both look olive", "Easy"]
+      expect tab.value("Note (optional)") == note
+      expect tab.texts(css("[aria-pressed=true]")) == ["I {answer} tell them apart"]
+      expect icon_in(tab, ".opinion:first-of-type") == icon_in(tab, ".verdicts button:last-child")
+    }
+  })
+}
+
+test "a note alone never judges a pair, and one shade twice can't be judged" with test_tabs {
+  play(() => {
+    ray = reviewer("ray")
+    tab = ray.open_tab("/pairs/2ca02c/ff7f0e")
+    expect not tab.is_visible("Take back my judgment")
+    tab.type("Note (optional)", "Hard to say")
+    tab.press_in("Note (optional)", "enter")
+    expect tab.is_visible("Choose an answer to save your note with.")
+    expect record_of(ray, green, orange).standing == :unjudged
+    tab.visit("/pairs/2ca02c/2CA02C")
+    expect tab.is_visible("These are the very same shade, so there's nothing to judge.")
+    expect not tab.is_visible("I can tell them apart")
+  })
+}
+
+test "cleared, unjudged and too alike each have their own icon" with test_tabs {
+  play(() => {
+    ray = reviewer("ray")
+    say(ray, blue, orange, :distinct)
+    say(ray, green, orange, :alike)
+    icons = ["1f77b4/ff7f0e", "2ca02c/ff7f0e", "1f77b4/2ca02c"].map(
+      pair => icon_in(ray.open_tab("/pairs/{pair}"), "header .standing")
+    )
+    expect Set.of(icons).size == 3
   })
 }

@@ -1,18 +1,14 @@
-import test_tabs { BrowserTab, css }
+import test_tabs { css }
 import server/scenarios { wait }
 import ./helpers {
   add_chart, add_color, blue, finance, green, navy, orange, propose, record_of, say,
 }
 import ./main { play }
 import ./proposing
+import ./screens { drawn_pair, icon_in, patches }
+import ./history
 
 with scenarios
-
-fn drawn(tab: BrowserTab) -> List<Shade?> {
-  [css(".pair-swatches rect:first-child"), css(".pair-swatches rect:last-child")].map(
-    swatch => shades.parse(tab.attribute(swatch, "fill") else "")
-  )
-}
 
 test "the queue has each pair of shades once, with proposals first, and none that they've judged" {
   play(() => {
@@ -37,7 +33,7 @@ test "a reviewer skips, answers by key and by button, and undoes a slip" with te
     expect tab.is_visible("2 pairs left") and tab.texts(css("nav .badge")) == ["2"]
     tab.press("s")
     wait(1s)
-    expect drawn(tab) == [green, orange]
+    expect drawn_pair(tab) == [green, orange]
     tab.press("y")
     tab.click("Undo")
     expect record_of(ray, green, orange).standing == :unjudged
@@ -60,11 +56,11 @@ test "an answer goes to the pair that was seen, despite a new proposal or a doub
     wait(1s)
     _ = propose(team.dee, team.revenue, navy)
     wait(20s)
-    expect tab.is_visible("3 pairs left") and drawn(tab) == [blue, orange]
+    expect tab.is_visible("3 pairs left") and drawn_pair(tab) == [blue, orange]
     tab.click("I can tell them apart")
     tab.click("I can tell them apart")
     wait(1s)
-    expect tab.is_visible("2 pairs left") and drawn(tab) == [navy, orange]
+    expect tab.is_visible("2 pairs left") and drawn_pair(tab) == [navy, orange]
   })
 }
 
@@ -99,8 +95,87 @@ test "Undo brings back its own pair, even if more urgent ones have come since" w
     wait(1s)
     tab.click("Undo")
     wait(1s)
-    expect drawn(tab) == [blue, orange]
+    expect drawn_pair(tab) == [blue, orange]
     tab.press("n")
     expect record_of(team.ray, blue, orange).standing == :too_alike
+  })
+}
+
+test "each answer is saved for the pair that's drawn, and is shown back" with test_tabs {
+  set_time_limit(2m)  // Reading a style takes Chromium, which can be slow to start.
+  play(() => {
+    team = finance()
+    _ = propose(team.dee, team.revenue, navy)
+    tab = team.ray.open_tab("/review")
+    for (a, b, why, can) in [
+      (navy, orange, "Part of a proposal", "can't"),
+      (blue, orange, "In use today", "can"),
+      (green, orange, "In use today", "can't"),
+    ] {
+      wait(1s)
+      expect drawn_pair(tab) == [a, b] and tab.texts(css(".review .badge")) == [why]
+      tab.click("I {can} tell them apart")
+      expect record_of(team.ray, a, b).standing == if can == "can" { :cleared } else { :too_alike }
+      expect tab.is_visible("You {can} tell them apart.")
+      expect patches(tab, ".last-answer .pair-patch") == [a, b]
+    }
+
+    tab.click("Add a note")
+    expect drawn_pair(tab) == [green, orange]
+  })
+}
+
+test "a key that's held down answers one pair, and a skipped pair isn't counted as left"
+    with test_tabs {
+  play(() => {
+    team = finance()
+    _ = propose(team.dee, team.revenue, navy)
+    tab = team.ray.open_tab("/review")
+    wait(1s)
+    expect icon_in(tab, ".verdicts button:nth-child(1)")
+      != icon_in(tab, ".verdicts button:nth-child(2)")
+    tab.key_down("y")
+    wait(1s)
+    tab.key_repeat("y")
+    tab.key_up("y")
+    expect tab.is_visible("2 pairs left")
+    tab.press("s")
+    expect tab.is_visible("1 pair left")
+  })
+}
+
+type Happening = yes | no | skip | undo | glance | look | slow_request | proposal | withdrawal
+type Happenings = List<Happening> where it.size <= 14
+
+test "however the queue changes under them, a reviewer only ever judges the pair that's drawn" (
+  happenings: Happenings,
+) with test_tabs {
+  set_time_limit(2m)
+  play(() => {
+    team = finance()
+    var open: List<Text> = [propose(team.dee, team.cost, navy)], answers = List<Text>()
+    tab = team.ray.open_tab("/review")
+    wait(1s)
+    for number, happening in happenings {
+      match happening {
+        :yes | :no => if drawn_pair(tab) is [some(a), some(b)] {
+          (key, could) = if happening is :yes { ("y", "could") } else { ("n", "couldn't") }
+          answers.push("{could} tell {hex(a)} from {hex(b)}")
+          tab.press(key)
+        }
+        :skip => tab.press("s")
+        :undo => if tab.is_visible("Undo") and tab.is_enabled("Undo") { tab.click("Undo") }
+        :glance => wait(300ms)
+        :look => wait(3s)
+        :slow_request => tab.set_network(:late_request(2s), optional: true)
+        :proposal => open.push(propose(team.dee, team.revenue, number))
+        :withdrawal => if open.pop() is some(id) { team.dee.send(Server.proposing.withdraw(id)) }
+      }
+    }
+
+    wait(10s)
+    for entry in team.ray.send(Server.history.list(none)).entries {
+      if entry.deed.starts_with("could") { expect answers.has(entry.deed) }
+    }
   })
 }

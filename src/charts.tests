@@ -2,6 +2,7 @@ import test_tabs { css, role }
 import server/scenarios
 import ./helpers { add_chart, add_color, blue, finance, green, orange, say }
 import ./main { play }
+import ./screens { inks, patches }
 
 with scenarios
 
@@ -107,5 +108,57 @@ test "a chart can be drawn as a colorblind reader may see it" with test_tabs {
     tab = team.dee.open_tab("/charts/{id}")
     tab.click("Gray")
     expect tab.attribute(css(".chart-figure g:first-child"), "fill") == "#7f7f7fff"
+  })
+}
+
+test "a chart's screen draws its own kind in its colors, and says who said what" with test_tabs {
+  play(() => {
+    team = finance()
+    (kind, shapes, attribute, marks) = each(
+      (ChartKind.bars, "g", "fill", "g > rect"),
+      (ChartKind.lines, "polyline", "stroke", "polyline"),
+      (ChartKind.dots, "g", "fill", "g > circle"),
+      (ChartKind.pie, "circle", "stroke", "svg > circle"),
+    )
+    color_ids: ColorIds = [team.cost, team.revenue, add_color(team.dee, "Twin", blue)]
+    id = team.dee.send(Server.charts.add(Details {
+      name: "All",
+      dashboard: "Board",
+      kind,
+      color_ids,
+    }))
+
+    for person in [team.ray, team.kim] { say(person, blue, orange, :distinct) }
+    tab = team.ray.open_tab("/charts/{id}")
+    expect tab.is_visible("On the dashboard Board") and tab.count(css(".chart-figure {marks}")) > 0
+    expect inks(tab, ".chart-figure {shapes}", attribute) == [orange, blue, blue]
+    expect tab.texts(css(".pair-list small"))
+      == ["Both are #1F77B4.", "ray, kim can tell them apart.", "ray, kim can tell them apart."]
+  })
+}
+
+test "charts are found by name or dashboard, and their legends follow the simulation"
+    with test_tabs {
+  set_time_limit(2m)  // Reading a style takes Chromium, which can be slow to start.
+  play(() => {
+    team = finance()
+    color_ids: ColorIds = [
+      add_color(team.dee, "Red", 0xFF0000),
+      add_color(team.dee, "Gray", 0x111111),
+    ]
+    _ = team.dee.send(Server.charts.add(Details { name: "Alarms", dashboard: "Board", color_ids }))
+    tab = team.ray.open_tab("/charts")
+    expect tab.texts(css(".chart-card small")) == ["Board", "Finance", "Finance"]
+    for word in ["alarm", "board"] {
+      tab.type("Search", word)
+      expect tab.texts(css(".chart-card h2")) == ["Alarms"]
+    }
+
+    for (lens, red) in [("As is", 0xFF0000), ("Protan", 0x6D5F00), ("Deutan", 0xA39000)] {
+      tab.click(lens)
+      expect inks(tab, ".chart-figure g", "fill") == [red, 0x111111]
+      expect patches(tab, "figcaption > :first-child") == [red]
+      expect patches(tab, "figcaption > :last-child") == [0x111111]
+    }
   })
 }

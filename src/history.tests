@@ -1,10 +1,11 @@
 import calls { Edit, Seen }
 import test_tabs { css }
-import server/scenarios
+import server/scenarios { wait }
 import ./charts { Details }
 import ./helpers { add_color, adopt, designer, finance, green, navy, propose, record_of, say }
 import ./judging
 import ./main { play }
+import ./screens { patches }
 
 with scenarios
 
@@ -45,5 +46,19 @@ test "the second page starts where the first one ends" with test_tabs {
     expect tab.count(css(".history li")) == 50
     tab.click("Older")
     expect tab.texts(css(".history p")) == ["dee added the color 1, #000000"]
+  })
+}
+
+test "each entry shows its own time and shades" with test_tabs {
+  set_time_limit(2m)  // Reading a style takes Chromium, which can be slow to start.
+  play(() => {
+    dee = designer("dee")
+    id = add_color(dee, "Margin", green)
+    wait(10m)
+    _ = propose(dee, id, navy)
+    tab = dee.open_tab("/history")
+    expect tab.texts(css(".history time")) == ["now", "10 minutes ago"]
+    expect patches(tab, ".history li:first-child .history-shades") == [green, navy]
+    expect patches(tab, ".history li:last-child .history-shades") == [green]
   })
 }

@@ -2,6 +2,7 @@ import test_tabs { css, role }
 import server/scenarios
 import ./helpers { add_chart, add_color, blue, finance, green, orange, say }
 import ./main { play }
+import ./screens { drawn_pair, patches }
 
 test "the palette counts each pair once, and leaves out colors that never meet"
     with scenarios, test_tabs {
@@ -30,5 +31,21 @@ test "the palette counts each pair once, and leaves out colors that never meet"
     say(team.ray, green, orange, :distinct)
     tab.reload()
     expect tab.texts(css(".stats dd")) == ["4", "2", "2", "0"]
+  })
+}
+
+test "each total and column is under its own heading, and a row leads to its own pair"
+    with scenarios, test_tabs {
+  set_time_limit(2m)  // Reading a style takes Chromium, which can be slow to start.
+  play(() => {
+    team = finance()
+    for other in [blue, green] { say(team.ray, orange, other, :alike) }
+    tab = team.ray.open_tab("/?show=pairs")
+    expect tab.texts(css(".stats dt")) == ["Pairs in use", "Cleared", "Need judgment", "Too alike"]
+    expect tab.texts(css(".stats dd")) == ["2", "0", "0", "2"]
+    expect tab.texts(css("thead th")) == ["Pair", "Standing", "Can tell", "Can't tell", "Charts"]
+    expect patches(tab, "tbody tr:first-child .pair-patch") == [orange, blue]
+    tab.click("Cost and Revenue")
+    expect drawn_pair(tab) == [orange, blue]
   })
 }

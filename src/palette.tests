@@ -2,6 +2,7 @@ import test_tabs { css, role }
 import server/scenarios
 import ./helpers { add_chart, add_color, blue, designer, finance, navy, orange, propose, say }
 import ./main { play }
+import ./screens { patches }
 
 with scenarios
 
@@ -93,5 +94,26 @@ test "an export has the shades that are in use, and not those that are proposed"
     expect tab.has_text(css("dialog"), "--chart-revenue: #1F77B4;")
     tab.click(role(:tab, "JSON"))
     expect tab.has_text(css("dialog"), `"Revenue": "#1F77B4"`)
+  })
+}
+
+test "a color has its own shade on its tile, on its screen and in a chart's form" with test_tabs {
+  set_time_limit(2m)  // Reading a style takes Chromium, which can be slow to start.
+  play(() => {
+    team = finance()
+    tax = team.dee.send(Server.palette.add(navy, "Tax", "Owed, and not yet paid"))
+    _ = add_chart(team.dee, "Taxes", [tax, team.cost, team.margin])
+    say(team.ray, navy, orange, :alike)
+    tab = team.dee.open_tab("/")
+    expect patches(tab, ".color-card:first-child") == [orange]
+    expect patches(tab, ".color-card:last-child") == [navy]
+    tab.click("Tax")
+    expect patches(tab, ".color-header") == [navy]
+    expect tab.texts(css(".color-header p")) == ["#0B3C6F Owed, and not yet paid"]
+    expect tab.texts(css(".row > .tally .standing")) == ["1 too alike", "1 to judge"]
+    tab.visit("/charts")
+    tab.click("Add a chart")
+    tab.type("Colors that appear together", "tax")
+    expect patches(tab, "[role=option] .named-patch") == [navy]
   })
 }

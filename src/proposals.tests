@@ -4,6 +4,7 @@ import ./helpers {
   add_chart, add_color, adopt, blue, finance, green, navy, orange, painted, propose, say, shade_of,
 }
 import ./main { play }
+import ./screens { drawn_pair, patches }
 
 with scenarios
 
@@ -131,5 +132,50 @@ test "a reviewer follows a proposal to its pair, and their answer decides if it'
     tab.click("I {answer} tell them apart")
     tab.visit("/proposals")
     expect tab.texts(css(".proposal-list .badge")) == [status]
+  })
+}
+
+test "a proposal says who made it and when, and whether it can be adopted" with test_tabs {
+  play(() => {
+    team = finance()
+    id = propose(team.dee, team.cost, navy)
+    for other in [blue, green] { say(team.ray, navy, other, :distinct) }
+    wait(10m)
+    tab = team.kim.open_tab("/proposals")
+    expect tab.texts(css(".proposal-list small")) == ["dee · 10 minutes ago"]
+    tab.visit("/proposals/{id}")
+    expect tab.is_visible("Proposed by dee · 10 minutes ago")
+      and tab.is_visible("Charts at stake (2)")
+    expect tab.texts(css("main header .badge")) == ["Ready to adopt"]
+    expect tab.texts(css(".outlook")) == ["2 of 2 pairs cleared. A keeper can adopt it."]
+
+    say(team.dee, navy, blue, :alike)
+    tab.reload()
+    expect tab.texts(css("main header .badge")) == ["1 too alike"]
+      and tab.is_disabled("Adopt this shade")
+
+    tab.visit("/proposals/{propose(team.dee, add_color(team.dee, "Spare", blue), navy)}")
+    expect tab.texts(css(".outlook")) == ["A keeper can adopt it."]
+      and tab.is_enabled("Adopt this shade")
+  })
+}
+
+test "an adopted proposal shows when, and the very pairs and people that cleared it"
+    with test_tabs {
+  set_time_limit(2m)  // Reading a style takes Chromium, which can be slow to start.
+  play(() => {
+    team = finance()
+    id = propose(team.dee, team.revenue, navy)
+    for person in [team.ray, team.dee] { say(person, navy, orange, :distinct) }
+    wait(1h, jumps: 10)
+    adopt(team.kim, id)
+    tab = team.ray.open_tab("/proposals")
+    expect patches(tab, ".proposal-list .pair-patch") == [blue, navy]
+    tab.click("#0B3C6F for Revenue")
+    expect tab.texts(css(".outlook")) == ["Adopted by kim · now"]
+    expect tab.is_visible("Cleared by ray, dee")
+    expect patches(tab, ".clearances .pair-patch") == [navy, orange]
+    tab.click("Cost, #FF7F0E")
+    expect drawn_pair(tab) == [navy, orange]
   })
 }

@@ -5,6 +5,7 @@ import ./helpers {
   add_chart, add_color, adopt, blue, finance, green, navy, orange, propose, say, shade_of,
 }
 import ./main { play }
+import ./screens { inks, patches }
 
 with scenarios
 
@@ -172,5 +173,33 @@ test "a suggested shade fills the field, and still needs people's judgment" with
     tab.click(css(".suggestions button:nth-child(2)"))
     expect tab.value("New shade") == tab.texts(css(".suggestions code"))[0]
     expect tab.texts(css(".pair-list .standing")) == ["Needs judgment"]
+  })
+}
+
+test "a shade that's tried is drawn in place of the old one, whether it's typed or picked"
+    with test_tabs {
+  play(() => {
+    team = finance()
+    tab = team.ray.open_tab("/colors/{team.revenue}/propose")
+    for (field, shade) in [("New shade", navy), ("Pick a shade", green)] {
+      tab.type(field, hex(shade).lower_ascii())
+      expect tab.texts(css(".before-after p")) == ["From #1F77B4", "To {hex(shade)}"]
+      expect shades.parse(tab.value("Pick a shade")) == shade
+      expect inks(tab, ".chart-figure g", "fill") == [shade, orange]
+    }
+
+    expect tab.is_visible("Only a designer can propose it.") and not tab.is_visible("Propose it")
+  })
+}
+
+test "the suggestions are for the color's neighbors, and each shows its own shade" with test_tabs {
+  set_time_limit(2m)  // Reading a style takes Chromium, which can be slow to start.
+  play(() => {
+    team = finance()
+    red = add_color(team.dee, "Red", 0xD62728)
+    _ = add_chart(team.dee, "Alarms", [red, team.margin])
+    tab = team.dee.open_tab("/colors/{red}/propose")
+    expect tab.texts(css(".suggestions code")) == ["#850028", "#FF79A7", "#A80041", "#A80000"]
+    expect patches(tab, ".suggestions button:last-child") == [0xA80000]
   })
 }

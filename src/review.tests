@@ -81,6 +81,8 @@ test "a reviewer looks back over their own judgments, and adds a note to one" wi
     tab.click("Save note")
     ballot = record_of(team.ray, green, orange).ballot
     expect ballot.verdict == :alike and ballot.note == "Both look olive"
+    tab.visit("/review/mine")
+    expect tab.texts(css("tbody tr:first-child td:nth-child(3)")) == ["Both look olive"]
   })
 }
 

@@ -134,8 +134,6 @@ test "a key that's held down answers one pair, and a skipped pair isn't counted 
     _ = propose(team.dee, team.revenue, navy)
     tab = team.ray.open_tab("/review")
     wait(1s)
-    expect icon_in(tab, ".verdicts button:nth-child(1)")
-      != icon_in(tab, ".verdicts button:nth-child(2)")
     tab.key_down("y")
     wait(1s)
     tab.key_repeat("y")
@@ -143,6 +141,18 @@ test "a key that's held down answers one pair, and a skipped pair isn't counted 
     expect tab.is_visible("2 pairs left")
     tab.press("s")
     expect tab.is_visible("1 pair left")
+  })
+}
+
+test "the two answers have different icons, which are the same as on a pair's screen"
+    with test_tabs {
+  play(() => {
+    ray = finance().ray
+    icons = [ray.open_tab("/review"), ray.open_tab("/pairs/2ca02c/ff7f0e")].map(tab => {
+      [1, 2].map(number => icon_in(tab, ".verdicts button:nth-child({number})"))
+    })
+
+    expect icons[0] == icons[1] and icons[0][0] != icons[0][1]
   })
 }
 

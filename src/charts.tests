@@ -34,6 +34,15 @@ test "a chart can't list a color that isn't in the palette" {
   })
 }
 
+test "a chart lists from 2 to 20 different colors" {
+  ids = List.filled_by(21, number => Text("{number}"))
+  for size in 0..=21 {
+    expect (ColorIds.of(ids[..size]) is not none) == (2 <= size <= 20)
+  }
+
+  expect ColorIds.of(["a", "b", "a"]) is none
+}
+
 test "a chart isn't edited or removed from a screen that's out of date" {
   play(() => {
     team = finance()
@@ -160,5 +169,20 @@ test "charts are found by name or dashboard, and their legends follow the simula
       expect patches(tab, "figcaption > :first-child") == [red]
       expect patches(tab, "figcaption > :last-child") == [0x111111]
     }
+  })
+}
+
+test "charts are listed by dashboard, and each card names its colors and leads to its chart"
+    with test_tabs {
+  play(() => {
+    team = finance()
+    details = Details { name: "Taxes", dashboard: "board", color_ids: [team.margin, team.revenue] }
+    _ = team.dee.send(Server.charts.add(details))
+    tab = team.ray.open_tab("/charts")
+    expect tab.texts(css(".chart-card h2")) == ["Taxes", "Profit", "Spending"]
+    expect tab.texts(css("figcaption > span"))
+      == ["Margin", "Revenue", "Revenue", "Cost", "Cost", "Margin"]
+    tab.click("Profit")
+    expect tab.address() == "/charts/{team.profit}"
   })
 }

@@ -1,6 +1,8 @@
 import test_tabs { css, role }
 import server/scenarios
-import ./helpers { add_chart, add_color, blue, designer, finance, navy, orange, propose, say }
+import ./helpers {
+  add_chart, add_color, adopt, blue, designer, finance, navy, orange, propose, say,
+}
 import ./main { play }
 import ./screens { patches }
 
@@ -115,5 +117,28 @@ test "a color has its own shade on its tile, on its screen and in a chart's form
     tab.click("Add a chart")
     tab.type("Colors that appear together", "tax")
     expect patches(tab, "[role=option] .named-patch") == [navy]
+  })
+}
+
+test "a designer changes what a color stands for, which the history records" with test_tabs {
+  play(() => {
+    team = finance()
+    tab = team.dee.open_tab("/colors/{team.revenue}")
+    tab.click("Edit")
+    tab.type("What it stands for (optional)", "Net of refunds")
+    tab.click("Save")
+    expect tab.texts(css(".color-header p")) == ["#1F77B4 Net of refunds"]
+    expect team.ray.send(Server.history.list(none)).entries[0].deed
+      == "changed what Revenue stands for"
+  })
+}
+
+test "a color isn't removed from a screen that shows its old shade" {
+  play(() => {
+    team = finance()
+    spare = Swatch { id: add_color(team.dee, "Spare", blue), name: "Spare", shade: blue }
+    adopt(team.kim, propose(team.dee, spare.id, navy))
+    expect team.dee.send(Server.palette.remove(Seen.of(spare))) fails e
+      and e.code == "changed_elsewhere"
   })
 }

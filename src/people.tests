@@ -1,4 +1,4 @@
-import test_tabs { open_tab }
+import test_tabs { css, open_tab }
 import server/scenarios { TestClient, anonymous, becomes_true, checkpoint }
 import ./account { joined, mailed_code, signed_in }
 import ./main { play }
@@ -73,5 +73,45 @@ test "a newcomer sees the palette only once a keeper lets them in" with scenario
     kim.click("Let in new@example.com")
     expect becomes_true(20s, () => tab.is_visible("No colors yet"))
     expect not tab.is_visible("Add a color")
+  })
+}
+
+test "a keeper sees who is disabled, can enable them again, and is offered only what they may do"
+    with scenarios, test_tabs {
+  play(() => {
+    ((kim, _), (_, ray_id), _) = (invited("kim", :keeper), invited("ray"), invited("bo", :keeper))
+    _ = joined("new")
+    for id in [ray_id, id_of(kim, "new")] { kim.send(Server.people.set_disabled(id, true)) }
+    expect kim.send(Server.people.list()).filter(it => it.may_change).map(it => it.name).sorted()
+      == ["new", "ray"]
+    expect kim.send(Server.people.roles_to_give()) == [:reviewer, :designer]
+    tab = kim.open_tab("/")
+    expect tab.count(css(".alert")) == 0
+    tab.click("Your menu")
+    tab.click("People")
+    expect tab.texts(css("tbody .badge"))
+      == ["waiting, disabled", "reviewer, disabled", "keeper", "keeper", "admin"]
+    tab.click("Change ray@example.com")
+    tab.click("Enable")
+    expect signed_in("ray").send(Server.account.me()).role == :reviewer
+  })
+}
+
+test "each role is told what it is, and what it may do" with scenarios, test_tabs {
+  play(() => {
+    (role, may_design, may_keep) =
+      each((Role.reviewer, false, false), (Role.designer, true, false), (Role.keeper, true, true))
+    (ann, _) = invited("ann", role)
+    expect ann.send(Server.account.me()) == account.Me { name: "ann", role, may_design, may_keep }
+    expect ann.open_tab("/account").is_visible("Your role: {role.name}")
+  })
+}
+
+test "an invitation that's withdrawn leaves no name behind" with scenarios {
+  play(() => {
+    admin = signed_in("admin")
+    admin.send(Server.people.invite("Zed", "zed@example.com", :reviewer))
+    admin.send(Server.people.withdraw(id_of(admin, "zed")))
+    expect scenarios.stored_rows("names").size == 1
   })
 }

@@ -107,6 +107,7 @@ test "one proposal is withdrawn, and another is declined with a reason" with tes
     dee.click("Withdraw")
     dee.click("Withdraw it")
     kim = team.kim.open_tab("/proposals/{propose(team.dee, team.revenue, navy)}")
+    expect not kim.is_visible("Withdraw")
     kim.click("Decline")
     kim.type("Why (optional)", "Off brand")
     kim.click("Decline it")
@@ -114,6 +115,9 @@ test "one proposal is withdrawn, and another is declined with a reason" with tes
     kim.visit("/proposals")
     expect kim.is_visible("No open proposals")
     expect kim.texts(css(".proposal-list .badge")) == ["Declined", "Withdrawn"]
+    _ = propose(team.dee, team.margin, navy)
+    kim.reload()
+    expect kim.texts(css(".proposal-list .badge")) == ["1 to judge", "Declined", "Withdrawn"]
   })
 }
 

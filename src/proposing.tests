@@ -6,6 +6,7 @@ import ./helpers {
 }
 import ./main { play }
 import ./screens { inks, patches }
+import ./people
 
 with scenarios
 
@@ -45,6 +46,15 @@ test "only its author withdraws a proposal, only a keeper declines it, and it cl
     team.kim.send(Server.proposing.decline(id, "Off brand"))
     expect team.dee.send(Server.proposing.withdraw(id)) fails e
       and e.message == "This proposal has already been declined."
+  })
+}
+
+test "its author can still withdraw a proposal after they've stopped being a designer" {
+  play(() => {
+    team = finance()
+    id = propose(team.dee, team.revenue, navy)
+    team.kim.send(Server.people.set_role(people.id_of(team.kim, "dee"), :reviewer))
+    team.dee.send(Server.proposing.withdraw(id))
   })
 }
 
@@ -188,6 +198,8 @@ test "a shade that's tried is drawn in place of the old one, whether it's typed 
       expect inks(tab, ".chart-figure g", "fill") == [shade, orange]
     }
 
+    tab.type("New shade", "#12")
+    expect tab.texts(css(".before-after p")) == ["From #1F77B4", "To #1F77B4"]
     expect tab.is_visible("Only a designer can propose it.") and not tab.is_visible("Propose it")
   })
 }

@@ -75,6 +75,9 @@ test "a reviewer looks back over their own judgments, and adds a note to one" wi
     expect tab.texts(css("tbody a")) == ["#2CA02C and #FF7F0E", "#1F77B4 and #FF7F0E"]
     expect tab.texts(css("tbody td:nth-child(2)"))
       == ["I can't tell them apart", "I can tell them apart"]
+    expect tab.texts(css("tbody time")) == ["now", "1 minute ago"]
+    icons = [1, 2].map(row => icon_in(tab, "tr:nth-child({row}) span.named-patch"))
+    expect icons[0] != icons[1]
     tab.click("#2CA02C and #FF7F0E")
     expect tab.texts(css(".uses li")) == ["Cost and Margin, in Spending"]
     tab.type("Note (optional)", "Both look olive")

@@ -285,6 +285,35 @@ test "nor while it's uncleared, even if its color has that shade already" {
     == in_effect
 }
 
+test "one change of a shade can't adopt two proposals" {
+  var before = judged(navy, :distinct)
+  before.register.proposals.put("rival", dees_proposal("revenue", navy))
+  expect ruling_on(before, "kim", :keeper, db => {
+    force_adoption(edit db.register, navy, :adopted)
+    force_close(edit db.register, "rival", :adopted, "kim")
+  }) == in_effect
+}
+
+test "a proposal that was adopted long ago can't bring its shade back" {
+  var before = judged(navy, :distinct)
+  force_close(edit before.register, "darker", :adopted, "kim")
+  expect ruling_on(before, "kim", :keeper, db => force_adoption(edit db.register, navy, none))
+    == by_adoption
+}
+
+test "one neighbor's clearance can't stand in for another's" {
+  var before = judged(navy, :distinct)
+  before.register.colors.put("spare", Color { name: "Spare", usage: "", shade: green })
+  before.register.charts.put("profit", chart_of(["revenue", "cost", "spare"]))
+  put_judgment(edit before.register, "sam", navy, green, :distinct)
+  against_spare = Clearance { name: "Spare", shade: green, reviewer_ids: ["sam"] }
+  (second, expected) = each((against_spare, allowed), (against_cost, true_record))
+  expect ruling_on(before, "kim", :keeper, db => {
+    force_adoption(edit db.register, navy, :adopted)
+    edit_closing(edit db.register, closing => closing.clearances.push(second))
+  }) == expected
+}
+
 test "an adoption can't leave out, make up or misdescribe a clearance" {
   false_lists: List<List<Clearance>> = [
     [],

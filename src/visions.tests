@@ -35,14 +35,16 @@ test "a reviewer's color vision is shown with their judgments only while they sh
   })
 }
 
-test "a reviewer who shares that they aren't colorblind doesn't lift the caution" {
+test "any kind of color blindness lifts the caution, but sharing typical vision doesn't" {
+  kind = Vision.all[each(0..Vision.all.size)]
   play(() => {
     team = finance()
-    typical = VisionChoice { kind: :typical, is_shared: true }
-    _ = team.ray.send(Server.visions.choose(Edit.of(VisionChoice { is_shared: false }, typical)))
+    shared = VisionChoice { kind, is_shared: true }
+    _ = team.ray.send(Server.visions.choose(Edit.of(VisionChoice { is_shared: false }, shared)))
     say(team.ray, navy, orange, :distinct)
     id = propose(team.dee, team.revenue, navy)
-    expect team.kim.send(Server.proposals.one(id)).cautions == [caution]
+    cautions = team.kim.send(Server.proposals.one(id)).cautions
+    expect if kind == :typical { cautions == [caution] } else { cautions.is_empty() }
   })
 }
 

@@ -69,3 +69,11 @@ test "each color gets a valid variable of its own" {
     "  --chart-coût-net: #0000FF;",
   ]
 }
+
+test "a name with a quote in it still makes valid JSON" {
+  palette = [
+    Swatch { id: "1", name: `12" pipes`, shade: 255 },
+    Swatch { id: "2", name: "Tax", shade: 0 },
+  ]
+  expect json.decode<Map<Text, Text>>(as_json(palette)).values() == ["#0000FF", "#000000"]
+}

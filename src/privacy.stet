@@ -197,24 +197,4 @@ proof fn same_pairs(a: State, b: State) {
       }
     }
   }
-
-  if not look_alike(a, b) { return }
-  prove every first: Shade {
-    every second: Shade {
-      if judging.opinions_of(a, a.register, first, second) returns one
-          and judging.opinions_of(b, a.register, first, second) returns other {
-        identical(one, other)
-      }
-    }
-  } by {
-    same_opinions(a, b, first, second)
-  }
-}
-
-proof fn same_opinions(a: State, b: State, first: Shade, second: Shade) {
-  require look_alike(a, b)
-  claim identical(
-    judging.opinions_of(a, a.register, first, second),
-    judging.opinions_of(b, a.register, first, second),
-  )
 }

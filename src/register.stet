@@ -98,6 +98,12 @@ pub fn Register.chart_lists(self, chart_id: Str, color_id: Str) -> Bool {
 }
 
 pub fn Register.uses_color(self, id: Str) -> Bool {
+  // The code and a rule both call this, so only this claim would notice a mistake in it.
+  claim result == any row_id: Text {
+    (@charts.row(row_id) is some(chart) and chart.color_ids.has(id))
+      or (@proposals.row(row_id) is some(proposal) and proposal.closing is none and proposal.color_id == id)
+  }
+
   @charts.all().values().any(chart => chart.color_ids.has(id))
     or @proposals.all().values().any(proposal => proposal.is_open() and proposal.color_id == id)
 }

@@ -271,6 +271,18 @@ test "a shade changes only to the one proposed, by adopting it, once it's cleare
     == expected
 }
 
+test "not even an admin changes a shade with no proposal" {
+  proposal_ids: List<Text?> = [none, "nothing"]
+  recolored = Color {
+    name: "Spare",
+    usage: "",
+    shade: green,
+    proposal_id: proposal_ids[each(0..2)],
+  }
+
+  expect ruling("ada", :admin, db => db.register.colors.put("spare", recolored)) == by_adoption
+}
+
 test "a proposal isn't recorded as adopted while its color keeps its shade" {
   expect ruling_on(judged(navy, :distinct), "kim", :keeper, db => {
     force_adoption(edit db.register, blue, :adopted)

@@ -16,7 +16,10 @@
 8. A chart never lists a color that isn't in the palette.
 9. Someone who hasn't been let in sees nothing of the register.
 10. Nobody sees what I've said about my color vision unless I choose to share it.
-11. The history is never rewritten.
+11. The history is never rewritten. Every change to the register, except to a judgment's note, adds an entry in the name of whoever made it.
+12. A proposal that's recorded as adopted was cleared and took effect, and its record of who cleared it is true.
+13. An objection is always shown as one, whichever shade is named first.
+14. An answer counts for the very pair that was drawn, and that's drawn in its exact shades, on white.
 
 Each role may do all that the ones before it may.
 

@@ -101,7 +101,9 @@ pub fn Register.uses_color(self, id: Str) -> Bool {
   // The code and a rule both call this, so only this claim would notice a mistake in it.
   claim result == any row_id: Text {
     (@charts.row(row_id) is some(chart) and chart.color_ids.has(id))
-      or (@proposals.row(row_id) is some(proposal) and proposal.closing is none and proposal.color_id == id)
+      or (@proposals.row(row_id) is some(proposal)
+        and proposal.closing is none
+        and proposal.color_id == id)
   }
 
   @charts.all().values().any(chart => chart.color_ids.has(id))

@@ -16,7 +16,12 @@ pub table Role.rank(self) -> Int {
 
 // Every rule about a role compares ranks, so it means what it says only if they're in this order.
 // An account that has been given no role has rank 0.
-claim 0 == Role.waiting.rank() < Role.reviewer.rank() < Role.designer.rank() < Role.keeper.rank() < Role.admin.rank()
+claim 0
+  == Role.waiting.rank()
+  < Role.reviewer.rank()
+  < Role.designer.rank()
+  < Role.keeper.rank()
+  < Role.admin.rank()
 
 pub fn with_rank(rank: Int) -> Role {
   Role.all.filter(role => role.rank() <= rank).max_by(role => role.rank()) else :waiting

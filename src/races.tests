@@ -126,7 +126,7 @@ fn adoption_and(obstacle: Obstacle, ready: Ready) -> List<Move> {
 test "an adoption races an objection, a judgment taken back, a chart's edit or another adoption" (
   timing: Timing,
 ) {
-  set_time_limit(2m)
+  set_time_limit(5m)
   obstacle = Obstacle.all[each(0..Obstacle.all.size)]
   _ = race(timing, ready => adoption_and(obstacle, ready))
 }

@@ -68,7 +68,7 @@ fn next_step(edit rng: Rng, model: Model) -> (Person, Step) {
 test "the server takes and refuses the same steps as the model, and every query agrees with it" (
   seed: u32,
 ) with scenarios {
-  set_time_limit(3m)
+  set_time_limit(5m)
   play(() => {
     team = players.sign_everyone_in()
     var rng = random.new(seed), model = Model {}

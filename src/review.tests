@@ -106,6 +106,22 @@ test "Undo brings back its own pair, even if more urgent ones have come since" w
   })
 }
 
+test "a key that's meant for the next pair doesn't judge the one that a slow Undo brings back"
+    with test_tabs {
+  play(() => {
+    ray = finance().ray
+    tab = ray.open_tab("/review")
+    wait(1s)
+    tab.press("n")
+    wait(1s)
+    tab.set_network(:late_request(1s))
+    tab.click("Undo")
+    while drawn_pair(tab) == [green, orange] { wait(50ms) }
+    tab.press("y")
+    expect drawn_pair(tab) == [blue, orange] and record_of(ray, blue, orange).standing == :unjudged
+  })
+}
+
 test "each answer is saved for the pair that's drawn, and is shown back" with test_tabs {
   set_time_limit(2m)  // Reading a style takes Chromium, which can be slow to start.
   play(() => {

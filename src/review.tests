@@ -1,3 +1,4 @@
+import random
 import test_tabs { css }
 import server/scenarios { wait }
 import ./helpers {
@@ -208,5 +209,50 @@ test "however the queue changes under them, a reviewer only ever judges the pair
     for entry in team.ray.send(Server.history.list(none)).entries {
       if entry.deed.starts_with("could") { expect answers.has(entry.deed) }
     }
+  })
+}
+
+type Turn = answer | skip | undo | look_again | proposal | withdrawal
+
+test "whatever brings a pair to the screen, it takes no answer at first, and then it does" (
+  seed: u32,
+) with test_tabs {
+  set_time_limit(2m)
+  play(() => {
+    team = finance()
+    var open: List<Text> = [propose(team.dee, team.revenue, navy)]
+    var rng = random.new(seed)
+    tab = team.ray.open_tab("/review")
+    wait(1s)
+    for number in 0..30 {
+      before = drawn_pair(tab)
+
+      // A step lingers after a quick save, and would miss the first moments of the next pair.
+      tab.set_network(:late_request(1s), optional: true)
+      match Turn.all[rng.below(Turn.all.size)] {
+        :answer => tab.press("y")
+        :skip => tab.press("s")
+        :undo => if tab.is_visible("Undo") { tab.click("Undo") }
+        :look_again => if tab.is_visible("Look at them again") { tab.click("Look at them again") }
+        :proposal => open.push(propose(team.dee, team.revenue, number))
+        :withdrawal => if open.pop() is some(id) { team.dee.send(Server.proposing.withdraw(id)) }
+      }
+
+      for _ in 0..10 {
+        if drawn_pair(tab) == before { wait(150ms) }
+      }
+
+      tab.set_network(:ok)
+      if drawn_pair(tab) != before and drawn_pair(tab) is [some(a), some(b)] {
+        tab.press("n")
+        expect record_of(team.ray, a, b).standing == :unjudged
+      }
+
+      wait(1s)
+    }
+
+    [some(a), some(b)] = drawn_pair(tab) else return
+    tab.press("n")
+    expect record_of(team.ray, a, b).standing == :too_alike
   })
 }

@@ -30,22 +30,26 @@ view ReviewScreen() at "/review" in Shell {
   live current = @waiting.first_where(question => question.id == @looking_at) else @waiting.first()
 
   // A pair takes no answer at first, so that a double click can't judge one that they haven't seen.
+  var has_settled = false
+
   task settle {
     restart on @current?.id
 
+    @has_settled = false
     await sleep(400ms)
     @looking_at = @current?.id else ""
+    @has_settled = true
   }
 
   action give(answer: Answer) {
     skip if running
 
     question = copy (@current else return)
-    if question.id != @looking_at { return }
+    if question.id != @looking_at or not @has_settled { return }
     :judge(verdict) = answer else return @skipped.push(question.id)
     blank = Ballot { first: question.first, second: question.second }
 
-    // allow(unchecked-edit): A queued pair has no answer yet, and `looking_at` says that it was seen.
+    // allow(unchecked-edit): A queued pair has no answer yet, and it has been there to see.
     await Server.judging.judge(Seen.of(blank), verdict, "")
     @last_answer = (question, verdict)
   }

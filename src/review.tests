@@ -123,6 +123,24 @@ test "a key that's meant for the next pair doesn't judge the one that a slow Und
   })
 }
 
+test "the queue still takes answers after an Undo of a pair that's no longer needed"
+    with test_tabs {
+  play(() => {
+    team = finance()
+    id = propose(team.dee, team.revenue, navy)
+    tab = team.ray.open_tab("/review")
+    wait(1s)
+    tab.press("y")
+    team.dee.send(Server.proposing.withdraw(id))
+    wait(1s)
+    tab.click("Undo")
+    wait(1s)
+    tab.press("n")
+    expect record_of(team.ray, navy, orange).standing == :unjudged
+    expect record_of(team.ray, blue, orange).standing == :too_alike
+  })
+}
+
 test "each answer is saved for the pair that's drawn, and is shown back" with test_tabs {
   set_time_limit(2m)  // Reading a style takes Chromium, which can be slow to start.
   play(() => {

@@ -30,22 +30,22 @@ view ReviewScreen() at "/review" in Shell {
   live current = @waiting.first_where(question => question.id == @looking_at) else @waiting.first()
 
   // A pair takes no answer at first, so that a double click can't judge one that they haven't seen.
-  var has_settled = false
+  var settled_on = ""
 
   task settle {
     restart on @current?.id
 
-    @has_settled = false
+    @settled_on = ""
     await sleep(400ms)
     @looking_at = @current?.id else ""
-    @has_settled = true
+    @settled_on = @looking_at
   }
 
   action give(answer: Answer) {
     skip if running
 
     question = copy (@current else return)
-    if question.id != @looking_at or not @has_settled { return }
+    if question.id != @settled_on { return }
     :judge(verdict) = answer else return @skipped.push(question.id)
     blank = Ballot { first: question.first, second: question.second }
 
@@ -81,7 +81,7 @@ view ReviewScreen() at "/review" in Shell {
         question={answered}
         verdict={verdict}
         on.undo={
-          @looking_at = answered.id
+          if @queue.any(it => it.id == answered.id) { @looking_at = answered.id }
           @last_answer = none
         }
       />

@@ -28,6 +28,10 @@ pub fn say(person: TestClient, a: Shade, b: Shade, verdict: Verdict, note: Str =
   person.send(Server.judging.judge(Seen.of(record_of(person, a, b).ballot), verdict, note))
 }
 
+pub fn take_back(person: TestClient, a: Shade, b: Shade) {
+  person.send(Server.judging.take_back(Seen.of(record_of(person, a, b).ballot)))
+}
+
 pub fn add_color(person: TestClient, name: Str, shade: Shade) -> Text {
   person.send(Server.palette.add(shade, name, ""))
 }

@@ -2,6 +2,7 @@ import test_tabs { css }
 import server/scenarios { becomes_true, wait }
 import ./helpers {
   add_chart, add_color, adopt, blue, finance, green, navy, orange, painted, propose, say, shade_of,
+  take_back,
 }
 import ./main { play }
 import ./screens { drawn_pair, patches }
@@ -97,6 +98,23 @@ test "the keeper is told when a pair rests on the proposer's word alone" with te
     say(team.ray, navy, green, :distinct)
     tab = team.kim.open_tab("/proposals/{propose(team.dee, team.cost, navy)}")
     expect tab.is_visible("Only its proposer has cleared it against Revenue.")
+  })
+}
+
+test "so an adoption is stopped if the only other person takes back their word during the click"
+    with test_tabs {
+  play(() => {
+    team = finance()
+    for person in [team.dee, team.ray] { say(person, navy, orange, :distinct) }
+    tab = team.kim.open_tab("/proposals/{propose(team.dee, team.revenue, navy)}")
+    tab.set_network(:late_request(1s))
+    tab.click("Adopt this shade")
+    take_back(team.ray, navy, orange)
+    wait(5s)
+    expect shade_of(team.ray, team.revenue) == blue
+    expect tab.is_visible("Only its proposer has cleared it against Cost.")
+    tab.click("Adopt this shade")
+    expect shade_of(team.ray, team.revenue) == navy
   })
 }
 

@@ -1,11 +1,13 @@
+import calls { Edit }
 import test_tabs { css }
 import server/scenarios { becomes_true, wait }
 import ./helpers {
   add_chart, add_color, adopt, blue, finance, green, navy, orange, painted, propose, say, shade_of,
-  take_back,
+  take_back, reviewer,
 }
 import ./main { play }
 import ./screens { drawn_pair, patches }
+import ./visions { VisionChoice }
 
 with scenarios
 
@@ -115,6 +117,48 @@ test "so an adoption is stopped if the only other person takes back their word d
     expect tab.is_visible("Only its proposer has cleared it against Cost.")
     tab.click("Adopt this shade")
     expect shade_of(team.ray, team.revenue) == navy
+  })
+}
+
+// What can happen to a proposal's evidence, and leave it cleared.
+type Shift = ray_leaves | sam_leaves | kim_agrees | new_neighbor | neighbors_shade
+
+test "whatever overtakes a keeper's click, they've been shown every warning about what they adopt"
+    with test_tabs {
+  set_time_limit(2m)
+  shifts = Set.of([each(0..5), each(0..5)].map(it => Shift.all[it]))
+  play(() => {
+    (team, sam) = (finance(), reviewer("sam"))
+    deutan = VisionChoice { kind: :deutan, is_shared: true }
+    _ = team.ray.send(Server.visions.choose(Edit.of(VisionChoice { is_shared: false }, deutan)))
+    for person in [team.dee, team.ray, sam] { say(person, navy, orange, :distinct) }
+    for (a, b) in [(navy, green), (navy, 0), (0, blue), (0, green)] {
+      say(team.dee, a, b, :distinct)
+    }
+
+    id = propose(team.dee, team.revenue, navy)
+    tab = team.kim.open_tab("/proposals/{id}")
+    expect tab.count(css(".alert.warning")) == 0
+    tab.set_network(:late_request(1s))
+    tab.click("Adopt this shade")
+    for shift in shifts {
+      match shift {
+        :ray_leaves => take_back(team.ray, navy, orange)
+        :sam_leaves => take_back(sam, navy, orange)
+        :kim_agrees => say(team.kim, navy, orange, :distinct)
+        :new_neighbor => _ = add_chart(team.dee, "Growth", [team.revenue, team.margin])
+        :neighbors_shade => adopt(team.kim, propose(team.dee, team.cost, 0))
+      }
+    }
+
+    due = team.kim.send(Server.proposals.one(id)).cautions
+    expect shade_of(team.ray, team.revenue) == blue
+    wait(5s)
+    is_adopted = shade_of(team.ray, team.revenue) == navy
+    expect due.is_empty() or not is_adopted
+
+    // More evidence is no reason to stop them.
+    expect is_adopted or shifts != Set.of([Shift.kim_agrees])
   })
 }
 

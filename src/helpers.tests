@@ -45,7 +45,8 @@ pub fn propose(person: TestClient, color_id: Str, shade: Shade) -> Text {
 }
 
 pub fn adopt(person: TestClient, id: Str) {
-  person.send(Server.proposing.adopt(Seen.of(person.send(Server.proposals.one(id)).card.change)))
+  page = person.send(Server.proposals.one(id))
+  person.send(Server.proposing.adopt(Seen.of(page.card.change), page.grounds))
 }
 
 pub fn shade_of(person: TestClient, color_id: Str) -> Shade {

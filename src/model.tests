@@ -92,6 +92,13 @@ pub fn Model.standing(self, a: Shade, b: Shade) -> Str {
   if said.all(it => it.can_tell) { "cleared" } else { "too_alike" }
 }
 
+// Each neighbor's shade, with each person who has judged it against the proposal's.
+pub fn Model.grounds(self, proposal_id: Str) -> List<(Shade, Person)> {
+  Proposal { color_id, shade, .. } = @proposal(proposal_id)
+  @neighbors(color_id)
+    .flat_map(other => @said_of(shade, other.shade).map(it => (other.shade, it.who)))
+}
+
 // ## Steps
 
 pub fn Model.allows(self, who: Person, step: Step) -> Bool {

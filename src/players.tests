@@ -3,20 +3,21 @@ import calls { Edit, Seen }
 import server/scenarios { Reply, TestClient }
 import ../share/shades { Shade }
 import ./charts { Details }
-import ./helpers { designer, keeper, reviewer }
 import ./judging { Ballot }
 import ./model { Model, Person, Step }
 import ./pairs { Swatch }
 import ./palette { Label }
-import ./proposals { ShadeChange }
+import ./people { invited }
+import ./proposals { Ground, ShadeChange }
 import ./proposing
 import ./register { Verdict }
 import ./visions { VisionChoice }
 
-pub data Players { clients: List<TestClient> }
+pub data Players { clients: List<TestClient>, ids: List<Text> }
 
 pub fn sign_everyone_in() -> Players {
-  Players { clients: [reviewer("ray"), reviewer("sam"), designer("dee"), keeper("kim")] }
+  team = [invited("ray"), invited("sam"), invited("dee", :designer), invited("kim", :keeper)]
+  Players { clients: team.map(it => it.0), ids: team.map(it => it.1) }
 }
 
 pub fn Players.of(self, who: Person) -> TestClient { @clients[Int(who)] }
@@ -63,7 +64,8 @@ pub fn Players.post(self, who: Person, step: Step, seen: Model) -> Reply {
     :propose(id, shade) => client.post_call(Server.proposing.propose(id, shade, ""))
     :withdraw(id) => client.post_call(Server.proposing.withdraw(id))
     :decline(id) => client.post_call(Server.proposing.decline(id, ""))
-    :adopt(id) => client.post_call(Server.proposing.adopt(Seen.of(shade_change(seen, id))))
+    :adopt(id) =>
+      client.post_call(Server.proposing.adopt(Seen.of(shade_change(seen, id)), @grounds(seen, id)))
     :set_vision(kind, is_shared) => {
       change = Edit.of(vision_choice(seen, who), VisionChoice { kind, is_shared })
       client.post_call(Server.visions.choose(change))
@@ -94,6 +96,10 @@ pub fn shade_change(seen: Model, id: Str) -> ShadeChange {
   proposal = seen.proposal(id)
   color = proposal.closing?.color else seen.color(proposal.color_id)
   ShadeChange { id, color: swatch(color), shade: proposal.shade }
+}
+
+pub fn Players.grounds(self, seen: Model, id: Str) -> List<Ground> {
+  seen.grounds(id).map(((neighbor, who)) => Ground { neighbor, reviewer_id: @ids[Int(who)] })
 }
 
 pub fn vision_choice(seen: Model, who: Person) -> VisionChoice {

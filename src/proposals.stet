@@ -12,6 +12,9 @@ import ./surroundings { Surroundings }
 // What a proposal asks for. `color` is as it stands now, or as it stood when the proposal closed.
 pub data ShadeChange { id: Text, color: Swatch, shade: Shade }
 
+// One person's judgment of a proposed shade against a neighbor's.
+pub data Ground { neighbor: Shade, reviewer_id: Text }
+
 pub data Ending { outcome: Outcome, by: Text, at: Moment, note: Text }
 pub type Status = open(Tally) | closed(Ending)
 
@@ -32,6 +35,7 @@ pub data ProposalPage {
   surroundings: Surroundings? = none,
   nearby: List<ProposalCard> = [],
   cautions: List<Text> = [],
+  grounds: List<Ground> = [],
   may_withdraw: Bool = false,
 
   // This is for one that was adopted.
@@ -75,6 +79,7 @@ export query one(user: User, db: State, id: Text) -> ProposalPage {
     surroundings: around,
     nearby: for_neighbors.filter(other => other.status is :open(_)),
     cautions: cautions_about(around.pairs, proposal.author_id),
+    grounds: grounds_of(register, proposal),
     may_withdraw: state.may_withdraw(user.id, proposal),
   }
 }
@@ -98,6 +103,14 @@ fn cautions_about(listed: [Pair], author_id: Str) -> List<Text> {
 }
 
 fn neighbor_names(listed: [Pair]) -> Text { listed.map(pair => pair.second.name).join(", ") }
+
+pub fn grounds_of(register: Register, proposal: Proposal) -> List<Ground> {
+  clearing.neighbors_of(register, proposal.color_id).flat_map(id => {
+    neighbor = pairs.swatch_of(register, id).shade
+    reviewer_ids = clearing.reviewers_of(register, proposal.shade, neighbor)
+    reviewer_ids.map(reviewer_id => Ground { neighbor, reviewer_id })
+  })
+}
 
 pub fn find(register: Register, id: Str) -> Proposal {
   register.proposals.get(id) else fail calls.not_found("There's no such proposal.")

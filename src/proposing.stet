@@ -6,7 +6,7 @@ import ./clearing
 import ./history
 import ./pairs { Swatch }
 import ./palette
-import ./proposals { ShadeChange }
+import ./proposals { Ground, ShadeChange }
 import ./register { Clearance, Closing, Color, Outcome, Proposal, Register, Remark }
 import ./roles { Role }
 import ./rules
@@ -67,7 +67,8 @@ export mutation decline(edit db: State, edit tx: Tx, id: Text, note: Remark) {
 }
 
 // The neighbors and the judgments are read in this transaction, whatever the keeper's screen said.
-export mutation adopt(edit db: State, edit tx: Tx, seen: Seen<ShadeChange>) {
+// `grounds` are the judgments that it did show, which their decision rests on.
+export mutation adopt(edit db: State, edit tx: Tx, seen: Seen<ShadeChange>, grounds: List<Ground>) {
   spec shown = seen.value
   spec before = (old db).saved()
 
@@ -82,6 +83,7 @@ export mutation adopt(edit db: State, edit tx: Tx, seen: Seen<ShadeChange>) {
   claim if tx.role >= Role.keeper.rank()
       and before.proposals.row(shown.id) is some(open)
       and (open.is_open() and shown == proposals.change_of(before, shown.id, open))
+      and grounds == proposals.grounds_of(before, open)
       and clearing.fits(before, open.color_id, open.shade) {
     succeeds
   }
@@ -95,9 +97,19 @@ export mutation adopt(edit db: State, edit tx: Tx, seen: Seen<ShadeChange>) {
     fail calls.invalid(why_not(register, proposal))
   }
 
+  if not still_hold(grounds, proposals.grounds_of(register, proposal)) {
+    fail calls.invalid("Its pairs or their judgments have just changed. Look at them again.")
+  }
+
   color = palette.find(register, color_id)
   close(edit register, edit tx, id, :adopted, clearances: clearances_of(register, proposal))
   register.colors.put(color_id, Color { ..color, shade, proposal_id: id })
+}
+
+// More judgments may have come since, but none has gone, and there's no new shade beside it.
+fn still_hold(shown: [Ground], current: [Ground]) -> Bool {
+  shown.all(ground => current.has(ground))
+    and current.all(ground => shown.any(it => it.neighbor == ground.neighbor))
 }
 
 fn why_not(register: Register, proposal: Proposal) -> Text {

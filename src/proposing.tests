@@ -111,11 +111,13 @@ test "of two neighbors' shades that are adopted at once, the second needs a fres
       say(team.ray, a, b, :distinct)
     }
 
-    var changes = ids.map(id => team.kim.send(Server.proposals.one(id)).card.change)
-    if is_swapped { changes.reverse() }
+    var pages = ids.map(id => team.kim.send(Server.proposals.one(id)))
+    if is_swapped { pages.reverse() }
     simulate(only: [], () => {
-      replies =
-        tasks.map_index(2, i => team.kim.post_call(Server.proposing.adopt(Seen.of(changes[i]))))
+      replies = tasks.map_index(2, i => {
+        team.kim.post_call(Server.proposing.adopt(Seen.of(pages[i].card.change), pages[i].grounds))
+      })
+
       expect replies.count(reply => reply.status() == 200) == 1
       expect replies.count(reply => reply.contains("cleared against")) == 1
     })
@@ -129,7 +131,8 @@ test "a color with no neighbors needs no judgment, but a keeper has to see what 
     (first, rival) = (propose(team.dee, spare, navy), propose(team.dee, spare, green))
     stale = Seen.of(team.kim.send(Server.proposals.one(rival)).card.change)
     adopt(team.kim, first)
-    expect team.kim.send(Server.proposing.adopt(stale)) fails e and e.code == "changed_elsewhere"
+    expect team.kim.send(Server.proposing.adopt(stale, [])) fails e
+      and e.code == "changed_elsewhere"
     adopt(team.kim, rival)
     expect shade_of(team.ray, spare) == green
   })
@@ -140,7 +143,8 @@ test "an adoption is saved whole and once, even if the server crashes or its dis
     team = finance()
     id = propose(team.dee, team.revenue, navy)
     say(team.ray, navy, orange, :distinct)
-    adoption = Server.proposing.adopt(Seen.of(team.kim.send(Server.proposals.one(id)).card.change))
+    page = team.kim.send(Server.proposals.one(id))
+    adoption = Server.proposing.adopt(Seen.of(page.card.change), page.grounds)
     same_call = team.kim.with_header("idempotency-key", "adoption")
     _ = simulate(() => same_call.post_call(adoption))
     same_call.send(adoption)

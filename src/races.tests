@@ -92,6 +92,8 @@ fn is_as_seen(now: Model, seen: Model, who: Person, step: Step) -> Bool {
     :edit_chart(id, _) | :remove_chart(id) => now.chart(id) == seen.chart(id)
     :remove_color(id) => now.color(id) == seen.color(id)
     :adopt(id) => shade_change(now, id) == shade_change(seen, id)
+      and seen.grounds(id).all(it => now.grounds(id).has(it))
+      and Set.of(now.grounds(id).map(it => it.0)) == Set.of(seen.grounds(id).map(it => it.0))
     else => true
   }
 }

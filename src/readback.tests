@@ -19,7 +19,7 @@ pub fn check_every_query(team: Players, model: Model, who: Person) {
   client = team.of(who)
   check_palette(client, model)
   check_charts(client, model)
-  check_proposals(client, model, who)
+  check_proposals(team, model, who)
   check_judgments(client, model, who)
   check_queue(client, model, who)
   expect client.send(Server.visions.mine()) == vision_choice(model, who)
@@ -103,7 +103,8 @@ fn chart_card(chart: Chart, series: [Color], counts: Tally) -> ChartCard {
 
 // ## Proposals
 
-fn check_proposals(client: TestClient, model: Model, who: Person) {
+fn check_proposals(team: Players, model: Model, who: Person) {
+  client = team.of(who)
   newest_first = model.proposals.reversed()
   cards = client.send(Server.proposals.list())
   expect cards.map(card => card.change) == newest_first.map(it => shade_change(model, it.id))
@@ -130,6 +131,7 @@ fn check_proposals(client: TestClient, model: Model, who: Person) {
     expect page.card.status == :open(tally(model, beside(proposed, neighbors)))
     expect page.may_withdraw == (proposal.author == who)
     expect page.cautions == cautions(model, proposal)
+    expect Set.of(page.grounds) == Set.of(team.grounds(model, proposal.id))
     expect page.nearby.sorted_by(card => card.change.id) == cards.reversed().filter(
       card => card.status is :open(_) and neighbors.any(it => it.id == card.change.color.id)
     )

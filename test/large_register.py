@@ -58,7 +58,8 @@ class Register:
         return timed(self.admin, "proposals/one", id=proposal_id)
 
     def adopt(self, change):
-        timed(self.admin, "proposing/adopt", seen=change)
+        grounds = self.admin.call("proposals/one", id=change["id"])["grounds"]
+        timed(self.admin, "proposing/adopt", seen=change, grounds=grounds)
         old, new = change["color"]["shade"], change["shade"]
         self.ids[new] = self.ids.pop(old)
         self.charts = {key: [new if it == old else it for it in chart] for key, chart in self.charts.items()}
@@ -139,10 +140,11 @@ def race_objections(register, ray, sam):
     with concurrent.futures.ThreadPoolExecutor(2) as pool:
         for new_shade in range(3, 103):
             proposal_id = admin.call("proposing/propose", color_id=register.ids[shade], shade=new_shade, reason="")
-            change = admin.call("proposals/one", id=proposal_id)["card"]["change"]
             register.judge(ray, fixed, new_shade, "distinct")
+            page = admin.call("proposals/one", id=proposal_id)
+            change, grounds = page["card"]["change"], page["grounds"]
             calls = [
-                lambda: is_refused(lambda: admin.call("proposing/adopt", seen=change)),
+                lambda: is_refused(lambda: admin.call("proposing/adopt", seen=change, grounds=grounds)),
                 lambda: register.judge(sam, fixed, new_shade, "alike"),
             ]
             was_refused = any(list(pool.map(lambda call: call(), calls[:: 1 if new_shade % 2 else -1])))

@@ -65,7 +65,7 @@ view Decision(proposal: ProposalPage, tally: Tally, may_keep: Bool) {
       <button
         class="primary"
         disabled={tally.clashing + tally.unjudged > 0}
-        on.click={await Server.proposing.adopt(@decision.seen)}
+        on.click={await Server.proposing.adopt(@decision.seen, proposal.grounds)}
       >
         "Adopt this shade"
       </button>

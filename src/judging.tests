@@ -55,6 +55,17 @@ test "a late request doesn't undo what the reviewer has said since" {
   })
 }
 
+test "nor does it remove an objection that they've since dropped and made again" {
+  play(() => {
+    ray = reviewer("ray")
+    say(ray, green, orange, :alike)
+    late = Server.judging.take_back(Seen.of(record_of(ray, green, orange).ballot))
+    for verdict in [Verdict.distinct, Verdict.alike] { say(ray, green, orange, verdict) }
+    expect ray.send(late) fails e and e.message == judged_elsewhere
+    expect record_of(ray, green, orange).standing == :too_alike
+  })
+}
+
 test "reviewers who judge at the same time are all on record" (objector: Place) {
   play(() => {
     team = ["ray", "sam", "tia"].map(name => reviewer(name))

@@ -1,6 +1,6 @@
 import tasks
 import test_tabs { css }
-import server/scenarios { becomes_true, kill, start, wait }
+import server/scenarios { TestClient, becomes_true, kill, start, wait }
 import ./account { signed_in }
 import ./helpers { blue, finance, green, keeper, orange, record_of, reviewer, say }
 import ./main { play }
@@ -63,6 +63,37 @@ test "nor does it remove an objection that they've since dropped and made again"
     for verdict in [Verdict.distinct, Verdict.alike] { say(ray, green, orange, verdict) }
     expect ray.send(late) fails e and e.message == judged_elsewhere
     expect record_of(ray, green, orange).standing == :too_alike
+  })
+}
+
+// No verdict takes theirs back.
+fn answer_with(person: TestClient, ballot: Ballot, verdict: Verdict?) {
+  match verdict {
+    some(given) => _ = person.send(Server.judging.judge(Seen.of(ballot), given, ""))
+    none => person.send(Server.judging.take_back(Seen.of(ballot)))
+  }
+}
+
+test "a request counts only if its sender's verdict hasn't changed since they saw it, even back" {
+  set_time_limit(2m)
+  verdicts: List<Verdict?> = [none, :distinct, :alike]
+  [seen, second, third, late] =
+    [each(0..3), each(0..3), each(0..3), each(0..3)].map(i => verdicts[i]) else never
+  play(() => {
+    ray = reviewer("ray")
+    answer_with(ray, record_of(ray, green, orange).ballot, seen)
+    shown = record_of(ray, green, orange).ballot
+    for verdict in [second, third] {
+      answer_with(ray, record_of(ray, orange, green).ballot, verdict)
+    }
+
+    if second == seen and third == seen {
+      answer_with(ray, shown, late)
+      expect record_of(ray, green, orange).ballot.verdict == late
+    } else {
+      expect answer_with(ray, shown, late) fails e and e.message == judged_elsewhere
+      expect record_of(ray, green, orange).ballot.verdict == third
+    }
   })
 }
 

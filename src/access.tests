@@ -6,6 +6,7 @@ import server/two_worlds
 import ./account { joined, signed_in }
 import ./charts { Details }
 import ./helpers { add_chart, add_color, blue, navy, orange, propose, say }
+import ./judging { Ballot }
 import ./main { play }
 import ./people { invited }
 
@@ -28,7 +29,7 @@ test "only keepers can tell what a member's email address is" with scenarios {
       () => admin.post_call(Server.people.invite("Ann", "amy@example.com", :reviewer)),
     )
 
-    try_chart_mutations([bo, anonymous()])
+    try_awkward_mutations([bo, anonymous()])
   })
 }
 
@@ -46,7 +47,7 @@ test "someone who hasn't been let in can't tell whether the register has anythin
       admin.post_call(Server.proposing.propose(ids[0], navy, ""))
     })
 
-    try_chart_mutations([newcomer, anonymous()])
+    try_awkward_mutations([newcomer, anonymous()])
   })
 }
 
@@ -61,13 +62,16 @@ test "nor does their open page, which follows changes, get any of it" with scena
   })
 }
 
-// two_worlds can't make up a valid chart by itself.
-fn try_chart_mutations(outsiders: [TestClient]) {
+// two_worlds can't make up a valid chart or ballot by itself.
+fn try_awkward_mutations(outsiders: [TestClient]) {
   chart = Details { name: "Profit", dashboard: "Finance", color_ids: ["a", "b"] }
+  ballot = Ballot { first: navy, second: orange, revision: 0 }
   for outsider in outsiders {
     _ = outsider.post_call(Server.charts.add(chart))
     _ = outsider.post_call(Server.charts.update("id", Edit.of(chart, chart)))
     _ = outsider.post_call(Server.charts.remove("id", Seen.of(chart)))
+    _ = outsider.post_call(Server.judging.judge(Seen.of(ballot), :alike, ""))
+    _ = outsider.post_call(Server.judging.take_back(Seen.of(ballot)))
   }
 }
 

@@ -25,7 +25,7 @@ pub fn record_of(person: TestClient, a: Shade, b: Shade) -> PairRecord {
 }
 
 pub fn say(person: TestClient, a: Shade, b: Shade, verdict: Verdict, note: Str = "") {
-  person.send(Server.judging.judge(Seen.of(record_of(person, a, b).ballot), verdict, note))
+  _ = person.send(Server.judging.judge(Seen.of(record_of(person, a, b).ballot), verdict, note))
 }
 
 pub fn take_back(person: TestClient, a: Shade, b: Shade) {

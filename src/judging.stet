@@ -12,8 +12,15 @@ import ./roles { Role }
 import ./state { State }
 
 // A pair, and what the caller has said of it so far. The page passes it back, so that a late
-// request can't undo something that they've said since.
-pub data Ballot { first: Shade, second: Shade, verdict: Verdict? = none, note: Text = "" }
+// request can't undo something that they've said since. `revision` shows a verdict that has changed
+// and changed back.
+pub data Ballot {
+  first: Shade,
+  second: Shade,
+  verdict: Verdict? = none,
+  note: Text = "",
+  revision: Int,
+}
 
 pub data Opinion {
   key reviewer_id: Text,
@@ -65,7 +72,8 @@ pub fn opinions_of(db: State, register: Register, a: Shade, b: Shade) -> List<Op
 
 fn ballot_of(register: Register, reviewer_id: Str, first: Shade, second: Shade) -> Ballot {
   saved = register.judgments.get(judgment_key(first, second, reviewer_id))
-  Ballot { first, second, verdict: saved?.verdict, note: saved?.note else "" }
+  revision = register.revision_of(first, second, reviewer_id)
+  Ballot { first, second, verdict: saved?.verdict, note: saved?.note else "", revision }
 }
 
 export mutation judge(
@@ -74,7 +82,7 @@ export mutation judge(
   seen: Seen<Ballot>,
   verdict: Verdict,
   note: Remark,
-) {
+) -> Ballot {
   spec shown = seen.value
   spec key = judgment_key(shown.first, shown.second, (old tx).user_id)
 
@@ -96,10 +104,13 @@ export mutation judge(
   seen.check_unchanged(ballot_of(register, tx.user_id, first, second), judged_elsewhere)
   judgment = Judgment { reviewer_id: tx.user_id, verdict, note, at: tx.now }
   register.judgments.put(judgment_key(first, second, tx.user_id), judgment)
-  if seen.value.verdict == verdict { return }
-  could = if verdict is :distinct { "could" } else { "couldn't" }
-  deed = "{could} tell {hex(first)} from {hex(second)}"
-  history.record(edit register, edit tx, deed, [first, second])
+  if seen.value.verdict != verdict {
+    could = if verdict is :distinct { "could" } else { "couldn't" }
+    deed = "{could} tell {hex(first)} from {hex(second)}"
+    history.record(edit register, edit tx, deed, [first, second])
+  }
+
+  ballot_of(register, tx.user_id, first, second)
 }
 
 export mutation take_back(edit db: State, edit tx: Tx, seen: Seen<Ballot>) {

@@ -88,8 +88,12 @@ pub fn verdict(can_tell: Bool) -> Verdict {
 }
 
 pub fn ballot(seen: Model, who: Person, first: Shade, second: Shade) -> Ballot {
-  said = seen.said_by(who, first, second) else return Ballot { first, second }
-  Ballot { first, second, verdict: verdict(said.can_tell), note: said.note }
+  revision = seen.history.count(((deed, shades)) => {
+    deed.starts_with(who.name) and (shades == [first, second] or shades == [second, first])
+  })
+
+  said = seen.said_by(who, first, second) else return Ballot { first, second, revision }
+  Ballot { first, second, verdict: verdict(said.can_tell), note: said.note, revision }
 }
 
 pub fn shade_change(seen: Model, id: Str) -> ShadeChange {

@@ -195,6 +195,7 @@ fn check_queue(client: TestClient, model: Model, who: Person) {
   queue = client.send(Server.review.queue())
   expect queue.map(it => (it.first, it.second)).sorted() == waiting.sorted()
   expect queue.all(it => it.is_for_proposal == proposed.has((it.first, it.second)))
+  expect queue.all(it => it.revision == ballot(model, who, it.first, it.second).revision)
   expect client.send(Server.review.queue_size()) == waiting.size
   places = queue.map(it => if model.standing(it.first, it.second) == "too_alike" {
     2

@@ -76,12 +76,21 @@ pub ProposalIndexes is store.Indexes<Text, Proposal> {
 // `deed` follows the person's name, as in "adopted #0B3C6F for Revenue".
 pub data Event { actor_id: Text, deed: Text, shades: List<Shade>, at: Moment }
 
+// This has the entries that show just two shades, under their author and that pair.
+pub data EventIndexes { pair: store.Index<JudgmentKey> }
+
+pub EventIndexes is store.Indexes<Text, Event> {
+  fn add_keys(edit self, _id: Text, event: Event) {
+    if event.shades is [a, b] { @pair.add(judgment_key(a, b, event.actor_id)) }
+  }
+}
+
 pub data Register {
   colors: store.Table<Text, Color, store.InMemory, ColorIndexes> = store.Table(),
   charts: store.Table<Text, Chart> = store.Table(),
   proposals: store.Table<Text, Proposal, store.InMemory, ProposalIndexes> = store.Table(),
   judgments: store.Table<JudgmentKey, Judgment> = store.Table(),
-  history: store.Table<Text, Event> = store.Table(),
+  history: store.Table<Text, Event, store.InMemory, EventIndexes> = store.Table(),
 }
 
 pub Register is store.Tables
@@ -91,6 +100,11 @@ pub spec fn Register.is_filed_in_order(self) -> Bool {
   every key: JudgmentKey {
     if @judgments.row(key) is some(judgment) { key.0 < key.1 and judgment.reviewer_id == key.2 }
   }
+}
+
+// This grows whenever someone's verdict on a pair changes, since that adds an entry to the history.
+pub fn Register.revision_of(self, a: Shade, b: Shade, reviewer_id: Str) -> Int {
+  @history.count_by(it => it.pair, judgment_key(a, b, reviewer_id))
 }
 
 pub fn Register.chart_lists(self, chart_id: Str, color_id: Str) -> Bool {

@@ -8,7 +8,14 @@ import ./register { Judgment, Register, Verdict, judgment_key }
 import ./state { State }
 
 // This leaves out the colors' names and what others have said, which could sway the reviewer.
-pub data Question { key id: Text, first: Shade, second: Shade, is_for_proposal: Bool }
+// `revision` is for their ballot.
+pub data Question {
+  key id: Text,
+  first: Shade,
+  second: Shade,
+  is_for_proposal: Bool,
+  revision: Int = 0,
+}
 
 // Each pair of shades that's in use or proposed, and that they haven't judged.
 export query queue(user: User, db: State) -> List<Question> {
@@ -69,7 +76,8 @@ fn unanswered(register: Register, reviewer_id: Str) -> List<Question> {
       continue
     }
 
-    questions[question.id] = question
+    revision = register.revision_of(question.first, question.second, reviewer_id)
+    questions[question.id] = Question { ..question, revision }
   }
 
   questions.values()

@@ -28,6 +28,7 @@ class Register:
         self.ids = {}  # by shade, since each color here has its own
         self.charts = {}  # each one's shades, by its id
         self.verdicts = collections.defaultdict(dict)  # by pair, and then by reviewer
+        self.changes = collections.Counter()  # of each reviewer's verdict on each pair
 
     def add_color(self, shade):
         self.ids[shade] = self.admin.call("palette/add", shade=shade, name=f"{shade:060}", usage="u" * 300)
@@ -46,7 +47,9 @@ class Register:
     def judge(self, reviewer, first, second, verdict):
         """A verdict of None takes theirs back."""
         said = self.verdicts[frozenset((first, second))]
-        seen = {"first": first, "second": second, "verdict": said.pop(reviewer, None)}
+        theirs = (reviewer, frozenset((first, second)))
+        seen = {"first": first, "second": second, "verdict": said.pop(reviewer, None), "revision": self.changes[theirs]}
+        self.changes[theirs] += verdict != seen["verdict"]
         if verdict is None:
             reviewer.call("judging/take_back", seen=seen)
         else:

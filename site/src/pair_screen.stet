@@ -52,7 +52,7 @@ view BallotForm(ballot: Ballot) {
   <form
     on.submit={
       verdict = ballot.verdict else fail calls.invalid("Choose an answer to save your note with.")
-      await Server.judging.judge(@decision.seen, verdict, form)
+      _ = await Server.judging.judge(@decision.seen, verdict, form)
     }
   >
     <Field
@@ -67,7 +67,7 @@ view BallotForm(ballot: Ballot) {
         <button
           type="button"
           aria-pressed={ballot.verdict == verdict}
-          on.click={await Server.judging.judge(@decision.seen, verdict, form)}
+          on.click={_ = await Server.judging.judge(@decision.seen, verdict, form)}
         >
           <VerdictIcon verdict={verdict}/>
           "I {verdict_words(verdict)}"

@@ -22,7 +22,7 @@ view ReviewScreen() at "/review" in Shell {
   live queue = await Server.review.queue()
   var skipped: List<Text> = []
   var listener = shortcuts.Listener()
-  var last_answer: (Question, Verdict)? = none
+  var last_answer: (Question, Ballot)? = none
 
   // The pair that they're looking at keeps its place, however others' work reorders the queue.
   var looking_at = ""
@@ -47,11 +47,11 @@ view ReviewScreen() at "/review" in Shell {
     question = copy (@current else return)
     if question.id != @settled_on { return }
     :judge(verdict) = answer else return @skipped.push(question.id)
-    blank = Ballot { first: question.first, second: question.second }
+    blank = Ballot { first: question.first, second: question.second, revision: question.revision }
 
     // allow(unchecked-edit): A queued pair has no answer yet, and it has been there to see.
-    await Server.judging.judge(Seen.of(blank), verdict, "")
-    @last_answer = (question, verdict)
+    ballot = await Server.judging.judge(Seen.of(blank), verdict, "")
+    @last_answer = (question, ballot)
   }
 
   <title>"Review · Distinct"</title>
@@ -76,10 +76,9 @@ view ReviewScreen() at "/review" in Shell {
         <button on.click={@skipped = []}>"Look at them again"</button>
       </Empty>
     }
-    if @last_answer is some((answered, verdict)) {
+    if @last_answer is some((answered, ballot)) {
       <LastAnswer
-        question={answered}
-        verdict={verdict}
+        ballot={ballot}
         on.undo={
           if @queue.any(it => it.id == answered.id) { @looking_at = answered.id }
           @last_answer = none
@@ -113,8 +112,8 @@ view QuestionCard(question: Question, left: Int, on.answer: Answer) {
   </div>
 }
 
-view LastAnswer(question: Question, verdict: Verdict, on.undo) {
-  ballot = Ballot { first: question.first, second: question.second, verdict }
+view LastAnswer(ballot: Ballot, on.undo) {
+  verdict = ballot.verdict else panic("a ballot that was just saved has a verdict")
 
   <div class="row last-answer">
     <PairPatch first={ballot.first} second={ballot.second}/>

@@ -41,6 +41,17 @@ test "a bad shade or a name that's taken is explained, and what was typed stays"
   })
 }
 
+test "a name that only looks the same is taken too, and one that shows nothing is refused" {
+  play(() => {
+    dee = designer("dee")
+    _ = add_color(dee, "Net revenue", blue)
+    expect add_color(dee, each("Net  revenue", "Net revenue\u{200B}"), navy) fails e
+      and e.message == "There's already a color called Net revenue."
+    expect add_color(dee, "\u{200B}", navy) fails e
+      and e.message == "Enter a name that can be seen."
+  })
+}
+
 test "a color's screen lists each neighbor once, and only the charts that it's in" with test_tabs {
   play(() => {
     team = finance()

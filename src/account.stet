@@ -2,6 +2,7 @@
 import calls { Edit }
 import server/backend { Password, Session, User }
 import ../share/joining { anyone_may_join }
+import ../share/naming
 import ./account_mail
 import ./roles { Role }
 import ./state { database, Names, State }
@@ -24,6 +25,7 @@ export query me(user: User, db: State) -> Me {
 
 export mutation rename(user: User, edit db: State, name: Edit<UserName>) -> UserName {
   new_name = name.over(db.names.get(user.id) else fail calls.not_found())
+  naming.check_is_visible(new_name, "name")
   db.names.put(user.id, new_name)
   new_name
 }
@@ -42,6 +44,7 @@ export mutation join(
   safe to repeat
 
   if not anyone_may_join { fail calls.forbidden("You need an invitation to join.") }
+  naming.check_is_visible(name, "name")
   account_mail.check_can_send()
   backend.sign_up_with_code(edit session, email, password, code, database, (draft, user) => {
     draft.state.names.insert(user.id, name)

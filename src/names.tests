@@ -1,5 +1,6 @@
 // A name is judged by what a reader sees of it, wherever it's entered.
 import calls { Edit }
+import test_tabs
 import server/scenarios { Reply, anonymous, checkpoint }
 import ./account { mailed_code }
 import ./charts { Details }
@@ -66,5 +67,21 @@ test "no color, chart, dashboard or person can be given a name that shows nothin
       ]
       expect replies.map(reply => is_refused(reply, "can be seen")) == replies.map(_ => true)
     }
+  })
+}
+
+test "each form says why it refuses a name that shows nothing" with test_tabs {
+  play(() => {
+    team = finance()
+    (address, opener, field, button) = each(
+      ("/account", "", "What your teammates call you", "Save name"),
+      ("/colors/{team.cost}", "Edit", "Name", "Save"),
+      ("/charts/{team.profit}", "Edit", "Dashboard", "Save chart"),
+    )
+    tab = team.dee.open_tab(address)
+    if opener != "" { tab.click(opener) }
+    tab.type(field, "\u{2800}")
+    tab.click(button)
+    expect tab.is_visible("Enter a name that can be seen.")
   })
 }

@@ -2,6 +2,7 @@
 import calls { Edit, Seen }
 import unicode
 import server/backend { Tx, User }
+import ../share/naming
 import ../share/shades { Shade, hex }
 import ./history
 import ./pairs { Swatch }
@@ -40,7 +41,7 @@ pub fn find(register: Register, id: Str) -> Color {
 export mutation add(edit db: State, edit tx: Tx, shade: Shade, name: Name, usage: Remark) -> Text {
   edit register = db.register_to(:design, tx)
   id = tx.new_id()
-  check_name_is_free(register, name, id)
+  check_name(register, name, id)
   register.colors.insert(id, Color { name, usage, shade })
   history.record(edit register, edit tx, "added the color {name}, {hex(shade)}", [shade])
   id
@@ -51,7 +52,7 @@ export mutation relabel(edit db: State, edit tx: Tx, id: Text, change: Edit<Labe
   saved = find(register, id)
   label = change.over(Label { name: saved.name, usage: saved.usage })
   if label.name == saved.name and label.usage == saved.usage { return label }
-  check_name_is_free(register, label.name, id)
+  if label.name != saved.name { check_name(register, label.name, id) }
   register.colors.put(id, Color { ..saved, name: label.name, usage: label.usage })
   deed = if label.name == saved.name {
     "changed what {saved.name} stands for"
@@ -76,9 +77,14 @@ export mutation remove(edit db: State, edit tx: Tx, seen: Seen<Swatch>) {
   history.record(edit register, edit tx, "removed the color {name}", [shade])
 }
 
-fn check_name_is_free(register: Register, name: Str, color_id: Str) {
-  (holder_id, holder) = register.colors.find(it => it.name, unicode.name_key(name)) else return
-  if holder_id != color_id {
-    fail calls.invalid("There's already a color called {holder.name}.", field: "name")
+// The table's index is looser than this, since an earlier release may have saved two that read
+// alike.
+fn check_name(register: Register, name: Str, color_id: Str) {
+  naming.check_is_visible(name, "name")
+  key = naming.key(name)
+  for (id, color) in register.colors.all().to_list() {
+    if id != color_id and naming.key(color.name) == key {
+      fail calls.invalid("There's already a color called {color.name}.", field: "name")
+    }
   }
 }

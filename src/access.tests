@@ -70,8 +70,8 @@ fn try_awkward_mutations(outsiders: [TestClient]) {
     _ = outsider.post_call(Server.charts.add(chart))
     _ = outsider.post_call(Server.charts.update("id", Edit.of(chart, chart)))
     _ = outsider.post_call(Server.charts.remove("id", Seen.of(chart)))
-    _ = outsider.post_call(Server.judging.judge(Seen.of(ballot), :alike, ""))
     _ = outsider.post_call(Server.judging.take_back(Seen.of(ballot)))
+    _ = outsider.post_call(Server.judging.judge(Seen.of(ballot), :alike, ""))
   }
 }
 

@@ -1,5 +1,5 @@
 import test_tabs { css, role }
-import server/scenarios
+import server/scenarios { becomes_true }
 import ./helpers {
   add_chart, add_color, adopt, blue, designer, finance, navy, orange, propose, say,
 }
@@ -107,6 +107,21 @@ test "an export has the shades that are in use, and not those that are proposed"
     expect tab.has_text(css("dialog"), "--chart-revenue: #1F77B4;")
     tab.click(role(:tab, "JSON"))
     expect tab.has_text(css("dialog"), `"Revenue": "#1F77B4"`)
+  })
+}
+
+test "adding a color doesn't give its shade to another's variable" with test_tabs {
+  play(() => {
+    dee = designer("dee")
+    _ = add_color(dee, "Margin %", blue)
+    tab = dee.open_tab("/")
+    tab.click("Export")
+    before = tab.texts(css("dialog pre"))[0].words().list()
+    line = "{before[2]} #1F77B4;"
+    expect tab.has_text(css("dialog"), line)
+    _ = add_color(dee, "Margin", orange)
+    expect becomes_true(5s, () => tab.has_text(css("dialog"), "#FF7F0E"))
+    expect tab.has_text(css("dialog"), line)
   })
 }
 

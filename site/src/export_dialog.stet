@@ -4,6 +4,7 @@ import unicode
 import extra/code_view
 import widgets/dialog
 import widgets/tabs
+import ../../share/naming
 import ../../share/shades { hex }
 import ../../src/pairs { Swatch }
 
@@ -68,6 +69,23 @@ test "each color gets a valid variable of its own" {
     "  --chart-self-serve_: #0000FF;",
     "  --chart-coût-net: #0000FF;",
   ]
+}
+
+test "a color's variable doesn't depend on what else is in the palette" {
+  endings = ["", "+", "-", "%", " %", "_", "!", " (b)", " b", "-b", " - b", "/b", "\\", "\\+", "é"]
+  names = ["A", "<5", ">5", "-5", "5"].flat_map(start => endings.map(ending => start + ending))
+  var palette = List<Swatch>()
+  for name in names {
+    is_taken = palette.any(color => naming.key(color.name) == naming.key(name))
+    if not is_taken { palette.push(Swatch { id: name, name, shade: 0 }) }
+  }
+
+  expect ["A", "A+", "A-", "A %", "<5%", ">5%", "-5", "5"].all(
+    name => palette.any(it => it.name == name)
+  )
+  lines = as_css(palette).lines()
+  for i, color in palette { expect lines[i + 1] == as_css([color]).lines()[1] }
+  expect Set.of(lines).size == lines.size
 }
 
 test "a name with a quote in it still makes valid JSON" {

@@ -2,15 +2,33 @@
 import calls
 import unicode
 
-// The same for two names that differ only in capitals, spacing or what can't be seen.
-pub fn key(name: Str) -> Text { unicode.name_key(words(name).join(" ")) }
+// The same for two names that differ only in capitals, spacing, punctuation or what can't be seen.
+// No two colors may share it, so each has a slug of its own.
+pub fn key(name: Str) -> Text { unicode.name_key(slug(name)) }
+
+// These can be all that tells two names apart, as in "A+" and "A-".
+const signs = ascii_set("+-<>=%#$*")
+
+// A name's words in lower case, with hyphens between them. Other punctuation only divides words.
+pub fn slug(name: Str) -> Text {
+  var spaced = ""
+  for character in unicode.lower(as_seen(name)).chars {
+    is_kept =
+      character is 'a'..='z' | '0'..='9' or Int(character) > 127 or signs.has(u8(Int(character)))
+    spaced.push_char(if is_kept { character } else { ' ' })
+  }
+
+  spaced.words().list().filter(word => word != "-").join("-")
+}
 
 // This isn't a `where` on the saved types, so that a name from an earlier release still loads.
 pub fn check_is_visible(name: Str, field: Str) {
-  if words(name).is_empty() { fail calls.invalid("Enter a name that can be seen.", field: field) }
+  if as_seen(name).words().list().is_empty() {
+    fail calls.invalid("Enter a name that can be seen.", field: field)
+  }
 }
 
-fn words(name: Str) -> List<Text> {
+fn as_seen(name: Str) -> Text {
   var seen = ""
   for character in name.chars {
     if is_gap(character) {
@@ -20,7 +38,7 @@ fn words(name: Str) -> List<Text> {
     }
   }
 
-  seen.words().list().map(word => Text(word))
+  seen
 }
 
 // The last three are a blank of braille and two of Hangul.

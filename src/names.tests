@@ -36,7 +36,11 @@ test "no color can be added or renamed so that it reads as another" {
       }
     }
 
-    for name in ["Netprofit", "Net profits", "Nét profit", "净利润", "👍", "👎"] {
+    expect is_refused(
+      team.dee.post_call(Server.palette.add(0, "Net-profit", "")),
+      "already a color",
+    )
+    for name in ["Net profit %", "Netprofit", "Net profits", "Nét profit", "净利润", "👍", "👎"] {
       _ = add_color(team.dee, name, navy)
     }
   })

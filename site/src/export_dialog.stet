@@ -1,6 +1,5 @@
 // The palette as text, to paste into a dashboard's theme.
 import json
-import unicode
 import extra/code_view
 import widgets/dialog
 import widgets/tabs
@@ -40,8 +39,9 @@ fn as_json(palette: [Swatch]) -> Text {
 fn as_css(palette: [Swatch]) -> Text {
   var taken = Set<Text>(), lines = List<Text>()
   for color in palette {
-    // Names such as "Self serve" and "Self-serve" mustn't end up as one variable.
-    var variable = slug(color.name)
+    var variable = escaped(naming.slug(color.name))
+
+    // An earlier release allowed both "Self serve" and "Self-serve", which mustn't be one variable.
     while taken.has(variable) { variable.add("_") }
     taken.add(variable)
     lines.push("  --chart-{variable}: {hex(color.shade)};")
@@ -50,15 +50,15 @@ fn as_css(palette: [Swatch]) -> Text {
   ":root \{\n{lines.join("\n")}\n}"
 }
 
-// CSS allows any character beyond ASCII in a name.
-fn slug(name: Str) -> Text {
-  var spaced = ""
-  for character in unicode.lower(name).chars {
-    is_kept = character is 'a'..='z' | '0'..='9' or Int(character) > 127
-    spaced.push_char(if is_kept { character } else { ' ' })
+// CSS allows any character beyond ASCII in a name, and a sign if it follows a backslash.
+fn escaped(slug: Str) -> Text {
+  var text = ""
+  for character in slug.chars {
+    if character is not 'a'..='z' | '0'..='9' | '-' and Int(character) <= 127 { text.add("\\") }
+    text.push_char(character)
   }
 
-  spaced.words().list().join("-")
+  text
 }
 
 test "each color gets a valid variable of its own" {
@@ -69,6 +69,12 @@ test "each color gets a valid variable of its own" {
     "  --chart-self-serve_: #0000FF;",
     "  --chart-coût-net: #0000FF;",
   ]
+}
+
+test "a sign stays in a variable, and other punctuation is left out" {
+  palette = ["Margin %", "A-", "<5", "Cost - R&D"].map(name => Swatch { id: name, name, shade: 0 })
+  expect as_css(palette).lines()[1..5].map(line => line.cut(':').0.trim())
+    == [`--chart-margin-\%`, "--chart-a-", `--chart-\<5`, "--chart-cost-r-d"]
 }
 
 test "a color's variable doesn't depend on what else is in the palette" {

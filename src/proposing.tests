@@ -180,6 +180,22 @@ test "a designer tries shades, and proposes one once, whatever the network does"
   })
 }
 
+test "a shade that couldn't be checked yet isn't shown as cleared" with test_tabs {
+  play(() => {
+    team = finance()
+    say(team.ray, navy, orange, :distinct)
+    tab = team.dee.open_tab("/colors/{team.revenue}/propose")
+    tab.type("New shade", hex(navy))
+    tab.set_network(:offline)
+    tab.type("New shade", "#FF7F0F")
+    expect tab.is_visible("Checking #FF7F0F. Until then, these are for #0B3C6F.")
+    tab.set_network(:ok)
+    wait(30s)
+    expect tab.is_visible("These are for #FF7F0F.")
+    expect tab.texts(css(".pair-list .standing")) == ["Needs judgment"]
+  })
+}
+
 test "a suggested shade fills the field, and still needs people's judgment" with test_tabs {
   play(() => {
     team = finance()

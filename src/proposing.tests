@@ -196,6 +196,36 @@ test "a shade that couldn't be checked yet isn't shown as cleared" with test_tab
   })
 }
 
+test "whenever the network fails, the screen says which shade its standings are for"
+    with test_tabs {
+  set_time_limit(2m)
+  tries = [each(0..4), each(0..4)].map(i => [blue, navy, green, orange][i])
+  lost_from = each(0..=2)
+  play(() => {
+    team = finance()
+    say(team.ray, navy, orange, :distinct)
+    say(team.ray, green, orange, :alike)
+    tab = team.dee.open_tab("/colors/{team.revenue}/propose")
+    var checked = blue
+    for number, shade in tries {
+      if number == lost_from { tab.set_network(:offline) }
+      if number < lost_from { checked = shade }
+      tab.type("New shade", hex(shade))
+      standing = match checked {
+        helpers.navy => "Cleared"
+        helpers.green => "Too alike"
+        helpers.orange => "Same shade"
+        else => "Needs judgment"
+      }
+
+      expect tab.texts(css(".pair-list .standing")) == [standing]
+      expect inks(tab, ".chart-figure g", "fill") == [checked, orange]
+      expect tab.screen().contains("hese are for {hex(checked)}.")
+      expect tab.screen().contains("Checking {hex(shade)}.") == (shade != checked)
+    }
+  })
+}
+
 test "a suggested shade fills the field, and still needs people's judgment" with test_tabs {
   play(() => {
     team = finance()

@@ -37,10 +37,24 @@ view ProposeScreen(id: Text) at "/colors/{id}/propose" in Shell {
       <ProposalForm color={@color} text={edit @text} may_design={@me.may_design}/>
     </aside>
     <div class="stack">
+      if @around.pairs.first() is some(pair) {
+        <CheckedShade checked={pair.first.shade} tried={@shade}/>
+      }
       <PairsAtStake pairs={@around.pairs}/>
       <ChartsAtStake cards={@around.charts}/>
     </div>
   </div>
+}
+
+// The last results stay on the screen until the next have come, which may take a while.
+view CheckedShade(checked: Shade, tried: Shade) {
+  <p role="status" class={if checked == tried { "muted" } else { "outlook" }}>
+    if checked == tried {
+      "These are for {shades.hex(checked)}."
+    } else {
+      "Checking {shades.hex(tried)}. Until then, these are for {shades.hex(checked)}."
+    }
+  </p>
 }
 
 view Suggestions(color: ColorPage, on.pick: Shade) {

@@ -1,5 +1,5 @@
 import test_tabs { css, open_tab }
-import server/scenarios { TestClient, anonymous, becomes_true, checkpoint }
+import server/scenarios { TestClient, anonymous, becomes_true, checkpoint, wait }
 import ./account { joined, mailed_code, signed_in }
 import ./main { play }
 import ./people
@@ -73,6 +73,18 @@ test "a newcomer sees the palette only once a keeper lets them in" with scenario
     kim.click("Let in new@example.com")
     expect becomes_true(20s, () => tab.is_visible("No colors yet"))
     expect not tab.is_visible("Add a color")
+  })
+}
+
+test "Let in doesn't take away a role that someone else has just given" with scenarios, test_tabs {
+  play(() => {
+    (newcomer, admin) = (joined("new"), signed_in("admin"))
+    tab = invited("kim", :keeper).0.open_tab("/people")
+    tab.set_network(:late_request(1s))
+    tab.click("Let in new@example.com")
+    admin.send(Server.people.set_role(id_of(admin, "new"), :designer))
+    wait(5s)
+    expect newcomer.send(Server.account.me()).role == :designer
   })
 }
 

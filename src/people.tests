@@ -88,6 +88,24 @@ test "Let in doesn't take away a role that someone else has just given" with sce
   })
 }
 
+test "Let in changes only someone who is still waiting, whatever has become of them"
+    with scenarios, test_tabs {
+  set_time_limit(2m)
+  (role, is_disabled) = (Role.all[each(0..Role.all.size)], each(false, true))
+  play(() => {
+    (_, admin) = (joined("new"), signed_in("admin"))
+    (id, tab) = (id_of(admin, "new"), admin.open_tab("/people"))
+    tab.set_network(:late_request(1s))
+    tab.click("Let in new@example.com")
+    if role != :waiting { admin.send(Server.people.set_role(id, role)) }
+    if is_disabled { admin.send(Server.people.set_disabled(id, true)) }
+    wait(5s)
+    person = admin.send(Server.people.list()).first_where(it => it.id == id) else never
+    expect person.is_disabled == is_disabled
+    expect person.role == if role == :waiting and not is_disabled { :reviewer } else { role }
+  })
+}
+
 test "a keeper sees who is disabled, can enable them again, and is offered only what they may do"
     with scenarios, test_tabs {
   play(() => {

@@ -4,6 +4,7 @@
 //
 // Nothing here sets a password or an address, since whoever can do that can sign in as anyone, and
 // read what's private to them. People choose their own passwords, by a link that's mailed to them.
+import calls
 import fields
 import server/backend { After, Staff, Tx }
 import server/members
@@ -77,6 +78,16 @@ Invitation is backend.Change {
 export mutation withdraw(staff: Staff, edit db: State, edit tx: Tx, id: Text) {
   members.withdraw_invitation(edit tx, id, members.as_staff(staff), database)
   db.names.remove(id)
+}
+
+// The keeper's screen may be behind, and this mustn't undo what someone else has decided.
+export mutation let_in(staff: Staff, edit _db: State, edit tx: Tx, id: Text) {
+  member = tx.members.get(id) else fail calls.not_found()
+  if roles.with_rank(member.role) != :waiting or member.disabled {
+    fail calls.invalid("They're no longer waiting.")
+  }
+
+  members.set_role(edit tx, id, Role.reviewer.rank(), members.as_staff(staff), database)
 }
 
 export mutation set_role(staff: Staff, edit _db: State, edit tx: Tx, id: Text, role: Role) {

@@ -72,7 +72,7 @@ view PersonButtons(person: Person, roles: [Role]) {
       <button
         class="small"
         aria-label="Let in {person.email}"
-        on.click={await Server.people.set_role(person.id, :reviewer)}
+        on.click={await Server.people.let_in(person.id)}
       >
         "Let in"
       </button>

@@ -67,6 +67,7 @@ fn may_close(proposal: Proposal, user_id: Str, rank: Int) -> Bool {
 }
 
 // The rules above start from a color whose shade changed. These start from a proposal that closed.
+// It has to be cleared beforehand too, so that a change can't clear its own way.
 pub fn adoptions_take_effect(before: Register, after: Register) -> Bool {
   after.proposals.all_changes(before.proposals, (id, _, row) => {
     proposal = row else return true
@@ -74,6 +75,7 @@ pub fn adoptions_take_effect(before: Register, after: Register) -> Bool {
     color = after.colors.get(proposal.color_id) else return false
     color.shade == proposal.shade
       and color.proposal_id == id
+      and clearing.fits(before, proposal.color_id, proposal.shade)
       and clearing.fits(after, proposal.color_id, proposal.shade)
   })
 }

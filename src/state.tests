@@ -297,6 +297,20 @@ test "nor while it's uncleared, even if its color has that shade already" {
     == in_effect
 }
 
+test "an adoption can't get past an unjudged pair by dropping its chart, or by judging it too" {
+  drops_chart = each(false, true)
+  expect ruling("kim", :keeper, db => {
+    force_adoption(edit db.register, navy, :adopted)
+    by_nobody = Clearance { ..against_cost, reviewer_ids: [] }
+    edit_closing(edit db.register, closing => { closing.clearances = [by_nobody] })
+    if drops_chart {
+      db.register.charts.remove("profit")
+    } else {
+      put_judgment(edit db.register, "kim", navy, orange, :distinct)
+    }
+  }) == in_effect
+}
+
 test "one change of a shade can't adopt two proposals" {
   var before = judged(navy, :distinct)
   before.register.proposals.put("rival", dees_proposal("revenue", navy))

@@ -137,6 +137,20 @@ test "each role is told what it is, and what it may do" with scenarios, test_tab
   })
 }
 
+test "a keeper can correct the name in an invitation, but not once it's accepted" with scenarios {
+  play(() => {
+    (kim, _) = invited("kim", :keeper)
+    _ = invited("ray")
+    for name in ["Zad", "Zed"] {
+      kim.send(Server.people.invite(name, "zed@example.com", :reviewer))
+    }
+
+    expect kim.send(Server.people.invite("Roy", "ray@example.com", :reviewer)) fails e
+      and e.code == "taken"
+    expect kim.send(Server.people.list()).map(it => it.name) == ["Admin", "kim", "ray", "Zed"]
+  })
+}
+
 test "an invitation that's withdrawn leaves no name behind" with scenarios {
   play(() => {
     admin = signed_in("admin")

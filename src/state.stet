@@ -53,11 +53,18 @@ pub State is saved_state.Stored {
   fn rules(before: State, after: State, edit tx: Tx) {
     State { names, visions, register } = after
 
-    only_own_name = names.all_changes(before.names, (member_id, _, _) => member_id == tx.user_id)
-    tx.guard_rule(
-      "only a keeper can set someone else's name",
-      only_own_name or tx.role >= Role.keeper.rank(),
-    )
+    // A keeper names someone as they invite them, and removes that name with the invitation.
+    only_own_name = names.all_changes(before.names, (id, _, name) => {
+      is_invitation = if name is none {
+        tx.members.get(id) is none
+      } else {
+        tx.members.get(id)?.invited == true
+      }
+
+      id == tx.user_id or (is_invitation and tx.role >= Role.keeper.rank())
+    })
+
+    tx.guard_rule("only you can set your name, once you've joined", only_own_name)
 
     only_own_vision = visions.all_changes(before.visions, (id, _, _) => id == tx.user_id)
     kept_visions = tx.keeps_rule("nobody sets or shares another's color vision", only_own_vision)

@@ -88,11 +88,14 @@ const kept_colors = "a color that's in use isn't removed"
 
 // ## People
 
-test "only a keeper can set someone else's name" {
+// people.tests has a keeper name someone whom they invite, since this has no accounts.
+test "nobody sets the name of someone who isn't being invited" {
   expect ruling("ann", :waiting, db => db.names.put("ann", "Ann")) == allowed
-  expect ruling("bo", :designer, db => db.names.put("ann", "Ann"))
-    == "only a keeper can set someone else's name"
-  expect ruling("bo", :keeper, db => db.names.put("ann", "Ann")) == allowed
+  expect ruling(
+    "bo",
+    each(Role.designer, Role.keeper, Role.admin),
+    db => db.names.put("ann", "Ann"),
+  ) == "only you can set your name, once you've joined"
 }
 
 test "nobody sets or shares another's color vision" {

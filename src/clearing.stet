@@ -71,8 +71,8 @@ pub fn neighbors_of(register: Register, color_id: Str) -> List<Text> {
     result.has(other_id) == share_a_chart(register, color_id, other_id)
   }
 
-  its_charts = charts_listing(register, color_id)
-  register.colors.all().keys().filter(id => id != color_id and is_in_any(register, its_charts, id))
+  beside = colors_in(register, charts_listing(register, color_id))
+  register.colors.all().keys().filter(id => id != color_id and beside.has(id))
 }
 
 fn charts_listing(register: Register, color_id: Str) -> List<Text> {
@@ -81,10 +81,18 @@ fn charts_listing(register: Register, color_id: Str) -> List<Text> {
   register.charts.all().keys().filter(id => register.chart_lists(id, color_id))
 }
 
-fn is_in_any(register: Register, chart_ids: [Text], color_id: Str) -> Bool {
-  claim result == any id: Text { chart_ids.has(id) and lists(register, id, color_id) }
+fn colors_in(register: Register, chart_ids: [Text]) -> Set<Text> {
+  claim every color_id: Text {
+    result.has(color_id) == any id: Text { chart_ids.has(id) and lists(register, id, color_id) }
+  }
 
-  chart_ids.any(id => register.chart_lists(id, color_id))
+  Set.of(chart_ids.flat_map(id => colors_of(register, id)))
+}
+
+fn colors_of(register: Register, chart_id: Str) -> List<Text> {
+  claim every color_id: Text { result.has(color_id) == lists(register, chart_id, color_id) }
+
+  register.charts.get(chart_id)?.color_ids else []
 }
 
 // ## The brief's rules, which the code above is proved against

@@ -105,6 +105,13 @@ fn cautions_about(listed: [Pair], author_id: Str) -> List<Text> {
 fn neighbor_names(listed: [Pair]) -> Text { listed.map(pair => pair.second.name).join(", ") }
 
 pub fn grounds_of(register: Register, proposal: Proposal) -> List<Ground> {
+  claim if clearing.fits(register, proposal.color_id, proposal.shade) {
+    every ground in result {
+      clearing.verdict_of(register, proposal.shade, ground.neighbor, ground.reviewer_id)
+        == :distinct
+    }
+  }
+
   clearing.neighbors_of(register, proposal.color_id).flat_map(id => {
     neighbor = pairs.swatch_of(register, id).shade
     reviewer_ids = clearing.reviewers_of(register, proposal.shade, neighbor)

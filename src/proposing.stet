@@ -79,6 +79,13 @@ export mutation adopt(edit db: State, edit tx: Tx, seen: Seen<ShadeChange>, grou
       and db.saved().colors.differs_only_at(before.colors, shown.color.id)
   }
 
+  // Nobody whose word they were relying on has taken it back.
+  claim if succeeds {
+    every ground in grounds {
+      clearing.verdict_of(before, shown.shade, ground.neighbor, ground.reviewer_id) == :distinct
+    }
+  }
+
   // If it's cleared and their screen is up to date, they're never refused.
   claim if tx.role >= Role.keeper.rank()
       and before.proposals.row(shown.id) is some(open)

@@ -1,13 +1,17 @@
 # Notes
 
 ## Open questions for the owner
-- **May a designer clear their own proposal?** The brief asks for "at least one reviewer", so today anyone on the team counts, colorblind or not. The keeper is warned when a pair rests on the proposer's word alone.
-- **Should an objection outlive its author's account?** Today it does, since otherwise disabling someone would overrule them. The way past it is another shade.
-- **Should a chart be refused if its pairs aren't cleared?** Today it isn't, because the register has to describe dashboards as they are. So a designer can take a color out of a chart and put it back after an adoption, or put a new color in its place. The chart then shows its uncleared pairs, and the history shows who did it.
+The first three each let a shade that a colorblind teammate can't read pass as approved. Please settle them before a release.
+
+- **May a designer clear their own proposal?** The brief asks for "at least one reviewer", so today anyone on the team counts, colorblind or not. The keeper is warned when a pair rests on the proposer's word alone. But a keeper can propose, clear and adopt alone, and a shade that's one digit from an objected one shows no sign of that objection. The alternative is to count only other people's judgments, and to warn of objections to a nearby shade.
+- **Should a designer be able to get round a keeper?** A chart isn't refused for uncleared pairs, because the register has to describe dashboards as they are. So a designer can take a color out of a chart and put it back after an adoption, and the keeper sees no sign of that. They can also put a new color in its place. The chart then shows its uncleared pairs. Or they can give a color's name to another, which changes that name's shade in the export while every chart still looks cleared. Only the history shows who did it. The alternative is to have a keeper approve renames, and edits that add or drop an uncleared pair.
+- **May two people have the same name?** Today anyone can take a teammate's name at any time, and every screen and the whole history then show their judgments under it. Only the true teammate can tell. The alternative is to have a keeper approve each name, or to show something unique beside it, such as the email address that's now private.
+- **Should a judgment outlive its author's account?** Today it does, since otherwise disabling someone would overrule them. The way past an objection is another shade. A leaver's word also still clears a pair, and they can no longer stop sharing their color vision. The alternative is to keep only their objections, and to hide their color vision.
+- **Should there be a limit on how much one account saves?** Today there's none. A reviewer's script can add about 1,000 judgments a second, of any shades, and their history is kept in memory for good. Anyone who joins can save their own name as fast, and each save has every open page's queries run again. Disabling the account stops it. The alternative is `calls_per_tenant_per_second` in src/routes.stet, and joining only by invitation.
 
 ## Rules that must always hold
 1. A pair is cleared only when someone can tell those exact shades apart, and nobody says that they can't.
-2. Nobody can give, change or remove a judgment in my name, not even an admin.
+2. Nobody can give, change or remove a judgment of my account's, not even an admin.
 3. A color's shade changes only when a keeper adopts an open proposal for that shade.
 4. A shade is adopted only if it's cleared against every color that it shares a chart with, as those colors and charts stand at that moment.
 5. A proposal's color and shade never change, and one that's closed stays as it was closed.
@@ -16,7 +20,7 @@
 8. A chart never lists a color that isn't in the palette.
 9. Someone who hasn't been let in sees nothing of the register.
 10. Nobody sees what I've said about my color vision unless I choose to share it.
-11. The history is never rewritten. Every change to the register, except to a judgment's note, adds an entry in the name of whoever made it.
+11. The history is never rewritten. Every change to the register, except to a judgment's note, adds an entry under the account that made it. It's shown with that account's name as it is now.
 12. A proposal that's recorded as adopted was cleared and took effect, and its record of who cleared it is true.
 13. An objection is always shown as one, whichever shade is named first.
 14. An answer counts for the very pair that was drawn, and that's drawn in its exact shades, on white.
@@ -35,13 +39,18 @@ Each role may do all that the ones before it may.
 - A shade is an opaque sRGB color. Shades that differ by one digit are different, and share no judgments.
 - A judgment is about two shades, in either order. It counts wherever they meet, whatever the colors are called.
 - Two colors with the very same shade can't be judged, and are never cleared.
-- Two colors can't have the same name, whatever its capitals. A chart lists from 2 to 20 different colors.
+- Two colors can't have the same name, whatever its capitals, spacing, invisible characters or punctuation. The signs `+ - < > = % # $ *` do count, apart from a hyphen between words. A chart lists from 2 to 20 different colors.
+- Every name has to have something that can be seen.
+- A color's CSS variable depends only on its own name, and keeps those signs, so "Margin %" is `--chart-margin-\%`. If an earlier release saved two names that now count as one, the second's variable ends in `_`.
 - A color can have several open proposals, for different shades. Adopting one leaves the others open.
 - A color can't be removed while a chart or an open proposal uses it. Judgments and closed proposals outlive it.
 - A color that's in no chart has no pairs, so a keeper can adopt a shade for it at once.
+- An adoption is refused if a judgment that the keeper's screen showed has gone, or the shades beside it have changed, even if it's still cleared. They can look, and press again.
+- An answer is refused if my verdict on that pair has changed since its screen was drawn, even if it has changed back.
 - An objection that comes after an adoption doesn't undo it. The pair and its charts are shown as too alike.
 - My queue has each pair that's in use or proposed and that I haven't judged, even if others have. Proposals' pairs come first, and those already too alike come last. It doesn't show what others said.
-- The queue ignores an answer in the first 0.4 seconds of a pair, so that a double click can't judge it unseen.
+- The queue ignores an answer in the first 0.4 seconds of a pair, even one that Undo brings back, so that a double click can't judge it unseen.
 - Judgments are never anonymous. People choose their own names, which needn't be unique.
 - A proposal warns if no one who shares that they're colorblind has judged a cleared pair. That doesn't stop its adoption.
+- Let in is refused for someone who has meanwhile been given a role or disabled.
 - The history has each change of a verdict, but not of its note, and has nothing about accounts.

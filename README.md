@@ -4,12 +4,12 @@ A team's register of chart colors. Designers enter named colors and the charts t
 
     ADMIN_EMAIL=you@example.com ADMIN_PASSWORD=… stet run --watch
 
-Open http://127.0.0.1:8081 and sign in as that admin. Under People, in your menu, invite your team or let in those who have joined. Mail is printed until you set up a relay. That command and the tests need Node 22.15 or later. Some tests also need Chromium, and two scripts need Python 3.9.
+Open http://127.0.0.1:8081 and sign in as that admin. Under People, in your menu, invite your team or let in those who have joined. Mail is printed until you set up a relay. That command and the tests need Node 22.15 or later. Some tests also need Chromium, and three scripts need Python 3.9.
 
 NOTES.md has the rules, the roles and the open questions. To read the code, start with src/register.stet for the data, src/clearing.stet for when a pair is cleared, and src/state.stet and src/rules.stet for what every change has to follow. The screens are in site/src/.
 
 ## What's proved
-`stet prove --thorough` proves these, taking Stet's store and its sign-in on trust. The proofs are about the server, and stop at its replies. They say nothing of what the page draws, or of a call that panics.
+`stet prove --thorough` proves these, taking Stet's store and its sign-in on trust. The proofs are about the server, and stop at its replies. They say nothing of what the page draws, or of a call that panics. They go by accounts and by each color's identity, and not by names, which people can change. NOTES.md's open questions say what that allows.
 
 **Pairs**
 - Two different shades are too alike if anyone says that they can't tell them apart, unjudged if nobody has judged them, and otherwise cleared. A shade is never cleared against itself.
@@ -19,15 +19,15 @@ NOTES.md has the rules, the roles and the open questions. To read the code, star
 
 **Proposals**
 - A color's neighbors are exactly the other colors that share a chart with it.
-- No mutation changes a color's shade, unless a keeper adopts an open proposal for that shade and it's cleared against every neighbor at that moment. So an adoption never puts it beside a shade that anyone has on record as too alike.
+- No mutation changes a color's shade, unless a keeper adopts an open proposal for that shade and it's cleared against every neighbor, both before that change and after it. So an adoption never puts it beside a shade that anyone has on record as too alike.
 - No proposal is recorded as adopted unless it's cleared and its color takes its shade. Its record lists exactly the neighbors that it had, and the people who had cleared each.
-- The count of a proposal's pairs has none left to settle exactly when its shade is cleared against every neighbor. A keeper whose screen is up to date can then adopt it, and gets just the change that they were shown.
+- The count of a proposal's pairs has none left to settle exactly when its shade is cleared against every neighbor. A keeper whose screen is up to date can then adopt it, and gets just the change that they were shown. It's never adopted on a judgment that their page sends and that has since been taken back. That they've seen every warning is only tested.
 - A proposal is never edited or removed, and closes once. Only its author withdraws it, and only a keeper or an admin adopts or declines it.
 - Only designers and those above them change colors and charts, or propose shades.
 - Charts and open proposals name only colors that exist.
 
 **The history**
-- No entry is ever edited or removed, and a new one has its caller's name and the true time.
+- No entry is ever edited or removed, and a new one has its caller's account and the true time.
 - Every change to a color, a chart, a proposal or a verdict adds an entry. Its wording is only tested, and so is that there are no entries for things that didn't happen.
 
 **Who sees what** (src/privacy.stet)
@@ -37,15 +37,17 @@ NOTES.md has the rules, the roles and the open questions. To read the code, star
 Both rest on src/access.stet being the only way to those tables, which are private to it and src/state.stet. The proofs about mutations cover any that's added later, but not rows that an earlier release saved. A start checks those rows for misfiled judgments and missing colors.
 
 ## What's checked as it runs
-Each rule in src/state.stet is also checked at every change, and a change that breaks one isn't saved. One of them isn't proved: that only you or a keeper can set your name.
+Each rule in src/state.stet is also checked at every change, and a change that breaks one isn't saved. One of them isn't proved: that only you can set your name, once you've joined.
 
 ## What's only tested
 `stet test --thorough --scripts` tests the rest, including lost replies, stale screens and crashes.
 
-- **That the other mutations succeed when they should, and that each query's reply is right.** Four people take random steps on the server and in a plain model (src/model.tests), and the register's queries are compared as they go. What counts as a screen that's up to date is tested there and in the races.
+- **That the other mutations succeed when they should, and that each query's reply is right.** Four people take random steps on the server and in a plain model (src/model.tests), and the register's queries are compared as they go. What counts as a screen that's up to date is tested there, in the races, and for a verdict that changes and changes back.
 - **Races.** An adoption is raced against an objection, a changed or withdrawn judgment, a chart's edit and another adoption, each with about 200 timings (src/races.tests). test/large_register.py also races one against an objection on the built server, after comparing a large register with a model of its own.
-- **That the drawn pair is the pair that's judged,** in its swatches, lines and dots, even as the queue changes. test/true_shades.py counts a real browser's pixels, to see that each shade is exact, visible and on white. It's skipped if Chromium doesn't start.
+- **That the drawn pair is the pair that's judged,** in its swatches, lines and dots, even as the queue changes, and that it takes no answer until it has been there to see. test/true_shades.py counts a real browser's pixels, to see that each shade is exact, visible and on white. It's skipped if Chromium doesn't start.
 - **What the other screens show:** totals, lists, patches, times, the charts at stake and the export. These tests go by examples, so a slip in a screen is the likeliest kind to get past them.
+- **Names:** that no two colors read alike, that none is invisible, and that adding a color leaves the others' CSS variables alone. Letters that look alike in different alphabets aren't caught.
+- **Speed,** with one color in 800 charts and 100 proposals for it (test/common_color.py).
 - **Accounts:** who may give which role, and that no reply shows an email address to a reviewer.
 - **The simulation and the suggestions,** which are estimates. No test can vouch for a reviewer's monitor.
 

@@ -103,6 +103,7 @@ pub spec fn Register.is_filed_in_order(self) -> Bool {
 }
 
 // This grows whenever someone's verdict on a pair changes, since that adds an entry to the history.
+// So does any other entry of theirs with just those shades, which only has them look again.
 pub fn Register.revision_of(self, a: Shade, b: Shade, reviewer_id: Str) -> Int {
   @history.count_by(it => it.pair, judgment_key(a, b, reviewer_id))
 }

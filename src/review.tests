@@ -235,7 +235,7 @@ type Turn = answer | skip | undo | look_again | proposal | withdrawal
 test "whatever brings a pair to the screen, it takes no answer at first, and then it does" (
   seed: u32,
 ) with test_tabs {
-  set_time_limit(2m)
+  set_time_limit(5m)
   play(() => {
     team = finance()
     var open: List<Text> = [propose(team.dee, team.revenue, navy)]

@@ -15,6 +15,7 @@ pub const blue = 0x1F77B4
 pub const navy = 0x0B3C6F
 pub const orange = 0xFF7F0E
 pub const green = 0x2CA02C
+pub const red = 0xD62728
 
 pub fn reviewer(name: Str) -> TestClient { invited(name, :reviewer).0 }
 pub fn designer(name: Str) -> TestClient { invited(name, :designer).0 }
@@ -80,4 +81,22 @@ pub fn finance() -> Team {
   profit = add_chart(dee, "Profit", [revenue, cost])
   _ = add_chart(dee, "Spending", [cost, margin])
   Team { ray, dee, kim, revenue, cost, margin, profit }
+}
+
+// Three people, and the ids of three colors.
+pub data SmallTeam {
+  ray: TestClient,
+  dee: TestClient,
+  kim: TestClient,
+  cost: Text,
+  revenue: Text,
+  other: Text,
+}
+
+// Red Cost shares a chart with green Revenue, and gray Other is in none.
+pub fn red_and_green() -> SmallTeam {
+  (ray, dee, kim) = (reviewer("ray"), designer("dee"), keeper("kim"))
+  (cost, revenue) = (add_color(dee, "Cost", red), add_color(dee, "Revenue", green))
+  _ = add_chart(dee, "Profit", [cost, revenue])
+  SmallTeam { ray, dee, kim, cost, revenue, other: add_color(dee, "Other", 0x7F7F7F) }
 }

@@ -1,6 +1,6 @@
 // Which pairs have to be cleared, and when one is.
 import ../share/shades { Shade }
-import ./register { Judgment, JudgmentKey, Register, Verdict, judgment_key }
+import ./register { Judgment, JudgmentKey, Proposal, Register, Verdict, judgment_key }
 
 // These go from worst to best.
 pub type Standing = same_shade | too_alike | unjudged | cleared
@@ -65,6 +65,28 @@ pub fn is_cleared_against(register: Register, shade: Shade, color_id: Str) -> Bo
     and standing(register, shade, color.shade) == :cleared
 }
 
+// Whether someone other than its proposer can tell a proposal's shade from each neighbor's.
+pub fn is_seconded(register: Register, proposal: Proposal) -> Bool {
+  claim result == every other_id: Text {
+    if share_a_chart(register, proposal.color_id, other_id) {
+      register.colors.row(other_id) is some(other)
+        and another_can_tell(register, proposal.shade, other.shade, proposal.author_id)
+    }
+  }
+
+  neighbors_of(register, proposal.color_id).all(id => {
+    register.colors.get(id) is some(neighbor)
+      and has_second(register, proposal.shade, neighbor.shade, proposal.author_id)
+  })
+}
+
+fn has_second(register: Register, a: Shade, b: Shade, proposer_id: Str) -> Bool {
+  claim result == another_can_tell(register, a, b, proposer_id)
+
+  judgment_keys(register, a, b)
+    .any(key => key.2 != proposer_id and register.judgments.get(key)?.verdict == :distinct)
+}
+
 // The ids of the colors that share a chart with this one, each once.
 pub fn neighbors_of(register: Register, color_id: Str) -> List<Text> {
   claim every other_id: Text {
@@ -103,6 +125,12 @@ spec fn is_cleared(register: Register, a: Shade, b: Shade) -> Bool {
 
 spec fn someone_says(register: Register, a: Shade, b: Shade, verdict: Verdict) -> Bool {
   any reviewer_id: Text { verdict_of(register, a, b, reviewer_id) == verdict }
+}
+
+spec fn another_can_tell(register: Register, a: Shade, b: Shade, proposer_id: Str) -> Bool {
+  any reviewer_id: Text {
+    reviewer_id != proposer_id and verdict_of(register, a, b, reviewer_id) == :distinct
+  }
 }
 
 pub spec fn verdict_of(register: Register, a: Shade, b: Shade, reviewer_id: Text) -> Verdict? {

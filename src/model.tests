@@ -92,6 +92,12 @@ pub fn Model.standing(self, a: Shade, b: Shade) -> Str {
   if said.all(it => it.can_tell) { "cleared" } else { "too_alike" }
 }
 
+// A pair's standing, as part of a shade that `proposer` proposes.
+pub fn Model.standing_for(self, proposer: Person?, a: Shade, b: Shade) -> Str {
+  is_own_word = @said_of(a, b).all(it => it.who == proposer)
+  if @standing(a, b) == "cleared" and is_own_word { "needs_second" } else { @standing(a, b) }
+}
+
 // Each neighbor's shade, with each person who has judged it against the proposal's.
 pub fn Model.grounds(self, proposal_id: Str) -> List<(Shade, Person)> {
   Proposal { color_id, shade, .. } = @proposal(proposal_id)
@@ -117,9 +123,9 @@ pub fn Model.allows(self, who: Person, step: Step) -> Bool {
     :withdraw(id) => @proposal(id).closing is none and @proposal(id).author == who
     :decline(id) => @proposal(id).closing is none and who.may_keep
     :adopt(id) => {
-      Proposal { color_id, shade, closing, .. } = @proposal(id)
+      Proposal { color_id, shade, author, closing, .. } = @proposal(id)
       (closing is none and who.may_keep)
-        and @neighbors(color_id).all(other => @standing(shade, other.shade) == "cleared")
+        and @neighbors(color_id).all(other => @standing_for(author, shade, other.shade) == "cleared")
     }
   }
 }

@@ -80,6 +80,14 @@ pub fn adoptions_take_effect(before: Register, after: Register) -> Bool {
   })
 }
 
+pub fn adoptions_are_seconded(before: Register, after: Register) -> Bool {
+  after.proposals.all_changes(before.proposals, (_, _, row) => {
+    proposal = row else return true
+    proposal.closing?.outcome != :adopted
+      or (clearing.is_seconded(before, proposal) and clearing.is_seconded(after, proposal))
+  })
+}
+
 // A closing describes the register as it was just before.
 pub fn closings_are_true(before: Register, after: Register, now: Moment) -> Bool {
   after.proposals.all_changes(before.proposals, (_, _, row) => {

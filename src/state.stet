@@ -106,6 +106,12 @@ pub State is saved_state.Stored {
     )
     proved require kept_effect
 
+    kept_seconding = tx.keeps_rule(
+      "someone other than its proposer can tell an adopted shade from each neighbor",
+      rules.adoptions_are_seconded(before.register, register),
+    )
+    proved require kept_seconding
+
     kept_closings = tx.keeps_rule(
       "a closed proposal records its color, its neighbors and who cleared them as they stood",
       rules.closings_are_true(before.register, register, tx.now),

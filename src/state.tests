@@ -76,6 +76,7 @@ const closed_once = "a proposal is closed once, by a keeper or its author, and i
 const by_adoption = "a shade changes only by adopting an open proposal for it"
 const fitting = "a new shade is cleared against every neighbor"
 const in_effect = "an adopted proposal is cleared, and its color takes its shade"
+const seconded = "someone other than its proposer can tell an adopted shade from each neighbor"
 
 const true_record =
   "a closed proposal records its color, its neighbors and who cleared them as they stood"
@@ -312,6 +313,28 @@ test "an adoption can't get past an unjudged pair by dropping its chart, or by j
       put_judgment(edit db.register, "kim", navy, orange, :distinct)
     }
   }) == in_effect
+}
+
+test "an adoption can't rest on its proposer's word, even if the change itself adds another's" {
+  (judges, keeper_joins, expected): (List<Text>, Bool, Str) = each(
+    (["dee"], false, seconded),
+    (["dee"], true, seconded),
+    (["dee", "sam"], false, allowed),
+    (["kim"], false, allowed),
+  )
+  var before = sample()
+  for who in judges {
+    put_judgment(edit before.register, who, navy, orange, :distinct)
+  }
+
+  expect ruling_on(before, "kim", :keeper, db => {
+    force_adoption(edit db.register, navy, :adopted)
+    by_judges = Clearance { ..against_cost, reviewer_ids: judges }
+    edit_closing(edit db.register, closing => { closing.clearances = [by_judges] })
+    if keeper_joins {
+      put_judgment(edit db.register, "kim", navy, orange, :distinct)
+    }
+  }) == expected
 }
 
 test "one change of a shade can't adopt two proposals" {

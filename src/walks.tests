@@ -45,7 +45,7 @@ fn try_step(edit rng: Rng, model: Model) -> (Person, Step)? {
       said = try rng.choice(model.judgments)
       (if is_careless { anyone } else { said.who }, :take_back(said.b, said.a))
     }
-    14..=16 => (dee, :propose(try rng.choice(color_ids), a))
+    14..=16 => (try rng.choice([dee, kim]), :propose(try rng.choice(color_ids), a))
     17..=21 => {
       proposal = try rng.choice(open)
       neighbor = try rng.choice(model.neighbors(proposal.color_id))

@@ -1,9 +1,6 @@
 # Notes
 
 ## Open questions for the owner
-The first three each let a shade that a colorblind teammate can't read pass as approved. Please settle them before a release.
-
-- **May a designer clear their own proposal?** The brief asks for "at least one reviewer", so today anyone on the team counts, colorblind or not. The keeper is warned when a pair rests on the proposer's word alone. But a keeper can propose, clear and adopt alone, and a shade that's one digit from an objected one shows no sign of that objection. The alternative is to count only other people's judgments, and to warn of objections to a nearby shade.
 - **Should a designer be able to get round a keeper?** A chart isn't refused for uncleared pairs, because the register has to describe dashboards as they are. So a designer can take a color out of a chart and put it back after an adoption, and the keeper sees no sign of that. They can also put a new color in its place. The chart then shows its uncleared pairs. Or they can give a color's name to another, which changes that name's shade in the export while every chart still looks cleared. Only the history shows who did it. The alternative is to have a keeper approve renames, and edits that add or drop an uncleared pair.
 - **May two people have the same name?** Today anyone can take a teammate's name at any time, and every screen and the whole history then show their judgments under it. Only the true teammate can tell. The alternative is to have a keeper approve each name, or to show something unique beside it, such as the email address that's now private.
 - **Should a judgment outlive its author's account?** Today it does, since otherwise disabling someone would overrule them. The way past an objection is another shade. A leaver's word also still clears a pair, and they can no longer stop sharing their color vision. The alternative is to keep only their objections, and to hide their color vision.
@@ -14,16 +11,17 @@ The first three each let a shade that a colorblind teammate can't read pass as a
 2. Nobody can give, change or remove a judgment of my account's, not even an admin.
 3. A color's shade changes only when a keeper adopts an open proposal for that shade.
 4. A shade is adopted only if it's cleared against every color that it shares a chart with, as those colors and charts stand at that moment.
-5. A proposal's color and shade never change, and one that's closed stays as it was closed.
-6. Only a keeper adopts or declines a proposal, and only its author withdraws it.
-7. Only designers enter colors and charts and propose shades, and only teammates judge.
-8. A chart never lists a color that isn't in the palette.
-9. Someone who hasn't been let in sees nothing of the register.
-10. Nobody sees what I've said about my color vision unless I choose to share it.
-11. The history is never rewritten. Every change to the register, except to a judgment's note, adds an entry under the account that made it. It's shown with that account's name as it is now.
-12. A proposal that's recorded as adopted was cleared and took effect, and its record of who cleared it is true.
-13. An objection is always shown as one, whichever shade is named first.
-14. An answer counts for the very pair that was drawn, and that's drawn in its exact shades, on white.
+5. No shade is adopted unless, for each neighbor, someone other than its proposer can tell them apart, and nobody says that they can't.
+6. A proposal's color and shade never change, and one that's closed stays as it was closed.
+7. Only a keeper adopts or declines a proposal, and only its author withdraws it.
+8. Only designers enter colors and charts and propose shades, and only teammates judge.
+9. A chart never lists a color that isn't in the palette.
+10. Someone who hasn't been let in sees nothing of the register.
+11. Nobody sees what I've said about my color vision unless I choose to share it.
+12. The history is never rewritten. Every change to the register, except to a judgment's note, adds an entry under the account that made it. It's shown with that account's name as it is now.
+13. A proposal that's recorded as adopted was cleared and took effect, and its record of who cleared it is true.
+14. An objection is always shown as one, whichever shade is named first.
+15. An answer counts for the very pair that was drawn, and that's drawn in its exact shades, on white.
 
 Each role may do all that the ones before it may.
 
@@ -44,6 +42,7 @@ Each role may do all that the ones before it may.
 - A color's CSS variable depends only on its own name, and keeps those signs, so "Margin %" is `--chart-margin-\%`. If an earlier release saved two names that now count as one, the second's variable ends in `_`.
 - A color can have several open proposals, for different shades. Adopting one leaves the others open.
 - A color can't be removed while a chart or an open proposal uses it. Judgments and closed proposals outlive it.
+- A pair that only its proposer has cleared "needs a second person" on that proposal and its charts at stake, and is cleared everywhere else. Trying a shade shows what it would need if I proposed it.
 - A color that's in no chart has no pairs, so a keeper can adopt a shade for it at once.
 - An adoption is refused if a judgment that the keeper's screen showed has gone, or the shades beside it have changed, even if it's still cleared. They can look, and press again.
 - An answer is refused if my verdict on that pair has changed since its screen was drawn, even if it has changed back.

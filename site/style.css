@@ -35,7 +35,7 @@ nav .badge { border-radius: 1rem; background: var(--foreground); color: var(--ba
 
 /* Standings differ in lightness and outline as well as in hue. */
 .standing-cleared { background: light-dark(#e0effa, #12334a); color: light-dark(#05507e, #a9d6f5) }
-.standing-unjudged { background: none; color: var(--foreground); outline: 1px dashed var(--muted-foreground); outline-offset: -1px }
+.standing-unjudged, .standing-needs_second { background: none; color: var(--foreground); outline: 1px dashed var(--muted-foreground); outline-offset: -1px }
 .standing-too_alike, .standing-same_shade { background: light-dark(#7a3400, #ffc58f); color: light-dark(#fff, #3b1900) }
 
 /* Judging. */

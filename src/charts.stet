@@ -21,19 +21,20 @@ export query list(user: User, db: State) -> List<ChartCard> {
 export query one(user: User, db: State, id: Text) -> ChartPage {
   register = db.register_for(user)
   card = card_of(register, id, find(register, id))
-  listed = pairs.pairs_of(db, register, pairs.among(card.series))
+  listed = pairs.pairs_of(db, register, pairs.among(card.series), proposer_id: none)
   ChartPage { card, pairs: listed.sorted_by(pair => Int(pair.standing)) }
 }
 
 // The charts that use a color, drawn with the shade that it has here. Each one's tally is of just
 // that color's pairs.
-pub fn cards_with(register: Register, color: Swatch) -> List<ChartCard> {
+pub fn cards_with(register: Register, color: Swatch, proposer_id: Str?) -> List<ChartCard> {
   var cards = List<ChartCard>()
   for (id, chart) in register.charts.all().to_list() {
     if not chart.color_ids.has(color.id) { continue }
     series =
       chart.color_ids.map(it => if it == color.id { color } else { pairs.swatch_of(register, it) })
-    tally = pairs.tally_against(register, color.shade, chart.color_ids.filter(it => it != color.id))
+    others = chart.color_ids.filter(it => it != color.id)
+    tally = pairs.tally_against(register, color.shade, others, proposer_id)
     cards.push(ChartCard { id, details: details_of(chart), series, tally })
   }
 

@@ -14,7 +14,7 @@ test "a chart has every pair of its colors, with the worst first" {
     say(team.ray, blue, orange, :distinct)
     say(team.ray, green, orange, :alike)
     page = team.ray.send(Server.charts.one(id))
-    expect page.card.tally == Tally { cleared: 2, unjudged: 2, clashing: 2 }
+    expect page.card.tally == Tally { cleared: 2, needs_second: 0, unjudged: 2, clashing: 2 }
     expect page.pairs.map(it => "{it.first.name} {it.second.name} {it.standing.name}") == [
       "Revenue Twin same_shade",
       "Cost Margin too_alike",

@@ -2,8 +2,8 @@
 import ../share/shades { Shade }
 import ./register { Judgment, JudgmentKey, Proposal, Register, Verdict, judgment_key }
 
-// These go from worst to best.
-pub type Standing = same_shade | too_alike | unjudged | cleared
+// These go from worst to best. Only a proposed shade's pair can be `needs_second`.
+pub type Standing = same_shade | too_alike | unjudged | needs_second | cleared
 
 pub fn judgments_of(register: Register, a: Shade, b: Shade) -> List<Judgment> {
   claim every judgment: Judgment {
@@ -40,13 +40,33 @@ pub fn standing(register: Register, a: Shade, b: Shade) -> Standing {
   if has_verdict(register, a, b, :distinct) { :cleared } else { :unjudged }
 }
 
+// How a pair stands as part of this person's proposal, or with none, anywhere else.
+pub fn standing_for(register: Register, a: Shade, b: Shade, proposer_id: Str?) -> Standing {
+  claim result
+    == if proposer_id is some(id)
+        and is_cleared(register, a, b)
+        and not another_can_tell(register, a, b, id) {
+          :needs_second
+        } else {
+          standing(register, a, b)
+        }
+
+  found = standing(register, a, b)
+  id = proposer_id else return found
+  if found == :cleared and not has_second(register, a, b, id) { :needs_second } else { found }
+}
+
 fn has_verdict(register: Register, a: Shade, b: Shade, verdict: Verdict) -> Bool {
   claim result == someone_says(register, a, b, verdict)
 
   judgment_keys(register, a, b).any(key => register.judgments.get(key)?.verdict == verdict)
 }
 
-// Whether a color may take this shade, given its neighbors as they are in `register`.
+pub fn is_ready(register: Register, proposal: Proposal) -> Bool {
+  fits(register, proposal.color_id, proposal.shade) and is_seconded(register, proposal)
+}
+
+// Whether this shade is cleared against a color's neighbors, as they are in `register`.
 pub fn fits(register: Register, color_id: Str, shade: Shade) -> Bool {
   claim result == every other_id: Text {
     if share_a_chart(register, color_id, other_id) {

@@ -125,7 +125,8 @@ pub fn Model.allows(self, who: Person, step: Step) -> Bool {
     :adopt(id) => {
       Proposal { color_id, shade, author, closing, .. } = @proposal(id)
       (closing is none and who.may_keep)
-        and @neighbors(color_id).all(other => @standing_for(author, shade, other.shade) == "cleared")
+        and @neighbors(color_id)
+          .all(other => @standing_for(author, shade, other.shade) == "cleared")
     }
   }
 }

@@ -15,17 +15,18 @@ pub fn swatch_of(register: Register, color_id: Str) -> Swatch {
 
 pub data Pair { first: Swatch, second: Swatch, standing: Standing, opinions: List<Opinion> }
 
-pub fn pair_of(db: State, register: Register, first: Swatch, second: Swatch) -> Pair {
-  Pair {
+pub fn pairs_of(
+  db: State,
+  register: Register,
+  listed: [(Swatch, Swatch)],
+  proposer_id: Str?,
+) -> List<Pair> {
+  listed.map(((first, second)) => Pair {
     first,
     second,
-    standing: clearing.standing(register, first.shade, second.shade),
+    standing: clearing.standing_for(register, first.shade, second.shade, proposer_id),
     opinions: judging.opinions_of(db, register, first.shade, second.shade),
-  }
-}
-
-pub fn pairs_of(db: State, register: Register, listed: [(Swatch, Swatch)]) -> List<Pair> {
-  listed.map(((first, second)) => pair_of(db, register, first, second))
+  })
 }
 
 // Two colors that appear together, and where.
@@ -59,21 +60,30 @@ pub fn among<T: Copy + Owned>(items: [T]) -> List<(T, T)> {
 expect among([1, 2, 3]) == [(1, 2), (1, 3), (2, 3)]
 
 // How some pairs stand. One clashes if it's too alike, or has the same shade twice.
-pub data Tally { cleared: Int, unjudged: Int, clashing: Int }
+pub data Tally { cleared: Int, needs_second: Int, unjudged: Int, clashing: Int }
 
 pub fn tally(standings: [Standing]) -> Tally {
-  // The screens say "All cleared" and "Ready to adopt" when nothing is unjudged or clashing.
-  claim (result.unjudged + result.clashing == 0) == standings.all(it => it is :cleared)
-  claim result.cleared + result.unjudged + result.clashing == standings.size
+  // The screens say "All cleared" and "Ready to adopt" when nothing is left to settle.
+  spec left = result.needs_second + result.unjudged + result.clashing
+  claim (left == 0) == standings.all(it => it is :cleared)
+  claim result.cleared + left == standings.size
   claim (result.clashing > 0) == (standings.has(:too_alike) or standings.has(:same_shade))
 
   Tally {
     cleared: standings.count(it => it is :cleared),
+    needs_second: standings.count(it => it is :needs_second),
     unjudged: standings.count(it => it is :unjudged),
     clashing: standings.count(it => it is :too_alike | :same_shade),
   }
 }
 
-pub fn tally_against(register: Register, shade: Shade, color_ids: [Text]) -> Tally {
-  tally(color_ids.map(id => clearing.standing(register, shade, swatch_of(register, id).shade)))
+pub fn tally_against(
+  register: Register,
+  shade: Shade,
+  color_ids: [Text],
+  proposer_id: Str?,
+) -> Tally {
+  tally(color_ids.map(id => {
+    clearing.standing_for(register, shade, swatch_of(register, id).shade, proposer_id)
+  }))
 }

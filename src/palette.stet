@@ -29,7 +29,7 @@ export query one(user: User, db: State, id: Text) -> ColorPage {
   ColorPage {
     swatch,
     label: Label { name, usage },
-    surroundings: surroundings.around(db, user, swatch),
+    surroundings: surroundings.around(db, user, swatch, proposer_id: none),
     may_remove: not register.uses_color(id),
   }
 }

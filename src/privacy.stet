@@ -191,9 +191,11 @@ spec fn look_alike(a: State, b: State) -> Bool {
 proof fn same_pairs(a: State, b: State) {
   claim if look_alike(a, b) {
     every listed: List<(Swatch, Swatch)> {
-      if pairs.pairs_of(a, a.register, listed) returns one
-          and pairs.pairs_of(b, a.register, listed) returns other {
-        identical(one, other)
+      every proposer_id: Text? {
+        if pairs.pairs_of(a, a.register, listed, proposer_id) returns one
+            and pairs.pairs_of(b, a.register, listed, proposer_id) returns other {
+          identical(one, other)
+        }
       }
     }
   }

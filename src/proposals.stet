@@ -1,5 +1,6 @@
 // Reading proposals. proposing.stet makes and closes them.
 import calls
+import unicode
 import server/backend { User }
 import ../share/shades { Shade }
 import ./account
@@ -72,37 +73,27 @@ export query one(user: User, db: State, id: Text) -> ProposalPage {
     return ProposalPage { card, clearances }
   }
 
-  around = surroundings.around(db, user, Swatch { ..card.change.color, shade: proposal.shade })
+  proposed = Swatch { ..card.change.color, shade: proposal.shade }
+  around = surroundings.around(db, user, proposed, proposal.author_id)
   for_neighbors = around.pairs.flat_map(pair => cards_for(db.names, register, pair.second.id))
   ProposalPage {
     card,
     surroundings: around,
     nearby: for_neighbors.filter(other => other.status is :open(_)),
-    cautions: cautions_about(around.pairs, proposal.author_id),
+    cautions: cautions_about(around.pairs),
     grounds: grounds_of(register, proposal),
     may_withdraw: state.may_withdraw(user.id, proposal),
   }
 }
 
 // Where the evidence is thin. These pairs are still cleared, and the keeper decides.
-fn cautions_about(listed: [Pair], author_id: Str) -> List<Text> {
-  cleared = listed.filter(pair => pair.standing is :cleared)
-  by_author = cleared.filter(pair => pair.opinions.all(it => it.reviewer_id == author_id))
-  var cautions = List<Text>()
-  if not by_author.is_empty() {
-    cautions.push("Only its proposer has cleared it against {neighbor_names(by_author)}.")
-  }
-
+fn cautions_about(listed: [Pair]) -> List<Text> {
+  cleared = listed.filter(pair => pair.standing is :cleared | :needs_second)
   unseen = cleared.filter(pair => pair.opinions.all(it => it.vision is none | some(:typical)))
-  if not unseen.is_empty() {
-    names = neighbor_names(unseen)
-    cautions.push("Nobody who has said they're colorblind has judged it against {names}.")
-  }
-
-  cautions
+  if unseen.is_empty() { return [] }
+  names = unseen.map(pair => pair.second.name).sorted_by(name => unicode.name_key(name))
+  ["Nobody who has said they're colorblind has judged it against {names.join(", ")}."]
 }
-
-fn neighbor_names(listed: [Pair]) -> Text { listed.map(pair => pair.second.name).join(", ") }
 
 pub fn grounds_of(register: Register, proposal: Proposal) -> List<Ground> {
   claim if clearing.fits(register, proposal.color_id, proposal.shade) {
@@ -158,8 +149,9 @@ fn card_of(names: Names, register: Register, id: Str, proposal: Proposal) -> Pro
 
 fn progress_of(register: Register, proposal: Proposal) -> Tally {
   // So a proposal is shown as ready exactly when its shade can be adopted.
-  claim (result.unjudged + result.clashing == 0)
-    == clearing.fits(register, proposal.color_id, proposal.shade)
+  claim (result.needs_second + result.unjudged + result.clashing == 0)
+    == clearing.is_ready(register, proposal)
 
-  pairs.tally_against(register, proposal.shade, clearing.neighbors_of(register, proposal.color_id))
+  neighbor_ids = clearing.neighbors_of(register, proposal.color_id)
+  pairs.tally_against(register, proposal.shade, neighbor_ids, proposal.author_id)
 }

@@ -62,7 +62,7 @@ test "a keeper adopts a shade once it's cleared, and the record stays as it was 
 test "an objection that overtakes the keeper's click stops the adoption" with test_tabs {
   play(() => {
     team = finance()
-    say(team.dee, navy, orange, :distinct)
+    say(team.kim, navy, orange, :distinct)
     tab = team.kim.open_tab("/proposals/{propose(team.dee, team.revenue, navy)}")
     tab.set_network(:late_request(2s))
     tab.click("Adopt this shade")
@@ -99,7 +99,7 @@ test "the keeper is told when a pair rests on the proposer's word alone" with te
     for other in [blue, green] { say(team.dee, navy, other, :distinct) }
     say(team.ray, navy, green, :distinct)
     tab = team.kim.open_tab("/proposals/{propose(team.dee, team.cost, navy)}")
-    expect tab.is_visible("Only its proposer has cleared it against Revenue.")
+    expect tab.is_visible("2 of 2 pairs cleared. It needs a second person for Revenue.")
   })
 }
 
@@ -114,9 +114,8 @@ test "so an adoption is stopped if the only other person takes back their word d
     take_back(team.ray, navy, orange)
     wait(5s)
     expect shade_of(team.ray, team.revenue) == blue
-    expect tab.is_visible("Only its proposer has cleared it against Cost.")
-    tab.click("Adopt this shade")
-    expect shade_of(team.ray, team.revenue) == navy
+    expect tab.is_visible("1 of 1 pair cleared. It needs a second person for Cost.")
+    expect tab.is_disabled("Adopt this shade")
   })
 }
 
@@ -132,9 +131,7 @@ test "whatever overtakes a keeper's click, they've been shown every warning abou
     deutan = VisionChoice { kind: :deutan, is_shared: true }
     _ = team.ray.send(Server.visions.choose(Edit.of(VisionChoice { is_shared: false }, deutan)))
     for person in [team.dee, team.ray, sam] { say(person, navy, orange, :distinct) }
-    for (a, b) in [(navy, green), (navy, 0), (0, blue), (0, green)] {
-      say(team.dee, a, b, :distinct)
-    }
+    for (a, b) in [(navy, green), (navy, 0), (0, blue), (0, green)] { say(sam, a, b, :distinct) }
 
     id = propose(team.dee, team.revenue, navy)
     tab = team.kim.open_tab("/proposals/{id}")

@@ -13,10 +13,11 @@ import ./rules
 import ./state { State }
 import ./surroundings { Surroundings }
 
-// What a shade would need if it were proposed.
+// What a shade would need if the caller proposed it. The color's own shade can't be proposed.
 export query preview(user: User, db: State, color_id: Text, shade: Shade) -> Surroundings {
   color = palette.find(db.register_for(user), color_id)
-  surroundings.around(db, user, Swatch { id: color_id, name: color.name, shade })
+  proposer_id: Str? = if shade == color.shade { none } else { user.id }
+  surroundings.around(db, user, Swatch { id: color_id, name: color.name, shade }, proposer_id)
 }
 
 export mutation propose(
@@ -86,12 +87,12 @@ export mutation adopt(edit db: State, edit tx: Tx, seen: Seen<ShadeChange>, grou
     }
   }
 
-  // If it's cleared and their screen is up to date, they're never refused.
+  // If it's ready and their screen is up to date, they're never refused.
   claim if tx.role >= Role.keeper.rank()
       and before.proposals.row(shown.id) is some(open)
       and (open.is_open() and shown == proposals.change_of(before, shown.id, open))
       and grounds == proposals.grounds_of(before, open)
-      and clearing.fits(before, open.color_id, open.shade) {
+      and clearing.is_ready(before, open) {
     succeeds
   }
 
@@ -100,9 +101,7 @@ export mutation adopt(edit db: State, edit tx: Tx, seen: Seen<ShadeChange>, grou
   proposal = find_open(register, id)
   seen.check_unchanged(proposals.change_of(register, id, proposal))
   Proposal { color_id, shade, .. } = proposal
-  if not clearing.fits(register, color_id, shade) {
-    fail calls.invalid(why_not(register, proposal))
-  }
+  if not clearing.is_ready(register, proposal) { fail calls.invalid(why_not(register, proposal)) }
 
   if not still_hold(grounds, proposals.grounds_of(register, proposal)) {
     fail calls.invalid("Its pairs or their judgments have just changed. Look at them again.")
@@ -120,10 +119,23 @@ fn still_hold(shown: [Ground], current: [Ground]) -> Bool {
 }
 
 fn why_not(register: Register, proposal: Proposal) -> Text {
-  names = clearing.neighbors_of(register, proposal.color_id)
-    .filter(id => not clearing.is_cleared_against(register, proposal.shade, id))
-    .map(id => pairs.swatch_of(register, id).name)
-  "As things stand now, {hex(proposal.shade)} isn't cleared against {names.join(", ")}."
+  var uncleared = List<Text>(), unseconded = List<Text>()
+  for id in clearing.neighbors_of(register, proposal.color_id) {
+    Swatch { name, shade, .. } = pairs.swatch_of(register, id)
+    match clearing.standing_for(register, proposal.shade, shade, proposal.author_id) {
+      :same_shade | :too_alike | :unjudged => uncleared.push(name)
+      :needs_second => unseconded.push(name)
+      :cleared => {}
+    }
+  }
+
+  var needs = List<Text>()
+  if not uncleared.is_empty() { needs.push("isn't cleared against {uncleared.join(", ")}") }
+  if not unseconded.is_empty() {
+    needs.push("needs a second person for {unseconded.join(", ")}")
+  }
+
+  "As things stand now, {hex(proposal.shade)} {needs.join(", and ")}."
 }
 
 fn clearances_of(register: Register, proposal: Proposal) -> List<Clearance> {

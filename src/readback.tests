@@ -63,7 +63,7 @@ fn check_palette(client: TestClient, model: Model) {
   for color in colors {
     page = client.send(Server.palette.one(color.id))
     expect page.swatch == swatch(color) and page.may_remove != model.is_used(color.id)
-    check_surroundings(page.surroundings, model, color)
+    check_surroundings(page.surroundings, model, color, proposer: none)
   }
 }
 
@@ -81,14 +81,15 @@ fn check_charts(client: TestClient, model: Model) {
 }
 
 // `color` has either its own shade or one that's proposed for it.
-fn check_surroundings(around: Surroundings, model: Model, color: Color) {
+fn check_surroundings(around: Surroundings, model: Model, color: Color, proposer: Person?) {
   its_pairs = beside(color, by_name(model.neighbors(color.id)))
-  check_pairs(around.pairs, model, its_pairs)
-  expect around.tally == tally(model, its_pairs)
+  check_pairs(around.pairs, model, its_pairs, proposer: proposer)
+  expect around.tally == tally(model, its_pairs, proposer: proposer)
   at_stake = model.charts_with([color.id]).sorted_by(chart => chart.name.lower_ascii())
   expect around.charts == at_stake.map(chart => {
     series = chart.color_ids.map(id => if id == color.id { color } else { model.color(id) })
-    chart_card(chart, series, tally(model, beside(color, series.filter(it => it != color))))
+    in_chart = beside(color, series.filter(it => it != color))
+    chart_card(chart, series, tally(model, in_chart, proposer: proposer))
   })
 }
 
@@ -128,32 +129,28 @@ fn check_proposals(team: Players, model: Model, who: Person) {
 
     neighbors = model.neighbors(proposal.color_id)
     proposed = Color { ..model.color(proposal.color_id), shade: proposal.shade }
-    expect page.card.status == :open(tally(model, beside(proposed, neighbors)))
+    expect page.card.status
+      == :open(tally(model, beside(proposed, neighbors), proposer: proposal.author))
     expect page.may_withdraw == (proposal.author == who)
     expect page.cautions == cautions(model, proposal)
     expect Set.of(page.grounds) == Set.of(team.grounds(model, proposal.id))
     expect page.nearby.sorted_by(card => card.change.id) == cards.reversed().filter(
       card => card.status is :open(_) and neighbors.any(it => it.id == card.change.color.id)
     )
-    around = client.send(Server.proposing.preview(proposal.color_id, proposal.shade))
-    check_surroundings(around, model, proposed)
-    expect page.surroundings == around
+    check_surroundings(page.surroundings else never, model, proposed, proposal.author)
+    tried = client.send(Server.proposing.preview(proposal.color_id, proposal.shade))
+    check_surroundings(tried, model, proposed, who)
   }
 }
 
 fn cautions(model: Model, proposal: Proposal) -> List<Text> {
-  var own_word = List<Text>(), unseen = List<Text>(), found = List<Text>()
+  var unseen = List<Text>(), found = List<Text>()
   for other in by_name(model.neighbors(proposal.color_id)) {
     if model.standing(proposal.shade, other.shade) != "cleared" { continue }
     judges = model.said_of(proposal.shade, other.shade).map(it => it.who)
-    if judges == [proposal.author] { own_word.push(other.name) }
     if not judges.any(it => model.visions.get(it) == some((:deutan, true))) {
       unseen.push(other.name)
     }
-  }
-
-  if own_word.size > 0 {
-    found.push("Only its proposer has cleared it against {own_word.join(", ")}.")
   }
 
   if unseen.size > 0 {
@@ -209,14 +206,16 @@ fn check_queue(client: TestClient, model: Model, who: Person) {
 }
 
 // The worst come first, and otherwise they keep their order.
-fn check_pairs(listed: [Pair], model: Model, expected: [(Color, Color)]) {
-  in_order = ["same_shade", "too_alike", "unjudged", "cleared"].flat_map(standing => {
-    expected.filter(((a, b)) => model.standing(a.shade, b.shade) == standing)
-  })
+fn check_pairs(listed: [Pair], model: Model, expected: [(Color, Color)], proposer: Person? = none) {
+  in_order = ["same_shade", "too_alike", "unjudged", "needs_second", "cleared"].flat_map(
+    standing => {
+      expected.filter(((a, b)) => model.standing_for(proposer, a.shade, b.shade) == standing)
+    }
+  )
 
   expect listed.map(it => (it.first, it.second)) == in_order.map(((a, b)) => (swatch(a), swatch(b)))
   for pair in listed {
-    expect pair.standing.name == model.standing(pair.first.shade, pair.second.shade)
+    expect pair.standing.name == model.standing_for(proposer, pair.first.shade, pair.second.shade)
     check_opinions(pair.opinions, model, pair.first.shade, pair.second.shade)
   }
 }
@@ -259,8 +258,15 @@ fn chart_names(model: Model, a: Color, b: Color) -> Text {
   model.charts_with([a.id, b.id]).map(chart => chart.name).join(", ")
 }
 
-fn tally(model: Model, listed: [(Color, Color)]) -> Tally {
-  cleared = listed.count(((a, b)) => model.standing(a.shade, b.shade) == "cleared")
-  unjudged = listed.count(((a, b)) => model.standing(a.shade, b.shade) == "unjudged")
-  Tally { cleared, unjudged, clashing: listed.size - cleared - unjudged }
+fn tally(model: Model, listed: [(Color, Color)], proposer: Person? = none) -> Tally {
+  standings = listed.map(((a, b)) => Text(model.standing_for(proposer, a.shade, b.shade)))
+  cleared = standings.count(it => it == "cleared")
+  needs_second = standings.count(it => it == "needs_second")
+  unjudged = standings.count(it => it == "unjudged")
+  Tally {
+    cleared,
+    needs_second,
+    unjudged,
+    clashing: listed.size - cleared - needs_second - unjudged,
+  }
 }

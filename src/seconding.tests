@@ -2,10 +2,10 @@
 import test_tabs { css }
 import server/scenarios
 import ./helpers {
-  adopt, blue, green, propose, record_of, red, red_and_green, say, shade_of, take_back,
+  add_chart, adopt, blue, green, propose, record_of, red, red_and_green, say, shade_of, take_back,
 }
 import ./main { play }
-import ./proposals
+import ./proposing
 
 with scenarios
 
@@ -27,13 +27,38 @@ test "a keeper can't propose, clear and adopt a shade alone" with test_tabs {
     take_back(team.ray, blue, green)
     tab.visit("/proposals/{id}")
     expect tab.texts(css(".outlook"))
-      == ["0 of 1 pair cleared. It needs a second person for Revenue."]
+      == ["1 of 1 pair cleared. It needs a second person for Revenue."]
     expect tab.is_disabled("Adopt this shade") and shade_of(team.ray, team.cost) == red
 
     say(team.dee, blue, green, :distinct)
     tab.reload()
     tab.click("Adopt this shade")
-    expect shade_of(team.ray, team.cost) == blue and tab.is_visible("Cleared by kim, dee")
+    expect shade_of(team.ray, team.cost) == blue and tab.is_visible("Cleared by dee, kim")
+  })
+}
+
+test "a proposal and a tried shade say which pairs need a second person, and no chart says it's cleared"
+    with test_tabs {
+  play(() => {
+    team = red_and_green()
+    _ = add_chart(team.dee, "Spending", [team.cost, team.other])
+    for other in [green, 0x7F7F7F] { say(team.dee, blue, other, :distinct) }
+    say(team.ray, blue, 0x7F7F7F, :distinct)
+    tab = team.dee.open_tab("/colors/{team.cost}/propose")
+    tab.type("New shade", "#1F77B4")
+    if each(false, true) { tab.click("Propose it") }
+    expect tab.texts(css(".pair-group")) == ["Needs a second person (1)", "Already cleared (1)"]
+    expect tab.texts(css(".pair-list a")) == ["Cost and Revenue", "Cost and Other"]
+    expect tab.texts(css(".pair-list .standing")) == ["Needs a second person", "Cleared"]
+    expect tab.texts(css(".chart-card .badge")) == ["1 for a second person", "All cleared"]
+  })
+}
+
+test "a color's own shade needs no second person, even on the screen for trying shades" {
+  play(() => {
+    team = red_and_green()
+    say(team.dee, red, green, :distinct)
+    expect team.dee.send(Server.proposing.preview(team.cost, red)).pairs[0].standing == :cleared
   })
 }
 

@@ -73,7 +73,8 @@ class Register:
     def tally(self, pairs):
         said = [set(self.verdicts[pair].values()) for pair in pairs]
         clashing = sum("alike" in verdicts for verdicts in said)
-        return {"cleared": said.count({"distinct"}), "unjudged": said.count(set()), "clashing": clashing}
+        cleared, unjudged = said.count({"distinct"}), said.count(set())
+        return {"cleared": cleared, "needs_second": 0, "unjudged": unjudged, "clashing": clashing}
 
 
 def fill(register, reviewers, rng):

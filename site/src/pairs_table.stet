@@ -7,8 +7,9 @@ import ./standings { StandingBadge, standing_label }
 
 pub view PairsTable() {
   live rows = Server.overview.pair_rows()
-  live standings =
-    Standing.all.map(it => FilterOption { value: it.name, label: standing_label(it) })
+  live standings = Standing.all
+    .filter(it => it != :needs_second)
+    .map(it => FilterOption { value: it.name, label: standing_label(it) })
   live columns = [
     data_table.column("names", "Pair"),
     data_table.column("standing", "Standing", filter: true, options: @standings),

@@ -5,7 +5,7 @@ import ../../share/shades { hex }
 import ../../src/proposals { ProposalCard, Status }
 import ../../src/register { Outcome }
 import ./layout { Empty, Shell }
-import ./standings { StandingBadge, TallyBadges }
+import ./standings { StandingBadge, TallyBadges, left_to_settle }
 import ./swatches { Patch }
 
 view ProposalsScreen() at "/proposals" in Shell {
@@ -17,7 +17,9 @@ view ProposalsScreen() at "/proposals" in Shell {
   <header>
     <hgroup>
       <h1>"Proposals"</h1>
-      <p>"A keeper can adopt a new shade once it's cleared against every color beside it."</p>
+      <p>
+        "A keeper can adopt a new shade once it's cleared against every color beside it, by someone other than its proposer."
+      </p>
     </hgroup>
   </header>
   if @open.is_empty() {
@@ -55,7 +57,7 @@ pub view ProposalList(cards: [ProposalCard]) {
 
 pub view StatusBadge(status: Status) {
   match status {
-    :open(tally) if tally.clashing + tally.unjudged == 0 => <StandingBadge
+    :open(tally) if left_to_settle(tally) == 0 => <StandingBadge
       standing={:cleared}
       label="Ready to adopt"
     />

@@ -4,13 +4,14 @@ import widgets/dialog
 import widgets/relative_time { RelativeTime }
 import ../../share/shades { hex }
 import ../../src/account
-import ../../src/pairs { Tally }
+import ../../src/pairs { Pair, Tally }
 import ../../src/proposals { Ending, ProposalPage }
 import ../../src/proposing
 import ./layout { Field, Shell }
 import ./pair_list { pair_address }
 import ./proposal_list { ProposalList, StatusBadge, outcome_label }
 import ./stakes { BeforeAndAfter, ChartsAtStake, PairsAtStake }
+import ./standings { left_to_settle }
 import ./swatches { PairPatch }
 
 view ProposalScreen(id: Text) at "/proposals/{id}" in Shell {
@@ -58,13 +59,13 @@ view Decision(proposal: ProposalPage, tally: Tally, may_keep: Bool) {
   live decision = calls.deciding_on(proposal.card.change)
   var is_declining = false
 
-  <p class="outlook" role="status">{outlook(tally)}</p>
+  <p class="outlook" role="status">{outlook(tally, proposal.surroundings?.pairs else [])}</p>
   for caution in proposal.cautions { <p class="alert warning">{caution}</p> }
   <div class="row">
     if may_keep {
       <button
         class="primary"
-        disabled={tally.clashing + tally.unjudged > 0}
+        disabled={left_to_settle(tally) > 0}
         on.click={await Server.proposing.adopt(@decision.seen, proposal.grounds)}
       >
         "Adopt this shade"
@@ -88,19 +89,23 @@ view Decision(proposal: ProposalPage, tally: Tally, may_keep: Bool) {
   }
 }
 
-fn outlook(tally: Tally) -> Text {
-  total = tally.cleared + tally.unjudged + tally.clashing
-  progress = "{tally.cleared} of {total.with_noun("pair", "pairs")} cleared."
+fn outlook(tally: Tally, pairs: [Pair]) -> Text {
+  total = tally.cleared + left_to_settle(tally)
   if total == 0 { return "A keeper can adopt it." }
+  var text = "{tally.cleared + tally.needs_second} of {total.with_noun("pair", "pairs")} cleared."
   if tally.clashing > 0 {
-    return "{progress} It can't be adopted while a pair is too alike."
+    text.add(" It can't be adopted while a pair is too alike.")
+  } else if tally.unjudged > 0 {
+    text.add(" It's waiting for reviewers.")
   }
 
-  if tally.unjudged > 0 {
-    "{progress} It's waiting for reviewers."
-  } else {
-    "{progress} A keeper can adopt it."
+  names = pairs.filter(it => it.standing is :needs_second).map(it => it.second.name)
+  if not names.is_empty() {
+    text.add(" It needs a second person for {names.join(", ")}.")
   }
+
+  if left_to_settle(tally) == 0 { text.add(" A keeper can adopt it.") }
+  text
 }
 
 view DeclineDialog(id: Text, on.close) {

@@ -20,6 +20,10 @@ pub view PairsAtStake(pairs: [Pair]) {
   }
   <PairGroup title="Too alike" pairs={pairs.filter(it => it.standing is :too_alike | :same_shade)}/>
   <PairGroup title="Needs fresh judgment" pairs={pairs.filter(it => it.standing is :unjudged)}/>
+  <PairGroup
+    title="Needs a second person"
+    pairs={pairs.filter(it => it.standing is :needs_second)}
+  />
   <PairGroup title="Already cleared" pairs={pairs.filter(it => it.standing is :cleared)}/>
 }
 

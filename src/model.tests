@@ -105,6 +105,26 @@ pub fn Model.grounds(self, proposal_id: Str) -> List<(Shade, Person)> {
     .flat_map(other => @said_of(shade, other.shade).map(it => (other.shade, it.who)))
 }
 
+// The objections that a proposal warns of, each with the neighbors that it bears on.
+pub fn Model.warnings(self, proposal_id: Str) -> List<(Judgment, List<Color>)> {
+  Proposal { color_id, shade, .. } = @proposal(proposal_id)
+  @judgments.filter(it => not it.can_tell).filter_map(objection => {
+    Judgment { who, a, b, .. } = objection
+    against = @neighbors(color_id).filter(other => {
+      [(a, b), (b, a)].any(((x, y)) => are_close(x, shade) and are_close(y, other.shade))
+        and @said_by(who, shade, other.shade) is none
+    })
+
+    if against.is_empty() { none } else { (objection, against) }
+  })
+}
+
+pub fn are_close(a: Shade, b: Shade) -> Bool {
+  [1, 3, 5].all(at => (channel(a, at) - channel(b, at)).abs() <= 16)
+}
+
+fn channel(shade: Shade, at: Int) -> Int { hex(shade)[at..at + 2].parse_digits(16) else never }
+
 // ## Steps
 
 pub fn Model.allows(self, who: Person, step: Step) -> Bool {

@@ -1,7 +1,9 @@
 import test_tabs { css }
 import server/scenarios { wait }
+import ../share/shades { hex }
 import ./helpers { green, propose, red, red_and_green, say, shade_of }
 import ./main { play }
+import ./proposals
 
 with scenarios
 
@@ -24,6 +26,31 @@ test "a proposal warns of an objection to a nearby pair, until the objector has 
     expect tabs.map(tab => tab.is_visible(rays_warning)) == [false, true, false]
     tabs[1].click("Adopt this shade")
     expect shade_of(team.ray, team.cost) == 0xE62728
+  })
+}
+
+test "a pair is nearby up to 16 away in each channel of each shade, whichever is the lower" {
+  play(() => {
+    team = red_and_green()
+    proposed = each(0x208080, 0xE08080)
+    id = propose(team.dee, team.cost, proposed)
+    for unit in [1, 0x100, 0x10000, 0x10101] {
+      for distance in [-17, -16, 16, 17] {
+        shift = unit * distance
+        for (a, b) in [
+          (proposed + shift, green),
+          (proposed, green + shift),
+          (proposed + shift, green - shift),
+        ] {
+          say(team.ray, a, b, :alike)
+          warnings = team.kim.send(Server.proposals.one(id)).cautions
+          expect warnings.size == if distance.abs() == 16 { 1 } else { 0 }
+          expect warnings.all(it => it.starts_with("ray can't tell {hex(a)} from {hex(b)},"))
+          say(team.ray, a, b, :distinct)
+          wait(1s)
+        }
+      }
+    }
   })
 }
 

@@ -93,6 +93,7 @@ fn is_as_seen(now: Model, seen: Model, who: Person, step: Step) -> Bool {
     :remove_color(id) => now.color(id) == seen.color(id)
     :adopt(id) => shade_change(now, id) == shade_change(seen, id)
       and seen.grounds(id).all(it => now.grounds(id).has(it))
+      and now.warnings(id).all(it => seen.warnings(id).any(shown => shown.0 == it.0))
       and Set.of(now.grounds(id).map(it => it.0)) == Set.of(seen.grounds(id).map(it => it.0))
     else => true
   }
@@ -109,12 +110,20 @@ expect orders_of(3).size == 6 and Set.of(orders_of(3)).size == 6
 
 // ## An adoption, against what would stop it
 
-type Obstacle = objection | taken_back | changed_mind | edited_chart | new_chart | neighbors_shade
+type Obstacle =
+  | objection
+  | nearby_objection
+  | taken_back
+  | changed_mind
+  | edited_chart
+  | new_chart
+  | neighbors_shade
 
 fn adoption_and(obstacle: Obstacle, ready: Ready) -> List<Move> {
   Ready { revenue, cost, margin, profit, to_navy, to_green, .. } = ready
   rival: Move = match obstacle {
     :objection => (:ray, :judge(orange, navy, false, ""))
+    :nearby_objection => (:ray, :judge(orange - 1, navy + 1, false, ""))
     :taken_back => (:sam, :take_back(navy, orange))
     :changed_mind => (:sam, :judge(navy, orange, false, ""))
     :edited_chart => (:dee, :edit_chart(profit, [revenue, cost, margin]))

@@ -4,7 +4,7 @@ import ../share/shades { Shade, hex }
 import ./charts { ChartCard }
 import ./history
 import ./judging { Opinion }
-import ./model { Chart, Color, Model, Person, Proposal }
+import ./model { Chart, Color, Judgment, Model, Person, Proposal, are_close }
 import ./overview { ColorCard, Overview, PairRow }
 import ./pairs { Pair, Tally }
 import ./palette
@@ -132,7 +132,7 @@ fn check_proposals(team: Players, model: Model, who: Person) {
     expect page.card.status
       == :open(tally(model, beside(proposed, neighbors), proposer: proposal.author))
     expect page.may_withdraw == (proposal.author == who)
-    expect page.cautions == cautions(model, proposal)
+    expect page.cautions.sorted() == cautions(model, proposal).sorted()
     expect Set.of(page.grounds) == Set.of(team.grounds(model, proposal.id))
     expect page.nearby.sorted_by(card => card.change.id) == cards.reversed().filter(
       card => card.status is :open(_) and neighbors.any(it => it.id == card.change.color.id)
@@ -151,6 +151,14 @@ fn cautions(model: Model, proposal: Proposal) -> List<Text> {
     if not judges.any(it => model.visions.get(it) == some((:deutan, true))) {
       unseen.push(other.name)
     }
+  }
+
+  for (Judgment { who, a, b, .. }, against) in model.warnings(proposal.id) {
+    (lower, higher) = ordered(a, b)
+    (own, other) = if are_close(lower, proposal.shade) { (lower, higher) } else { (higher, lower) }
+    objection = "{who.name} can't tell {hex(own)} from {hex(other)}"
+    names = against.map(it => it.name).join(", ")
+    found.push("{objection}, and hasn't judged this similar shade against {names}.")
   }
 
   if unseen.size > 0 {

@@ -28,7 +28,7 @@ fn try_step(edit rng: Rng, model: Model) -> (Person, Step)? {
   series = rng.sample(color_ids, min(color_ids.size, rng.between(2, 3)))
   open = model.open_proposals()
   (can_tell, note) = (rng.chance(0.8), if rng.chance(0.3) { "Olive" } else { "" })
-  match rng.below(28) {
+  match rng.below(29) {
     0..=2 => (dee, :add_color(name, a))
     3 => (dee, :rename(try rng.choice(color_ids), name))
     4 => (dee, :remove_color(try rng.choice(color_ids)))
@@ -55,8 +55,26 @@ fn try_step(edit rng: Rng, model: Model) -> (Person, Step)? {
     25 => (dee, :withdraw((try rng.choice(model.proposals)).id))
     26 => (kim, :decline((try rng.choice(model.proposals)).id))
     27 => (anyone, :set_vision(try rng.choice([Vision.typical, Vision.deutan]), rng.chance(0.7)))
+    28 => {
+      proposal = try rng.choice(open)
+      neighbor = try rng.choice(model.neighbors(proposal.color_id))
+      (
+        anyone,
+        :judge(
+          try nudged(edit rng, proposal.shade),
+          try nudged(edit rng, neighbor.shade),
+          false,
+          note,
+        ),
+      )
+    }
     else => none
   }
+}
+
+// Moves one of a shade's channels to about the edge of what counts as nearby.
+fn nudged(edit rng: Rng, shade: Shade) -> Shade? {
+  Shade.of(shade + try rng.choice([-17, -16, 0, 1, 16, 17]) * try rng.choice([1, 0x100, 0x10000]))
 }
 
 fn next_step(edit rng: Rng, model: Model) -> (Person, Step) {
@@ -84,10 +102,10 @@ test "the server takes and refuses the same steps as the model, and every query 
 }
 
 // Random steps could easily miss what matters most, and the test above would still pass.
-test "most walks adopt a shade beside a neighbor, and have an adoption refused" {
-  var adopting = 0, refusing = 0
+test "most walks adopt a shade beside a neighbor, have an adoption refused, and meet a warning" {
+  var adopting = 0, refusing = 0, warning = 0
   for seed in 0..100 {
-    var rng = random.new(seed), model = Model {}, was_refused = false
+    var rng = random.new(seed), model = Model {}, was_refused = false, was_warned = false
     for number in 0..walk_length {
       (who, step) = next_step(edit rng, model)
       if model.allows(who, step) {
@@ -95,11 +113,16 @@ test "most walks adopt a shade beside a neighbor, and have an adoption refused" 
       } else if step is :adopt(id) and who.may_keep and model.proposal(id).closing is none {
         was_refused = true
       }
+
+      if model.open_proposals().any(it => not model.warnings(it.id).is_empty()) {
+        was_warned = true
+      }
     }
 
     if model.proposals.any(it => it.closing?.cleared_by.is_empty() == false) { adopting += 1 }
     if was_refused { refusing += 1 }
+    if was_warned { warning += 1 }
   }
 
-  expect adopting > 50 and refusing > 50
+  expect adopting > 50 and refusing > 50 and warning > 50
 }

@@ -44,7 +44,8 @@ Each role may do all that the ones before it may.
 - A color can't be removed while a chart or an open proposal uses it. Judgments and closed proposals outlive it.
 - A pair that only its proposer has cleared "needs a second person" on that proposal and its charts at stake, and is cleared everywhere else. Trying a shade shows what it would need if I proposed it.
 - A color that's in no chart has no pairs, so a keeper can adopt a shade for it at once.
-- An adoption is refused if a judgment that the keeper's screen showed has gone, or the shades beside it have changed, even if it's still cleared. They can look, and press again.
+- A proposal warns once of each objection to a nearby pair, naming the objector and those two shades, until that person has judged the exact pair. README.md says what's nearby. That doesn't stop its adoption.
+- An adoption is refused if a judgment that the keeper's screen showed has gone, the shades beside it have changed, or that screen lacked such a warning, even if it's still cleared. They can look, and press again.
 - An answer is refused if my verdict on that pair has changed since its screen was drawn, even if it has changed back.
 - An objection that comes after an adoption doesn't undo it. The pair and its charts are shown as too alike.
 - My queue has each pair that's in use or proposed and that I haven't judged, even if others have. Proposals' pairs come first, and those already too alike come last. It doesn't show what others said.

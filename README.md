@@ -6,6 +6,8 @@ A team's register of chart colors. Designers enter named colors and the charts t
 
 Open http://127.0.0.1:8081 and sign in as that admin. Under People, in your menu, invite your team or let in those who have joined. Mail is printed until you set up a relay. That command and the tests need Node 22.15 or later. Some tests also need Chromium, and three scripts need Python 3.9.
 
+A proposal also warns of each objection to a nearby pair. A pair is nearby if one of its shades is within 16 of the proposed shade, and the other is within 16 of the neighbor's, in each of red, green and blue (0 to 255). An objection that's further away gets no warning.
+
 NOTES.md has the rules, the roles and the open questions. To read the code, start with src/register.stet for the data, src/clearing.stet for when a pair is cleared, and src/state.stet and src/rules.stet for what every change has to follow. The screens are in site/src/.
 
 ## What's proved

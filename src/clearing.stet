@@ -157,7 +157,7 @@ pub spec fn verdict_of(register: Register, a: Shade, b: Shade, reviewer_id: Text
   register.judgments.row((min(a, b), max(a, b), reviewer_id))?.verdict
 }
 
-spec fn share_a_chart(register: Register, color_id: Str, other_id: Str) -> Bool {
+pub spec fn share_a_chart(register: Register, color_id: Str, other_id: Str) -> Bool {
   other_id != color_id and register.colors.row(other_id) is not none and any id: Text {
     lists(register, id, color_id) and lists(register, id, other_id)
   }

@@ -10,7 +10,7 @@ import ./palette { Label }
 import ./people { invited }
 import ./proposals { Ground, ShadeChange }
 import ./proposing
-import ./register { Verdict }
+import ./register { JudgmentKey, Verdict }
 import ./visions { VisionChoice }
 
 pub data Players { clients: List<TestClient>, ids: List<Text> }
@@ -64,8 +64,13 @@ pub fn Players.post(self, who: Person, step: Step, seen: Model) -> Reply {
     :propose(id, shade) => client.post_call(Server.proposing.propose(id, shade, ""))
     :withdraw(id) => client.post_call(Server.proposing.withdraw(id))
     :decline(id) => client.post_call(Server.proposing.decline(id, ""))
-    :adopt(id) =>
-      client.post_call(Server.proposing.adopt(Seen.of(shade_change(seen, id)), @grounds(seen, id)))
+    :adopt(id) => client.post_call(
+      Server.proposing.adopt(
+        Seen.of(shade_change(seen, id)),
+        @grounds(seen, id),
+        @objections(seen, id),
+      )
+    )
     :set_vision(kind, is_shared) => {
       change = Edit.of(vision_choice(seen, who), VisionChoice { kind, is_shared })
       client.post_call(Server.visions.choose(change))
@@ -104,6 +109,10 @@ pub fn shade_change(seen: Model, id: Str) -> ShadeChange {
 
 pub fn Players.grounds(self, seen: Model, id: Str) -> List<Ground> {
   seen.grounds(id).map(((neighbor, who)) => Ground { neighbor, reviewer_id: @ids[Int(who)] })
+}
+
+pub fn Players.objections(self, seen: Model, id: Str) -> List<JudgmentKey> {
+  seen.warnings(id).map(((it, _)) => (min(it.a, it.b), max(it.a, it.b), @ids[Int(it.who)]))
 }
 
 pub fn vision_choice(seen: Model, who: Person) -> VisionChoice {

@@ -5,8 +5,9 @@ import server/backend { User }
 import ../share/shades { Shade }
 import ./account
 import ./clearing
+import ./objections
 import ./pairs { Pair, Swatch, Tally }
-import ./register { Outcome, Proposal, Register }
+import ./register { JudgmentKey, Outcome, Proposal, Register }
 import ./state { Names, State }
 import ./surroundings { Surroundings }
 
@@ -32,11 +33,13 @@ pub data ClearedNeighbor { name: Text, shade: Shade, reviewers: List<Text> }
 pub data ProposalPage {
   card: ProposalCard,
 
-  // These are for an open proposal. `nearby` has the open proposals for its neighbors.
+  // These are for an open proposal. `nearby` has the open proposals for its neighbors, and
+  // `objections` has those that `cautions` warns of.
   surroundings: Surroundings? = none,
   nearby: List<ProposalCard> = [],
   cautions: List<Text> = [],
   grounds: List<Ground> = [],
+  objections: List<JudgmentKey> = [],
   may_withdraw: Bool = false,
 
   // This is for one that was adopted.
@@ -76,12 +79,15 @@ export query one(user: User, db: State, id: Text) -> ProposalPage {
   proposed = Swatch { ..card.change.color, shade: proposal.shade }
   around = surroundings.around(db, user, proposed, proposal.author_id)
   for_neighbors = around.pairs.flat_map(pair => cards_for(db.names, register, pair.second.id))
+  objected = objections.near(register, proposal)
   ProposalPage {
     card,
     surroundings: around,
     nearby: for_neighbors.filter(other => other.status is :open(_)),
-    cautions: cautions_about(around.pairs),
+    cautions: objections.warnings(db.names, register, proposal, objected)
+      + cautions_about(around.pairs),
     grounds: grounds_of(register, proposal),
+    objections: objected,
     may_withdraw: state.may_withdraw(user.id, proposal),
   }
 }

@@ -4,10 +4,11 @@ import server/backend { Tx, User }
 import ../share/shades { Shade, hex }
 import ./clearing
 import ./history
+import ./objections
 import ./pairs { Swatch }
 import ./palette
 import ./proposals { Ground, ShadeChange }
-import ./register { Clearance, Closing, Color, Outcome, Proposal, Register, Remark }
+import ./register { Clearance, Closing, Color, JudgmentKey, Outcome, Proposal, Register, Remark }
 import ./roles { Role }
 import ./rules
 import ./state { State }
@@ -68,8 +69,15 @@ export mutation decline(edit db: State, edit tx: Tx, id: Text, note: Remark) {
 }
 
 // The neighbors and the judgments are read in this transaction, whatever the keeper's screen said.
-// `grounds` are the judgments that it did show, which their decision rests on.
-export mutation adopt(edit db: State, edit tx: Tx, seen: Seen<ShadeChange>, grounds: List<Ground>) {
+// `grounds` are the judgments that it did show, which their decision rests on, and `warned_of`
+// are the objections to nearby pairs that it showed.
+export mutation adopt(
+  edit db: State,
+  edit tx: Tx,
+  seen: Seen<ShadeChange>,
+  grounds: List<Ground>,
+  warned_of: List<JudgmentKey>,
+) {
   spec shown = seen.value
   spec before = (old db).saved()
 
@@ -87,11 +95,19 @@ export mutation adopt(edit db: State, edit tx: Tx, seen: Seen<ShadeChange>, grou
     }
   }
 
+  // They were warned of every objection to a nearby pair.
+  claim if succeeds and before.proposals.row(shown.id) is some(adopted) {
+    every key: JudgmentKey {
+      if objections.is_due(before, adopted, key) { warned_of.has(key) }
+    }
+  }
+
   // If it's ready and their screen is up to date, they're never refused.
   claim if tx.role >= Role.keeper.rank()
       and before.proposals.row(shown.id) is some(open)
       and (open.is_open() and shown == proposals.change_of(before, shown.id, open))
       and grounds == proposals.grounds_of(before, open)
+      and warned_of == objections.near(before, open)
       and clearing.is_ready(before, open) {
     succeeds
   }
@@ -105,6 +121,11 @@ export mutation adopt(edit db: State, edit tx: Tx, seen: Seen<ShadeChange>, grou
 
   if not still_hold(grounds, proposals.grounds_of(register, proposal)) {
     fail calls.invalid("Its pairs or their judgments have just changed. Look at them again.")
+  }
+
+  known = Set.of(warned_of)
+  if not objections.near(register, proposal).all(key => known.has(key)) {
+    fail calls.invalid("It has a new warning about a similar pair. Look at it again.")
   }
 
   color = palette.find(register, color_id)

@@ -115,7 +115,9 @@ test "of two neighbors' shades that are adopted at once, the second needs a fres
     if is_swapped { pages.reverse() }
     simulate(only: [], () => {
       replies = tasks.map_index(2, i => {
-        team.kim.post_call(Server.proposing.adopt(Seen.of(pages[i].card.change), pages[i].grounds))
+        team.kim.post_call(
+          Server.proposing.adopt(Seen.of(pages[i].card.change), pages[i].grounds, [])
+        )
       })
 
       expect replies.count(reply => reply.status() == 200) == 1
@@ -131,7 +133,7 @@ test "a color with no neighbors needs no judgment, but a keeper has to see what 
     (first, rival) = (propose(team.dee, spare, navy), propose(team.dee, spare, green))
     stale = Seen.of(team.kim.send(Server.proposals.one(rival)).card.change)
     adopt(team.kim, first)
-    expect team.kim.send(Server.proposing.adopt(stale, [])) fails e
+    expect team.kim.send(Server.proposing.adopt(stale, [], [])) fails e
       and e.code == "changed_elsewhere"
     adopt(team.kim, rival)
     expect shade_of(team.ray, spare) == green
@@ -144,7 +146,7 @@ test "an adoption is saved whole and once, even if the server crashes or its dis
     id = propose(team.dee, team.revenue, navy)
     say(team.ray, navy, orange, :distinct)
     page = team.kim.send(Server.proposals.one(id))
-    adoption = Server.proposing.adopt(Seen.of(page.card.change), page.grounds)
+    adoption = Server.proposing.adopt(Seen.of(page.card.change), page.grounds, [])
     same_call = team.kim.with_header("idempotency-key", "adoption")
     _ = simulate(() => same_call.post_call(adoption))
     same_call.send(adoption)

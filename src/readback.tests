@@ -134,6 +134,7 @@ fn check_proposals(team: Players, model: Model, who: Person) {
     expect page.may_withdraw == (proposal.author == who)
     expect page.cautions.sorted() == cautions(model, proposal).sorted()
     expect Set.of(page.grounds) == Set.of(team.grounds(model, proposal.id))
+    expect page.objections == team.objections(model, proposal.id).sorted()
     expect page.nearby.sorted_by(card => card.change.id) == cards.reversed().filter(
       card => card.status is :open(_) and neighbors.any(it => it.id == card.change.color.id)
     )

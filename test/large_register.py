@@ -61,8 +61,8 @@ class Register:
         return timed(self.admin, "proposals/one", id=proposal_id)
 
     def adopt(self, change):
-        grounds = self.admin.call("proposals/one", id=change["id"])["grounds"]
-        timed(self.admin, "proposing/adopt", seen=change, grounds=grounds)
+        page = self.admin.call("proposals/one", id=change["id"])
+        timed(self.admin, "proposing/adopt", seen=change, grounds=page["grounds"], warned_of=page["objections"])
         old, new = change["color"]["shade"], change["shade"]
         self.ids[new] = self.ids.pop(old)
         self.charts = {key: [new if it == old else it for it in chart] for key, chart in self.charts.items()}
@@ -146,9 +146,9 @@ def race_objections(register, ray, sam):
             proposal_id = admin.call("proposing/propose", color_id=register.ids[shade], shade=new_shade, reason="")
             register.judge(ray, fixed, new_shade, "distinct")
             page = admin.call("proposals/one", id=proposal_id)
-            change, grounds = page["card"]["change"], page["grounds"]
+            shown = {"seen": page["card"]["change"], "grounds": page["grounds"], "warned_of": page["objections"]}
             calls = [
-                lambda: is_refused(lambda: admin.call("proposing/adopt", seen=change, grounds=grounds)),
+                lambda: is_refused(lambda: admin.call("proposing/adopt", **shown)),
                 lambda: register.judge(sam, fixed, new_shade, "alike"),
             ]
             was_refused = any(list(pool.map(lambda call: call(), calls[:: 1 if new_shade % 2 else -1])))

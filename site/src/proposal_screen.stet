@@ -66,7 +66,9 @@ view Decision(proposal: ProposalPage, tally: Tally, may_keep: Bool) {
       <button
         class="primary"
         disabled={left_to_settle(tally) > 0}
-        on.click={await Server.proposing.adopt(@decision.seen, proposal.grounds)}
+        on.click={
+          await Server.proposing.adopt(@decision.seen, proposal.grounds, proposal.objections)
+        }
       >
         "Adopt this shade"
       </button>

@@ -1,0 +1,82 @@
+// Objections to pairs that are nearly a proposal's own. They don't count against it, since a
+// judgment is about exact shades, but a keeper has to have seen them.
+import ../share/shades { Shade, hex }
+import ./account
+import ./clearing
+import ./pairs { Swatch }
+import ./register { JudgmentKey, Proposal, Register, judgment_key }
+import ./state { Names }
+
+const max_distance = 16
+
+fn is_near(a: Int, b: Int) -> Bool {
+  (a / 0x10000 - b / 0x10000).abs() <= max_distance
+    and (a / 0x100 % 0x100 - b / 0x100 % 0x100).abs() <= max_distance
+    and (a % 0x100 - b % 0x100).abs() <= max_distance
+}
+
+pub proof fn nearness_goes_by_channel(r1: u8, g1: u8, b1: u8, r2: u8, g2: u8, b2: u8) {
+  claim is_near(Int(r1) * 0x10000 + Int(g1) * 0x100 + b1, Int(r2) * 0x10000 + Int(g2) * 0x100 + b2)
+    == (-16 <= Int(r1) - r2 <= 16 and -16 <= Int(g1) - g2 <= 16 and -16 <= Int(b1) - b2 <= 16)
+}
+
+// The objections that a proposal warns of.
+pub fn near(register: Register, proposal: Proposal) -> List<JudgmentKey> {
+  claim every key: JudgmentKey { result.has(key) == is_due(register, proposal, key) }
+
+  neighbors = neighbors_of(register, proposal)
+  register.judgments.all().keys().filter(key => {
+    (is_near(key.0, proposal.shade) or is_near(key.1, proposal.shade))
+      and register.judgments.get(key)?.verdict == :alike
+      and neighbors.any(it => bears_on(register, key, proposal.shade, it.shade))
+  })
+}
+
+pub spec fn is_due(register: Register, proposal: Proposal, key: JudgmentKey) -> Bool {
+  register.judgments.row(key)?.verdict == :alike and any id: Text {
+    clearing.share_a_chart(register, proposal.color_id, id)
+      and register.colors.row(id) is some(other)
+      and ((is_near(key.0, proposal.shade) and is_near(key.1, other.shade))
+        or (is_near(key.1, proposal.shade) and is_near(key.0, other.shade)))
+      and clearing.verdict_of(register, proposal.shade, other.shade, key.2) is none
+  }
+}
+
+fn neighbors_of(register: Register, proposal: Proposal) -> List<Swatch> {
+  claim every id: Text {
+    if clearing.share_a_chart(register, proposal.color_id, id) {
+      result.any(it => register.colors.row(id)?.shade == it.shade)
+    }
+  }
+
+  claim every neighbor in result {
+    clearing.share_a_chart(register, proposal.color_id, neighbor.id)
+      and register.colors.row(neighbor.id)?.shade == neighbor.shade
+  }
+
+  clearing.neighbors_of(register, proposal.color_id).map(id => pairs.swatch_of(register, id))
+}
+
+// Whether a judgment is of a pair near this one, by someone who hasn't judged this one.
+fn bears_on(register: Register, key: JudgmentKey, shade: Shade, neighbor: Shade) -> Bool {
+  (a, b, reviewer_id) = key
+  ((is_near(a, shade) and is_near(b, neighbor)) or (is_near(b, shade) and is_near(a, neighbor)))
+    and not register.judgments.has(judgment_key(shade, neighbor, reviewer_id))
+}
+
+pub fn warnings(
+  names: Names,
+  register: Register,
+  proposal: Proposal,
+  keys: [JudgmentKey],
+) -> List<Text> {
+  neighbors = neighbors_of(register, proposal)
+  keys.map(key => {
+    (a, b, reviewer_id) = key
+    (own, other) = if is_near(a, proposal.shade) { (a, b) } else { (b, a) }
+    objection = "{account.name_of(names, reviewer_id)} can't tell {hex(own)} from {hex(other)}"
+    against = neighbors.filter(it => bears_on(register, key, proposal.shade, it.shade))
+    color_names = against.map(it => it.name).join(", ")
+    "{objection}, and hasn't judged this similar shade against {color_names}."
+  })
+}

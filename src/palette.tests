@@ -1,7 +1,7 @@
 import test_tabs { css, role }
-import server/scenarios { becomes_true }
+import server/scenarios { TestClient, becomes_true, kill, start }
 import ./helpers {
-  add_chart, add_color, adopt, blue, designer, finance, navy, orange, propose, say,
+  add_chart, add_color, adopt, blue, designer, finance, navy, orange, propose, red_and_green, say,
 }
 import ./main { play }
 import ./screens { patches }
@@ -80,6 +80,46 @@ test "renaming a color keeps its judgments" with test_tabs {
     tab.type("Name", "Income")
     tab.click("Save")
     expect tab.is_visible("Income and Cost") and tab.is_visible("Too alike")
+  })
+}
+
+fn rename(person: TestClient, id: Str, name: Name) {
+  was = person.send(Server.palette.one(id)).label
+  _ = person.send(Server.palette.relabel(id, Edit.of(was, Label { ..was, name })))
+}
+
+const once_cost = "Old cost used to have that name. Only a keeper can give it to another color."
+
+test "only a keeper gives a color's old name to another, even after a restart" with test_tabs {
+  play(() => {
+    team = red_and_green()
+    rename(team.dee, team.cost, "Old cost")
+    kill()
+    start([])
+    expect add_color(team.dee, "Cost", navy) fails e and e.message == once_cost
+    tab = team.dee.open_tab("/colors/{team.other}")
+    tab.click("Edit")
+    tab.type("Name", "cost")
+    tab.click("Save")
+    expect tab.is_visible(once_cost)
+
+    (person, id) = if each(true, false) { (team.dee, team.cost) } else { (team.kim, team.other) }
+    rename(person, id, "Cost")
+
+    // A designer can still say what it stands for.
+    was = Label { name: "Cost", usage: "" }
+    _ = team.dee.send(Server.palette.relabel(id, Edit.of(was, Label { ..was, usage: "Spent" })))
+  })
+}
+
+test "a color's old names are free once it has left the palette" {
+  play(() => {
+    team = red_and_green()
+    rename(team.dee, team.other, "Spare")
+    team.dee.send(
+      Server.palette.remove(Seen.of(team.dee.send(Server.palette.one(team.other)).swatch))
+    )
+    _ = add_color(team.dee, "Other", navy)
   })
 }
 

@@ -47,6 +47,7 @@ pub data Proposal {
 // Each list has its oldest item first.
 pub data Model {
   colors: List<Color> = [],
+  earlier_colors: List<Color> = [],  // as they were before each rename
   charts: List<Chart> = [],
   judgments: List<Judgment> = [],
   proposals: List<Proposal> = [],
@@ -129,8 +130,8 @@ fn channel(shade: Shade, at: Int) -> Int { hex(shade)[at..at + 2].parse_digits(1
 
 pub fn Model.allows(self, who: Person, step: Step) -> Bool {
   match step {
-    :add_color(name, _) => who.may_design and @is_free(name, "")
-    :rename(id, name) => who.may_design and @has_colors([id]) and @is_free(name, id)
+    :add_color(name, _) => who.may_design and @may_name(who, "", name)
+    :rename(id, name) => who.may_design and @has_colors([id]) and (name == @color(id).name or @may_name(who, id, name))
     :remove_color(id) => who.may_design and @has_colors([id]) and not @is_used(id)
     :add_chart(_, ids) => who.may_design and @has_colors(ids)
     :edit_chart(id, ids) => who.may_design and @charts.any(it => it.id == id) and @has_colors(ids)
@@ -153,8 +154,9 @@ pub fn Model.allows(self, who: Person, step: Step) -> Bool {
 
 fn Model.has_colors(self, ids: [Text]) -> Bool { ids.all(id => @colors.any(it => it.id == id)) }
 
-fn Model.is_free(self, name: Str, for_id: Str) -> Bool {
-  @colors.all(it => it.id == for_id or it.name.lower_ascii() != name.lower_ascii())
+fn Model.may_name(self, who: Person, id: Str, name: Str) -> Bool {
+  earlier = @earlier_colors.filter(it => not who.may_keep and @has_colors([it.id]))
+  (@colors + earlier).all(it => it.id == id or it.name.lower_ascii() != name.lower_ascii())
 }
 
 // Takes a step that's allowed. `new_id` is for whatever it adds.
@@ -166,6 +168,7 @@ pub fn Model.apply(edit self, who: Person, step: Step, new_id: Str) {
     }
     :rename(id, name) => {
       was = @color(id)
+      @earlier_colors.push(was)
       for edit color in @colors {
         if color.id == id { color.name = name }
       }

@@ -202,6 +202,15 @@ test "two designers can't both take a name, or both propose a shade" (timing: Ti
   expect accepted[0] != accepted[1] and accepted[2] != accepted[3]
 }
 
+test "a designer can't catch a name just as it's given up" (timing: Timing) {
+  accepted = race(timing, it => [
+    (:kim, :rename(it.cost, "Old cost")),
+    (:dee, :rename(it.spare, "Cost")),
+    (:dee, :add_color("COST", 2)),
+  ])
+  expect accepted == [true, false, false]
+}
+
 test "reviewers don't get in each other's way, but one's own two windows do" (timing: Timing) {
   accepted = race(timing, _ => [
     (:ray, :judge(blue, orange, false, "")),

@@ -87,6 +87,9 @@ pub EventIndexes is store.Indexes<Text, Event> {
 
 pub data Register {
   colors: store.Table<Text, Color, store.InMemory, ColorIndexes> = store.Table(),
+
+  // The names that the palette's colors have given up, by the color's id and `naming.key`.
+  former_names: store.Table<(Text, Text), Name> = store.Table(),
   charts: store.Table<Text, Chart> = store.Table(),
   proposals: store.Table<Text, Proposal, store.InMemory, ProposalIndexes> = store.Table(),
   judgments: store.Table<JudgmentKey, Judgment> = store.Table(),

@@ -1,4 +1,5 @@
 // What each rule in `State.rules` means. These compare the register before a change and after it.
+import ../share/naming
 import ../share/shades { Shade }
 import ./clearing
 import ./register { Clearance, Proposal, Register }
@@ -25,6 +26,29 @@ pub fn designs_as_designer(before: Register, after: Register, rank: Int) -> Bool
   is_designer = rank >= Role.designer.rank()
   after.colors.all_changes(before.colors, (_, _, _) => is_designer)
     and after.charts.all_changes(before.charts, (_, _, _) => is_designer)
+}
+
+// Dashboards go by names, so passing one to another color would repaint them.
+pub fn only_keepers_pass_names(before: Register, after: Register, rank: Int) -> Bool {
+  after.colors.all_changes(before.colors, (id, was, row) => {
+    color = row else return true
+    if was?.name == color.name or rank >= Role.keeper.rank() { return true }
+    key = naming.key(color.name)
+    after.colors.all().to_list().all(((other_id, other)) => {
+      other_id == id or (naming.key(other.name) != key and not after.former_names.has((other_id, key)))
+    })
+  })
+}
+
+pub fn remembers_names(before: Register, after: Register) -> Bool {
+  after.colors.all_changes(before.colors, (id, old_row, new_row) => {
+    (some(was), some(color)) = (old_row, new_row) else return true
+    color.name == was.name or after.former_names.has((id, naming.key(was.name)))
+  })
+    and after.former_names.all_changes(
+      before.former_names,
+      (key, _, name) => name is not none or not after.colors.has(key.0),
+    )
 }
 
 // This looks at the neighbors after the change, so two shades can't be adopted past each other.

@@ -82,6 +82,18 @@ pub State is saved_state.Stored {
     )
     proved require kept_design
 
+    kept_names = tx.keeps_rule(
+      "only a keeper gives a color a name that another in the palette has had",
+      rules.only_keepers_pass_names(before.register, register, tx.role),
+    )
+    proved require kept_names
+
+    kept_former_names = tx.keeps_rule(
+      "a color's former names are kept while it's in the palette",
+      rules.remembers_names(before.register, register),
+    )
+    proved require kept_former_names
+
     kept_proposals = tx.keeps_rule(
       "a proposal is closed once, by a keeper or its author, and is never edited",
       rules.closes_proposals_once(before.register, register, tx.user_id, tx.role),

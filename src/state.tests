@@ -1,9 +1,10 @@
 // These tests break each rule on purpose. The mutations never do, so nothing else would notice if
 // one were weakened. Each names the rule that it expects, so that another can't stand in for it.
+import ../share/naming
 import ../share/shades { Shade }
 import ./helpers { blue, green, navy, orange }
 import ./register {
-  Chart, Clearance, Closing, Color, ColorIds, Event, Judgment, Outcome, Verdict, judgment_key,
+  Chart, Clearance, Closing, Color, ColorIds, Event, Judgment, Name, Outcome, Verdict, judgment_key,
 }
 
 // Revenue and Cost share a chart, and Spare is in none. Ray can't tell green from orange. Dee has
@@ -72,6 +73,8 @@ const allowed = "allowed"
 const own_judgments = "only a teammate judges, and only in their own name"
 const in_order = "a judgment is filed under its lower shade, its higher one and its reviewer"
 const designers_only = "only a designer changes colors and charts"
+const unpassed = "only a keeper gives a color a name that another in the palette has had"
+const remembered = "a color's former names are kept while it's in the palette"
 const closed_once = "a proposal is closed once, by a keeper or its author, and is never edited"
 const by_adoption = "a shade changes only by adopting an open proposal for it"
 const fitting = "a new shade is cleared against every neighbor"
@@ -161,6 +164,46 @@ test "only a designer adds a color" {
   margin = Color { name: "Margin", usage: "", shade: green }
   expect ruling("dee", :designer, db => db.register.colors.put("margin", margin)) == allowed
   expect ruling("dee", :reviewer, db => db.register.colors.put("margin", margin)) == designers_only
+}
+
+fn force_rename(edit register: Register, id: Str, name: Name) {
+  was = register.colors.get(id) else never
+  register.former_names.put((id, naming.key(was.name)), was.name)
+  register.colors.put(id, Color { ..was, name })
+}
+
+test "only a keeper passes a name from one color to another, in one change or in two" {
+  (role, expected) = each((Role.designer, unpassed), (Role.keeper, allowed), (Role.admin, allowed))
+  var renamed = sample()
+  force_rename(edit renamed.register, "cost", "Old cost")
+  names: List<Name> = ["COST", "Old-cost"]
+  for name in names {
+    new_color = Color { name, usage: "", shade: green }
+    expect ruling_on(renamed, "dee", role, db => db.register.colors.put("new", new_color))
+      == expected
+    expect ruling_on(renamed, "dee", role, db => force_rename(edit db.register, "spare", name))
+      == expected
+  }
+
+  expect ruling("dee", role, db => {
+    force_rename(edit db.register, "cost", "Old cost")
+    force_rename(edit db.register, "spare", "Cost")
+  }) == expected
+
+  expect ruling_on(renamed, "dee", role, db => force_rename(edit db.register, "cost", "Cost"))
+    == allowed
+}
+
+test "a name that's given up isn't forgotten until its color goes" {
+  spend = Color { name: "Spend", usage: "", shade: orange }
+  expect ruling("ada", :admin, db => db.register.colors.put("cost", spend)) == remembered
+  var renamed = sample()
+  force_rename(edit renamed.register, "spare", "Extra")
+  (is_removed, expected) = each((false, remembered), (true, allowed))
+  expect ruling_on(renamed, "ada", :admin, db => {
+    db.register.former_names.remove(("spare", "spare"))
+    if is_removed { db.register.colors.remove("spare") }
+  }) == expected
 }
 
 test "only a designer changes a chart, and its colors have to exist" {
@@ -444,7 +487,7 @@ fn Deed.do_as_ray(self, edit register: Register) {
     :reverse_it => put_judgment(edit register, "ray", green, orange, :distinct)
     :take_back => register.judgments.remove(judgment_key(green, orange, "ray"))
     :add => register.colors.put("margin", Color { name: "Margin", usage: "", shade: green })
-    :rename => register.colors.put("cost", Color { name: "Spend", usage: "", shade: orange })
+    :rename => force_rename(edit register, "cost", "Spend")
     :remove => register.colors.remove("spare")
     :propose =>
       register.proposals.put("new", Proposal { ..dees_proposal("cost", green), author_id: "ray" })

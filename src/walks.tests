@@ -21,6 +21,7 @@ fn try_step(edit rng: Rng, model: Model) -> (Person, Step)? {
   anyone = try rng.choice(Person.all)
   is_careless = rng.chance(0.15)
   (dee, kim) = if is_careless { (anyone, anyone) } else { (Person.dee, Person.kim) }
+  either = try rng.choice([dee, kim])
   (a, b) = (try rng.choice(some_shades), try rng.choice(some_shades))
   name = try rng.choice(names)
   color_ids = model.colors.map(it => it.id)
@@ -28,9 +29,9 @@ fn try_step(edit rng: Rng, model: Model) -> (Person, Step)? {
   series = rng.sample(color_ids, min(color_ids.size, rng.between(2, 3)))
   open = model.open_proposals()
   (can_tell, note) = (rng.chance(0.8), if rng.chance(0.3) { "Olive" } else { "" })
-  match rng.below(29) {
-    0..=2 => (dee, :add_color(name, a))
-    3 => (dee, :rename(try rng.choice(color_ids), name))
+  match rng.below(31) {
+    0..=2 => (either, :add_color(name, a))
+    3 | 29 | 30 => (either, :rename(try rng.choice(color_ids), name))
     4 => (dee, :remove_color(try rng.choice(color_ids)))
     5 | 6 if series.size > 1 and chart_ids.size < 3 =>
       (dee, :add_chart("{name} {model.history.size}", series))
@@ -45,7 +46,7 @@ fn try_step(edit rng: Rng, model: Model) -> (Person, Step)? {
       said = try rng.choice(model.judgments)
       (if is_careless { anyone } else { said.who }, :take_back(said.b, said.a))
     }
-    14..=16 => (try rng.choice([dee, kim]), :propose(try rng.choice(color_ids), a))
+    14..=16 => (either, :propose(try rng.choice(color_ids), a))
     17..=21 => {
       proposal = try rng.choice(open)
       neighbor = try rng.choice(model.neighbors(proposal.color_id))

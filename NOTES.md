@@ -1,7 +1,6 @@
 # Notes
 
 ## Open questions for the owner
-- **Should a designer be able to get round a keeper?** A chart isn't refused for uncleared pairs, because the register has to describe dashboards as they are. So a designer can take a color out of a chart and put it back after an adoption, and the keeper sees no sign of that. They can also put a new color in its place. The chart then shows its uncleared pairs. Or they can give a color's name to another, which changes that name's shade in the export while every chart still looks cleared. Only the history shows who did it. The alternative is to have a keeper approve renames, and edits that add or drop an uncleared pair.
 - **May two people have the same name?** Today anyone can take a teammate's name at any time, and every screen and the whole history then show their judgments under it. Only the true teammate can tell. The alternative is to have a keeper approve each name, or to show something unique beside it, such as the email address that's now private.
 - **Should a judgment outlive its author's account?** Today it does, since otherwise disabling someone would overrule them. The way past an objection is another shade. A leaver's word also still clears a pair, and they can no longer stop sharing their color vision. The alternative is to keep only their objections, and to hide their color vision.
 - **Should there be a limit on how much one account saves?** Today there's none. A reviewer's script can add about 1,000 judgments a second, of any shades, and their history is kept in memory for good. Anyone who joins can save their own name as fast, and each save has every open page's queries run again. Disabling the account stops it. The alternative is `calls_per_tenant_per_second` in src/routes.stet, and joining only by invitation.
@@ -15,13 +14,14 @@
 6. A proposal's color and shade never change, and one that's closed stays as it was closed.
 7. Only a keeper adopts or declines a proposal, and only its author withdraws it.
 8. Only designers enter colors and charts and propose shades, and only teammates judge.
-9. A chart never lists a color that isn't in the palette.
-10. Someone who hasn't been let in sees nothing of the register.
-11. Nobody sees what I've said about my color vision unless I choose to share it.
-12. The history is never rewritten. Every change to the register, except to a judgment's note, adds an entry under the account that made it. It's shown with that account's name as it is now.
-13. A proposal that's recorded as adopted was cleared and took effect, and its record of who cleared it is true.
-14. An objection is always shown as one, whichever shade is named first.
-15. An answer counts for the very pair that was drawn, and that's drawn in its exact shades, on white.
+9. A designer can't pass a name from one color in the palette to another.
+10. A chart never lists a color that isn't in the palette.
+11. Someone who hasn't been let in sees nothing of the register.
+12. Nobody sees what I've said about my color vision unless I choose to share it.
+13. The history is never rewritten. Every change to the register, except to a judgment's note, adds an entry under the account that made it. It's shown with that account's name as it is now.
+14. A proposal that's recorded as adopted was cleared and took effect, and its record of who cleared it is true.
+15. An objection is always shown as one, whichever shade is named first.
+16. An answer counts for the very pair that was drawn, and that's drawn in its exact shades, on white.
 
 Each role may do all that the ones before it may.
 
@@ -30,7 +30,7 @@ Each role may do all that the ones before it may.
 | Waiting | Their own account | Change their own name, password and color vision |
 | Reviewer | The whole register, with who judged what | Judge pairs, and change or take back their own judgments |
 | Designer | The same | Enter colors and charts, propose shades, and withdraw their own proposals |
-| Keeper | Also everyone's email address | Adopt or decline proposals. Let in, invite and disable reviewers and designers |
+| Keeper | Also everyone's email address | Adopt or decline proposals. Give a color a name that another has had. Let in, invite and disable reviewers and designers |
 | Admin | The same | Give any role, and demote or disable other admins |
 
 ## Other rules
@@ -38,6 +38,8 @@ Each role may do all that the ones before it may.
 - A judgment is about two shades, in either order. It counts wherever they meet, whatever the colors are called.
 - Two colors with the very same shade can't be judged, and are never cleared.
 - Two colors can't have the same name, whatever its capitals, spacing, invisible characters or punctuation. The signs `+ - < > = % # $ *` do count, apart from a hyphen between words. A chart lists from 2 to 20 different colors.
+- A designer can't give a color, new or renamed, a name that another color still in the palette has had, and is told which. Those names are compared in the same way. Names that were given up before the register began to keep them don't count.
+- Designers edit charts freely, even to add or drop uncleared pairs, since the register describes dashboards as they are.
 - Every name has to have something that can be seen.
 - A color's CSS variable depends only on its own name, and keeps those signs, so "Margin %" is `--chart-margin-\%`. If an earlier release saved two names that now count as one, the second's variable ends in `_`.
 - A color can have several open proposals, for different shades. Adopting one leaves the others open.

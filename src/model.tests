@@ -131,7 +131,8 @@ fn channel(shade: Shade, at: Int) -> Int { hex(shade)[at..at + 2].parse_digits(1
 pub fn Model.allows(self, who: Person, step: Step) -> Bool {
   match step {
     :add_color(name, _) => who.may_design and @may_name(who, "", name)
-    :rename(id, name) => who.may_design and @has_colors([id]) and (name == @color(id).name or @may_name(who, id, name))
+    :rename(id, name) =>
+      who.may_design and @has_colors([id]) and (name == @color(id).name or @may_name(who, id, name))
     :remove_color(id) => who.may_design and @has_colors([id]) and not @is_used(id)
     :add_chart(_, ids) => who.may_design and @has_colors(ids)
     :edit_chart(id, ids) => who.may_design and @charts.any(it => it.id == id) and @has_colors(ids)

@@ -41,7 +41,7 @@ pub fn find(register: Register, id: Str) -> Color {
 export mutation add(edit db: State, edit tx: Tx, shade: Shade, name: Name, usage: Remark) -> Text {
   edit register = db.register_to(:design, tx)
   id = tx.new_id()
-  check_name(register, name, id)
+  check_name(register, name, id, tx.role)
   register.colors.insert(id, Color { name, usage, shade })
   history.record(edit register, edit tx, "added the color {name}, {hex(shade)}", [shade])
   id
@@ -52,7 +52,11 @@ export mutation relabel(edit db: State, edit tx: Tx, id: Text, change: Edit<Labe
   saved = find(register, id)
   label = change.over(Label { name: saved.name, usage: saved.usage })
   if label.name == saved.name and label.usage == saved.usage { return label }
-  if label.name != saved.name { check_name(register, label.name, id) }
+  if label.name != saved.name {
+    check_name(register, label.name, id, tx.role)
+    register.former_names.put((id, naming.key(saved.name)), saved.name)
+  }
+
   register.colors.put(id, Color { ..saved, name: label.name, usage: label.usage })
   deed = if label.name == saved.name {
     "changed what {saved.name} stands for"
@@ -74,17 +78,33 @@ export mutation remove(edit db: State, edit tx: Tx, seen: Seen<Swatch>) {
   }
 
   register.colors.remove(id)
+  _ = register.former_names.remove_range(:under(id))
   history.record(edit register, edit tx, "removed the color {name}", [shade])
 }
 
 // The table's index is looser than this, since an earlier release may have saved two that read
 // alike.
-fn check_name(register: Register, name: Str, color_id: Str) {
+fn check_name(register: Register, name: Str, color_id: Str, rank: Int) {
+  claim if succeeds {
+    every id: Text {
+      if id != color_id and register.colors.row(id) is some(other) {
+        naming.key(other.name) != naming.key(name)
+          and (state.may(rank, :keep) or register.former_names.row((id, naming.key(name))) is none)
+      }
+    }
+  }
+
   naming.check_is_visible(name, "name")
   key = naming.key(name)
-  for (id, color) in register.colors.all().to_list() {
-    if id != color_id and naming.key(color.name) == key {
-      fail calls.invalid("There's already a color called {color.name}.", field: "name")
-    }
+  others = register.colors.all().to_list().filter(((id, _)) => id != color_id)
+  if others.first_where(((_, color)) => naming.key(color.name) == key) is some((_, holder)) {
+    fail calls.invalid("There's already a color called {holder.name}.", field: "name")
+  }
+
+  // Dashboards go by names, so passing one to another color would repaint them.
+  if state.may(rank, :keep) { return }
+  if others.first_where(((id, _)) => register.former_names.has((id, key))) is some((_, holder)) {
+    why = "{holder.name} used to have that name. Only a keeper can give it to another color."
+    fail calls.invalid(why, field: "name")
   }
 }

@@ -116,10 +116,12 @@ test "a color's old names are free once it has left the palette" {
   play(() => {
     team = red_and_green()
     rename(team.dee, team.other, "Spare")
+    expect scenarios.stored_rows("register.former_names").size == 1
     team.dee.send(
       Server.palette.remove(Seen.of(team.dee.send(Server.palette.one(team.other)).swatch))
     )
     _ = add_color(team.dee, "Other", navy)
+    expect scenarios.stored_rows("register.former_names").is_empty()
   })
 }
 

@@ -32,11 +32,22 @@ pub fn designs_as_designer(before: Register, after: Register, rank: Int) -> Bool
 pub fn only_keepers_pass_names(before: Register, after: Register, rank: Int) -> Bool {
   after.colors.all_changes(before.colors, (id, was, row) => {
     color = row else return true
-    if was?.name == color.name or rank >= Role.keeper.rank() { return true }
-    key = naming.key(color.name)
-    after.colors.all().to_list().all(((other_id, other)) => {
-      other_id == id or (naming.key(other.name) != key and not after.former_names.has((other_id, key)))
-    })
+    was?.name == color.name
+      or rank >= Role.keeper.rank()
+      or no_other_has_had(after, id, naming.key(color.name))
+  })
+}
+
+fn no_other_has_had(register: Register, color_id: Str, key: Text) -> Bool {
+  claim result == every id: Text {
+    if id != color_id and register.colors.row(id) is some(other) {
+      naming.key(other.name) != key and register.former_names.row((id, key)) is none
+    }
+  }
+
+  register.colors.all().keys().all(id => {
+    other = register.colors.get(id) else return true
+    id == color_id or (naming.key(other.name) != key and not register.former_names.has((id, key)))
   })
 }
 

@@ -1,7 +1,6 @@
 # Notes
 
 ## Open questions for the owner
-- **May two people have the same name?** Today anyone can take a teammate's name at any time, and every screen and the whole history then show their judgments under it. Only the true teammate can tell. The alternative is to have a keeper approve each name, or to show something unique beside it, such as the email address that's now private.
 - **Should a judgment outlive its author's account?** Today it does, since otherwise disabling someone would overrule them. The way past an objection is another shade. A leaver's word also still clears a pair, and they can no longer stop sharing their color vision. The alternative is to keep only their objections, and to hide their color vision.
 - **Should there be a limit on how much one account saves?** Today there's none. A reviewer's script can add about 1,000 judgments a second, of any shades, and their history is kept in memory for good. Anyone who joins can save their own name as fast, and each save has every open page's queries run again. Disabling the account stops it. The alternative is `calls_per_tenant_per_second` in src/routes.stet, and joining only by invitation.
 
@@ -52,7 +51,10 @@ Each role may do all that the ones before it may.
 - An objection that comes after an adoption doesn't undo it. The pair and its charts are shown as too alike.
 - My queue has each pair that's in use or proposed and that I haven't judged, even if others have. Proposals' pairs come first, and those already too alike come last. It doesn't show what others said.
 - The queue ignores an answer in the first 0.4 seconds of a pair, even one that Undo brings back, so that a double click can't judge it unseen.
-- Judgments are never anonymous. People choose their own names, which needn't be unique.
+- Judgments are never anonymous. People choose their own names.
+- Among people who have been invited or let in, disabled ones included, a rename, an invitation or a letting in is refused if it would make two names the same. They're compared as colors' names are. Giving a role to someone who's waiting is a letting in.
+- Anyone may ask to join, and may take any name while they wait. Two teammates whom an earlier release let share a name keep working, and may keep it.
+- An admin whom ADMIN_EMAIL adds is called "Admin", or if that's taken, "Admin 2" and so on.
 - A proposal warns if no one who shares that they're colorblind has judged a cleared pair. That doesn't stop its adoption.
 - Let in is refused for someone who has meanwhile been given a role or disabled.
 - The history has each change of a verdict, but not of its note, and has nothing about accounts.

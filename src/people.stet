@@ -13,7 +13,7 @@ import ../share/naming
 import ./account { UserName }
 import ./account_mail
 import ./roles { Role }
-import ./state { database, State }
+import ./state { database, Names, State }
 
 // If the role went to whoever joined first, a stranger could take over a new server. If no admin
 // can sign in, a new ADMIN_EMAIL adds another, who can then disable the old ones.
@@ -23,7 +23,15 @@ pub fn add_first_admin() {
     "ADMIN_PASSWORD",
     database,
     Role.admin.rank(),
-    (draft, admin) => { draft.state.names.insert(admin.id, "Admin") },
+    (draft, admin) => {
+      var name: UserName = "Admin", number = 1
+      while account.namesake(draft.state.names, draft.tx.members, admin.id, name) is not none {
+        number += 1
+        name = "Admin {number}"
+      }
+
+      draft.state.names.insert(admin.id, name)
+    },
   )
 }
 
@@ -70,7 +78,7 @@ Invitation is backend.Change {
     state.permit_giving(staff.role, @role)
     member = password_reset.invite(edit tx, @email, members.as_staff(staff), database)
     members.set_role(edit tx, member.id, @role.rank(), members.as_staff(staff), database)
-    db.names.put(member.id, @name)
+    account.set_name(edit db, tx.members, member.id, @name)
   }
 }
 
@@ -81,18 +89,30 @@ export mutation withdraw(staff: Staff, edit db: State, edit tx: Tx, id: Text) {
 }
 
 // The keeper's screen may be behind, and this mustn't undo what someone else has decided.
-export mutation let_in(staff: Staff, edit _db: State, edit tx: Tx, id: Text) {
+export mutation let_in(staff: Staff, edit db: State, edit tx: Tx, id: Text) {
   member = tx.members.get(id) else fail calls.not_found()
   if roles.with_rank(member.role) != :waiting or member.disabled {
     fail calls.invalid("They're no longer waiting.")
   }
 
-  members.set_role(edit tx, id, Role.reviewer.rank(), members.as_staff(staff), database)
+  give_role(staff, db.names, edit tx, id, :reviewer)
 }
 
-export mutation set_role(staff: Staff, edit _db: State, edit tx: Tx, id: Text, role: Role) {
+export mutation set_role(staff: Staff, edit db: State, edit tx: Tx, id: Text, role: Role) {
   state.permit_giving(staff.role, role)
+  give_role(staff, db.names, edit tx, id, role)
+}
+
+// Any role lets in someone who's waiting, and their name hasn't been checked until then.
+fn give_role(staff: Staff, names: Names, edit tx: Tx, id: Str, role: Role) {
+  was_waiting = not account.is_teammate(tx.members, id)
   members.set_role(edit tx, id, role.rank(), members.as_staff(staff), database)
+  if was_waiting
+      and account.namesake(names, tx.members, id, account.name_of(names, id)) is some(taken) {
+    fail calls.invalid(
+      "There's already a teammate called {taken}. They have to change their name first."
+    )
+  }
 }
 
 // For someone who has left. They're signed out and can't sign in, and their judgments stay.

@@ -1,8 +1,9 @@
 // What the scenes share: a small team, and short ways to make its calls.
-import calls { Seen }
+import calls { Edit, Seen }
 import test_tabs { BrowserTab, css }
 import server/scenarios { TestClient }
 import ../share/shades { Shade, hex }
+import ../share/vision { Vision }
 import ./charts { Details }
 import ./judging { PairRecord }
 import ./palette
@@ -10,6 +11,7 @@ import ./people { invited }
 import ./proposals
 import ./proposing
 import ./register { ColorIds, Verdict }
+import ./visions { VisionChoice }
 
 pub const blue = 0x1F77B4
 pub const navy = 0x0B3C6F
@@ -31,6 +33,11 @@ pub fn say(person: TestClient, a: Shade, b: Shade, verdict: Verdict, note: Str =
 
 pub fn take_back(person: TestClient, a: Shade, b: Shade) {
   person.send(Server.judging.take_back(Seen.of(record_of(person, a, b).ballot)))
+}
+
+pub fn choose_vision(person: TestClient, kind: Vision?, is_shared: Bool) {
+  was = person.send(Server.visions.mine())
+  _ = person.send(Server.visions.choose(Edit.of(was, VisionChoice { kind, is_shared })))
 }
 
 pub fn add_color(person: TestClient, name: Str, shade: Shade) -> Text {

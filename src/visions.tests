@@ -1,8 +1,10 @@
 import test_tabs
-import server/scenarios { Reply, anonymous }
+import server/scenarios { Reply, anonymous, wait }
 import server/two_worlds
 import ./account { signed_in }
-import ./helpers { Team, adopt, blue, finance, green, navy, orange, propose, record_of, say }
+import ./helpers {
+  Team, adopt, blue, choose_vision, finance, green, navy, orange, propose, record_of, say,
+}
 import ./main { play }
 import ./people
 import ./proposals
@@ -45,6 +47,39 @@ test "any kind of color blindness lifts the caution, but sharing typical vision 
     id = propose(team.dee, team.revenue, navy)
     cautions = team.kim.send(Server.proposals.one(id)).cautions
     expect if kind == :typical { cautions == [caution] } else { cautions.is_empty() }
+  })
+}
+
+test "someone's color vision isn't shown while they're disabled, though their judgments count" {
+  play(() => {
+    team = finance()
+    choose_vision(team.ray, :deutan, is_shared: true)
+    say(team.ray, navy, orange, :distinct)
+    (id, ray_id) = (propose(team.dee, team.revenue, navy), people.id_of(team.kim, "ray"))
+    for is_disabled in [true, false] {
+      team.kim.send(Server.people.set_disabled(ray_id, is_disabled))
+      record = record_of(team.kim, navy, orange)
+      expect record.standing == :cleared and record.opinions.map(it => it.reviewer) == ["ray"]
+      expect (record.opinions[0].vision == :deutan) != is_disabled
+      expect team.kim.send(Server.proposals.one(id)).cautions.has(caution) == is_disabled
+    }
+  })
+}
+
+test "a late request to share it is refused, even if it's been shared and hidden again since"
+    with test_tabs {
+  play(() => {
+    team = finance()
+    say(team.ray, navy, orange, :distinct)
+    for is_shared in [true, false] { choose_vision(team.ray, :deutan, is_shared) }
+    tab = team.ray.open_tab("/account")
+    tab.click("Show this beside my judgments")
+    tab.set_network(:late_request(1s))
+    tab.click("Save color vision")
+    for is_shared in [true, false] { choose_vision(team.ray, :deutan, is_shared) }
+    wait(5s)
+    expect record_of(team.kim, navy, orange).opinions[0].vision is none
+    expect tab.is_visible("You've made another choice since, in another window. Look again.")
   })
 }
 

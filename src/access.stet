@@ -31,9 +31,12 @@ pub fn State.register_to(edit self, work: Work, tx: Tx) -> edit Register fails c
 // For claims only. It's never built, so nothing can show what it returns.
 pub spec fn State.saved(self) -> Register { @register }
 
-// This is about someone's health, so no role can see it unless they share it.
+// This is about someone's health, so no role can see it unless they share it. Someone who's
+// disabled couldn't stop sharing it, so theirs isn't shared meanwhile.
 pub fn State.vision_of(self, person_id: Str, seen_by: User?) -> VisionProfile? {
-  claim if result is some(shown) { shown.is_shared or seen_by?.id == person_id }
+  claim if result is some(shown) {
+    (shown.is_shared and @disabled.row(person_id) is none) or seen_by?.id == person_id
+  }
 
   stored = try @visions.get(person_id)
   profile = try stored.read(private_rows.read_as(person_id))

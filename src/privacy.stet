@@ -78,8 +78,8 @@ fn with_register(db: State, register: Register) -> State {
 
 // ## Color vision
 
-// Whatever someone has said of their color vision, if they don't share it now, everyone else gets
-// the replies that they would if it had never been said.
+// Whatever someone has said of their color vision, if they don't share it now or are disabled,
+// everyone else gets the replies that they would if it had never been said.
 pub fn an_unshared_vision_changes_no_reply(
   db: State,
   person_id: Text,
@@ -89,7 +89,7 @@ pub fn an_unshared_vision_changes_no_reply(
 ) -> ProofOnly<Bool> fails nothing {
   claim result
 
-  if user.id == person_id or profile.is_shared { return proof_only(true) }
+  if user.id == person_id or (profile.is_shared and not db.disabled.has(person_id)) { return proof_only(true) }
   (told, untold) = (with_vision(db, person_id, profile), with_vision(db, person_id, none))
   prove look_alike(told, untold)
   replies_agree(told, untold, user, query)

@@ -25,6 +25,9 @@ pub type State {
   // By user id. Show these to others, and not email addresses.
   pub names: store.Table<Text, UserName> = store.Table(),
   visions: store.Table<Text, Private<VisionProfile>> = store.Table(),  // by user id
+
+  // The ids of the accounts that are disabled, since a query can't see the accounts themselves.
+  disabled: store.Table<Text, ()> = store.Table(),
   register: Register = Register {},
 }
 
@@ -51,7 +54,7 @@ pub State is saved_state.Stored {
   // This runs after every change, whichever mutation, job or sign-up made it. If a rule is broken,
   // nothing is saved. Those that say `keeps_rule` are also proved, for every mutation.
   fn rules(before: State, after: State, edit tx: Tx) {
-    State { names, visions, register } = after
+    State { names, visions, register, disabled: _ } = after
 
     // A keeper names someone as they invite them, and removes that name with the invitation.
     only_own_name = names.all_changes(before.names, (id, _, name) => {

@@ -1,10 +1,11 @@
 // Rows that an earlier release could save, and this one can't.
 import calls { Edit }
 import server/members
+import server/rules
 import server/saved_state
 import server/scenarios { kill, start }
 import ./account { signed_in }
-import ./helpers { blue, green, record_of, reviewer, say }
+import ./helpers { blue, choose_vision, green, record_of, reviewer, say }
 import ./main { settings_for_scenes }
 import ./people { id_of }
 import ./roles { Role }
@@ -17,7 +18,8 @@ fn main_on_old_rows() -> u8 {
   main.main()
 }
 
-// These settings say what to save. NAMESAKE is the address of an admin who's called "RAY".
+// These settings say what to save. NAMESAKE is the address of an admin who's called "RAY", and
+// LEAVER is the id of someone who has been disabled.
 fn save_old_rows() {
   with saved_state.Store = database.open(state.store_options) {
     members.add_admin_from_env_with(
@@ -27,6 +29,11 @@ fn save_old_rows() {
       Role.admin.rank(),
       (draft, admin) => { draft.state.names.insert(admin.id, "RAY") },
     )
+
+    id = Env.get("LEAVER") else return
+    database.change(rules.no_caller(), (_, tx) => {
+      members.disable(edit tx, id, members.allowed_by_app(), database)
+    })
   }
 }
 
@@ -50,5 +57,19 @@ test "two teammates who already have one name can both carry on" {
     }
 
     expect other.send(Server.account.rename(Edit.of("Ray B", "Ray"))) fails e and e.kind is :invalid
+  })
+}
+
+test "someone who was already disabled has their color vision hidden until they're enabled" {
+  play(() => {
+    (ray, admin) = (reviewer("ray"), signed_in("admin"))
+    choose_vision(ray, :deutan, is_shared: true)
+    say(ray, blue, green, :distinct)
+    id = id_of(admin, "ray")
+    kill()
+    start(["LEAVER={id}"])
+    expect record_of(admin, blue, green).opinions[0].vision is none
+    admin.send(Server.people.set_disabled(id, false))
+    expect record_of(admin, blue, green).opinions[0].vision == :deutan
   })
 }

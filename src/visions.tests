@@ -1,3 +1,4 @@
+import random
 import test_tabs
 import server/scenarios { Reply, anonymous, wait }
 import server/two_worlds
@@ -7,6 +8,7 @@ import ./helpers {
 }
 import ./main { play }
 import ./people
+import ./players
 import ./proposals
 
 with scenarios
@@ -80,6 +82,36 @@ test "a late request to share it is refused, even if it's been shared and hidden
     wait(5s)
     expect record_of(team.kim, navy, orange).opinions[0].vision is none
     expect tab.is_visible("You've made another choice since, in another window. Look again.")
+  })
+}
+
+test "whichever screens their choices come from, it's shown only if the latest was to share it" (
+  seed: u32,
+) {
+  play(() => {
+    team = finance()
+    say(team.ray, navy, orange, :distinct)
+    kinds: List<Vision?> = [none, :deutan, :protan]
+    var rng = random.new(seed), shown: Vision? = none
+
+    // A screen is drawn after each choice that's saved.
+    var screens = [team.ray.send(Server.visions.mine())][..].list()
+    for _ in 0..30 {
+      age = rng.below(min(screens.size, 4))
+      (screen, latest) = (screens[screens.size - 1 - age], screens[screens.size - 1])
+      choice = VisionChoice { kind: kinds[rng.below(3)], is_shared: rng.chance(0.5) }
+      reply = team.ray.post_call(Server.visions.choose(Edit.of(screen, choice)))
+      to_show = if choice.is_shared { choice.kind } else { none }
+      is_hiding = to_show is none and (shown is not none or screen == latest)
+      expect players.is_accepted(reply) == (age == 0 or is_hiding)
+      if players.is_accepted(reply) {
+        shown = to_show
+        screens.push(team.ray.send(Server.visions.mine()))
+      }
+
+      expect record_of(team.kim, navy, orange).opinions[0].vision == shown
+      wait(1s)
+    }
   })
 }
 

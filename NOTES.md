@@ -1,7 +1,6 @@
 # Notes
 
 ## Open questions for the owner
-- **Should a judgment outlive its author's account?** Today it does, since otherwise disabling someone would overrule them. The way past an objection is another shade. A leaver's word also still clears a pair, and they can no longer stop sharing their color vision. The alternative is to keep only their objections, and to hide their color vision.
 - **Should there be a limit on how much one account saves?** Today there's none. A reviewer's script can add about 1,000 judgments a second, of any shades, and their history is kept in memory for good. Anyone who joins can save their own name as fast, and each save has every open page's queries run again. Disabling the account stops it. The alternative is `calls_per_tenant_per_second` in src/routes.stet, and joining only by invitation.
 
 ## Rules that must always hold
@@ -16,7 +15,7 @@
 9. A designer can't pass a name from one color in the palette to another.
 10. A chart never lists a color that isn't in the palette.
 11. Someone who hasn't been let in sees nothing of the register.
-12. Nobody sees what I've said about my color vision unless I choose to share it.
+12. Nobody sees what I've said about my color vision unless I choose to share it. Nobody sees it while I'm disabled, or after my latest choice was to hide it.
 13. The history is never rewritten. Every change to the register, except to a judgment's note, adds an entry under the account that made it. It's shown with that account's name as it is now.
 14. A proposal that's recorded as adopted was cleared and took effect, and its record of who cleared it is true.
 15. An objection is always shown as one, whichever shade is named first.
@@ -56,5 +55,7 @@ Each role may do all that the ones before it may.
 - Anyone may ask to join, and may take any name while they wait. Two teammates whom an earlier release let share a name keep working, and may keep it.
 - An admin whom ADMIN_EMAIL adds is called "Admin", or if that's taken, "Admin 2" and so on.
 - A proposal warns if no one who shares that they're colorblind has judged a cleared pair. That doesn't stop its adoption.
+- A disabled person's judgments all still count, since disabling must not overrule anyone. Their color vision is treated as unshared until they're enabled.
+- A request to share my color vision is refused if I've saved any choice since its screen was drawn. One to stop sharing it is accepted from any screen.
 - Let in is refused for someone who has meanwhile been given a role or disabled.
 - The history has each change of a verdict, but not of its note, and has nothing about accounts.

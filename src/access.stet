@@ -40,13 +40,22 @@ pub fn State.vision_of(self, person_id: Str, seen_by: User?) -> VisionProfile? {
 
   stored = try @visions.get(person_id)
   profile = try stored.read(private_rows.read_as(person_id))
-  if profile.is_shared or seen_by?.id == person_id { profile } else { none }
+  is_shared = profile.is_shared and not @disabled.has(person_id)
+  if is_shared or seen_by?.id == person_id { profile } else { none }
 }
 
-pub fn State.set_own_vision(edit self, tx: Tx, profile: VisionProfile?) {
-  match profile {
-    some(chosen) => @visions.put(tx.user_id, Private(tx.user_id, chosen))
-    none => @visions.remove(tx.user_id)
+pub fn State.set_own_vision(edit self, tx: Tx, profile: VisionProfile) {
+  @visions.put(tx.user_id, Private(tx.user_id, profile))
+}
+
+pub fn State.copy_who_is_disabled(edit self, everyone: members.Members) {
+  ids = Set.of(everyone.list().items.filter(member => member.disabled).map(member => member.id))
+  for id in @disabled.all().keys() {
+    if not ids.has(id) { @disabled.remove(id) }
+  }
+
+  for id in ids {
+    if not @disabled.has(id) { @disabled.insert(id, ()) }
   }
 }
 

@@ -37,7 +37,8 @@ pub fn take_back(person: TestClient, a: Shade, b: Shade) {
 
 pub fn choose_vision(person: TestClient, kind: Vision?, is_shared: Bool) {
   was = person.send(Server.visions.mine())
-  _ = person.send(Server.visions.choose(Edit.of(was, VisionChoice { kind, is_shared })))
+  change = Edit.of(was.choice, VisionChoice { kind, is_shared })
+  _ = person.send(Server.visions.choose(was.revision, change))
 }
 
 pub fn add_color(person: TestClient, name: Str, shade: Shade) -> Text {

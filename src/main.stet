@@ -10,6 +10,7 @@ import server/compression
 import server/config
 import server/earlier_pages
 import server/http
+import server/members
 import server/private_rows
 import server/saved_state
 import ./charts
@@ -36,6 +37,9 @@ claim never uses state.State.vision_of except [
   proposing.preview,
 ]
 
+// This also updates `State.disabled`, which is what hides a disabled person's color vision.
+claim never uses members.disable except [people.set_disabled]
+
 fn main() {
   system.private_file_modes()  // so that this machine's other users can't read what it saves
   host = settings.host("HOST") else "127.0.0.1"
@@ -46,6 +50,7 @@ fn main() {
     // After a deploy, a returning visitor then downloads only what has changed in the scripts.
     earlier_pages.remember(edit page, database.upload_folder().path)
     people.add_first_admin()
+    people.list_the_disabled()
 
     // Up to four cores serve requests. They share what's provided above, and each has its own
     // copy of anything that's created inside this call (stet doc SERVICE.cores).

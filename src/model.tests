@@ -52,6 +52,7 @@ pub data Model {
   judgments: List<Judgment> = [],
   proposals: List<Proposal> = [],
   visions: Map<Person, (Vision, Bool)> = Map(),
+  vision_choices: List<Person> = [],
   history: List<(Text, List<Shade>)> = [],
 }
 
@@ -214,7 +215,10 @@ pub fn Model.apply(edit self, who: Person, step: Step, new_id: Str) {
     :withdraw(id) => @close(who, id, "withdrawn")
     :decline(id) => @close(who, id, "declined")
     :adopt(id) => @close(who, id, "adopted")
-    :set_vision(kind, is_shared) => @visions[who] = (kind, is_shared)
+    :set_vision(kind, is_shared) => {
+      @visions[who] = (kind, is_shared)
+      @vision_choices.push(who)
+    }
   }
 }
 

@@ -9,6 +9,7 @@ import fields
 import server/backend { After, Staff, Tx }
 import server/members
 import server/password_reset
+import server/rules
 import ../share/naming
 import ./account { UserName }
 import ./account_mail
@@ -33,6 +34,11 @@ pub fn add_first_admin() {
       draft.state.names.insert(admin.id, name)
     },
   )
+}
+
+// An earlier release disabled people without keeping a list of them.
+pub fn list_the_disabled() {
+  database.change(rules.no_caller(), (db, tx) => db.copy_who_is_disabled(tx.members))
 }
 
 pub data Person {
@@ -118,7 +124,7 @@ fn give_role(staff: Staff, names: Names, edit tx: Tx, id: Str, role: Role) {
 // For someone who has left. They're signed out and can't sign in, and their judgments stay.
 export mutation set_disabled(
   staff: Staff,
-  edit _db: State,
+  edit db: State,
   edit tx: Tx,
   id: Text,
   is_disabled: Bool,
@@ -128,4 +134,6 @@ export mutation set_disabled(
   } else {
     members.enable(edit tx, id, members.as_staff(staff), database)
   }
+
+  db.copy_who_is_disabled(tx.members)
 }

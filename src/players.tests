@@ -73,7 +73,7 @@ pub fn Players.post(self, who: Person, step: Step, seen: Model) -> Reply {
     )
     :set_vision(kind, is_shared) => {
       change = Edit.of(vision_choice(seen, who), VisionChoice { kind, is_shared })
-      client.post_call(Server.visions.choose(change))
+      client.post_call(Server.visions.choose(seen.vision_choices.count(it => it == who), change))
     }
   }
 }

@@ -89,7 +89,10 @@ pub fn an_unshared_vision_changes_no_reply(
 ) -> ProofOnly<Bool> fails nothing {
   claim result
 
-  if user.id == person_id or (profile.is_shared and not db.disabled.has(person_id)) { return proof_only(true) }
+  if user.id == person_id or (profile.is_shared and not db.disabled.has(person_id)) {
+    return proof_only(true)
+  }
+
   (told, untold) = (with_vision(db, person_id, profile), with_vision(db, person_id, none))
   prove look_alike(told, untold)
   replies_agree(told, untold, user, query)

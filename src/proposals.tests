@@ -1,13 +1,11 @@
-import calls { Edit }
 import test_tabs { css }
 import server/scenarios { becomes_true, wait }
 import ./helpers {
-  add_chart, add_color, adopt, blue, finance, green, navy, orange, painted, propose, say, shade_of,
-  take_back, reviewer,
+  add_chart, add_color, adopt, blue, choose_vision, finance, green, navy, orange, painted, propose,
+  say, shade_of, take_back, reviewer,
 }
 import ./main { play }
 import ./screens { drawn_pair, patches }
-import ./visions { VisionChoice }
 
 with scenarios
 
@@ -128,8 +126,7 @@ test "whatever overtakes a keeper's click, they've been shown every warning abou
   shifts = Set.of([each(0..5), each(0..5)].map(it => Shift.all[it]))
   play(() => {
     (team, sam) = (finance(), reviewer("sam"))
-    deutan = VisionChoice { kind: :deutan, is_shared: true }
-    _ = team.ray.send(Server.visions.choose(Edit.of(VisionChoice { is_shared: false }, deutan)))
+    choose_vision(team.ray, :deutan, is_shared: true)
     for person in [team.dee, team.ray, sam] { say(person, navy, orange, :distinct) }
     for (a, b) in [(navy, green), (navy, 0), (0, blue), (0, green)] { say(sam, a, b, :distinct) }
 

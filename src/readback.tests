@@ -22,7 +22,7 @@ pub fn check_every_query(team: Players, model: Model, who: Person) {
   check_proposals(team, model, who)
   check_judgments(client, model, who)
   check_queue(client, model, who)
-  expect client.send(Server.visions.mine()) == vision_choice(model, who)
+  expect client.send(Server.visions.mine()).choice == vision_choice(model, who)
   entries = client.send(Server.history.list(none)).entries
   expect entries.map(it => ("{it.actor} {it.deed}", it.shades))
     == model.history.reversed()[..min(model.history.size, 50)]

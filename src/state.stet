@@ -19,7 +19,9 @@ pub type UserName = Text
   where not it.is_blank() and it.char_count() <= 100, "Enter a name of up to 100 characters."
 
 pub type Names = store.Table<Text, UserName>
-pub data VisionProfile { kind: Vision, is_shared: Bool }
+
+// `revision` counts their choices, including those that changed nothing.
+pub data VisionProfile { kind: Vision?, is_shared: Bool, revision: Int = 0 }
 
 pub type State {
   // By user id. Show these to others, and not email addresses.

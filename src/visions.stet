@@ -6,22 +6,43 @@ import ./state { State, VisionProfile }
 
 pub data VisionChoice { kind: Vision? = none, is_shared: Bool }
 
-export query mine(user: User, db: State) -> VisionChoice {
+fn VisionChoice.shows(self) -> Bool { @is_shared and @kind is not none }
+
+// The page passes `revision` back, which reveals a choice that has changed and changed back.
+pub data OwnVision { choice: VisionChoice, revision: Int }
+
+export query mine(user: User, db: State) -> OwnVision {
   profile = db.vision_of(user.id, seen_by: user)
-  VisionChoice { kind: profile?.kind, is_shared: profile?.is_shared else false }
+  choice = VisionChoice { kind: profile?.kind, is_shared: profile?.is_shared else false }
+  OwnVision { choice, revision: profile?.revision else 0 }
 }
 
 export mutation choose(
   user: User,
   edit db: State,
   edit tx: Tx,
+  revision: Int,
   change: Edit<VisionChoice>,
 ) -> VisionChoice {
-  choice = change.over(mine(user, db))
-  db.set_own_vision(tx, choice.kind.map(kind => VisionProfile {
-    kind,
-    is_shared: choice.is_shared,
-  }))
+  saved = mine(user, db)
+  wanted = change.stand_in().now
 
-  mine(user, db)
+  // They can stop showing it from any screen, but can show it only from one that's up to date.
+  choice = if saved.choice.shows() and not wanted.shows() {
+    wanted
+  } else {
+    change.over(saved.choice)
+  }
+
+  if choice.shows() and revision != saved.revision {
+    fail calls.invalid("You've made another choice since, in another window. Look again.")
+  }
+
+  db.set_own_vision(tx, VisionProfile {
+    kind: choice.kind,
+    is_shared: choice.shows(),
+    revision: saved.revision + 1,
+  })
+
+  mine(user, db).choice
 }

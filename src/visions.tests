@@ -32,10 +32,11 @@ test "a reviewer's color vision is shown with their judgments only while they sh
       expect kim.is_visible(caution) != is_shared
     }
 
-    expect team.ray.send(Server.visions.mine()) == VisionChoice { kind: :deutan, is_shared: false }
+    expect team.ray.send(Server.visions.mine()).choice
+      == VisionChoice { kind: :deutan, is_shared: false }
     ray.type("How you see color", "")
     ray.click("Save color vision")
-    expect team.ray.send(Server.visions.mine()).kind is none
+    expect team.ray.send(Server.visions.mine()).choice.kind is none
   })
 }
 
@@ -43,8 +44,7 @@ test "any kind of color blindness lifts the caution, but sharing typical vision 
   kind = Vision.all[each(0..Vision.all.size)]
   play(() => {
     team = finance()
-    shared = VisionChoice { kind, is_shared: true }
-    _ = team.ray.send(Server.visions.choose(Edit.of(VisionChoice { is_shared: false }, shared)))
+    choose_vision(team.ray, kind, is_shared: true)
     say(team.ray, navy, orange, :distinct)
     id = propose(team.dee, team.revenue, navy)
     cautions = team.kim.send(Server.proposals.one(id)).cautions
@@ -100,9 +100,10 @@ test "whichever screens their choices come from, it's shown only if the latest w
       age = rng.below(min(screens.size, 4))
       (screen, latest) = (screens[screens.size - 1 - age], screens[screens.size - 1])
       choice = VisionChoice { kind: kinds[rng.below(3)], is_shared: rng.chance(0.5) }
-      reply = team.ray.post_call(Server.visions.choose(Edit.of(screen, choice)))
+      reply =
+        team.ray.post_call(Server.visions.choose(screen.revision, Edit.of(screen.choice, choice)))
       to_show = if choice.is_shared { choice.kind } else { none }
-      is_hiding = to_show is none and (shown is not none or screen == latest)
+      is_hiding = to_show is none and (shown is not none or screen.choice == latest.choice)
       expect players.is_accepted(reply) == (age == 0 or is_hiding)
       if players.is_accepted(reply) {
         shown = to_show
@@ -126,7 +127,7 @@ test "not even an admin can tell whether someone has a color vision that they do
     _ = worlds.secretly(
       owner: team.ray,
       outsiders: [admin, anonymous()],
-      () => team.ray.post_call(Server.visions.choose(change)),
+      () => team.ray.post_call(Server.visions.choose(0, change)),
     )
     _ = record_of(admin, navy, orange)
 
@@ -140,13 +141,13 @@ test "not even an admin can tell whether someone has a color vision that they do
 // stops sharing it.
 fn share_for_a_while(team: Team, kind: Vision, proposal_id: Str) -> Reply {
   shared = VisionChoice { kind, is_shared: true }
-  _ = team.ray.send(Server.visions.choose(Edit.of(VisionChoice { is_shared: false }, shared)))
+  choose_vision(team.ray, kind, is_shared: true)
   for other in [navy, blue, green] { say(team.ray, other, orange, :distinct) }
   expect record_of(team.kim, navy, orange).opinions[0].vision == kind
   expect team.kim.send(Server.proposals.one(proposal_id)).cautions.has(caution)
     == (kind == :typical)
   adopt(team.kim, proposal_id)
-  team.ray.post_call(Server.visions.choose(Edit.of(shared, VisionChoice {
+  team.ray.post_call(Server.visions.choose(1, Edit.of(shared, VisionChoice {
     kind,
     is_shared: false,
   })))

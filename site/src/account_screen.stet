@@ -3,12 +3,12 @@ import editing { Draft }
 import widgets/toasts
 import ../../share/vision { Vision }
 import ../../src/account { UserName }
-import ../../src/visions { VisionChoice }
+import ../../src/visions { OwnVision }
 import ./layout { Field, Shell }
 
 view AccountScreen() at "/account" in Shell {
   live me = await Server.account.me()
-  live choice = await Server.visions.mine()
+  live own = await Server.visions.mine()
 
   <title>"Your account · Distinct"</title>
   <header>
@@ -16,7 +16,7 @@ view AccountScreen() at "/account" in Shell {
   </header>
   <div class="stack settings">
     <NameForm name={@me.name}/>
-    <VisionForm choice={@choice}/>
+    <VisionForm own={@own}/>
     <PasswordForm/>
   </div>
 }
@@ -39,8 +39,8 @@ view NameForm(name: UserName) {
   </form>
 }
 
-view VisionForm(choice: VisionChoice) {
-  var draft = Draft.of(choice)
+view VisionForm(own: OwnVision) {
+  var draft = Draft.of(own.choice)
 
   <form
     class="card"
@@ -48,7 +48,7 @@ view VisionForm(choice: VisionChoice) {
     edits={edit @draft}
     key={1}
     on.submit={
-      await Server.visions.choose(form)
+      await Server.visions.choose(own.revision, form)
       toasts.show("Your choice has been saved.")
     }
   >

@@ -1,7 +1,6 @@
 # Notes
 
 ## Open questions for the owner
-- **Should there be a limit on how much one account saves?** Today there's none. A reviewer's script can add about 1,000 judgments a second, of any shades, and their history is kept in memory for good. Anyone who joins can save their own name as fast, and each save has every open page's queries run again. Disabling the account stops it. The alternative is `calls_per_tenant_per_second` in src/routes.stet, and joining only by invitation.
 
 ## Rules that must always hold
 1. A pair is cleared only when someone can tell those exact shades apart, and nobody says that they can't.
@@ -59,3 +58,4 @@ Each role may do all that the ones before it may.
 - A request to share my color vision is refused if I've saved any choice since its screen was drawn. One to stop sharing it is accepted from any screen.
 - Let in is refused for someone who has meanwhile been given a role or disabled.
 - The history has each change of a verdict, but not of its note, and has nothing about accounts.
+- Each account, even one that's waiting, may try 20 saves a second, and 40 at once after a rest. The rest are refused with 429 and save nothing, and a page sends its own again. Reading isn't limited, and signing in, joining and resetting a password have only the server library's own limits.

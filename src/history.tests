@@ -41,7 +41,11 @@ test "the history has what was done, newest first, and nothing that was refused"
 test "the second page starts where the first one ends" with test_tabs {
   play(() => {
     dee = designer("dee")
-    for number in 1..=51 { _ = add_color(dee, "{number}", 0) }
+    for number in 1..=51 {
+      _ = add_color(dee, "{number}", 0)
+      wait(50ms)  // to stay within the limit on saves
+    }
+
     tab = dee.open_tab("/history")
     expect tab.count(css(".history li")) == 50
     tab.click("Older")

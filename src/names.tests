@@ -1,7 +1,7 @@
 // A name is judged by what a reader sees of it, wherever it's entered.
 import calls { Edit }
 import test_tabs
-import server/scenarios { Reply, anonymous, checkpoint }
+import server/scenarios { Reply, anonymous, checkpoint, wait }
 import ./account { mailed_code }
 import ./charts { Details }
 import ./helpers { add_color, finance, navy }
@@ -32,6 +32,7 @@ test "no color can be added or renamed so that it reads as another" {
           renaming = Server.palette.relabel(team.cost, Edit.of(cost, Label { ..cost, name }))
           expect is_refused(team.dee.post_call(renaming), "already a color")
           expect is_refused(team.dee.post_call(Server.palette.add(0, name, "")), "already a color")
+          wait(100ms)  // to stay within the limit on saves
         }
       }
     }

@@ -1,6 +1,7 @@
 // The server's routes.
 import server/backend
-import server/http
+import server/http { Order }
+import server/rate
 import ./account
 import ./account_mail
 import ./charts
@@ -16,7 +17,6 @@ import ./review
 import ./state { database }
 import ./visions
 
-// To keep one user from filling the server, add `calls_per_tenant` (`stet doc OVERLOAD`).
 pub fn config() -> http.Config {
   http.Config {
     logged_params: ["id"],  // The log shows each mutation's id, so it mustn't be a secret.
@@ -45,4 +45,19 @@ pub fn add(edit router: backend.Router) {
 // Says who sent each request.
 pub fn identify(request: backend.Credentials) -> backend.Identity {
   backend.identify(request, database.members())
+}
+
+// Refuses a mutation with 429 if its account is saving too fast. It may save two seconds' worth at
+// once. `Config.calls_per_tenant_per_second` would refuse its queries too.
+pub data Paced { saves_per_second: Int }
+
+pub Paced is Order<Text> {
+  fn answer(self, edit arrived: http.Arrived<Text>, steps: http.OrderSteps<Text>) -> http.Response {
+    is_save = arrived.routes_at(arrived.request().path).any(route => route.writes)
+    if is_save and arrived.caller() is some(id) {
+      rate.enforce(rate.Rate { name: "saves", n: 1, burst: 2, multiplier: @saves_per_second }, id)
+    }
+
+    http.UsualOrder {}.answer(edit arrived, steps)
+  }
 }

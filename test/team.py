@@ -68,10 +68,12 @@ def is_up(person):
 
 
 @contextlib.contextmanager
-def running_server():
-    """Gives its admin, who is signed in."""
+def running_server(saves_per_second=100_000):
+    """Gives its admin, who is signed in. Scripts fill a register quickly, so pass None for the usual limit."""
     email, admin = "admin@example.com", Person()
     settings = {"DATA": "data", "SMTP": "log", "ADMIN_EMAIL": email, "ADMIN_PASSWORD": PASSWORD}
+    if saves_per_second:
+        settings["SAVES_PER_SECOND"] = str(saves_per_second)
     with open("server.log", "w") as log:
         server = subprocess.Popen([os.environ["PROGRAM"]], env=os.environ | settings, stderr=log)
     try:

@@ -82,6 +82,24 @@ test "a late request to share it is refused, even if it's been shared and hidden
     wait(5s)
     expect record_of(team.kim, navy, orange).opinions[0].vision is none
     expect tab.is_visible("You've made another choice since, in another window. Look again.")
+    tab.click("Save color vision")
+    expect record_of(team.kim, navy, orange).opinions[0].vision == :deutan
+  })
+}
+
+test "a request to hide it gets through, even if what's shared has changed since" with test_tabs {
+  play(() => {
+    team = finance()
+    say(team.ray, navy, orange, :distinct)
+    choose_vision(team.ray, :deutan, is_shared: true)
+    tab = team.ray.open_tab("/account")
+    tab.click("Show this beside my judgments")
+    tab.set_network(:late_request(1s))
+    tab.click("Save color vision")
+    choose_vision(team.ray, :protan, is_shared: true)
+    wait(3s)
+    expect record_of(team.kim, navy, orange).opinions[0].vision is none
+    expect not tab.is_checked("Show this beside my judgments")
   })
 }
 

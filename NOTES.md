@@ -1,6 +1,8 @@
 # Notes
 
 ## Open questions for the owner
+- **Should a removed color's names stay reserved?** Today only colors that are still in the palette count. So a designer can take Cost out of its charts, remove it, and give "Cost" to another shade, with no proposal. The alternative is to keep a removed color's names for keepers too.
+- **Should a second person have to be let in by someone else?** Today any other account counts, so a keeper can invite another address of their own, and clear their proposal with it. The adoption records that account's name. The alternative is not to count anyone whom the proposer let in.
 
 ## Rules that must always hold
 1. A pair is cleared only when someone can tell those exact shades apart, and nobody says that they can't.

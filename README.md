@@ -1,17 +1,17 @@
 # Colors That Stay Distinct
 
-A team's register of chart colors. Designers enter named colors and the charts that use them. Reviewers look at drawn pairs and say whether they can tell them apart. A proposed shade lists the pairs that need fresh judgment and the charts at stake, and a keeper adopts it once they're all cleared. Designers also get a simulation of color blindness and suggested shades, though only people can clear a pair.
+A team's register of chart colors. Designers enter named colors and the charts that use them. Reviewers look at drawn pairs and say whether they can tell them apart. A proposed shade lists the pairs that need fresh judgment and the charts at stake, and a keeper adopts it once they're all cleared, each by someone other than its proposer. Designers also get a simulation of color blindness and suggested shades, though only people can clear a pair.
 
     ADMIN_EMAIL=you@example.com ADMIN_PASSWORD=… stet run --watch
 
-Open http://127.0.0.1:8081 and sign in as that admin. Under People, in your menu, invite your team or let in those who have joined. Mail is printed until you set up a relay. That command and the tests need Node 22.15 or later. Some tests also need Chromium, and three scripts need Python 3.9.
+Open http://127.0.0.1:8081 and sign in as that admin. Under People, in your menu, invite your team or let in those who have joined. Mail is printed until you set up a relay. That command and the tests need Node 22.15 or later. Some tests also need Chromium, and four scripts need Python 3.9.
 
 A proposal also warns of each objection to a nearby pair. A pair is nearby if one of its shades is within 16 of the proposed shade, and the other is within 16 of the neighbor's, in each of red, green and blue (0 to 255). An objection that's further away gets no warning.
 
 NOTES.md has the rules, the roles and the open questions. To read the code, start with src/register.stet for the data, src/clearing.stet for when a pair is cleared, and src/state.stet and src/rules.stet for what every change has to follow. The screens are in site/src/.
 
 ## What's proved
-`stet prove --thorough` proves these, taking Stet's store and its sign-in on trust. The proofs are about the server, and stop at its replies. They say nothing of what the page draws, or of a call that panics. They go by accounts and by each color's identity, and not by names, which people can change. NOTES.md's open questions say what that allows.
+`stet prove --thorough` proves these, taking Stet's store and its sign-in on trust. The proofs are about the server, and stop at its replies. They say nothing of what the page draws, or of a call that panics. They go by accounts, so they can't tell if one person has two. NOTES.md's open questions say what that allows.
 
 **Pairs**
 - Two different shades are too alike if anyone says that they can't tell them apart, unjudged if nobody has judged them, and otherwise cleared. A shade is never cleared against itself.
@@ -22,11 +22,14 @@ NOTES.md has the rules, the roles and the open questions. To read the code, star
 **Proposals**
 - A color's neighbors are exactly the other colors that share a chart with it.
 - No mutation changes a color's shade, unless a keeper adopts an open proposal for that shade and it's cleared against every neighbor, both before that change and after it. So an adoption never puts it beside a shade that anyone has on record as too alike.
+- No proposal is adopted unless, for each neighbor, an account other than its proposer's has said that it can tell them apart, both before that change and after it.
 - No proposal is recorded as adopted unless it's cleared and its color takes its shade. Its record lists exactly the neighbors that it had, and the people who had cleared each.
-- The count of a proposal's pairs has none left to settle exactly when its shade is cleared against every neighbor. A keeper whose screen is up to date can then adopt it, and gets just the change that they were shown. It's never adopted on a judgment that their page sends and that has since been taken back. That they've seen every warning is only tested.
+- The count of a proposal's pairs has none left to settle exactly when its shade is cleared against every neighbor, with that second person's word. A keeper whose screen is up to date can then adopt it, and gets just the change that they were shown. It's never adopted on a judgment that their page sends and that has since been taken back.
+- No proposal is adopted unless the keeper's page sends back every objection to a nearby pair whose objector hasn't judged the exact pair. That the page showed those, and the warning that no colorblind person has judged a pair, are only tested.
 - A proposal is never edited or removed, and closes once. Only its author withdraws it, and only a keeper or an admin adopts or declines it.
 - Only designers and those above them change colors and charts, or propose shades.
 - Charts and open proposals name only colors that exist.
+- Nobody below a keeper gives a color a name that another in the palette has, or has given up since the register began to keep former names. Which names count as the same is only tested.
 
 **The history**
 - No entry is ever edited or removed, and a new one has its caller's account and the true time.
@@ -34,7 +37,7 @@ NOTES.md has the rules, the roles and the open questions. To read the code, star
 
 **Who sees what** (src/privacy.stet)
 - Someone who hasn't been let in gets the same replies and refusals from every query and mutation, whatever is in the register. Their open page can still tell when something has been saved, though not what.
-- Only you can set your color vision. While you don't share it, everyone else's queries get the replies that they would if you had never given it. That no mutation kept a copy while you did share it is only tested.
+- Only you can set your color vision. While you don't share it, or are on the server's list of disabled accounts, everyone else's queries get the replies that they would if you had never given it. That the list is up to date, that a late request can't share it again, and that no mutation kept a copy while you did share it, are only tested.
 
 Both rest on src/access.stet being the only way to those tables, which are private to it and src/state.stet. The proofs about mutations cover any that's added later, but not rows that an earlier release saved. A start checks those rows for misfiled judgments and missing colors.
 
@@ -45,13 +48,19 @@ Each rule in src/state.stet is also checked at every change, and a change that b
 `stet test --thorough --scripts` tests the rest, including lost replies, stale screens and crashes.
 
 - **That the other mutations succeed when they should, and that each query's reply is right.** Four people take random steps on the server and in a plain model (src/model.tests), and the register's queries are compared as they go. What counts as a screen that's up to date is tested there, in the races, and for a verdict that changes and changes back.
-- **Races.** An adoption is raced against an objection, a changed or withdrawn judgment, a chart's edit and another adoption, each with about 200 timings (src/races.tests). test/large_register.py also races one against an objection on the built server, after comparing a large register with a model of its own.
+- **Races.** An adoption is raced against an objection to its own pair or a nearby one, a changed or withdrawn judgment, a chart's edit and another adoption, each with about 200 timings (src/races.tests). test/large_register.py also races one against an objection on the built server, after comparing a large register with a model of its own.
 - **That the drawn pair is the pair that's judged,** in its swatches, lines and dots, even as the queue changes, and that it takes no answer until it has been there to see. test/true_shades.py counts a real browser's pixels, to see that each shade is exact, visible and on white. It's skipped if Chromium doesn't start.
 - **What the other screens show:** totals, lists, patches, times, the charts at stake and the export. These tests go by examples, so a slip in a screen is the likeliest kind to get past them.
-- **Names:** that no two colors read alike, that none is invisible, and that adding a color leaves the others' CSS variables alone. Letters that look alike in different alphabets aren't caught.
+- **Names:** that no two colors read alike, that no two teammates are given names that do, that none is invisible, and that adding a color leaves the others' CSS variables alone.
+- **The limit on saves,** in scenes and on the built server (test/flood.py).
+- **Rows from an earlier release:** two teammates with one name, and someone who was already disabled (src/upgrades.tests).
 - **Speed,** with one color in 800 charts and 100 proposals for it (test/common_color.py).
 - **Accounts:** who may give which role, and that no reply shows an email address to a reviewer.
 - **The simulation and the suggestions,** which are estimates. No test can vouch for a reviewer's monitor.
+
+## What isn't caught
+- Letters that look alike in different alphabets, in a color's name or a person's.
+- A late edit of a chart or a color's label, if that has changed and changed back meanwhile.
 
 ## Parts
 The page uses Stet's look, data_table, code_view, icons, and the widgets dialog, toasts, tabs, menus, shortcuts and combobox. It leaves out sortable, since a chart's order doesn't affect its pairs, diff_view, since a change is just two swatches, and tooltips, since every standing is spelled out. The short lists of pairs and proposals are links, and the history is a feed, so those aren't data tables.

@@ -128,21 +128,28 @@ test "a step is refused just when it would give two teammates one name" (seed: u
   })
 }
 
-test "of several who reach for one name at once, just one teammate ends up with it" {
+// How many milliseconds a call waits.
+type Delay = Int where 0 <= it <= 2
+
+test "of several who reach for one name at once, just one teammate ends up with it" (
+  delays: [Delay; 4],
+) {
+  set_time_limit(2m)
   play(() => {
     (admin, sam) = (signed_in("admin"), people.invited("Sam").0)
     newcomer = account.joined_as("Tia", "new")
     id = id_of(admin, "new")
-    simulate(only: [], () => {
-      _ = tasks.map_index(4, i => match i {
+    _ = tasks.map_index(4, i => {
+      wait(1ms * delays[i])
+      match i {
         0 => sam.post_call(Server.account.rename(Edit.of("Sam", "Ray B")))
         1 => admin.post_call(Server.people.let_in(id))
         2 => newcomer.post_call(Server.account.rename(Edit.of("Tia", "ray-b")))
         else => admin.post_call(Server.people.invite("Ray B", "ray@example.com", :reviewer))
-      })
-
-      everyone = admin.send(Server.people.list())
-      expect everyone.count(it => it.role != :waiting and reading_of(it.name) == 1) == 1
+      }
     })
+
+    everyone = admin.send(Server.people.list())
+    expect everyone.count(it => it.role != :waiting and reading_of(it.name) == 1) == 1
   })
 }

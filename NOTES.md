@@ -1,16 +1,15 @@
 # Notes
 
 ## Open questions for the owner
-- **Should a removed color's names stay reserved?** Today only colors that are still in the palette count. So a designer can take Cost out of its charts, remove it, and give "Cost" to another shade, with no proposal. The alternative is to keep a removed color's names for keepers too.
-- **Should a second person have to be let in by someone else?** Today any other account counts, so a keeper can invite another address of their own, and clear their proposal with it. The adoption records that account's name. The alternative is not to count anyone whom the proposer let in.
+None.
 
 ## Rules that must always hold
 1. A pair is cleared only when someone can tell those exact shades apart, and nobody says that they can't.
 2. Nobody can give, change or remove a judgment of my account's, not even an admin.
-3. A color's shade changes only when a keeper adopts an open proposal for that shade.
-4. A shade is adopted only if it's cleared against every color that it shares a chart with, as those colors and charts stand at that moment.
-5. No shade is adopted unless, for each neighbor, someone other than its proposer can tell them apart, and nobody says that they can't.
-6. A proposal's color and shade never change, and one that's closed stays as it was closed.
+3. A color's shade changes only when a keeper adopts an open proposal for that shade. An adoption gives all of a proposal's colors their shades at once, and changes no other color. Nobody ever sees part of one, even after a crash.
+4. A proposal is adopted only if every pair that it leaves in a chart with one of its colors is cleared, as the colors and charts stand at that moment.
+5. No proposal is adopted unless, for each of those pairs, someone other than its proposer can tell them apart, and nobody says that they can't.
+6. A proposal's colors and shades never change, and one that's closed stays as it was closed.
 7. Only a keeper adopts or declines a proposal, and only its author withdraws it.
 8. Only designers enter colors and charts and propose shades, and only teammates judge.
 9. A designer can't pass a name from one color in the palette to another.
@@ -37,16 +36,23 @@ Each role may do all that the ones before it may.
 - A judgment is about two shades, in either order. It counts wherever they meet, whatever the colors are called.
 - Two colors with the very same shade can't be judged, and are never cleared.
 - Two colors can't have the same name, whatever its capitals, spacing, invisible characters or punctuation. The signs `+ - < > = % # $ *` do count, apart from a hyphen between words. A chart lists from 2 to 20 different colors.
-- A designer can't give a color, new or renamed, a name that another color still in the palette has had, and is told which. Those names are compared in the same way. Names that were given up before the register began to keep them don't count.
+- A designer can't give a color, new or renamed, a name that another color still in the palette has had, and is told which. A removed color's names are free again. Those names are compared in the same way. Names that were given up before the register began to keep them don't count.
 - Designers edit charts freely, even to add or drop uncleared pairs, since the register describes dashboards as they are.
 - Every name has to have something that can be seen.
 - A color's CSS variable depends only on its own name, and keeps those signs, so "Margin %" is `--chart-margin-\%`. If an earlier release saved two names that now count as one, the second's variable ends in `_`.
-- A color can have several open proposals, for different shades. Adopting one leaves the others open.
+- A proposal gives new shades to between 1 and 20 different colors, and is adopted, declined or withdrawn whole. It's refused if a color is repeated, is missing or already has that shade, or if an open proposal has exactly the same colors and shades, in any order.
+- A proposal's pairs are every two colors that share a chart, where at least one is in the proposal. Each counts once, in the shades that they'd have after adoption. Clearing, the second person, the warnings and the queues all go by these, and each chart at stake counts its own share of them.
+- Proposals may overlap, and adopting one leaves the others open. An open proposal's page lists, once each and newest first, the other open ones for its colors or their neighbors.
+- If a color has meanwhile got the very shade proposed, the page says so, and its pairs still count. While all of them have, the proposal shows "Nothing left to change", and can only be declined or withdrawn.
+- An adoption's record has each color's old and new shade, and each pair with those who cleared it. Proposing and closing each add one entry to the history, which names every color and shows its shades.
+- Trying starts from a color, a chart, the palette or any proposal, whose removed colors are left out. Suggestions go by the other shades being tried. A color that's left unchanged stays out of the proposal, even if someone changes its shade meanwhile.
+- While just one color is being tried, and is unchanged, the screen shows its pairs as they stand. Several unchanged colors show none.
+- A sentence about a proposal for several colors names up to six pairs, and counts the rest. The list of pairs has them all.
 - A color can't be removed while a chart or an open proposal uses it. Judgments and closed proposals outlive it.
-- A pair that only its proposer has cleared "needs a second person" on that proposal and its charts at stake, and is cleared everywhere else. Trying a shade shows what it would need if I proposed it.
+- A pair that only its proposer has cleared "needs a second person" on that proposal and its charts at stake, and is cleared everywhere else. Any other account counts as a second person. Trying shades shows what they would need if I proposed them.
 - A color that's in no chart has no pairs, so a keeper can adopt a shade for it at once.
 - A proposal warns once of each objection to a nearby pair, naming the objector and those two shades, until that person has judged the exact pair. README.md says what's nearby. That doesn't stop its adoption.
-- An adoption is refused if a judgment that the keeper's screen showed has gone, the shades beside it have changed, or that screen lacked such a warning, even if it's still cleared. They can look, and press again.
+- An adoption is refused if a judgment that the keeper's screen showed has gone, one of its colors or the shades beside one have changed, or that screen lacked such a warning, even if it's still cleared. They can look, and press again.
 - An answer is refused if my verdict on that pair has changed since its screen was drawn, even if it has changed back.
 - An objection that comes after an adoption doesn't undo it. The pair and its charts are shown as too alike.
 - My queue has each pair that's in use or proposed and that I haven't judged, even if others have. Proposals' pairs come first, and those already too alike come last. It doesn't show what others said.

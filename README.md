@@ -8,10 +8,10 @@ Open http://127.0.0.1:8081 and sign in as that admin. Under People, in your menu
 
 A proposal also warns of each objection to a nearby pair. A pair is nearby if one of its shades is within 16 of the proposed shade, and the other is within 16 of the neighbor's, in each of red, green and blue (0 to 255). An objection that's further away gets no warning.
 
-NOTES.md has the rules, the roles and the open questions. To read the code, start with src/register.stet for the data, src/clearing.stet for when a pair is cleared, and src/state.stet and src/rules.stet for what every change has to follow. The screens are in site/src/.
+NOTES.md has the rules and the roles. To read the code, start with src/register.stet for the data, src/clearing.stet for when a pair is cleared, and src/state.stet and src/rules.stet for what every change has to follow. The screens are in site/src/.
 
 ## What's proved
-`stet prove --thorough` proves these, taking Stet's store and its sign-in on trust. The proofs are about the server, and stop at its replies. They say nothing of what the page draws, or of a call that panics. They go by accounts, so they can't tell if one person has two. NOTES.md's open questions say what that allows.
+`stet prove --thorough` proves these, taking Stet's store and its sign-in on trust. The proofs are about the server, and stop at its replies. They say nothing of what the page draws, or of a call that panics. They go by accounts, so they can't tell if one person has two.
 
 **Pairs**
 - Two different shades are too alike if anyone says that they can't tell them apart, unjudged if nobody has judged them, and otherwise cleared. A shade is never cleared against itself.
@@ -60,6 +60,8 @@ Each rule in src/state.stet is also checked at every change, and a change that b
 
 ## What isn't caught
 - Letters that look alike in different alphabets, in a color's name or a person's.
+- A designer who takes a color out of its charts, removes it, and gives its name to another shade, with no proposal. That's how a mistyped color is put right, and the history shows it.
+- A keeper who invites another address of their own, and uses it as the second person. Keepers are trusted with invitations.
 - A late edit of a chart or a color's label, if that has changed and changed back meanwhile.
 
 ## Parts

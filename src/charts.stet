@@ -6,7 +6,7 @@ import ../share/naming
 import ./clearing
 import ./history
 import ./pairs { Pair, Swatch, Tally }
-import ./register { Chart, ChartKind, ColorIds, Name, Register }
+import ./register { Chart, ChartKind, ColorIds, Name, NewShades, Register }
 import ./state { State }
 
 pub data Details { name: Name, dashboard: Name, kind: ChartKind = :bars, color_ids: ColorIds }
@@ -25,16 +25,17 @@ export query one(user: User, db: State, id: Text) -> ChartPage {
   ChartPage { card, pairs: listed.sorted_by(pair => Int(pair.standing)) }
 }
 
-// The charts that use a color, drawn with the shade that it has here. Each one's tally is of just
-// that color's pairs.
-pub fn cards_with(register: Register, color: Swatch, proposer_id: Str?) -> List<ChartCard> {
+// The charts that use any of these colors, drawn with these shades. Each one's tally is of just
+// those colors' pairs.
+pub fn cards_with(register: Register, shades: NewShades, proposer_id: Str?) -> List<ChartCard> {
   var cards = List<ChartCard>()
   for (id, chart) in register.charts.all().to_list() {
-    if not chart.color_ids.has(color.id) { continue }
-    series =
-      chart.color_ids.map(it => if it == color.id { color } else { pairs.swatch_of(register, it) })
-    others = chart.color_ids.filter(it => it != color.id)
-    tally = pairs.tally_against(register, color.shade, others, proposer_id)
+    if not chart.color_ids.any(it => shades.has(it)) { continue }
+    series = chart.color_ids.map(it => pairs.swatch_after(register, shades, it))
+    (changed, others) =
+      (series.filter(it => shades.has(it.id)), series.filter(it => not shades.has(it.id)))
+    at_stake = pairs.among(changed) + changed.flat_map(color => others.map(it => (color, it)))
+    tally = pairs.tally_of(register, at_stake, proposer_id)
     cards.push(ChartCard { id, details: details_of(chart), series, tally })
   }
 

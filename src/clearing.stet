@@ -1,6 +1,6 @@
 // Which pairs have to be cleared, and when one is.
 import ../share/shades { Shade }
-import ./register { Judgment, JudgmentKey, Proposal, Register, Verdict, judgment_key }
+import ./register { Judgment, JudgmentKey, NewShades, Proposal, Register, Verdict, judgment_key }
 
 // These go from worst to best. Only a proposed shade's pair can be `needs_second`.
 pub type Standing = same_shade | too_alike | unjudged | needs_second | cleared
@@ -105,6 +105,16 @@ fn has_second(register: Register, a: Shade, b: Shade, proposer_id: Str) -> Bool 
 
   judgment_keys(register, a, b)
     .any(key => key.2 != proposer_id and register.judgments.get(key)?.verdict == :distinct)
+}
+
+// Every two colors that share a chart, where at least one would take a new shade. That one comes
+// first, or if both would, the older.
+pub fn pair_ids(register: Register, shades: NewShades) -> List<(Text, Text)> {
+  shades.keys().flat_map(id => {
+    others =
+      neighbors_of(register, id).filter(other_id => not shades.has(other_id) or id < other_id)
+    others.map(other_id => (copy id, copy other_id))
+  })
 }
 
 // The ids of the colors that share a chart with this one, each once.

@@ -9,8 +9,9 @@ import ./judging { PairRecord }
 import ./palette
 import ./people { invited }
 import ./proposals
-import ./proposing
+import ./proposing { NewShade }
 import ./register { ColorIds, Verdict }
+import ./surroundings { Surroundings }
 import ./visions { VisionChoice }
 
 pub const blue = 0x1F77B4
@@ -47,6 +48,14 @@ pub fn add_color(person: TestClient, name: Str, shade: Shade) -> Text {
 
 pub fn add_chart(person: TestClient, name: Str, color_ids: ColorIds) -> Text {
   person.send(Server.charts.add(Details { name, dashboard: "Finance", color_ids }))
+}
+
+pub fn new_shades(listed: [(Text, Shade)]) -> List<NewShade> {
+  listed.map(((color_id, shade)) => NewShade { color_id, shade })
+}
+
+pub fn preview(person: TestClient, listed: [(Text, Shade)]) -> Surroundings {
+  person.send(Server.proposing.preview(new_shades(listed)))
 }
 
 pub fn propose(person: TestClient, color_id: Str, shade: Shade) -> Text {

@@ -3,7 +3,7 @@ import unicode
 import ../share/shades { Shade }
 import ./clearing { Standing }
 import ./judging { Opinion }
-import ./register { Register }
+import ./register { NewShades, Register }
 import ./state { State }
 
 pub data Swatch { key id: Text, name: Text, shade: Shade }
@@ -11,6 +11,18 @@ pub data Swatch { key id: Text, name: Text, shade: Shade }
 pub fn swatch_of(register: Register, color_id: Str) -> Swatch {
   color = register.colors.get(color_id) else panic("a color that's in use is never removed")
   Swatch { id: color_id, name: color.name, shade: color.shade }
+}
+
+// A color as it would be if these shades were adopted.
+pub fn swatch_after(register: Register, shades: NewShades, color_id: Str) -> Swatch {
+  now = swatch_of(register, color_id)
+  Swatch { ..now, shade: shades.get(color_id) else now.shade }
+}
+
+// The pairs that these shades put at stake, as they would be after an adoption.
+pub fn at_stake(register: Register, shades: NewShades) -> List<(Swatch, Swatch)> {
+  clearing.pair_ids(register, shades)
+    .map(((a, b)) => (swatch_after(register, shades, a), swatch_after(register, shades, b)))
 }
 
 pub data Pair { first: Swatch, second: Swatch, standing: Standing, opinions: List<Opinion> }
@@ -77,13 +89,6 @@ pub fn tally(standings: [Standing]) -> Tally {
   }
 }
 
-pub fn tally_against(
-  register: Register,
-  shade: Shade,
-  color_ids: [Text],
-  proposer_id: Str?,
-) -> Tally {
-  tally(color_ids.map(id => {
-    clearing.standing_for(register, shade, swatch_of(register, id).shade, proposer_id)
-  }))
+pub fn tally_of(register: Register, listed: [(Swatch, Swatch)], proposer_id: Str?) -> Tally {
+  tally(listed.map(((a, b)) => clearing.standing_for(register, a.shade, b.shade, proposer_id)))
 }

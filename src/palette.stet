@@ -6,7 +6,7 @@ import ../share/naming
 import ../share/shades { Shade, hex }
 import ./history
 import ./pairs { Swatch }
-import ./register { Color, Name, Register, Remark }
+import ./register { Color, Name, Register, Remark, one_shade }
 import ./state { State }
 import ./surroundings { Surroundings }
 
@@ -29,7 +29,7 @@ export query one(user: User, db: State, id: Text) -> ColorPage {
   ColorPage {
     swatch,
     label: Label { name, usage },
-    surroundings: surroundings.around(db, user, swatch, proposer_id: none),
+    surroundings: surroundings.around(db, user, one_shade(id, shade), proposer_id: none),
     may_remove: not register.uses_color(id),
   }
 }

@@ -2,7 +2,6 @@
 // proof asks the same of two states that differ only in a secret, and compares the outcomes.
 part of state
 
-import ../share/shades { Shade }
 import ./account
 import ./charts
 import ./history
@@ -11,7 +10,7 @@ import ./overview
 import ./pairs { Swatch }
 import ./palette
 import ./proposals
-import ./proposing
+import ./proposing { NewShade }
 import ./review
 import ./visions
 
@@ -30,7 +29,7 @@ pub type Query =
   | proposal_list
   | proposals_for(color_id: Text)
   | proposal(id: Text)
-  | preview(color_id: Text, shade: Shade)
+  | preview(tried: List<NewShade>)
   | queue
   | queue_size
   | own_judgments
@@ -125,7 +124,7 @@ fn replies_agree(a: State, b: State, user: User, query: Query) -> ProofOnly<Bool
     :proposal_list => agree(a, b, db => proposals.list(user, db))
     :proposals_for(color_id) => agree(a, b, db => proposals.for_color(user, db, color_id))
     :proposal(id) => proposals_agree(a, b, user, id)
-    :preview(color_id, shade) => previews_agree(a, b, user, color_id, shade)
+    :preview(tried) => previews_agree(a, b, user, tried)
     :queue => agree(a, b, db => review.queue(user, db))
     :queue_size => agree(a, b, db => review.queue_size(user, db))
     :own_judgments => agree(a, b, db => review.my_judgments(user, db))
@@ -168,11 +167,11 @@ fn proposals_agree(a: State, b: State, user: User, id: Text) -> ProofOnly<Bool> 
   agree(a, b, db => proposals.one(user, db, id))
 }
 
-fn previews_agree(a: State, b: State, user: User, color_id: Text, shade: Shade) -> ProofOnly<Bool> {
+fn previews_agree(a: State, b: State, user: User, tried: List<NewShade>) -> ProofOnly<Bool> {
   claim if look_alike(a, b) { result }
 
   proof same_pairs(a, b)
-  agree(a, b, db => proposing.preview(user, db, color_id, shade))
+  agree(a, b, db => proposing.preview(user, db, tried))
 }
 
 fn records_agree(a: State, b: State, user: User, first: Text, second: Text) -> ProofOnly<Bool> {

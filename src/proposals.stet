@@ -7,7 +7,7 @@ import ./account
 import ./clearing
 import ./objections
 import ./pairs { Pair, Swatch, Tally }
-import ./register { JudgmentKey, Outcome, Proposal, Register }
+import ./register { JudgmentKey, Outcome, Proposal, Register, one_shade }
 import ./state { Names, State }
 import ./surroundings { Surroundings }
 
@@ -76,7 +76,7 @@ export query one(user: User, db: State, id: Text) -> ProposalPage {
     return ProposalPage { card, clearances }
   }
 
-  proposed = Swatch { ..card.change.color, shade: proposal.shade }
+  proposed = one_shade(proposal.color_id, proposal.shade)
   around = surroundings.around(db, user, proposed, proposal.author_id)
   for_neighbors = around.pairs.flat_map(pair => cards_for(db.names, register, pair.second.id))
   objected = objections.near(register, proposal)
@@ -158,6 +158,6 @@ fn progress_of(register: Register, proposal: Proposal) -> Tally {
   claim (result.needs_second + result.unjudged + result.clashing == 0)
     == clearing.is_ready(register, proposal)
 
-  neighbor_ids = clearing.neighbors_of(register, proposal.color_id)
-  pairs.tally_against(register, proposal.shade, neighbor_ids, proposal.author_id)
+  at_stake = pairs.at_stake(register, one_shade(proposal.color_id, proposal.shade))
+  pairs.tally_of(register, at_stake, proposal.author_id)
 }

@@ -8,17 +8,44 @@ import ./objections
 import ./pairs { Swatch }
 import ./palette
 import ./proposals { Ground, ShadeChange }
-import ./register { Clearance, Closing, Color, JudgmentKey, Outcome, Proposal, Register, Remark }
+import ./register {
+  Clearance, Closing, Color, JudgmentKey, NewShades, Outcome, Proposal, Register, Remark,
+  max_new_shades,
+}
 import ./roles { Role }
 import ./rules
 import ./state { State }
 import ./surroundings { Surroundings }
 
-// What a shade would need if the caller proposed it. The color's own shade can't be proposed.
-export query preview(user: User, db: State, color_id: Text, shade: Shade) -> Surroundings {
-  color = palette.find(db.register_for(user), color_id)
-  proposer_id: Str? = if shade == color.shade { none } else { user.id }
-  surroundings.around(db, user, Swatch { id: color_id, name: color.name, shade }, proposer_id)
+pub data NewShade { color_id: Text, shade: Shade }
+
+// What some shades would need if the caller proposed them. Unchanged colors are left out, but one
+// that's tried by itself gets its pairs as they stand.
+export query preview(user: User, db: State, tried: List<NewShade>) -> Surroundings {
+  register = db.register_for(user)
+  changed = tried.filter(it => palette.find(register, it.color_id).shade != it.shade)
+  if tried.size == 1 and changed.is_empty() {
+    return surroundings.around(db, user, by_color(register, tried), proposer_id: none)
+  }
+
+  surroundings.around(db, user, by_color(register, changed), user.id)
+}
+
+fn by_color(register: Register, listed: [NewShade]) -> NewShades {
+  if listed.size > max_new_shades {
+    fail calls.invalid(
+      "A proposal can change up to {max_new_shades} colors, and this has {listed.size}."
+    )
+  }
+
+  var shades = NewShades()
+  for NewShade { color_id, shade } in listed {
+    color = palette.find(register, color_id)
+    if shades.has(color_id) { fail calls.invalid("{color.name} is listed more than once.") }
+    shades[color_id] = shade
+  }
+
+  shades
 }
 
 export mutation propose(

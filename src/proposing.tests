@@ -2,7 +2,7 @@ import tasks
 import test_tabs { css }
 import server/scenarios { wait }
 import ./helpers {
-  add_chart, add_color, adopt, blue, finance, green, navy, orange, propose, say, shade_of,
+  add_chart, add_color, adopt, blue, finance, green, navy, orange, preview, propose, say, shade_of,
 }
 import ./main { play }
 import ./screens { inks, patches }
@@ -15,10 +15,10 @@ test "a proposal needs only its neighbors' pairs, and keeps what's been said of 
     team = finance()
     say(team.ray, blue, orange, :distinct)
     say(team.ray, navy, green, :distinct)
-    for_revenue = team.dee.send(Server.proposing.preview(team.revenue, navy))
+    for_revenue = preview(team.dee, [(team.revenue, navy)])
     expect for_revenue.pairs.map(it => "{it.second.name} {it.standing.name}") == ["Cost unjudged"]
     expect for_revenue.charts.map(it => it.details.name) == ["Profit"]
-    for_cost = team.dee.send(Server.proposing.preview(team.cost, navy))
+    for_cost = preview(team.dee, [(team.cost, navy)])
     expect for_cost.pairs.map(it => "{it.second.name} {it.standing.name}")
       == ["Revenue unjudged", "Margin cleared"]
   })

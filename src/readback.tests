@@ -2,6 +2,7 @@
 import server/scenarios { TestClient }
 import ../share/shades { Shade, hex }
 import ./charts { ChartCard }
+import ./helpers { preview }
 import ./history
 import ./judging { Opinion }
 import ./model { Chart, Color, Judgment, Model, Person, Proposal, are_close }
@@ -10,7 +11,6 @@ import ./pairs { Pair, Tally }
 import ./palette
 import ./players { Players, ballot, details, shade_change, swatch, verdict, vision_choice }
 import ./proposals { ProposalCard }
-import ./proposing
 import ./review
 import ./surroundings { Surroundings }
 import ./visions
@@ -139,7 +139,7 @@ fn check_proposals(team: Players, model: Model, who: Person) {
       card => card.status is :open(_) and neighbors.any(it => it.id == card.change.color.id)
     )
     check_surroundings(page.surroundings else never, model, proposed, proposal.author)
-    tried = client.send(Server.proposing.preview(proposal.color_id, proposal.shade))
+    tried = preview(client, [(proposal.color_id, proposal.shade)])
     check_surroundings(tried, model, proposed, who)
   }
 }

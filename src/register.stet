@@ -40,6 +40,17 @@ pub fn judgment_key(a: Shade, b: Shade, reviewer_id: Str) -> JudgmentKey {
   (min(a, b), max(a, b), reviewer_id)
 }
 
+// The shade that each of some colors would take, by the color's id.
+pub type NewShades = Map<Text, Shade>
+
+pub fn one_shade(color_id: Str, shade: Shade) -> NewShades {
+  var shades = NewShades()
+  shades[color_id] = shade
+  shades
+}
+
+pub const max_new_shades = 20
+
 pub type Outcome = adopted | declined | withdrawn
 
 // A neighbor as it stood at an adoption, and who could tell it from the new shade.

@@ -2,10 +2,10 @@
 import test_tabs { css }
 import server/scenarios
 import ./helpers {
-  add_chart, adopt, blue, green, propose, record_of, red, red_and_green, say, shade_of, take_back,
+  add_chart, adopt, blue, green, preview, propose, record_of, red, red_and_green, say, shade_of,
+  take_back,
 }
 import ./main { play }
-import ./proposing
 
 with scenarios
 
@@ -58,7 +58,7 @@ test "a color's own shade needs no second person, even on the screen for trying 
   play(() => {
     team = red_and_green()
     say(team.dee, red, green, :distinct)
-    expect team.dee.send(Server.proposing.preview(team.cost, red)).pairs[0].standing == :cleared
+    expect preview(team.dee, [(team.cost, red)]).pairs[0].standing == :cleared
   })
 }
 

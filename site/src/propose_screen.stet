@@ -6,7 +6,7 @@ import ../../share/simulation
 import ../../src/account
 import ../../src/pairs { Swatch }
 import ../../src/palette { ColorPage }
-import ../../src/proposing
+import ../../src/proposing { NewShade }
 import ./layout { Field, Shell }
 import ./stakes { BeforeAndAfter, ChartsAtStake, PairsAtStake }
 import ./swatches { Patch, ShadeField, entered_shade }
@@ -17,7 +17,7 @@ view ProposeScreen(id: Text) at "/colors/{id}/propose" in Shell {
   live color = @saved.swatch
   var text = shades.hex(@saved.swatch.shade)
   live shade = shades.parse(@text) else @color.shade
-  live latest = Server.proposing.preview(id, @shade)
+  live latest = Server.proposing.preview([NewShade { color_id: id, shade: @shade }])
   live preview = calls.keep_previous(@latest)
   live around = @preview.value else @saved.surroundings
 

@@ -5,7 +5,7 @@ import server/scenarios { TestClient, anonymous, becomes_true, wait }
 import server/two_worlds
 import ./account { joined, signed_in }
 import ./charts { Details }
-import ./helpers { add_chart, add_color, blue, navy, orange, propose, say }
+import ./helpers { add_chart, add_color, adopt, blue, navy, orange, preview, propose, say }
 import ./judging { Ballot }
 import ./main { play }
 import ./people { invited }
@@ -104,6 +104,8 @@ fn set_up_team(name: Str) -> Customer {
   _ = add_chart(designer, name, [first, second])
   _ = propose(designer, first, navy)
   say(reviewer, navy, orange, :distinct)
+  _ = preview(reviewer, [(first, navy), (second, blue)])
+  adopt(keeper, propose(designer, add_color(designer, "{name} changed", blue), navy))
   Customer {
     people: [copy designer],
     staff: [admin, keeper],

@@ -63,7 +63,31 @@ fn has_verdict(register: Register, a: Shade, b: Shade, verdict: Verdict) -> Bool
 }
 
 pub fn is_ready(register: Register, proposal: Proposal) -> Bool {
-  fits(register, proposal.color_id, proposal.shade) and is_seconded(register, proposal)
+  all_fit(register, proposal.shades) and is_seconded(register, proposal)
+}
+
+// The shade that a color would have if these were adopted.
+pub fn shade_after(register: Register, shades: NewShades, color_id: Str) -> Shade? {
+  claim result == shade_left(register, shades, color_id)
+
+  color = try register.colors.get(color_id)
+  shades.get(color_id) else color.shade
+}
+
+// Whether each of these shades is cleared against its color's neighbors, as they would be then.
+pub fn all_fit(register: Register, shades: NewShades) -> Bool {
+  claim result == every id, shade in shades {
+    every other_id: Text {
+      if share_a_chart(register, id, other_id) {
+        shade_left(register, shades, other_id) is some(other) and is_cleared(register, shade, other)
+      }
+    }
+  }
+
+  shades.all((id, shade) => neighbors_of(register, id).all(other_id => {
+    shade_after(register, shades, other_id) is some(other)
+      and standing(register, shade, other) == :cleared
+  }))
 }
 
 // Whether this shade is cleared against a color's neighbors, as they are in `register`.
@@ -77,7 +101,7 @@ pub fn fits(register: Register, color_id: Str, shade: Shade) -> Bool {
   neighbors_of(register, color_id).all(id => is_cleared_against(register, shade, id))
 }
 
-pub fn is_cleared_against(register: Register, shade: Shade, color_id: Str) -> Bool {
+fn is_cleared_against(register: Register, shade: Shade, color_id: Str) -> Bool {
   claim result
     == (register.colors.row(color_id) is some(other) and is_cleared(register, shade, other.shade))
 
@@ -85,19 +109,21 @@ pub fn is_cleared_against(register: Register, shade: Shade, color_id: Str) -> Bo
     and standing(register, shade, color.shade) == :cleared
 }
 
-// Whether someone other than its proposer can tell a proposal's shade from each neighbor's.
+// Whether someone other than its proposer can tell each of a proposal's pairs apart.
 pub fn is_seconded(register: Register, proposal: Proposal) -> Bool {
-  claim result == every other_id: Text {
-    if share_a_chart(register, proposal.color_id, other_id) {
-      register.colors.row(other_id) is some(other)
-        and another_can_tell(register, proposal.shade, other.shade, proposal.author_id)
+  claim result == every id, shade in proposal.shades {
+    every other_id: Text {
+      if share_a_chart(register, id, other_id) {
+        shade_left(register, proposal.shades, other_id) is some(other)
+          and another_can_tell(register, shade, other, proposal.author_id)
+      }
     }
   }
 
-  neighbors_of(register, proposal.color_id).all(id => {
-    register.colors.get(id) is some(neighbor)
-      and has_second(register, proposal.shade, neighbor.shade, proposal.author_id)
-  })
+  proposal.shades.all((id, shade) => neighbors_of(register, id).all(other_id => {
+    shade_after(register, proposal.shades, other_id) is some(other)
+      and has_second(register, shade, other, proposal.author_id)
+  }))
 }
 
 fn has_second(register: Register, a: Shade, b: Shade, proposer_id: Str) -> Bool {
@@ -110,6 +136,13 @@ fn has_second(register: Register, a: Shade, b: Shade, proposer_id: Str) -> Bool 
 // Every two colors that share a chart, where at least one would take a new shade. That one comes
 // first, or if both would, the older.
 pub fn pair_ids(register: Register, shades: NewShades) -> List<(Text, Text)> {
+  claim every a: Text {
+    every b: Text {
+      result.has((a, b))
+        == (shades.has(a) and share_a_chart(register, a, b) and (not shades.has(b) or a < b))
+    }
+  }
+
   shades.keys().flat_map(id => {
     others =
       neighbors_of(register, id).filter(other_id => not shades.has(other_id) or id < other_id)
@@ -165,6 +198,11 @@ spec fn another_can_tell(register: Register, a: Shade, b: Shade, proposer_id: St
 
 pub spec fn verdict_of(register: Register, a: Shade, b: Shade, reviewer_id: Text) -> Verdict? {
   register.judgments.row((min(a, b), max(a, b), reviewer_id))?.verdict
+}
+
+pub spec fn shade_left(register: Register, shades: NewShades, color_id: Str) -> Shade? {
+  color = try register.colors.row(color_id)
+  if shades.has(color_id) { shades.get(color_id) } else { color.shade }
 }
 
 pub spec fn share_a_chart(register: Register, color_id: Str, other_id: Str) -> Bool {

@@ -64,7 +64,7 @@ pub fn propose(person: TestClient, color_id: Str, shade: Shade) -> Text {
 
 pub fn adopt(person: TestClient, id: Str) {
   page = person.send(Server.proposals.one(id))
-  person.send(Server.proposing.adopt(Seen.of(page.card.change), page.grounds, page.objections))
+  person.send(Server.proposing.adopt(Seen.of(page.card.plan), page.grounds, page.objections))
 }
 
 pub fn shade_of(person: TestClient, color_id: Str) -> Shade {

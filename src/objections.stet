@@ -3,7 +3,7 @@
 import ../share/shades { Shade, hex }
 import ./account
 import ./clearing
-import ./pairs { Swatch }
+import ./pairs
 import ./register { JudgmentKey, Proposal, Register, judgment_key }
 import ./state { Names }
 
@@ -24,37 +24,25 @@ pub proof fn nearness_goes_by_channel(r1: u8, g1: u8, b1: u8, r2: u8, g2: u8, b2
 pub fn near(register: Register, proposal: Proposal) -> List<JudgmentKey> {
   claim every key: JudgmentKey { result.has(key) == is_due(register, proposal, key) }
 
-  neighbors = neighbors_of(register, proposal)
+  at_stake = pairs.at_stake(register, proposal.shades)
+  proposed = proposal.shades.values()
   register.judgments.all().keys().filter(key => {
-    (is_near(key.0, proposal.shade) or is_near(key.1, proposal.shade))
+    proposed.any(shade => is_near(key.0, shade) or is_near(key.1, shade))
       and register.judgments.get(key)?.verdict == :alike
-      and neighbors.any(it => bears_on(register, key, proposal.shade, it.shade))
+      and at_stake.any(((a, b)) => bears_on(register, key, a.shade, b.shade))
   })
 }
 
 pub spec fn is_due(register: Register, proposal: Proposal, key: JudgmentKey) -> Bool {
-  register.judgments.row(key)?.verdict == :alike and any id: Text {
-    clearing.share_a_chart(register, proposal.color_id, id)
-      and register.colors.row(id) is some(other)
-      and ((is_near(key.0, proposal.shade) and is_near(key.1, other.shade))
-        or (is_near(key.1, proposal.shade) and is_near(key.0, other.shade)))
-      and clearing.verdict_of(register, proposal.shade, other.shade, key.2) is none
-  }
-}
-
-fn neighbors_of(register: Register, proposal: Proposal) -> List<Swatch> {
-  claim every id: Text {
-    if clearing.share_a_chart(register, proposal.color_id, id) {
-      result.any(it => register.colors.row(id)?.shade == it.shade)
+  register.judgments.row(key)?.verdict == :alike and any id, shade in proposal.shades {
+    any other_id: Text {
+      clearing.share_a_chart(register, id, other_id)
+        and clearing.shade_left(register, proposal.shades, other_id) is some(other)
+        and ((is_near(key.0, shade) and is_near(key.1, other))
+          or (is_near(key.1, shade) and is_near(key.0, other)))
+        and clearing.verdict_of(register, shade, other, key.2) is none
     }
   }
-
-  claim every neighbor in result {
-    clearing.share_a_chart(register, proposal.color_id, neighbor.id)
-      and register.colors.row(neighbor.id)?.shade == neighbor.shade
-  }
-
-  clearing.neighbors_of(register, proposal.color_id).map(id => pairs.swatch_of(register, id))
 }
 
 // Whether a judgment is of a pair near this one, by someone who hasn't judged this one.
@@ -70,13 +58,14 @@ pub fn warnings(
   proposal: Proposal,
   keys: [JudgmentKey],
 ) -> List<Text> {
-  neighbors = neighbors_of(register, proposal)
+  at_stake = pairs.at_stake(register, proposal.shades)
   keys.map(key => {
     (a, b, reviewer_id) = key
-    (own, other) = if is_near(a, proposal.shade) { (a, b) } else { (b, a) }
+    against =
+      at_stake.filter(((first, second)) => bears_on(register, key, first.shade, second.shade))
+    (own, other) = if is_near(a, against[0].0.shade) { (a, b) } else { (b, a) }
     objection = "{account.name_of(names, reviewer_id)} can't tell {hex(own)} from {hex(other)}"
-    against = neighbors.filter(it => bears_on(register, key, proposal.shade, it.shade))
-    color_names = against.map(it => it.name).join(", ")
+    color_names = against.map(it => it.1.name).join(", ")
     "{objection}, and hasn't judged this similar shade against {color_names}."
   })
 }

@@ -8,7 +8,7 @@ import ./model { Model, Person, Step }
 import ./pairs { Swatch }
 import ./palette { Label }
 import ./people { invited }
-import ./proposals { Ground, ShadeChange }
+import ./proposals { Ground, Plan, ShadeChange }
 import ./proposing
 import ./register { JudgmentKey, Verdict }
 import ./visions { VisionChoice }
@@ -65,11 +65,7 @@ pub fn Players.post(self, who: Person, step: Step, seen: Model) -> Reply {
     :withdraw(id) => client.post_call(Server.proposing.withdraw(id))
     :decline(id) => client.post_call(Server.proposing.decline(id, ""))
     :adopt(id) => client.post_call(
-      Server.proposing.adopt(
-        Seen.of(shade_change(seen, id)),
-        @grounds(seen, id),
-        @objections(seen, id),
-      )
+      Server.proposing.adopt(Seen.of(plan(seen, id)), @grounds(seen, id), @objections(seen, id))
     )
     :set_vision(kind, is_shared) => {
       change = Edit.of(vision_choice(seen, who), VisionChoice { kind, is_shared })
@@ -101,14 +97,18 @@ pub fn ballot(seen: Model, who: Person, first: Shade, second: Shade) -> Ballot {
   Ballot { first, second, verdict: verdict(said.can_tell), note: said.note, revision }
 }
 
-pub fn shade_change(seen: Model, id: Str) -> ShadeChange {
+pub fn plan(seen: Model, id: Str) -> Plan {
   proposal = seen.proposal(id)
   color = proposal.closing?.color else seen.color(proposal.color_id)
-  ShadeChange { id, color: swatch(color), shade: proposal.shade }
+  Plan { id, changes: [ShadeChange { color: swatch(color), shade: proposal.shade }] }
 }
 
 pub fn Players.grounds(self, seen: Model, id: Str) -> List<Ground> {
-  seen.grounds(id).map(((neighbor, who)) => Ground { neighbor, reviewer_id: @ids[Int(who)] })
+  seen.grounds(id).map(((neighbor, who)) => Ground {
+    color_id: seen.proposal(id).color_id,
+    neighbor,
+    reviewer_id: @ids[Int(who)],
+  })
 }
 
 pub fn Players.objections(self, seen: Model, id: Str) -> List<JudgmentKey> {

@@ -7,28 +7,25 @@ import ./account
 import ./clearing
 import ./objections
 import ./pairs { Pair, Swatch, Tally }
-import ./register { JudgmentKey, Outcome, Proposal, Register, one_shade }
+import ./register { JudgmentKey, NamedShade, Outcome, Proposal, Register }
 import ./state { Names, State }
 import ./surroundings { Surroundings }
 
-// What a proposal asks for. `color` is as it stands now, or as it stood when the proposal closed.
-pub data ShadeChange { id: Text, color: Swatch, shade: Shade }
+// `color` is as it stands now, or as it stood when the proposal closed.
+pub data ShadeChange { color: Swatch, shade: Shade }
 
-// One person's judgment of a proposed shade against a neighbor's.
-pub data Ground { neighbor: Shade, reviewer_id: Text }
+// What a proposal asks for.
+pub data Plan { id: Text, changes: List<ShadeChange> }
+
+// One person's judgment of a color's proposed shade against the one that a neighbor would have.
+pub data Ground { color_id: Text, neighbor: Shade, reviewer_id: Text }
 
 pub data Ending { outcome: Outcome, by: Text, at: Moment, note: Text }
 pub type Status = open(Tally) | closed(Ending)
 
-pub data ProposalCard {
-  change: ShadeChange,
-  author: Text,
-  at: Moment,
-  reason: Text,
-  status: Status,
-}
+pub data ProposalCard { plan: Plan, author: Text, at: Moment, reason: Text, status: Status }
 
-pub data ClearedNeighbor { name: Text, shade: Shade, reviewers: List<Text> }
+pub data ClearedPair { first: NamedShade, second: NamedShade, reviewers: List<Text> }
 
 pub data ProposalPage {
   card: ProposalCard,
@@ -43,7 +40,7 @@ pub data ProposalPage {
   may_withdraw: Bool = false,
 
   // This is for one that was adopted.
-  clearances: List<ClearedNeighbor> = [],
+  clearances: List<ClearedPair> = [],
 }
 
 // The newest come first.
@@ -67,17 +64,16 @@ export query one(user: User, db: State, id: Text) -> ProposalPage {
   proposal = find(register, id)
   card = card_of(db.names, register, id, proposal)
   if proposal.closing is some(closing) {
-    clearances = closing.clearances.map(it => ClearedNeighbor {
-      name: it.name,
-      shade: it.shade,
+    clearances = closing.clearances.map(it => ClearedPair {
+      first: it.first,
+      second: it.second,
       reviewers: it.reviewer_ids.map(reviewer_id => account.name_of(db.names, reviewer_id)),
     })
 
     return ProposalPage { card, clearances }
   }
 
-  proposed = one_shade(proposal.color_id, proposal.shade)
-  around = surroundings.around(db, user, proposed, proposal.author_id)
+  around = surroundings.around(db, user, proposal.shades, proposal.author_id)
   for_neighbors = around.pairs.flat_map(pair => cards_for(db.names, register, pair.second.id))
   objected = objections.near(register, proposal)
   ProposalPage {
@@ -101,18 +97,22 @@ fn cautions_about(listed: [Pair]) -> List<Text> {
   ["Nobody who has said they're colorblind has judged it against {names.join(", ")}."]
 }
 
+// A pair of two of its colors is here under each, so that either one's new neighbor shows.
 pub fn grounds_of(register: Register, proposal: Proposal) -> List<Ground> {
-  claim if clearing.fits(register, proposal.color_id, proposal.shade) {
+  claim if clearing.all_fit(register, proposal.shades) {
     every ground in result {
-      clearing.verdict_of(register, proposal.shade, ground.neighbor, ground.reviewer_id)
-        == :distinct
+      proposal.shades.get(ground.color_id) is some(shade)
+        and clearing.verdict_of(register, shade, ground.neighbor, ground.reviewer_id) == :distinct
     }
   }
 
-  clearing.neighbors_of(register, proposal.color_id).flat_map(id => {
-    neighbor = pairs.swatch_of(register, id).shade
-    reviewer_ids = clearing.reviewers_of(register, proposal.shade, neighbor)
-    reviewer_ids.map(reviewer_id => Ground { neighbor, reviewer_id })
+  proposal.shades.keys().flat_map(color_id => {
+    shade = pairs.swatch_after(register, proposal.shades, color_id).shade
+    clearing.neighbors_of(register, color_id).flat_map(id => {
+      neighbor = pairs.swatch_after(register, proposal.shades, id).shade
+      reviewer_ids = clearing.reviewers_of(register, shade, neighbor)
+      reviewer_ids.map(reviewer_id => Ground { color_id, neighbor, reviewer_id })
+    })
   })
 }
 
@@ -120,17 +120,18 @@ pub fn find(register: Register, id: Str) -> Proposal {
   register.proposals.get(id) else fail calls.not_found("There's no such proposal.")
 }
 
-pub fn change_of(register: Register, id: Str, proposal: Proposal) -> ShadeChange {
-  color = match proposal.closing {
-    some(closing) => Swatch {
-      id: proposal.color_id,
-      name: closing.color.name,
-      shade: closing.color.shade,
-    }
-    none => pairs.swatch_of(register, proposal.color_id)
-  }
+pub fn plan_of(register: Register, id: Str, proposal: Proposal) -> Plan {
+  changes = proposal.shades.map((color_id, shade) => {
+    ShadeChange { color: color_in(register, proposal, color_id), shade }
+  })
 
-  ShadeChange { id, color, shade: proposal.shade }
+  Plan { id, changes }
+}
+
+fn color_in(register: Register, proposal: Proposal, color_id: Str) -> Swatch {
+  closing = proposal.closing else return pairs.swatch_of(register, color_id)
+  color = closing.colors.get(color_id) else panic("a closing has each of its proposal's colors")
+  Swatch { id: color_id, name: color.name, shade: color.shade }
 }
 
 fn card_of(names: Names, register: Register, id: Str, proposal: Proposal) -> ProposalCard {
@@ -145,7 +146,7 @@ fn card_of(names: Names, register: Register, id: Str, proposal: Proposal) -> Pro
   }
 
   ProposalCard {
-    change: change_of(register, id, proposal),
+    plan: plan_of(register, id, proposal),
     author: account.name_of(names, proposal.author_id),
     at: proposal.at,
     reason: proposal.reason,
@@ -154,10 +155,10 @@ fn card_of(names: Names, register: Register, id: Str, proposal: Proposal) -> Pro
 }
 
 fn progress_of(register: Register, proposal: Proposal) -> Tally {
-  // So a proposal is shown as ready exactly when its shade can be adopted.
+  // So a proposal is shown as ready exactly when its shades can be adopted.
   claim (result.needs_second + result.unjudged + result.clashing == 0)
     == clearing.is_ready(register, proposal)
 
-  at_stake = pairs.at_stake(register, one_shade(proposal.color_id, proposal.shade))
+  at_stake = pairs.at_stake(register, proposal.shades)
   pairs.tally_of(register, at_stake, proposal.author_id)
 }

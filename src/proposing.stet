@@ -7,10 +7,10 @@ import ./history
 import ./objections
 import ./pairs { Swatch }
 import ./palette
-import ./proposals { Ground, ShadeChange }
+import ./proposals { Ground, Plan }
 import ./register {
   Clearance, Closing, Color, JudgmentKey, NewShades, Outcome, Proposal, Register, Remark,
-  max_new_shades,
+  max_new_shades, one_shade, NamedShade,
 }
 import ./roles { Role }
 import ./rules
@@ -61,22 +61,16 @@ export mutation propose(
     fail calls.invalid("{color.name} is already {hex(shade)}.", field: "shade")
   }
 
+  shades = one_shade(color_id, shade)
   earlier = register.proposals.all_with_key(it => it.color, color_id).values()
-  if earlier.any(other => other.is_open() and other.shade == shade) {
+  if earlier.any(other => other.is_open() and other.shades == shades) {
     fail calls.invalid("{hex(shade)} has already been proposed for {color.name}.", field: "shade")
   }
 
   id = tx.new_id()
-  register.proposals.insert(id, Proposal {
-    color_id,
-    shade,
-    reason,
-    author_id: tx.user_id,
-    at: tx.now,
-  })
+  register.proposals.insert(id, Proposal { shades, reason, author_id: tx.user_id, at: tx.now })
 
-  deed = "proposed {hex(shade)} for {color.name}"
-  history.record(edit register, edit tx, deed, [color.shade, shade])
+  record(edit register, edit tx, "proposed", shades)
   id
 }
 
@@ -101,24 +95,34 @@ export mutation decline(edit db: State, edit tx: Tx, id: Text, note: Remark) {
 export mutation adopt(
   edit db: State,
   edit tx: Tx,
-  seen: Seen<ShadeChange>,
+  seen: Seen<Plan>,
   grounds: List<Ground>,
   warned_of: List<JudgmentKey>,
 ) {
   spec shown = seen.value
   spec before = (old db).saved()
 
-  // The keeper gets just the change that they were shown.
+  // The keeper gets just the changes that they were shown, and no other color is touched.
   claim if succeeds {
-    before.colors.row(shown.color.id)?.shade == shown.color.shade
-      and db.saved().colors.row(shown.color.id)?.shade == shown.shade
-      and db.saved().colors.differs_only_at(before.colors, shown.color.id)
+    every change in shown.changes {
+      before.colors.row(change.color.id)?.shade == change.color.shade
+        and db.saved().colors.row(change.color.id)?.shade == change.shade
+    }
+  }
+
+  claim if succeeds {
+    every id: Text {
+      shown.changes.any(it => it.color.id == id)
+        or db.saved().colors.row(id) == before.colors.row(id)
+    }
   }
 
   // Nobody whose word they were relying on has taken it back.
   claim if succeeds {
     every ground in grounds {
-      clearing.verdict_of(before, shown.shade, ground.neighbor, ground.reviewer_id) == :distinct
+      db.saved().colors.row(ground.color_id) is some(color)
+        and clearing.verdict_of(before, color.shade, ground.neighbor, ground.reviewer_id)
+          == :distinct
     }
   }
 
@@ -132,7 +136,7 @@ export mutation adopt(
   // If it's ready and their screen is up to date, they're never refused.
   claim if tx.role >= Role.keeper.rank()
       and before.proposals.row(shown.id) is some(open)
-      and (open.is_open() and shown == proposals.change_of(before, shown.id, open))
+      and (open.is_open() and shown == proposals.plan_of(before, shown.id, open))
       and grounds == proposals.grounds_of(before, open)
       and warned_of == objections.near(before, open)
       and clearing.is_ready(before, open) {
@@ -142,8 +146,7 @@ export mutation adopt(
   edit register = db.register_to(:keep, tx)
   id = seen.value.id
   proposal = find_open(register, id)
-  seen.check_unchanged(proposals.change_of(register, id, proposal))
-  Proposal { color_id, shade, .. } = proposal
+  seen.check_unchanged(proposals.plan_of(register, id, proposal))
   if not clearing.is_ready(register, proposal) { fail calls.invalid(why_not(register, proposal)) }
 
   if not still_hold(grounds, proposals.grounds_of(register, proposal)) {
@@ -155,22 +158,24 @@ export mutation adopt(
     fail calls.invalid("It has a new warning about a similar pair. Look at it again.")
   }
 
-  color = palette.find(register, color_id)
   close(edit register, edit tx, id, :adopted, clearances: clearances_of(register, proposal))
-  register.colors.put(color_id, Color { ..color, shade, proposal_id: id })
+  for color_id, shade in proposal.shades {
+    color = palette.find(register, color_id)
+    register.colors.put(color_id, Color { ..color, shade, proposal_id: id })
+  }
 }
 
-// More judgments may have come since, but none has gone, and there's no new shade beside it.
+// More judgments may have come since, but none has gone, and there's no new shade beside any color.
 fn still_hold(shown: [Ground], current: [Ground]) -> Bool {
-  shown.all(ground => current.has(ground))
-    and current.all(ground => shown.any(it => it.neighbor == ground.neighbor))
+  (standing, shown_pairs) = (Set.of(current), Set.of(shown.map(it => (it.color_id, it.neighbor))))
+  shown.all(it => standing.has(it))
+    and current.all(it => shown_pairs.has((it.color_id, it.neighbor)))
 }
 
 fn why_not(register: Register, proposal: Proposal) -> Text {
   var uncleared = List<Text>(), unseconded = List<Text>()
-  for id in clearing.neighbors_of(register, proposal.color_id) {
-    Swatch { name, shade, .. } = pairs.swatch_of(register, id)
-    match clearing.standing_for(register, proposal.shade, shade, proposal.author_id) {
+  for (first, Swatch { name, shade, .. }) in pairs.at_stake(register, proposal.shades) {
+    match clearing.standing_for(register, first.shade, shade, proposal.author_id) {
       :same_shade | :too_alike | :unjudged => uncleared.push(name)
       :needs_second => unseconded.push(name)
       :cleared => {}
@@ -183,25 +188,30 @@ fn why_not(register: Register, proposal: Proposal) -> Text {
     needs.push("needs a second person for {unseconded.join(", ")}")
   }
 
-  "As things stand now, {hex(proposal.shade)} {needs.join(", and ")}."
+  "As things stand now, {hex(proposal.shades.value_at(0))} {needs.join(", and ")}."
 }
 
 fn clearances_of(register: Register, proposal: Proposal) -> List<Clearance> {
-  claim if clearing.fits(register, proposal.color_id, proposal.shade) {
+  claim if clearing.all_fit(register, proposal.shades) {
     rules.are_true_clearances(register, proposal, result)
   }
 
-  ids = clearing.neighbors_of(register, proposal.color_id)
-  ids.map(id => clearance_of(register, proposal.shade, id))
+  ids = clearing.pair_ids(register, proposal.shades)
+  ids.map(pair => clearance_of(register, proposal.shades, pair))
 }
 
-fn clearance_of(register: Register, new_shade: Shade, neighbor_id: Str) -> Clearance {
-  claim if clearing.is_cleared_against(register, new_shade, neighbor_id) {
-    rules.is_true_of(register, new_shade, neighbor_id, result)
+fn clearance_of(register: Register, shades: NewShades, ids: (Text, Text)) -> Clearance {
+  claim if clearing.standing(register, result.first.shade, result.second.shade) == :cleared {
+    rules.is_true_of(register, shades, ids, result)
   }
 
-  Swatch { name, shade, .. } = pairs.swatch_of(register, neighbor_id)
-  Clearance { name, shade, reviewer_ids: clearing.reviewers_of(register, new_shade, shade) }
+  (a, b) =
+    (pairs.swatch_after(register, shades, ids.0), pairs.swatch_after(register, shades, ids.1))
+  Clearance {
+    first: NamedShade { name: a.name, shade: a.shade },
+    second: NamedShade { name: b.name, shade: b.shade },
+    reviewer_ids: clearing.reviewers_of(register, a.shade, b.shade),
+  }
 }
 
 fn find_open(register: Register, id: Str) -> Proposal {
@@ -222,9 +232,16 @@ fn close(
   clearances: [Clearance] = [],
 ) {
   proposal = find_open(register, id)
-  color = palette.find(register, proposal.color_id)
-  closing = Closing { outcome, by_id: tx.user_id, at: tx.now, note, color, clearances }
+  colors = Map.of(proposal.shades.keys(), color_id => (color_id, palette.find(register, color_id)))
+  closing = Closing { outcome, by_id: tx.user_id, at: tx.now, note, colors, clearances }
   register.proposals.put(id, Proposal { ..proposal, closing })
-  deed = "{outcome.name} {hex(proposal.shade)} for {color.name}"
-  history.record(edit register, edit tx, deed, [color.shade, proposal.shade])
+  record(edit register, edit tx, outcome.name, proposal.shades)
+}
+
+fn record(edit register: Register, edit tx: Tx, verb: Str, shades: NewShades) {
+  (color, shade) = (palette.find(register, shades.key_at(0)), shades.value_at(0))
+  history.record(edit register, edit tx, "{verb} {hex(shade)} for {color.name}", [
+    color.shade,
+    shade,
+  ])
 }

@@ -67,7 +67,7 @@ test "a color stays while a proposal for it is open, and a closed one outlives i
     expect team.dee.send(removal) fails e and e.message.starts_with("Spare can't be removed")
     team.dee.send(Server.proposing.withdraw(id))
     team.dee.send(removal)
-    expect team.ray.send(Server.proposals.one(id)).card.change.color == spare
+    expect team.ray.send(Server.proposals.one(id)).card.plan.changes[0].color == spare
   })
 }
 
@@ -116,7 +116,7 @@ test "of two neighbors' shades that are adopted at once, the second needs a fres
     simulate(only: [], () => {
       replies = tasks.map_index(2, i => {
         team.kim.post_call(
-          Server.proposing.adopt(Seen.of(pages[i].card.change), pages[i].grounds, [])
+          Server.proposing.adopt(Seen.of(pages[i].card.plan), pages[i].grounds, [])
         )
       })
 
@@ -131,7 +131,7 @@ test "a color with no neighbors needs no judgment, but a keeper has to see what 
     team = finance()
     spare = add_color(team.dee, "Spare", blue)
     (first, rival) = (propose(team.dee, spare, navy), propose(team.dee, spare, green))
-    stale = Seen.of(team.kim.send(Server.proposals.one(rival)).card.change)
+    stale = Seen.of(team.kim.send(Server.proposals.one(rival)).card.plan)
     adopt(team.kim, first)
     expect team.kim.send(Server.proposing.adopt(stale, [], [])) fails e
       and e.code == "changed_elsewhere"
@@ -146,13 +146,13 @@ test "an adoption is saved whole and once, even if the server crashes or its dis
     id = propose(team.dee, team.revenue, navy)
     say(team.ray, navy, orange, :distinct)
     page = team.kim.send(Server.proposals.one(id))
-    adoption = Server.proposing.adopt(Seen.of(page.card.change), page.grounds, [])
+    adoption = Server.proposing.adopt(Seen.of(page.card.plan), page.grounds, [])
     same_call = team.kim.with_header("idempotency-key", "adoption")
     _ = simulate(() => same_call.post_call(adoption))
     same_call.send(adoption)
     card = team.ray.send(Server.proposals.one(id)).card
     expect card.status is :closed(ending) and ending.outcome == :adopted
-    expect card.change.color.shade == blue and shade_of(team.ray, team.revenue) == navy
+    expect card.plan.changes[0].color.shade == blue and shade_of(team.ray, team.revenue) == navy
   })
 }
 
@@ -178,7 +178,7 @@ test "a designer tries shades, and proposes one once, whatever the network does"
     tab.click("Propose it")
     wait(45s)
     expect tab.is_visible("A new shade for Revenue") and tab.is_visible("For print")
-    expect team.ray.send(Server.proposals.list()).map(card => card.change.shade) == [navy]
+    expect team.ray.send(Server.proposals.list()).map(card => card.plan.changes[0].shade) == [navy]
   })
 }
 

@@ -6,7 +6,7 @@ import ./helpers { blue, green, navy, orange }
 import ./history
 import ./main { play }
 import ./model { Model, Person, Step }
-import ./players { Players, ballot, id_in, is_accepted, shade_change }
+import ./players { Players, ballot, id_in, is_accepted, plan }
 import ./readback
 
 with scenarios
@@ -91,7 +91,7 @@ fn is_as_seen(now: Model, seen: Model, who: Person, step: Step) -> Bool {
     :judge(a, b, _, _) | :take_back(a, b) => ballot(now, who, a, b) == ballot(seen, who, a, b)
     :edit_chart(id, _) | :remove_chart(id) => now.chart(id) == seen.chart(id)
     :remove_color(id) => now.color(id) == seen.color(id)
-    :adopt(id) => shade_change(now, id) == shade_change(seen, id)
+    :adopt(id) => plan(now, id) == plan(seen, id)
       and seen.grounds(id).all(it => now.grounds(id).has(it))
       and now.warnings(id).all(it => seen.warnings(id).any(shown => shown.0 == it.0))
       and Set.of(now.grounds(id).map(it => it.0)) == Set.of(seen.grounds(id).map(it => it.0))

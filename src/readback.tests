@@ -9,7 +9,7 @@ import ./model { Chart, Color, Judgment, Model, Person, Proposal, are_close }
 import ./overview { ColorCard, Overview, PairRow }
 import ./pairs { Pair, Tally }
 import ./palette
-import ./players { Players, ballot, details, shade_change, swatch, verdict, vision_choice }
+import ./players { Players, ballot, details, plan, swatch, verdict, vision_choice }
 import ./proposals { ProposalCard }
 import ./review
 import ./surroundings { Surroundings }
@@ -108,10 +108,10 @@ fn check_proposals(team: Players, model: Model, who: Person) {
   client = team.of(who)
   newest_first = model.proposals.reversed()
   cards = client.send(Server.proposals.list())
-  expect cards.map(card => card.change) == newest_first.map(it => shade_change(model, it.id))
+  expect cards.map(card => card.plan) == newest_first.map(it => plan(model, it.id))
   for color in model.colors {
     expect client.send(Server.proposals.for_color(color.id))
-      == cards.filter(it => it.change.color.id == color.id)
+      == cards.filter(it => it.plan.changes[0].color.id == color.id)
   }
 
   for i, proposal in newest_first {
@@ -120,7 +120,7 @@ fn check_proposals(team: Players, model: Model, who: Person) {
     if proposal.closing is some(closing) {
       expect page.card.status is :closed(ending)
         and (ending.outcome.name, ending.by[..]) == (closing.outcome[..], closing.by.name)
-      expect page.clearances.map(it => (it.name, it.shade, it.reviewers.sorted()))
+      expect page.clearances.map(it => (it.second.name, it.second.shade, it.reviewers.sorted()))
         == closing.cleared_by.map(
           ((color, people)) => (color.name, color.shade, people.map(it => Text(it.name)).sorted())
         )
@@ -135,8 +135,9 @@ fn check_proposals(team: Players, model: Model, who: Person) {
     expect page.cautions.sorted() == cautions(model, proposal).sorted()
     expect Set.of(page.grounds) == Set.of(team.grounds(model, proposal.id))
     expect page.objections == team.objections(model, proposal.id).sorted()
-    expect page.nearby.sorted_by(card => card.change.id) == cards.reversed().filter(
-      card => card.status is :open(_) and neighbors.any(it => it.id == card.change.color.id)
+    expect page.nearby.sorted_by(card => card.plan.id) == cards.reversed().filter(
+      card => card.status is :open(_)
+        and neighbors.any(it => it.id == card.plan.changes[0].color.id)
     )
     check_surroundings(page.surroundings else never, model, proposed, proposal.author)
     tried = preview(client, [(proposal.color_id, proposal.shade)])

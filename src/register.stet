@@ -2,6 +2,7 @@
 import unicode
 import server/store
 import ../share/shades { Shade }
+import ./earlier_proposals { ProposalV1 }
 
 // A form shows the message that follows each `where`.
 pub type Name = Text
@@ -10,7 +11,7 @@ pub type Name = Text
 
 pub type Remark = Text where it.char_count() <= 300, "Keep this to 300 characters."
 
-// `proposal_id` is the proposal that gave it this shade, or none while it has its first.
+// `proposal_id` is the last adopted proposal that it was in, or none while it has its first.
 pub data Color { name: Name, usage: Remark, shade: Shade, proposal_id: Text? = none }
 
 pub data ColorIndexes { name: store.Index<Text> }
@@ -53,27 +54,33 @@ pub const max_new_shades = 20
 
 pub type Outcome = adopted | declined | withdrawn
 
-// A neighbor as it stood at an adoption, and who could tell it from the new shade.
-pub data Clearance { name: Text, shade: Shade, reviewer_ids: List<Text> }
+pub data NamedShade { name: Text, shade: Shade }
 
-// `color` is a copy of the color from just before the proposal closed, so that the record still
-// makes sense after it has changed or gone.
+// A pair as an adoption left it, and who could tell its shades apart.
+pub data Clearance { first: NamedShade, second: NamedShade, reviewer_ids: List<Text> }
+
+// `colors` has copies of the proposal's colors from just before it closed, by their ids, so that
+// the record still makes sense after they have changed or gone.
 pub data Closing {
   outcome: Outcome,
   by_id: Text,
   at: Moment,
   note: Remark,
-  color: Color,
+  colors: Map<Text, Color>,
   clearances: List<Clearance> = [],
 }
 
 pub data Proposal {
-  color_id: Text,
-  shade: Shade,
+  shades: NewShades,
   reason: Remark,
   author_id: Text,
   at: Moment,
   closing: Closing? = none,
+} where 1 <= shades.size <= max_new_shades
+
+pub Proposal is store.Row {
+  version = 2
+  fn upgrade(take old: ProposalV1) -> Proposal { old.upgraded() }
 }
 
 pub fn Proposal.is_open(self) -> Bool { @closing is none }
@@ -81,7 +88,9 @@ pub fn Proposal.is_open(self) -> Bool { @closing is none }
 pub data ProposalIndexes { color: store.Index<Text> }
 
 pub ProposalIndexes is store.Indexes<Text, Proposal> {
-  fn add_keys(edit self, _id: Text, proposal: Proposal) { @color.add(proposal.color_id) }
+  fn add_keys(edit self, _id: Text, proposal: Proposal) {
+    for color_id, _ in proposal.shades { @color.add(color_id) }
+  }
 }
 
 // `deed` follows the person's name, as in "adopted #0B3C6F for Revenue".
@@ -132,9 +141,9 @@ pub fn Register.uses_color(self, id: Str) -> Bool {
     (@charts.row(row_id) is some(chart) and chart.color_ids.has(id))
       or (@proposals.row(row_id) is some(proposal)
         and proposal.closing is none
-        and proposal.color_id == id)
+        and proposal.shades.has(id))
   }
 
   @charts.all().values().any(chart => chart.color_ids.has(id))
-    or @proposals.all().values().any(proposal => proposal.is_open() and proposal.color_id == id)
+    or @proposals.all().values().any(proposal => proposal.is_open() and proposal.shades.has(id))
 }

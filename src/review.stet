@@ -86,9 +86,8 @@ fn unanswered(register: Register, reviewer_id: Str) -> List<Question> {
 fn about_proposals(register: Register) -> List<Question> {
   open = register.proposals.all().values().filter(proposal => proposal.is_open())
   open.flat_map(proposal => {
-    neighbors =
-      clearing.neighbors_of(register, proposal.color_id).map(id => pairs.swatch_of(register, id))
-    neighbors.map(neighbor => question_about(proposal.shade, neighbor.shade, is_for_proposal: true))
+    pairs.at_stake(register, proposal.shades)
+      .map(((a, b)) => question_about(a.shade, b.shade, is_for_proposal: true))
   })
 }
 

@@ -1,8 +1,7 @@
 // What each rule in `State.rules` means. These compare the register before a change and after it.
 import ../share/naming
-import ../share/shades { Shade }
 import ./clearing
-import ./register { Clearance, Proposal, Register }
+import ./register { Clearance, NamedShade, NewShades, Proposal, Register }
 import ./roles { Role }
 
 pub fn judges_as_self(before: Register, after: Register, user_id: Str, rank: Int) -> Bool {
@@ -77,7 +76,7 @@ pub fn new_shades_are_adopted(before: Register, after: Register) -> Bool {
     proposal_id = color.proposal_id else return false
     proposal = before.proposals.get(proposal_id) else return false
     proposal.is_open()
-      and (proposal.color_id == id and proposal.shade == color.shade)
+      and proposal.shades.get(id) == color.shade
       and after.proposals.get(proposal_id)?.closing?.outcome == :adopted
   })
 }
@@ -107,11 +106,13 @@ pub fn adoptions_take_effect(before: Register, after: Register) -> Bool {
   after.proposals.all_changes(before.proposals, (id, _, row) => {
     proposal = row else return true
     if proposal.closing?.outcome != :adopted { return true }
-    color = after.colors.get(proposal.color_id) else return false
-    color.shade == proposal.shade
-      and color.proposal_id == id
-      and clearing.fits(before, proposal.color_id, proposal.shade)
-      and clearing.fits(after, proposal.color_id, proposal.shade)
+    are_taken = proposal.shades.all((color_id, shade) => {
+      after.colors.get(color_id) is some(color) and color.shade == shade and color.proposal_id == id
+    })
+
+    are_taken
+      and clearing.all_fit(before, proposal.shades)
+      and clearing.all_fit(after, proposal.shades)
   })
 }
 
@@ -129,7 +130,10 @@ pub fn closings_are_true(before: Register, after: Register, now: Moment) -> Bool
     proposal = row else return true
     closing = proposal.closing else return true
     closing.at == now
-      and before.colors.get(proposal.color_id) == closing.color
+      and closing.colors.size == proposal.shades.size
+      and proposal.shades.all(
+        (id, _) => closing.colors.get(id) is some(was) and before.colors.get(id) == was
+      )
       and if closing.outcome == :adopted {
         are_true_clearances(before, proposal, closing.clearances)
       } else {
@@ -138,33 +142,34 @@ pub fn closings_are_true(before: Register, after: Register, now: Moment) -> Bool
   })
 }
 
-// No neighbor is left out, and none is made up.
+// No pair is left out, and none is made up.
 pub fn are_true_clearances(
   register: Register,
   proposal: Proposal,
   clearances: [Clearance],
 ) -> Bool {
-  ids = clearing.neighbors_of(register, proposal.color_id)
+  ids = clearing.pair_ids(register, proposal.shades)
   clearances.size == ids.size
-    and ids.all(id => clearances.any(it => is_true_of(register, proposal.shade, id, it)))
-    and clearances.all(it => ids.any(id => is_true_of(register, proposal.shade, id, it)))
+    and every i in 0..ids.size { is_true_of(register, proposal.shades, ids[i], clearances[i]) }
 }
 
-// It has this neighbor's name and shade, and just the people who can tell that from the new shade.
+// It has this pair's names and shades, and just the people who can tell those apart.
 pub fn is_true_of(
   register: Register,
-  shade: Shade,
-  neighbor_id: Str,
+  shades: NewShades,
+  ids: (Text, Text),
   clearance: Clearance,
 ) -> Bool {
-  neighbor = register.colors.get(neighbor_id) else return false
-  (lower, higher) = (min(shade, neighbor.shade), max(shade, neighbor.shade))
-  (clearance.name == neighbor.name and clearance.shade == neighbor.shade)
-    and clearance.reviewer_ids.all(
-      id => register.judgments.get((lower, higher, id))?.verdict == :distinct
-    )
-    and register.judgments.keys_in(:under((lower, higher)))
-      .all(key => clearance.reviewer_ids.has(key.2))
+  Clearance { first, second, reviewer_ids } = clearance
+  (lower, higher) = (min(first.shade, second.shade), max(first.shade, second.shade))
+  (describes(register, shades, ids.0, first) and describes(register, shades, ids.1, second))
+    and reviewer_ids.all(id => register.judgments.get((lower, higher, id))?.verdict == :distinct)
+    and register.judgments.keys_in(:under((lower, higher))).all(key => reviewer_ids.has(key.2))
+}
+
+fn describes(register: Register, shades: NewShades, color_id: Str, recorded: NamedShade) -> Bool {
+  color = register.colors.get(color_id) else return false
+  recorded.name == color.name and recorded.shade == (shades.get(color_id) else color.shade)
 }
 
 pub fn keeps_history(before: Register, after: Register) -> Bool {
@@ -195,7 +200,7 @@ pub fn records_changes(before: Register, after: Register) -> Bool {
     })
     and after.proposals.all_changes(before.proposals, (_, _, row) => {
       proposal = row else return true
-      has_entry(before, after, proposal.shade)
+      proposal.shades.all((_, shade) => has_entry(before, after, shade))
     })
     and after.charts.all_changes(
       before.charts,
@@ -219,7 +224,7 @@ pub fn names_real_colors(before: Register, after: Register) -> Bool {
   )
     and after.proposals.all_changes(before.proposals, (_, _, row) => {
       proposal = row else return true
-      not proposal.is_open() or after.colors.has(proposal.color_id)
+      not proposal.is_open() or proposal.shades.all((id, _) => after.colors.has(id))
     })
 }
 

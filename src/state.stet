@@ -118,7 +118,7 @@ pub State is saved_state.Stored {
     proved require kept_fit
 
     kept_effect = tx.keeps_rule(
-      "an adopted proposal is cleared, and its color takes its shade",
+      "an adopted proposal is cleared, and its colors take its shades",
       rules.adoptions_take_effect(before.register, register),
     )
     proved require kept_effect
@@ -130,7 +130,7 @@ pub State is saved_state.Stored {
     proved require kept_seconding
 
     kept_closings = tx.keeps_rule(
-      "a closed proposal records its color, its neighbors and who cleared them as they stood",
+      "a closed proposal records its colors, its pairs and who cleared them as they stood",
       rules.closings_are_true(before.register, register, tx.now),
     )
     proved require kept_closings

@@ -4,7 +4,8 @@ import ../share/naming
 import ../share/shades { Shade }
 import ./helpers { blue, green, navy, orange }
 import ./register {
-  Chart, Clearance, Closing, Color, ColorIds, Event, Judgment, Name, Outcome, Verdict, judgment_key,
+  Chart, Clearance, Closing, Color, ColorIds, Event, Judgment, Name, NamedShade, Outcome, Verdict,
+  judgment_key, one_shade,
 }
 
 // Revenue and Cost share a chart, and Spare is in none. Ray can't tell green from orange. Dee has
@@ -28,7 +29,7 @@ fn chart_of(color_ids: ColorIds) -> Chart {
 }
 
 fn dees_proposal(color_id: Str, shade: Int) -> Proposal {
-  Proposal { color_id, shade, reason: "", author_id: "dee", at: Moment.epoch() }
+  Proposal { shades: one_shade(color_id, shade), reason: "", author_id: "dee", at: Moment.epoch() }
 }
 
 fn dees_event(deed: Str) -> Event {
@@ -37,8 +38,8 @@ fn dees_event(deed: Str) -> Event {
 
 fn force_close(edit register: Register, id: Str, outcome: Outcome, by_id: Str) {
   proposal = register.proposals.get(id) else never
-  color = register.colors.get(proposal.color_id) else never
-  closing = Closing { outcome, by_id, at: Moment.epoch(), note: "", color }
+  colors = Map.of(proposal.shades.keys(), it => (it, register.colors.get(it) else never))
+  closing = Closing { outcome, by_id, at: Moment.epoch(), note: "", colors }
   register.proposals.put(id, Proposal { ..proposal, closing })
 }
 
@@ -78,11 +79,11 @@ const remembered = "a color's former names are kept while it's in the palette"
 const closed_once = "a proposal is closed once, by a keeper or its author, and is never edited"
 const by_adoption = "a shade changes only by adopting an open proposal for it"
 const fitting = "a new shade is cleared against every neighbor"
-const in_effect = "an adopted proposal is cleared, and its color takes its shade"
+const in_effect = "an adopted proposal is cleared, and its colors take its shades"
 const seconded = "someone other than its proposer can tell an adopted shade from each neighbor"
 
 const true_record =
-  "a closed proposal records its color, its neighbors and who cleared them as they stood"
+  "a closed proposal records its colors, its pairs and who cleared them as they stood"
 
 const fixed_history = "the history is never rewritten"
 const signed = "an entry in the history has its own author and time"
@@ -283,7 +284,13 @@ fn judged(shade: Int, verdict: Verdict?) -> State {
   db
 }
 
-const against_cost = Clearance { name: "Cost", shade: orange, reviewer_ids: ["sam", "tia"] }
+fn named(name: Str, shade: Shade) -> NamedShade { NamedShade { name, shade } }
+
+const against_cost = Clearance {
+  first: named("Revenue", navy),
+  second: named("Cost", orange),
+  reviewer_ids: ["sam", "tia"],
+}
 
 // Kim gives Revenue a shade in the name of Dee's proposal, without any of the mutation's checks.
 fn force_adoption(edit register: Register, shade: Int, outcome: Outcome?) {
@@ -401,7 +408,7 @@ test "one neighbor's clearance can't stand in for another's" {
   before.register.colors.put("spare", Color { name: "Spare", usage: "", shade: green })
   before.register.charts.put("profit", chart_of(["revenue", "cost", "spare"]))
   put_judgment(edit before.register, "sam", navy, green, :distinct)
-  against_spare = Clearance { name: "Spare", shade: green, reviewer_ids: ["sam"] }
+  against_spare = Clearance { ..against_cost, second: named("Spare", green), reviewer_ids: ["sam"] }
   (second, expected) = each((against_spare, allowed), (against_cost, true_record))
   expect ruling_on(before, "kim", :keeper, db => {
     force_adoption(edit db.register, navy, :adopted)
@@ -413,9 +420,11 @@ test "an adoption can't leave out, make up or misdescribe a clearance" {
   false_lists: List<List<Clearance>> = [
     [],
     [against_cost, against_cost],
-    [against_cost, Clearance { ..against_cost, name: "Margin" }],
-    [Clearance { ..against_cost, name: "Margin" }],
-    [Clearance { ..against_cost, shade: green }],
+    [against_cost, Clearance { ..against_cost, second: named("Margin", orange) }],
+    [Clearance { ..against_cost, second: named("Margin", orange) }],
+    [Clearance { ..against_cost, first: named("Margin", navy) }],
+    [Clearance { ..against_cost, first: named("Revenue", blue) }],
+    [Clearance { ..against_cost, second: named("Cost", green) }],
     [Clearance { ..against_cost, reviewer_ids: ["sam"] }],
     [Clearance { ..against_cost, reviewer_ids: ["ray", "sam", "tia"] }],
   ]
@@ -427,13 +436,16 @@ test "an adoption can't leave out, make up or misdescribe a clearance" {
 }
 
 test "a declined proposal has its true time and color, and no clearances" {
-  lie = each("time", "shade", "name", "clearance")
+  lie = each("time", "shade", "name", "missing", "extra", "clearance")
+  revenue = Color { name: "Revenue", usage: "", shade: blue }
   expect ruling_on(judged(navy, :distinct), "kim", :keeper, db => {
     force_close(edit db.register, "darker", :declined, "kim")
     edit_closing(edit db.register, closing => match lie {
       "time" => closing.at = Moment.epoch() + 1s
-      "shade" => closing.color.shade = green
-      "name" => closing.color.name = "Income"
+      "shade" => closing.colors["revenue"] = Color { ..revenue, shade: green }
+      "name" => closing.colors["revenue"] = Color { ..revenue, name: "Income" }
+      "missing" => closing.colors.clear()
+      "extra" => closing.colors["cost"] = revenue
       else => closing.clearances = [against_cost]
     })
   }) == true_record
@@ -448,6 +460,55 @@ test "adopting a shade for one color doesn't change another" {
       cost.proposal_id = "darker"
     })
   }) == by_adoption
+}
+
+// Dee's proposal swaps Revenue's blue with Cost's orange, and these people can tell those apart.
+fn swap_cleared_by(judges: [Text]) -> State {
+  var db = sample(), swap = dees_proposal("revenue", orange)
+  swap.shades["cost"] = blue
+  db.register.proposals.put("darker", swap)
+  for who in judges { put_judgment(edit db.register, who, blue, orange, :distinct) }
+  db
+}
+
+// Kim records the swap as adopted, and gives these colors their shades.
+fn ruling_on_swap(before: State, color_ids: [Text], judges: List<Text>) -> Text {
+  ruling_on(before, "kim", :keeper, db => {
+    force_close(edit db.register, "darker", :adopted, "kim")
+    pair = Clearance {
+      first: named("Cost", blue),
+      second: named("Revenue", orange),
+      reviewer_ids: judges,
+    }
+
+    edit_closing(edit db.register, closing => { closing.clearances = [pair] })
+    for id in color_ids {
+      _ = db.register.colors.update(id, color => {
+        color.shade = if id == "cost" { blue } else { orange }
+        color.proposal_id = "darker"
+      })
+    }
+  })
+}
+
+test "two colors that change together need their own pair cleared, by a second person" {
+  (judges, expected): (List<Text>, Str) =
+    each((["sam"], allowed), (["dee"], seconded), ([], fitting))
+  expect ruling_on_swap(swap_cleared_by(judges), ["revenue", "cost"], judges) == expected
+}
+
+test "an adoption can't leave one of its colors as it was, or change another" {
+  var before = swap_cleared_by(["sam"])
+  before.register.charts.remove("profit")
+  expect ruling_on_swap(before, [each("revenue", "cost")], []) == in_effect
+  expect ruling_on_swap(before, ["revenue", "cost", "spare"], []) == by_adoption
+}
+
+test "none of an open proposal's colors is removed" {
+  expect ruling_on(swap_cleared_by([]), "dee", :designer, db => {
+    db.register.charts.remove("profit")
+    db.register.colors.remove(each("revenue", "cost"))
+  }) == kept_colors
 }
 
 // ## The history

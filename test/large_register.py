@@ -63,7 +63,7 @@ class Register:
     def adopt(self, change):
         page = self.admin.call("proposals/one", id=change["id"])
         timed(self.admin, "proposing/adopt", seen=change, grounds=page["grounds"], warned_of=page["objections"])
-        old, new = change["color"]["shade"], change["shade"]
+        old, new = change["changes"][0]["color"]["shade"], change["changes"][0]["shade"]
         self.ids[new] = self.ids.pop(old)
         self.charts = {key: [new if it == old else it for it in chart] for key, chart in self.charts.items()}
 
@@ -117,7 +117,7 @@ def adopt_a_busy_color(register, ray, sam):
     shade = max(register.ids, key=lambda it: len(register.neighbors(it)))
     neighbors = register.neighbors(shade)
     page = register.propose(shade, 0)
-    change, stakes = page["card"]["change"], page["surroundings"]
+    change, stakes = page["card"]["plan"], page["surroundings"]
     assert sorted(pair["second"]["shade"] for pair in stakes["pairs"]) == neighbors
     assert len(stakes["charts"]) == sum(shade in chart for chart in register.charts.values())
 
@@ -130,7 +130,7 @@ def adopt_a_busy_color(register, ray, sam):
     register.judge(sam, neighbors[-1], 0, "distinct")
     register.adopt(change)
     clearances = ray.call("proposals/one", id=change["id"])["clearances"]
-    cleared_by = {it["shade"]: sorted(it["reviewers"]) for it in clearances}
+    cleared_by = {it["second"]["shade"]: sorted(it["reviewers"]) for it in clearances}
     assert cleared_by == {neighbor: ["ray"] for neighbor in neighbors} | {neighbors[-1]: ["ray", "sam"]}
 
 
@@ -146,7 +146,7 @@ def race_objections(register, ray, sam):
             proposal_id = admin.call("proposing/propose", color_id=register.ids[shade], shade=new_shade, reason="")
             register.judge(ray, fixed, new_shade, "distinct")
             page = admin.call("proposals/one", id=proposal_id)
-            shown = {"seen": page["card"]["change"], "grounds": page["grounds"], "warned_of": page["objections"]}
+            shown = {"seen": page["card"]["plan"], "grounds": page["grounds"], "warned_of": page["objections"]}
             calls = [
                 lambda: is_refused(lambda: admin.call("proposing/adopt", **shown)),
                 lambda: register.judge(sam, fixed, new_shade, "alike"),

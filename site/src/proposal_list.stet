@@ -37,8 +37,8 @@ view ProposalsScreen() at "/proposals" in Shell {
 
 pub view ProposalList(cards: [ProposalCard]) {
   <ul class="link-list proposal-list">
-    for card in cards key card.change.id {
-      change = card.change
+    for card in cards key card.plan.id {
+      change = card.plan.changes[0]
       <li>
         <span class="pair-patch">
           <Patch shade={change.color.shade}/>
@@ -46,7 +46,7 @@ pub view ProposalList(cards: [ProposalCard]) {
           <Patch shade={change.shade}/>
         </span>
         <div>
-          <a href="/proposals/{change.id}">"{hex(change.shade)} for {change.color.name}"</a>
+          <a href="/proposals/{card.plan.id}">"{hex(change.shade)} for {change.color.name}"</a>
           <small class="muted">"{card.author} · "<RelativeTime at={card.at} is_past={true}/></small>
         </div>
         <StatusBadge status={card.status}/>

@@ -18,7 +18,7 @@ view ProposalScreen(id: Text) at "/proposals/{id}" in Shell {
   live proposal = await Server.proposals.one(id)
   live me = await Server.account.me()
   live card = @proposal.card
-  live change = @card.change
+  live change = @card.plan.changes[0]
 
   <title>"A new shade for {@change.color.name} · Distinct"</title>
   <header>
@@ -55,8 +55,8 @@ view ProposalScreen(id: Text) at "/proposals/{id}" in Shell {
 }
 
 view Decision(proposal: ProposalPage, tally: Tally, may_keep: Bool) {
-  live id = proposal.card.change.id
-  live decision = calls.deciding_on(proposal.card.change)
+  live id = proposal.card.plan.id
+  live decision = calls.deciding_on(proposal.card.plan)
   var is_declining = false
 
   <p class="outlook" role="status">{outlook(tally, proposal.surroundings?.pairs else [])}</p>
@@ -131,16 +131,15 @@ view EndingNote(ending: Ending) {
 }
 
 view Clearances(proposal: ProposalPage) {
-  shade = proposal.card.change.shade
-
   <h2>"Its neighbors when it was adopted"</h2>
   <ul class="link-list clearances">
-    for neighbor in proposal.clearances key neighbor.name {
+    for i, pair in proposal.clearances key i {
+      (shade, neighbor) = (pair.first.shade, pair.second)
       <li>
         <PairPatch first={shade} second={neighbor.shade}/>
         <div>
           <a href={pair_address(shade, neighbor.shade)}>"{neighbor.name}, {hex(neighbor.shade)}"</a>
-          <small class="muted">"Cleared by {neighbor.reviewers.join(", ")}"</small>
+          <small class="muted">"Cleared by {pair.reviewers.join(", ")}"</small>
         </div>
       </li>
     }

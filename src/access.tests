@@ -5,7 +5,10 @@ import server/scenarios { TestClient, anonymous, becomes_true, wait }
 import server/two_worlds
 import ./account { joined, signed_in }
 import ./charts { Details }
-import ./helpers { add_chart, add_color, adopt, blue, navy, orange, preview, propose, say }
+import ./helpers {
+  add_chart, add_color, adopt, blue, green, navy, new_shades, orange, preview, propose, propose_all,
+  red, say, take_back,
+}
 import ./judging { Ballot }
 import ./main { play }
 import ./people { invited }
@@ -44,7 +47,7 @@ test "someone who hasn't been let in can't tell whether the register has anythin
       ids = [add_color(admin, "Revenue", blue), add_color(admin, "Cost", orange)]
       _ = add_chart(admin, "Profit", ids)
       say(admin, navy, orange, :distinct)
-      admin.post_call(Server.proposing.propose(ids[0], navy, ""))
+      admin.post_call(Server.proposing.propose(new_shades([(ids[0], navy)]), ""))
     })
 
     try_awkward_mutations([newcomer, anonymous()])
@@ -62,7 +65,7 @@ test "nor does their open page, which follows changes, get any of it" with scena
   })
 }
 
-// two_worlds can't make up a valid chart or ballot by itself.
+// two_worlds can't make up a valid chart, proposal or ballot by itself.
 fn try_awkward_mutations(outsiders: [TestClient]) {
   chart = Details { name: "Profit", dashboard: "Finance", color_ids: ["a", "b"] }
   ballot = Ballot { first: navy, second: orange, revision: 0 }
@@ -70,6 +73,7 @@ fn try_awkward_mutations(outsiders: [TestClient]) {
     _ = outsider.post_call(Server.charts.add(chart))
     _ = outsider.post_call(Server.charts.update("id", Edit.of(chart, chart)))
     _ = outsider.post_call(Server.charts.remove("id", Seen.of(chart)))
+    _ = outsider.post_call(Server.proposing.propose(new_shades([("a", navy)]), ""))
     _ = outsider.post_call(Server.judging.take_back(Seen.of(ballot)))
     _ = outsider.post_call(Server.judging.judge(Seen.of(ballot), :alike, ""))
   }
@@ -105,7 +109,7 @@ fn set_up_team(name: Str) -> Customer {
   _ = propose(designer, first, navy)
   say(reviewer, navy, orange, :distinct)
   _ = preview(reviewer, [(first, navy), (second, blue)])
-  adopt(keeper, propose(designer, add_color(designer, "{name} changed", blue), navy))
+  adopt_a_swap(name, designer, reviewer, keeper)
   Customer {
     people: [copy designer],
     staff: [admin, keeper],
@@ -119,4 +123,15 @@ fn set_up_team(name: Str) -> Customer {
       (designer, "/_calls/proposing/adopt /_calls/proposing/decline"),
     ],
   }
+}
+
+// This has several colors, grounds and warnings. It leaves no judgment for the next team to meet.
+fn adopt_a_swap(name: Str, designer: TestClient, reviewer: TestClient, keeper: TestClient) {
+  ids = [add_color(designer, "{name} 3", red), add_color(designer, "{name} 4", green)]
+  _ = add_chart(designer, "{name} swapped", ids)
+  say(reviewer, red, green, :distinct)
+  for near in [red + 1, red + 2] { say(keeper, near, green, :alike) }
+  adopt(keeper, propose_all(designer, [(ids[0], green), (ids[1], red)]))
+  take_back(reviewer, red, green)
+  for near in [red + 1, red + 2] { take_back(keeper, near, green) }
 }

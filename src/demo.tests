@@ -2,10 +2,9 @@
 // `stet eval src/main.stet`.
 import server/scenarios { TestClient, wait }
 import ./charts { Details }
-import ./helpers { adopt, designer, keeper, reviewer, say }
+import ./helpers { adopt, designer, keeper, propose_all, reviewer, say }
 import ./pairs
 import ./palette
-import ./proposing
 import ./register { ChartKind }
 
 table Sample | title: Str   | shade: Int | usage: Str {
@@ -46,16 +45,17 @@ pub fn demo() -> Demo {
     :alike,
     "The dots are all the same muddy brown.",
   )
-  lighter =
-    dee.send(Server.proposing.propose(ids[Int(Sample.baseline)], 0xB8B8B8, "It should recede."))
+  lighter = propose_all(dee, [(ids[Int(Sample.baseline)], 0xB8B8B8)], reason: "It should recede.")
   for other in [Sample.revenue, Sample.forecast] { say(ray, 0xB8B8B8, other.shade, :distinct) }
   adopt(kim, lighter)
   wait(20m)
-  _ = dee.send(
-    Server.proposing.propose(ids[Int(Sample.churn)], 0x7A1230, "Ray can't tell it from Margin.")
+  _ = propose_all(
+    dee,
+    [(ids[Int(Sample.churn)], 0x7A1230)],
+    reason: "Ray can't tell it from Margin.",
   )
   say(ray, 0x7A1230, Sample.margin.shade, :distinct)
   say(dee, 0x7A1230, Sample.revenue.shade, :distinct)
-  _ = dee.send(Server.proposing.propose(ids[Int(Sample.margin)], 0x009E73, ""))
+  _ = propose_all(dee, [(ids[Int(Sample.margin)], 0x009E73), (ids[Int(Sample.cost)], 0xE69F00)])
   Demo { ray, dee, kim }
 }

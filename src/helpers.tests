@@ -59,7 +59,11 @@ pub fn preview(person: TestClient, listed: [(Text, Shade)]) -> Surroundings {
 }
 
 pub fn propose(person: TestClient, color_id: Str, shade: Shade) -> Text {
-  person.send(Server.proposing.propose(color_id, shade, ""))
+  propose_all(person, [(color_id, shade)])
+}
+
+pub fn propose_all(person: TestClient, listed: [(Text, Shade)], reason: Str = "") -> Text {
+  person.send(Server.proposing.propose(new_shades(listed), reason))
 }
 
 pub fn adopt(person: TestClient, id: Str) {

@@ -2,10 +2,17 @@
 import server/backend { Tx, User }
 import ../share/shades { Shade }
 import ./account
-import ./register { Event, Register }
+import ./register { Event, Recoloring, Register }
 import ./state { State }
 
-pub data Entry { key id: Text, actor: Text, deed: Text, shades: List<Shade>, at: Moment }
+pub data Entry {
+  key id: Text,
+  actor: Text,
+  deed: Text,
+  shades: List<Shade>,
+  recolorings: List<Recoloring>,
+  at: Moment,
+}
 
 // `next` is what to pass as `before` for the following page, if there is one.
 pub data HistoryPage { entries: List<Entry>, next: Text? }
@@ -15,13 +22,25 @@ const page_size = 50
 export query list(user: User, db: State, before: Text?) -> HistoryPage {
   newest_first = db.register_for(user).history.all().reversed()
   page = newest_first.page(before else "", page_size, (id, event) => {
-    Event { actor_id, deed, shades, at } = event
-    Entry { id, actor: account.name_of(db.names, actor_id), deed, shades, at }
+    Event { actor_id, deed, shades, recolorings, at } = event
+    Entry { id, actor: account.name_of(db.names, actor_id), deed, shades, recolorings, at }
   })
 
   HistoryPage { entries: page.items, next: page.next }
 }
 
-pub fn record(edit register: Register, edit tx: Tx, deed: Str, shades: [Shade]) {
-  register.history.insert(tx.new_id(), Event { actor_id: tx.user_id, deed, shades, at: tx.now })
+pub fn record(
+  edit register: Register,
+  edit tx: Tx,
+  deed: Str,
+  shades: [Shade],
+  recolorings: [Recoloring] = [],
+) {
+  register.history.insert(tx.new_id(), Event {
+    actor_id: tx.user_id,
+    deed,
+    shades,
+    recolorings,
+    at: tx.now,
+  })
 }

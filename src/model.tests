@@ -19,7 +19,7 @@ pub type Step =
   | remove_chart(chart_id: Text)
   | judge(a: Shade, b: Shade, can_tell: Bool, note: Text)
   | take_back(a: Shade, b: Shade)
-  | propose(color_id: Text, shade: Shade)
+  | propose(shades: List<(Text, Shade)>)
   | withdraw(proposal_id: Text)
   | decline(proposal_id: Text)
   | adopt(proposal_id: Text)
@@ -32,17 +32,18 @@ pub data Judgment { who: Person, a: Shade, b: Shade, can_tell: Bool, note: Text 
 pub data Closing {
   outcome: Text,
   by: Person,
-  color: Color,
-  cleared_by: List<(Color, List<Person>)>,
+  colors: List<Color>,
+  cleared_by: List<(Color, Color, List<Person>)>,
 }
 
 pub data Proposal {
   id: Text,
-  color_id: Text,
-  shade: Shade,
+  shades: List<(Text, Shade)>,
   author: Person,
   closing: Closing? = none,
 }
+
+pub fn Proposal.has(self, color_id: Str) -> Bool { @shades.any(it => it.0 == color_id) }
 
 // Each list has its oldest item first.
 pub data Model {
@@ -76,7 +77,7 @@ pub fn Model.neighbors(self, id: Str) -> List<Color> {
 }
 
 pub fn Model.is_used(self, id: Str) -> Bool {
-  not @charts_with([id]).is_empty() or @open_proposals().any(it => it.color_id == id)
+  not @charts_with([id]).is_empty() or @open_proposals().any(it => it.has(id))
 }
 
 pub fn Model.said_of(self, a: Shade, b: Shade) -> List<Judgment> {
@@ -100,21 +101,50 @@ pub fn Model.standing_for(self, proposer: Person?, a: Shade, b: Shade) -> Str {
   if @standing(a, b) == "cleared" and is_own_word { "needs_second" } else { @standing(a, b) }
 }
 
-// Each neighbor's shade, with each person who has judged it against the proposal's.
-pub fn Model.grounds(self, proposal_id: Str) -> List<(Shade, Person)> {
-  Proposal { color_id, shade, .. } = @proposal(proposal_id)
-  @neighbors(color_id)
-    .flat_map(other => @said_of(shade, other.shade).map(it => (other.shade, it.who)))
+// The register as it would be with these shades.
+pub fn Model.recolored(self, shades: [(Text, Shade)]) -> Model {
+  colors = @colors.map(color => Color {
+    ..color,
+    shade: shades.first_where(it => it.0 == color.id)?.1 else color.shade,
+  })
+
+  Model { ..self, colors }
 }
 
-// The objections that a proposal warns of, each with the neighbors that it bears on.
-pub fn Model.warnings(self, proposal_id: Str) -> List<(Judgment, List<Color>)> {
-  Proposal { color_id, shade, .. } = @proposal(proposal_id)
+// Every two colors that share a chart, where at least one is among these, as they would be then.
+pub fn Model.pairs(self, shades: [(Text, Shade)]) -> List<(Color, Color)> {
+  colors = @recolored(shades).colors
+  var found = List<(Color, Color)>()
+  for i, older in colors {
+    for newer in colors[i + 1..] {
+      if @charts_with([older.id, newer.id]).is_empty() { continue }
+      if shades.any(it => it.0 == older.id) {
+        found.push((older, newer))
+      } else if shades.any(it => it.0 == newer.id) {
+        found.push((newer, older))
+      }
+    }
+  }
+
+  found
+}
+
+// Each of a proposal's colors, with each shade beside it and each person who has judged those.
+pub fn Model.grounds(self, proposal_id: Str) -> List<(Text, Shade, Person)> {
+  shades = @proposal(proposal_id).shades
+  shades.flat_map(((id, shade)) => @recolored(shades).neighbors(id).flat_map(other => {
+    @said_of(shade, other.shade).map(it => (id, other.shade, it.who))
+  }))
+}
+
+// The objections that a proposal warns of, each with the pairs that it bears on.
+pub fn Model.warnings(self, proposal_id: Str) -> List<(Judgment, List<(Color, Color)>)> {
+  its_pairs = @pairs(@proposal(proposal_id).shades)
   @judgments.filter(it => not it.can_tell).filter_map(objection => {
     Judgment { who, a, b, .. } = objection
-    against = @neighbors(color_id).filter(other => {
-      [(a, b), (b, a)].any(((x, y)) => are_close(x, shade) and are_close(y, other.shade))
-        and @said_by(who, shade, other.shade) is none
+    against = its_pairs.filter(((one, other)) => {
+      [(a, b), (b, a)].any(((x, y)) => are_close(x, one.shade) and are_close(y, other.shade))
+        and @said_by(who, one.shade, other.shade) is none
     })
 
     if against.is_empty() { none } else { (objection, against) }
@@ -140,16 +170,16 @@ pub fn Model.allows(self, who: Person, step: Step) -> Bool {
     :remove_chart(id) => who.may_design and @charts.any(it => it.id == id)
     :judge(a, b, _, _) => a != b
     :take_back(_, _) | :set_vision(_, _) => true
-    :propose(id, shade) => who.may_design
-      and (@has_colors([id]) and @color(id).shade != shade)
-      and not @open_proposals().any(it => it.color_id == id and it.shade == shade)
+    :propose(shades) => (who.may_design and 1 <= shades.size <= 20)
+      and shades.all(((id, _)) => shades.count(it => it.0 == id) == 1)
+      and shades.all(((id, shade)) => @has_colors([id]) and @color(id).shade != shade)
+      and not @open_proposals().any(it => it.shades.sorted() == shades.sorted())
     :withdraw(id) => @proposal(id).closing is none and @proposal(id).author == who
     :decline(id) => @proposal(id).closing is none and who.may_keep
     :adopt(id) => {
-      Proposal { color_id, shade, author, closing, .. } = @proposal(id)
+      Proposal { shades, author, closing, .. } = @proposal(id)
       (closing is none and who.may_keep)
-        and @neighbors(color_id)
-          .all(other => @standing_for(author, shade, other.shade) == "cleared")
+        and @pairs(shades).all(((a, b)) => @standing_for(author, a.shade, b.shade) == "cleared")
     }
   }
 }
@@ -207,10 +237,9 @@ pub fn Model.apply(edit self, who: Person, step: Step, new_id: Str) {
     :take_back(a, b) => if @forget(who, a, b) is not none {
       @log(who, "took back their judgment of {hex(a)} and {hex(b)}", [a, b])
     }
-    :propose(color_id, shade) => {
-      color = @color(color_id)
-      @proposals.push(Proposal { id: new_id, color_id, shade, author: who })
-      @log(who, "proposed {hex(shade)} for {color.name}", [color.shade, shade])
+    :propose(shades) => {
+      @proposals.push(Proposal { id: new_id, shades, author: who })
+      @log_proposal(who, "proposed", shades)
     }
     :withdraw(id) => @close(who, id, "withdrawn")
     :decline(id) => @close(who, id, "declined")
@@ -229,21 +258,29 @@ fn Model.forget(edit self, who: Person, a: Shade, b: Shade) -> Judgment? {
 }
 
 fn Model.close(edit self, who: Person, id: Str, outcome: Str) {
-  Proposal { color_id, shade, .. } = @proposal(id)
-  var closing = Closing { outcome, by: who, color: @color(color_id), cleared_by: [] }
+  shades = copy @proposal(id).shades
+  @log_proposal(who, outcome, shades)
+  var closing = Closing { outcome, by: who, colors: shades.map(it => @color(it.0)), cleared_by: [] }
   if outcome == "adopted" {
     closing.cleared_by =
-      @neighbors(color_id).map(other => (other, @said_of(shade, other.shade).map(it => it.who)))
-    for edit color in @colors {
-      if color.id == color_id { color.shade = shade }
-    }
+      @pairs(shades).map(((a, b)) => (a, b, @said_of(a.shade, b.shade).map(it => it.who)))
+    @colors = @recolored(shades).colors
   }
 
   for edit proposal in @proposals {
     if proposal.id == id { proposal.closing = closing }
   }
+}
 
-  @log(who, "{outcome} {hex(shade)} for {closing.color.name}", [closing.color.shade, shade])
+fn Model.log_proposal(edit self, who: Person, verb: Str, shades: [(Text, Shade)]) {
+  names = shades.map(it => @color(it.0).name).join(", ")
+  deed = if shades.size == 1 {
+    "{verb} {hex(shades[0].1)} for {names}"
+  } else {
+    "{verb} new shades for {shades.size} colors: {names}"
+  }
+
+  @log(who, deed, shades.flat_map(((id, shade)) => [@color(id).shade, shade]))
 }
 
 fn Model.log_chart(edit self, who: Person, verb: Str, id: Str) {

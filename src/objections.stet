@@ -1,5 +1,6 @@
 // Objections to pairs that are nearly a proposal's own. They don't count against it, since a
 // judgment is about exact shades, but a keeper has to have seen them.
+import ../share/pair_names
 import ../share/shades { Shade, hex }
 import ./account
 import ./clearing
@@ -65,7 +66,9 @@ pub fn warnings(
       at_stake.filter(((first, second)) => bears_on(register, key, first.shade, second.shade))
     (own, other) = if is_near(a, against[0].0.shade) { (a, b) } else { (b, a) }
     objection = "{account.name_of(names, reviewer_id)} can't tell {hex(own)} from {hex(other)}"
-    color_names = against.map(it => it.1.name).join(", ")
-    "{objection}, and hasn't judged this similar shade against {color_names}."
+    count = proposal.shades.size
+    similar = if count == 1 { "this similar shade against" } else { "the similar shades of" }
+    color_names = pair_names.listed(against.map(it => (it.0.name, it.1.name)), count)
+    "{objection}, and hasn't judged {similar} {color_names}."
   })
 }

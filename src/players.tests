@@ -3,6 +3,8 @@ import calls { Edit, Seen }
 import server/scenarios { Reply, TestClient }
 import ../share/shades { Shade }
 import ./charts { Details }
+import ./helpers { new_shades }
+import ./history { Entry }
 import ./judging { Ballot }
 import ./model { Model, Person, Step }
 import ./pairs { Swatch }
@@ -61,7 +63,7 @@ pub fn Players.post(self, who: Person, step: Step, seen: Model) -> Reply {
       Server.judging.judge(Seen.of(ballot(seen, who, a, b)), verdict(can_tell), note)
     )
     :take_back(a, b) => client.post_call(Server.judging.take_back(Seen.of(ballot(seen, who, a, b))))
-    :propose(id, shade) => client.post_call(Server.proposing.propose(id, shade, ""))
+    :propose(shades) => client.post_call(Server.proposing.propose(new_shades(shades), ""))
     :withdraw(id) => client.post_call(Server.proposing.withdraw(id))
     :decline(id) => client.post_call(Server.proposing.decline(id, ""))
     :adopt(id) => client.post_call(
@@ -99,16 +101,18 @@ pub fn ballot(seen: Model, who: Person, first: Shade, second: Shade) -> Ballot {
 
 pub fn plan(seen: Model, id: Str) -> Plan {
   proposal = seen.proposal(id)
-  color = proposal.closing?.color else seen.color(proposal.color_id)
-  Plan { id, changes: [ShadeChange { color: swatch(color), shade: proposal.shade }] }
+  colors = proposal.closing?.colors else proposal.shades.map(it => seen.color(it.0))
+  changes = List.filled_by(colors.size, i => ShadeChange {
+    color: swatch(colors[i]),
+    shade: proposal.shades[i].1,
+  })
+
+  Plan { id, changes }
 }
 
 pub fn Players.grounds(self, seen: Model, id: Str) -> List<Ground> {
-  seen.grounds(id).map(((neighbor, who)) => Ground {
-    color_id: seen.proposal(id).color_id,
-    neighbor,
-    reviewer_id: @ids[Int(who)],
-  })
+  seen.grounds(id)
+    .map(((color_id, neighbor, who)) => Ground { color_id, neighbor, reviewer_id: @ids[Int(who)] })
 }
 
 pub fn Players.objections(self, seen: Model, id: Str) -> List<JudgmentKey> {
@@ -118,4 +122,11 @@ pub fn Players.objections(self, seen: Model, id: Str) -> List<JudgmentKey> {
 pub fn vision_choice(seen: Model, who: Person) -> VisionChoice {
   (kind, is_shared) = seen.visions.get(who) else return VisionChoice { is_shared: false }
   VisionChoice { kind, is_shared }
+}
+
+// An entry of the history, as the model has it.
+pub fn as_logged(entry: Entry) -> (Text, List<Shade>) {
+  Entry { actor, deed, shades, recolorings, .. } = entry
+  names = if recolorings.is_empty() { "" } else { ": {recolorings.map(it => it.name).join(", ")}" }
+  ("{actor} {deed}{names}", shades + recolorings.flat_map(it => [it.before, it.after]))
 }

@@ -2,6 +2,7 @@
 import calls
 import unicode
 import server/backend { User }
+import ../share/pair_names
 import ../share/shades { Shade }
 import ./account
 import ./clearing
@@ -81,7 +82,7 @@ export query one(user: User, db: State, id: Text) -> ProposalPage {
     surroundings: around,
     nearby: for_neighbors.filter(other => other.status is :open(_)),
     cautions: objections.warnings(db.names, register, proposal, objected)
-      + cautions_about(around.pairs),
+      + cautions_about(around.pairs, proposal.shades.size),
     grounds: grounds_of(register, proposal),
     objections: objected,
     may_withdraw: state.may_withdraw(user.id, proposal),
@@ -89,12 +90,17 @@ export query one(user: User, db: State, id: Text) -> ProposalPage {
 }
 
 // Where the evidence is thin. These pairs are still cleared, and the keeper decides.
-fn cautions_about(listed: [Pair]) -> List<Text> {
+fn cautions_about(listed: [Pair], color_count: Int) -> List<Text> {
   cleared = listed.filter(pair => pair.standing is :cleared | :needs_second)
   unseen = cleared.filter(pair => pair.opinions.all(it => it.vision is none | some(:typical)))
   if unseen.is_empty() { return [] }
-  names = unseen.map(pair => pair.second.name).sorted_by(name => unicode.name_key(name))
-  ["Nobody who has said they're colorblind has judged it against {names.join(", ")}."]
+  names = unseen
+    .map(pair => (pair.first.name, pair.second.name))
+    .sorted_by(((a, b)) => (unicode.name_key(a), unicode.name_key(b)))
+  judged = if color_count == 1 { "it against" } else { "its shades for" }
+  [
+    "Nobody who has said they're colorblind has judged {judged} {pair_names.listed(names, color_count)}.",
+  ]
 }
 
 // A pair of two of its colors is here under each, so that either one's new neighbor shows.

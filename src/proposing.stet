@@ -1,16 +1,17 @@
-// Proposing a shade, and closing a proposal.
+// Proposing shades, and closing a proposal.
 import calls { Seen }
 import server/backend { Tx, User }
+import ../share/pair_names
 import ../share/shades { Shade, hex }
 import ./clearing
 import ./history
 import ./objections
-import ./pairs { Swatch }
+import ./pairs
 import ./palette
 import ./proposals { Ground, Plan }
 import ./register {
-  Clearance, Closing, Color, JudgmentKey, NewShades, Outcome, Proposal, Register, Remark,
-  max_new_shades, one_shade, NamedShade,
+  Clearance, Closing, Color, JudgmentKey, NamedShade, NewShades, Outcome, Proposal, Recoloring,
+  Register, Remark, max_new_shades,
 }
 import ./roles { Role }
 import ./rules
@@ -51,25 +52,31 @@ fn by_color(register: Register, listed: [NewShade]) -> NewShades {
 export mutation propose(
   edit db: State,
   edit tx: Tx,
-  color_id: Text,
-  shade: Shade,
+  listed: List<NewShade>,
   reason: Remark,
 ) -> Text {
   edit register = db.register_to(:design, tx)
-  color = palette.find(register, color_id)
-  if shade == color.shade {
-    fail calls.invalid("{color.name} is already {hex(shade)}.", field: "shade")
+  first = listed.first() else fail calls.invalid("Give at least one color a new shade.")
+  shades = by_color(register, listed)
+  for NewShade { color_id, shade } in listed {
+    color = palette.find(register, color_id)
+    if shade == color.shade {
+      fail calls.invalid("{color.name} is already {hex(shade)}.", field: "shade")
+    }
   }
 
-  shades = one_shade(color_id, shade)
-  earlier = register.proposals.all_with_key(it => it.color, color_id).values()
+  earlier = register.proposals.all_with_key(it => it.color, first.color_id).values()
   if earlier.any(other => other.is_open() and other.shades == shades) {
-    fail calls.invalid("{hex(shade)} has already been proposed for {color.name}.", field: "shade")
+    if shades.size > 1 {
+      fail calls.invalid("An open proposal already has exactly these shades.")
+    }
+
+    name = palette.find(register, first.color_id).name
+    fail calls.invalid("{hex(first.shade)} has already been proposed for {name}.", field: "shade")
   }
 
   id = tx.new_id()
   register.proposals.insert(id, Proposal { shades, reason, author_id: tx.user_id, at: tx.now })
-
   record(edit register, edit tx, "proposed", shades)
   id
 }
@@ -173,22 +180,32 @@ fn still_hold(shown: [Ground], current: [Ground]) -> Bool {
 }
 
 fn why_not(register: Register, proposal: Proposal) -> Text {
-  var uncleared = List<Text>(), unseconded = List<Text>()
-  for (first, Swatch { name, shade, .. }) in pairs.at_stake(register, proposal.shades) {
-    match clearing.standing_for(register, first.shade, shade, proposal.author_id) {
-      :same_shade | :too_alike | :unjudged => uncleared.push(name)
-      :needs_second => unseconded.push(name)
+  var uncleared = List<(Text, Text)>(), unseconded = List<(Text, Text)>()
+  for (a, b) in pairs.at_stake(register, proposal.shades) {
+    match clearing.standing_for(register, a.shade, b.shade, proposal.author_id) {
+      :same_shade | :too_alike | :unjudged => uncleared.push((a.name, b.name))
+      :needs_second => unseconded.push((a.name, b.name))
       :cleared => {}
     }
   }
 
-  var needs = List<Text>()
-  if not uncleared.is_empty() { needs.push("isn't cleared against {uncleared.join(", ")}") }
-  if not unseconded.is_empty() {
-    needs.push("needs a second person for {unseconded.join(", ")}")
+  count = proposal.shades.size
+  (subject, against): (Text, Str) = if count == 1 {
+    (hex(proposal.shades.value_at(0)), "against")
+  } else {
+    ("it", "for")
   }
 
-  "As things stand now, {hex(proposal.shades.value_at(0))} {needs.join(", and ")}."
+  var needs = List<Text>()
+  if not uncleared.is_empty() {
+    needs.push("isn't cleared {against} {pair_names.listed(uncleared, count)}")
+  }
+
+  if not unseconded.is_empty() {
+    needs.push("needs a second person for {pair_names.listed(unseconded, count)}")
+  }
+
+  "As things stand now, {subject} {needs.join(", and ")}."
 }
 
 fn clearances_of(register: Register, proposal: Proposal) -> List<Clearance> {
@@ -239,9 +256,15 @@ fn close(
 }
 
 fn record(edit register: Register, edit tx: Tx, verb: Str, shades: NewShades) {
-  (color, shade) = (palette.find(register, shades.key_at(0)), shades.value_at(0))
-  history.record(edit register, edit tx, "{verb} {hex(shade)} for {color.name}", [
-    color.shade,
-    shade,
-  ])
+  recolorings = shades.map((color_id, after) => {
+    color = palette.find(register, color_id)
+    Recoloring { name: color.name, before: color.shade, after }
+  })
+
+  if recolorings is [Recoloring { name, before, after }] {
+    history.record(edit register, edit tx, "{verb} {hex(after)} for {name}", [before, after])
+  } else {
+    deed = "{verb} new shades for {shades.size} colors"
+    history.record(edit register, edit tx, deed, [], recolorings: recolorings)
+  }
 }

@@ -61,7 +61,7 @@ test "its author can still withdraw a proposal after they've stopped being a des
 test "a color stays while a proposal for it is open, and a closed one outlives it" {
   play(() => {
     team = finance()
-    spare = Swatch { id: add_color(team.dee, "Spare", blue), name: "Spare", shade: blue }
+    spare = pairs.Swatch { id: add_color(team.dee, "Spare", blue), name: "Spare", shade: blue }
     id = propose(team.dee, spare.id, navy)
     removal = Server.palette.remove(Seen.of(spare))
     expect team.dee.send(removal) fails e and e.message.starts_with("Spare can't be removed")

@@ -35,7 +35,7 @@ fn get_ready(team: Players) -> Ready {
   [revenue, cost, margin, spare] = model.colors.map(it => it.id) else never
   team.step(edit model, :dee, :add_chart("Profit", [revenue, cost]))
   for (id, shade, neighbor) in [(revenue, navy, orange), (cost, green, blue)] {
-    team.step(edit model, :dee, :propose(id, shade))
+    team.step(edit model, :dee, :propose([(id, shade)]))
     team.step(edit model, :sam, :judge(shade, neighbor, true, ""))
   }
 
@@ -64,7 +64,7 @@ fn race(timing: Timing, moves_from: fn(Ready) -> List<Move>) -> List<Bool> {
 
     accepted = replies.map(reply => is_accepted(reply))
     entries = team.of(:ray).send(Server.history.list(none)).entries
-    deeds = entries.reversed().map(it => "{it.actor} {it.deed}")
+    deeds = entries.reversed().map(it => players.as_logged(it).0)
     endings = orders_of(moves.size).filter_map(order => {
       var model = copy ready.model
       for i in order {
@@ -94,7 +94,8 @@ fn is_as_seen(now: Model, seen: Model, who: Person, step: Step) -> Bool {
     :adopt(id) => plan(now, id) == plan(seen, id)
       and seen.grounds(id).all(it => now.grounds(id).has(it))
       and now.warnings(id).all(it => seen.warnings(id).any(shown => shown.0 == it.0))
-      and Set.of(now.grounds(id).map(it => it.0)) == Set.of(seen.grounds(id).map(it => it.0))
+      and Set.of(now.grounds(id).map(it => (it.0, it.1)))
+        == Set.of(seen.grounds(id).map(it => (it.0, it.1)))
     else => true
   }
 }
@@ -187,7 +188,7 @@ test "a color is either removed or put to use" (timing: Timing) {
   accepted = race(timing, it => [
     (:dee, :remove_color(it.spare)),
     (:kim, :add_chart("Growth", [it.spare, it.cost])),
-    (:kim, :propose(it.spare, navy)),
+    (:kim, :propose([(it.spare, navy)])),
   ])
   expect accepted == [true, false, false] or accepted == [false, true, true]
 }
@@ -196,8 +197,8 @@ test "two designers can't both take a name, or both propose a shade" (timing: Ti
   accepted = race(timing, it => [
     (:dee, :add_color("Tax", 2)),
     (:kim, :rename(it.spare, "TAX")),
-    (:dee, :propose(it.margin, navy)),
-    (:kim, :propose(it.margin, navy)),
+    (:dee, :propose([(it.margin, navy)])),
+    (:kim, :propose([(it.margin, navy)])),
   ])
   expect accepted[0] != accepted[1] and accepted[2] != accepted[3]
 }

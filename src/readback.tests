@@ -11,6 +11,7 @@ import ./pairs { Pair, Tally }
 import ./palette
 import ./players { Players, ballot, details, plan, swatch, verdict, vision_choice }
 import ./proposals { ProposalCard }
+import ./register { NamedShade }
 import ./review
 import ./surroundings { Surroundings }
 import ./visions
@@ -24,8 +25,7 @@ pub fn check_every_query(team: Players, model: Model, who: Person) {
   check_queue(client, model, who)
   expect client.send(Server.visions.mine()).choice == vision_choice(model, who)
   entries = client.send(Server.history.list(none)).entries
-  expect entries.map(it => ("{it.actor} {it.deed}", it.shades))
-    == model.history.reversed()[..min(model.history.size, 50)]
+  expect entries.map(players.as_logged) == model.history.reversed()[..min(model.history.size, 50)]
 }
 
 // ## Colors and charts
@@ -63,7 +63,7 @@ fn check_palette(client: TestClient, model: Model) {
   for color in colors {
     page = client.send(Server.palette.one(color.id))
     expect page.swatch == swatch(color) and page.may_remove != model.is_used(color.id)
-    check_surroundings(page.surroundings, model, color, proposer: none)
+    check_surroundings(page.surroundings, model, [(color.id, color.shade)], proposer: none)
   }
 }
 
@@ -80,16 +80,25 @@ fn check_charts(client: TestClient, model: Model) {
   }
 }
 
-// `color` has either its own shade or one that's proposed for it.
-fn check_surroundings(around: Surroundings, model: Model, color: Color, proposer: Person?) {
-  its_pairs = beside(color, by_name(model.neighbors(color.id)))
+// `shades` has either a color's own shade or some that are proposed.
+fn check_surroundings(
+  around: Surroundings,
+  model: Model,
+  shades: [(Text, Shade)],
+  proposer: Person?,
+) {
+  (after, its_pairs) = (model.recolored(shades), by_names(model.pairs(shades)))
+  expect around.colors == shades.map(it => swatch(after.color(it.0)))
   check_pairs(around.pairs, model, its_pairs, proposer: proposer)
   expect around.tally == tally(model, its_pairs, proposer: proposer)
-  at_stake = model.charts_with([color.id]).sorted_by(chart => chart.name.lower_ascii())
-  expect around.charts == at_stake.map(chart => {
-    series = chart.color_ids.map(id => if id == color.id { color } else { model.color(id) })
-    in_chart = beside(color, series.filter(it => it != color))
-    chart_card(chart, series, tally(model, in_chart, proposer: proposer))
+  at_stake = model.charts.filter(chart => shades.any(it => chart.color_ids.has(it.0)))
+  expect around.charts == at_stake.sorted_by(chart => chart.name.lower_ascii()).map(chart => {
+    in_chart = its_pairs.filter(((a, b)) => chart.color_ids.has(a.id) and chart.color_ids.has(b.id))
+    chart_card(
+      chart,
+      chart.color_ids.map(id => after.color(id)),
+      tally(model, in_chart, proposer: proposer),
+    )
   })
 }
 
@@ -111,7 +120,7 @@ fn check_proposals(team: Players, model: Model, who: Person) {
   expect cards.map(card => card.plan) == newest_first.map(it => plan(model, it.id))
   for color in model.colors {
     expect client.send(Server.proposals.for_color(color.id))
-      == cards.filter(it => it.plan.changes[0].color.id == color.id)
+      == cards.filter(it => model.proposal(it.plan.id).has(color.id))
   }
 
   for i, proposal in newest_first {
@@ -120,54 +129,84 @@ fn check_proposals(team: Players, model: Model, who: Person) {
     if proposal.closing is some(closing) {
       expect page.card.status is :closed(ending)
         and (ending.outcome.name, ending.by[..]) == (closing.outcome[..], closing.by.name)
-      expect page.clearances.map(it => (it.second.name, it.second.shade, it.reviewers.sorted()))
-        == closing.cleared_by.map(
-          ((color, people)) => (color.name, color.shade, people.map(it => Text(it.name)).sorted())
-        )
+      expect page.clearances
+          .map(it => (it.first, it.second, it.reviewers.sorted()))
+          .sorted_by(it => (it.0.name, it.1.name))
+        == closing.cleared_by
+          .map(((a, b, people)) => (named(a), named(b), people.map(it => Text(it.name)).sorted()))
+          .sorted_by(it => (it.0.name, it.1.name))
       continue
     }
 
-    neighbors = model.neighbors(proposal.color_id)
-    proposed = Color { ..model.color(proposal.color_id), shade: proposal.shade }
+    neighbors = proposal.shades.flat_map(it => model.neighbors(it.0))
     expect page.card.status
-      == :open(tally(model, beside(proposed, neighbors), proposer: proposal.author))
+      == :open(tally(model, model.pairs(proposal.shades), proposer: proposal.author))
     expect page.may_withdraw == (proposal.author == who)
     expect page.cautions.sorted() == cautions(model, proposal).sorted()
     expect Set.of(page.grounds) == Set.of(team.grounds(model, proposal.id))
     expect page.objections == team.objections(model, proposal.id).sorted()
-    expect page.nearby.sorted_by(card => card.plan.id) == cards.reversed().filter(
-      card => card.status is :open(_)
-        and neighbors.any(it => it.id == card.plan.changes[0].color.id)
+    expect Set.of(page.nearby.map(it => it.plan.id)).has_all(
+      Set.of(
+        model.open_proposals()
+          .filter(
+            other => other != proposal
+              and neighbors.any(it => other.has(it.id) and not proposal.has(it.id))
+          )
+          .map(it => it.id)
+      )
     )
-    check_surroundings(page.surroundings else never, model, proposed, proposal.author)
-    tried = preview(client, [(proposal.color_id, proposal.shade)])
-    check_surroundings(tried, model, proposed, who)
+    check_surroundings(page.surroundings else never, model, proposal.shades, proposal.author)
+    changed = proposal.shades.filter(((id, shade)) => model.color(id).shade != shade)
+    if proposal.shades.size == 1 and changed.is_empty() {
+      check_surroundings(preview(client, proposal.shades), model, proposal.shades, proposer: none)
+    } else {
+      check_surroundings(preview(client, proposal.shades), model, changed, who)
+    }
   }
 }
 
+fn named(color: Color) -> NamedShade { NamedShade { name: color.name, shade: color.shade } }
+
 fn cautions(model: Model, proposal: Proposal) -> List<Text> {
-  var unseen = List<Text>(), found = List<Text>()
-  for other in by_name(model.neighbors(proposal.color_id)) {
-    if model.standing(proposal.shade, other.shade) != "cleared" { continue }
-    judges = model.said_of(proposal.shade, other.shade).map(it => it.who)
-    if not judges.any(it => model.visions.get(it) == some((:deutan, true))) {
-      unseen.push(other.name)
+  is_single = proposal.shades.size == 1
+  var found = List<Text>()
+  for (Judgment { who, a, b, .. }, in_any_order) in model.warnings(proposal.id) {
+    against = proposal.shades.flat_map(((id, _)) => in_any_order.filter(it => it.0.id == id))
+    (lower, higher) = ordered(a, b)
+    (own, other) = if are_close(lower, against[0].0.shade) {
+      (lower, higher)
+    } else {
+      (higher, lower)
     }
+
+    objection = "{who.name} can't tell {hex(own)} from {hex(other)}"
+    similar = if is_single { "this similar shade against" } else { "the similar shades of" }
+    found.push("{objection}, and hasn't judged {similar} {in_words(against, is_single)}.")
   }
 
-  for (Judgment { who, a, b, .. }, against) in model.warnings(proposal.id) {
-    (lower, higher) = ordered(a, b)
-    (own, other) = if are_close(lower, proposal.shade) { (lower, higher) } else { (higher, lower) }
-    objection = "{who.name} can't tell {hex(own)} from {hex(other)}"
-    names = against.map(it => it.name).join(", ")
-    found.push("{objection}, and hasn't judged this similar shade against {names}.")
-  }
+  unseen = by_names(model.pairs(proposal.shades)).filter(((a, b)) => {
+    model.standing(a.shade, b.shade) == "cleared"
+      and not model.said_of(a.shade, b.shade)
+        .any(it => model.visions.get(it.who) == some((:deutan, true)))
+  })
 
   if unseen.size > 0 {
-    found.push("Nobody who has said they're colorblind has judged it against {unseen.join(", ")}.")
+    judged = if is_single { "it against" } else { "its shades for" }
+    found.push(
+      "Nobody who has said they're colorblind has judged {judged} {in_words(unseen, is_single)}."
+    )
   }
 
   found
+}
+
+fn in_words(listed: [(Color, Color)], is_single: Bool) -> Text {
+  if is_single { return listed.map(it => it.1.name).join(", ") }
+  var parts = listed.map(((a, b)) => "{a.name} and {b.name}")
+  parts.truncate(min(listed.size, 6))
+  if listed.size == 7 { parts.push("and 1 more pair") }
+  if listed.size > 7 { parts.push("and {listed.size - 6} more pairs") }
+  parts.join("; ")
 }
 
 // ## Judgments
@@ -191,7 +230,7 @@ fn check_judgments(client: TestClient, model: Model, who: Person) {
 
 fn check_queue(client: TestClient, model: Model, who: Person) {
   proposed = model.open_proposals()
-    .flat_map(it => model.neighbors(it.color_id).map(other => ordered(it.shade, other.shade)))
+    .flat_map(it => model.pairs(it.shades).map(((a, b)) => ordered(a.shade, b.shade)))
   var waiting = List<(Shade, Shade)>()
   for (a, b) in proposed + pairs_in_use(model).map(((x, y)) => ordered(x.shade, y.shade)) {
     if a != b and model.said_by(who, a, b) is none and not waiting.has((a, b)) {
@@ -248,6 +287,10 @@ fn check_opinions(opinions: [Opinion], model: Model, a: Shade, b: Shade) {
 // ## Pairs, worked out plainly
 
 fn by_name(colors: [Color]) -> List<Color> { colors.sorted_by(it => it.name.lower_ascii()) }
+
+fn by_names(listed: [(Color, Color)]) -> List<(Color, Color)> {
+  listed.sorted_by(((a, b)) => (a.name.lower_ascii(), b.name.lower_ascii()))
+}
 
 fn ordered(a: Shade, b: Shade) -> (Shade, Shade) {
   if a < b { (a, b) } else { (b, a) }

@@ -93,8 +93,17 @@ pub ProposalIndexes is store.Indexes<Text, Proposal> {
   }
 }
 
-// `deed` follows the person's name, as in "adopted #0B3C6F for Revenue".
-pub data Event { actor_id: Text, deed: Text, shades: List<Shade>, at: Moment }
+pub data Recoloring { name: Text, before: Shade, after: Shade }
+
+// `deed` follows the person's name, as in "adopted #0B3C6F for Revenue". An entry about a proposal
+// for several colors has `recolorings` in place of `shades`.
+pub data Event {
+  actor_id: Text,
+  deed: Text,
+  shades: List<Shade>,
+  at: Moment,
+  recolorings: List<Recoloring> = [],
+}
 
 // This has the entries that show just two shades, under their author and that pair.
 pub data EventIndexes { pair: store.Index<JudgmentKey> }

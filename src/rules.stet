@@ -213,6 +213,7 @@ fn has_entry(before: Register, after: Register, shade: Int) -> Bool {
   not after.history.all_changes(before.history, (_, _, row) => {
     event = row else return true
     not event.shades.any(it => it == shade)
+      and not event.recolorings.any(it => it.before == shade or it.after == shade)
   })
 }
 

@@ -29,7 +29,7 @@ fn try_step(edit rng: Rng, model: Model) -> (Person, Step)? {
   series = rng.sample(color_ids, min(color_ids.size, rng.between(2, 3)))
   open = model.open_proposals()
   (can_tell, note) = (rng.chance(0.8), if rng.chance(0.3) { "Olive" } else { "" })
-  match rng.below(31) {
+  match rng.below(38) {
     0..=2 => (either, :add_color(name, a))
     3 | 29 | 30 => (either, :rename(try rng.choice(color_ids), name))
     4 => (dee, :remove_color(try rng.choice(color_ids)))
@@ -46,27 +46,35 @@ fn try_step(edit rng: Rng, model: Model) -> (Person, Step)? {
       said = try rng.choice(model.judgments)
       (if is_careless { anyone } else { said.who }, :take_back(said.b, said.a))
     }
-    14..=16 => (either, :propose(try rng.choice(color_ids), a))
-    17..=21 => {
-      proposal = try rng.choice(open)
-      neighbor = try rng.choice(model.neighbors(proposal.color_id))
-      (anyone, :judge(proposal.shade, neighbor.shade, can_tell, note))
+    14 => (either, :propose([(try rng.choice(color_ids), a)]))
+    15 | 16 => {
+      ids = if is_careless {
+        series[min(series.size, 1)..] + color_ids[..min(color_ids.size, 1)]
+      } else {
+        series
+      }
+
+      (either, :propose(ids.filter_map(id => (id, try rng.choice(some_shades)))))
     }
-    22..=24 => (kim, :adopt((try rng.choice(if is_careless { model.proposals } else { open })).id))
+    31 => {
+      // This is part or all of an open proposal, in another order.
+      shades = (try rng.choice(open)).shades
+      (either, :propose(rng.sample(shades, rng.between(0, shades.size))))
+    }
+    17..=21 | 32..=35 => {
+      (one, other) = try rng.choice(model.pairs((try rng.choice(open)).shades))
+      (anyone, :judge(one.shade, other.shade, can_tell, note))
+    }
+    22..=24 | 36 | 37 =>
+      (kim, :adopt((try rng.choice(if is_careless { model.proposals } else { open })).id))
     25 => (dee, :withdraw((try rng.choice(model.proposals)).id))
     26 => (kim, :decline((try rng.choice(model.proposals)).id))
     27 => (anyone, :set_vision(try rng.choice([Vision.typical, Vision.deutan]), rng.chance(0.7)))
     28 => {
-      proposal = try rng.choice(open)
-      neighbor = try rng.choice(model.neighbors(proposal.color_id))
+      (one, other) = try rng.choice(model.pairs((try rng.choice(open)).shades))
       (
         anyone,
-        :judge(
-          try nudged(edit rng, proposal.shade),
-          try nudged(edit rng, neighbor.shade),
-          false,
-          note,
-        ),
+        :judge(try nudged(edit rng, one.shade), try nudged(edit rng, other.shade), false, note),
       )
     }
     else => none
@@ -104,7 +112,7 @@ test "the server takes and refuses the same steps as the model, and every query 
 
 // Random steps could easily miss what matters most, and the test above would still pass.
 test "most walks adopt a shade beside a neighbor, have an adoption refused, and meet a warning" {
-  var adopting = 0, refusing = 0, warning = 0
+  var adopting = 0, refusing = 0, warning = 0, several = 0
   for seed in 0..100 {
     var rng = random.new(seed), model = Model {}, was_refused = false, was_warned = false
     for number in 0..walk_length {
@@ -121,9 +129,15 @@ test "most walks adopt a shade beside a neighbor, have an adoption refused, and 
     }
 
     if model.proposals.any(it => it.closing?.cleared_by.is_empty() == false) { adopting += 1 }
+    if model.proposals.any(
+      it => it.shades.size > 1 and it.closing?.cleared_by.is_empty() == false
+    ) {
+      several += 1
+    }
+
     if was_refused { refusing += 1 }
     if was_warned { warning += 1 }
   }
 
-  expect adopting > 50 and refusing > 50 and warning > 50
+  expect adopting > 50 and refusing > 50 and warning > 50 and several > 25
 }

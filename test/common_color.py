@@ -25,7 +25,7 @@ with running_server() as admin:
     for other in others:
         admin.call("charts/add", details={"name": "Chart", "dashboard": "All", "color_ids": [common, other]})
     for shade in range(COLORS, COLORS + PROPOSALS):
-        admin.call("proposing/propose", color_id=common, shade=shade, reason="")
+        admin.call("proposing/propose", listed=[{"color_id": common, "shade": shade}], reason="")
     assert admin.call("review/queue_size") == (PROPOSALS + 1) * len(others)
 
     # Listing the charts reads each of them once, which is about what one proposal should cost.

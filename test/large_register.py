@@ -57,7 +57,7 @@ class Register:
             said[reviewer] = verdict
 
     def propose(self, shade, new_shade):
-        proposal_id = self.admin.call("proposing/propose", color_id=self.ids[shade], shade=new_shade, reason="")
+        proposal_id = self.admin.call("proposing/propose", listed=[{"color_id": self.ids[shade], "shade": new_shade}], reason="")
         return timed(self.admin, "proposals/one", id=proposal_id)
 
     def adopt(self, change):
@@ -143,7 +143,7 @@ def race_objections(register, ray, sam):
     refusals = 0
     with concurrent.futures.ThreadPoolExecutor(2) as pool:
         for new_shade in range(3, 103):
-            proposal_id = admin.call("proposing/propose", color_id=register.ids[shade], shade=new_shade, reason="")
+            proposal_id = admin.call("proposing/propose", listed=[{"color_id": register.ids[shade], "shade": new_shade}], reason="")
             register.judge(ray, fixed, new_shade, "distinct")
             page = admin.call("proposals/one", id=proposal_id)
             shown = {"seen": page["card"]["plan"], "grounds": page["grounds"], "warned_of": page["objections"]}

@@ -76,7 +76,10 @@ view Suggestions(color: ColorPage, on.pick: Shade) {
 view ProposalForm(color: Swatch, edit text: Text, may_design: Bool) {
   <form
     on.submit={
-      id = await Server.proposing.propose(color.id, entered_shade(@text), form)
+      id = await Server.proposing.propose(
+        [NewShade { color_id: color.id, shade: entered_shade(@text) }],
+        form,
+      )
       router.push("/proposals/{id}")
     }
   >

@@ -63,7 +63,16 @@ fn has_verdict(register: Register, a: Shade, b: Shade, verdict: Verdict) -> Bool
 }
 
 pub fn is_ready(register: Register, proposal: Proposal) -> Bool {
-  all_fit(register, proposal.shades) and is_seconded(register, proposal)
+  changes_anything(register, proposal.shades)
+    and all_fit(register, proposal.shades)
+    and is_seconded(register, proposal)
+}
+
+// Other adoptions may have given a proposal's colors the very shades that it asks for.
+pub fn changes_anything(register: Register, shades: NewShades) -> Bool {
+  claim result == any id, shade in shades { register.colors.row(id)?.shade != shade }
+
+  shades.any((id, shade) => register.colors.get(id)?.shade != shade)
 }
 
 // The shade that a color would have if these were adopted.

@@ -101,6 +101,10 @@ pub fn Model.standing_for(self, proposer: Person?, a: Shade, b: Shade) -> Str {
   if @standing(a, b) == "cleared" and is_own_word { "needs_second" } else { @standing(a, b) }
 }
 
+pub fn Model.has_nothing_left(self, proposal_id: Str) -> Bool {
+  @proposal(proposal_id).shades.all(((id, shade)) => @color(id).shade == shade)
+}
+
 // The register as it would be with these shades.
 pub fn Model.recolored(self, shades: [(Text, Shade)]) -> Model {
   colors = @colors.map(color => Color {
@@ -178,7 +182,7 @@ pub fn Model.allows(self, who: Person, step: Step) -> Bool {
     :decline(id) => @proposal(id).closing is none and who.may_keep
     :adopt(id) => {
       Proposal { shades, author, closing, .. } = @proposal(id)
-      (closing is none and who.may_keep)
+      (closing is none and who.may_keep and not @has_nothing_left(id))
         and @pairs(shades).all(((a, b)) => @standing_for(author, a.shade, b.shade) == "cleared")
     }
   }

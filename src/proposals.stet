@@ -22,7 +22,9 @@ pub data Plan { id: Text, changes: List<ShadeChange> }
 pub data Ground { color_id: Text, neighbor: Shade, reviewer_id: Text }
 
 pub data Ending { outcome: Outcome, by: Text, at: Moment, note: Text }
-pub type Status = open(Tally) | closed(Ending)
+
+// One that's `nothing_left` is still open, but all of its colors have their shades already.
+pub type Status = open(Tally) | nothing_left | closed(Ending)
 
 pub data ProposalCard { plan: Plan, author: Text, at: Moment, reason: Text, status: Status }
 
@@ -31,8 +33,8 @@ pub data ClearedPair { first: NamedShade, second: NamedShade, reviewers: List<Te
 pub data ProposalPage {
   card: ProposalCard,
 
-  // These are for an open proposal. `nearby` has the open proposals for its neighbors, and
-  // `objections` has those that `cautions` warns of.
+  // These are for an open proposal. `nearby` has the other open ones for its colors or their
+  // neighbors, and `objections` has those that `cautions` warns of.
   surroundings: Surroundings? = none,
   nearby: List<ProposalCard> = [],
   cautions: List<Text> = [],
@@ -52,12 +54,9 @@ export query list(user: User, db: State) -> List<ProposalCard> {
 }
 
 export query for_color(user: User, db: State, color_id: Text) -> List<ProposalCard> {
-  cards_for(db.names, db.register_for(user), color_id)
-}
-
-fn cards_for(names: Names, register: Register, color_id: Str) -> List<ProposalCard> {
+  register = db.register_for(user)
   saved = register.proposals.all_with_key(it => it.color, color_id).reversed().to_list()
-  saved.map(((id, proposal)) => card_of(names, register, id, proposal))
+  saved.map(((id, proposal)) => card_of(db.names, register, id, proposal))
 }
 
 export query one(user: User, db: State, id: Text) -> ProposalPage {
@@ -75,18 +74,32 @@ export query one(user: User, db: State, id: Text) -> ProposalPage {
   }
 
   around = surroundings.around(db, user, proposal.shades, proposal.author_id)
-  for_neighbors = around.pairs.flat_map(pair => cards_for(db.names, register, pair.second.id))
+  color_ids = Set.of(proposal.shades.keys() + around.pairs.map(pair => pair.second.id))
   objected = objections.near(register, proposal)
   ProposalPage {
     card,
     surroundings: around,
-    nearby: for_neighbors.filter(other => other.status is :open(_)),
+    nearby: others_open_for(db.names, register, color_ids.keys(), id),
     cautions: objections.warnings(db.names, register, proposal, objected)
       + cautions_about(around.pairs, proposal.shades.size),
     grounds: grounds_of(register, proposal),
     objections: objected,
     may_withdraw: state.may_withdraw(user.id, proposal),
   }
+}
+
+// Each comes once, however many of these colors it has, and the newest come first.
+fn others_open_for(
+  names: Names,
+  register: Register,
+  color_ids: [Text],
+  own_id: Str,
+) -> List<ProposalCard> {
+  ids = Set.of(color_ids.flat_map(id => register.proposals.all_with_key(it => it.color, id).keys()))
+  ids.keys().sorted().reversed().filter_map(id => {
+    other = try register.proposals.get(id)
+    if id != own_id and other.is_open() { card_of(names, register, id, other) } else { none }
+  })
 }
 
 // Where the evidence is thin. These pairs are still cleared, and the keeper decides.
@@ -148,7 +161,7 @@ fn card_of(names: Names, register: Register, id: Str, proposal: Proposal) -> Pro
       at: closing.at,
       note: closing.note,
     })
-    none => :open(progress_of(register, proposal))
+    none => progress_of(register, proposal)
   }
 
   ProposalCard {
@@ -160,11 +173,12 @@ fn card_of(names: Names, register: Register, id: Str, proposal: Proposal) -> Pro
   }
 }
 
-fn progress_of(register: Register, proposal: Proposal) -> Tally {
-  // So a proposal is shown as ready exactly when its shades can be adopted.
-  claim (result.needs_second + result.unjudged + result.clashing == 0)
+fn progress_of(register: Register, proposal: Proposal) -> Status {
+  // So a proposal is shown as ready exactly when it can be adopted.
+  claim (result is :open(tally) and tally.needs_second + tally.unjudged + tally.clashing == 0)
     == clearing.is_ready(register, proposal)
 
+  if not clearing.changes_anything(register, proposal.shades) { return :nothing_left }
   at_stake = pairs.at_stake(register, proposal.shades)
-  pairs.tally_of(register, at_stake, proposal.author_id)
+  :open(pairs.tally_of(register, at_stake, proposal.author_id))
 }

@@ -180,6 +180,10 @@ fn still_hold(shown: [Ground], current: [Ground]) -> Bool {
 }
 
 fn why_not(register: Register, proposal: Proposal) -> Text {
+  if not clearing.changes_anything(register, proposal.shades) {
+    return "Nothing is left to change, so it can only be declined or withdrawn."
+  }
+
   var uncleared = List<(Text, Text)>(), unseconded = List<(Text, Text)>()
   for (a, b) in pairs.at_stake(register, proposal.shades) {
     match clearing.standing_for(register, a.shade, b.shade, proposal.author_id) {

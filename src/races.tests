@@ -14,7 +14,8 @@ with scenarios
 type Move = (Person, Step)
 
 // Revenue shares Profit with Cost, and Margin and Spare are in no chart. Sam has cleared two
-// proposals, navy for Revenue and green for Cost, but not against each other.
+// proposals, navy for Revenue and green for Cost, but not against each other. Kim has cleared a
+// third, which swaps their shades.
 data Ready {
   model: Model,
   revenue: Text,
@@ -24,6 +25,7 @@ data Ready {
   profit: Text,
   to_navy: Text,
   to_green: Text,
+  swap: Text,
 }
 
 fn get_ready(team: Players) -> Ready {
@@ -39,8 +41,10 @@ fn get_ready(team: Players) -> Ready {
     team.step(edit model, :sam, :judge(shade, neighbor, true, ""))
   }
 
-  [to_navy, to_green] = model.proposals.map(it => it.id) else never
-  Ready { model, revenue, cost, margin, spare, profit: model.charts[0].id, to_navy, to_green }
+  team.step(edit model, :dee, :propose([(revenue, orange), (cost, blue)]))
+  team.step(edit model, :kim, :judge(blue, orange, true, ""))
+  [to_navy, to_green, swap] = model.proposals.map(it => it.id) else never
+  Ready { model, revenue, cost, margin, spare, profit: model.charts[0].id, to_navy, to_green, swap }
 }
 
 type Delay = Int where 0 <= it <= 2
@@ -178,6 +182,16 @@ test "a proposal that's adopted, declined and withdrawn at once closes just one 
     (:dee, :withdraw(it.to_navy)),
   ])
   expect accepted.count(it => it) == 1
+}
+
+test "two proposals that overlap are adopted whole or not at all" (timing: Timing) {
+  accepted = race(timing, it => [
+    (:kim, :adopt(it.swap)),
+    (:kim, :adopt(it.to_navy)),
+    (:kim, :adopt(it.to_green)),
+    (:ray, :judge(orange, blue, false, "")),
+  ])
+  expect accepted[..3].count(it => it) == 1
 }
 
 test "renaming a color doesn't undo its adoption" (timing: Timing) {

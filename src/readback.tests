@@ -138,23 +138,19 @@ fn check_proposals(team: Players, model: Model, who: Person) {
       continue
     }
 
-    neighbors = proposal.shades.flat_map(it => model.neighbors(it.0))
+    counts = tally(model, model.pairs(proposal.shades), proposer: proposal.author)
     expect page.card.status
-      == :open(tally(model, model.pairs(proposal.shades), proposer: proposal.author))
+      == if model.has_nothing_left(proposal.id) { :nothing_left } else { :open(counts) }
     expect page.may_withdraw == (proposal.author == who)
     expect page.cautions.sorted() == cautions(model, proposal).sorted()
     expect Set.of(page.grounds) == Set.of(team.grounds(model, proposal.id))
     expect page.objections == team.objections(model, proposal.id).sorted()
-    expect Set.of(page.nearby.map(it => it.plan.id)).has_all(
-      Set.of(
-        model.open_proposals()
-          .filter(
-            other => other != proposal
-              and neighbors.any(it => other.has(it.id) and not proposal.has(it.id))
-          )
-          .map(it => it.id)
-      )
-    )
+    concerned = proposal.shades.flat_map(((id, _)) => [model.color(id)] + model.neighbors(id))
+    expect page.nearby == cards.filter(card => {
+      other = model.proposal(card.plan.id)
+      other != proposal and other.closing is none and concerned.any(it => other.has(it.id))
+    })
+
     check_surroundings(page.surroundings else never, model, proposal.shades, proposal.author)
     changed = proposal.shades.filter(((id, shade)) => model.color(id).shade != shade)
     if proposal.shades.size == 1 and changed.is_empty() {

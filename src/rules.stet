@@ -124,6 +124,13 @@ pub fn adoptions_are_seconded(before: Register, after: Register) -> Bool {
   })
 }
 
+pub fn adoptions_change_something(before: Register, after: Register) -> Bool {
+  after.proposals.all_changes(before.proposals, (_, _, row) => {
+    proposal = row else return true
+    proposal.closing?.outcome != :adopted or clearing.changes_anything(before, proposal.shades)
+  })
+}
+
 // A closing describes the register as it was just before.
 pub fn closings_are_true(before: Register, after: Register, now: Moment) -> Bool {
   after.proposals.all_changes(before.proposals, (_, _, row) => {

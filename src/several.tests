@@ -1,11 +1,12 @@
 // Proposals that change several colors.
 import calls { Edit, Seen }
+import test_tabs { css }
 import server/scenarios { TestClient, kill, start, wait }
 import ../share/shades { Shade, hex }
 import ./charts { Details }
 import ./helpers {
-  add_chart, add_color, adopt, blue, designer, green, keeper, preview, propose_all, red, reviewer,
-  say, shade_of,
+  add_chart, add_color, adopt, blue, designer, green, keeper, preview, propose, propose_all, red,
+  reviewer, say, shade_of,
 }
 import ./history
 import ./main { play }
@@ -265,5 +266,66 @@ test "nobody sees part of an adoption, even if the server crashes or its disk fa
     expect outcome == ((red, green), 0, entries) or outcome == ((rust, teal), 4, entries + 1)
     same_call.send(adoption)
     expect team.cost_and_revenue() == (rust, teal) and team.history_size() == entries + 1
+  })
+}
+
+// ## Overlaps
+
+test "a proposal keeps its pairs and can be adopted after one of its colors has got its shade" {
+  play(() => {
+    team = office()
+    (both, alone) =
+      (propose_all(team.dee, team.rust_and_teal()), propose(team.dee, team.cost, rust))
+    clear(team.ray, its_pairs + [(rust, green)])
+    drawn = team.page(both)
+    adopt(team.kim, alone)
+    expect team.adopt_from(drawn) fails e and e.code == "changed_elsewhere"
+    expect team.page(both).card.status == :open(tally(4, 0))
+    say(team.sam, rust, gray, :alike)
+    expect adopt(team.kim, both) fails e and e.message.ends_with("for Cost and Other.")
+    say(team.sam, rust, gray, :distinct)
+    adopt(team.kim, both)
+    expect team.cost_and_revenue() == (rust, teal)
+  })
+}
+
+test "one whose colors all have their shades stays open, with nothing left to change"
+    with test_tabs {
+  play(() => {
+    team = office()
+    (both, alone) =
+      (propose_all(team.dee, team.rust_and_teal()), propose(team.dee, team.cost, rust))
+    clear(team.ray, its_pairs + [(red, teal), (red, blue), (red, gray)])
+    adopt(team.kim, both)
+    expect adopt(team.kim, alone) fails e and e.message.starts_with("Nothing is left to change")
+    tab = team.kim.open_tab("/proposals")
+    expect tab.texts(css(".proposal-list .badge")) == ["Nothing left to change", "Adopted"]
+    tab.visit("/proposals/{alone}")
+    expect tab.texts(css(".outlook"))
+      == ["Nothing left to change. It can only be declined or withdrawn."]
+    expect tab.is_disabled("Adopt this shade") and tab.is_enabled("Decline")
+
+    match each("declined", "withdrawn", "adopted") {
+      "declined" => team.kim.send(Server.proposing.decline(alone, ""))
+      "withdrawn" => team.dee.send(Server.proposing.withdraw(alone))
+      else => {
+        adopt(team.kim, propose(team.dee, team.cost, red))
+        adopt(team.kim, alone)
+      }
+    }
+
+    expect team.page(alone).card.status is :closed(_)
+  })
+}
+
+test "a proposal lists each other open one for its colors or their neighbors once" {
+  play(() => {
+    team = office()
+    own = propose_all(team.dee, [(team.revenue, 0), (team.spare, 0)])
+    for_neighbors = propose_all(team.dee, [(team.cost, 1), (team.tax, 2), (team.revenue, 3)])
+    for_own_color = propose(team.dee, team.spare, 1)
+    _ = propose(team.dee, team.other, 1)
+    team.dee.send(Server.proposing.withdraw(propose(team.dee, team.cost, 2)))
+    expect team.page(own).nearby.map(it => it.plan.id) == [for_own_color, for_neighbors]
   })
 }

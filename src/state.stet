@@ -129,6 +129,12 @@ pub State is saved_state.Stored {
     )
     proved require kept_seconding
 
+    kept_purpose = tx.keeps_rule(
+      "a proposal with nothing left to change isn't adopted",
+      rules.adoptions_change_something(before.register, register),
+    )
+    proved require kept_purpose
+
     kept_closings = tx.keeps_rule(
       "a closed proposal records its colors, its pairs and who cleared them as they stood",
       rules.closings_are_true(before.register, register, tx.now),

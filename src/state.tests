@@ -82,6 +82,8 @@ const fitting = "a new shade is cleared against every neighbor"
 const in_effect = "an adopted proposal is cleared, and its colors take its shades"
 const seconded = "someone other than its proposer can tell an adopted shade from each neighbor"
 
+const purposeful = "a proposal with nothing left to change isn't adopted"
+
 const true_record =
   "a closed proposal records its colors, its pairs and who cleared them as they stood"
 
@@ -349,6 +351,13 @@ test "nor while it's uncleared, even if its color has that shade already" {
   before.register.colors.put("revenue", Color { name: "Revenue", usage: "", shade: navy })
   expect ruling_on(before, "kim", :keeper, db => force_adoption(edit db.register, navy, :adopted))
     == in_effect
+}
+
+test "nor once it's cleared, if there's nothing left to change" {
+  var before = judged(navy, :distinct)
+  before.register.colors.put("revenue", Color { name: "Revenue", usage: "", shade: navy })
+  expect ruling_on(before, "kim", :keeper, db => force_adoption(edit db.register, navy, :adopted))
+    == purposeful
 }
 
 test "an adoption can't get past an unjudged pair by dropping its chart, or by judging it too" {

@@ -10,7 +10,7 @@ import ./swatches { Patch }
 
 view ProposalsScreen() at "/proposals" in Shell {
   live cards = await Server.proposals.list()
-  live open = @cards.filter(card => card.status is :open(_))
+  live open = @cards.filter(card => card.status is not :closed(_))
   live closed = @cards.filter(card => card.status is :closed(_))
 
   <title>"Proposals · Distinct"</title>
@@ -62,6 +62,7 @@ pub view StatusBadge(status: Status) {
       label="Ready to adopt"
     />
     :open(tally) => <TallyBadges tally={tally}/>
+    :nothing_left => <span class="badge">"Nothing left to change"</span>
     :closed(ending) => <span class="badge">{outcome_label(ending.outcome)}</span>
   }
 }

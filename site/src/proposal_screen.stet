@@ -34,6 +34,7 @@ view ProposalScreen(id: Text) at "/proposals/{id}" in Shell {
       if not @card.reason.is_blank() { <p><q>{@card.reason}</q></p> }
       match @card.status {
         :open(tally) => <Decision proposal={@proposal} tally={tally} may_keep={@me.may_keep}/>
+        :nothing_left => <Decision proposal={@proposal} tally={none} may_keep={@me.may_keep}/>
         :closed(ending) => <EndingNote ending={ending}/>
       }
     </aside>
@@ -45,8 +46,10 @@ view ProposalScreen(id: Text) at "/proposals/{id}" in Shell {
       if not @proposal.clearances.is_empty() { <Clearances proposal={@proposal}/> }
       if not @proposal.nearby.is_empty() {
         <hgroup>
-          <h2>"Neighbors that may change"</h2>
-          <p>"If one of these is adopted first, this shade has to be cleared against it."</p>
+          <h2>"Other open proposals"</h2>
+          <p>
+            "These are for the same colors or their neighbors. If one is adopted first, this one stays open, and may have new pairs to clear."
+          </p>
         </hgroup>
         <ProposalList cards={@proposal.nearby}/>
       }
@@ -54,7 +57,8 @@ view ProposalScreen(id: Text) at "/proposals/{id}" in Shell {
   </div>
 }
 
-view Decision(proposal: ProposalPage, tally: Tally, may_keep: Bool) {
+// `tally` is none if there's nothing left to change.
+view Decision(proposal: ProposalPage, tally: Tally?, may_keep: Bool) {
   live id = proposal.card.plan.id
   live decision = calls.deciding_on(proposal.card.plan)
   var is_declining = false
@@ -65,7 +69,7 @@ view Decision(proposal: ProposalPage, tally: Tally, may_keep: Bool) {
     if may_keep {
       <button
         class="primary"
-        disabled={left_to_settle(tally) > 0}
+        disabled={tally.map(it => left_to_settle(it) > 0) else true}
         on.click={
           await Server.proposing.adopt(@decision.seen, proposal.grounds, proposal.objections)
         }
@@ -91,7 +95,8 @@ view Decision(proposal: ProposalPage, tally: Tally, may_keep: Bool) {
   }
 }
 
-fn outlook(tally: Tally, pairs: [Pair]) -> Text {
+fn outlook(progress: Tally?, pairs: [Pair]) -> Text {
+  tally = progress else return "Nothing left to change. It can only be declined or withdrawn."
   total = tally.cleared + left_to_settle(tally)
   if total == 0 { return "A keeper can adopt it." }
   var text = "{tally.cleared + tally.needs_second} of {total.with_noun("pair", "pairs")} cleared."

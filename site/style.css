@@ -59,14 +59,14 @@ nav .badge { border-radius: 1rem; background: var(--foreground); color: var(--ba
 td .pair-patch .patch { width: 1.625rem; height: 1.625rem }
 .stack > .link-list { margin-top: -.5rem }
 .link-list { padding: 0; list-style: none }
-.link-list li { position: relative; display: flex; align-items: center; gap: .875rem; padding: .625rem .25rem; border-top: 1px solid var(--border) }
-.link-list li:hover { background: var(--muted) }
-.link-list li > div { display: grid; flex: 1; min-width: 0; overflow-wrap: anywhere }
+.link-list > li { position: relative; display: flex; align-items: center; gap: .875rem; padding: .625rem .25rem; border-top: 1px solid var(--border) }
+.link-list > li:hover { background: var(--muted) }
+.link-list > li > div { display: grid; flex: 1; min-width: 0; overflow-wrap: anywhere }
 .link-list a { color: inherit; font-weight: 500; text-decoration: none }
 .link-list a::after { content: ""; position: absolute; inset: 0 }
 @media (max-width: 30rem) {
-  .link-list li { display: grid; grid-template-columns: auto 1fr; row-gap: .25rem }
-  .link-list li > :is(.badge, .tally) { grid-column: 2; justify-self: start }
+  .link-list > li { display: grid; grid-template-columns: auto 1fr; row-gap: .25rem }
+  .link-list > li > :is(.badge, .tally) { grid-column: 2; justify-self: start }
 }
 
 /* Charts. */
@@ -89,6 +89,14 @@ td .pair-patch .patch { width: 1.625rem; height: 1.625rem }
 .suggestions .patch { width: 100%; height: 2rem }
 .aside-first .alert { text-wrap: wrap }
 @media (min-width: 52.01rem) and (min-height: 44rem) { .aside-first > aside { position: sticky; top: 4.5rem } }
+.recolorings { display: grid; grid-template-columns: repeat(auto-fill, minmax(min(14rem, 100%), 1fr)); gap: .625rem 1rem; padding: 0; list-style: none }
+.recolorings li { display: flex; align-items: center; gap: .625rem; min-width: 0 }
+.recolorings li > div { display: grid; min-width: 0; line-height: 1.3; overflow-wrap: anywhere }
+.recolorings code { padding: 0; border: 0; background: none; color: var(--muted-foreground); font-size: .75rem }
+li > .recolorings, li > div > .recolorings { width: 100%; margin: .25rem 0; font-size: .8125rem }
+li .recolorings .patch { width: 1.375rem; height: 1.625rem }
+.link-list > li.several { display: flex; flex-wrap: wrap; row-gap: .375rem }
+.link-list > li.several > div { flex-basis: 14rem }
 .outlook { font-weight: 600 }
 
 /* The history. */

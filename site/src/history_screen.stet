@@ -2,6 +2,7 @@
 import widgets/relative_time { RelativeTime }
 import ../../src/history
 import ./layout { Empty, Shell }
+import ./recolorings { RecoloringList }
 import ./swatches { Patch }
 
 view HistoryScreen(before: Text? = none) at "/history" in Shell {
@@ -22,6 +23,7 @@ view HistoryScreen(before: Text? = none) at "/history" in Shell {
         <div>
           <p><strong>{entry.actor}</strong>" {entry.deed}"</p>
           <small><RelativeTime at={entry.at} is_past={true}/></small>
+          if not entry.recolorings.is_empty() { <RecoloringList listed={entry.recolorings}/> }
         </div>
         <span class="history-shades">
           for i, shade in entry.shades key i { <Patch shade={shade}/> }

@@ -1,12 +1,11 @@
 // The list of proposals.
-import icons { Icon }
 import widgets/relative_time { RelativeTime }
 import ../../share/shades { hex }
 import ../../src/proposals { ProposalCard, Status }
 import ../../src/register { Outcome }
 import ./layout { Empty, Shell }
+import ./recolorings { ChangePatch, RecoloringList, recolorings_of, title_of }
 import ./standings { StandingBadge, TallyBadges, left_to_settle }
-import ./swatches { Patch }
 
 view ProposalsScreen() at "/proposals" in Shell {
   live cards = await Server.proposals.list()
@@ -38,18 +37,23 @@ view ProposalsScreen() at "/proposals" in Shell {
 pub view ProposalList(cards: [ProposalCard]) {
   <ul class="link-list proposal-list">
     for card in cards key card.plan.id {
-      change = card.plan.changes[0]
-      <li>
-        <span class="pair-patch">
-          <Patch shade={change.color.shade}/>
-          <Icon name={icons.arrow_right}/>
-          <Patch shade={change.shade}/>
-        </span>
+      changes = card.plan.changes
+      <li class.several={changes.size > 1}>
+        if changes is [only] {
+          <ChangePatch before={only.color.shade} after={only.shade}/>
+        }
         <div>
-          <a href="/proposals/{card.plan.id}">"{hex(change.shade)} for {change.color.name}"</a>
+          <a href="/proposals/{card.plan.id}">
+            if changes is [only] {
+              "{hex(only.shade)} for {only.color.name}"
+            } else {
+              {title_of(changes)}
+            }
+          </a>
           <small class="muted">"{card.author} · "<RelativeTime at={card.at} is_past={true}/></small>
         </div>
         <StatusBadge status={card.status}/>
+        if changes.size > 1 { <RecoloringList listed={recolorings_of(changes)}/> }
       </li>
     }
   </ul>

@@ -2,15 +2,17 @@
 import calls
 import widgets/dialog
 import widgets/relative_time { RelativeTime }
+import ../../share/pair_names
 import ../../share/shades { hex }
 import ../../src/account
 import ../../src/pairs { Pair, Tally }
-import ../../src/proposals { Ending, ProposalPage }
+import ../../src/proposals { ClearedPair, Ending, ProposalPage }
 import ../../src/proposing
 import ./layout { Field, Shell }
 import ./pair_list { pair_address }
 import ./proposal_list { ProposalList, StatusBadge, outcome_label }
-import ./stakes { BeforeAndAfter, ChartsAtStake, PairsAtStake }
+import ./recolorings { RecoloringList, recolorings_of, title_of }
+import ./stakes { BeforeAndAfter, Stakes }
 import ./standings { left_to_settle }
 import ./swatches { PairPatch }
 
@@ -18,19 +20,22 @@ view ProposalScreen(id: Text) at "/proposals/{id}" in Shell {
   live proposal = await Server.proposals.one(id)
   live me = await Server.account.me()
   live card = @proposal.card
-  live change = @card.plan.changes[0]
+  live changes = @card.plan.changes
 
-  <title>"A new shade for {@change.color.name} · Distinct"</title>
+  <title>"{title_of(@changes)} · Distinct"</title>
   <header>
     <hgroup>
-      <h1>"A new shade for {@change.color.name}"</h1>
+      <h1>{title_of(@changes)}</h1>
       <p>"Proposed by {@card.author} · "<RelativeTime at={@card.at} is_past={true}/></p>
     </hgroup>
     <StatusBadge status={@card.status}/>
   </header>
+  if @changes.size > 1 { <RecoloringList listed={recolorings_of(@changes)}/> }
   <div class="with-aside aside-first">
     <aside class="card stack">
-      <BeforeAndAfter before={@change.color.shade} after={@change.shade}/>
+      if @changes is [only] {
+        <BeforeAndAfter before={only.color.shade} after={only.shade}/>
+      }
       if not @card.reason.is_blank() { <p><q>{@card.reason}</q></p> }
       match @card.status {
         :open(tally) => <Decision proposal={@proposal} tally={tally} may_keep={@me.may_keep}/>
@@ -40,8 +45,7 @@ view ProposalScreen(id: Text) at "/proposals/{id}" in Shell {
     </aside>
     <div class="stack">
       if @proposal.surroundings is some(around) {
-        <PairsAtStake pairs={around.pairs}/>
-        <ChartsAtStake cards={around.charts}/>
+        <Stakes around={around}/>
       }
       if not @proposal.clearances.is_empty() { <Clearances proposal={@proposal}/> }
       if not @proposal.nearby.is_empty() {
@@ -61,9 +65,17 @@ view ProposalScreen(id: Text) at "/proposals/{id}" in Shell {
 view Decision(proposal: ProposalPage, tally: Tally?, may_keep: Bool) {
   live id = proposal.card.plan.id
   live decision = calls.deciding_on(proposal.card.plan)
+  live changes = proposal.card.plan.changes
+  live met = @changes.filter(it => it.color.shade == it.shade).map(it => it.color.name)
   var is_declining = false
 
-  <p class="outlook" role="status">{outlook(tally, proposal.surroundings?.pairs else [])}</p>
+  <p class="outlook" role="status">
+    {outlook(tally, proposal.surroundings?.pairs else [], @changes.size)}
+  </p>
+  if not @met.is_empty() {
+    have = if @met.size == 1 { "has its proposed shade" } else { "have their proposed shades" }
+    <p>"{@met.join(", ")} already {have}."</p>
+  }
   for caution in proposal.cautions { <p class="alert warning">{caution}</p> }
   <div class="row">
     if may_keep {
@@ -74,7 +86,7 @@ view Decision(proposal: ProposalPage, tally: Tally?, may_keep: Bool) {
           await Server.proposing.adopt(@decision.seen, proposal.grounds, proposal.objections)
         }
       >
-        "Adopt this shade"
+        if @changes.size == 1 { "Adopt this shade" } else { "Adopt these shades" }
       </button>
       <button on.click={@is_declining = true}>"Decline"</button>
     }
@@ -95,7 +107,7 @@ view Decision(proposal: ProposalPage, tally: Tally?, may_keep: Bool) {
   }
 }
 
-fn outlook(progress: Tally?, pairs: [Pair]) -> Text {
+fn outlook(progress: Tally?, pairs: [Pair], color_count: Int) -> Text {
   tally = progress else return "Nothing left to change. It can only be declined or withdrawn."
   total = tally.cleared + left_to_settle(tally)
   if total == 0 { return "A keeper can adopt it." }
@@ -106,9 +118,10 @@ fn outlook(progress: Tally?, pairs: [Pair]) -> Text {
     text.add(" It's waiting for reviewers.")
   }
 
-  names = pairs.filter(it => it.standing is :needs_second).map(it => it.second.name)
+  names =
+    pairs.filter(it => it.standing is :needs_second).map(it => (it.first.name, it.second.name))
   if not names.is_empty() {
-    text.add(" It needs a second person for {names.join(", ")}.")
+    text.add(" It needs a second person for {pair_names.listed(names, color_count)}.")
   }
 
   if left_to_settle(tally) == 0 { text.add(" A keeper can adopt it.") }
@@ -136,15 +149,20 @@ view EndingNote(ending: Ending) {
 }
 
 view Clearances(proposal: ProposalPage) {
-  <h2>"Its neighbors when it was adopted"</h2>
+  is_single = proposal.card.plan.changes.size == 1
+
+  <h2>"Its {if is_single { "neighbors" } else { "pairs" }} when it was adopted"</h2>
   <ul class="link-list clearances">
     for i, pair in proposal.clearances key i {
-      (shade, neighbor) = (pair.first.shade, pair.second)
+      ClearedPair { first, second, reviewers } = pair
       <li>
-        <PairPatch first={shade} second={neighbor.shade}/>
+        <PairPatch first={first.shade} second={second.shade}/>
         <div>
-          <a href={pair_address(shade, neighbor.shade)}>"{neighbor.name}, {hex(neighbor.shade)}"</a>
-          <small class="muted">"Cleared by {pair.reviewers.join(", ")}"</small>
+          <a href={pair_address(first.shade, second.shade)}>
+            if not is_single { "{first.name}, {hex(first.shade)} and " }
+            "{second.name}, {hex(second.shade)}"
+          </a>
+          <small class="muted">"Cleared by {reviewers.join(", ")}"</small>
         </div>
       </li>
     }

@@ -8,7 +8,7 @@ import ../../src/pairs { Swatch }
 import ../../src/palette { ColorPage }
 import ../../src/proposing { NewShade }
 import ./layout { Field, Shell }
-import ./stakes { BeforeAndAfter, ChartsAtStake, PairsAtStake }
+import ./stakes { BeforeAndAfter, Stakes }
 import ./swatches { Patch, ShadeField, entered_shade }
 
 view ProposeScreen(id: Text) at "/colors/{id}/propose" in Shell {
@@ -40,8 +40,7 @@ view ProposeScreen(id: Text) at "/colors/{id}/propose" in Shell {
       if @around.pairs.first() is some(pair) {
         <CheckedShade checked={pair.first.shade} tried={@shade}/>
       }
-      <PairsAtStake pairs={@around.pairs}/>
-      <ChartsAtStake cards={@around.charts}/>
+      <Stakes around={@around}/>
     </div>
   </div>
 }

@@ -1,7 +1,8 @@
-// What a new shade puts at stake. This is shown before it's proposed, and afterward.
+// What new shades put at stake. This is shown before they're proposed, and afterward.
 import ../../share/shades { Shade, hex }
 import ../../src/charts { ChartCard }
 import ../../src/pairs { Pair }
+import ../../src/surroundings { Surroundings }
 import ./chart_cards { ChartGrid }
 import ./layout { Empty }
 import ./pair_list { PairList }
@@ -14,10 +15,20 @@ pub view BeforeAndAfter(before: Shade, after: Shade) {
   </div>
 }
 
-pub view PairsAtStake(pairs: [Pair]) {
-  if pairs.is_empty() {
-    <Empty title="No pairs to judge">"This color isn't in any chart."</Empty>
+pub view Stakes(around: Surroundings) {
+  is_single = around.colors.size == 1
+
+  if around.pairs.is_empty() {
+    <Empty title="No pairs to judge">
+      "{if is_single { "This color isn't" } else { "These colors aren't" }} in any chart."
+    </Empty>
+  } else {
+    <PairsAtStake pairs={around.pairs}/>
+    <ChartsAtStake cards={around.charts} is_single={is_single}/>
   }
+}
+
+view PairsAtStake(pairs: [Pair]) {
   <PairGroup title="Too alike" pairs={pairs.filter(it => it.standing is :too_alike | :same_shade)}/>
   <PairGroup title="Needs fresh judgment" pairs={pairs.filter(it => it.standing is :unjudged)}/>
   <PairGroup
@@ -33,11 +44,16 @@ view PairGroup(title: Str, pairs: [Pair]) {
   <PairList pairs={pairs}/>
 }
 
-pub view ChartsAtStake(cards: [ChartCard]) {
-  if cards.is_empty() { return }
+view ChartsAtStake(cards: [ChartCard], is_single: Bool) {
   <hgroup>
     <h2>"Charts at stake "<span class="muted">"({cards.size})"</span></h2>
-    <p>"Each is drawn with the new shade, and counts only that shade's pairs."</p>
+    <p>
+      if is_single {
+        "Each is drawn with the new shade, and counts only that shade's pairs."
+      } else {
+        "Each is drawn with all the new shades, and counts only its share of their pairs."
+      }
+    </p>
   </hgroup>
   <ChartGrid cards={cards}/>
 }

@@ -83,13 +83,19 @@ td .pair-patch .patch { width: 1.625rem; height: 1.625rem }
 /* Proposals. */
 .before-after { display: grid; grid-template-columns: 1fr 1fr; gap: .5rem; font-size: .8125rem }
 .before-after .patch { display: block; width: 100%; height: 6rem; margin-bottom: .375rem; border-radius: .5rem }
+.trial { display: grid; gap: .625rem; padding-top: .875rem; border-top: 1px solid var(--border) }
+.trial-heading { display: flex; align-items: center; gap: .5rem }
+.trial-heading > div { display: grid; flex: 1; min-width: 0; line-height: 1.3; overflow-wrap: anywhere }
+.trial-heading .patch { width: 1.375rem; height: 1.625rem }
+.shade-field:has(.sr-only) [type=color] { margin-top: 0 }
 .suggestions { display: grid; grid-template-columns: repeat(4, 1fr); gap: .5rem }
 .suggestions small { grid-column: 1 / -1 }
 .suggestions button { display: grid; gap: .125rem; justify-content: stretch }
 .suggestions .patch { width: 100%; height: 2rem }
 .aside-first .alert { text-wrap: wrap }
-@media (min-width: 52.01rem) and (min-height: 44rem) { .aside-first > aside { position: sticky; top: 4.5rem } }
+@media (min-width: 52.01rem) and (min-height: 44rem) { .aside-first > aside:not(:has(.trial + .trial)) { position: sticky; top: 4.5rem } }
 .recolorings { display: grid; grid-template-columns: repeat(auto-fill, minmax(min(14rem, 100%), 1fr)); gap: .625rem 1rem; padding: 0; list-style: none }
+main > .recolorings { padding-bottom: .75rem }
 .recolorings li { display: flex; align-items: center; gap: .625rem; min-width: 0 }
 .recolorings li > div { display: grid; min-width: 0; line-height: 1.3; overflow-wrap: anywhere }
 .recolorings code { padding: 0; border: 0; background: none; color: var(--muted-foreground); font-size: .75rem }

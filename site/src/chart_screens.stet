@@ -90,6 +90,7 @@ view ChartScreen(id: Text) at "/charts/{id}" in Shell {
     if @me.may_design {
       <button class="ghost" on.click={remove()}>"Remove"</button>
       <button on.click={@is_editing = true}><Icon name={icons.pencil}/>"Edit"</button>
+      <a class="button primary" href="/charts/{id}/propose">"Try new shades"</a>
     }
   </header>
   <div class="with-aside">

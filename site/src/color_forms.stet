@@ -17,7 +17,7 @@ pub view NewColorDialog(on.close) {
       }
     >
       <Field label="Name" name="name" placeholder="Revenue" required autocomplete="off" autofocus/>
-      <ShadeField label="Shade" text={edit @shade}/>
+      <ShadeField label="Shade" text={@shade} on.enter={@shade = value}/>
       <Field label="What it stands for (optional)" name="usage" autocomplete="off"/>
       <footer>
         <button type="button" on.click={on.close()}>"Cancel"</button>

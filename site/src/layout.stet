@@ -33,7 +33,7 @@ pub view Shell(children: view()) in Layout {
     <header>
       <a class="brand" href="/"><Logo/>"Distinct"</a>
       <nav>
-        <a href="/" aria-current={current_in(["", "colors"])}>
+        <a href="/" aria-current={current_in(["", "colors", "propose"])}>
           <Icon name={icons.palette}/>"Palette"
         </a>
         <a href="/charts" aria-current={current_in(["charts"])}>

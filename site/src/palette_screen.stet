@@ -35,6 +35,9 @@ view PaletteScreen(edit show: Tab = :colors) at "/" in Shell {
         <Icon name={icons.code}/>"Export"
       </button>
     }
+    if @me.may_design and not @summary.colors.is_empty() {
+      <a class="button" href="/propose">"Try new shades"</a>
+    }
     if @me.may_design {
       <button class="primary" on.click={@is_adding = true}>
         <Icon name={icons.plus}/>"Add a color"

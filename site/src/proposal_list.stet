@@ -23,7 +23,7 @@ view ProposalsScreen() at "/proposals" in Shell {
   </header>
   if @open.is_empty() {
     <Empty title="No open proposals">
-      "A designer starts one from a color in the "<a href="/">"palette"</a>"."
+      "A designer starts one from a color, a chart or the "<a href="/">"palette"</a>"."
     </Empty>
   } else {
     <ProposalList cards={@open}/>

@@ -42,6 +42,9 @@ view ProposalScreen(id: Text) at "/proposals/{id}" in Shell {
         :nothing_left => <Decision proposal={@proposal} tally={none} may_keep={@me.may_keep}/>
         :closed(ending) => <EndingNote ending={ending}/>
       }
+      if @me.may_design {
+        <a class="button" href="/proposals/{id}/propose">"Try again from this"</a>
+      }
     </aside>
     <div class="stack">
       if @proposal.surroundings is some(around) {

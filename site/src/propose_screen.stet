@@ -1,30 +1,122 @@
-// Where a designer tries shades for a color, and sees what each would need before proposing it.
+// Where a designer tries shades, and sees what they would need before proposing them.
 import calls
 import router
-import ../../share/shades { Shade }
-import ../../share/simulation
+import ../../share/shades { hex }
 import ../../src/account
+import ../../src/charts
 import ../../src/pairs { Swatch }
-import ../../src/palette { ColorPage }
+import ../../src/palette
+import ../../src/proposals
 import ../../src/proposing { NewShade }
-import ./layout { Field, Shell }
-import ./stakes { BeforeAndAfter, Stakes }
-import ./swatches { Patch, ShadeField, entered_shade }
+import ./layout { Empty, Field, Shell }
+import ./stakes { Stakes }
+import ./swatches { entered_shade }
+import ./trials { ColorAdder, Trial, TrialFields }
 
-view ProposeScreen(id: Text) at "/colors/{id}/propose" in Shell {
-  live saved = await Server.palette.one(id)
+// A color's id, and what's been entered for it.
+data Pick { color_id: Text, typed: Text? = none }
+
+// The picks are kept in the address, so that they're still there after a look at a pair or a chart.
+fn write_picks(picks: [Pick]) -> Text {
+  picks
+    .map(it => it.color_id + (it.typed.map(text => "={text.replace(";", "")}") else ""))
+    .join(";")
+}
+
+fn read_picks(text: Str) -> List<Pick> {
+  var picks = List<Pick>()
+  for entry in text.split(';') {
+    (color_id, typed) = entry.cut('=')
+    if color_id != "" and not picks.any(it => it.color_id == color_id) {
+      picks.push(Pick { color_id, typed })
+    }
+  }
+
+  picks
+}
+
+view TryFromPalette(edit picks: Text? = none) at "/propose" in Shell {
+  live swatches = await Server.palette.swatches()
   live me = await Server.account.me()
-  live color = @saved.swatch
-  var text = shades.hex(@saved.swatch.shade)
-  live shade = shades.parse(@text) else @color.shade
-  live latest = Server.proposing.preview([NewShade { color_id: id, shade: @shade }])
-  live preview = calls.keep_previous(@latest)
-  live around = @preview.value else @saved.surroundings
 
-  <title>"Try a shade for {@color.name} · Distinct"</title>
+  <Trying
+    written={edit @picks}
+    start={[]}
+    palette={@swatches}
+    may_design={@me.may_design}
+    on.cancel={router.push("/")}
+  />
+}
+
+view TryFromColor(id: Text, edit picks: Text? = none) at "/colors/{id}/propose" in Shell {
+  live color = await Server.palette.one(id)
+  live swatches = await Server.palette.swatches()
+  live me = await Server.account.me()
+
+  <Trying
+    written={edit @picks}
+    start={[Pick { color_id: @color.swatch.id }]}
+    palette={@swatches}
+    may_design={@me.may_design}
+    on.cancel={router.push("/colors/{id}")}
+  />
+}
+
+view TryFromChart(id: Text, edit picks: Text? = none) at "/charts/{id}/propose" in Shell {
+  live chart = await Server.charts.one(id)
+  live swatches = await Server.palette.swatches()
+  live me = await Server.account.me()
+  live start = @chart.card.series.map(color => Pick { color_id: color.id })
+
+  <Trying
+    written={edit @picks}
+    start={@start}
+    palette={@swatches}
+    may_design={@me.may_design}
+    on.cancel={router.push("/charts/{id}")}
+  />
+}
+
+view TryFromProposal(id: Text, edit picks: Text? = none) at "/proposals/{id}/propose" in Shell {
+  live proposal = await Server.proposals.one(id)
+  live swatches = await Server.palette.swatches()
+  live me = await Server.account.me()
+  live start =
+    @proposal.card.plan.changes.map(it => Pick { color_id: it.color.id, typed: hex(it.shade) })
+
+  <Trying
+    written={edit @picks}
+    start={@start}
+    palette={@swatches}
+    may_design={@me.may_design}
+    on.cancel={router.push("/proposals/{id}")}
+  />
+}
+
+// `written` is none until something is changed, added or dropped.
+view Trying(edit written: Text?, start: [Pick], palette: [Swatch], may_design: Bool, on.cancel) {
+  var first: List<Pick> = start
+  live picks = @written.map(it => read_picks(it)) else @first
+
+  // A color that has been removed is left out.
+  live tried = @picks.filter_map(pick => {
+    Trial { color: try palette.first_where(it => it.id == pick.color_id), typed: pick.typed }
+  })
+
+  live title = if @tried is [only] { "Try a shade for {only.color.name}" } else { "Try new shades" }
+
+  fn enter(color_id: Str, text: Str) {
+    @written = write_picks(@picks.map(it => if it.color_id == color_id {
+      Pick { color_id, typed: text }
+    } else {
+      it
+    }))
+  }
+
+  <title>"{@title} · Distinct"</title>
   <header>
     <hgroup>
-      <h1>"Try a shade for {@color.name}"</h1>
+      <h1>{@title}</h1>
       <p>
         "Earlier judgments of the same shades still count. Nothing is saved until you propose it."
       </p>
@@ -32,65 +124,99 @@ view ProposeScreen(id: Text) at "/colors/{id}/propose" in Shell {
   </header>
   <div class="with-aside aside-first">
     <aside class="card stack">
-      <BeforeAndAfter before={@color.shade} after={@shade}/>
-      <Suggestions color={@saved} on.pick={@text = shades.hex(value)}/>
-      <ProposalForm color={@color} text={edit @text} may_design={@me.may_design}/>
+      // This is outside the form, so that Enter in it never proposes.
+      <ColorAdder
+        untried={palette.filter(color => not @picks.any(it => it.color_id == color.id))}
+        on.add={@written = write_picks(@picks + [Pick { color_id: value }])}
+      />
+      <form
+        on.submit={
+          check_entries(@tried)
+          id = await Server.proposing.propose(to_send(@tried), form)
+          router.push("/proposals/{id}")
+        }
+      >
+        for i, trial in @tried key trial.color.id {
+          <TrialFields
+            trial={trial}
+            field={field_name(i, @tried.size)}
+            all={@tried}
+            on.enter={enter(trial.color.id, value)}
+            on.drop={@written = write_picks(@picks.filter(it => it.color_id != trial.color.id))}
+          />
+        }
+        if may_design {
+          <Field label="Why (optional)" name="reason" autocomplete="off"/>
+          <footer>
+            <button type="button" on.click={on.cancel()}>"Cancel"</button>
+            <button class="primary">"Propose it"</button>
+          </footer>
+        } else {
+          <p class="muted">"Only a designer can propose it."</p>
+        }
+      </form>
     </aside>
-    <div class="stack">
-      if @around.pairs.first() is some(pair) {
-        <CheckedShade checked={pair.first.shade} tried={@shade}/>
-      }
-      <Stakes around={@around}/>
-    </div>
+    <div class="stack"><Preview listed={to_send(@tried)}/></div>
   </div>
+}
+
+// The server's messages about one color go to the field "shade".
+fn field_name(index: Int, count: Int) -> HtmlName {
+  if count == 1 { "shade" } else { "shade-{index}" }
+}
+
+// A mistyped shade stops the form, so that its color isn't left out unnoticed.
+fn check_entries(tried: [Trial]) {
+  for i, trial in tried {
+    _ = entered_shade(trial.text(), field: field_name(i, tried.size))
+  }
+}
+
+// Unchanged colors are left out. One that's alone is sent anyway, so that the server shows its
+// pairs as they stand, and says why it can't be proposed.
+fn to_send(tried: [Trial]) -> List<NewShade> {
+  tried
+    .filter(it => it.is_changed() or tried.size == 1)
+    .map(it => NewShade { color_id: it.color.id, shade: it.shade() })
 }
 
 // The last results stay on the screen until the next have come, which may take a while.
-view CheckedShade(checked: Shade, tried: Shade) {
-  <p role="status" class={if checked == tried { "muted" } else { "outlook" }}>
-    if checked == tried {
-      "These are for {shades.hex(checked)}."
-    } else {
-      "Checking {shades.hex(tried)}. Until then, these are for {shades.hex(checked)}."
-    }
-  </p>
+view Preview(listed: [NewShade]) {
+  live latest = Server.proposing.preview(listed)
+  live preview = calls.keep_previous(@latest)
+
+  if @latest.failure is some(refusal) and refusal.kind is :invalid {
+    <p class="alert warning" role="status">{refusal.message}</p>
+    return
+  }
+  if listed.is_empty() {
+    <Empty title="Nothing is changed yet">
+      "Give a color a new shade, to see the pairs and charts at stake."
+    </Empty>
+    return
+  }
+
+  around = @preview.value else return
+  checked = around.colors.map(it => NewShade { color_id: it.id, shade: it.shade })
+
+  if checked.is_empty() {
+    <p role="status" class="outlook">"Checking {in_words(listed)}."</p>
+    return
+  }
+  if not around.pairs.is_empty() or checked != listed {
+    <p role="status" class={if checked == listed { "muted" } else { "outlook" }}>
+      if checked == listed {
+        "These are for {in_words(listed)}."
+      } else if checked is [earlier] {
+        "Checking {in_words(listed)}. Until then, these are for {hex(earlier.shade)}."
+      } else {
+        "Checking {in_words(listed)}. Until then, these are for earlier ones."
+      }
+    </p>
+  }
+  <Stakes around={around}/>
 }
 
-view Suggestions(color: ColorPage, on.pick: Shade) {
-  live neighbors = color.surroundings.pairs.map(pair => pair.second.shade)
-  live suggested = simulation.suggestions(color.swatch.shade, @neighbors)
-
-  if @suggested.is_empty() { return }
-  <div class="suggestions">
-    <small class="muted">"In a simulation, these stand further from its neighbors:"</small>
-    for shade in @suggested {
-      <button class="plain" aria-label="Try {shades.hex(shade)}" on.click={on.pick(shade)}>
-        <Patch shade={shade}/>
-        <code>{shades.hex(shade)}</code>
-      </button>
-    }
-  </div>
-}
-
-view ProposalForm(color: Swatch, edit text: Text, may_design: Bool) {
-  <form
-    on.submit={
-      id = await Server.proposing.propose(
-        [NewShade { color_id: color.id, shade: entered_shade(@text) }],
-        form,
-      )
-      router.push("/proposals/{id}")
-    }
-  >
-    <ShadeField label="New shade" text={edit @text}/>
-    if may_design {
-      <Field label="Why (optional)" name="reason" autocomplete="off"/>
-      <footer>
-        <button type="button" on.click={router.push("/colors/{color.id}")}>"Cancel"</button>
-        <button class="primary">"Propose it"</button>
-      </footer>
-    } else {
-      <p class="muted">"Only a designer can propose it."</p>
-    }
-  </form>
+fn in_words(listed: [NewShade]) -> Text {
+  if listed is [only] { hex(only.shade) } else { "your {listed.size} new shades" }
 }

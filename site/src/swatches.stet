@@ -11,17 +11,26 @@ pub view PairPatch(first: Shade, second: Shade) {
   <span class="pair-patch"><Patch shade={first}/><Patch shade={second}/></span>
 }
 
-// A text field and the browser's color picker, which follow each other.
-pub view ShadeField(label: Str, edit text: Text) {
-  live picked = shades.hex(shades.parse(@text) else 0x808080).lower_ascii()
+// A text field and the browser's color picker, which follow each other. Where there are several,
+// `of` is the color's name, which tells them apart for a screen reader.
+pub view ShadeField(
+  label: Str,
+  text: Str,
+  name: HtmlName = "shade",
+  of: Str? = none,
+  on.enter: Text,
+) {
+  live picked = shades.hex(shades.parse(text) else 0x808080).lower_ascii()
+  live whose = of.map(it => " for {it}") else ""
 
   <div class="shade-field">
     <div>
       <label>
-        {label}
+        <span class.sr-only={of is not none}>"{label}{@whose}"</span>
         <input
-          name="shade"
-          value={edit @text}
+          name={name}
+          value={text}
+          on.input={on.enter(value)}
           placeholder="#1F77B4"
           required
           autocomplete="off"
@@ -31,14 +40,14 @@ pub view ShadeField(label: Str, edit text: Text) {
     </div>
     <input
       type="color"
-      aria-label="Pick a shade"
+      aria-label="Pick a shade{@whose}"
       value={@picked}
-      on.input={@text = value.upper_ascii()}
+      on.input={on.enter(value.upper_ascii())}
     />
   </div>
 }
 
 // Reads what's in a ShadeField, or else stops its form with a message.
-pub fn entered_shade(text: Str) -> Shade {
-  shades.parse(text) else fail calls.invalid("Enter a shade such as #1F77B4.", field: "shade")
+pub fn entered_shade(text: Str, field: Str = "shade") -> Shade {
+  shades.parse(text) else fail calls.invalid("Enter a shade such as #1F77B4.", field: field)
 }

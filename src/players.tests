@@ -111,8 +111,14 @@ pub fn plan(seen: Model, id: Str) -> Plan {
 }
 
 pub fn Players.grounds(self, seen: Model, id: Str) -> List<Ground> {
-  seen.grounds(id)
-    .map(((color_id, neighbor, who)) => Ground { color_id, neighbor, reviewer_id: @ids[Int(who)] })
+  shades = seen.proposal(id).shades
+  shades.flat_map(
+    ((color_id, shade)) => seen.recolored(shades).neighbors(color_id).map(other => Ground {
+      color_id,
+      neighbor: other.shade,
+      reviewer_ids: seen.said_of(shade, other.shade).map(it => @ids[Int(it.who)]).sorted(),
+    })
+  )
 }
 
 pub fn Players.objections(self, seen: Model, id: Str) -> List<JudgmentKey> {

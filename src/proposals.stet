@@ -18,8 +18,8 @@ pub data ShadeChange { color: Swatch, shade: Shade }
 // What a proposal asks for.
 pub data Plan { id: Text, changes: List<ShadeChange> }
 
-// One person's judgment of a color's proposed shade against the one that a neighbor would have.
-pub data Ground { color_id: Text, neighbor: Shade, reviewer_id: Text }
+// Those who have judged a color's proposed shade against the one that a neighbor would have.
+pub data Ground { color_id: Text, neighbor: Shade, reviewer_ids: List<Text> }
 
 pub data Ending { outcome: Outcome, by: Text, at: Moment, note: Text }
 
@@ -120,17 +120,17 @@ fn cautions_about(listed: [Pair], color_count: Int) -> List<Text> {
 pub fn grounds_of(register: Register, proposal: Proposal) -> List<Ground> {
   claim if clearing.all_fit(register, proposal.shades) {
     every ground in result {
-      proposal.shades.get(ground.color_id) is some(shade)
-        and clearing.verdict_of(register, shade, ground.neighbor, ground.reviewer_id) == :distinct
+      proposal.shades.get(ground.color_id) is some(shade) and every id in ground.reviewer_ids {
+        clearing.verdict_of(register, shade, ground.neighbor, id) == :distinct
+      }
     }
   }
 
   proposal.shades.keys().flat_map(color_id => {
     shade = pairs.swatch_after(register, proposal.shades, color_id).shade
-    clearing.neighbors_of(register, color_id).flat_map(id => {
+    clearing.neighbors_of(register, color_id).map(id => {
       neighbor = pairs.swatch_after(register, proposal.shades, id).shade
-      reviewer_ids = clearing.reviewers_of(register, shade, neighbor)
-      reviewer_ids.map(reviewer_id => Ground { color_id, neighbor, reviewer_id })
+      Ground { color_id, neighbor, reviewer_ids: clearing.reviewers_of(register, shade, neighbor) }
     })
   })
 }

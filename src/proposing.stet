@@ -127,9 +127,10 @@ export mutation adopt(
   // Nobody whose word they were relying on has taken it back.
   claim if succeeds {
     every ground in grounds {
-      db.saved().colors.row(ground.color_id) is some(color)
-        and clearing.verdict_of(before, color.shade, ground.neighbor, ground.reviewer_id)
-          == :distinct
+      every id in ground.reviewer_ids {
+        db.saved().colors.row(ground.color_id) is some(color)
+          and clearing.verdict_of(before, color.shade, ground.neighbor, id) == :distinct
+      }
     }
   }
 
@@ -174,9 +175,14 @@ export mutation adopt(
 
 // More judgments may have come since, but none has gone, and there's no new shade beside any color.
 fn still_hold(shown: [Ground], current: [Ground]) -> Bool {
-  (standing, shown_pairs) = (Set.of(current), Set.of(shown.map(it => (it.color_id, it.neighbor))))
-  shown.all(it => standing.has(it))
-    and current.all(it => shown_pairs.has((it.color_id, it.neighbor)))
+  (then, now) = (one_by_one(shown), one_by_one(current))
+  (standing, shown_pairs) = (Set.of(now), Set.of(then.map(it => (it.0, it.1))))
+  then.all(it => standing.has(it)) and now.all(it => shown_pairs.has((it.0, it.1)))
+}
+
+// Each judgment's color, neighboring shade and reviewer.
+fn one_by_one(grounds: [Ground]) -> List<(Text, Shade, Text)> {
+  grounds.flat_map(it => it.reviewer_ids.map(id => (it.color_id, it.neighbor, id)))
 }
 
 fn why_not(register: Register, proposal: Proposal) -> Text {

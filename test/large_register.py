@@ -56,16 +56,20 @@ class Register:
             reviewer.call("judging/judge", seen=seen, verdict=verdict, note="")
             said[reviewer] = verdict
 
-    def propose(self, shade, new_shade):
-        proposal_id = self.admin.call("proposing/propose", listed=[{"color_id": self.ids[shade], "shade": new_shade}], reason="")
-        return timed(self.admin, "proposals/one", id=proposal_id)
+    def propose(self, new_shades):
+        """Takes each color's new shade, by its old one."""
+        listed = [{"color_id": self.ids[old], "shade": new} for old, new in new_shades.items()]
+        tried = timed(self.admin, "proposing/preview", tried=listed)
+        page = timed(self.admin, "proposals/one", id=timed(self.admin, "proposing/propose", listed=listed, reason=""))
+        assert page["surroundings"] == tried
+        return page
 
-    def adopt(self, change):
-        page = self.admin.call("proposals/one", id=change["id"])
-        timed(self.admin, "proposing/adopt", seen=change, grounds=page["grounds"], warned_of=page["objections"])
-        old, new = change["changes"][0]["color"]["shade"], change["changes"][0]["shade"]
-        self.ids[new] = self.ids.pop(old)
-        self.charts = {key: [new if it == old else it for it in chart] for key, chart in self.charts.items()}
+    def adopt(self, plan):
+        page = self.admin.call("proposals/one", id=plan["id"])
+        timed(self.admin, "proposing/adopt", seen=plan, grounds=page["grounds"], warned_of=page["objections"])
+        new_shades = {it["color"]["shade"]: it["shade"] for it in plan["changes"]}
+        self.ids = {new_shades.get(shade, shade): color_id for shade, color_id in self.ids.items()}
+        self.charts = {key: [new_shades.get(it, it) for it in chart] for key, chart in self.charts.items()}
 
     def neighbors(self, shade):
         return sorted({other for chart in self.charts.values() if shade in chart for other in chart} - {shade})
@@ -104,11 +108,11 @@ def check_answers(register, reviewer):
     assert tallies == [register.tally(pairs_in([chart])) for chart in register.charts.values()]
 
 
-def is_refused(attempt):
+def is_refused(attempt, how="against"):
     try:
         attempt()
     except Refused as refusal:
-        assert "isn't cleared against" in refusal.body, refusal.body
+        assert f"isn't cleared {how}" in refusal.body, refusal.body
         return True
     return False
 
@@ -116,22 +120,45 @@ def is_refused(attempt):
 def adopt_a_busy_color(register, ray, sam):
     shade = max(register.ids, key=lambda it: len(register.neighbors(it)))
     neighbors = register.neighbors(shade)
-    page = register.propose(shade, 0)
-    change, stakes = page["card"]["plan"], page["surroundings"]
+    page = register.propose({shade: 0})
+    plan, stakes = page["card"]["plan"], page["surroundings"]
     assert sorted(pair["second"]["shade"] for pair in stakes["pairs"]) == neighbors
     assert len(stakes["charts"]) == sum(shade in chart for chart in register.charts.values())
 
     for neighbor in neighbors[:-1]:
         register.judge(ray, 0, neighbor, "distinct")
-    assert is_refused(lambda: register.adopt(change))
+    assert is_refused(lambda: register.adopt(plan))
     register.judge(ray, 0, neighbors[-1], "distinct")
     register.judge(sam, neighbors[-1], 0, "alike")
-    assert is_refused(lambda: register.adopt(change))
+    assert is_refused(lambda: register.adopt(plan))
     register.judge(sam, neighbors[-1], 0, "distinct")
-    register.adopt(change)
-    clearances = ray.call("proposals/one", id=change["id"])["clearances"]
+    register.adopt(plan)
+    clearances = ray.call("proposals/one", id=plan["id"])["clearances"]
     cleared_by = {it["second"]["shade"]: sorted(it["reviewers"]) for it in clearances}
     assert cleared_by == {neighbor: ["ray"] for neighbor in neighbors} | {neighbors[-1]: ["ray", "sam"]}
+
+
+def adopt_twenty_busy_colors(register, reviewers):
+    busiest = sorted(register.ids, key=lambda it: len(register.neighbors(it)))[-20:]
+    new_shades = {shade: 200 + number for number, shade in enumerate(busiest)}
+    after = [[new_shades.get(it, it) for it in chart] for chart in register.charts.values()]
+    expected = sorted(sorted(pair) for pair in pairs_in(after) if pair & set(new_shades.values()))
+    page = register.propose(new_shades)
+    plan, stakes = page["card"]["plan"], page["surroundings"]
+    assert sorted(sorted([it["first"]["shade"], it["second"]["shade"]]) for it in stakes["pairs"]) == expected
+    assert len(stakes["charts"]) == sum(bool(set(chart) & set(busiest)) for chart in register.charts.values())
+
+    for pair in expected[:-1]:
+        for reviewer in reviewers:
+            register.judge(reviewer, *pair, "distinct")
+    for export in ["review/queue_size", "proposals/list"]:
+        timed(reviewers[0], export)
+    assert is_refused(lambda: register.adopt(plan), how="for")
+    register.judge(reviewers[0], *expected[-1], "distinct")
+    register.adopt(plan)
+    record = timed(reviewers[0], "proposals/one", id=plan["id"])["clearances"]
+    assert sorted(sorted([it["first"]["shade"], it["second"]["shade"]]) for it in record) == expected
+    print(f"Twenty colors had {len(expected)} pairs.")
 
 
 def race_objections(register, ray, sam):
@@ -167,4 +194,6 @@ with running_server() as admin:
     check_answers(register, reviewers[0])
     adopt_a_busy_color(register, *reviewers[:2])
     check_answers(register, reviewers[1])
+    adopt_twenty_busy_colors(register, reviewers[:2])
+    check_answers(register, reviewers[2])
     race_objections(register, *reviewers[:2])

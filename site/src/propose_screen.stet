@@ -129,6 +129,7 @@ view Trying(edit written: Text?, start: [Pick], palette: [Swatch], may_design: B
         untried={palette.filter(color => not @picks.any(it => it.color_id == color.id))}
         on.add={@written = write_picks(@picks + [Pick { color_id: value }])}
       />
+      // allow(unchecked-edit): This only adds a proposal, and leaves out the untouched colors.
       <form
         on.submit={
           check_entries(@tried)

@@ -65,7 +65,7 @@ fn has_verdict(register: Register, a: Shade, b: Shade, verdict: Verdict) -> Bool
 pub fn is_ready(register: Register, proposal: Proposal) -> Bool {
   changes_anything(register, proposal.shades)
     and all_fit(register, proposal.shades)
-    and is_seconded(register, proposal)
+    and is_seconded(register, proposal.shades, proposal.author_id)
 }
 
 // Other adoptions may have given a proposal's colors the very shades that it asks for.
@@ -119,19 +119,19 @@ fn is_cleared_against(register: Register, shade: Shade, color_id: Str) -> Bool {
 }
 
 // Whether someone other than its proposer can tell each of a proposal's pairs apart.
-pub fn is_seconded(register: Register, proposal: Proposal) -> Bool {
-  claim result == every id, shade in proposal.shades {
+pub fn is_seconded(register: Register, shades: NewShades, proposer_id: Str) -> Bool {
+  claim result == every id, shade in shades {
     every other_id: Text {
       if share_a_chart(register, id, other_id) {
-        shade_left(register, proposal.shades, other_id) is some(other)
-          and another_can_tell(register, shade, other, proposal.author_id)
+        shade_left(register, shades, other_id) is some(other)
+          and another_can_tell(register, shade, other, proposer_id)
       }
     }
   }
 
-  proposal.shades.all((id, shade) => neighbors_of(register, id).all(other_id => {
-    shade_after(register, proposal.shades, other_id) is some(other)
-      and has_second(register, shade, other, proposal.author_id)
+  shades.all((id, shade) => neighbors_of(register, id).all(other_id => {
+    shade_after(register, shades, other_id) is some(other)
+      and has_second(register, shade, other, proposer_id)
   }))
 }
 
@@ -152,11 +152,20 @@ pub fn pair_ids(register: Register, shades: NewShades) -> List<(Text, Text)> {
     }
   }
 
-  shades.keys().flat_map(id => {
-    others =
-      neighbors_of(register, id).filter(other_id => not shades.has(other_id) or id < other_id)
-    others.map(other_id => (copy id, copy other_id))
-  })
+  shades.keys().flat_map(id => pairs_led_by(register, shades, id))
+}
+
+fn pairs_led_by(register: Register, shades: NewShades, id: Text) -> List<(Text, Text)> {
+  claim every pair in result {
+    pair.0 == id and share_a_chart(register, id, pair.1) and (not shades.has(pair.1) or id < pair.1)
+  }
+
+  claim every b: Text {
+    if share_a_chart(register, id, b) and (not shades.has(b) or id < b) { result.has((id, b)) }
+  }
+
+  others = neighbors_of(register, id).filter(other_id => not shades.has(other_id) or id < other_id)
+  others.map(other_id => (copy id, copy other_id))
 }
 
 // The ids of the colors that share a chart with this one, each once.
@@ -214,6 +223,15 @@ pub spec fn shade_left(register: Register, shades: NewShades, color_id: Str) -> 
   if shades.has(color_id) { shades.get(color_id) } else { color.shade }
 }
 
+// Whether adopting these shades would leave `a`, which is one of them, in a chart with `b`.
+pub spec fn would_meet(register: Register, shades: NewShades, a: Shade, b: Shade) -> Bool {
+  any id: Text {
+    (register.colors.row(id) is not none and shades.get(id) == a) and any other_id: Text {
+      share_a_chart(register, id, other_id) and shade_left(register, shades, other_id) == b
+    }
+  }
+}
+
 pub spec fn share_a_chart(register: Register, color_id: Str, other_id: Str) -> Bool {
   other_id != color_id and register.colors.row(other_id) is not none and any id: Text {
     lists(register, id, color_id) and lists(register, id, other_id)
@@ -222,6 +240,57 @@ pub spec fn share_a_chart(register: Register, color_id: Str, other_id: Str) -> B
 
 spec fn lists(register: Register, chart_id: Str, color_id: Str) -> Bool {
   register.charts.row(chart_id) is some(chart) and chart.color_ids.has(color_id)
+}
+
+pub proof fn either_way_round(register: Register, proposer_id: Text) {
+  claim every a: Shade {
+    every b: Shade {
+      standing_for(register, a, b, proposer_id) == standing_for(register, b, a, proposer_id)
+    }
+  }
+}
+
+// Going through a proposal's colors comes to the same as going through its pairs of shades.
+pub proof fn goes_by_pairs(register: Register, shades: NewShades, proposer_id: Text) {
+  require every id, _ in shades { register.colors.row(id) is not none }
+  claim (all_fit(register, shades) and is_seconded(register, shades, proposer_id))
+    == every a: Shade {
+      every b: Shade {
+        if would_meet(register, shades, a, b) {
+          standing_for(register, a, b, proposer_id) == :cleared
+        }
+      }
+    }
+
+  prove every id, shade in shades {
+    every other_id: Text {
+      if share_a_chart(register, id, other_id) {
+        shade_left(register, shades, other_id) is some(other)
+          and would_meet(register, shades, shade, other)
+      }
+    }
+  }
+}
+
+// What was cleared for a proposal is cleared in the register that its adoption leaves.
+pub proof fn stays_cleared(before: Register, after: Register, proposal: Proposal) {
+  require identical(before.charts, after.charts) and identical(before.judgments, after.judgments)
+  require every id: Text {
+    after.colors.row(id)?.shade == shade_left(before, proposal.shades, id)
+  }
+
+  require all_fit(before, proposal.shades)
+    and is_seconded(before, proposal.shades, proposal.author_id)
+  claim all_fit(after, proposal.shades) and is_seconded(after, proposal.shades, proposal.author_id)
+  claim every id, shade in proposal.shades { fits(after, id, shade) }
+
+  prove every a: Text {
+    every b: Text { share_a_chart(after, a, b) == share_a_chart(before, a, b) }
+  }
+
+  prove every id: Text {
+    shade_left(after, proposal.shades, id) == shade_left(before, proposal.shades, id)
+  }
 }
 
 // The harm that this app is for: a new shade never lands in a chart beside its twin, or beside one

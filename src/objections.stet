@@ -27,6 +27,16 @@ pub fn near(register: Register, proposal: Proposal) -> List<JudgmentKey> {
 
   at_stake = pairs.at_stake(register, proposal.shades)
   proposed = proposal.shades.values()
+  prove every pair in at_stake { proposed.has(pair.0.shade) }
+  prove every key: JudgmentKey {
+    every pair in at_stake {
+      if register.judgments.row(key)?.verdict == :alike
+          and bears_on(register, key, pair.0.shade, pair.1.shade) {
+        is_due(register, proposal, key)
+      }
+    }
+  }
+
   register.judgments.all().keys().filter(key => {
     proposed.any(shade => is_near(key.0, shade) or is_near(key.1, shade))
       and register.judgments.get(key)?.verdict == :alike
@@ -35,10 +45,9 @@ pub fn near(register: Register, proposal: Proposal) -> List<JudgmentKey> {
 }
 
 pub spec fn is_due(register: Register, proposal: Proposal, key: JudgmentKey) -> Bool {
-  register.judgments.row(key)?.verdict == :alike and any id, shade in proposal.shades {
-    any other_id: Text {
-      clearing.share_a_chart(register, id, other_id)
-        and clearing.shade_left(register, proposal.shades, other_id) is some(other)
+  register.judgments.row(key)?.verdict == :alike and any shade: Shade {
+    any other: Shade {
+      clearing.would_meet(register, proposal.shades, shade, other)
         and ((is_near(key.0, shade) and is_near(key.1, other))
           or (is_near(key.1, shade) and is_near(key.0, other)))
         and clearing.verdict_of(register, shade, other, key.2) is none

@@ -9,20 +9,59 @@ import ./state { State }
 pub data Swatch { key id: Text, name: Text, shade: Shade }
 
 pub fn swatch_of(register: Register, color_id: Str) -> Swatch {
-  color = register.colors.get(color_id) else panic("a color that's in use is never removed")
+  color = register.color_in_use(color_id)
   Swatch { id: color_id, name: color.name, shade: color.shade }
 }
 
 // A color as it would be if these shades were adopted.
 pub fn swatch_after(register: Register, shades: NewShades, color_id: Str) -> Swatch {
+  claim result.id == color_id and clearing.shade_left(register, shades, color_id) == result.shade
+
   now = swatch_of(register, color_id)
   Swatch { ..now, shade: shades.get(color_id) else now.shade }
 }
 
 // The pairs that these shades put at stake, as they would be after an adoption.
 pub fn at_stake(register: Register, shades: NewShades) -> List<(Swatch, Swatch)> {
-  clearing.pair_ids(register, shades)
-    .map(((a, b)) => (swatch_after(register, shades, a), swatch_after(register, shades, b)))
+  claim every pair in result {
+    clearing.would_meet(register, shades, pair.0.shade, pair.1.shade)
+  }
+
+  claim every a: Shade {
+    every b: Shade {
+      if clearing.would_meet(register, shades, a, b) {
+        result.any(
+          it => (it.0.shade == a and it.1.shade == b) or (it.0.shade == b and it.1.shade == a)
+        )
+      }
+    }
+  }
+
+  ids = clearing.pair_ids(register, shades)
+  found =
+    ids.map(((a, b)) => (swatch_after(register, shades, a), swatch_after(register, shades, b)))
+  prove every a: Text {
+    every b: Text {
+      if ids.has((a, b)) {
+        found.any(
+          it => clearing.shade_left(register, shades, a) == it.0.shade
+            and clearing.shade_left(register, shades, b) == it.1.shade
+        )
+      }
+    }
+  }
+
+  prove every a: Text {
+    every b: Text {
+      if register.colors.row(a) is not none
+          and shades.has(a)
+          and clearing.share_a_chart(register, a, b) {
+        ids.has((a, b)) or ids.has((b, a))
+      }
+    }
+  }
+
+  found
 }
 
 pub data Pair { first: Swatch, second: Swatch, standing: Standing, opinions: List<Opinion> }
@@ -90,5 +129,9 @@ pub fn tally(standings: [Standing]) -> Tally {
 }
 
 pub fn tally_of(register: Register, listed: [(Swatch, Swatch)], proposer_id: Str?) -> Tally {
+  claim (result.needs_second + result.unjudged + result.clashing == 0) == every pair in listed {
+    clearing.standing_for(register, pair.0.shade, pair.1.shade, proposer_id) == :cleared
+  }
+
   tally(listed.map(((a, b)) => clearing.standing_for(register, a.shade, b.shade, proposer_id)))
 }

@@ -140,6 +140,14 @@ pub fn find(register: Register, id: Str) -> Proposal {
 }
 
 pub fn plan_of(register: Register, id: Str, proposal: Proposal) -> Plan {
+  claim result.id == id
+  claim every color_id, _ in proposal.shades { result.changes.any(it => it.color.id == color_id) }
+  claim every change in result.changes {
+    proposal.shades.get(change.color.id) == change.shade
+      and (not proposal.is_open()
+        or register.colors.row(change.color.id)?.shade == change.color.shade)
+  }
+
   changes = proposal.shades.map((color_id, shade) => {
     ShadeChange { color: color_in(register, proposal, color_id), shade }
   })
@@ -174,11 +182,15 @@ fn card_of(names: Names, register: Register, id: Str, proposal: Proposal) -> Pro
 }
 
 fn progress_of(register: Register, proposal: Proposal) -> Status {
+  require proposal.shades.all((id, _) => register.colors.has(id))
+
   // So a proposal is shown as ready exactly when it can be adopted.
   claim (result is :open(tally) and tally.needs_second + tally.unjudged + tally.clashing == 0)
     == clearing.is_ready(register, proposal)
 
   if not clearing.changes_anything(register, proposal.shades) { return :nothing_left }
   at_stake = pairs.at_stake(register, proposal.shades)
+  proof clearing.either_way_round(register, proposal.author_id)
+  proof clearing.goes_by_pairs(register, proposal.shades, proposal.author_id)
   :open(pairs.tally_of(register, at_stake, proposal.author_id))
 }

@@ -124,6 +124,50 @@ export mutation adopt(
     }
   }
 
+  // No chart is left with one of these colors beside its twin, beside a shade that anyone can't
+  // tell it from, or beside one that only its proposer has vouched for.
+  claim if succeeds and before.proposals.row(shown.id) is some(adopted) {
+    every id, shade in adopted.shades {
+      every other_id: Text {
+        if clearing.share_a_chart(db.saved(), id, other_id)
+            and db.saved().colors.row(other_id) is some(other) {
+          other.shade != shade
+            and (every who: Text {
+              clearing.verdict_of(db.saved(), shade, other.shade, who) != :alike
+            })
+            and any who: Text {
+              who != adopted.author_id
+                and clearing.verdict_of(db.saved(), shade, other.shade, who) == :distinct
+            }
+        }
+      }
+    }
+  }
+
+  // The proofs of `State.rules` rest on these three.
+  claim if succeeds {
+    identical(db.saved().judgments, before.judgments)
+      and identical(db.saved().charts, before.charts)
+      and db.saved().proposals.differs_only_at(before.proposals, shown.id)
+  }
+
+  claim if succeeds {
+    db.saved().proposals.row(shown.id) is some(closed)
+      and clearing.is_seconded(before, closed.shades, closed.author_id)
+      and clearing.is_seconded(db.saved(), closed.shades, closed.author_id)
+      and every _, shade in closed.shades { rules.adds_entry(before, db.saved(), shade) }
+  }
+
+  claim if succeeds {
+    every id: Text {
+      identical(before.colors.row(id), db.saved().colors.row(id))
+        or (before.colors.row(id) is some(was)
+          and db.saved().colors.row(id) is some(color)
+          and rules.adds_entry(before, db.saved(), was.shade)
+          and rules.adds_entry(before, db.saved(), color.shade))
+    }
+  }
+
   // Nobody whose word they were relying on has taken it back.
   claim if succeeds {
     every ground in grounds {
@@ -161,20 +205,67 @@ export mutation adopt(
     fail calls.invalid("Its pairs or their judgments have just changed. Look at them again.")
   }
 
+  prove every ground in grounds {
+    every reviewer_id in ground.reviewer_ids {
+      proposal.shades.get(ground.color_id) is some(shade)
+        and before.colors.row(ground.color_id) is not none
+        and clearing.verdict_of(before, shade, ground.neighbor, reviewer_id) == :distinct
+    }
+  }
+
   known = Set.of(warned_of)
   if not objections.near(register, proposal).all(key => known.has(key)) {
     fail calls.invalid("It has a new warning about a similar pair. Look at it again.")
   }
 
   close(edit register, edit tx, id, :adopted, clearances: clearances_of(register, proposal))
-  for color_id, shade in proposal.shades {
-    color = palette.find(register, color_id)
-    register.colors.put(color_id, Color { ..color, shade, proposal_id: id })
+  recolor(edit register, proposal.shades, id)
+  proof clearing.stays_cleared(before, register, proposal)
+}
+
+fn recolor(edit register: Register, shades: NewShades, proposal_id: Str) {
+  claim identical(register, Register { ..old register, colors: register.colors })
+  claim every id: Text {
+    register.colors.row(id) == recolored(old register, shades, proposal_id, id)
   }
+
+  for color_id, shade in shades {
+    invariant every id: Text {
+      register.colors.row(id)
+        == if _rest.has(id) {
+          (old register).colors.row(id)
+        } else {
+          recolored(old register, shades, proposal_id, id)
+        }
+    }
+
+    color = register.color_in_use(color_id)
+    register.colors.put(color_id, Color { ..color, shade, proposal_id })
+  }
+}
+
+spec fn recolored(register: Register, shades: NewShades, proposal_id: Str, id: Str) -> Color? {
+  color = try register.colors.row(id)
+  shade = shades.get(id) else return color
+  Color { ..color, shade, proposal_id }
 }
 
 // More judgments may have come since, but none has gone, and there's no new shade beside any color.
 fn still_hold(shown: [Ground], current: [Ground]) -> Bool {
+  claim if result {
+    every ground in shown {
+      every id in ground.reviewer_ids {
+        current.any(
+          it => it.color_id == ground.color_id
+            and it.neighbor == ground.neighbor
+            and it.reviewer_ids.has(id)
+        )
+      }
+    }
+  }
+
+  claim if shown == current { result }
+
   (then, now) = (one_by_one(shown), one_by_one(current))
   (standing, shown_pairs) = (Set.of(now), Set.of(then.map(it => (it.0, it.1))))
   then.all(it => standing.has(it)) and now.all(it => shown_pairs.has((it.0, it.1)))
@@ -182,6 +273,18 @@ fn still_hold(shown: [Ground], current: [Ground]) -> Bool {
 
 // Each judgment's color, neighboring shade and reviewer.
 fn one_by_one(grounds: [Ground]) -> List<(Text, Shade, Text)> {
+  claim every ground in grounds {
+    every id in ground.reviewer_ids { result.has((ground.color_id, ground.neighbor, id)) }
+  }
+
+  claim every judgment in result {
+    grounds.any(
+      it => it.color_id == judgment.0
+        and it.neighbor == judgment.1
+        and it.reviewer_ids.has(judgment.2)
+    )
+  }
+
   grounds.flat_map(it => it.reviewer_ids.map(id => (it.color_id, it.neighbor, id)))
 }
 
@@ -220,7 +323,7 @@ fn why_not(register: Register, proposal: Proposal) -> Text {
 
 fn clearances_of(register: Register, proposal: Proposal) -> List<Clearance> {
   claim if clearing.all_fit(register, proposal.shades) {
-    rules.are_true_clearances(register, proposal, result)
+    rules.are_true_clearances(register, proposal.shades, result)
   }
 
   ids = clearing.pair_ids(register, proposal.shades)
@@ -228,7 +331,9 @@ fn clearances_of(register: Register, proposal: Proposal) -> List<Clearance> {
 }
 
 fn clearance_of(register: Register, shades: NewShades, ids: (Text, Text)) -> Clearance {
-  claim if clearing.standing(register, result.first.shade, result.second.shade) == :cleared {
+  claim if clearing.all_fit(register, shades)
+      and shades.has(ids.0)
+      and clearing.share_a_chart(register, ids.0, ids.1) {
     rules.is_true_of(register, shades, ids, result)
   }
 
@@ -259,22 +364,48 @@ fn close(
   clearances: [Clearance] = [],
 ) {
   proposal = find_open(register, id)
-  colors = Map.of(proposal.shades.keys(), color_id => (color_id, palette.find(register, color_id)))
+  colors = copies_of(register, proposal.shades)
   closing = Closing { outcome, by_id: tx.user_id, at: tx.now, note, colors, clearances }
   register.proposals.put(id, Proposal { ..proposal, closing })
   record(edit register, edit tx, outcome.name, proposal.shades)
 }
 
-fn record(edit register: Register, edit tx: Tx, verb: Str, shades: NewShades) {
-  recolorings = shades.map((color_id, after) => {
-    color = palette.find(register, color_id)
-    Recoloring { name: color.name, before: color.shade, after }
-  })
+fn copies_of(register: Register, shades: NewShades) -> Map<Text, Color> {
+  claim rules.are_true_copies(register, shades, result)
 
+  var copies = Map<Text, Color>()
+  for at, id in shades.keys() {
+    invariant copies.size == at
+    invariant every i in 0..shades.size {
+      copies.get(shades.keys()[i])
+        == if i < at { register.colors.row(shades.keys()[i]) } else { none }
+    }
+
+    invariant every i in 0..at { copies.has(shades.keys()[i]) }
+
+    copies[id] = register.color_in_use(id)
+  }
+
+  copies
+}
+
+fn record(edit register: Register, edit tx: Tx, verb: Str, shades: NewShades) {
+  recolorings = recolorings_of(register, shades)
   if recolorings is [Recoloring { name, before, after }] {
     history.record(edit register, edit tx, "{verb} {hex(after)} for {name}", [before, after])
   } else {
     deed = "{verb} new shades for {shades.size} colors"
     history.record(edit register, edit tx, deed, [], recolorings: recolorings)
   }
+}
+
+fn recolorings_of(register: Register, shades: NewShades) -> List<Recoloring> {
+  claim every id, shade in shades {
+    result.any(it => register.colors.row(id)?.shade == it.before and it.after == shade)
+  }
+
+  shades.map((color_id, after) => {
+    color = register.color_in_use(color_id)
+    Recoloring { name: color.name, before: color.shade, after }
+  })
 }

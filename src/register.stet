@@ -140,6 +140,10 @@ pub fn Register.revision_of(self, a: Shade, b: Shade, reviewer_id: Str) -> Int {
   @history.count_by(it => it.pair, judgment_key(a, b, reviewer_id))
 }
 
+pub fn Register.color_in_use(self, id: Str) -> Color {
+  @colors.get(id) else panic("a color that's in use is never removed")
+}
+
 pub fn Register.chart_lists(self, chart_id: Str, color_id: Str) -> Bool {
   @charts.read(chart_id, chart => chart.color_ids.has(color_id)) else false
 }

@@ -1,7 +1,7 @@
 // What each rule in `State.rules` means. These compare the register before a change and after it.
 import ../share/naming
 import ./clearing
-import ./register { Clearance, NamedShade, NewShades, Proposal, Register }
+import ./register { Clearance, Color, NamedShade, NewShades, Proposal, Register }
 import ./roles { Role }
 
 pub fn judges_as_self(before: Register, after: Register, user_id: Str, rank: Int) -> Bool {
@@ -120,7 +120,8 @@ pub fn adoptions_are_seconded(before: Register, after: Register) -> Bool {
   after.proposals.all_changes(before.proposals, (_, _, row) => {
     proposal = row else return true
     proposal.closing?.outcome != :adopted
-      or (clearing.is_seconded(before, proposal) and clearing.is_seconded(after, proposal))
+      or (clearing.is_seconded(before, proposal.shades, proposal.author_id)
+        and clearing.is_seconded(after, proposal.shades, proposal.author_id))
   })
 }
 
@@ -137,27 +138,25 @@ pub fn closings_are_true(before: Register, after: Register, now: Moment) -> Bool
     proposal = row else return true
     closing = proposal.closing else return true
     closing.at == now
-      and closing.colors.size == proposal.shades.size
-      and proposal.shades.all(
-        (id, _) => closing.colors.get(id) is some(was) and before.colors.get(id) == was
-      )
+      and are_true_copies(before, proposal.shades, closing.colors)
       and if closing.outcome == :adopted {
-        are_true_clearances(before, proposal, closing.clearances)
+        are_true_clearances(before, proposal.shades, closing.clearances)
       } else {
         closing.clearances.is_empty()
       }
   })
 }
 
+pub fn are_true_copies(register: Register, shades: NewShades, copies: Map<Text, Color>) -> Bool {
+  copies.size == shades.size
+    and shades.all((id, _) => copies.get(id) is some(color) and register.colors.get(id) == color)
+}
+
 // No pair is left out, and none is made up.
-pub fn are_true_clearances(
-  register: Register,
-  proposal: Proposal,
-  clearances: [Clearance],
-) -> Bool {
-  ids = clearing.pair_ids(register, proposal.shades)
+pub fn are_true_clearances(register: Register, shades: NewShades, clearances: [Clearance]) -> Bool {
+  ids = clearing.pair_ids(register, shades)
   clearances.size == ids.size
-    and every i in 0..ids.size { is_true_of(register, proposal.shades, ids[i], clearances[i]) }
+    and every i in 0..ids.size { is_true_of(register, shades, ids[i], clearances[i]) }
 }
 
 // It has this pair's names and shades, and just the people who can tell those apart.
@@ -217,11 +216,24 @@ pub fn records_changes(before: Register, after: Register) -> Bool {
 
 // Whether this change added an entry that shows the shade.
 fn has_entry(before: Register, after: Register, shade: Int) -> Bool {
+  claim if after.history.has_same_origin(before.history) and adds_entry(before, after, shade) {
+    result
+  }
+
   not after.history.all_changes(before.history, (_, _, row) => {
     event = row else return true
     not event.shades.any(it => it == shade)
       and not event.recolorings.any(it => it.before == shade or it.after == shade)
   })
+}
+
+pub spec fn adds_entry(before: Register, after: Register, shade: Int) -> Bool {
+  any id: Text {
+    before.history.row(id) is none
+      and after.history.row(id) is some(event)
+      and (event.shades.any(it => it == shade)
+        or event.recolorings.any(it => it.before == shade or it.after == shade))
+  }
 }
 
 pub fn names_real_colors(before: Register, after: Register) -> Bool {

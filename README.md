@@ -1,12 +1,12 @@
 # Colors That Stay Distinct
 
-A team's register of chart colors. Designers enter named colors and the charts that use them. Reviewers look at drawn pairs and say whether they can tell them apart. A proposed shade lists the pairs that need fresh judgment and the charts at stake, and a keeper adopts it once they're all cleared, each by someone other than its proposer. Designers also get a simulation of color blindness and suggested shades, though only people can clear a pair.
+A team's register of chart colors. Designers enter named colors and the charts that use them. Reviewers look at drawn pairs and say whether they can tell them apart. A proposal gives new shades to up to 20 colors at once. It lists the pairs that need fresh judgment and the charts at stake, and a keeper adopts it whole once they're all cleared, each by someone other than its proposer. Designers also get a simulation of color blindness and suggested shades, though only people can clear a pair.
 
     ADMIN_EMAIL=you@example.com ADMIN_PASSWORD=… stet run --watch
 
 Open http://127.0.0.1:8081 and sign in as that admin. Under People, in your menu, invite your team or let in those who have joined. Mail is printed until you set up a relay. That command and the tests need Node 22.15 or later. Some tests also need Chromium, and four scripts need Python 3.9.
 
-A proposal also warns of each objection to a nearby pair. A pair is nearby if one of its shades is within 16 of the proposed shade, and the other is within 16 of the neighbor's, in each of red, green and blue (0 to 255). An objection that's further away gets no warning.
+A proposal's pairs are every two colors that share a chart, where at least one is in the proposal, in the shades that they'd have after adoption. It also warns of each objection to a nearby pair. A pair is nearby if its two shades are each within 16 of those of one of the proposal's pairs, in each of red, green and blue (0 to 255). An objection that's further away gets no warning.
 
 NOTES.md has the rules and the roles. To read the code, start with src/register.stet for the data, src/clearing.stet for when a pair is cleared, and src/state.stet and src/rules.stet for what every change has to follow. The screens are in site/src/.
 
@@ -20,11 +20,12 @@ NOTES.md has the rules and the roles. To read the code, start with src/register.
 - An answer is saved, or taken back, for just the pair that the page sends. A teammate's well-formed answer is refused only if their screen is out of date, or if it judges a shade against itself. That the page sends the pair that it drew is only tested.
 
 **Proposals**
-- A color's neighbors are exactly the other colors that share a chart with it.
-- No mutation changes a color's shade, unless a keeper adopts an open proposal for that shade and it's cleared against every neighbor, both before that change and after it. So an adoption never puts it beside a shade that anyone has on record as too alike.
-- No proposal is adopted unless, for each neighbor, an account other than its proposer's has said that it can tell them apart, both before that change and after it.
-- No proposal is recorded as adopted unless it's cleared and its color takes its shade. Its record lists exactly the neighbors that it had, and the people who had cleared each.
-- The count of a proposal's pairs has none left to settle exactly when its shade is cleared against every neighbor, with that second person's word. A keeper whose screen is up to date can then adopt it, and gets just the change that they were shown. It's never adopted on a judgment that their page sends and that has since been taken back.
+- A color's neighbors are exactly the other colors that share a chart with it, and a proposal's pairs are exactly those described above. That none is counted twice is only tested.
+- No mutation changes a color's shade, unless a keeper adopts an open proposal for that shade and all of that proposal's pairs are cleared, both before that change and after it. So an adoption never puts a color beside a shade that anyone has on record as too alike.
+- No proposal is adopted unless, for each of its pairs, an account other than its proposer's has said that it can tell them apart, both before that change and after it.
+- No proposal is recorded as adopted unless it's cleared, all of its colors take their shades in that same change, and at least one didn't have its shade already. Adopting touches no other color. That a crash saves all of a change or none is up to Stet's store, and is tested.
+- An adoption's record has exactly the colors as they were, the pairs that it had, and the people who had cleared each.
+- A proposal's status has no pairs left to settle exactly when it has something left to change and every pair is cleared, with that second person's word. A keeper whose screen is up to date can then adopt it, and gets just the changes that they were shown. It's never adopted on a judgment that their page sends and that has since been taken back.
 - No proposal is adopted unless the keeper's page sends back every objection to a nearby pair whose objector hasn't judged the exact pair. That the page showed those, and the warning that no colorblind person has judged a pair, are only tested.
 - A proposal is never edited or removed, and closes once. Only its author withdraws it, and only a keeper or an admin adopts or declines it.
 - Only designers and those above them change colors and charts, or propose shades.
@@ -48,12 +49,13 @@ Each rule in src/state.stet is also checked at every change, and a change that b
 `stet test --thorough --scripts` tests the rest, including lost replies, stale screens and crashes.
 
 - **That the other mutations succeed when they should, and that each query's reply is right.** Four people take random steps on the server and in a plain model (src/model.tests), and the register's queries are compared as they go. What counts as a screen that's up to date is tested there, in the races, and for a verdict that changes and changes back.
-- **Races.** An adoption is raced against an objection to its own pair or a nearby one, a changed or withdrawn judgment, a chart's edit and another adoption, each with about 200 timings (src/races.tests). test/large_register.py also races one against an objection on the built server, after comparing a large register with a model of its own.
+- **Proposing and trying:** the reasons for refusing a proposal, that unchanged colors stay out, the list of overlapping proposals, and that 20 colors fit on a phone (src/several.tests, src/several_screens.tests and src/trying.tests).
+- **Races.** An adoption is raced against an objection to its own pair or a nearby one, a changed or withdrawn judgment, a chart's edit, another adoption and an overlapping one, each with about 200 timings (src/races.tests). test/large_register.py also races one against an objection on the built server, after comparing a large register with a model of its own and adopting 20 colors with over 2,000 pairs.
 - **That the drawn pair is the pair that's judged,** in its swatches, lines and dots, even as the queue changes, and that it takes no answer until it has been there to see. test/true_shades.py counts a real browser's pixels, to see that each shade is exact, visible and on white. It's skipped if Chromium doesn't start.
 - **What the other screens show:** totals, lists, patches, times, the charts at stake and the export. These tests go by examples, so a slip in a screen is the likeliest kind to get past them.
 - **Names:** that no two colors read alike, that no two teammates are given names that do, that none is invisible, and that adding a color leaves the others' CSS variables alone.
 - **The limit on saves,** in scenes and on the built server (test/flood.py).
-- **Rows from an earlier release:** two teammates with one name, and someone who was already disabled (src/upgrades.tests).
+- **Rows from an earlier release:** two teammates with one name, and someone who was already disabled (src/upgrades.tests). A proposal that was saved for one color is converted as it's read (src/earlier_proposals.tests), and an earlier release won't start on the data after that.
 - **Speed,** with one color in 800 charts and 100 proposals for it (test/common_color.py).
 - **Accounts:** who may give which role, and that no reply shows an email address to a reviewer.
 - **The simulation and the suggestions,** which are estimates. No test can vouch for a reviewer's monitor.
@@ -64,8 +66,11 @@ Each rule in src/state.stet is also checked at every change, and a change that b
 - A keeper who invites another address of their own, and uses it as the second person. Keepers are trusted with invitations.
 - A late edit of a chart or a color's label, if that has changed and changed back meanwhile.
 
+## Limits
+An adoption sends back the judgments that the keeper saw, and a request may have 2 MB. That's enough for 20 colors with 2,000 pairs, each judged by 20 people.
+
 ## Parts
-The page uses Stet's look, data_table, code_view, icons, and the widgets dialog, toasts, tabs, menus, shortcuts and combobox. It leaves out sortable, since a chart's order doesn't affect its pairs, diff_view, since a change is just two swatches, and tooltips, since every standing is spelled out. The short lists of pairs and proposals are links, and the history is a feed, so those aren't data tables.
+The page uses Stet's look, data_table, code_view, icons, and the widgets dialog, toasts, tabs, menus, shortcuts and combobox. It leaves out sortable, since a chart's order doesn't affect its pairs, diff_view, since a change is just two swatches, and tooltips, since every standing is spelled out. Trying shades adds colors with a plain combobox and not MultiSelect, since each gets a row of its own. The short lists of pairs and proposals are links, and the history is a feed, so those aren't data tables.
 
 ## Putting it online
 Stet's pages are experimental.

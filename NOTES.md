@@ -1,7 +1,7 @@
 # Notes
 
 ## Open questions for the owner
-None.
+- **What should an import do with a color that's already there in another shade?** The ticket asks that each listed color end up with the shade given, but rule 3 lets a shade change only by a keeper's adoption. So for now the whole import is refused, even a keeper's, with a message that names the color and says to propose the shade. It could instead open a proposal for such shades, up to 20 of them, and add the rest.
 
 ## Rules that must always hold
 1. A pair is cleared only when someone can tell those exact shades apart, and nobody says that they can't.
@@ -20,6 +20,8 @@ None.
 14. A proposal that's recorded as adopted was cleared and took effect, and its record of who cleared it is true.
 15. An objection is always shown as one, whichever shade is named first.
 16. An answer counts for the very pair that was drawn, and that's drawn in its exact shades, on white.
+17. An import is saved whole or not at all.
+18. Importing what Export has just given changes nothing.
 
 Each role may do all that the ones before it may.
 
@@ -27,7 +29,7 @@ Each role may do all that the ones before it may.
 |-|-|-|
 | Waiting | Their own account | Change their own name, password and color vision |
 | Reviewer | The whole register, with who judged what | Judge pairs, and change or take back their own judgments |
-| Designer | The same | Enter colors and charts, propose shades, and withdraw their own proposals |
+| Designer | The same | Enter colors and charts, import colors, propose shades, and withdraw their own proposals |
 | Keeper | Also everyone's email address | Adopt or decline proposals. Give a color a name that another has had. Let in, invite and disable reviewers and designers |
 | Admin | The same | Give any role, and demote or disable other admins |
 
@@ -40,6 +42,10 @@ Each role may do all that the ones before it may.
 - Designers edit charts freely, even to add or drop uncleared pairs, since the register describes dashboards as they are.
 - Every name has to have something that can be seen.
 - A color's CSS variable depends only on its own name, and keeps those signs, so "Margin %" is `--chart-margin-\%`. If an earlier release saved two names that now count as one, the second's variable ends in `_`.
+- An import takes one JSON object of 1 to 200 entries, each a color's name and its shade. Those are read and compared as in "Add a color", so a designer can't import another color's former name. It counts as one save.
+- An import adds each color that's new, with nothing for what it stands for, and with an entry in the history as if it were added by hand, in the text's order. A color that's there in that shade is left alone. It then says how many were added, and how many were already there.
+- An import is refused at its first entry that has a bad name or shade, repeats a name, or gives a color in the palette another shade. The refusal has that entry's number and name and the reason, and the text stays in the box.
+- An export can't be imported in one piece if it has over 200 colors, or names that only an earlier release allowed: one that can't be seen, or two that now count as one. An entry for one of those two means the one that's spelled like it.
 - A proposal gives new shades to between 1 and 20 different colors, and is adopted, declined or withdrawn whole. It's refused if a color is repeated, is missing or already has that shade, or if an open proposal has exactly the same colors and shades, in any order.
 - A proposal's pairs are every two colors that share a chart, where at least one is in the proposal. Each counts once, in the shades that they'd have after adoption. Clearing, the second person, the warnings and the queues all go by these, and each chart at stake counts its own share of them.
 - Proposals may overlap, and adopting one leaves the others open. An open proposal's page lists, once each and newest first, the other open ones for its colors or their neighbors.

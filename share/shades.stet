@@ -7,8 +7,13 @@ pub type Shade = Int where 0 <= it <= 0xFFFFFF, "Enter a shade such as #1F77B4."
 
 // Reads any opaque color of CSS. The # before hex digits may be left out.
 pub fn parse(text: Str) -> Shade? {
-  color = try (colors.parse(text.trim()) else colors.parse("#{text.trim()}"))
+  color = try parse_color(text)
   if color.alpha() == 255 { of_color(color) } else { none }
+}
+
+// The same, whether or not it's opaque.
+pub fn parse_color(text: Str) -> colors.Color? {
+  colors.parse(text.trim()) else colors.parse("#{text.trim()}")
 }
 
 pub fn of_color(color: colors.Color) -> Shade { Int(color.rgba >> 8) }

@@ -9,6 +9,7 @@ import ./helpers {
   add_chart, add_color, adopt, blue, green, navy, new_shades, orange, preview, propose, propose_all,
   red, say, take_back,
 }
+import ./importing
 import ./judging { Ballot }
 import ./main { play }
 import ./people { invited }
@@ -65,7 +66,7 @@ test "nor does their open page, which follows changes, get any of it" with scena
   })
 }
 
-// two_worlds can't make up a valid chart, proposal or ballot by itself.
+// two_worlds can't make up a valid chart, import, proposal or ballot by itself.
 fn try_awkward_mutations(outsiders: [TestClient]) {
   chart = Details { name: "Profit", dashboard: "Finance", color_ids: ["a", "b"] }
   ballot = Ballot { first: navy, second: orange, revision: 0 }
@@ -73,6 +74,7 @@ fn try_awkward_mutations(outsiders: [TestClient]) {
     _ = outsider.post_call(Server.charts.add(chart))
     _ = outsider.post_call(Server.charts.update("id", Edit.of(chart, chart)))
     _ = outsider.post_call(Server.charts.remove("id", Seen.of(chart)))
+    _ = outsider.post_call(Server.importing.paste(`{"Revenue": "#0B3C6F"}`))
     _ = outsider.post_call(Server.proposing.propose(new_shades([("a", navy)]), ""))
     _ = outsider.post_call(Server.judging.take_back(Seen.of(ballot)))
     _ = outsider.post_call(Server.judging.judge(Seen.of(ballot), :alike, ""))

@@ -40,6 +40,16 @@ pub fn find(register: Register, id: Str) -> Color {
 
 export mutation add(edit db: State, edit tx: Tx, shade: Shade, name: Name, usage: Remark) -> Text {
   edit register = db.register_to(:design, tx)
+  insert(edit register, edit tx, name, usage, shade)
+}
+
+pub fn insert(
+  edit register: Register,
+  edit tx: Tx,
+  name: Name,
+  usage: Remark,
+  shade: Shade,
+) -> Text {
   id = tx.new_id()
   check_name(register, name, id, tx.role)
   register.colors.insert(id, Color { name, usage, shade })

@@ -6,6 +6,7 @@ import ./account
 import ./account_mail
 import ./charts
 import ./history
+import ./importing
 import ./judging
 import ./overview
 import ./palette
@@ -28,6 +29,7 @@ pub fn add(edit router: backend.Router) {
   account.add_routes(edit router)
   charts.add_routes(edit router)
   history.add_routes(edit router)
+  importing.add_routes(edit router)
   judging.add_routes(edit router)
   overview.add_routes(edit router)
   palette.add_routes(edit router)

@@ -1,0 +1,223 @@
+// Importing a palette, on the server.
+import calls { Edit }
+import server/scenarios { TestClient, kill, start }
+import ./helpers {
+  add_chart, adopt, blue, designer, green, keeper, navy, propose, red, reviewer, say,
+}
+import ./history
+import ./main { play }
+import ./palette { Label }
+import ./review
+import ./charts
+
+with scenarios
+
+pub data Office { ray: TestClient, dee: TestClient, cost: Text, revenue: Text, profit: Text }
+
+// Red Cost shares Profit with green Revenue.
+pub fn office() -> Office {
+  (ray, dee) = (reviewer("ray"), designer("dee"))
+  cost = dee.send(Server.palette.add(red, "Cost", "Cost of goods sold"))
+  revenue = dee.send(Server.palette.add(green, "Revenue", ""))
+  Office { ray, dee, cost, revenue, profit: add_chart(dee, "Profit", [cost, revenue]) }
+}
+
+pub fn palette_of(person: TestClient) -> List<Text> {
+  person.send(Server.palette.swatches()).map(it => "{it.name} {hex(it.shade)}")
+}
+
+// The latest 50, oldest first.
+pub fn deeds(person: TestClient) -> List<Text> {
+  person.send(Server.history.list(none)).entries.reversed().map(it => "{it.actor} {it.deed}")
+}
+
+pub const tax_cost_and_other =
+  `{"Tax": "#1f77b4", "cost": "#D62728", "Other": "rgb(127, 127, 127)"}`
+
+// How many colors were added, and how many were already there.
+fn send(person: TestClient, text: Str) -> (Int, Int) {
+  Imported { added, already_there } = person.send(Server.importing.paste(text))
+  (added, already_there)
+}
+
+// The reason for a refusal, which has to have saved nothing.
+fn refusal(person: TestClient, text: Str) -> Text {
+  before = (palette_of(person), deeds(person))
+  _ = send(person, text) catch e {
+    expect e.kind is :invalid and (palette_of(person), deeds(person)) == before
+    return e.message
+  }
+
+  "It was accepted."
+}
+
+fn numbered(count: Int) -> Text {
+  "\{{List.filled_by(count, i => "\"Color {i.zero_pad(3)}\": \"{hex(i)}\"").join(", ")}}"
+}
+
+test "new colors are added in the text's order, and all else is left as it was" {
+  play(() => {
+    Office { ray, dee, cost, profit, .. } = office()
+    (chart, queue) = (ray.send(Server.charts.one(profit)), ray.send(Server.review.queue()))
+    earlier = deeds(ray)
+    expect send(dee, tax_cost_and_other) == (2, 1)
+    expect palette_of(ray) == ["Cost #D62728", "Other #7F7F7F", "Revenue #2CA02C", "Tax #1F77B4"]
+    expect ray.send(Server.palette.swatches())
+        .map(it => ray.send(Server.palette.one(it.id)).label.usage)
+      == ["Cost of goods sold", "", "", ""]
+    expect ray.send(Server.palette.one(cost)).label.name == "Cost"
+    expect deeds(ray)[..earlier.size] == earlier
+    expect deeds(ray)[earlier.size..]
+      == ["dee added the color Tax, #1F77B4", "dee added the color Other, #7F7F7F"]
+    expect ray.send(Server.charts.one(profit)) == chart and ray.send(Server.review.queue()) == queue
+  })
+}
+
+test "names and shades are read as they are when a color is added by hand" {
+  play(() => {
+    dee = office().dee
+    longest = "é".repeat(60)
+    expect send(dee, `{" COST! ": " d62728 ", "Reve\u200Bnue": "rgb(44 160 44 / 100%)"}`) == (0, 2)
+    expect send(dee, "\{\"Cost %\": \"navy\", \"{longest}\": \"#f80\"}") == (2, 0)
+    expect palette_of(dee)
+      == ["Cost #D62728", "Cost % #000080", "Revenue #2CA02C", "{longest} #FF8800"]
+  })
+}
+
+test "text that isn't an object of 1 to 200 entries is refused" {
+  play(() => {
+    dee = office().dee
+    css = ":root \{\n  --chart-cost: #D62728;\n  --chart-revenue: #2CA02C;\n}"
+    for text in [css, "", `{"Tax": "#1F77B4"`, `{"Tax": "#1F77B4"} {}`, "[".repeat(5000)] {
+      expect refusal(dee, text)
+        == `This can't be read as JSON. Paste an object such as {"Revenue": "#1F77B4"}.`
+    }
+
+    for text in [`["#1F77B4"]`, `"#1F77B4"`, "null"] {
+      expect refusal(dee, text)
+        == `This isn't an object of names and shades, such as {"Revenue": "#1F77B4"}.`
+    }
+
+    expect refusal(dee, `{}`) == "An import takes from 1 to 200 colors, and this has 0."
+    expect refusal(dee, numbered(201)) == "An import takes from 1 to 200 colors, and this has 201."
+  })
+}
+
+test "an entry that can't be taken is named, with the reason" {
+  play(() => {
+    dee = office().dee
+    long = "x".repeat(61)
+    cases: List<(Text, Text)> = [
+      (`{"Tax": 5}`, `Entry 1, “Tax”: Put its shade in quotes, such as "#1F77B4".`),
+      (`{"Tax": 123456}`, `Entry 1, “Tax”: Put its shade in quotes, such as "#1F77B4".`),
+      (`{"Mud": "brownish"}`, "Entry 1, “Mud”: Enter a shade such as #1F77B4."),
+      (`{"Cost": "#D6272880"}`, "Entry 1, “Cost”: Its shade isn't opaque."),
+      (`{" ": "#1F77B4"}`, "Entry 1, “ ”: Enter a name of up to 60 characters."),
+      ("\{\"{long}\": \"#1F77B4\"}", "Entry 1, “{long}”: Enter a name of up to 60 characters."),
+      (`{"!": "red", "\u2800": "red"}`, "Entry 2, “\u{2800}”: Enter a name that can be seen."),
+      (
+        `{"Self serve": "#E377C2", "self-serve": "#E377C2"}`,
+        "Entry 2, “self-serve”: Entry 1 already has that name.",
+      ),
+      (`{"Tax": "red", "Tax": "red"}`, "Entry 2, “Tax”: Entry 1 already has that name."),
+      (`{"Tax": "red", "Tax": "blue"}`, "Entry 2, “Tax”: Entry 1 already has that name."),
+      (
+        `{"Tax": "red", "Cost": "#D62728", "cost": "#D62728"}`,
+        "Entry 3, “cost”: Entry 2 already has that name.",
+      ),
+    ]
+    for (text, reason) in cases { expect refusal(dee, text) == reason }
+  })
+}
+
+test "the first such entry is the one that's named, whatever is wrong with each" {
+  play(() => {
+    dee = office().dee
+    faults = [`"Fog": "#11223380"`, `"Cost": "navy"`, `"tax": "red"`, `"": "red"`, `"Mud": null`]
+    for first in faults {
+      name = first.split('"').list()[1]
+      text = "\{\"Tax\": \"red\", {first}, {faults.filter(it => it != first).join(", ")}}"
+      expect refusal(dee, text).starts_with("Entry 2, “{name}”: ")
+    }
+  })
+}
+
+test "no import changes a shade, even a keeper's of one that's cleared and in no chart" {
+  play(() => {
+    (team, kim) = (office(), keeper("kim"))
+    expect send(team.dee, `{"Tax": "#1F77B4"}`) == (1, 0)
+    proposal = propose(team.dee, team.cost, navy)
+    say(team.ray, navy, green, :distinct)
+    text = `{"Other": "gray", "cost": "#0B3C6F"}`
+    for person in [team.dee, kim] {
+      expect refusal(person, text)
+        == "Entry 2, “cost”: Cost is #D62728 in the palette, and only an adopted proposal changes a shade. Propose #0B3C6F for it, or leave it out."
+      expect refusal(person, `{"Tax": "#1F77B5"}`).starts_with("Entry 1, “Tax”: Tax is #1F77B4")
+    }
+
+    adopt(kim, proposal)
+    expect send(team.dee, text) == (1, 1)
+  })
+}
+
+test "only a keeper imports a name that another color has had" {
+  play(() => {
+    team = office()
+    was = Label { name: "Revenue", usage: "" }
+    _ = team.dee.send(Server.palette.relabel(team.revenue, Edit.of(was, Label {
+      ..was,
+      name: "Income",
+    })))
+
+    text = `{"Tax": "#1F77B4", "revenue": "#2CA02C"}`
+    expect refusal(team.dee, text)
+      == "Entry 2, “revenue”: Income used to have that name. Only a keeper can give it to another color."
+    expect send(keeper("kim"), text) == (2, 0)
+    expect send(team.dee, text) == (0, 2)
+  })
+}
+
+test "a reviewer's import is refused, even if it would change nothing" {
+  play(() => {
+    ray = office().ray
+    before = (palette_of(ray), deeds(ray))
+    expect send(ray, each(tax_cost_and_other, `{"Cost": "#D62728"}`)) fails e
+      and e.kind is :forbidden
+    expect (palette_of(ray), deeds(ray)) == before
+  })
+}
+
+test "200 new colors are one save, and are all there after a restart" {
+  set_time_limit(2m)
+  play(() => {
+    team = office()
+    expect send(team.dee, numbered(200)) == (200, 0)
+    kill()
+    start([])
+    expect palette_of(team.ray)
+      == List.filled_by(200, i => "Color {i.zero_pad(3)} {hex(i)}")
+        + ["Cost #D62728", "Revenue #2CA02C"]
+    expect deeds(team.ray)
+      == List.filled_by(50, i => "dee added the color Color {150 + i}, {hex(150 + i)}")
+  })
+}
+
+test "an import is saved whole or not at all, even if the server crashes or its disk fails" {
+  play(() => {
+    team = office()
+    same_call = team.dee.with_header("idempotency-key", "import")
+    _ = simulate(() => same_call.post_call(Server.importing.paste(tax_cost_and_other)))
+    outcome = (palette_of(team.ray).size, deeds(team.ray).size)
+    expect outcome == (2, 3) or outcome == (4, 5)
+    expect send(same_call, tax_cost_and_other) == (2, 1)
+    expect (palette_of(team.ray).size, deeds(team.ray).size) == (4, 5)
+  })
+}
+
+test "of two colors whose names now count as one, an entry means the one that's spelled like it" {
+  var register = Register {}
+  register.colors.put("1", Color { name: "Self serve", usage: "", shade: red })
+  register.colors.put("2", Color { name: "Self-serve", usage: "", shade: blue })
+  expect ["self serve", "SELF-SERVE", "Self/serve"].map(name => color_called(register, name)?.shade)
+    == [red, blue, red]
+}

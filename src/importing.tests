@@ -51,7 +51,7 @@ fn refusal(person: TestClient, text: Str) -> Text {
   "It was accepted."
 }
 
-fn numbered(count: Int) -> Text {
+pub fn numbered(count: Int) -> Text {
   "\{{List.filled_by(count, i => "\"Color {i.zero_pad(3)}\": \"{hex(i)}\"").join(", ")}}"
 }
 

@@ -7,6 +7,7 @@ import ../../src/overview { ColorCard }
 import ../../src/pairs { Tally }
 import ./color_forms { NewColorDialog }
 import ./export_dialog { ExportDialog }
+import ./import_dialog { ImportDialog }
 import ./layout { Empty, Shell }
 import ./pairs_table { PairsTable }
 import ./people_screen { NewcomersNotice }
@@ -23,6 +24,7 @@ view PaletteScreen(edit show: Tab = :colors) at "/" in Shell {
   live me = await Server.account.me()
   var is_adding = false
   var is_exporting = false
+  var is_importing = false
 
   <title>"Palette · Distinct"</title>
   <header>
@@ -33,6 +35,11 @@ view PaletteScreen(edit show: Tab = :colors) at "/" in Shell {
     if not @summary.colors.is_empty() {
       <button class="ghost" on.click={@is_exporting = true}>
         <Icon name={icons.code}/>"Export"
+      </button>
+    }
+    if @me.may_design {
+      <button class="ghost" on.click={@is_importing = true}>
+        <Icon name={icons.clipboard_paste}/>"Import"
       </button>
     }
     if @me.may_design and not @summary.colors.is_empty() {
@@ -70,6 +77,7 @@ view PaletteScreen(edit show: Tab = :colors) at "/" in Shell {
     </tabs.Panel>
   }
   if @is_adding { <NewColorDialog on.close={@is_adding = false}/> }
+  if @is_importing { <ImportDialog on.close={@is_importing = false}/> }
   if @is_exporting {
     <ExportDialog
       palette={@summary.colors.map(card => card.swatch)}

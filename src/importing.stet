@@ -103,6 +103,5 @@ fn color_called(register: Register, name: Str) -> Color? {
     return color
   }
 
-  key = naming.key(name)
-  register.colors.all().values().first_where(color => naming.key(color.name) == key)
+  register.colors.get(try register.holders_of(naming.key(name)).first())
 }

@@ -92,8 +92,8 @@ export mutation remove(edit db: State, edit tx: Tx, seen: Seen<Swatch>) {
   history.record(edit register, edit tx, "removed the color {name}", [shade])
 }
 
-// The table's index is looser than this, since an earlier release may have saved two that read
-// alike.
+// The table's unique index is looser than this, since an earlier release may have saved two that
+// read alike.
 fn check_name(register: Register, name: Str, color_id: Str, rank: Int) {
   claim if succeeds {
     every id: Text {
@@ -106,14 +106,15 @@ fn check_name(register: Register, name: Str, color_id: Str, rank: Int) {
 
   naming.check_is_visible(name, "name")
   key = naming.key(name)
-  others = register.colors.all().to_list().filter(((id, _)) => id != color_id)
-  if others.first_where(((_, color)) => naming.key(color.name) == key) is some((_, holder)) {
-    fail calls.invalid("There's already a color called {holder.name}.", field: "name")
+  if register.holders_of(key).first_where(id => id != color_id) is some(id) {
+    fail calls.invalid("There's already a color called {find(register, id).name}.", field: "name")
   }
 
   // Dashboards go by names, so passing one to another color would repaint them.
   if state.may(rank, :keep) { return }
-  if others.first_where(((id, _)) => register.former_names.has((id, key))) is some((_, holder)) {
+  others = register.colors.all().keys().filter(id => id != color_id)
+  if others.first_where(id => register.former_names.has((id, key))) is some(id) {
+    holder = find(register, id)
     why = "{holder.name} used to have that name. Only a keeper can give it to another color."
     fail calls.invalid(why, field: "name")
   }

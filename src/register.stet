@@ -1,6 +1,7 @@
 // The register: what the team has saved about its palette.
 import unicode
 import server/store
+import ../share/naming
 import ../share/shades { Shade }
 import ./earlier_proposals { ProposalV1 }
 
@@ -14,10 +15,14 @@ pub type Remark = Text where it.char_count() <= 300, "Keep this to 300 character
 // `proposal_id` is the last adopted proposal that it was in, or none while it has its first.
 pub data Color { name: Name, usage: Remark, shade: Shade, proposal_id: Text? = none }
 
-pub data ColorIndexes { name: store.Index<Text> }
+// `as_read` can't be unique, since an earlier release may have saved two names that read alike.
+pub data ColorIndexes { name: store.Index<Text>, as_read: store.Index<Text> }
 
 pub ColorIndexes is store.Indexes<Text, Color> {
-  fn add_keys(edit self, _id: Text, color: Color) { @name.add_unique(unicode.name_key(color.name)) }
+  fn add_keys(edit self, _id: Text, color: Color) {
+    @name.add_unique(unicode.name_key(color.name))
+    @as_read.add(naming.key(color.name))
+  }
 }
 
 pub type ChartKind = bars | lines | dots | pie
@@ -138,6 +143,15 @@ pub spec fn Register.is_filed_in_order(self) -> Bool {
 // So does any other entry of theirs with just those shades, which only has them look again.
 pub fn Register.revision_of(self, a: Shade, b: Shade, reviewer_id: Str) -> Int {
   @history.count_by(it => it.pair, judgment_key(a, b, reviewer_id))
+}
+
+// The ids of the colors whose names have this `naming.key`.
+pub fn Register.holders_of(self, key: Text) -> List<Text> {
+  claim every id: Text {
+    result.has(id) == (@colors.row(id) is some(color) and naming.key(color.name) == key)
+  }
+
+  @colors.all_with_key(it => it.as_read, key).keys()
 }
 
 pub fn Register.color_in_use(self, id: Str) -> Color {

@@ -44,10 +44,10 @@ fn no_other_has_had(register: Register, color_id: Str, key: Text) -> Bool {
     }
   }
 
-  register.colors.all().keys().all(id => {
-    other = register.colors.get(id) else return true
-    id == color_id or (naming.key(other.name) != key and not register.former_names.has((id, key)))
-  })
+  register.holders_of(key).all(id => id == color_id)
+    and register.colors.all()
+      .keys()
+      .all(id => id == color_id or not register.former_names.has((id, key)))
 }
 
 pub fn remembers_names(before: Register, after: Register) -> Bool {

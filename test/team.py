@@ -36,14 +36,14 @@ class Person:
         except urllib.error.HTTPError as error:
             raise Refused(error.code, error.read().decode()) from None
 
-    def invite(self, name):
-        """Returns a new reviewer, who has followed the link that the server printed for them."""
-        email, reviewer = f"{name}@example.com", Person()
-        self.call("people/invite", name=name, email=email, role="reviewer")
+    def invite(self, name, role="reviewer"):
+        """Returns a new teammate, who has followed the link that the server printed for them."""
+        email, teammate = f"{name}@example.com", Person()
+        self.call("people/invite", name=name, email=email, role=role)
         link = wait_for(lambda: re.search(rf'to "{email}".*?/reset#(\w+)"', read_log(), re.DOTALL))
-        reviewer.call("reset/set_password", code=link[1], password=PASSWORD)
-        reviewer.call("account/sign_in", email=email, password=PASSWORD)
-        return reviewer
+        teammate.call("reset/set_password", code=link[1], password=PASSWORD)
+        teammate.call("account/sign_in", email=email, password=PASSWORD)
+        return teammate
 
 
 def read_log():

@@ -18,7 +18,13 @@ pub view ImportDialog(on.close) {
       <div class="import-box">
         <label>
           "Colors as JSON"
-          <textarea name="text" placeholder={example} required spellcheck="false" autofocus></textarea>
+          <textarea
+            name="text"
+            placeholder={example}
+            required
+            spellcheck="false"
+            autofocus
+          ></textarea>
         </label>
       </div>
       <p class="muted">

@@ -12,6 +12,7 @@ pub table Person | may_design: Bool | may_keep: Bool {
 
 pub type Step =
   | add_color(name: Text, shade: Shade)
+  | import_colors(entries: List<(Text, Shade)>)
   | rename(color_id: Text, name: Text)
   | remove_color(color_id: Text)
   | add_chart(name: Text, color_ids: List<Text>)
@@ -166,6 +167,9 @@ fn channel(shade: Shade, at: Int) -> Int { hex(shade)[at..at + 2].parse_digits(1
 pub fn Model.allows(self, who: Person, step: Step) -> Bool {
   match step {
     :add_color(name, _) => who.may_design and @may_name(who, "", name)
+    :import_colors(entries) => (who.may_design and 1 <= entries.size <= 200)
+      and Set.of(entries.map(it => it.0.lower_ascii())).size == entries.size
+      and entries.all(((name, shade)) => @has_already(name, shade) or @may_name(who, "", name))
     :rename(id, name) =>
       who.may_design and @has_colors([id]) and (name == @color(id).name or @may_name(who, id, name))
     :remove_color(id) => who.may_design and @has_colors([id]) and not @is_used(id)
@@ -190,6 +194,10 @@ pub fn Model.allows(self, who: Person, step: Step) -> Bool {
 
 fn Model.has_colors(self, ids: [Text]) -> Bool { ids.all(id => @colors.any(it => it.id == id)) }
 
+fn Model.has_already(self, name: Str, shade: Shade) -> Bool {
+  @colors.any(it => it.name.lower_ascii() == name.lower_ascii() and it.shade == shade)
+}
+
 fn Model.may_name(self, who: Person, id: Str, name: Str) -> Bool {
   earlier = @earlier_colors.filter(it => not who.may_keep and @has_colors([it.id]))
   (@colors + earlier).all(it => it.id == id or it.name.lower_ascii() != name.lower_ascii())
@@ -201,6 +209,9 @@ pub fn Model.apply(edit self, who: Person, step: Step, new_id: Str) {
     :add_color(name, shade) => {
       @colors.push(Color { id: new_id, name, shade })
       @log(who, "added the color {name}, {hex(shade)}", [shade])
+    }
+    :import_colors(entries) => for (name, shade) in entries {
+      if not @has_already(name, shade) { @apply(who, :add_color(name, shade), "{new_id} {name}") }
     }
     :rename(id, name) => {
       was = @color(id)

@@ -1,10 +1,12 @@
 // Takes the model's steps on the real server.
 import calls { Edit, Seen }
+import json
 import server/scenarios { Reply, TestClient }
-import ../share/shades { Shade }
+import ../share/shades { Shade, hex }
 import ./charts { Details }
 import ./helpers { new_shades }
 import ./history { Entry }
+import ./importing
 import ./judging { Ballot }
 import ./model { Model, Person, Step }
 import ./pairs { Swatch }
@@ -28,7 +30,23 @@ pub fn Players.of(self, who: Person) -> TestClient { @clients[Int(who)] }
 pub fn Players.step(self, edit model: Model, who: Person, step: Step) {
   reply = @post(who, step, seen: model)
   expect is_accepted(reply) == model.allows(who, step)
-  if is_accepted(reply) { model.apply(who, step, id_in(reply)) }
+  if is_accepted(reply) { expect @follow(edit model, who, step, reply) }
+}
+
+// Takes a step in the model that the server has taken, and returns whether the reply agrees.
+pub fn Players.follow(self, edit model: Model, who: Person, step: Step, reply: Reply) -> Bool {
+  known = model.colors.size
+  model.apply(who, step, id_in(reply))
+  :import_colors(entries) = step else return true
+
+  // An import's reply has no ids, so its colors are found by their names.
+  saved = @of(who).send(Server.palette.swatches())
+  for edit color in model.colors[known..] {
+    color.id = saved.first_where(it => it.name == color.name)?.id else return false
+  }
+
+  added = model.colors.size - known
+  reply.body == json.fill(`{"added": ?, "already_there": ?}`, added, entries.size - added)
 }
 
 // A 500 is never a proper refusal. It would mean that only `State.rules` had stopped the call.
@@ -37,13 +55,17 @@ pub fn is_accepted(reply: Reply) -> Bool {
   reply.status() == 200
 }
 
-pub fn id_in(reply: Reply) -> Text { reply.body.replace("\"", "") }
+fn id_in(reply: Reply) -> Text { reply.body.replace("\"", "") }
 
 // Sends what the page would, from a screen that shows `seen`.
 pub fn Players.post(self, who: Person, step: Step, seen: Model) -> Reply {
   client = @of(who)
   match step {
     :add_color(name, shade) => client.post_call(Server.palette.add(shade, name, ""))
+    :import_colors(entries) => {
+      members = entries.map(((name, shade)) => "\"{name}\": \"{hex(shade)}\"")
+      client.post_call(Server.importing.paste("\{{members.join(", ")}}"))
+    }
     :rename(id, name) => {
       was = Label { name: seen.color(id).name, usage: "" }
       client.post_call(Server.palette.relabel(id, Edit.of(was, Label { ..was, name })))

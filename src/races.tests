@@ -6,7 +6,7 @@ import ./helpers { blue, green, navy, orange }
 import ./history
 import ./main { play }
 import ./model { Model, Person, Step }
-import ./players { Players, ballot, id_in, is_accepted, plan }
+import ./players { Players, ballot, is_accepted, plan }
 import ./readback
 
 with scenarios
@@ -75,7 +75,7 @@ fn race(timing: Timing, moves_from: fn(Ready) -> List<Move>) -> List<Bool> {
         (who, step) = moves[i]
         is_allowed = model.allows(who, step) and is_as_seen(model, ready.model, who, step)
         if is_allowed != accepted[i] { return none }
-        if is_allowed { model.apply(who, step, id_in(replies[i])) }
+        if is_allowed and not team.follow(edit model, who, step, replies[i]) { return none }
       }
 
       if model.history.map(it => it.0) == deeds { model } else { none }
@@ -215,6 +215,19 @@ test "two designers can't both take a name, or both propose a shade" (timing: Ti
     (:kim, :propose([(it.margin, navy)])),
   ])
   expect accepted[0] != accepted[1] and accepted[2] != accepted[3]
+}
+
+test "imports that overlap, or race an adoption, are each saved whole or not at all" (
+  timing: Timing,
+) {
+  set_time_limit(5m)
+  accepted = race(timing, it => [
+    (:dee, :import_colors([("Tax", 2), ("Fees", 3), ("revenue", blue)])),
+    (:kim, :import_colors([("Rent", 4), ("TAX", 2), ("FEES", 5)])),
+    (:dee, :import_colors([("tax", 2)])),
+    (:kim, :adopt(it.to_navy)),
+  ])
+  expect accepted[0] != accepted[1] and accepted[2] and accepted[3]
 }
 
 test "a designer can't catch a name just as it's given up" (timing: Timing) {

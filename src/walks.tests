@@ -29,7 +29,7 @@ fn try_step(edit rng: Rng, model: Model) -> (Person, Step)? {
   series = rng.sample(color_ids, min(color_ids.size, rng.between(2, 3)))
   open = model.open_proposals()
   (can_tell, note) = (rng.chance(0.8), if rng.chance(0.3) { "Olive" } else { "" })
-  match rng.below(38) {
+  match rng.below(40) {
     0..=2 => (either, :add_color(name, a))
     3 | 29 | 30 => (either, :rename(try rng.choice(color_ids), name))
     4 => (dee, :remove_color(try rng.choice(color_ids)))
@@ -77,6 +77,14 @@ fn try_step(edit rng: Rng, model: Model) -> (Person, Step)? {
         :judge(try nudged(edit rng, one.shade), try nudged(edit rng, other.shade), false, note),
       )
     }
+    38 | 39 => {
+      // Some of these are as the palette has them, and the rest may be new or may clash.
+      kept = rng.sample(model.colors, rng.between(0, min(model.colors.size, 2)))
+      others = rng.sample(names, rng.between(0, 2))
+      entries = kept.map(it => (it.name.upper_ascii(), it.shade))
+        + others.filter_map(it => (it, try rng.choice(some_shades)))
+      (either, :import_colors(rng.sample(entries, entries.size)))
+    }
     else => none
   }
 }
@@ -111,14 +119,17 @@ test "the server takes and refuses the same steps as the model, and every query 
 }
 
 // Random steps could easily miss what matters most, and the test above would still pass.
-test "most walks adopt a shade beside a neighbor, have an adoption refused, and meet a warning" {
-  var adopting = 0, refusing = 0, warning = 0, several = 0
+test "most walks adopt a shade beside a neighbor, have one refused, meet a warning and import" {
+  var adopting = 0, refusing = 0, warning = 0, several = 0, importing = 0
   for seed in 0..100 {
     var rng = random.new(seed), model = Model {}, was_refused = false, was_warned = false
+    var has_imported = false
     for number in 0..walk_length {
       (who, step) = next_step(edit rng, model)
       if model.allows(who, step) {
+        known = model.colors.size
         model.apply(who, step, "{number}")
+        if step is :import_colors(_) and model.colors.size > known { has_imported = true }
       } else if step is :adopt(id) and who.may_keep and model.proposal(id).closing is none {
         was_refused = true
       }
@@ -137,7 +148,9 @@ test "most walks adopt a shade beside a neighbor, have an adoption refused, and 
 
     if was_refused { refusing += 1 }
     if was_warned { warning += 1 }
+    if has_imported { importing += 1 }
   }
 
   expect adopting > 50 and refusing > 50 and warning > 50 and several > 25
+  expect importing > 50
 }

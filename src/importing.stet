@@ -7,6 +7,7 @@ import ../share/naming
 import ../share/shades { Shade, hex }
 import ./palette
 import ./register { Color, Name, Register }
+import ./rules
 import ./state { State }
 
 pub data Imported { added: Int, already_there: Int }
@@ -20,10 +21,43 @@ const max_entries = 200
 // not in the page, since the first entry that can't be taken depends on the palette too.
 export mutation paste(edit db: State, edit tx: Tx, text: Text) -> Imported {
   edit register = db.register_to(:design, tx)
-  entries = entries_in(text)
+  take_entries(edit register, edit tx, entries_in(text))
+}
+
+fn take_entries(edit register: Register, edit tx: Tx, entries: [Entry]) -> Imported {
+  // Each color that's listed is then there, with the shade given.
+  claim if succeeds {
+    every entry in entries { agrees(register, entry) }
+  }
+
+  // It adds only what's listed, and leaves the other colors, the charts and all else as they were.
+  claim adds_only(old register, register, entries)
+  claim identical(register, Register {
+    ..old register,
+    colors: register.colors,
+    history: register.history,
+  })
+
+  // If it lists only names that the palette has, as an export does, nothing changes at all.
+  claim if entries.all(entry => has_name(old register, entry.name)) {
+    identical(register, old register)
+  }
+
+  // The proofs of `State.rules` rest on these two.
+  claim extends_history(old register, register, tx)
+  claim if succeeds { adds_by_the_rules(old register, register, tx.role) }
+
   var added = 0
   keys = entries.map(entry => naming.key(entry.name))
   for at, entry in entries {
+    invariant every i in 0..at { agrees(register, entries[i]) }
+    invariant adds_only(old register, register, entries)
+    invariant adds_by_the_rules(old register, register, tx.role)
+    invariant extends_history(old register, register, tx)
+    invariant if entries.all(it => has_name(old register, it.name)) {
+      identical(register, old register)
+    }
+
     is_new = take_entry(edit register, edit tx, entry, keys[..at]) catch refusal {
       fail calls.invalid("Entry {at + 1}, “{entry.name}”: {refusal.message}", field: "text")
     }
@@ -65,6 +99,17 @@ fn entries_in(text: Str) -> List<Entry> {
 
 // Returns whether it added a color.
 fn take_entry(edit register: Register, edit tx: Tx, entry: Entry, earlier_keys: [Text]) -> Bool {
+  claim if succeeds { agrees(register, entry) }
+  claim adds_only(old register, register, [entry])
+  claim if has_name(old register, entry.name) { identical(register, old register) }
+  claim extends_history(old register, register, tx)
+  claim if succeeds { adds_by_the_rules(old register, register, tx.role) }
+  claim every id: Text {
+    if (old register).colors.row(id) is none and register.colors.row(id) is not none {
+      every key: Text { register.former_names.row((id, key)) is none }
+    }
+  }
+
   name = Name.of(entry.name) else fail calls.invalid("Enter a name of up to 60 characters.")
   naming.check_is_visible(name, "text")
   if earlier_keys.find(naming.key(name)) is some(at) {
@@ -73,7 +118,10 @@ fn take_entry(edit register: Register, edit tx: Tx, entry: Entry, earlier_keys: 
 
   shade = shade_in(entry)
   color = color_called(register, name) else {
-    _ = palette.insert(edit register, edit tx, name, "", shade)
+    id = palette.insert(edit register, edit tx, name, "", shade)
+
+    // The names before it were checked without this color, so it mustn't have had any of them.
+    if register.former_names.count_under(id) > 0 { panic("a new id has no former names") }
     return true
   }
 
@@ -88,13 +136,8 @@ fn take_entry(edit register: Register, edit tx: Tx, entry: Entry, earlier_keys: 
 
 fn shade_in(entry: Entry) -> Shade {
   written = entry.value else fail calls.invalid(`Put its shade in quotes, such as "#1F77B4".`)
-  shades.parse(written) else fail calls.invalid(
-    if shades.parse_color(written) is none {
-      "Enter a shade such as #1F77B4."
-    } else {
-      "Its shade isn't opaque."
-    }
-  )
+  if shades.parse_color(written) is none { fail calls.invalid("Enter a shade such as #1F77B4.") }
+  shades.parse(written) else fail calls.invalid("Its shade isn't opaque.")
 }
 
 // An earlier release may have saved two whose names now count as one, so the spelling comes first.
@@ -105,3 +148,51 @@ fn color_called(register: Register, name: Str) -> Color? {
 
   register.colors.get(try register.holders_of(naming.key(name)).first())
 }
+
+// ## What the claims mean
+
+spec fn agrees(register: Register, entry: Entry) -> Bool {
+  any id: Text {
+    register.colors.row(id) is some(color)
+      and entry.shade() == color.shade
+      and (naming.key(color.name) == naming.key(entry.name)
+        or unicode.name_key(color.name) == unicode.name_key(entry.name))
+  }
+}
+
+spec fn adds_only(before: Register, after: Register, entries: [Entry]) -> Bool {
+  every id: Text {
+    identical(after.colors.row(id), before.colors.row(id))
+      or (before.colors.row(id) is none
+        and after.colors.row(id) is some(color)
+        and color.usage == ""
+        and entries.any(entry => entry.name == color.name and entry.shade() == color.shade))
+  }
+}
+
+// Each new color has an entry in the history, and a name that its author may give it.
+spec fn adds_by_the_rules(before: Register, after: Register, rank: Int) -> Bool {
+  every id: Text {
+    if before.colors.row(id) is none and after.colors.row(id) is some(color) {
+      rules.adds_entry(before, after, color.shade)
+        and palette.may_have_name(after, id, color.name, rank)
+    }
+  }
+}
+
+spec fn extends_history(before: Register, after: Register, tx: Tx) -> Bool {
+  after.history.has_same_origin(before.history) and every id: Text {
+    identical(after.history.row(id), before.history.row(id))
+      or (before.history.row(id) is none
+        and after.history.row(id) is some(event)
+        and (event.actor_id == tx.user_id and event.at == tx.now))
+  }
+}
+
+spec fn has_name(register: Register, name: Text) -> Bool {
+  any id: Text {
+    register.colors.row(id) is some(color) and color.name == name
+  }
+}
+
+spec fn Entry.shade(self) -> Shade? { shades.parse(try @value) }

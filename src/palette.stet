@@ -95,14 +95,7 @@ export mutation remove(edit db: State, edit tx: Tx, seen: Seen<Swatch>) {
 // The table's unique index is looser than this, since an earlier release may have saved two that
 // read alike.
 fn check_name(register: Register, name: Str, color_id: Str, rank: Int) {
-  claim if succeeds {
-    every id: Text {
-      if id != color_id and register.colors.row(id) is some(other) {
-        naming.key(other.name) != naming.key(name)
-          and (state.may(rank, :keep) or register.former_names.row((id, naming.key(name))) is none)
-      }
-    }
-  }
+  claim if succeeds { may_have_name(register, color_id, name, rank) }
 
   naming.check_is_visible(name, "name")
   key = naming.key(name)
@@ -117,5 +110,14 @@ fn check_name(register: Register, name: Str, color_id: Str, rank: Int) {
     holder = find(register, id)
     why = "{holder.name} used to have that name. Only a keeper can give it to another color."
     fail calls.invalid(why, field: "name")
+  }
+}
+
+pub spec fn may_have_name(register: Register, color_id: Str, name: Str, rank: Int) -> Bool {
+  every id: Text {
+    if id != color_id and register.colors.row(id) is some(other) {
+      naming.key(other.name) != naming.key(name)
+        and (state.may(rank, :keep) or register.former_names.row((id, naming.key(name))) is none)
+    }
   }
 }

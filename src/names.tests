@@ -1,10 +1,12 @@
 // A name is judged by what a reader sees of it, wherever it's entered.
 import calls { Edit }
+import json
 import test_tabs
 import server/scenarios { Reply, anonymous, checkpoint, wait }
 import ./account { mailed_code }
 import ./charts { Details }
 import ./helpers { add_color, finance, navy }
+import ./importing
 import ./main { play }
 import ./palette { Label }
 import ./people
@@ -61,6 +63,7 @@ test "no color, chart, dashboard or person can be given a name that shows nothin
           ..cost,
           name,
         }))),
+        team.dee.post_call(Server.importing.paste("\{{json.encode(name)}: \"red\"}")),
         team.dee.post_call(Server.charts.add(Details { ..profit, name })),
         team.dee.post_call(Server.charts.update(team.profit, Edit.of(profit, Details {
           ..profit,

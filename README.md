@@ -1,10 +1,10 @@
 # Colors That Stay Distinct
 
-A team's register of chart colors. Designers enter named colors and the charts that use them. Reviewers look at drawn pairs and say whether they can tell them apart. A proposal gives new shades to up to 20 colors at once. It lists the pairs that need fresh judgment and the charts at stake, and a keeper adopts it whole once they're all cleared, each by someone other than its proposer. Designers also get a simulation of color blindness and suggested shades, though only people can clear a pair.
+A team's register of chart colors. Designers enter named colors, by hand or by importing the JSON that Export gives, and the charts that use them. Reviewers look at drawn pairs and say whether they can tell them apart. A proposal gives new shades to up to 20 colors at once. It lists the pairs that need fresh judgment and the charts at stake, and a keeper adopts it whole once they're all cleared, each by someone other than its proposer. Designers also get a simulation of color blindness and suggested shades, though only people can clear a pair.
 
     ADMIN_EMAIL=you@example.com ADMIN_PASSWORD=… stet run --watch
 
-Open http://127.0.0.1:8081 and sign in as that admin. Under People, in your menu, invite your team or let in those who have joined. Mail is printed until you set up a relay. That command and the tests need Node 22.15 or later. Some tests also need Chromium, and four scripts need Python 3.9.
+Open http://127.0.0.1:8081 and sign in as that admin. Under People, in your menu, invite your team or let in those who have joined. Mail is printed until you set up a relay. That command and the tests need Node 22.15 or later. Some tests also need Chromium, and five scripts need Python 3.9.
 
 A proposal's pairs are every two colors that share a chart, where at least one is in the proposal, in the shades that they'd have after adoption. It also warns of each objection to a nearby pair. A pair is nearby if its two shades are each within 16 of those of one of the proposal's pairs, in each of red, green and blue (0 to 255). An objection that's further away gets no warning.
 
@@ -32,6 +32,13 @@ NOTES.md has the rules and the roles. To read the code, start with src/register.
 - Charts and open proposals name only colors that exist.
 - Nobody below a keeper gives a color a name that another in the palette has, or has given up since the register began to keep former names. Which names count as the same is only tested.
 
+**Imports**
+- After an import that's accepted, each entry's color is in the palette, with the shade given.
+- An import adds only colors that it lists, spelled as they're listed, and standing for nothing yet. It changes no color that was there, and no chart, proposal or judgment.
+- An import that lists only names in the palette, spelled as they are there, changes nothing, not even the history. That an export is such a list, and is accepted, is only tested.
+
+These start from the entries, so reading the JSON and its shades is only tested.
+
 **The history**
 - No entry is ever edited or removed, and a new one has its caller's account and the true time.
 - Every change to a color, a chart, a proposal or a verdict adds an entry. Its wording is only tested, and so is that there are no entries for things that didn't happen.
@@ -50,6 +57,7 @@ Each rule in src/state.stet is also checked at every change, and a change that b
 
 - **That the other mutations succeed when they should, and that each query's reply is right.** Four people take random steps on the server and in a plain model (src/model.tests), and the register's queries are compared as they go. What counts as a screen that's up to date is tested there, in the races, and for a verdict that changes and changes back.
 - **Proposing and trying:** the reasons for refusing a proposal, that unchanged colors stay out, the list of overlapping proposals, and that 20 colors fit on a phone (src/several.tests, src/several_screens.tests and src/trying.tests).
+- **Importing:** that a refusal or a crash saves none of it, the reasons for refusing one, the counts, and the order in the history (src/importing.tests and src/importing_screens.tests). Imports are also raced against each other and an adoption, and test/large_import.py sends the built server 200 of the longest names at a time.
 - **Races.** An adoption is raced against an objection to its own pair or a nearby one, a changed or withdrawn judgment, a chart's edit, another adoption and an overlapping one, each with about 200 timings (src/races.tests). test/large_register.py also races one against an objection on the built server, after comparing a large register with a model of its own and adopting 20 colors with over 2,000 pairs.
 - **That the drawn pair is the pair that's judged,** in its swatches, lines and dots, even as the queue changes, and that it takes no answer until it has been there to see. test/true_shades.py counts a real browser's pixels, to see that each shade is exact, visible and on white. It's skipped if Chromium doesn't start.
 - **What the other screens show:** totals, lists, patches, times, the charts at stake and the export. These tests go by examples, so a slip in a screen is the likeliest kind to get past them.
@@ -69,8 +77,10 @@ Each rule in src/state.stet is also checked at every change, and a change that b
 ## Limits
 An adoption sends back the judgments that the keeper saw, and a request may have 2 MB. That's enough for 20 colors with 2,000 pairs, each judged by 20 people.
 
+An import takes up to 200 colors, and never changes the shade of one that's already there. That takes a proposal.
+
 ## Parts
-The page uses Stet's look, data_table, code_view, icons, and the widgets dialog, toasts, tabs, menus, shortcuts and combobox. It leaves out sortable, since a chart's order doesn't affect its pairs, diff_view, since a change is just two swatches, and tooltips, since every standing is spelled out. Trying shades adds colors with a plain combobox and not MultiSelect, since each gets a row of its own. The short lists of pairs and proposals are links, and the history is a feed, so those aren't data tables.
+The page uses Stet's look, data_table, code_view, icons, and the widgets dialog, toasts, tabs, menus, shortcuts and combobox. It leaves out sortable, since a chart's order doesn't affect its pairs, diff_view, since a change is just two swatches, and tooltips, since every standing is spelled out. The box for an import is a plain text area, since code_view only shows text. Trying shades adds colors with a plain combobox and not MultiSelect, since each gets a row of its own. The short lists of pairs and proposals are links, and the history is a feed, so those aren't data tables.
 
 ## Putting it online
 Stet's pages are experimental.

@@ -6,6 +6,7 @@ import ./account { signed_in }
 import ./helpers {
   Team, adopt, blue, choose_vision, finance, green, navy, orange, propose, record_of, say,
 }
+import ./importing
 import ./main { play }
 import ./people
 import ./players
@@ -150,6 +151,7 @@ test "not even an admin can tell whether someone has a color vision that they do
     _ = record_of(admin, navy, orange)
 
     // The test tries every other call by itself.
+    _ = admin.send(Server.importing.paste(`{"Tax": "#0B3C6F"}`))
     admin.send(Server.people.invite("Zed", "zed@example.com", :reviewer))
     admin.send(Server.people.withdraw(people.id_of(admin, "zed")))
   })
@@ -186,6 +188,7 @@ test "a color vision that's no longer shared leaves no trace in what was done me
     _ = record_of(admin, navy, orange)
     for id in [adopted, open] { _ = admin.send(Server.proposals.one(id)) }
 
+    _ = admin.send(Server.importing.paste(`{"Tax": "#0B3C6F"}`))
     admin.send(Server.people.invite("Zed", "zed@example.com", :reviewer))
     admin.send(Server.people.withdraw(people.id_of(admin, "zed")))
   })

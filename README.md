@@ -80,7 +80,7 @@ An adoption sends back the judgments that the keeper saw, and a request may have
 An import takes up to 200 colors, and never changes the shade of one that's already there. That takes a proposal.
 
 ## Parts
-The page uses Stet's look, data_table, code_view, icons, and the widgets dialog, toasts, tabs, menus, shortcuts and combobox. It leaves out sortable, since a chart's order doesn't affect its pairs, diff_view, since a change is just two swatches, and tooltips, since every standing is spelled out. The box for an import is a plain text area, since code_view only shows text. Trying shades adds colors with a plain combobox and not MultiSelect, since each gets a row of its own. The short lists of pairs and proposals are links, and the history is a feed, so those aren't data tables.
+The page uses Stet's look, data_table, code_view, icons, and the widgets dialog, toasts, tabs, menus, shortcuts and combobox. It leaves out sortable, since a chart's order doesn't affect its pairs, diff_view, since a change is just two swatches, and tooltips, since every standing is spelled out. Trying shades adds colors with a plain combobox and not MultiSelect, since each gets a row of its own. The short lists of pairs and proposals are links, and the history is a feed, so those aren't data tables.
 
 ## Putting it online
 Stet's pages are experimental.

@@ -28,8 +28,7 @@ nav .badge { border-radius: 1rem; background: var(--foreground); color: var(--ba
 .color-header > .patch { width: 3.75rem; height: 3.75rem; margin-inline-end: .5rem; border-radius: .75rem }
 .color-header code { margin-inline-end: .5rem }
 .color-card > div { display: grid; gap: .25rem; justify-items: start; padding: .75rem .875rem .875rem }
-.import-box { overflow-wrap: anywhere }
-.import-box textarea { min-height: 9rem; max-height: 40vh; font-family: ui-monospace, monospace }
+.import-form { --code-min-height: 9rem; --code-max-height: 40vh; overflow-wrap: anywhere }
 
 .with-aside { display: grid; grid-template-columns: minmax(0, 5fr) minmax(0, 3fr); gap: 2.5rem; align-items: start }
 .aside-first { grid-template-columns: minmax(0, 3fr) minmax(0, 5fr) }

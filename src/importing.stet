@@ -59,7 +59,7 @@ fn take_entries(edit register: Register, edit tx: Tx, entries: [Entry]) -> Impor
     }
 
     is_new = take_entry(edit register, edit tx, entry, keys[..at]) catch refusal {
-      fail calls.invalid("Entry {at + 1}, “{entry.name}”: {refusal.message}", field: "text")
+      fail calls.invalid("Entry {at + 1}, “{entry.name}”: {refusal.message}")
     }
 
     if is_new { added += 1 }
@@ -73,16 +73,11 @@ fn entries_in(text: Str) -> List<Entry> {
 
   // A name that's repeated is kept, so that it can be refused in its turn.
   document = json.parse_with(text, json.Options { allow_duplicates: true }) catch _ {
-    fail calls.invalid(
-      "This can't be read as JSON. Paste an object such as {example}.",
-      field: "text",
-    )
+    fail calls.invalid("This can't be read as JSON. Paste an object such as {example}.")
   }
 
-  members = document.root().as_object() else fail calls.invalid(
-    "This isn't an object of names and shades, such as {example}.",
-    field: "text",
-  )
+  members = document.root().as_object()
+    else fail calls.invalid("This isn't an object of names and shades, such as {example}.")
 
   var entries = List<Entry>()
   for member in members {
@@ -90,8 +85,9 @@ fn entries_in(text: Str) -> List<Entry> {
   }
 
   if not (1 <= entries.size <= max_entries) {
-    why = "An import takes from 1 to {max_entries} colors, and this has {entries.size}."
-    fail calls.invalid(why, field: "text")
+    fail calls.invalid(
+      "An import takes from 1 to {max_entries} colors, and this has {entries.size}."
+    )
   }
 
   entries

@@ -1,4 +1,4 @@
-// Importing a palette, through the page.
+// Importing a palette, through the page. Its box takes Chromium, which can be slow to start.
 import test_tabs { BrowserTab, css, role }
 import server/scenarios { wait }
 import ./account { signed_in }
@@ -12,7 +12,7 @@ const box = "Colors as JSON"
 
 fn paste_in(tab: BrowserTab, text: Str) {
   tab.click("Import")
-  tab.type(box, text)
+  tab.paste(box, text)
   tab.click("Import the colors")
 }
 
@@ -25,6 +25,7 @@ fn exported(tab: BrowserTab, format: Str) -> Text {
 }
 
 test "an import closes its box, says what happened and shows the new colors" with test_tabs {
+  set_time_limit(2m)
   play(() => {
     tab = office().dee.open_tab("/")
     paste_in(tab, tax_cost_and_other)
@@ -37,6 +38,7 @@ test "an import closes its box, says what happened and shows the new colors" wit
 }
 
 test "importing an export changes nothing, and fills an empty register" with test_tabs {
+  set_time_limit(2m)
   var text = ""
   play(() => {
     dee = office().dee
@@ -58,6 +60,7 @@ test "importing an export changes nothing, and fills an empty register" with tes
 }
 
 test "a refused import stays in the box, to be put right" with test_tabs {
+  set_time_limit(2m)
   play(() => {
     dee = office().dee
     (tab, text) = (dee.open_tab("/"), `{"Tax": "#1F77B4", "Fog": "#11223380", "Mud": "brownish"}`)
@@ -72,6 +75,7 @@ test "a refused import stays in the box, to be put right" with test_tabs {
 }
 
 test "the CSS that Export gives is refused" with test_tabs {
+  set_time_limit(2m)
   play(() => {
     tab = office().dee.open_tab("/")
     paste_in(tab, exported(tab, "CSS"))
@@ -89,6 +93,7 @@ test "one press imports 200 colors, within the usual limit on saves" with test_t
 }
 
 test "an import is saved once, and is reported truly, whatever the network does" with test_tabs {
+  set_time_limit(2m)
   play(() => {
     dee = office().dee
     (tab, entries) = (dee.open_tab("/"), deeds(dee).size)

@@ -11,13 +11,17 @@ A proposal's pairs are every two colors that share a chart, where at least one i
 NOTES.md has the rules and the roles. To read the code, start with src/register.stet for the data, src/clearing.stet for when a pair is cleared, and src/state.stet and src/rules.stet for what every change has to follow. The screens are in site/src/.
 
 ## What's proved
-`stet prove --thorough` proves these, taking Stet's store and its sign-in on trust. The proofs are about the server, and stop at its replies. They say nothing of what the page draws, or of a call that panics. They go by accounts, so they can't tell if one person has two.
+`stet prove --thorough` proves these, taking Stet's store and its sign-in on trust. The proofs are about the server, and stop at its replies. They say nothing of what the page draws, or of a call that panics. They go by accounts, so they can't tell if one person has two. They don't cover rows that an earlier release saved, though a start checks those for misfiled judgments and missing colors.
+
+A mutation is a request that saves something. The rules in src/state.stet are proved of every one, including any that's added later. What's said below of answers, imports and the keeper's page is proved only of those that do these jobs today.
+
+Two things that several proofs rely on are only tested: what counts as a screen that's up to date, and which names count as the same. REVIEWS.md has names that are compared wrongly.
 
 **Pairs**
 - Two different shades are too alike if anyone says that they can't tell them apart, unjudged if nobody has judged them, and otherwise cleared. A shade is never cleared against itself.
-- Every judgment is filed where clearing looks for it, so no objection is overlooked, whichever shade is named first.
+- No objection is overlooked, whichever shade is named first.
 - No mutation gives, changes or removes a judgment for anyone but its caller, who has to have been let in.
-- An answer is saved, or taken back, for just the pair that the page sends. A teammate's well-formed answer is refused only if their screen is out of date, or if it judges a shade against itself. That the page sends the pair that it drew is only tested.
+- An answer is saved, or taken back, for just the pair that the page sends. Within the limit on saves, a teammate's well-formed answer is refused only if their screen is out of date, or if it judges a shade against itself. That the page sends the pair that it drew is only tested.
 
 **Proposals**
 - A color's neighbors are exactly the other colors that share a chart with it, and a proposal's pairs are exactly those described above. That none is counted twice is only tested.
@@ -25,29 +29,30 @@ NOTES.md has the rules and the roles. To read the code, start with src/register.
 - No proposal is adopted unless, for each of its pairs, an account other than its proposer's has said that it can tell them apart, both before that change and after it.
 - No proposal is recorded as adopted unless it's cleared, all of its colors take their shades in that same change, and at least one didn't have its shade already. Adopting touches no other color. That a crash saves all of a change or none is up to Stet's store, and is tested.
 - An adoption's record has exactly the colors as they were, the pairs that it had, and the people who had cleared each.
-- A proposal's status has no pairs left to settle exactly when it has something left to change and every pair is cleared, with that second person's word. A keeper whose screen is up to date can then adopt it, and gets just the changes that they were shown. It's never adopted on a judgment that their page sends and that has since been taken back.
-- No proposal is adopted unless the keeper's page sends back every objection to a nearby pair whose objector hasn't judged the exact pair. That the page showed those, and the warning that no colorblind person has judged a pair, are only tested.
+- The server reports a proposal as ready exactly when it has something left to change, and every pair is cleared by someone other than its proposer. A keeper whose screen is up to date can then adopt it, and gets just the changes that they were shown.
+- To adopt, the keeper's page sends back the judgments and objections that it was given. The adoption is refused if one of those judgments has since been taken back, or if the page lacks an objection to a nearby pair whose objector hasn't judged the exact pair. That the page showed them, and the warning that no colorblind person has judged a pair, are only tested.
 - A proposal is never edited or removed, and closes once. Only its author withdraws it, and only a keeper or an admin adopts or declines it.
 - Only designers and those above them change colors and charts, or propose shades.
 - Charts and open proposals name only colors that exist.
-- Nobody below a keeper gives a color a name that another in the palette has, or has given up since the register began to keep former names. Which names count as the same is only tested.
+- Nobody below a keeper gives a color a name that another in the palette has, or has given up since the register began to keep former names.
 
 **Imports**
-- After an import that's accepted, each entry's color is in the palette, with the shade given.
+- After an import that's accepted, each entry's shade is in the palette, under its name or one that counts as the same.
 - An import adds only colors that it lists, spelled as they're listed, and standing for nothing yet. It changes no color that was there, and no chart, proposal or judgment.
-- An import that lists only names in the palette, spelled as they are there, changes nothing, not even the history. That an export is such a list, and is accepted, is only tested.
+- An import that lists only names in the palette, spelled as they are there, changes nothing, not even the history. That an export is such a list is only tested, and REVIEWS.md has a case where it isn't.
 
-These start from the entries, so reading the JSON and its shades is only tested.
+Reading the JSON and its shades is only tested. So is that a good import is accepted, and that a refused one saves nothing.
 
 **The history**
 - No entry is ever edited or removed, and a new one has its caller's account and the true time.
-- Every change to a color, a chart, a proposal or a verdict adds an entry. Its wording is only tested, and so is that there are no entries for things that didn't happen.
+- Every save that changes a color, a chart, a proposal or a verdict adds at least one entry. The wording is only tested. So is that an import adds one for each new color, and that there are none for things that didn't happen.
 
 **Who sees what** (src/privacy.stet)
 - Someone who hasn't been let in gets the same replies and refusals from every query and mutation, whatever is in the register. Their open page can still tell when something has been saved, though not what.
-- Only you can set your color vision. While you don't share it, or are on the server's list of disabled accounts, everyone else's queries get the replies that they would if you had never given it. That the list is up to date, that a late request can't share it again, and that no mutation kept a copy while you did share it, are only tested.
+- Only you can set your color vision. While it's saved as unshared, or you're on the server's list of disabled accounts, everyone else's queries get the replies that they would if you had never given it. That the list is up to date, and that no mutation kept a copy while you did share it, are only tested.
+- It isn't proved that a request to hide your color vision is saved, or that a late request can't share it again. REVIEWS.md has a case where both go wrong.
 
-Both rest on src/access.stet being the only way to those tables, which are private to it and src/state.stet. The proofs about mutations cover any that's added later, but not rows that an earlier release saved. A start checks those rows for misfiled judgments and missing colors.
+Who sees what rests on src/access.stet being the only way to those tables, which are private to it and src/state.stet.
 
 ## What's checked as it runs
 Each rule in src/state.stet is also checked at every change, and a change that breaks one isn't saved. One of them isn't proved: that only you can set your name, once you've joined.
@@ -69,7 +74,7 @@ Each rule in src/state.stet is also checked at every change, and a change that b
 - **The simulation and the suggestions,** which are estimates. No test can vouch for a reviewer's monitor.
 
 ## What isn't caught
-- Letters that look alike in different alphabets, in a color's name or a person's.
+- Letters that look alike in different alphabets, in a color's name or a person's. Nor is punctuation that looks alike, such as ' and ’, which REVIEWS.md lists as a bug.
 - A designer who takes a color out of its charts, removes it, and gives its name to another shade, with no proposal. That's how a mistyped color is put right, and the history shows it.
 - A keeper who invites another address of their own, and uses it as the second person. Keepers are trusted with invitations.
 - A late edit of a chart or a color's label, if that has changed and changed back meanwhile.

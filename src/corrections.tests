@@ -1,0 +1,56 @@
+// Putting a slip right in the queue, on a connection that's slow or down.
+import test_tabs { BrowserTab, css }
+import server/scenarios { TestClient, wait }
+import ../share/shades { Shade }
+import ./helpers { add_chart, add_color, blue, finance, green, propose, say }
+import ./main { play }
+import ./proposals
+import ./register { Verdict }
+import ./review
+import ./screens { drawn_pair }
+
+with scenarios
+
+const brown = 0x8C564B
+const purple = 0x9467BD
+
+data Sitting { ray: TestClient, tab: BrowserTab, proposal: Text }
+
+// Dee has proposed brown for Cost, and Kim has cleared its three pairs. Ray has his queue open at
+// the first, which is with blue. Then come green and purple.
+fn sitting() -> Sitting {
+  team = finance()
+  _ = add_chart(team.dee, "Taxes", [team.cost, add_color(team.dee, "Tax", purple)])
+  proposal = propose(team.dee, team.cost, brown)
+  for other in [blue, green, purple] { say(team.kim, brown, other, :distinct) }
+  tab = team.ray.open_tab("/review")
+  wait(1s)
+  Sitting { ray: team.ray, tab, proposal }
+}
+
+// What Ray has on record of brown beside blue, green and purple.
+fn Sitting.verdicts(self) -> List<Verdict?> {
+  [blue, green, purple].map(other => helpers.record_of(@ray, brown, other).ballot.verdict)
+}
+
+// How many of the proposal's pairs are cleared, and how many are too alike.
+fn Sitting.tally(self) -> (Int, Int) {
+  :open(tally) = @ray.send(Server.proposals.one(@proposal)).card.status else never
+  (tally.cleared, tally.clashing)
+}
+
+test "Undo, while a slip is being saved, leaves the objection before it alone" with test_tabs {
+  play(() => {
+    it = sitting()
+    it.tab.press("n")
+    wait(1s)
+    it.tab.set_network(:late_request(800ms))
+    it.tab.press("y")
+    wait(500ms)
+    it.tab.click("Undo")
+    wait(2s)
+    expect it.verdicts() == [:alike, :distinct, none] and it.tally() == (2, 1)
+    it.tab.click("Undo")
+    expect it.verdicts() == [:alike, none, none] and drawn_pair(it.tab) == [green, brown]
+  })
+}

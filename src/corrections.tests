@@ -1,4 +1,5 @@
 // Putting a slip right in the queue, on a connection that's slow or down.
+import test_server { NetworkMode, every_time }
 import test_tabs { BrowserTab, css }
 import server/scenarios { TestClient, wait }
 import ../share/shades { Shade }
@@ -52,5 +53,43 @@ test "Undo, while a slip is being saved, leaves the objection before it alone" w
     expect it.verdicts() == [:alike, :distinct, none] and it.tally() == (2, 1)
     it.tab.click("Undo")
     expect it.verdicts() == [:alike, none, none] and drawn_pair(it.tab) == [green, brown]
+  })
+}
+
+// Each is for the next save, or lasts until the network is put back.
+const faults: List<NetworkMode> = [
+  :ok, :offline, :late_request(1.5s), :late_reply(1.5s), :lost_request(1), :lost_reply(1),
+  :lost_request(every_time), :lost_reply(every_time),
+]
+
+test "whatever becomes of the latest answer, Undo never takes back the one before it"
+    with test_tabs {
+  set_time_limit(5m)
+  (fault, pause) = (faults[each(0..faults.size)], each(600ms, 3s, 1m))
+  play(() => {
+    it = sitting()
+    it.tab.press("n")
+    wait(1s)
+    it.tab.set_network(fault)
+    it.tab.press("y")
+    wait(pause)
+    if pause == 1m { it.tab.set_network(:ok) }
+    if it.tab.is_visible("Undo") { it.tab.click("Undo") }
+    it.tab.set_network(:ok)
+    wait(1m)
+    expect it.verdicts()[0] == :alike
+  })
+}
+
+test "nor does it if the latest was given in another window" with test_tabs {
+  play(() => {
+    it = sitting()
+    it.tab.press("n")
+    other = it.ray.open_tab(each("/review", "/pairs/8c564b/2ca02c"))
+    wait(1s)
+    other.click("I can tell them apart")
+    wait(each(0s, 30s))
+    it.tab.click("Undo")
+    expect it.verdicts() == [:alike, :distinct, none]
   })
 }

@@ -77,6 +77,7 @@ fn try_awkward_mutations(outsiders: [TestClient]) {
     _ = outsider.post_call(Server.importing.paste(`{"Revenue": "#0B3C6F"}`))
     _ = outsider.post_call(Server.proposing.propose(new_shades([("a", navy)]), ""))
     _ = outsider.post_call(Server.judging.take_back(Seen.of(ballot)))
+    _ = outsider.post_call(Server.judging.undo(Seen.of(ballot)))
     _ = outsider.post_call(Server.judging.judge(Seen.of(ballot), :alike, ""))
   }
 }

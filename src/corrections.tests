@@ -91,5 +91,6 @@ test "nor does it if the latest was given in another window" with test_tabs {
     wait(each(0s, 30s))
     it.tab.click("Undo")
     expect it.verdicts() == [:alike, :distinct, none]
+    expect it.tab.is_visible("That's no longer your latest answer, so it wasn't taken back.")
   })
 }

@@ -7,7 +7,7 @@ import ./account
 import ./clearing { Standing }
 import ./history
 import ./pairs
-import ./register { Judgment, Register, Remark, Verdict, judgment_key }
+import ./register { Judgment, JudgmentKey, Register, Remark, Verdict, judgment_key }
 import ./roles { Role }
 import ./state { State }
 
@@ -132,6 +132,37 @@ export mutation take_back(edit db: State, edit tx: Tx, seen: Seen<Ballot>) {
   register.judgments.remove(judgment_key(first, second, tx.user_id))
   deed = "took back their judgment of {hex(first)} and {hex(second)}"
   history.record(edit register, edit tx, deed, [first, second])
+}
+
+// The queue's Undo, which can't tell if they've given another answer since, as in another window.
+export mutation undo(edit db: State, edit tx: Tx, seen: Seen<Ballot>) {
+  spec shown = seen.value
+  spec before = (old db).saved()
+  spec key = judgment_key(shown.first, shown.second, (old tx).user_id)
+  spec is_latest = if before.judgments.row(key) is some(undone) {
+    every other: JudgmentKey {
+      if other.2 == key.2 and before.judgments.row(other) is some(given) { given.at <= undone.at }
+    }
+  }
+
+  // It takes back their latest answer, and never any other.
+  claim if succeeds {
+    clearing.verdict_of(db.saved(), shown.first, shown.second, tx.user_id) is none
+      and db.saved().judgments.differs_only_at(before.judgments, key)
+  }
+
+  claim succeeds
+    == (tx.role >= Role.reviewer.rank()
+      and shown == ballot_of(before, tx.user_id, shown.first, shown.second)
+      and is_latest)
+
+  judgments = db.register_to(:review, tx).judgments
+  if judgments.get(judgment_key(seen.value.first, seen.value.second, tx.user_id)) is some(undone)
+      and judgments.all().to_list().any(((it, given)) => it.2 == tx.user_id and given.at > undone.at) {
+    fail calls.invalid("That's no longer your latest answer, so it wasn't taken back.")
+  }
+
+  take_back(edit db, edit tx, seen)
 }
 
 const judged_elsewhere = "Your judgment of this pair has changed in another window. Look again."

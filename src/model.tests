@@ -20,6 +20,7 @@ pub type Step =
   | remove_chart(chart_id: Text)
   | judge(a: Shade, b: Shade, can_tell: Bool, note: Text)
   | take_back(a: Shade, b: Shade)
+  | undo(a: Shade, b: Shade)
   | propose(shades: List<(Text, Shade)>)
   | withdraw(proposal_id: Text)
   | decline(proposal_id: Text)
@@ -178,6 +179,7 @@ pub fn Model.allows(self, who: Person, step: Step) -> Bool {
     :remove_chart(id) => who.may_design and @charts.any(it => it.id == id)
     :judge(a, b, _, _) => a != b
     :take_back(_, _) | :set_vision(_, _) => true
+    :undo(a, b) => [none, @judgments.last_where(it => it.who == who)].has(@said_by(who, a, b))
     :propose(shades) => (who.may_design and 1 <= shades.size <= 20)
       and shades.all(((id, _)) => shades.count(it => it.0 == id) == 1)
       and shades.all(((id, shade)) => @has_colors([id]) and @color(id).shade != shade)
@@ -249,7 +251,7 @@ pub fn Model.apply(edit self, who: Person, step: Step, new_id: Str) {
       could = if can_tell { "could" } else { "couldn't" }
       if was?.can_tell != can_tell { @log(who, "{could} tell {hex(a)} from {hex(b)}", [a, b]) }
     }
-    :take_back(a, b) => if @forget(who, a, b) is not none {
+    :take_back(a, b) | :undo(a, b) => if @forget(who, a, b) is not none {
       @log(who, "took back their judgment of {hex(a)} and {hex(b)}", [a, b])
     }
     :propose(shades) => {

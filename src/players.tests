@@ -85,6 +85,7 @@ pub fn Players.post(self, who: Person, step: Step, seen: Model) -> Reply {
       Server.judging.judge(Seen.of(ballot(seen, who, a, b)), verdict(can_tell), note)
     )
     :take_back(a, b) => client.post_call(Server.judging.take_back(Seen.of(ballot(seen, who, a, b))))
+    :undo(a, b) => client.post_call(Server.judging.undo(Seen.of(ballot(seen, who, a, b))))
     :propose(shades) => client.post_call(Server.proposing.propose(new_shades(shades), ""))
     :withdraw(id) => client.post_call(Server.proposing.withdraw(id))
     :decline(id) => client.post_call(Server.proposing.decline(id, ""))

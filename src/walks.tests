@@ -44,7 +44,8 @@ fn try_step(edit rng: Rng, model: Model) -> (Person, Step)? {
     }
     13 => {
       said = try rng.choice(model.judgments)
-      (if is_careless { anyone } else { said.who }, :take_back(said.b, said.a))
+      who = if is_careless { anyone } else { said.who }
+      (who, if rng.chance(0.5) { :take_back(said.b, said.a) } else { :undo(said.b, said.a) })
     }
     14 => (either, :propose([(try rng.choice(color_ids), a)]))
     15 | 16 => {

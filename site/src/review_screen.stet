@@ -50,8 +50,25 @@ view ReviewScreen() at "/review" in Shell {
     blank = Ballot { first: question.first, second: question.second, revision: question.revision }
 
     // allow(unchecked-edit): A queued pair has no answer yet, and it has been there to see.
-    ballot = await Server.judging.judge(Seen.of(blank), verdict, "")
+    ballot = await Server.judging.judge(Seen.of(blank), verdict, "") catch failure {
+      // Saved or not, this was their latest, so Undo mustn't take back the one before.
+      @last_answer = none
+      fail failure
+    }
+
     @last_answer = (question, ballot)
+  }
+
+  action undo() {
+    skip if running
+
+    if give.running { return }
+    (question, ballot) = copy (@last_answer else return)
+
+    // allow(unchecked-edit): This is the answer that they gave, which no refresh changes.
+    await Server.judging.undo(Seen.of(ballot))
+    if @queue.any(it => it.id == question.id) { @looking_at = question.id }
+    @last_answer = none
   }
 
   <title>"Review · Distinct"</title>
@@ -76,15 +93,7 @@ view ReviewScreen() at "/review" in Shell {
         <button on.click={@skipped = []}>"Look at them again"</button>
       </Empty>
     }
-    if @last_answer is some((answered, ballot)) {
-      <LastAnswer
-        ballot={ballot}
-        on.undo={
-          if @queue.any(it => it.id == answered.id) { @looking_at = answered.id }
-          @last_answer = none
-        }
-      />
-    }
+    if @last_answer is some((_, ballot)) { <LastAnswer ballot={ballot} on.undo={undo()}/> }
     <a href="/review/mine">"Your judgments so far"</a>
   </div>
 }
@@ -121,15 +130,6 @@ view LastAnswer(ballot: Ballot, on.undo) {
     <a class="button ghost small end" href={pair_address(ballot.first, ballot.second)}>
       "Add a note"
     </a>
-    <button
-      class="ghost small"
-      on.click={
-        // allow(unchecked-edit): This is the answer that they gave, which no refresh changes.
-        await Server.judging.take_back(Seen.of(ballot))
-        await on.undo()
-      }
-    >
-      "Undo"
-    </button>
+    <button class="ghost small" on.click={on.undo()}>"Undo"</button>
   </div>
 }

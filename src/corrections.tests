@@ -1,7 +1,7 @@
 // Putting a slip right in the queue, on a connection that's slow or down.
 import test_server { NetworkMode, every_time }
 import test_tabs { BrowserTab, css }
-import server/scenarios { TestClient, wait }
+import server/scenarios { TestClient, becomes_true, wait }
 import ../share/shades { Shade }
 import ./helpers { add_chart, add_color, blue, finance, green, propose, say }
 import ./main { play }
@@ -92,5 +92,37 @@ test "nor does it if the latest was given in another window" with test_tabs {
     it.tab.click("Undo")
     expect it.verdicts() == [:alike, :distinct, none]
     expect it.tab.is_visible("That's no longer your latest answer, so it wasn't taken back.")
+  })
+}
+
+// ## Presses while an answer is being saved
+
+fn Sitting.notices(self) -> List<Text> { @tab.texts(css(".review [role=alert]")) }
+
+fn missed(label: Str) -> Text {
+  "Your press of “{label}” didn't count, because an answer was still being saved."
+}
+
+const can = "I can tell them apart"
+const cannot = "I can't tell them apart"
+
+test "a correction that comes while the answer is being saved is said not to have counted"
+    with test_tabs {
+  play(() => {
+    (it, by_keys) = (sitting(), each(false, true))
+    it.tab.set_network(each(:late_request(1.5s), :offline))
+    if by_keys { it.tab.press("y") } else { it.tab.click(can) }
+    wait(1s)
+    if by_keys { it.tab.press("n") } else { it.tab.click(cannot) }
+    it.tab.set_network(:ok)
+    expect becomes_true(20s, () => drawn_pair(it.tab) == [green, brown])
+    wait(1m)
+    expect it.notices() == [missed(cannot)] and it.verdicts() == [:distinct, none, none]
+
+    it.tab.click("Undo")
+    wait(1s)
+    expect drawn_pair(it.tab) == [blue, brown] and it.notices().is_empty()
+    it.tab.press("n")
+    expect it.verdicts() == [:alike, none, none] and it.tally() == (2, 1)
   })
 }

@@ -2,13 +2,13 @@
 import test_server { NetworkMode, every_time }
 import test_tabs { BrowserTab, css }
 import server/scenarios { TestClient, becomes_true, wait }
-import ../share/shades { Shade }
 import ./helpers { add_chart, add_color, blue, finance, green, propose, say }
 import ./main { play }
 import ./proposals
 import ./register { Verdict }
 import ./review
 import ./screens { drawn_pair }
+import ./history
 
 with scenarios
 
@@ -105,6 +105,7 @@ fn missed(label: Str) -> Text {
 
 const can = "I can tell them apart"
 const cannot = "I can't tell them apart"
+const saving = "Saving your answer…"
 
 test "a correction that comes while the answer is being saved is said not to have counted"
     with test_tabs {
@@ -124,5 +125,54 @@ test "a correction that comes while the answer is being saved is said not to hav
     expect drawn_pair(it.tab) == [blue, brown] and it.notices().is_empty()
     it.tab.press("n")
     expect it.verdicts() == [:alike, none, none] and it.tally() == (2, 1)
+  })
+}
+
+test "the queue shows that it's saving, and tells of each press meanwhile that isn't a repeat"
+    with test_tabs {
+  set_time_limit(5m)
+  fault: NetworkMode =
+    each(:late_request(1.9s), :late_reply(1.9s), :lost_reply(every_time), :offline)
+  (answer, verdict) = each((can, Verdict.distinct), (cannot, Verdict.alike))
+  press = each(can, cannot, "Skip", "Undo")
+  play(() => {
+    it = sitting()
+    it.tab.press("n")
+    wait(1s)
+    it.tab.set_network(fault)
+    it.tab.click(answer)
+    wait(600ms)
+    expect it.tab.is_visible(saving)
+
+    // A repeat neither brings a notice nor takes one away.
+    for label in [press, answer] {
+      it.tab.click(label)
+      wait(600ms)
+    }
+
+    told: List<Text> = if press == answer { [] } else { [missed(press)] }
+    expect it.notices() == told
+    it.tab.set_network(:ok)
+    wait(1m)
+    expect drawn_pair(it.tab) == [brown, purple]
+    expect it.notices() == told and not it.tab.is_visible(saving)
+    expect it.verdicts() == [:alike, verdict, none]
+    expect it.ray.send(Server.history.list(none)).entries.count(entry => entry.actor == "ray") == 2
+  })
+}
+
+test "so it does if that answer is itself waiting for a slow Undo" with test_tabs {
+  play(() => {
+    it = sitting()
+    it.tab.press("n")
+    wait(1s)
+    it.tab.set_network(:late_request(1.9s))
+    it.tab.click("Undo")
+    wait(600ms)
+    it.tab.press("y")
+    wait(600ms)
+    it.tab.click("Undo")
+    wait(5s)
+    expect it.notices() == [missed("Undo")] and it.verdicts() == [none, :distinct, none]
   })
 }

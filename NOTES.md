@@ -22,7 +22,7 @@
 16. An answer counts for the very pair that was drawn, and that's drawn in its exact shades, on white.
 17. An import is saved whole or not at all.
 18. Importing what Export has just given changes nothing.
-19. The queue never takes back an answer other than my latest.
+19. The queue never takes back an answer other than my latest, and never silently drops a correction made while it's saving.
 
 Each role may do all that the ones before it may.
 
@@ -64,6 +64,7 @@ Each role may do all that the ones before it may.
 - An objection that comes after an adoption doesn't undo it. The pair and its charts are shown as too alike.
 - My queue has each pair that's in use or proposed and that I haven't judged, even if others have. Proposals' pairs come first, and those already too alike come last. It doesn't show what others said.
 - The queue ignores an answer in the first 0.4 seconds of a pair, even one that Undo brings back, so that a double click can't judge it unseen.
+- The queue shows when an answer is being saved. The other answer, Skip or Undo, pressed meanwhile, does nothing, and a notice says that it didn't count. That stays until I next answer or undo. Repeating the same answer gets no notice.
 - Undo is refused if I've since saved an answer or a note for another pair, as in another window. After an answer that couldn't be saved, there's no Undo.
 - Judgments are never anonymous. People choose their own names.
 - Among people who have been invited or let in, disabled ones included, a rename, an invitation or a letting in is refused if it would make two names the same. They're compared as colors' names are. Giving a role to someone who's waiting is a letting in.

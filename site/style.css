@@ -48,9 +48,15 @@ nav .badge { border-radius: 1rem; background: var(--foreground); color: var(--ba
 .verdicts button { width: 100%; min-height: 3rem; font-size: 1rem }
 .verdicts [aria-pressed=true] { background: var(--foreground); color: var(--background) }
 .review { width: 100%; max-width: 42rem; margin-inline: auto }
+.review .saving { opacity: .55 }
 @media (min-width: 44rem) { .review .verdicts { grid-template-columns: 1fr 1fr auto } }
 .opinion p { margin: 0 0 .125rem }
 .opinion { display: grid; grid-template-columns: auto 1fr auto; gap: .75rem; align-items: start }
+
+/* This notice is drawn over the queue's heading, so that it's always in view and moves no button. */
+.missed { position: sticky; top: 3.75rem; z-index: 1; height: 0; margin-bottom: -1.25rem }
+.missed > .alert { max-width: none; margin: 0 }
+.missed:has(.alert) + hgroup { opacity: 0 }
 
 /* Pairs. */
 .tally { display: inline-flex; flex-wrap: wrap; gap: .375rem }

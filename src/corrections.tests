@@ -6,7 +6,6 @@ import ./helpers { add_chart, add_color, blue, finance, green, propose, say }
 import ./main { play }
 import ./proposals
 import ./register { Verdict }
-import ./review
 import ./screens { drawn_pair }
 import ./history
 
@@ -51,6 +50,7 @@ test "Undo, while a slip is being saved, leaves the objection before it alone" w
     it.tab.click("Undo")
     wait(2s)
     expect it.verdicts() == [:alike, :distinct, none] and it.tally() == (2, 1)
+    expect it.notices() == [missed("Undo")]
     it.tab.click("Undo")
     expect it.verdicts() == [:alike, none, none] and drawn_pair(it.tab) == [green, brown]
   })

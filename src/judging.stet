@@ -158,7 +158,9 @@ export mutation undo(edit db: State, edit tx: Tx, seen: Seen<Ballot>) {
 
   judgments = db.register_to(:review, tx).judgments
   if judgments.get(judgment_key(seen.value.first, seen.value.second, tx.user_id)) is some(undone)
-      and judgments.all().to_list().any(((it, given)) => it.2 == tx.user_id and given.at > undone.at) {
+      and judgments.all()
+        .to_list()
+        .any(((it, given)) => it.2 == tx.user_id and given.at > undone.at) {
     fail calls.invalid("That's no longer your latest answer, so it wasn't taken back.")
   }
 

@@ -10,12 +10,20 @@ import ./pair_list { pair_address }
 import ./standings { VerdictIcon, verdict_words }
 import ./swatches { PairPatch }
 
-type Answer = judge(Verdict) | skip
+type Press = judge(Verdict) | skip | undo
 
-const commands: List<Command<Answer>> = [
-  Command { id: :judge(:distinct), label: "I {verdict_words(:distinct)}", keys: "y" },
-  Command { id: :judge(:alike), label: "I {verdict_words(:alike)}", keys: "n" },
-  Command { id: :skip, label: "Skip", keys: "s" },
+fn Press.label(self) -> Text {
+  match self {
+    :judge(verdict) => "I {verdict_words(verdict)}"
+    :skip => "Skip"
+    :undo => "Undo"
+  }
+}
+
+fn on_key(id: Press, keys: Str) -> Command<Press> { Command { id, label: id.label(), keys } }
+
+const commands: List<Command<Press>> = [
+  on_key(:judge(:distinct), "y"), on_key(:judge(:alike), "n"), on_key(:skip, "s"),
 ]
 
 view ReviewScreen() at "/review" in Shell {
@@ -41,12 +49,28 @@ view ReviewScreen() at "/review" in Shell {
     @settled_on = @looking_at
   }
 
-  action give(answer: Answer) {
-    skip if running
+  // `sent` is the last answer that was sent, with its pair's id. `missed` is a press that came
+  // while one was being saved, which they're told of until they next save something.
+  var sent: (Text?, Press)? = none
+  var missed: Press? = none
 
+  fn handle(press: Press) {
+    if save.running {
+      if @sent != (@current?.id, press) { @missed = press }
+      return
+    }
+
+    if press is :undo { return undo() }
     question = copy (@current else return)
     if question.id != @settled_on { return }
-    :judge(verdict) = answer else return @skipped.push(question.id)
+    if press is :judge(verdict) { save(question, verdict) } else { @skipped.push(question.id) }
+  }
+
+  action save(question: Question, verdict: Verdict) {
+    skip if running
+
+    @sent = (question.id, :judge(verdict))
+    @missed = none
     blank = Ballot { first: question.first, second: question.second, revision: question.revision }
 
     // allow(unchecked-edit): A queued pair has no answer yet, and it has been there to see.
@@ -62,8 +86,8 @@ view ReviewScreen() at "/review" in Shell {
   action undo() {
     skip if running
 
-    if give.running { return }
     (question, ballot) = copy (@last_answer else return)
+    @missed = none
 
     // allow(unchecked-edit): This is the answer that they gave, which no refresh changes.
     await Server.judging.undo(Seen.of(ballot))
@@ -75,15 +99,27 @@ view ReviewScreen() at "/review" in Shell {
   <div
     class="review stack"
     on.keydown={
-      if @listener.press(event, commands) is some(answer) and not event.repeat { give(answer) }
+      if @listener.press(event, commands) is some(press) and not event.repeat { handle(press) }
     }
   >
+    <div class="missed">
+      if @missed is some(press) {
+        <p class="alert warning" role="alert">
+          "Your press of “{press.label()}” didn't count, because an answer was still being saved."
+        </p>
+      }
+    </div>
     <hgroup>
       <h1>"Can you tell these apart?"</h1>
       <p>"Answer for your own eyes, as you'd read a chart. Nobody can overrule you."</p>
     </hgroup>
     if @current is some(question) {
-      <QuestionCard question={question} left={@waiting.size} on.answer={give(value)}/>
+      <QuestionCard
+        question={question}
+        left={@waiting.size}
+        is_saving={save.running}
+        on.press={handle(value)}
+      />
     } else if @queue.is_empty() {
       <Empty title="You're all caught up">
         "New pairs appear here when a shade is proposed or a chart changes."
@@ -93,25 +129,27 @@ view ReviewScreen() at "/review" in Shell {
         <button on.click={@skipped = []}>"Look at them again"</button>
       </Empty>
     }
-    if @last_answer is some((_, ballot)) { <LastAnswer ballot={ballot} on.undo={undo()}/> }
+    if @last_answer is some((_, ballot)) { <LastAnswer ballot={ballot} on.undo={handle(:undo)}/> }
     <a href="/review/mine">"Your judgments so far"</a>
   </div>
 }
 
-view QuestionCard(question: Question, left: Int, on.answer: Answer) {
+view QuestionCard(question: Question, left: Int, is_saving: Bool, on.press: Press) {
   <div class="row">
     <span class="badge">
       if question.is_for_proposal { "Part of a proposal" } else { "In use today" }
     </span>
-    <span class="muted end" role="status">"{left.with_noun("pair", "pairs")} left"</span>
+    <span class="end" class.muted={not is_saving} role="status">
+      if is_saving { "Saving your answer…" } else { "{left.with_noun("pair", "pairs")} left" }
+    </span>
   </div>
   <PairDrawing first={question.first} second={question.second}/>
-  <div class="verdicts">
+  <div class="verdicts" class.saving={is_saving}>
     for command in commands key command.keys {
       <button
         aria-label={command.label}
         class.ghost={command.id is :skip}
-        on.click={on.answer(command.id)}
+        on.click={on.press(command.id)}
       >
         if command.id is :judge(verdict) { <VerdictIcon verdict={verdict}/> }
         {command.label}

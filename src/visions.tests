@@ -1,5 +1,5 @@
 import random
-import test_tabs
+import test_tabs { BrowserTab }
 import server/scenarios { Reply, anonymous, wait }
 import server/two_worlds
 import ./account { signed_in }
@@ -101,6 +101,50 @@ test "a request to hide it gets through, even if what's shared has changed since
     wait(3s)
     expect record_of(team.kim, navy, orange).opinions[0].vision is none
     expect not tab.is_checked("Show this beside my judgments")
+  })
+}
+
+const box = "Show this beside my judgments"
+const save = "Save color vision"
+const hidden_deutan = VisionChoice { kind: :deutan, is_shared: false }
+
+// Ray has judged a pair and shares Deutan. He has his account open in two windows.
+fn two_windows() -> (Team, BrowserTab, BrowserTab) {
+  team = finance()
+  say(team.ray, navy, orange, :distinct)
+  choose_vision(team.ray, :deutan, is_shared: true)
+  (team, team.ray.open_tab("/account"), team.ray.open_tab("/account", browser: "phone"))
+}
+
+fn seen_by_kim(team: Team) -> Vision? { record_of(team.kim, navy, orange).opinions[0].vision }
+
+test "hiding it is accepted while it's hidden already, and stops a slow request to share it"
+    with test_tabs {
+  play(() => {
+    (team, a, b) = two_windows()
+    if each(true, false) { a.set_network(:offline) }
+
+    a.click(box)
+    b.type("How you see color", "")
+    b.click(save)
+    wait(10s)
+    b.type("How you see color", "deutan")
+    b.click(box)
+    b.set_network(:late_request(5s))
+    b.click(save)
+    wait(1s)
+    a.click(save)
+    a.set_network(:ok)
+    for _ in 0..20 {
+      expect seen_by_kim(team) is none
+      wait(500ms)
+    }
+
+    expect team.ray.send(Server.visions.mine()).choice == hidden_deutan
+    expect b.is_visible("You've made another choice since, in another window. Look again.")
+    a.click(box)
+    a.click(save)
+    expect seen_by_kim(team) == :deutan
   })
 }
 

@@ -44,6 +44,11 @@ pub fn State.vision_of(self, person_id: Str, seen_by: User?) -> VisionProfile? {
   if is_shared or seen_by?.id == person_id { profile } else { none }
 }
 
+pub spec fn State.choices_made_by(self, person_id: Str) -> Int {
+  stored = @visions.row(person_id) else return 0
+  stored.read(private_rows.read_as(person_id))?.revision else 0
+}
+
 pub fn State.set_own_vision(edit self, tx: Tx, profile: VisionProfile) {
   @visions.put(tx.user_id, Private(tx.user_id, profile))
 }

@@ -24,6 +24,18 @@ export mutation choose(
   revision: Int,
   change: Edit<VisionChoice>,
 ) -> VisionChoice {
+  spec asked = change.stand_in().now
+  spec was = (old db).choices_made_by(user.id)
+
+  // A choice that doesn't show it is never refused, and then nobody else can see it.
+  claim if not asked.shows() {
+    succeeds and db.vision_of((old tx).user_id, seen_by: none) is none
+  }
+
+  // Only a screen that's up to date can share it, and every choice puts the others out of date.
+  claim if succeeds and asked.shows() { revision == was }
+  claim if succeeds { db.choices_made_by((old tx).user_id) == was + 1 }
+
   saved = mine(user, db)
   wanted = change.stand_in().now
 

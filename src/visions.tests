@@ -1,6 +1,6 @@
 import random
 import test_tabs { BrowserTab }
-import server/scenarios { Reply, anonymous, wait }
+import server/scenarios { Reply, anonymous, becomes_true, wait }
 import server/two_worlds
 import ./account { signed_in }
 import ./helpers {
@@ -148,26 +148,69 @@ test "hiding it is accepted while it's hidden already, and stops a slow request 
   })
 }
 
+const kinds: List<Vision?> = [none, :deutan, :protan]
+
+test "one press hides it, whatever was saved meanwhile, and whether or not the page has heard"
+    with test_tabs {
+  set_time_limit(2m)
+  play(() => {
+    (team, tab, _) = two_windows()
+    if each(true, false) { tab.click(box) } else { tab.type("How you see color", "") }
+    tab.set_network(each(:ok, :offline), optional: true)
+    choose_vision(team.ray, kinds[each(0..3)], is_shared: each(true, false))
+    wait(5s)
+    revision = team.ray.send(Server.visions.mine()).revision
+    tab.click(save)
+    tab.set_network(:ok)
+    expect becomes_true(20s, () => tab.is_visible("Your choice has been saved."))
+    expect seen_by_kim(team) is none and team.ray.send(Server.visions.mine()).revision > revision
+  })
+}
+
+test "one press hides it while the same page is still saving a choice to share it" with test_tabs {
+  play(() => {
+    (team, tab, _) = two_windows()
+    tab.type("How you see color", "protan")
+    tab.set_network(each(:late_request(1.5s), :late_reply(1.5s), :offline))
+    tab.click(save)
+    tab.click(box)
+    wait(each(1s, 3s))
+    tab.click(save)
+    tab.set_network(:ok)
+    wait(20s)
+    expect seen_by_kim(team) is none and not tab.is_checked(box)
+  })
+}
+
+test "a choice to share it that was begun before it was hidden takes a second look" with test_tabs {
+  play(() => {
+    (team, tab, _) = two_windows()
+    tab.type("How you see color", "protan")
+    choose_vision(team.ray, kinds[each(0..3)], is_shared: false)
+    wait(10s)
+    tab.click(save)
+    expect seen_by_kim(team) is none
+  })
+}
+
 test "whichever screens their choices come from, it's shown only if the latest was to share it" (
   seed: u32,
 ) {
   play(() => {
     team = finance()
     say(team.ray, navy, orange, :distinct)
-    kinds: List<Vision?> = [none, :deutan, :protan]
     var rng = random.new(seed), shown: Vision? = none
 
     // A screen is drawn after each choice that's saved.
     var screens = [team.ray.send(Server.visions.mine())][..].list()
     for _ in 0..30 {
       age = rng.below(min(screens.size, 4))
-      (screen, latest) = (screens[screens.size - 1 - age], screens[screens.size - 1])
+      screen = screens[screens.size - 1 - age]
       choice = VisionChoice { kind: kinds[rng.below(3)], is_shared: rng.chance(0.5) }
       reply =
         team.ray.post_call(Server.visions.choose(screen.revision, Edit.of(screen.choice, choice)))
       to_show = if choice.is_shared { choice.kind } else { none }
-      is_hiding = to_show is none and (shown is not none or screen.choice == latest.choice)
-      expect players.is_accepted(reply) == (age == 0 or is_hiding)
+      expect players.is_accepted(reply) == (age == 0 or to_show is none)
       if players.is_accepted(reply) {
         shown = to_show
         screens.push(team.ray.send(Server.visions.mine()))

@@ -72,7 +72,7 @@ Each role may do all that the ones before it may.
 - An admin whom ADMIN_EMAIL adds is called "Admin", or if that's taken, "Admin 2" and so on.
 - A proposal warns if no one who shares that they're colorblind has judged a cleared pair. That doesn't stop its adoption.
 - A disabled person's judgments all still count, since disabling must not overrule anyone. Their color vision is treated as unshared until they're enabled.
-- A request to share my color vision is refused if I've saved any choice since its screen was drawn. One to stop sharing it is accepted from any screen.
+- A request to share my color vision is refused if I've saved any choice since its screen was drawn, or since I began to change its form. I can look, and press again. A choice that doesn't show it is accepted from any screen, whatever is saved or being saved by then.
 - Let in is refused for someone who has meanwhile been given a role or disabled.
 - The history has each change of a verdict, but not of its note, and has nothing about accounts.
 - Each account, even one that's waiting, may try 20 saves a second, and 40 at once after a rest. The rest are refused with 429 and save nothing, and a page sends its own again. Reading isn't limited, and signing in, joining and resetting a password have only the server library's own limits.

@@ -38,8 +38,7 @@ pub fn take_back(person: TestClient, a: Shade, b: Shade) {
 
 pub fn choose_vision(person: TestClient, kind: Vision?, is_shared: Bool) {
   was = person.send(Server.visions.mine())
-  change = Edit.of(was.choice, VisionChoice { kind, is_shared })
-  _ = person.send(Server.visions.choose(was.revision, change))
+  person.send(Server.visions.choose(was.revision, VisionChoice { kind, is_shared }))
 }
 
 pub fn add_color(person: TestClient, name: Str, shade: Shade) -> Text {

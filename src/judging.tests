@@ -177,7 +177,7 @@ test "a pair's screen shows my own answer and note, and when and how each person
   play(() => {
     (ray, sam) = (reviewer("ray"), reviewer("sam"))
     deutan = VisionChoice { kind: :deutan, is_shared: true }
-    _ = ray.send(Server.visions.choose(0, calls.Edit.of(VisionChoice { is_shared: false }, deutan)))
+    ray.send(Server.visions.choose(0, deutan))
     say(sam, green, orange, :distinct, "Easy")
     wait(15m)
     say(ray, green, orange, :alike, "Both look olive")

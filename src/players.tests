@@ -93,8 +93,8 @@ pub fn Players.post(self, who: Person, step: Step, seen: Model) -> Reply {
       Server.proposing.adopt(Seen.of(plan(seen, id)), @grounds(seen, id), @objections(seen, id))
     )
     :set_vision(kind, is_shared) => {
-      change = Edit.of(vision_choice(seen, who), VisionChoice { kind, is_shared })
-      client.post_call(Server.visions.choose(seen.vision_choices.count(it => it == who), change))
+      revision = seen.vision_choices.count(it => it == who)
+      client.post_call(Server.visions.choose(revision, VisionChoice { kind, is_shared }))
     }
   }
 }

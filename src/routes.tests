@@ -72,7 +72,7 @@ fn save_something(person: TestClient, kind: Int, number: Int) -> Reply {
     }
     1 => {
       was = person.send(Server.visions.mine())
-      person.post_call(Server.visions.choose(was.revision, Edit.of(was.choice, was.choice)))
+      person.post_call(Server.visions.choose(was.revision, was.choice))
     }
     2 => judge_unseen(person, number)
     else =>

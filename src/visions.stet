@@ -1,5 +1,5 @@
 // What each person says about their own color vision. It never changes what a judgment counts for.
-import calls { Edit }
+import calls
 import server/backend { Tx, User }
 import ../share/vision { Vision }
 import ./state { State, VisionProfile }
@@ -22,39 +22,25 @@ export mutation choose(
   edit db: State,
   edit tx: Tx,
   revision: Int,
-  change: Edit<VisionChoice>,
-) -> VisionChoice {
-  spec asked = change.stand_in().now
+  choice: VisionChoice,
+) {
   spec was = (old db).choices_made_by(user.id)
 
-  // A choice that doesn't show it is never refused, and then nobody else can see it.
-  claim if not asked.shows() {
-    succeeds and db.vision_of((old tx).user_id, seen_by: none) is none
-  }
+  // It's shared only from a screen that's up to date, but can be hidden from any.
+  claim succeeds == (not choice.shows() or revision == was)
 
-  // Only a screen that's up to date can share it, and every choice puts the others out of date.
-  claim if succeeds and asked.shows() { revision == was }
+  // Once it's hidden nobody else can see it, and every earlier screen is out of date.
+  claim if not choice.shows() { db.vision_of((old tx).user_id, seen_by: none) is none }
   claim if succeeds { db.choices_made_by((old tx).user_id) == was + 1 }
 
-  saved = mine(user, db)
-  wanted = change.stand_in().now
-
-  // They can stop showing it from any screen, but can show it only from one that's up to date.
-  choice = if saved.choice.shows() and not wanted.shows() {
-    wanted
-  } else {
-    change.over(saved.choice)
-  }
-
-  if choice.shows() and revision != saved.revision {
+  latest = mine(user, db).revision
+  if choice.shows() and revision != latest {
     fail calls.invalid("You've made another choice since, in another window. Look again.")
   }
 
   db.set_own_vision(tx, VisionProfile {
     kind: choice.kind,
     is_shared: choice.shows(),
-    revision: saved.revision + 1,
+    revision: latest + 1,
   })
-
-  mine(user, db).choice
 }

@@ -207,8 +207,7 @@ test "whichever screens their choices come from, it's shown only if the latest w
       age = rng.below(min(screens.size, 4))
       screen = screens[screens.size - 1 - age]
       choice = VisionChoice { kind: kinds[rng.below(3)], is_shared: rng.chance(0.5) }
-      reply =
-        team.ray.post_call(Server.visions.choose(screen.revision, Edit.of(screen.choice, choice)))
+      reply = team.ray.post_call(Server.visions.choose(screen.revision, choice))
       to_show = if choice.is_shared { choice.kind } else { none }
       expect players.is_accepted(reply) == (age == 0 or to_show is none)
       if players.is_accepted(reply) {
@@ -228,12 +227,11 @@ test "not even an admin can tell whether someone has a color vision that they do
     (team, admin) = (finance(), signed_in("admin"))
     say(team.ray, navy, orange, :distinct)
     _ = propose(team.dee, team.revenue, navy)
-    change =
-      Edit.of(VisionChoice { is_shared: false }, VisionChoice { kind: :protan, is_shared: false })
+    choice = VisionChoice { kind: :protan, is_shared: false }
     _ = worlds.secretly(
       owner: team.ray,
       outsiders: [admin, anonymous()],
-      () => team.ray.post_call(Server.visions.choose(0, change)),
+      () => team.ray.post_call(Server.visions.choose(0, choice)),
     )
     _ = record_of(admin, navy, orange)
 
@@ -247,17 +245,13 @@ test "not even an admin can tell whether someone has a color vision that they do
 // While Ray shares this kind, he judges, and Kim reads that and adopts a shade on his word. Then he
 // stops sharing it.
 fn share_for_a_while(team: Team, kind: Vision, proposal_id: Str) -> Reply {
-  shared = VisionChoice { kind, is_shared: true }
   choose_vision(team.ray, kind, is_shared: true)
   for other in [navy, blue, green] { say(team.ray, other, orange, :distinct) }
   expect record_of(team.kim, navy, orange).opinions[0].vision == kind
   expect team.kim.send(Server.proposals.one(proposal_id)).cautions.has(caution)
     == (kind == :typical)
   adopt(team.kim, proposal_id)
-  team.ray.post_call(Server.visions.choose(1, Edit.of(shared, VisionChoice {
-    kind,
-    is_shared: false,
-  })))
+  team.ray.post_call(Server.visions.choose(1, VisionChoice { kind, is_shared: false }))
 }
 
 test "a color vision that's no longer shared leaves no trace in what was done meanwhile" {

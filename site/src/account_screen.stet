@@ -3,7 +3,7 @@ import editing { Draft }
 import widgets/toasts
 import ../../share/vision { Vision }
 import ../../src/account { UserName }
-import ../../src/visions { OwnVision }
+import ../../src/visions { OwnVision, VisionChoice }
 import ./layout { Field, Shell }
 
 view AccountScreen() at "/account" in Shell {
@@ -39,34 +39,53 @@ view NameForm(name: UserName) {
   </form>
 }
 
+// A form that `edits` or awaits would stop some presses, and one that hides it must never be
+// stopped.
 view VisionForm(own: OwnVision) {
-  var draft = Draft.of(own.choice)
+  // The form follows what's saved until it's touched. `begun_at` is the revision that it had then.
+  var unsaved: VisionChoice? = none
+  var begun_at: Int? = none
+  live choice = @unsaved else own.choice
 
-  <form
-    class="card"
-    data-never-store=""
-    edits={edit @draft}
-    key={1}
-    on.submit={
-      await Server.visions.choose(own.revision, form)
-      toasts.show("Your choice has been saved.")
-    }
-  >
+  fn change_to(choice: VisionChoice) {
+    @unsaved = choice
+    @begun_at = @begun_at else own.revision
+  }
+
+  action save(choice: VisionChoice) {
+    overlap if running
+
+    if Server.visions.choose.pending.last()?.args.choice == choice { return }
+    await Server.visions.choose(@begun_at.take() else own.revision, choice)
+    if @unsaved == choice { @unsaved = none }
+    @begun_at = none
+    toasts.show("Your choice has been saved.")
+  }
+
+  <form class="card" data-never-store="" on.submit={save(@choice)}>
     <h2>"Color vision"</h2>
     <p class="muted">
       "Sharing this tells keepers whether a colorblind reader has seen a new shade. Your judgments count the same either way."
     </p>
     <label>
       "How you see color"
-      <select value={edit @draft.kind}>
+      <select value={@choice.kind} on.change={change_to(VisionChoice { ..@choice, kind: value })}>
         <option value="">"I'd rather not say"</option>
         for kind in Vision.all { <option value={kind.name}>{kind.description}</option> }
       </select>
     </label>
     <label>
-      <input type="checkbox" checked={edit @draft.is_shared}/>"Show this beside my judgments"
+      <input
+        type="checkbox"
+        checked={@choice.is_shared}
+        on.change={change_to(VisionChoice { ..@choice, is_shared: checked })}
+      />
+      "Show this beside my judgments"
     </label>
-    <footer><button>"Save color vision"</button></footer>
+    <footer>
+      if save.running { <span class="muted" role="status">"Saving…"</span> }
+      <button>"Save color vision"</button>
+    </footer>
   </form>
 }
 

@@ -23,6 +23,7 @@
 17. An import is saved whole or not at all.
 18. Importing what Export has just given changes nothing.
 19. The queue never takes back an answer other than my latest, and never silently drops a correction made while it's saving.
+20. A color that I left unchanged is never in my proposal, however slow the connection is.
 
 Each role may do all that the ones before it may.
 
@@ -52,7 +53,7 @@ Each role may do all that the ones before it may.
 - Proposals may overlap, and adopting one leaves the others open. An open proposal's page lists, once each and newest first, the other open ones for its colors or their neighbors.
 - If a color has meanwhile got the very shade proposed, the page says so, and its pairs still count. While all of them have, the proposal shows "Nothing left to change", and can only be declined or withdrawn.
 - An adoption's record has each color's old and new shade, and each pair with those who cleared it. Proposing and closing each add one entry to the history, which names every color and shows its shades.
-- Trying starts from a color, a chart, the palette or any proposal, whose removed colors are left out. Suggestions go by the other shades being tried. A color that's left unchanged stays out of the proposal, even if someone changes its shade meanwhile. What's being tried is kept in the screen's address, so it survives Back and a reload.
+- Trying starts from a color, a chart, the palette or any proposal, whose removed colors are left out. Suggestions go by the other shades being tried. Once a color's entry is the shade that the palette has, however that came about, it's unchanged, and follows the palette until I give it another shade. What's being tried is kept in the screen's address, so it survives Back and a reload.
 - While just one color is being tried, and is unchanged, the screen shows its pairs as they stand. Several unchanged colors show none.
 - A sentence about a proposal for several colors names up to six pairs, and counts the rest. The list of pairs has them all.
 - A color can't be removed while a chart or an open proposal uses it. Judgments and closed proposals outlive it.

@@ -105,7 +105,19 @@ view Trying(edit written: Text?, start: [Pick], palette: [Swatch], may_design: B
 
   live title = if @tried is [only] { "Try a shade for {only.color.name}" } else { "Try new shades" }
 
-  fn enter(color_id: Str, text: Str) {
+  // An entry that's the color's own shade is forgotten, in the address too. It would otherwise
+  // propose going back to that shade, once someone had adopted another.
+  task forget_unchanged {
+    restart on @tried
+
+    for trial in copy @tried {
+      if trial.typed is some(text) and shades.parse(text) == trial.color.shade {
+        enter(trial.color.id, none)
+      }
+    }
+  }
+
+  fn enter(color_id: Str, text: Text?) {
     @written = write_picks(@picks.map(it => if it.color_id == color_id {
       Pick { color_id, typed: text }
     } else {
@@ -129,11 +141,11 @@ view Trying(edit written: Text?, start: [Pick], palette: [Swatch], may_design: B
         untried={palette.filter(color => not @picks.any(it => it.color_id == color.id))}
         on.add={@written = write_picks(@picks + [Pick { color_id: value }])}
       />
-      // allow(unchecked-edit): This only adds a proposal, and leaves out the untouched colors.
+      // allow(unchecked-edit): This only adds a proposal, and leaves out the unchanged colors.
       <form
         on.submit={
           check_entries(@tried)
-          id = await Server.proposing.propose(to_send(@tried), form)
+          id = await Server.proposing.propose(changes_in(@tried), form)
           router.push("/proposals/{id}")
         }
       >
@@ -157,7 +169,7 @@ view Trying(edit written: Text?, start: [Pick], palette: [Swatch], may_design: B
         }
       </form>
     </aside>
-    <div class="stack"><Preview listed={to_send(@tried)}/></div>
+    <div class="stack"><Preview listed={to_preview(@tried)}/></div>
   </div>
 }
 
@@ -171,14 +183,24 @@ fn check_entries(tried: [Trial]) {
   for i, trial in tried {
     _ = entered_shade(trial.text(), field: field_name(i, tried.size))
   }
+
+  if tried is [only] and not only.is_changed() {
+    fail calls.invalid("{only.color.name} is already {hex(only.color.shade)}.", field: "shade")
+  }
 }
 
-// Unchanged colors are left out. One that's alone is sent anyway, so that the server shows its
-// pairs as they stand, and says why it can't be proposed.
-fn to_send(tried: [Trial]) -> List<NewShade> {
-  tried
-    .filter(it => it.is_changed() or tried.size == 1)
-    .map(it => NewShade { color_id: it.color.id, shade: it.shade() })
+// The server can't tell that a color was left unchanged, since its shade may have moved by then.
+fn changes_in(tried: [Trial]) -> List<NewShade> {
+  tried.filter(it => it.is_changed()).map(it => new_shade(it))
+}
+
+// One that's alone is previewed even if it's unchanged, which shows its pairs as they stand.
+fn to_preview(tried: [Trial]) -> List<NewShade> {
+  if tried is [only] { [new_shade(only)] } else { changes_in(tried) }
+}
+
+fn new_shade(trial: Trial) -> NewShade {
+  NewShade { color_id: trial.color.id, shade: trial.shade() }
 }
 
 // The last results stay on the screen until the next have come, which may take a while.

@@ -10,7 +10,7 @@ import ./recolorings { ChangePatch }
 import ./stakes { BeforeAndAfter }
 import ./swatches { Patch, ShadeField }
 
-// `typed` is none until its field is touched. So if someone changes the color meanwhile, the field
+// `typed` is none while it's unchanged. So if someone changes the color meanwhile, the field
 // follows, and doesn't propose to change it back.
 pub data Trial { color: Swatch, typed: Text? }
 
@@ -23,6 +23,10 @@ pub view TrialFields(trial: Trial, field: HtmlName, all: [Trial], on.enter: Text
   var is_suggesting = false
   live is_alone = all.size == 1
   live name = trial.color.name
+
+  // The color's own shade stays as they've spelled it, since "#888" may be the start of another.
+  var spelling = ""
+  live is_spelled = trial.typed is none and shades.parse(@spelling) == trial.color.shade
 
   <div class="trial">
     <div class="trial-heading">
@@ -62,8 +66,11 @@ pub view TrialFields(trial: Trial, field: HtmlName, all: [Trial], on.enter: Text
       label="New shade"
       of={if @is_alone { none } else { @name }}
       name={field}
-      text={trial.text()}
-      on.enter={on.enter(value)}
+      text={if @is_spelled { @spelling } else { trial.text() }}
+      on.enter={
+        @spelling = value
+        on.enter(value)
+      }
     />
   </div>
 }

@@ -42,7 +42,7 @@ Each role may do all that the ones before it may.
 - Two colors can't have the same name, whatever its capitals, spacing, invisible characters or punctuation. The signs `+ - < > = % # $ *` do count, apart from a hyphen between words. A chart lists from 2 to 20 different colors.
 - A designer can't give a color, new or renamed, a name that another color still in the palette has had, and is told which. A removed color's names are free again. Those names are compared in the same way. Names that were given up before the register began to keep them don't count.
 - Designers edit charts freely, even to add or drop uncleared pairs, since the register describes dashboards as they are.
-- Every name has to have something that can be seen.
+- Every name has to have something that can be seen. A color's or a person's new name is refused if it has U+202D or U+202E, and says why.
 - A color's CSS variable depends only on its own name, and keeps those signs, so "Margin %" is `--chart-margin-\%`. If an earlier release saved two names that now count as one, the second's variable ends in `_`.
 - An import takes one JSON object of 1 to 200 entries, each a color's name and its shade. Those are read and compared as in "Add a color", so a designer can't import another color's former name. It counts as one save.
 - An import adds each color that's new, with nothing for what it stands for, and with an entry in the history as if it were added by hand, in the text's order. A color that's there in that shade is left alone. It then says how many were added, and how many were already there.

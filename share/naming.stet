@@ -28,6 +28,17 @@ pub fn check_is_visible(name: Str, field: Str) {
   }
 }
 
+// An override can have a name drawn as another: U+202E and then "yar" reads "ray". This is only for
+// a name that's new, so that one from an earlier release keeps working.
+pub fn check_has_no_override(name: Str) {
+  if without_overrides(name) != name {
+    why = "A name can't have U+202D or U+202E, which change the order that its letters are drawn in."
+    fail calls.invalid(why, field: "name")
+  }
+}
+
+pub fn without_overrides(name: Str) -> Text { name.replace("\u{202D}", "").replace("\u{202E}", "") }
+
 fn as_seen(name: Str) -> Text {
   var seen = ""
   for character in name.chars {

@@ -34,6 +34,7 @@ export mutation rename(user: User, edit db: State, edit tx: Tx, name: Edit<UserN
 // Someone who's waiting may take any name, so that a refusal can't tell them who is on the team.
 // Two teammates whom an earlier release let share a name may keep it.
 pub fn set_name(edit db: State, everyone: Members, id: Str, name: UserName) {
+  if db.names.get(id) != name { naming.check_has_no_override(name) }
   is_new = db.names.get(id).map(was => naming.key(was)) != naming.key(name)
   if is_new
       and is_teammate(everyone, id)
@@ -76,6 +77,7 @@ export mutation join(
 
   if not anyone_may_join { fail calls.forbidden("You need an invitation to join.") }
   naming.check_is_visible(name, "name")
+  naming.check_has_no_override(name)
   account_mail.check_can_send()
   backend.sign_up_with_code(edit session, email, password, code, database, (draft, user) => {
     draft.state.names.insert(user.id, name)

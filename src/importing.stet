@@ -59,7 +59,8 @@ fn take_entries(edit register: Register, edit tx: Tx, entries: [Entry]) -> Impor
     }
 
     is_new = take_entry(edit register, edit tx, entry, keys[..at]) catch refusal {
-      fail calls.invalid("Entry {at + 1}, “{entry.name}”: {refusal.message}")
+      quoted = naming.without_overrides(entry.name)  // or the reason could be drawn backward
+      fail calls.invalid("Entry {at + 1}, “{quoted}”: {refusal.message}")
     }
 
     if is_new { added += 1 }

@@ -98,6 +98,7 @@ fn check_name(register: Register, name: Str, color_id: Str, rank: Int) {
   claim if succeeds { may_have_name(register, color_id, name, rank) }
 
   naming.check_is_visible(name, "name")
+  naming.check_has_no_override(name)
   key = naming.key(name)
   if register.holders_of(key).first_where(id => id != color_id) is some(id) {
     fail calls.invalid("There's already a color called {find(register, id).name}.", field: "name")

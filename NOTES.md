@@ -39,15 +39,16 @@ Each role may do all that the ones before it may.
 - A shade is an opaque sRGB color. Shades that differ by one digit are different, and share no judgments.
 - A judgment is about two shades, in either order. It counts wherever they meet, whatever the colors are called.
 - Two colors with the very same shade can't be judged, and are never cleared.
-- Two colors can't have the same name, whatever its capitals, spacing, invisible characters or punctuation. The signs `+ - < > = % # $ *` do count, apart from a hyphen between words. A chart lists from 2 to 20 different colors.
+- Two colors can't have the same name, whatever its capitals, spacing, invisible characters or punctuation. Curly quotes, dashes and hyphens of every kind, the ellipsis and full-width punctuation count as their plain forms. The signs `+ - < > = % # $ *` do count, apart from a hyphen between words, but spaces beside them don't. A chart lists from 2 to 20 different colors.
+- A dash between words may be a hyphen or a minus, so `Net-5` is the same as both `Net 5` and `Net -5`, though those two differ. Two names that would make one CSS variable are also the same, such as `< 5` and `<-5`.
 - A designer can't give a color, new or renamed, a name that another color still in the palette has had, and is told which. A removed color's names are free again. Those names are compared in the same way. Names that were given up before the register began to keep them don't count.
 - Designers edit charts freely, even to add or drop uncleared pairs, since the register describes dashboards as they are.
 - Every name has to have something that can be seen. A color's or a person's new name is refused if it has U+202D or U+202E, and says why.
-- A color's CSS variable depends only on its own name, and keeps those signs, so "Margin %" is `--chart-margin-\%`. If an earlier release saved two names that now count as one, the second's variable ends in `_`.
+- A color's CSS variable depends only on its own name, and keeps those signs, so "Margin %" is `--chart-margin-\%`. It keeps punctuation beyond ASCII as it's spelled. If an earlier release saved two names that make one variable, the second's ends in `_`.
 - An import takes one JSON object of 1 to 200 entries, each a color's name and its shade. Those are read and compared as in "Add a color", so a designer can't import another color's former name. It counts as one save.
 - An import adds each color that's new, with nothing for what it stands for, and with an entry in the history as if it were added by hand, in the text's order. A color that's there in that shade is left alone. It then says how many were added, and how many were already there.
-- An import is refused at its first entry that has a bad name or shade, repeats a name, or gives a color in the palette another shade. The refusal has that entry's number and name and the reason, and the text stays in the box.
-- An export can't be imported in one piece if it has over 200 colors, or names that only an earlier release allowed: one that can't be seen, or two that now count as one. An entry for one of those two means the one that's spelled like it.
+- An import is refused at its first entry that has a bad name or shade, means the same color as an earlier entry, or gives a color in the palette another shade. The refusal has that entry's number and name and the reason, and the text stays in the box.
+- An export can't be imported in one piece if it has over 200 colors, or a name from an earlier release that can't be seen. If such a release saved two names that now count as one, an entry means the one that's spelled like it, so an import may list both.
 - A proposal gives new shades to between 1 and 20 different colors, and is adopted, declined or withdrawn whole. It's refused if a color is repeated, is missing or already has that shade, or if an open proposal has exactly the same colors and shades, in any order.
 - A proposal's pairs are every two colors that share a chart, where at least one is in the proposal. Each counts once, in the shades that they'd have after adoption. Clearing, the second person, the warnings and the queues all go by these, and each chart at stake counts its own share of them.
 - Proposals may overlap, and adopting one leaves the others open. An open proposal's page lists, once each and newest first, the other open ones for its colors or their neighbors.

@@ -35,7 +35,7 @@ export mutation rename(user: User, edit db: State, edit tx: Tx, name: Edit<UserN
 // Two teammates whom an earlier release let share a name may keep it.
 pub fn set_name(edit db: State, everyone: Members, id: Str, name: UserName) {
   if db.names.get(id) != name { naming.check_has_no_override(name) }
-  is_new = db.names.get(id).map(was => naming.key(was)) != naming.key(name)
+  is_new = db.names.get(id).map(was => naming.keys(was)) != naming.keys(name)
   if is_new
       and is_teammate(everyone, id)
       and namesake(db.names, everyone, id, name) is some(taken) {
@@ -52,9 +52,8 @@ pub fn is_teammate(everyone: Members, id: Str) -> Bool {
 
 // The name of a teammate other than `id`, if there's one that reads as this does.
 pub fn namesake(names: Names, everyone: Members, id: Str, name: Str) -> Text? {
-  key = naming.key(name)
   for (other_id, other_name) in names.all().to_list() {
-    if other_id != id and is_teammate(everyone, other_id) and naming.key(other_name) == key {
+    if other_id != id and is_teammate(everyone, other_id) and naming.are_same(name, other_name) {
       return other_name
     }
   }

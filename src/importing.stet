@@ -47,8 +47,7 @@ fn take_entries(edit register: Register, edit tx: Tx, entries: [Entry]) -> Impor
   claim extends_history(old register, register, tx)
   claim if succeeds { adds_by_the_rules(old register, register, tx.role) }
 
-  var added = 0
-  keys = entries.map(entry => naming.key(entry.name))
+  var added = 0, color_ids = List<Text>()
   for at, entry in entries {
     invariant every i in 0..at { agrees(register, entries[i]) }
     invariant adds_only(old register, register, entries)
@@ -58,11 +57,12 @@ fn take_entries(edit register: Register, edit tx: Tx, entries: [Entry]) -> Impor
       identical(register, old register)
     }
 
-    is_new = take_entry(edit register, edit tx, entry, keys[..at]) catch refusal {
+    (id, is_new) = take_entry(edit register, edit tx, entry, color_ids) catch refusal {
       quoted = naming.without_overrides(entry.name)  // or the reason could be drawn backward
       fail calls.invalid("Entry {at + 1}, “{quoted}”: {refusal.message}")
     }
 
+    color_ids.push(id)
     if is_new { added += 1 }
   }
 
@@ -94,8 +94,14 @@ fn entries_in(text: Str) -> List<Entry> {
   entries
 }
 
-// Returns whether it added a color.
-fn take_entry(edit register: Register, edit tx: Tx, entry: Entry, earlier_keys: [Text]) -> Bool {
+// Returns the id of the entry's color, and whether it added that. `earlier_ids` are those of the
+// entries before it.
+fn take_entry(
+  edit register: Register,
+  edit tx: Tx,
+  entry: Entry,
+  earlier_ids: [Text],
+) -> (Text, Bool) {
   claim if succeeds { agrees(register, entry) }
   claim adds_only(old register, register, [entry])
   claim if has_name(old register, entry.name) { identical(register, old register) }
@@ -109,26 +115,26 @@ fn take_entry(edit register: Register, edit tx: Tx, entry: Entry, earlier_keys: 
 
   name = Name.of(entry.name) else fail calls.invalid("Enter a name of up to 60 characters.")
   naming.check_is_visible(name, "text")
-  if earlier_keys.find(naming.key(name)) is some(at) {
+  id = color_called(register, name) else {
+    new_id = palette.insert(edit register, edit tx, name, "", shade_in(entry))
+
+    // The names before it were checked without this color, so it mustn't have had any of them.
+    if register.former_names.count_under(new_id) > 0 { panic("a new id has no former names") }
+    return (new_id, true)
+  }
+
+  if earlier_ids.find(id) is some(at) {
     fail calls.invalid("Entry {at + 1} already has that name.")
   }
 
-  shade = shade_in(entry)
-  color = color_called(register, name) else {
-    id = palette.insert(edit register, edit tx, name, "", shade)
-
-    // The names before it were checked without this color, so it mustn't have had any of them.
-    if register.former_names.count_under(id) > 0 { panic("a new id has no former names") }
-    return true
-  }
-
+  (color, shade) = (palette.find(register, id), shade_in(entry))
   if color.shade != shade {
     fail calls.invalid(
       "{color.name} is {hex(color.shade)} in the palette, and only an adopted proposal changes a shade. Propose {hex(shade)} for it, or leave it out."
     )
   }
 
-  false
+  (id, false)
 }
 
 fn shade_in(entry: Entry) -> Shade {
@@ -137,13 +143,17 @@ fn shade_in(entry: Entry) -> Shade {
   shades.parse(written) else fail calls.invalid("Its shade isn't opaque.")
 }
 
-// An earlier release may have saved two whose names now count as one, so the spelling comes first.
-fn color_called(register: Register, name: Str) -> Color? {
-  if register.colors.find(it => it.name, unicode.name_key(name)) is some((_, color)) {
-    return color
+// Returns its id. An earlier release may have saved two whose names now count as one, so the
+// spelling comes first.
+fn color_called(register: Register, name: Str) -> Text? {
+  claim if result is some(id) {
+    register.colors.row(id) is some(color) and is_called(color, name)
   }
 
-  register.colors.get(try register.holders_of(naming.key(name)).first())
+  claim if has_name(register, name) { result is not none }
+
+  if register.colors.find(it => it.name, unicode.name_key(name)) is some((id, _)) { return id }
+  register.holders_of(name).first()
 }
 
 // ## What the claims mean
@@ -152,9 +162,12 @@ spec fn agrees(register: Register, entry: Entry) -> Bool {
   any id: Text {
     register.colors.row(id) is some(color)
       and entry.shade() == color.shade
-      and (naming.key(color.name) == naming.key(entry.name)
-        or unicode.name_key(color.name) == unicode.name_key(entry.name))
+      and is_called(color, entry.name)
   }
+}
+
+spec fn is_called(color: Color, name: Str) -> Bool {
+  naming.reads_as(name, color.name) or unicode.name_key(color.name) == unicode.name_key(name)
 }
 
 spec fn adds_only(before: Register, after: Register, entries: [Entry]) -> Bool {

@@ -218,6 +218,6 @@ test "of two colors whose names now count as one, an entry means the one that's 
   var register = Register {}
   register.colors.put("1", Color { name: "Self serve", usage: "", shade: red })
   register.colors.put("2", Color { name: "Self-serve", usage: "", shade: blue })
-  expect ["self serve", "SELF-SERVE", "Self/serve"].map(name => color_called(register, name)?.shade)
-    == [red, blue, red]
+  expect ["self serve", "SELF-SERVE", "Self/serve"].map(name => color_called(register, name))
+    == ["1", "2", "1"]
 }

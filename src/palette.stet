@@ -64,7 +64,7 @@ export mutation relabel(edit db: State, edit tx: Tx, id: Text, change: Edit<Labe
   if label.name == saved.name and label.usage == saved.usage { return label }
   if label.name != saved.name {
     check_name(register, label.name, id, tx.role)
-    register.former_names.put((id, naming.key(saved.name)), saved.name)
+    register.former_names.insert((id, tx.new_id()), saved.name)
   }
 
   register.colors.put(id, Color { ..saved, name: label.name, usage: label.usage })
@@ -99,15 +99,13 @@ fn check_name(register: Register, name: Str, color_id: Str, rank: Int) {
 
   naming.check_is_visible(name, "name")
   naming.check_has_no_override(name)
-  key = naming.key(name)
-  if register.holders_of(key).first_where(id => id != color_id) is some(id) {
+  if register.holders_of(name).first_where(id => id != color_id) is some(id) {
     fail calls.invalid("There's already a color called {find(register, id).name}.", field: "name")
   }
 
   // Dashboards go by names, so passing one to another color would repaint them.
   if state.may(rank, :keep) { return }
-  others = register.colors.all().keys().filter(id => id != color_id)
-  if others.first_where(id => register.former_names.has((id, key))) is some(id) {
+  if register.former_holders_of(name).first_where(id => id != color_id) is some(id) {
     holder = find(register, id)
     why = "{holder.name} used to have that name. Only a keeper can give it to another color."
     fail calls.invalid(why, field: "name")
@@ -117,8 +115,8 @@ fn check_name(register: Register, name: Str, color_id: Str, rank: Int) {
 pub spec fn may_have_name(register: Register, color_id: Str, name: Str, rank: Int) -> Bool {
   every id: Text {
     if id != color_id and register.colors.row(id) is some(other) {
-      naming.key(other.name) != naming.key(name)
-        and (state.may(rank, :keep) or register.former_names.row((id, naming.key(name))) is none)
+      not naming.reads_as(name, other.name)
+        and (state.may(rank, :keep) or not register.has_given_up(id, name))
     }
   }
 }

@@ -15,14 +15,28 @@ pub type Remark = Text where it.char_count() <= 300, "Keep this to 300 character
 // `proposal_id` is the last adopted proposal that it was in, or none while it has its first.
 pub data Color { name: Name, usage: Remark, shade: Shade, proposal_id: Text? = none }
 
+fn add_name(edit index: store.Index<Text>, name: Str) {
+  claim every key: Text {
+    index.has(key) == ((old index).has(key) or naming.has_key(name, key))
+  }
+
+  for key in naming.keys(name) { index.add(key) }
+}
+
 // `as_read` can't be unique, since an earlier release may have saved two names that read alike.
 pub data ColorIndexes { name: store.Index<Text>, as_read: store.Index<Text> }
 
 pub ColorIndexes is store.Indexes<Text, Color> {
   fn add_keys(edit self, _id: Text, color: Color) {
     @name.add_unique(unicode.name_key(color.name))
-    @as_read.add(naming.key(color.name))
+    add_name(edit @as_read, color.name)
   }
+}
+
+pub data FormerNameIndexes { as_read: store.Index<Text> }
+
+pub FormerNameIndexes is store.Indexes<(Text, Text), Name> {
+  fn add_keys(edit self, _key: (Text, Text), name: Name) { add_name(edit @as_read, name) }
 }
 
 pub type ChartKind = bars | lines | dots | pie
@@ -122,8 +136,8 @@ pub EventIndexes is store.Indexes<Text, Event> {
 pub data Register {
   colors: store.Table<Text, Color, store.InMemory, ColorIndexes> = store.Table(),
 
-  // The names that the palette's colors have given up, by the color's id and `naming.key`.
-  former_names: store.Table<(Text, Text), Name> = store.Table(),
+  // The names that the palette's colors have given up, by the color's id and one of their own.
+  former_names: store.Table<(Text, Text), Name, store.InMemory, FormerNameIndexes> = store.Table(),
   charts: store.Table<Text, Chart> = store.Table(),
   proposals: store.Table<Text, Proposal, store.InMemory, ProposalIndexes> = store.Table(),
   judgments: store.Table<JudgmentKey, Judgment> = store.Table(),
@@ -145,13 +159,52 @@ pub fn Register.revision_of(self, a: Shade, b: Shade, reviewer_id: Str) -> Int {
   @history.count_by(it => it.pair, judgment_key(a, b, reviewer_id))
 }
 
-// The ids of the colors whose names have this `naming.key`.
-pub fn Register.holders_of(self, key: Text) -> List<Text> {
+// The ids of the colors whose names count as this one, with the closest first. One may come again.
+pub fn Register.holders_of(self, name: Str) -> List<Text> {
   claim every id: Text {
-    result.has(id) == (@colors.row(id) is some(color) and naming.key(color.name) == key)
+    result.has(id) == (@colors.row(id) is some(color) and naming.reads_as(name, color.name))
+  }
+
+  naming.keys(name).flat_map(key => @colors_with(key))
+}
+
+fn Register.colors_with(self, key: Text) -> List<Text> {
+  claim every id: Text {
+    result.has(id) == (@colors.row(id) is some(color) and naming.has_key(color.name, key))
   }
 
   @colors.all_with_key(it => it.as_read, key).keys()
+}
+
+// The same for the colors in the palette that have given up such a name.
+pub fn Register.former_holders_of(self, name: Str) -> List<Text> {
+  claim every id: Text {
+    result.has(id) == (@colors.row(id) is not none and @has_given_up(id, name))
+  }
+
+  @former_names_like(name).map(row => row.0).filter(id => @colors.has(id))
+}
+
+fn Register.former_names_like(self, name: Str) -> List<(Text, Text)> {
+  claim every row: (Text, Text) {
+    result.has(row) == (@former_names.row(row) is some(former) and naming.reads_as(name, former))
+  }
+
+  naming.keys(name).flat_map(key => @former_names_with(key))
+}
+
+fn Register.former_names_with(self, key: Text) -> List<(Text, Text)> {
+  claim every row: (Text, Text) {
+    result.has(row) == (@former_names.row(row) is some(former) and naming.has_key(former, key))
+  }
+
+  @former_names.all_with_key(it => it.as_read, key).keys()
+}
+
+pub spec fn Register.has_given_up(self, color_id: Str, name: Str) -> Bool {
+  any row_id: Text {
+    @former_names.row((color_id, row_id)) is some(former) and naming.reads_as(name, former)
+  }
 }
 
 pub fn Register.color_in_use(self, id: Str) -> Color {

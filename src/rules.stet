@@ -31,33 +31,29 @@ pub fn designs_as_designer(before: Register, after: Register, rank: Int) -> Bool
 pub fn only_keepers_pass_names(before: Register, after: Register, rank: Int) -> Bool {
   after.colors.all_changes(before.colors, (id, was, row) => {
     color = row else return true
-    was?.name == color.name
-      or rank >= Role.keeper.rank()
-      or no_other_has_had(after, id, naming.key(color.name))
+    was?.name == color.name or rank >= Role.keeper.rank() or no_other_has_had(after, id, color.name)
   })
 }
 
-fn no_other_has_had(register: Register, color_id: Str, key: Text) -> Bool {
+fn no_other_has_had(register: Register, color_id: Str, name: Str) -> Bool {
   claim result == every id: Text {
     if id != color_id and register.colors.row(id) is some(other) {
-      naming.key(other.name) != key and register.former_names.row((id, key)) is none
+      not naming.reads_as(name, other.name) and not register.has_given_up(id, name)
     }
   }
 
-  register.holders_of(key).all(id => id == color_id)
-    and register.colors.all()
-      .keys()
-      .all(id => id == color_id or not register.former_names.has((id, key)))
+  register.holders_of(name).all(id => id == color_id)
+    and register.former_holders_of(name).all(id => id == color_id)
 }
 
 pub fn remembers_names(before: Register, after: Register) -> Bool {
   after.colors.all_changes(before.colors, (id, old_row, new_row) => {
     (some(was), some(color)) = (old_row, new_row) else return true
-    color.name == was.name or after.former_names.has((id, naming.key(was.name)))
+    color.name == was.name or after.former_names.all().under(id).values().has(was.name)
   })
     and after.former_names.all_changes(
       before.former_names,
-      (key, _, name) => name is not none or not after.colors.has(key.0),
+      (key, was, _) => was is none or not after.colors.has(key.0),
     )
 }
 

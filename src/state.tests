@@ -1,6 +1,5 @@
 // These tests break each rule on purpose. The mutations never do, so nothing else would notice if
 // one were weakened. Each names the rule that it expects, so that another can't stand in for it.
-import ../share/naming
 import ../share/shades { Shade }
 import ./helpers { blue, green, navy, orange }
 import ./register {
@@ -171,7 +170,7 @@ test "only a designer adds a color" {
 
 fn force_rename(edit register: Register, id: Str, name: Name) {
   was = register.colors.get(id) else never
-  register.former_names.put((id, naming.key(was.name)), was.name)
+  register.former_names.put((id, was.name), was.name)
   register.colors.put(id, Color { ..was, name })
 }
 
@@ -204,9 +203,16 @@ test "a name that's given up isn't forgotten until its color goes" {
   force_rename(edit renamed.register, "spare", "Extra")
   (is_removed, expected) = each((false, remembered), (true, allowed))
   expect ruling_on(renamed, "ada", :admin, db => {
-    db.register.former_names.remove(("spare", "spare"))
+    db.register.former_names.remove(("spare", "Spare"))
     if is_removed { db.register.colors.remove("spare") }
   }) == expected
+
+  expect ruling_on(
+    renamed,
+    "ada",
+    :admin,
+    db => db.register.former_names.put(("spare", "Spare"), "Tax"),
+  ) == remembered
 }
 
 test "only a designer changes a chart, and its colors have to exist" {

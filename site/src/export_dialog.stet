@@ -82,11 +82,11 @@ test "a color's variable doesn't depend on what else is in the palette" {
   names = ["A", "<5", ">5", "-5", "5"].flat_map(start => endings.map(ending => start + ending))
   var palette = List<Swatch>()
   for name in names {
-    is_taken = palette.any(color => naming.key(color.name) == naming.key(name))
+    is_taken = palette.any(color => naming.are_same(color.name, name))
     if not is_taken { palette.push(Swatch { id: name, name, shade: 0 }) }
   }
 
-  expect ["A", "A+", "A-", "A %", "<5%", ">5%", "-5", "5"].all(
+  expect ["A", "A+", "A-", "A%", "<5%", ">5%", "-5", "5"].all(
     name => palette.any(it => it.name == name)
   )
   lines = as_css(palette).lines()

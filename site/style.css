@@ -121,6 +121,7 @@ li .recolorings .patch { width: 1.375rem; height: 1.625rem }
 .my-name { max-width: 9rem; overflow: hidden; text-overflow: ellipsis }
 .row-buttons { justify-content: end; flex-wrap: nowrap }
 .settings { max-width: 36rem }
+.settings footer { align-items: center }
 .refusal { padding-top: 20vh }
 .welcome { display: grid; grid-template-columns: repeat(auto-fit, minmax(min(20rem, 100%), 1fr)); gap: 3rem; align-content: center; align-items: center; max-width: 60rem; min-height: 90dvh; margin-inline: auto; padding: 1.5rem }
 .welcome h1 { font-size: 2.75rem; line-height: 1.1 }

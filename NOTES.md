@@ -1,7 +1,7 @@
 # Notes
 
 ## Open questions for the owner
-- **What should an import do with a color that's already there in another shade?** The ticket asks that each listed color end up with the shade given, but rule 3 lets a shade change only by a keeper's adoption. So for now the whole import is refused, even a keeper's, with a message that names the color and says to propose the shade. It could instead open a proposal for such shades, up to 20 of them, and add the rest.
+None.
 
 ## Rules that must always hold
 1. A pair is cleared only when someone can tell those exact shades apart, and nobody says that they can't.
@@ -47,7 +47,7 @@ Each role may do all that the ones before it may.
 - A color's CSS variable depends only on its own name, and keeps those signs, so "Margin %" is `--chart-margin-\%`. It keeps punctuation beyond ASCII as it's spelled. If an earlier release saved two names that make one variable, the second's ends in `_`.
 - An import takes one JSON object of 1 to 200 entries, each a color's name and its shade. Those are read and compared as in "Add a color", so a designer can't import another color's former name. It counts as one save.
 - An import adds each color that's new, with nothing for what it stands for, and with an entry in the history as if it were added by hand, in the text's order. A color that's there in that shade is left alone. It then says how many were added, and how many were already there.
-- An import is refused at its first entry that has a bad name or shade, means the same color as an earlier entry, or gives a color in the palette another shade. The refusal has that entry's number and name and the reason, and the text stays in the box.
+- An import is refused at its first entry that has a bad name or shade, means the same color as an earlier entry, or gives a color in the palette another shade. That goes for a keeper's too, and it opens no proposal. The refusal has that entry's number and name and the reason, and the text stays in the box.
 - An export can't be imported in one piece if it has over 200 colors, or a name from an earlier release that can't be seen. If such a release saved two names that now count as one, an entry means the one that's spelled like it, so an import may list both.
 - A proposal gives new shades to between 1 and 20 different colors, and is adopted, declined or withdrawn whole. It's refused if a color is repeated, is missing or already has that shade, or if an open proposal has exactly the same colors and shades, in any order.
 - A proposal's pairs are every two colors that share a chart, where at least one is in the proposal. Each counts once, in the shades that they'd have after adoption. Clearing, the second person, the warnings and the queues all go by these, and each chart at stake counts its own share of them.

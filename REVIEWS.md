@@ -1,5 +1,7 @@
 # Reviews
 
+Bugs 1, 3, 4, 6, 7 and 8 have since been fixed. README.md has the other bugs and the gaps, as limits.
+
 ## 2027-01-09, of b5ff1b1
 I tried the built server by script and in Chromium, and the page in scenes: odd names and shades, malformed and huge JSON, Export and back in, lost, late and repeated answers, two windows, a visitor, two admins demoting each other, and killing the server during imports. With 400 colors, 300 charts and 15 proposals for 20 colors each, every screen that I timed came in about a second or less. I found no way to adopt an uncleared shade, overrule a judgment or lose saved work.
 

@@ -20,7 +20,12 @@ fn add_name(edit index: store.Index<Text>, name: Str) {
     index.has(key) == ((old index).has(key) or naming.has_key(name, key))
   }
 
-  for key in naming.keys(name) { index.add(key) }
+  keys = naming.keys(name)
+  for at, key in keys {
+    invariant every it: Text { index.has(it) == ((old index).has(it) or keys[..at].has(it)) }
+
+    index.add(key)
+  }
 }
 
 // `as_read` can't be unique, since an earlier release may have saved two names that read alike.

@@ -95,7 +95,7 @@ Nor are these caught:
 ## Limits
 An adoption sends back the judgments that the keeper saw, and a request may have 2 MB. That's enough for 20 colors with 2,000 pairs, each judged by 20 people.
 
-The reviews in REVIEWS.md found these, which remain:
+These limits also remain:
 - An import can't bring the palette up to date with a theme, since one changed shade refuses all of it, and that takes a proposal.
 - An import takes up to 200 colors, so a larger palette's export has to go in pieces.
 - A theme that still has a color's old name is refused for a designer, and for a keeper adds a second color under that name, with no warning.
@@ -105,6 +105,7 @@ The reviews in REVIEWS.md found these, which remain:
 - An invitation still works after the admin who sent it has been disabled, and People doesn't say who sent it.
 - A Hebrew or Arabic name breaks up the shade that's written after it, in the history and in an adoption's record, though what's saved is right.
 - A long name with no spaces makes a pair's screen scroll sideways on a phone.
+- On a short phone, the queue's notice that a press didn't count can cover part of the swatches.
 
 ## Parts
 The page uses Stet's look, data_table, code_view, icons, and the widgets dialog, toasts, tabs, menus, shortcuts and combobox. It leaves out sortable, since a chart's order doesn't affect its pairs, diff_view, since a change is just two swatches, and tooltips, since every standing is spelled out. Trying shades adds colors with a plain combobox and not MultiSelect, since each gets a row of its own. The short lists of pairs and proposals are links, and the history is a feed, so those aren't data tables.

@@ -2,17 +2,14 @@
 import test_server { NetworkMode, every_time }
 import test_tabs { BrowserTab, css }
 import server/scenarios { TestClient, becomes_true, wait }
-import ./helpers { add_chart, add_color, blue, finance, green, propose, say }
+import ./helpers { add_chart, add_color, blue, brown, finance, green, propose, purple, say }
+import ./history
 import ./main { play }
 import ./proposals
 import ./register { Verdict }
 import ./screens { drawn_pair }
-import ./history
 
 with scenarios
-
-const brown = 0x8C564B
-const purple = 0x9467BD
 
 data Sitting { ray: TestClient, tab: BrowserTab, proposal: Text }
 

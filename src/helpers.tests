@@ -1,16 +1,17 @@
 // What the scenes share: a small team, and short ways to make its calls.
 import calls { Edit, Seen }
-import test_tabs { BrowserTab, css }
-import server/scenarios { TestClient }
+import server/scenarios { Reply, TestClient, wait }
 import ../share/shades { Shade, hex }
 import ../share/vision { Vision }
+import ./account { UserName }
 import ./charts { Details }
+import ./history
 import ./judging { PairRecord }
-import ./palette
+import ./palette { Label }
 import ./people { invited }
 import ./proposals
 import ./proposing { NewShade }
-import ./register { ColorIds, Verdict }
+import ./register { ColorIds, Name, Verdict }
 import ./surroundings { Surroundings }
 import ./visions { VisionChoice }
 
@@ -19,10 +20,35 @@ pub const navy = 0x0B3C6F
 pub const orange = 0xFF7F0E
 pub const green = 0x2CA02C
 pub const red = 0xD62728
+pub const gray = 0x7F7F7F
+pub const brown = 0x8C564B
+pub const purple = 0x9467BD
+pub const rust = 0xD55E00
+pub const teal = 0x009E73
+
+// How many milliseconds a call waits, in a race.
+pub type Delay = Int where 0 <= it <= 2
+
+pub fn is_refused(reply: Reply, reason: Str) -> Bool {
+  reply.status() == 400 and reply.contains(reason)
+}
+
+// ## People
 
 pub fn reviewer(name: Str) -> TestClient { invited(name, :reviewer).0 }
 pub fn designer(name: Str) -> TestClient { invited(name, :designer).0 }
 pub fn keeper(name: Str) -> TestClient { invited(name, :keeper).0 }
+
+pub fn rename_self(person: TestClient, name: UserName) {
+  _ = person.send(Server.account.rename(Edit.of(person.send(Server.account.me()).name, name)))
+}
+
+pub fn choose_vision(person: TestClient, kind: Vision?, is_shared: Bool) {
+  was = person.send(Server.visions.mine())
+  person.send(Server.visions.choose(was.revision, VisionChoice { kind, is_shared }))
+}
+
+// ## Judging
 
 pub fn record_of(person: TestClient, a: Shade, b: Shade) -> PairRecord {
   person.send(Server.judging.record(hex(a), hex(b)))
@@ -32,22 +58,45 @@ pub fn say(person: TestClient, a: Shade, b: Shade, verdict: Verdict, note: Str =
   _ = person.send(Server.judging.judge(Seen.of(record_of(person, a, b).ballot), verdict, note))
 }
 
+pub fn clear(person: TestClient, listed: [(Shade, Shade)]) {
+  for (a, b) in listed {
+    say(person, a, b, :distinct)
+    wait(50ms)  // to stay within the limit on saves
+  }
+}
+
 pub fn take_back(person: TestClient, a: Shade, b: Shade) {
   person.send(Server.judging.take_back(Seen.of(record_of(person, a, b).ballot)))
 }
 
-pub fn choose_vision(person: TestClient, kind: Vision?, is_shared: Bool) {
-  was = person.send(Server.visions.mine())
-  person.send(Server.visions.choose(was.revision, VisionChoice { kind, is_shared }))
-}
+// ## Colors and charts
 
 pub fn add_color(person: TestClient, name: Str, shade: Shade) -> Text {
   person.send(Server.palette.add(shade, name, ""))
 }
 
+pub fn rename_color(person: TestClient, id: Str, name: Name) {
+  was = person.send(Server.palette.one(id)).label
+  _ = person.send(Server.palette.relabel(id, Edit.of(was, Label { ..was, name })))
+}
+
+pub fn remove_color(person: TestClient, id: Str) {
+  person.send(Server.palette.remove(Seen.of(person.send(Server.palette.one(id)).swatch)))
+}
+
+pub fn shade_of(person: TestClient, color_id: Str) -> Shade {
+  person.send(Server.palette.one(color_id)).swatch.shade
+}
+
+pub fn palette_of(person: TestClient) -> List<Text> {
+  person.send(Server.palette.swatches()).map(it => "{it.name} {hex(it.shade)}")
+}
+
 pub fn add_chart(person: TestClient, name: Str, color_ids: ColorIds) -> Text {
   person.send(Server.charts.add(Details { name, dashboard: "Finance", color_ids }))
 }
+
+// ## Proposals
 
 pub fn new_shades(listed: [(Text, Shade)]) -> List<NewShade> {
   listed.map(((color_id, shade)) => NewShade { color_id, shade })
@@ -70,15 +119,14 @@ pub fn adopt(person: TestClient, id: Str) {
   person.send(Server.proposing.adopt(Seen.of(page.card.plan), page.grounds, page.objections))
 }
 
-pub fn shade_of(person: TestClient, color_id: Str) -> Shade {
-  person.send(Server.palette.one(color_id)).swatch.shade
+// ## The history
+
+// The latest 50, oldest first.
+pub fn deeds(person: TestClient) -> List<Text> {
+  person.send(Server.history.list(none)).entries.reversed().map(it => "{it.actor} {it.deed}")
 }
 
-// The shade that a patch on the screen is painted in.
-pub fn painted(tab: BrowserTab, selector: Str) -> Shade? {
-  style = try tab.attribute(css(selector), "style")
-  shades.parse((try style.cut(':').1).replace(";", ""))
-}
+// ## Teams
 
 // Three people, and the ids of three colors and a chart.
 pub data Team {
@@ -118,5 +166,5 @@ pub fn red_and_green() -> SmallTeam {
   (ray, dee, kim) = (reviewer("ray"), designer("dee"), keeper("kim"))
   (cost, revenue) = (add_color(dee, "Cost", red), add_color(dee, "Revenue", green))
   _ = add_chart(dee, "Profit", [cost, revenue])
-  SmallTeam { ray, dee, kim, cost, revenue, other: add_color(dee, "Other", 0x7F7F7F) }
+  SmallTeam { ray, dee, kim, cost, revenue, other: add_color(dee, "Other", gray) }
 }

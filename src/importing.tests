@@ -1,14 +1,14 @@
 // Importing a palette, on the server.
 import calls { Edit }
 import server/scenarios { TestClient, kill, start }
+import ./charts
 import ./helpers {
-  add_chart, adopt, blue, designer, green, keeper, navy, propose, red, reviewer, say,
+  add_chart, adopt, blue, deeds, designer, green, keeper, navy, palette_of, propose, red, reviewer,
+  say,
 }
-import ./history
 import ./main { play }
 import ./palette { Label }
 import ./review
-import ./charts
 
 with scenarios
 
@@ -20,15 +20,6 @@ pub fn office() -> Office {
   cost = dee.send(Server.palette.add(red, "Cost", "Cost of goods sold"))
   revenue = dee.send(Server.palette.add(green, "Revenue", ""))
   Office { ray, dee, cost, revenue, profit: add_chart(dee, "Profit", [cost, revenue]) }
-}
-
-pub fn palette_of(person: TestClient) -> List<Text> {
-  person.send(Server.palette.swatches()).map(it => "{it.name} {hex(it.shade)}")
-}
-
-// The latest 50, oldest first.
-pub fn deeds(person: TestClient) -> List<Text> {
-  person.send(Server.history.list(none)).entries.reversed().map(it => "{it.actor} {it.deed}")
 }
 
 pub const tax_cost_and_other =

@@ -2,8 +2,8 @@
 import test_tabs { BrowserTab, css, role }
 import server/scenarios { wait }
 import ./account { signed_in }
-import ./helpers { add_color, designer, keeper }
-import ./importing { deeds, office, palette_of, tax_cost_and_other }
+import ./helpers { add_color, deeds, designer, keeper, palette_of }
+import ./importing { office, tax_cost_and_other }
 import ./main { play }
 
 with scenarios

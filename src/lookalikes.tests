@@ -3,20 +3,15 @@ import calls { Edit }
 import json
 import random { Rng }
 import server/scenarios { Reply, TestClient, anonymous, checkpoint, wait }
-import ./helpers { add_color, designer, keeper }
-import ./importing { palette_of }
+import ./account
+import ./helpers { add_color, designer, is_refused, keeper, palette_of, rename_color }
+import ./importing
 import ./main { play }
 import ./palette { Label }
 import ./people
 import ./register { Name }
-import ./account
 
 with scenarios
-
-fn rename_color(person: TestClient, id: Str, name: Name) {
-  was = person.send(Server.palette.one(id)).label
-  _ = person.send(Server.palette.relabel(id, Edit.of(was, Label { ..was, name })))
-}
 
 test "a color's name is taken, however its punctuation is typed" {
   play(() => {
@@ -105,10 +100,6 @@ fn spelled(edit rng: Rng, template: Str, mark: [Text]) -> Name {
   }
 
   template.replace("?", spelling)
-}
-
-fn is_refused(reply: Reply, reason: Str) -> Bool {
-  reply.status() == 400 and reply.contains(reason)
 }
 
 fn importing_of(person: TestClient, names: [Text]) -> Reply {

@@ -5,7 +5,7 @@ import test_tabs
 import server/scenarios { Reply, anonymous, checkpoint, wait }
 import ./account { mailed_code }
 import ./charts { Details }
-import ./helpers { add_color, finance, navy }
+import ./helpers { add_color, finance, is_refused, navy }
 import ./importing
 import ./main { play }
 import ./palette { Label }
@@ -18,10 +18,6 @@ const unseen: [Str] = ["\u{AD}", "\u{200B}", "\u{2060}", "\u{200E}"]
 
 // These are drawn as a gap.
 const gaps: [Str] = [" ", "  ", "\u{A0}", "\t", "\n", "\u{2003}", "\u{2800}", "\u{3164}"]
-
-fn is_refused(reply: Reply, reason: Str) -> Bool {
-  reply.status() == 400 and reply.contains(reason)
-}
 
 test "no color can be added or renamed so that it reads as another" {
   play(() => {

@@ -5,15 +5,11 @@ import tasks
 import test_tabs
 import server/scenarios { TestClient, kill, start, wait }
 import ./account { UserName, joined, signed_in }
-import ./helpers { designer, keeper, reviewer }
+import ./helpers { Delay, designer, keeper, rename_self, reviewer }
 import ./main { play }
 import ./people { Person, id_of }
 
 with scenarios
-
-fn rename(person: TestClient, name: UserName) {
-  _ = person.send(Server.account.rename(Edit.of(person.send(Server.account.me()).name, name)))
-}
 
 const taken = "There's already a teammate called Ray."
 
@@ -21,7 +17,7 @@ test "nobody takes a teammate's name or is invited under it, even once they're d
     with test_tabs {
   play(() => {
     (ray, dee, kim) = (reviewer("ray"), designer("dee"), keeper("kim"))
-    rename(ray, "Ray")
+    rename_self(ray, "Ray")
     if each(false, true) {
       kim.send(Server.people.set_disabled(id_of(kim, "ray"), true))
     }
@@ -50,7 +46,7 @@ test "a newcomer may have a teammate's name, but isn't let in until they change 
 
     expect newcomer.send(Server.account.me()).role == :waiting
     expect tab.screen().contains("{taken} They have to change their name first.")
-    rename(newcomer, "Ray B")
+    rename_self(newcomer, "Ray B")
     kim.send(Server.people.let_in(id_of(kim, "new")))
     expect newcomer.send(Server.account.me()).role == :reviewer
   })
@@ -127,9 +123,6 @@ test "a step is refused just when it would give two teammates one name" (seed: u
     }
   })
 }
-
-// How many milliseconds a call waits.
-type Delay = Int where 0 <= it <= 2
 
 test "of several who reach for one name at once, just one teammate ends up with it" (
   delays: [Delay; 4],

@@ -1,7 +1,8 @@
 import test_tabs { css, role }
 import server/scenarios { TestClient, becomes_true, kill, start }
 import ./helpers {
-  add_chart, add_color, adopt, blue, designer, finance, navy, orange, propose, red_and_green, say,
+  add_chart, add_color, adopt, blue, designer, finance, navy, orange, propose, red_and_green,
+  remove_color, rename_color, say,
 }
 import ./main { play }
 import ./screens { patches }
@@ -83,17 +84,12 @@ test "renaming a color keeps its judgments" with test_tabs {
   })
 }
 
-fn rename(person: TestClient, id: Str, name: Name) {
-  was = person.send(Server.palette.one(id)).label
-  _ = person.send(Server.palette.relabel(id, Edit.of(was, Label { ..was, name })))
-}
-
 const once_cost = "Old cost used to have that name. Only a keeper can give it to another color."
 
 test "only a keeper gives a color's old name to another, even after a restart" with test_tabs {
   play(() => {
     team = red_and_green()
-    rename(team.dee, team.cost, "Old cost")
+    rename_color(team.dee, team.cost, "Old cost")
     kill()
     start([])
     expect add_color(team.dee, "Cost", navy) fails e and e.message == once_cost
@@ -104,7 +100,7 @@ test "only a keeper gives a color's old name to another, even after a restart" w
     expect tab.is_visible(once_cost)
 
     (person, id) = if each(true, false) { (team.dee, team.cost) } else { (team.kim, team.other) }
-    rename(person, id, "Cost")
+    rename_color(person, id, "Cost")
 
     // A designer can still say what it stands for.
     was = Label { name: "Cost", usage: "" }
@@ -115,11 +111,9 @@ test "only a keeper gives a color's old name to another, even after a restart" w
 test "a color's old names are free once it has left the palette" {
   play(() => {
     team = red_and_green()
-    rename(team.dee, team.other, "Spare")
+    rename_color(team.dee, team.other, "Spare")
     expect scenarios.stored_rows("register.former_names").size == 1
-    team.dee.send(
-      Server.palette.remove(Seen.of(team.dee.send(Server.palette.one(team.other)).swatch))
-    )
+    remove_color(team.dee, team.other)
     _ = add_color(team.dee, "Other", navy)
     expect scenarios.stored_rows("register.former_names").is_empty()
   })

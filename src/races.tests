@@ -2,7 +2,7 @@
 // the replies and the register have to be what the model gives for some order of their steps.
 import tasks
 import server/scenarios { set_disk_fault, wait }
-import ./helpers { blue, green, navy, orange }
+import ./helpers { Delay, blue, green, navy, orange }
 import ./history
 import ./main { play }
 import ./model { Model, Person, Step }
@@ -46,8 +46,6 @@ fn get_ready(team: Players) -> Ready {
   [to_navy, to_green, swap] = model.proposals.map(it => it.id) else never
   Ready { model, revenue, cost, margin, spare, profit: model.charts[0].id, to_navy, to_green, swap }
 }
-
-type Delay = Int where 0 <= it <= 2
 
 // How many milliseconds each move waits. On a slow disk, one is still being saved when the next
 // arrives. Each generated timing is also run with another order of the server's tasks.

@@ -1,7 +1,6 @@
 // Reads shades and icons back from the page, for the scenes.
 import test_tabs { BrowserTab, css }
 import ../share/shades { Shade }
-import ./helpers { painted }
 
 // The pair that's drawn to be judged. Its swatches, its lines and its dots have to agree.
 pub fn drawn_pair(tab: BrowserTab) -> List<Shade?> {
@@ -29,4 +28,10 @@ pub fn patches(tab: BrowserTab, parent: Str) -> List<Shade?> {
 // The outline of the icon that's directly in an element, which tells one icon from another.
 pub fn icon_in(tab: BrowserTab, parent: Str) -> Text {
   tab.attribute(css("{parent} > svg > :first-child"), "d") else never
+}
+
+// The shade that a patch on the screen is painted in.
+pub fn painted(tab: BrowserTab, selector: Str) -> Shade? {
+  style = try tab.attribute(css(selector), "style")
+  shades.parse((try style.cut(':').1).replace(";", ""))
 }

@@ -2,8 +2,8 @@
 import test_tabs { css }
 import server/scenarios
 import ./helpers {
-  add_chart, adopt, blue, green, preview, propose, record_of, red, red_and_green, say, shade_of,
-  take_back,
+  add_chart, adopt, blue, brown, gray, green, preview, propose, record_of, red, red_and_green, say,
+  shade_of, take_back,
 }
 import ./main { play }
 
@@ -42,8 +42,8 @@ test "a proposal and a tried shade say which pairs need a second person, and no 
   play(() => {
     team = red_and_green()
     _ = add_chart(team.dee, "Spending", [team.cost, team.other])
-    for other in [green, 0x7F7F7F] { say(team.dee, blue, other, :distinct) }
-    say(team.ray, blue, 0x7F7F7F, :distinct)
+    for other in [green, gray] { say(team.dee, blue, other, :distinct) }
+    say(team.ray, blue, gray, :distinct)
     tab = team.dee.open_tab("/colors/{team.cost}/propose")
     tab.type("New shade", "#1F77B4")
     if each(false, true) { tab.click("Propose it") }
@@ -65,7 +65,7 @@ test "a color's own shade needs no second person, even on the screen for trying 
 test "a color that's in no chart needs nobody else" {
   play(() => {
     team = red_and_green()
-    adopt(team.kim, propose(team.kim, team.other, 0x8C564B))
-    expect shade_of(team.ray, team.other) == 0x8C564B
+    adopt(team.kim, propose(team.kim, team.other, brown))
+    expect shade_of(team.ray, team.other) == brown
   })
 }

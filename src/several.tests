@@ -5,8 +5,8 @@ import server/scenarios { TestClient, kill, start, wait }
 import ../share/shades { Shade, hex }
 import ./charts { Details }
 import ./helpers {
-  add_chart, add_color, adopt, blue, designer, green, keeper, preview, propose, propose_all, red,
-  reviewer, say, shade_of,
+  add_chart, add_color, adopt, blue, brown, clear, designer, gray, green, keeper, preview, propose,
+  propose_all, red, reviewer, rust, say, shade_of, teal,
 }
 import ./history
 import ./main { play }
@@ -18,11 +18,6 @@ import ./review
 import ./surroundings { Surroundings }
 
 with scenarios
-
-pub const gray = 0x7F7F7F
-pub const brown = 0x8C564B
-pub const rust = 0xD55E00
-pub const teal = 0x009E73
 
 pub data Office {
   ray: TestClient,
@@ -53,13 +48,6 @@ pub fn office() -> Office {
 // Most of these tests are about this change, and its four pairs.
 pub fn Office.rust_and_teal(self) -> List<(Text, Shade)> { [(@cost, rust), (@revenue, teal)] }
 pub const its_pairs: List<(Shade, Shade)> = [(rust, gray), (rust, teal), (rust, blue), (teal, blue)]
-
-pub fn clear(person: TestClient, listed: [(Shade, Shade)]) {
-  for (a, b) in listed {
-    say(person, a, b, :distinct)
-    wait(50ms)  // to stay within the limit on saves
-  }
-}
 
 fn Office.page(self, id: Str) -> ProposalPage { @kim.send(Server.proposals.one(id)) }
 fn Office.around(self, id: Str) -> Surroundings { @page(id).surroundings else never }

@@ -1,10 +1,10 @@
 // What the screens show of a proposal for several colors.
 import test_tabs { BrowserTab, css }
 import server/scenarios { becomes_true }
-import ./helpers { adopt, blue, green, propose, propose_all, shade_of }
+import ./helpers { adopt, blue, clear, green, propose, propose_all, rust, shade_of, teal }
 import ./main { play }
 import ./screens { inks, patches }
-import ./several { clear, its_pairs, office, rust, teal }
+import ./several { its_pairs, office }
 
 with scenarios
 

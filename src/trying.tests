@@ -5,14 +5,17 @@ import server/scenarios { becomes_true }
 import ../share/shades { hex }
 import ../share/simulation
 import ./charts
-import ./helpers { add_chart, add_color, adopt, blue, green, propose, propose_all, red }
+import ./helpers {
+  add_chart, add_color, adopt, blue, brown, clear, gray, green, propose, propose_all, red, rust,
+  teal,
+}
 import ./main { play }
 import ./pairs { Swatch }
 import ./palette
 import ./proposals
 import ./review
 import ./screens { inks }
-import ./several { Office, brown, clear, gray, office, rust, teal }
+import ./several { Office, office }
 
 with scenarios
 

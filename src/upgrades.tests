@@ -7,10 +7,11 @@ import server/saved_state { Tx }
 import server/scenarios { TestClient, kill, start }
 import ./account { signed_in }
 import ./helpers {
-  add_color, blue, choose_vision, designer, green, propose, record_of, reviewer, say,
+  add_color, blue, choose_vision, deeds, designer, green, palette_of, propose, record_of, reviewer,
+  say,
 }
 import ./history
-import ./importing { deeds, palette_of }
+import ./importing
 import ./main { settings_for_scenes }
 import ./palette { Label }
 import ./people { id_of }

@@ -2,12 +2,13 @@
 import test_server { NetworkMode, every_time }
 import test_tabs { BrowserTab, css }
 import server/scenarios { TestClient, becomes_true, wait }
-import ./helpers { add_chart, add_color, blue, brown, finance, green, propose, purple, say }
+import ./helpers { add_chart, add_color, blue, brown, green, propose, purple, say }
 import ./history
 import ./main { play }
 import ./proposals
 import ./register { Verdict }
 import ./screens { drawn_pair }
+import ./teams { finance }
 
 with scenarios
 

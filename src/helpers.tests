@@ -1,4 +1,5 @@
-// What the scenes share: a small team, and short ways to make its calls.
+// What the scenes share: some shades, and short ways to make calls. teams.tests has registers to
+// start from, and screens.tests reads shades back from the page.
 import calls { Edit, Seen }
 import server/scenarios { Reply, TestClient, wait }
 import ../share/shades { Shade, hex }
@@ -124,47 +125,4 @@ pub fn adopt(person: TestClient, id: Str) {
 // The latest 50, oldest first.
 pub fn deeds(person: TestClient) -> List<Text> {
   person.send(Server.history.list(none)).entries.reversed().map(it => "{it.actor} {it.deed}")
-}
-
-// ## Teams
-
-// Three people, and the ids of three colors and a chart.
-pub data Team {
-  ray: TestClient,
-  dee: TestClient,
-  kim: TestClient,
-  revenue: Text,
-  cost: Text,
-  margin: Text,
-  profit: Text,
-}
-
-// Blue Revenue shares Profit with orange Cost, which shares Spending with green Margin. So Revenue
-// and Margin never meet. Nothing has been judged yet.
-pub fn finance() -> Team {
-  (ray, dee, kim) = (reviewer("ray"), designer("dee"), keeper("kim"))
-  revenue = add_color(dee, "Revenue", blue)
-  cost = add_color(dee, "Cost", orange)
-  margin = add_color(dee, "Margin", green)
-  profit = add_chart(dee, "Profit", [revenue, cost])
-  _ = add_chart(dee, "Spending", [cost, margin])
-  Team { ray, dee, kim, revenue, cost, margin, profit }
-}
-
-// Three people, and the ids of three colors.
-pub data SmallTeam {
-  ray: TestClient,
-  dee: TestClient,
-  kim: TestClient,
-  cost: Text,
-  revenue: Text,
-  other: Text,
-}
-
-// Red Cost shares a chart with green Revenue, and gray Other is in none.
-pub fn red_and_green() -> SmallTeam {
-  (ray, dee, kim) = (reviewer("ray"), designer("dee"), keeper("kim"))
-  (cost, revenue) = (add_color(dee, "Cost", red), add_color(dee, "Revenue", green))
-  _ = add_chart(dee, "Profit", [cost, revenue])
-  SmallTeam { ray, dee, kim, cost, revenue, other: add_color(dee, "Other", gray) }
 }

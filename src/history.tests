@@ -2,10 +2,11 @@ import calls { Edit, Seen }
 import test_tabs { css }
 import server/scenarios { wait }
 import ./charts { Details }
-import ./helpers { add_color, adopt, designer, finance, green, navy, propose, record_of, say }
+import ./helpers { add_color, adopt, designer, green, navy, propose, record_of, say }
 import ./judging
 import ./main { play }
 import ./screens { patches }
+import ./teams { finance }
 
 with scenarios
 

@@ -1,26 +1,13 @@
 // Importing a palette, on the server.
-import calls { Edit }
 import server/scenarios { TestClient, kill, start }
 import ./charts
-import ./helpers {
-  add_chart, adopt, blue, deeds, designer, green, keeper, navy, palette_of, propose, red, reviewer,
-  say,
-}
+import ./helpers { adopt, blue, deeds, green, navy, palette_of, propose, red, rename_color, say }
 import ./main { play }
-import ./palette { Label }
+import ./palette
 import ./review
+import ./teams { SmallTeam, red_and_green }
 
 with scenarios
-
-pub data Office { ray: TestClient, dee: TestClient, cost: Text, revenue: Text, profit: Text }
-
-// Red Cost shares Profit with green Revenue.
-pub fn office() -> Office {
-  (ray, dee) = (reviewer("ray"), designer("dee"))
-  cost = dee.send(Server.palette.add(red, "Cost", "Cost of goods sold"))
-  revenue = dee.send(Server.palette.add(green, "Revenue", ""))
-  Office { ray, dee, cost, revenue, profit: add_chart(dee, "Profit", [cost, revenue]) }
-}
 
 pub const tax_cost_and_other =
   `{"Tax": "#1f77b4", "cost": "#D62728", "Other": "rgb(127, 127, 127)"}`
@@ -48,7 +35,7 @@ pub fn numbered(count: Int) -> Text {
 
 test "new colors are added in the text's order, and all else is left as it was" {
   play(() => {
-    Office { ray, dee, cost, profit, .. } = office()
+    SmallTeam { ray, dee, cost, profit, .. } = red_and_green()
     (chart, queue) = (ray.send(Server.charts.one(profit)), ray.send(Server.review.queue()))
     earlier = deeds(ray)
     expect send(dee, tax_cost_and_other) == (2, 1)
@@ -66,7 +53,7 @@ test "new colors are added in the text's order, and all else is left as it was" 
 
 test "names and shades are read as they are when a color is added by hand" {
   play(() => {
-    dee = office().dee
+    dee = red_and_green().dee
     longest = "é".repeat(60)
     expect send(dee, `{" COST! ": " d62728 ", "Reve\u200Bnue": "rgb(44 160 44 / 100%)"}`) == (0, 2)
     expect send(dee, "\{\"Cost %\": \"navy\", \"{longest}\": \"#f80\"}") == (2, 0)
@@ -77,7 +64,7 @@ test "names and shades are read as they are when a color is added by hand" {
 
 test "text that isn't an object of 1 to 200 entries is refused" {
   play(() => {
-    dee = office().dee
+    dee = red_and_green().dee
     css = ":root \{\n  --chart-cost: #D62728;\n  --chart-revenue: #2CA02C;\n}"
     for text in [css, "", `{"Tax": "#1F77B4"`, `{"Tax": "#1F77B4"} {}`, "[".repeat(5000)] {
       expect refusal(dee, text)
@@ -96,7 +83,7 @@ test "text that isn't an object of 1 to 200 entries is refused" {
 
 test "an entry that can't be taken is named, with the reason" {
   play(() => {
-    dee = office().dee
+    dee = red_and_green().dee
     long = "x".repeat(61)
     cases: List<(Text, Text)> = [
       (`{"Tax": 5}`, `Entry 1, “Tax”: Put its shade in quotes, such as "#1F77B4".`),
@@ -123,7 +110,7 @@ test "an entry that can't be taken is named, with the reason" {
 
 test "the first such entry is the one that's named, whatever is wrong with each" {
   play(() => {
-    dee = office().dee
+    dee = red_and_green().dee
     faults = [`"Fog": "#11223380"`, `"Cost": "navy"`, `"tax": "red"`, `"": "red"`, `"Mud": null`]
     for first in faults {
       name = first.split('"').list()[1]
@@ -135,42 +122,37 @@ test "the first such entry is the one that's named, whatever is wrong with each"
 
 test "no import changes a shade, even a keeper's of one that's cleared and in no chart" {
   play(() => {
-    (team, kim) = (office(), keeper("kim"))
+    team = red_and_green()
     expect send(team.dee, `{"Tax": "#1F77B4"}`) == (1, 0)
     proposal = propose(team.dee, team.cost, navy)
     say(team.ray, navy, green, :distinct)
     text = `{"Other": "gray", "cost": "#0B3C6F"}`
-    for person in [team.dee, kim] {
+    for person in [team.dee, team.kim] {
       expect refusal(person, text)
         == "Entry 2, “cost”: Cost is #D62728 in the palette, and only an adopted proposal changes a shade. Propose #0B3C6F for it, or leave it out."
       expect refusal(person, `{"Tax": "#1F77B5"}`).starts_with("Entry 1, “Tax”: Tax is #1F77B4")
     }
 
-    adopt(kim, proposal)
+    adopt(team.kim, proposal)
     expect send(team.dee, text) == (1, 1)
   })
 }
 
 test "only a keeper imports a name that another color has had" {
   play(() => {
-    team = office()
-    was = Label { name: "Revenue", usage: "" }
-    _ = team.dee.send(Server.palette.relabel(team.revenue, Edit.of(was, Label {
-      ..was,
-      name: "Income",
-    })))
-
+    team = red_and_green()
+    rename_color(team.dee, team.revenue, "Income")
     text = `{"Tax": "#1F77B4", "revenue": "#2CA02C"}`
     expect refusal(team.dee, text)
       == "Entry 2, “revenue”: Income used to have that name. Only a keeper can give it to another color."
-    expect send(keeper("kim"), text) == (2, 0)
+    expect send(team.kim, text) == (2, 0)
     expect send(team.dee, text) == (0, 2)
   })
 }
 
 test "a reviewer's import is refused, even if it would change nothing" {
   play(() => {
-    ray = office().ray
+    ray = red_and_green().ray
     before = (palette_of(ray), deeds(ray))
     expect send(ray, each(tax_cost_and_other, `{"Cost": "#D62728"}`)) fails e
       and e.kind is :forbidden
@@ -181,7 +163,7 @@ test "a reviewer's import is refused, even if it would change nothing" {
 test "200 new colors are one save, and are all there after a restart" {
   set_time_limit(2m)
   play(() => {
-    team = office()
+    team = red_and_green()
     expect send(team.dee, numbered(200)) == (200, 0)
     kill()
     start([])
@@ -195,7 +177,7 @@ test "200 new colors are one save, and are all there after a restart" {
 
 test "an import is saved whole or not at all, even if the server crashes or its disk fails" {
   play(() => {
-    team = office()
+    team = red_and_green()
     same_call = team.dee.with_header("idempotency-key", "import")
     _ = simulate(() => same_call.post_call(Server.importing.paste(tax_cost_and_other)))
     outcome = (palette_of(team.ray).size, deeds(team.ray).size)

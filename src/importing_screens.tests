@@ -2,9 +2,10 @@
 import test_tabs { BrowserTab, css, role }
 import server/scenarios { wait }
 import ./account { signed_in }
-import ./helpers { add_color, deeds, designer, keeper, palette_of }
-import ./importing { office, tax_cost_and_other }
+import ./helpers { add_color, deeds, designer, palette_of }
+import ./importing { tax_cost_and_other }
 import ./main { play }
+import ./teams { red_and_green }
 
 with scenarios
 
@@ -27,7 +28,7 @@ fn exported(tab: BrowserTab, format: Str) -> Text {
 test "an import closes its box, says what happened and shows the new colors" with test_tabs {
   set_time_limit(2m)
   play(() => {
-    tab = office().dee.open_tab("/")
+    tab = red_and_green().dee.open_tab("/")
     paste_in(tab, tax_cost_and_other)
     expect tab.is_visible("2 added, 1 already there") and not tab.is_visible(box)
     expect tab.texts(css(".color-card h2")) == ["Cost", "Other", "Revenue", "Tax"]
@@ -41,7 +42,7 @@ test "importing an export changes nothing, and fills an empty register" with tes
   set_time_limit(2m)
   var text = ""
   play(() => {
-    dee = office().dee
+    dee = red_and_green().dee
     _ = add_color(dee, `12" pipes`, 0x0000FF)
     tab = dee.open_tab("/")
     before = (palette_of(dee), deeds(dee))
@@ -62,7 +63,7 @@ test "importing an export changes nothing, and fills an empty register" with tes
 test "a refused import stays in the box, to be put right" with test_tabs {
   set_time_limit(2m)
   play(() => {
-    dee = office().dee
+    dee = red_and_green().dee
     (tab, text) = (dee.open_tab("/"), `{"Tax": "#1F77B4", "Fog": "#11223380", "Mud": "brownish"}`)
     paste_in(tab, text)
     expect tab.is_visible("Entry 2, “Fog”: Its shade isn't opaque.") and tab.value(box) == text
@@ -77,7 +78,7 @@ test "a refused import stays in the box, to be put right" with test_tabs {
 test "the CSS that Export gives is refused" with test_tabs {
   set_time_limit(2m)
   play(() => {
-    tab = office().dee.open_tab("/")
+    tab = red_and_green().dee.open_tab("/")
     paste_in(tab, exported(tab, "CSS"))
     expect tab.has_text(css("dialog"), "This can't be read as JSON.")
   })
@@ -86,7 +87,7 @@ test "the CSS that Export gives is refused" with test_tabs {
 test "one press imports 200 colors, within the usual limit on saves" with test_tabs {
   set_time_limit(2m)
   play(() => {
-    tab = office().dee.open_tab("/")
+    tab = red_and_green().dee.open_tab("/")
     paste_in(tab, importing.numbered(200))
     expect tab.is_visible("200 added, 0 already there") and tab.count(css(".color-card")) == 202
   })
@@ -95,7 +96,7 @@ test "one press imports 200 colors, within the usual limit on saves" with test_t
 test "an import is saved once, and is reported truly, whatever the network does" with test_tabs {
   set_time_limit(2m)
   play(() => {
-    dee = office().dee
+    dee = red_and_green().dee
     (tab, entries) = (dee.open_tab("/"), deeds(dee).size)
     tab.set_network(each(:lost_request(1), :lost_reply(1), :repeat(5s)))
     paste_in(tab, `{"Tax": "#1F77B4"}`)
@@ -108,8 +109,8 @@ test "an import is saved once, and is reported truly, whatever the network does"
 
 test "only designers and those above them have an Import button" with test_tabs {
   play(() => {
-    team = office()
-    everyone = [team.ray, team.dee, keeper("kim"), signed_in("admin")]
+    team = red_and_green()
+    everyone = [team.ray, team.dee, team.kim, signed_in("admin")]
     expect everyone.map(it => it.open_tab("/").is_visible("Import")) == [false, true, true, true]
   })
 }

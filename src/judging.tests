@@ -2,12 +2,13 @@ import tasks
 import test_tabs { css }
 import server/scenarios { TestClient, becomes_true, kill, start, wait }
 import ./account { signed_in }
-import ./helpers { blue, finance, green, keeper, orange, record_of, reviewer, say }
+import ./helpers { blue, green, keeper, orange, record_of, reviewer, say }
 import ./main { play }
 import ./people { invited }
-import ./screens { drawn_pair, icon_in }
-import ./visions { VisionChoice }
 import ./review
+import ./screens { drawn_pair, icon_in }
+import ./teams { finance }
+import ./visions { VisionChoice }
 
 with scenarios
 

@@ -5,11 +5,12 @@ import test_tabs
 import server/scenarios { Reply, anonymous, checkpoint, wait }
 import ./account { mailed_code }
 import ./charts { Details }
-import ./helpers { add_color, finance, is_refused, navy }
+import ./helpers { add_color, is_refused, navy }
 import ./importing
 import ./main { play }
 import ./palette { Label }
 import ./people
+import ./teams { finance }
 
 with scenarios
 

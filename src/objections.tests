@@ -1,9 +1,10 @@
 import test_tabs { css }
 import server/scenarios { wait }
 import ../share/shades { hex }
-import ./helpers { green, propose, red, red_and_green, say, shade_of }
+import ./helpers { green, propose, red, say, shade_of }
 import ./main { play }
 import ./proposals
+import ./teams { red_and_green }
 
 with scenarios
 

@@ -1,8 +1,9 @@
 import test_tabs { css, role }
 import server/scenarios
-import ./helpers { add_chart, add_color, blue, finance, green, orange, say }
+import ./helpers { add_chart, add_color, blue, green, orange, say }
 import ./main { play }
 import ./screens { drawn_pair, patches }
+import ./teams { finance }
 
 test "the palette counts each pair once, and leaves out colors that never meet"
     with scenarios, test_tabs {

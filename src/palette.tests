@@ -1,11 +1,12 @@
 import test_tabs { css, role }
 import server/scenarios { TestClient, becomes_true, kill, start }
 import ./helpers {
-  add_chart, add_color, adopt, blue, designer, finance, navy, orange, propose, red_and_green,
-  remove_color, rename_color, say,
+  add_chart, add_color, adopt, blue, designer, gray, navy, orange, propose, remove_color,
+  rename_color, say,
 }
 import ./main { play }
 import ./screens { patches }
+import ./teams { finance, red_and_green }
 
 with scenarios
 
@@ -89,21 +90,22 @@ const once_cost = "Old cost used to have that name. Only a keeper can give it to
 test "only a keeper gives a color's old name to another, even after a restart" with test_tabs {
   play(() => {
     team = red_and_green()
+    other = add_color(team.dee, "Other", gray)
     rename_color(team.dee, team.cost, "Old cost")
     kill()
     start([])
     expect add_color(team.dee, "Cost", navy) fails e and e.message == once_cost
-    tab = team.dee.open_tab("/colors/{team.other}")
+    tab = team.dee.open_tab("/colors/{other}")
     tab.click("Edit")
     tab.type("Name", "cost")
     tab.click("Save")
     expect tab.is_visible(once_cost)
 
-    (person, id) = if each(true, false) { (team.dee, team.cost) } else { (team.kim, team.other) }
+    (person, id) = if each(true, false) { (team.dee, team.cost) } else { (team.kim, other) }
     rename_color(person, id, "Cost")
 
     // A designer can still say what it stands for.
-    was = Label { name: "Cost", usage: "" }
+    was = team.dee.send(Server.palette.one(id)).label
     _ = team.dee.send(Server.palette.relabel(id, Edit.of(was, Label { ..was, usage: "Spent" })))
   })
 }
@@ -111,9 +113,10 @@ test "only a keeper gives a color's old name to another, even after a restart" w
 test "a color's old names are free once it has left the palette" {
   play(() => {
     team = red_and_green()
-    rename_color(team.dee, team.other, "Spare")
+    other = add_color(team.dee, "Other", gray)
+    rename_color(team.dee, other, "Spare")
     expect scenarios.stored_rows("register.former_names").size == 1
-    remove_color(team.dee, team.other)
+    remove_color(team.dee, other)
     _ = add_color(team.dee, "Other", navy)
     expect scenarios.stored_rows("register.former_names").is_empty()
   })

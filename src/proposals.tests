@@ -1,11 +1,12 @@
 import test_tabs { css }
 import server/scenarios { becomes_true, wait }
 import ./helpers {
-  add_chart, add_color, adopt, blue, choose_vision, finance, green, navy, orange, propose, reviewer,
-  say, shade_of, take_back,
+  add_chart, add_color, adopt, blue, choose_vision, green, navy, orange, propose, reviewer, say,
+  shade_of, take_back,
 }
 import ./main { play }
 import ./screens { drawn_pair, painted, patches }
+import ./teams { finance }
 
 with scenarios
 

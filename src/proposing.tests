@@ -2,11 +2,12 @@ import tasks
 import test_tabs { css }
 import server/scenarios { wait }
 import ./helpers {
-  add_chart, add_color, adopt, blue, finance, green, navy, orange, preview, propose, say, shade_of,
+  add_chart, add_color, adopt, blue, green, navy, orange, preview, propose, say, shade_of,
 }
 import ./main { play }
-import ./screens { inks, patches }
 import ./people
+import ./screens { inks, patches }
+import ./teams { finance }
 
 with scenarios
 

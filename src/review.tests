@@ -1,13 +1,12 @@
 import random
 import test_tabs { css }
 import server/scenarios { wait }
-import ./helpers {
-  add_chart, add_color, blue, finance, green, navy, orange, propose, record_of, say,
-}
+import ./helpers { add_chart, add_color, blue, green, navy, orange, propose, record_of, say }
+import ./history
 import ./main { play }
 import ./proposing
 import ./screens { drawn_pair, icon_in, patches }
-import ./history
+import ./teams { finance }
 
 with scenarios
 

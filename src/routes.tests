@@ -5,9 +5,10 @@ import test_tabs
 import server/scenarios { Reply, TestClient, start, wait }
 import ../share/shades { Shade }
 import ./account { joined, signed_in }
-import ./helpers { add_chart, add_color, finance }
-import ./main { play }
+import ./helpers { add_chart, add_color }
 import ./judging { Ballot }
+import ./main { play }
+import ./teams { finance }
 
 with scenarios
 

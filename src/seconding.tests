@@ -2,10 +2,11 @@
 import test_tabs { css }
 import server/scenarios
 import ./helpers {
-  add_chart, adopt, blue, brown, gray, green, preview, propose, record_of, red, red_and_green, say,
+  add_chart, add_color, adopt, blue, brown, gray, green, preview, propose, record_of, red, say,
   shade_of, take_back,
 }
 import ./main { play }
+import ./teams { red_and_green }
 
 with scenarios
 
@@ -41,7 +42,7 @@ test "a proposal and a tried shade say which pairs need a second person, and no 
     with test_tabs {
   play(() => {
     team = red_and_green()
-    _ = add_chart(team.dee, "Spending", [team.cost, team.other])
+    _ = add_chart(team.dee, "Spending", [team.cost, add_color(team.dee, "Other", gray)])
     for other in [green, gray] { say(team.dee, blue, other, :distinct) }
     say(team.ray, blue, gray, :distinct)
     tab = team.dee.open_tab("/colors/{team.cost}/propose")
@@ -65,7 +66,8 @@ test "a color's own shade needs no second person, even on the screen for trying 
 test "a color that's in no chart needs nobody else" {
   play(() => {
     team = red_and_green()
-    adopt(team.kim, propose(team.kim, team.other, brown))
-    expect shade_of(team.ray, team.other) == brown
+    other = add_color(team.dee, "Other", gray)
+    adopt(team.kim, propose(team.kim, other, brown))
+    expect shade_of(team.ray, other) == brown
   })
 }

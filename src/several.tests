@@ -5,8 +5,8 @@ import server/scenarios { TestClient, kill, start, wait }
 import ../share/shades { Shade, hex }
 import ./charts { Details }
 import ./helpers {
-  add_chart, add_color, adopt, blue, brown, clear, designer, gray, green, keeper, preview, propose,
-  propose_all, red, reviewer, rust, say, shade_of, teal,
+  add_chart, add_color, adopt, blue, brown, clear, gray, green, preview, propose, propose_all, red,
+  rust, say, shade_of, teal,
 }
 import ./history
 import ./main { play }
@@ -16,38 +16,9 @@ import ./proposals { ProposalPage }
 import ./proposing
 import ./review
 import ./surroundings { Surroundings }
+import ./teams { Office, its_pairs, office }
 
 with scenarios
-
-pub data Office {
-  ray: TestClient,
-  sam: TestClient,
-  dee: TestClient,
-  kim: TestClient,
-  cost: Text,
-  revenue: Text,
-  tax: Text,
-  other: Text,
-  spare: Text,
-  profit: Text,
-  spend: Text,
-}
-
-// Profit has red Cost, green Revenue and blue Tax. Spend has Cost and gray Other, and brown Spare
-// is in no chart.
-pub fn office() -> Office {
-  (ray, sam, dee, kim) = (reviewer("ray"), reviewer("sam"), designer("dee"), keeper("kim"))
-  colors = [("Cost", red), ("Revenue", green), ("Tax", blue), ("Other", gray), ("Spare", brown)]
-  [cost, revenue, tax, other, spare] =
-    colors.map(((name, shade)) => add_color(dee, name, shade)) else never
-  profit = add_chart(dee, "Profit", [cost, revenue, tax])
-  spend = add_chart(dee, "Spend", [cost, other])
-  Office { ray, sam, dee, kim, cost, revenue, tax, other, spare, profit, spend }
-}
-
-// Most of these tests are about this change, and its four pairs.
-pub fn Office.rust_and_teal(self) -> List<(Text, Shade)> { [(@cost, rust), (@revenue, teal)] }
-pub const its_pairs: List<(Shade, Shade)> = [(rust, gray), (rust, teal), (rust, blue), (teal, blue)]
 
 fn Office.page(self, id: Str) -> ProposalPage { @kim.send(Server.proposals.one(id)) }
 fn Office.around(self, id: Str) -> Surroundings { @page(id).surroundings else never }

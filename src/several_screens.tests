@@ -4,7 +4,7 @@ import server/scenarios { becomes_true }
 import ./helpers { adopt, blue, clear, green, propose, propose_all, rust, shade_of, teal }
 import ./main { play }
 import ./screens { inks, patches }
-import ./several { its_pairs, office }
+import ./teams { its_pairs, office }
 
 with scenarios
 

@@ -15,7 +15,7 @@ import ./palette
 import ./proposals
 import ./review
 import ./screens { inks }
-import ./several { Office, office }
+import ./teams { Office, office }
 
 with scenarios
 

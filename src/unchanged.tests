@@ -2,9 +2,10 @@
 import test_tabs { BrowserTab, css }
 import server/scenarios { TestClient, wait }
 import ../share/shades { Shade, hex }
-import ./helpers { add_chart, add_color, adopt, designer, keeper, propose, propose_all, say }
+import ./helpers { add_chart, add_color, adopt, gray, propose, propose_all, say }
 import ./main { play }
 import ./proposals
+import ./teams { SmallTeam, red_and_green }
 
 with scenarios
 
@@ -12,8 +13,8 @@ data Grays { dee: TestClient, kim: TestClient, other: Text, tax: Text, adopted: 
 
 // Other and Tax are in no chart. Kim has adopted one proposal of #888888 and #222222 for them.
 fn grays() -> Grays {
-  (dee, kim) = (designer("dee"), keeper("kim"))
-  (other, tax) = (add_color(dee, "Other", 0x7F7F7F), add_color(dee, "Tax", 0x111111))
+  SmallTeam { dee, kim, .. } = red_and_green()
+  (other, tax) = (add_color(dee, "Other", gray), add_color(dee, "Tax", 0x111111))
   adopted = propose_all(kim, [(other, 0x888888), (tax, 0x222222)])
   adopt(kim, adopted)
   Grays { dee, kim, other, tax, adopted }

@@ -3,14 +3,13 @@ import test_tabs { BrowserTab }
 import server/scenarios { Reply, anonymous, becomes_true, wait }
 import server/two_worlds
 import ./account { signed_in }
-import ./helpers {
-  Team, adopt, blue, choose_vision, finance, green, navy, orange, propose, record_of, say,
-}
+import ./helpers { adopt, blue, choose_vision, green, navy, orange, propose, record_of, say }
 import ./importing
 import ./main { play }
 import ./people
 import ./players
 import ./proposals
+import ./teams { Team, finance }
 
 with scenarios
 

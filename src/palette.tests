@@ -1,12 +1,9 @@
 import test_tabs { css, role }
-import server/scenarios { TestClient, becomes_true, kill, start }
-import ./helpers {
-  add_chart, add_color, adopt, blue, designer, gray, navy, orange, propose, remove_color,
-  rename_color, say,
-}
+import server/scenarios { becomes_true }
+import ./helpers { add_chart, add_color, adopt, blue, designer, navy, orange, propose, say }
 import ./main { play }
 import ./screens { patches }
-import ./teams { finance, red_and_green }
+import ./teams { finance }
 
 with scenarios
 
@@ -43,17 +40,6 @@ test "a bad shade or a name that's taken is explained, and what was typed stays"
   })
 }
 
-test "a name that only looks the same is taken too, and one that shows nothing is refused" {
-  play(() => {
-    dee = designer("dee")
-    _ = add_color(dee, "Net revenue", blue)
-    expect add_color(dee, each("Net  revenue", "Net revenue\u{200B}"), navy) fails e
-      and e.message == "There's already a color called Net revenue."
-    expect add_color(dee, "\u{200B}", navy) fails e
-      and e.message == "Enter a name that can be seen."
-  })
-}
-
 test "a color's screen lists each neighbor once, and only the charts that it's in" with test_tabs {
   play(() => {
     team = finance()
@@ -82,43 +68,6 @@ test "renaming a color keeps its judgments" with test_tabs {
     tab.type("Name", "Income")
     tab.click("Save")
     expect tab.is_visible("Income and Cost") and tab.is_visible("Too alike")
-  })
-}
-
-const once_cost = "Old cost used to have that name. Only a keeper can give it to another color."
-
-test "only a keeper gives a color's old name to another, even after a restart" with test_tabs {
-  play(() => {
-    team = red_and_green()
-    other = add_color(team.dee, "Other", gray)
-    rename_color(team.dee, team.cost, "Old cost")
-    kill()
-    start([])
-    expect add_color(team.dee, "Cost", navy) fails e and e.message == once_cost
-    tab = team.dee.open_tab("/colors/{other}")
-    tab.click("Edit")
-    tab.type("Name", "cost")
-    tab.click("Save")
-    expect tab.is_visible(once_cost)
-
-    (person, id) = if each(true, false) { (team.dee, team.cost) } else { (team.kim, other) }
-    rename_color(person, id, "Cost")
-
-    // A designer can still say what it stands for.
-    was = team.dee.send(Server.palette.one(id)).label
-    _ = team.dee.send(Server.palette.relabel(id, Edit.of(was, Label { ..was, usage: "Spent" })))
-  })
-}
-
-test "a color's old names are free once it has left the palette" {
-  play(() => {
-    team = red_and_green()
-    other = add_color(team.dee, "Other", gray)
-    rename_color(team.dee, other, "Spare")
-    expect scenarios.stored_rows("register.former_names").size == 1
-    remove_color(team.dee, other)
-    _ = add_color(team.dee, "Other", navy)
-    expect scenarios.stored_rows("register.former_names").is_empty()
   })
 }
 

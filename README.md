@@ -66,9 +66,9 @@ Each rule in src/state.stet is also checked at every change, and a change that b
 - **Importing:** that a refusal or a crash saves none of it, the reasons for refusing one, the counts, and the order in the history (src/importing.tests and src/importing_screens.tests). Imports are also raced against each other and an adoption, and test/large_import.py sends the built server 200 of the longest names at a time.
 - **Races.** An adoption is raced against an objection to its own pair or a nearby one, a changed or withdrawn judgment, a chart's edit, another adoption and an overlapping one, each with about 200 timings (src/races.tests). test/large_register.py also races one against an objection on the built server, after comparing a large register with a model of its own and adopting 20 colors with over 2,000 pairs.
 - **That the drawn pair is the pair that's judged,** in its swatches, lines and dots, even as the queue changes, and that it takes no answer until it has been there to see. test/true_shades.py counts a real browser's pixels, to see that each shade is exact, visible and on white. It's skipped if Chromium doesn't start.
-- **Corrections in the queue:** that it shows when it's saving, says when a press meanwhile didn't count, and never undoes an earlier answer, on a connection that's slow, lossy or down (src/corrections.tests).
+- **Corrections in the queue:** that it shows when it's saving, says when a press meanwhile didn't count, and never undoes an earlier answer, on a connection that's slow, lossy or down (src/review.tests).
 - **What the other screens show:** totals, lists, patches, times, the charts at stake and the export. These tests go by examples, so a slip in a screen is the likeliest kind to get past them.
-- **Names:** that no two colors read alike, that no two teammates are given names that do, that none is invisible or has a direction override, and that adding a color leaves the others' CSS variables alone. src/lookalikes.tests draws spellings at random, and tries them wherever names are compared.
+- **Names:** that no two colors read alike, that no two teammates are given names that do, that none is invisible or has a direction override, and that adding a color leaves the others' CSS variables alone. src/names.tests draws spellings at random, and tries them wherever names are compared.
 - **The limit on saves,** in scenes and on the built server (test/flood.py).
 - **Rows from an earlier release:** two teammates or colors whose names now count as one, a former name, and someone who was already disabled (src/upgrades.tests). A proposal that was saved for one color is converted as it's read (src/earlier_proposals.tests), and an earlier release won't start on the data after that.
 - **Speed,** with one color in 800 charts and 100 proposals for it (test/common_color.py).

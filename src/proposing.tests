@@ -1,29 +1,11 @@
 import tasks
-import test_tabs { css }
-import server/scenarios { wait }
-import ./helpers {
-  add_chart, add_color, adopt, blue, green, navy, orange, preview, propose, say, shade_of,
-}
+import server/scenarios
+import ./helpers { add_chart, add_color, adopt, blue, green, navy, orange, propose, say, shade_of }
 import ./main { play }
 import ./people
-import ./screens { inks, patches }
 import ./teams { finance }
 
 with scenarios
-
-test "a proposal needs only its neighbors' pairs, and keeps what's been said of those shades" {
-  play(() => {
-    team = finance()
-    say(team.ray, blue, orange, :distinct)
-    say(team.ray, navy, green, :distinct)
-    for_revenue = preview(team.dee, [(team.revenue, navy)])
-    expect for_revenue.pairs.map(it => "{it.second.name} {it.standing.name}") == ["Cost unjudged"]
-    expect for_revenue.charts.map(it => it.details.name) == ["Profit"]
-    for_cost = preview(team.dee, [(team.cost, navy)])
-    expect for_cost.pairs.map(it => "{it.second.name} {it.standing.name}")
-      == ["Revenue unjudged", "Margin cleared"]
-  })
-}
 
 test "a color's own shade can't be proposed, and nor can one that's already open" {
   play(() => {
@@ -154,117 +136,5 @@ test "an adoption is saved whole and once, even if the server crashes or its dis
     card = team.ray.send(Server.proposals.one(id)).card
     expect card.status is :closed(ending) and ending.outcome == :adopted
     expect card.plan.changes[0].color.shade == blue and shade_of(team.ray, team.revenue) == navy
-  })
-}
-
-// ## Through the page
-
-test "a designer tries shades, and proposes one once, whatever the network does" with test_tabs {
-  play(() => {
-    team = finance()
-    say(team.ray, green, orange, :alike)
-    tab = team.dee.open_tab("/colors/{team.revenue}")
-    tab.click("Propose a shade")
-    tab.click("Propose it")
-    expect tab.is_visible("Revenue is already #1F77B4.")
-    for (shade, standing) in [
-      ("#2ca02c", "Too alike"), ("ff7f0e", "Same shade"), ("#0B3C6F", "Needs judgment"),
-    ] {
-      tab.type("New shade", shade)
-      expect tab.texts(css(".pair-list .standing")) == [standing]
-    }
-
-    tab.type("Why (optional)", "For print")
-    tab.set_network(each(:lost_request(1), :lost_reply(1), :repeat(5s)))
-    tab.click("Propose it")
-    wait(45s)
-    expect tab.is_visible("A new shade for Revenue") and tab.is_visible("For print")
-    expect team.ray.send(Server.proposals.list()).map(card => card.plan.changes[0].shade) == [navy]
-  })
-}
-
-test "a shade that couldn't be checked yet isn't shown as cleared" with test_tabs {
-  play(() => {
-    team = finance()
-    say(team.ray, navy, orange, :distinct)
-    tab = team.dee.open_tab("/colors/{team.revenue}/propose")
-    tab.type("New shade", hex(navy))
-    tab.set_network(:offline)
-    tab.type("New shade", "#FF7F0F")
-    expect tab.is_visible("Checking #FF7F0F. Until then, these are for #0B3C6F.")
-    tab.set_network(:ok)
-    wait(30s)
-    expect tab.is_visible("These are for #FF7F0F.")
-    expect tab.texts(css(".pair-list .standing")) == ["Needs judgment"]
-  })
-}
-
-test "whenever the network fails, the screen says which shade its standings are for"
-    with test_tabs {
-  set_time_limit(2m)
-  tries = [each(0..4), each(0..4)].map(i => [blue, navy, green, orange][i])
-  lost_from = each(0..=2)
-  play(() => {
-    team = finance()
-    say(team.ray, navy, orange, :distinct)
-    say(team.ray, green, orange, :alike)
-    tab = team.dee.open_tab("/colors/{team.revenue}/propose")
-    var checked = blue
-    for number, shade in tries {
-      if number == lost_from { tab.set_network(:offline) }
-      if number < lost_from { checked = shade }
-      tab.type("New shade", hex(shade))
-      standing = match checked {
-        helpers.navy => "Cleared"
-        helpers.green => "Too alike"
-        helpers.orange => "Same shade"
-        else => "Needs judgment"
-      }
-
-      expect tab.texts(css(".pair-list .standing")) == [standing]
-      expect inks(tab, ".chart-figure g", "fill") == [checked, orange]
-      expect tab.screen().contains("hese are for {hex(checked)}.")
-      expect tab.screen().contains("Checking {hex(shade)}.") == (shade != checked)
-    }
-  })
-}
-
-test "a suggested shade fills the field, and still needs people's judgment" with test_tabs {
-  play(() => {
-    team = finance()
-    tab = team.dee.open_tab("/colors/{team.margin}/propose")
-    tab.click(css(".suggestions button:nth-child(2)"))
-    expect tab.value("New shade") == tab.texts(css(".suggestions code"))[0]
-    expect tab.texts(css(".pair-list .standing")) == ["Needs judgment"]
-  })
-}
-
-test "a shade that's tried is drawn in place of the old one, whether it's typed or picked"
-    with test_tabs {
-  play(() => {
-    team = finance()
-    tab = team.ray.open_tab("/colors/{team.revenue}/propose")
-    for (field, shade) in [("New shade", navy), ("Pick a shade", green)] {
-      tab.type(field, hex(shade).lower_ascii())
-      expect tab.texts(css(".before-after p")) == ["From #1F77B4", "To {hex(shade)}"]
-      expect shades.parse(tab.value("Pick a shade")) == shade
-      expect inks(tab, ".chart-figure g", "fill") == [shade, orange]
-    }
-
-    tab.type("New shade", "#12")
-    expect tab.texts(css(".before-after p")) == ["From #1F77B4", "To #1F77B4"]
-    expect tab.is_visible("Only a designer can propose it.") and not tab.is_visible("Propose it")
-  })
-}
-
-test "the suggestions are for the color's neighbors, and each shows its own shade" with test_tabs {
-  set_time_limit(2m)  // Reading a style takes Chromium, which can be slow to start.
-  play(() => {
-    team = finance()
-    red = add_color(team.dee, "Red", 0xD62728)
-    _ = add_chart(team.dee, "Alarms", [red, team.margin])
-    tab = team.dee.open_tab("/colors/{red}/propose")
-    expect tab.texts(css(".suggestions code")) == ["#850028", "#FF79A7", "#A80041", "#A80000"]
-    expect patches(tab, ".suggestions button:last-child") == [0xA80000]
   })
 }

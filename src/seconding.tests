@@ -2,8 +2,8 @@
 import test_tabs { css }
 import server/scenarios
 import ./helpers {
-  add_chart, add_color, adopt, blue, brown, gray, green, preview, propose, record_of, red, say,
-  shade_of, take_back,
+  add_chart, add_color, adopt, blue, brown, gray, green, propose, record_of, red, say, shade_of,
+  take_back,
 }
 import ./main { play }
 import ./teams { red_and_green }
@@ -52,14 +52,6 @@ test "a proposal and a tried shade say which pairs need a second person, and no 
     expect tab.texts(css(".pair-list a")) == ["Cost and Revenue", "Cost and Other"]
     expect tab.texts(css(".pair-list .standing")) == ["Needs a second person", "Cleared"]
     expect tab.texts(css(".chart-card .badge")) == ["1 for a second person", "All cleared"]
-  })
-}
-
-test "a color's own shade needs no second person, even on the screen for trying shades" {
-  play(() => {
-    team = red_and_green()
-    say(team.dee, red, green, :distinct)
-    expect preview(team.dee, [(team.cost, red)]).pairs[0].standing == :cleared
   })
 }
 

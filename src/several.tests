@@ -41,26 +41,6 @@ fn tally(cleared: Int, unjudged: Int) -> Tally {
   Tally { cleared, needs_second: 0, unjudged, clashing: 0 }
 }
 
-fn shades_in(around: Surroundings) -> List<(Shade, Shade)> {
-  around.pairs.map(it => (it.first.shade, it.second.shade))
-}
-
-// ## Trying
-
-test "shades that are tried together have each pair once, and each chart counts its share" {
-  play(() => {
-    team = office()
-    tried = preview(team.dee, team.rust_and_teal() + [(team.tax, blue), (team.other, gray)])
-    expect shades_in(tried) == its_pairs and tried.colors.map(it => it.name) == ["Cost", "Revenue"]
-    expect tried.charts.map(
-      it => (it.details.name, it.tally.unjudged, it.series.map(color => color.shade))
-    ) == [("Profit", 3, [rust, teal, blue]), ("Spend", 1, [rust, gray])]
-    expect shades_in(preview(team.dee, [(team.revenue, teal), (team.cost, red)]))
-      == [(teal, red), (teal, blue)]
-    expect preview(team.dee, [(team.revenue, green), (team.cost, red)]).charts.is_empty()
-  })
-}
-
 // ## Proposing
 
 test "a proposal has the pairs and charts that were tried, and the queue asks for no others" {

@@ -1,21 +1,22 @@
-// Trying several shades together, through the page.
+// Trying shades, before they're proposed.
 import calls { Seen }
 import test_tabs { BrowserTab, css }
-import server/scenarios { becomes_true }
-import ../share/shades { hex }
+import server/scenarios { TestClient, becomes_true, wait }
+import ../share/shades { Shade, hex }
 import ../share/simulation
 import ./charts
 import ./helpers {
-  add_chart, add_color, adopt, blue, brown, clear, gray, green, propose, propose_all, red, rust,
-  teal,
+  add_chart, add_color, adopt, blue, brown, clear, gray, green, navy, orange, preview, propose,
+  propose_all, red, remove_color, rust, say, teal,
 }
 import ./main { play }
 import ./pairs { Swatch }
 import ./palette
 import ./proposals
 import ./review
-import ./screens { inks }
-import ./teams { Office, office }
+import ./screens { inks, patches }
+import ./surroundings { Surroundings }
+import ./teams { Office, SmallTeam, finance, its_pairs, office, red_and_green }
 
 with scenarios
 
@@ -26,12 +27,170 @@ fn add_to(tab: BrowserTab, name: Str) {
 
 fn tried(tab: BrowserTab) -> List<Text> { tab.texts(css(".trial strong")) }
 
-// Each proposal's changes, with the newest first.
-fn Office.proposed(self) -> List<Text> {
-  @ray.send(Server.proposals.list()).map(card => {
+fn headings(tab: BrowserTab) -> List<Text> { tab.texts(css(".trial-heading small")) }
+
+// Each proposal's author and changes, with the newest first.
+fn proposals_seen_by(person: TestClient) -> List<Text> {
+  person.send(Server.proposals.list()).map(card => {
     "{card.author}: {card.plan.changes.map(it => "{it.color.name} {hex(it.shade)}").join(", ")}"
   })
 }
+
+// ## What the server says they'd need
+
+test "a tried shade needs only its neighbors' pairs, and keeps what's been said of those shades" {
+  play(() => {
+    team = finance()
+    say(team.ray, blue, orange, :distinct)
+    say(team.ray, navy, green, :distinct)
+    for_revenue = preview(team.dee, [(team.revenue, navy)])
+    expect for_revenue.pairs.map(it => "{it.second.name} {it.standing.name}") == ["Cost unjudged"]
+    expect for_revenue.charts.map(it => it.details.name) == ["Profit"]
+    for_cost = preview(team.dee, [(team.cost, navy)])
+    expect for_cost.pairs.map(it => "{it.second.name} {it.standing.name}")
+      == ["Revenue unjudged", "Margin cleared"]
+  })
+}
+
+fn shades_in(around: Surroundings) -> List<(Shade, Shade)> {
+  around.pairs.map(it => (it.first.shade, it.second.shade))
+}
+
+test "shades that are tried together have each pair once, and each chart counts its share" {
+  play(() => {
+    team = office()
+    tried = preview(team.dee, team.rust_and_teal() + [(team.tax, blue), (team.other, gray)])
+    expect shades_in(tried) == its_pairs and tried.colors.map(it => it.name) == ["Cost", "Revenue"]
+    expect tried.charts.map(
+      it => (it.details.name, it.tally.unjudged, it.series.map(color => color.shade))
+    ) == [("Profit", 3, [rust, teal, blue]), ("Spend", 1, [rust, gray])]
+    expect shades_in(preview(team.dee, [(team.revenue, teal), (team.cost, red)]))
+      == [(teal, red), (teal, blue)]
+    expect preview(team.dee, [(team.revenue, green), (team.cost, red)]).charts.is_empty()
+  })
+}
+
+test "a color's own shade needs no second person, even on the screen for trying shades" {
+  play(() => {
+    team = red_and_green()
+    say(team.dee, red, green, :distinct)
+    expect preview(team.dee, [(team.cost, red)]).pairs[0].standing == :cleared
+  })
+}
+
+// ## One color
+
+test "a designer tries shades, and proposes one once, whatever the network does" with test_tabs {
+  play(() => {
+    team = finance()
+    say(team.ray, green, orange, :alike)
+    tab = team.dee.open_tab("/colors/{team.revenue}")
+    tab.click("Propose a shade")
+    tab.click("Propose it")
+    expect tab.is_visible("Revenue is already #1F77B4.")
+    for (shade, standing) in [
+      ("#2ca02c", "Too alike"), ("ff7f0e", "Same shade"), ("#0B3C6F", "Needs judgment"),
+    ] {
+      tab.type("New shade", shade)
+      expect tab.texts(css(".pair-list .standing")) == [standing]
+    }
+
+    tab.type("Why (optional)", "For print")
+    tab.set_network(each(:lost_request(1), :lost_reply(1), :repeat(5s)))
+    tab.click("Propose it")
+    wait(45s)
+    expect tab.is_visible("A new shade for Revenue") and tab.is_visible("For print")
+    expect team.ray.send(Server.proposals.list()).map(card => card.plan.changes[0].shade) == [navy]
+  })
+}
+
+test "a shade that couldn't be checked yet isn't shown as cleared" with test_tabs {
+  play(() => {
+    team = finance()
+    say(team.ray, navy, orange, :distinct)
+    tab = team.dee.open_tab("/colors/{team.revenue}/propose")
+    tab.type("New shade", hex(navy))
+    tab.set_network(:offline)
+    tab.type("New shade", "#FF7F0F")
+    expect tab.is_visible("Checking #FF7F0F. Until then, these are for #0B3C6F.")
+    tab.set_network(:ok)
+    wait(30s)
+    expect tab.is_visible("These are for #FF7F0F.")
+    expect tab.texts(css(".pair-list .standing")) == ["Needs judgment"]
+  })
+}
+
+test "whenever the network fails, the screen says which shade its standings are for"
+    with test_tabs {
+  set_time_limit(2m)
+  tries = [each(0..4), each(0..4)].map(i => [blue, navy, green, orange][i])
+  lost_from = each(0..=2)
+  play(() => {
+    team = finance()
+    say(team.ray, navy, orange, :distinct)
+    say(team.ray, green, orange, :alike)
+    tab = team.dee.open_tab("/colors/{team.revenue}/propose")
+    var checked = blue
+    for number, shade in tries {
+      if number == lost_from { tab.set_network(:offline) }
+      if number < lost_from { checked = shade }
+      tab.type("New shade", hex(shade))
+      standing = match checked {
+        helpers.navy => "Cleared"
+        helpers.green => "Too alike"
+        helpers.orange => "Same shade"
+        else => "Needs judgment"
+      }
+
+      expect tab.texts(css(".pair-list .standing")) == [standing]
+      expect inks(tab, ".chart-figure g", "fill") == [checked, orange]
+      expect tab.screen().contains("hese are for {hex(checked)}.")
+      expect tab.screen().contains("Checking {hex(shade)}.") == (shade != checked)
+    }
+  })
+}
+
+test "a suggested shade fills the field, and still needs people's judgment" with test_tabs {
+  play(() => {
+    team = finance()
+    tab = team.dee.open_tab("/colors/{team.margin}/propose")
+    tab.click(css(".suggestions button:nth-child(2)"))
+    expect tab.value("New shade") == tab.texts(css(".suggestions code"))[0]
+    expect tab.texts(css(".pair-list .standing")) == ["Needs judgment"]
+  })
+}
+
+test "a shade that's tried is drawn in place of the old one, whether it's typed or picked"
+    with test_tabs {
+  play(() => {
+    team = finance()
+    tab = team.ray.open_tab("/colors/{team.revenue}/propose")
+    for (field, shade) in [("New shade", navy), ("Pick a shade", green)] {
+      tab.type(field, hex(shade).lower_ascii())
+      expect tab.texts(css(".before-after p")) == ["From #1F77B4", "To {hex(shade)}"]
+      expect shades.parse(tab.value("Pick a shade")) == shade
+      expect inks(tab, ".chart-figure g", "fill") == [shade, orange]
+    }
+
+    tab.type("New shade", "#12")
+    expect tab.texts(css(".before-after p")) == ["From #1F77B4", "To #1F77B4"]
+    expect tab.is_visible("Only a designer can propose it.") and not tab.is_visible("Propose it")
+  })
+}
+
+test "the suggestions are for the color's neighbors, and each shows its own shade" with test_tabs {
+  set_time_limit(2m)  // Reading a style takes Chromium, which can be slow to start.
+  play(() => {
+    team = finance()
+    alarm = add_color(team.dee, "Red", red)
+    _ = add_chart(team.dee, "Alarms", [alarm, team.margin])
+    tab = team.dee.open_tab("/colors/{alarm}/propose")
+    expect tab.texts(css(".suggestions code")) == ["#850028", "#FF79A7", "#A80041", "#A80000"]
+    expect patches(tab, ".suggestions button:last-child") == [0xA80000]
+  })
+}
+
+// ## Several colors
 
 test "from a color, a chart or the palette, a designer tries two shades and proposes just those"
     with test_tabs {
@@ -57,7 +216,7 @@ test "from a color, a chart or the palette, a designer tries two shades and prop
     expect inks(tab, ".chart-card:last-child g", "fill") == [rust, 0]
     tab.click("Drop Other")
     expect tab.is_visible("These are for your 2 new shades.")
-    expect tab.texts(css(".trial-heading small")) == ["From #D62728", "From #2CA02C", "Unchanged"]
+    expect headings(tab) == ["From #D62728", "From #2CA02C", "Unchanged"]
     for is_proposed in [false, true] {
       expect tab.texts(css(".pair-list a"))
         == ["Cost and Other", "Cost and Revenue", "Cost and Tax", "Revenue and Tax"]
@@ -66,7 +225,7 @@ test "from a color, a chart or the palette, a designer tries two shades and prop
       if not is_proposed { tab.click("Propose it") }
     }
 
-    expect team.proposed() == ["dee: Cost #D55E00, Revenue #009E73"]
+    expect proposals_seen_by(team.ray) == ["dee: Cost #D55E00, Revenue #009E73"]
   })
 }
 
@@ -82,30 +241,8 @@ test "a mistyped shade stops the proposal, and so does one that's open already" 
     ] {
       tab.type("New shade for Revenue", text)
       tab.click("Propose it")
-      expect tab.is_visible(why) and team.proposed().size == 1
+      expect tab.is_visible(why) and proposals_seen_by(team.ray).size == 1
     }
-  })
-}
-
-test "a color that's left alone stays out, even if it's changed or removed meanwhile"
-    with test_tabs {
-  play(() => {
-    team = office()
-    tab = team.dee.open_tab("/charts/{team.spend}/propose")
-    add_to(tab, "Spare")
-    tab.type("New shade for Cost", hex(rust))
-    clear(team.ray, [(0, red)])
-    adopt(team.kim, propose(team.kim, team.other, 0))
-    team.kim.send(Server.palette.remove(Seen.of(Swatch {
-      id: team.spare,
-      name: "Spare",
-      shade: brown,
-    })))
-
-    expect becomes_true(20s, () => tried(tab) == ["Cost", "Other"])
-    expect tab.value("New shade for Other") == "#000000"
-    tab.click("Propose it")
-    expect team.proposed()[0] == "dee: Cost #D55E00"
   })
 }
 
@@ -125,7 +262,7 @@ test "what's being tried is still there after a look at a pair, or a reload" wit
 
     expect tried(tab) == if is_alone { ["Cost"] } else { ["Cost", "Spare"] }
     tab.click("Propose it")
-    expect team.proposed() == ["dee: Cost #D55E00"]
+    expect proposals_seen_by(team.ray) == ["dee: Cost #D55E00"]
   })
 }
 
@@ -153,7 +290,7 @@ test "suggestions go by the other shades that are being tried" with test_tabs {
 
     tab.click(css(".suggestions button:nth-child(2)"))
     expect tab.value("New shade for Revenue") == tab.texts(css(".suggestions code"))[0]
-    expect team.proposed().is_empty()
+    expect proposals_seen_by(team.ray).is_empty()
   })
 }
 
@@ -181,7 +318,7 @@ test "trying again makes a new proposal, and leaves out a color that has been re
     add_to(tab, "Spare")
     tab.type("New shade for Spare", "#000000")
     tab.click("Propose it")
-    expect team.proposed()
+    expect proposals_seen_by(team.ray)
       == ["kim: Cost #D55E00, Revenue #009E73, Spare #000000", "dee: Cost #D55E00, Revenue #009E73"]
     expect tab.count(css(".pair-list > li")) == 4
     expect tab.texts(css(".proposal-list a")) == ["New shades for Cost and Revenue"]
@@ -199,6 +336,150 @@ test "trying again makes a new proposal, and leaves out a color that has been re
     expect tried(tab) == ["Cost", "Revenue"]
     expect (tab.value("New shade for Cost"), tab.value("New shade for Revenue"))
       == ("#D55E00", "#009E73")
+  })
+}
+
+// ## A color that's left unchanged follows the palette
+
+test "a color that's left alone stays out, even if it's changed or removed meanwhile"
+    with test_tabs {
+  play(() => {
+    team = office()
+    tab = team.dee.open_tab("/charts/{team.spend}/propose")
+    add_to(tab, "Spare")
+    tab.type("New shade for Cost", hex(rust))
+    clear(team.ray, [(0, red)])
+    adopt(team.kim, propose(team.kim, team.other, 0))
+    remove_color(team.kim, team.spare)
+    expect becomes_true(20s, () => tried(tab) == ["Cost", "Other"])
+    expect tab.value("New shade for Other") == "#000000"
+    tab.click("Propose it")
+    expect proposals_seen_by(team.ray)[0] == "dee: Cost #D55E00"
+  })
+}
+
+data Grays { dee: TestClient, kim: TestClient, other: Text, tax: Text, adopted: Text }
+
+// Other and Tax are in no chart. Kim has adopted one proposal of #888888 and #222222 for them.
+fn grays() -> Grays {
+  SmallTeam { dee, kim, .. } = red_and_green()
+  (other, tax) = (add_color(dee, "Other", gray), add_color(dee, "Tax", 0x111111))
+  adopted = propose_all(kim, [(other, 0x888888), (tax, 0x222222)])
+  adopt(kim, adopted)
+  Grays { dee, kim, other, tax, adopted }
+}
+
+fn Grays.adopt_for_other(self, shade: Shade) { adopt(@kim, propose(@kim, @other, shade)) }
+
+fn Grays.dees_proposals(self) -> List<Text> {
+  proposals_seen_by(@dee).filter(it => it.starts_with("dee:"))
+}
+
+const for_other = "New shade for Other"
+
+test "trying again from an adopted proposal doesn't undo a later adoption" with test_tabs {
+  play(() => {
+    team = grays()
+    tab = team.dee.open_tab("/proposals/{team.adopted}")
+    tab.click("Try again from this")
+    tab.type("New shade for Tax", "#333333")
+    team.adopt_for_other(0x999999)
+    wait(30s)
+    if each(false, true) { tab.reload() }
+    expect tab.value(for_other) == "#999999" and headings(tab) == ["Unchanged", "From #222222"]
+    goes_back = each(false, true)
+    if goes_back { tab.type(for_other, "#888888") }
+    tab.click("Propose it")
+    expect team.dees_proposals()
+      == [if goes_back { "dee: Other #888888, Tax #333333" } else { "dee: Tax #333333" }]
+  })
+}
+
+// How Other comes to be unchanged.
+type Way =
+  | from_palette
+  | from_color
+  | from_chart
+  | from_adopted
+  | from_open
+  | typed_back
+  | overtaken
+
+// What Dee's tab does once Kim has adopted another shade for it.
+type Afterward = watches | reloads | is_offline | comes_back
+
+// Opens a screen that's trying Other and Tax.
+fn Grays.begin(self, way: Way) -> BrowserTab {
+  (address, to_add): (Text, List<Text>) = match way {
+    :from_palette | :typed_back | :overtaken => ("", ["Other", "Tax"])
+    :from_color => ("/colors/{@other}", ["Tax"])
+    :from_chart => ("/charts/{add_chart(@dee, "Costs", [@other, @tax])}", [])
+    :from_adopted => ("/proposals/{@adopted}", [])
+    :from_open => ("/proposals/{propose_all(@kim, [(@other, 0x555555), (@tax, 0)])}", [])
+  }
+
+  tab = @dee.open_tab("{address}/propose")
+  for name in to_add { add_to(tab, name) }
+  if way is :typed_back | :overtaken { tab.type(for_other, "#555555") }
+  if way is :typed_back { tab.type(for_other, "#888") }
+  if way is :from_open | :overtaken { @adopt_for_other(0x555555) }
+  wait(10s)
+  tab
+}
+
+test "however a color came to be unchanged, it follows the palette and stays out of the proposal"
+    with test_tabs {
+  set_time_limit(3m)
+  (way, afterward) = (Way.all[each(0..Way.all.size)], Afterward.all[each(0..Afterward.all.size)])
+  play(() => {
+    team = grays()
+    say(team.dee, 0x999999, 0x222222, :distinct)  // for when they share a chart
+    tab = team.begin(way)
+    expect headings(tab)[0] == "Unchanged"
+    if afterward is :is_offline { tab.set_network(:offline) }
+    if afterward is :comes_back { tab.click(css("nav a[href='/charts']")) }
+    team.adopt_for_other(0x999999)
+    if afterward is :reloads { tab.reload() }
+    if afterward is :comes_back { tab.back() }
+    wait(10s)
+    expect headings(tab)[0] == "Unchanged"
+    if afterward is not :is_offline { expect tab.value(for_other) == "#999999" }
+    tab.type("New shade for Tax", "#333333")
+    tab.click("Propose it")
+    tab.set_network(:ok)
+    wait(20s)
+    expect team.dees_proposals() == ["dee: Tax #333333"]
+  })
+}
+
+test "an unchanged color that's tried alone is never proposed, however slow the connection is"
+    with test_tabs {
+  play(() => {
+    team = grays()
+    tab = team.dee.open_tab("/colors/{team.other}/propose")
+    if each(false, true) { tab.type("New shade", "#888888") }
+    tab.set_network(each(:late_request(1.5s), :lost_request(1), :offline), optional: true)
+    tab.click("Propose it")
+    team.adopt_for_other(0x999999)
+    tab.set_network(:ok)
+    wait(20s)
+    expect team.dees_proposals().is_empty() and tab.value("New shade") == "#999999"
+  })
+}
+
+test "a shade can be typed though its first digits spell the one that the color has"
+    with test_tabs {
+  play(() => {
+    team = grays()
+    tab = team.dee.open_tab("/colors/{team.other}/propose")
+    for text in ["#888", "#8881", "#888123"] {
+      tab.type("New shade", text)
+      wait(1s)
+      expect tab.value("New shade") == text
+    }
+
+    tab.click("Propose it")
+    expect team.dees_proposals() == ["dee: Other #888123"]
   })
 }
 

@@ -10,9 +10,10 @@ import ./history
 import ./judging { PairRecord }
 import ./palette { Label }
 import ./people { invited }
-import ./proposals
+import ./proposals { ProposalPage }
 import ./proposing { NewShade }
 import ./register { ColorIds, Name, Verdict }
+import ./review
 import ./surroundings { Surroundings }
 import ./visions { VisionChoice }
 
@@ -57,6 +58,10 @@ pub fn record_of(person: TestClient, a: Shade, b: Shade) -> PairRecord {
 
 pub fn say(person: TestClient, a: Shade, b: Shade, verdict: Verdict, note: Str = "") {
   _ = person.send(Server.judging.judge(Seen.of(record_of(person, a, b).ballot), verdict, note))
+}
+
+pub fn queue_of(person: TestClient) -> List<(Shade, Shade)> {
+  person.send(Server.review.queue()).map(it => (it.first, it.second))
 }
 
 pub fn clear(person: TestClient, listed: [(Shade, Shade)]) {
@@ -115,8 +120,19 @@ pub fn propose_all(person: TestClient, listed: [(Text, Shade)], reason: Str = ""
   person.send(Server.proposing.propose(new_shades(listed), reason))
 }
 
-pub fn adopt(person: TestClient, id: Str) {
-  page = person.send(Server.proposals.one(id))
+pub fn page_of(person: TestClient, id: Str) -> ProposalPage {
+  person.send(Server.proposals.one(id))
+}
+
+// The pairs and charts of a proposal that's open.
+pub fn stakes_of(person: TestClient, id: Str) -> Surroundings {
+  page_of(person, id).surroundings else never
+}
+
+pub fn adopt(person: TestClient, id: Str) { adopt_from(person, page_of(person, id)) }
+
+// Adopts it from a page that may be out of date.
+pub fn adopt_from(person: TestClient, page: ProposalPage) {
   person.send(Server.proposing.adopt(Seen.of(page.card.plan), page.grounds, page.objections))
 }
 

@@ -1,10 +1,12 @@
 import test_tabs { css }
 import server/scenarios { wait }
 import ../share/shades { hex }
-import ./helpers { green, propose, red, say, shade_of }
+import ./helpers {
+  adopt, adopt_from, clear, green, page_of, propose, propose_all, red, rust, say, shade_of, teal,
+}
 import ./main { play }
 import ./proposals
-import ./teams { red_and_green }
+import ./teams { its_pairs, office, red_and_green }
 
 with scenarios
 
@@ -69,5 +71,21 @@ test "a keeper whose screen lacked that warning has to look again" with test_tab
     expect tab.is_visible(rays_warning)
     tab.click("Adopt this shade")
     expect shade_of(team.ray, team.cost) == 0xD62729
+  })
+}
+
+test "a keeper has to look again if someone has since objected to a pair that's near two new shades" {
+  play(() => {
+    team = office()
+    id = propose_all(team.dee, team.rust_and_teal())
+    clear(team.ray, its_pairs)
+    drawn = page_of(team.kim, id)
+    say(team.sam, rust + 1, teal + 1, :alike)
+    expect adopt_from(team.kim, drawn) fails e and e.message.starts_with("It has a new warning")
+    expect page_of(team.kim, id).cautions == [
+      "sam can't tell #D55E01 from #009E74, and hasn't judged the similar shades of Cost and Revenue.",
+      "Nobody who has said they're colorblind has judged its shades for Cost and Other; Cost and Revenue; Cost and Tax; Revenue and Tax.",
+    ]
+    adopt(team.kim, id)
   })
 }

@@ -1,12 +1,14 @@
-import test_tabs { css }
+// What the screens show of a proposal.
+import test_tabs { BrowserTab, css }
 import server/scenarios { becomes_true, wait }
 import ./helpers {
-  add_chart, add_color, adopt, blue, choose_vision, green, navy, orange, propose, reviewer, say,
-  shade_of, take_back,
+  add_chart, add_color, adopt, blue, clear, gray, green, navy, orange, page_of, propose,
+  propose_all, rust, say, shade_of, teal,
 }
 import ./main { play }
-import ./screens { drawn_pair, painted, patches }
-import ./teams { finance }
+import ./screens { drawn_pair, inks, painted, patches }
+import ./teams { finance, its_pairs, office, red_and_green }
+import ./proposing
 
 with scenarios
 
@@ -58,22 +60,6 @@ test "a keeper adopts a shade once it's cleared, and the record stays as it was 
   })
 }
 
-test "an objection that overtakes the keeper's click stops the adoption" with test_tabs {
-  play(() => {
-    team = finance()
-    say(team.kim, navy, orange, :distinct)
-    tab = team.kim.open_tab("/proposals/{propose(team.dee, team.revenue, navy)}")
-    tab.set_network(:late_request(2s))
-    tab.click("Adopt this shade")
-    say(team.ray, navy, orange, :alike)
-    expect becomes_true(
-      10s,
-      () => tab.is_visible("As things stand now, #0B3C6F isn't cleared against Cost."),
-    )
-    expect shade_of(team.ray, team.revenue) == blue
-  })
-}
-
 test "a proposal that was ready needs a fresh judgment after its neighbor changes" with test_tabs {
   play(() => {
     team = finance()
@@ -102,58 +88,20 @@ test "the keeper is told when a pair rests on the proposer's word alone" with te
   })
 }
 
-test "so an adoption is stopped if the only other person takes back their word during the click"
+test "a proposal and a tried shade say which pairs need a second person, and no chart says it's cleared"
     with test_tabs {
   play(() => {
-    team = finance()
-    for person in [team.dee, team.ray] { say(person, navy, orange, :distinct) }
-    tab = team.kim.open_tab("/proposals/{propose(team.dee, team.revenue, navy)}")
-    tab.set_network(:late_request(1s))
-    tab.click("Adopt this shade")
-    take_back(team.ray, navy, orange)
-    wait(5s)
-    expect shade_of(team.ray, team.revenue) == blue
-    expect tab.is_visible("1 of 1 pair cleared. It needs a second person for Cost.")
-    expect tab.is_disabled("Adopt this shade")
-  })
-}
-
-// What can happen to a proposal's evidence, and leave it cleared.
-type Shift = ray_leaves | sam_leaves | kim_agrees | new_neighbor | neighbors_shade
-
-test "whatever overtakes a keeper's click, they've been shown every warning about what they adopt"
-    with test_tabs {
-  set_time_limit(2m)
-  shifts = Set.of([each(0..5), each(0..5)].map(it => Shift.all[it]))
-  play(() => {
-    (team, sam) = (finance(), reviewer("sam"))
-    choose_vision(team.ray, :deutan, is_shared: true)
-    for person in [team.dee, team.ray, sam] { say(person, navy, orange, :distinct) }
-    for (a, b) in [(navy, green), (navy, 0), (0, blue), (0, green)] { say(sam, a, b, :distinct) }
-
-    id = propose(team.dee, team.revenue, navy)
-    tab = team.kim.open_tab("/proposals/{id}")
-    expect tab.count(css(".alert.warning")) == 0
-    tab.set_network(:late_request(1s))
-    tab.click("Adopt this shade")
-    for shift in shifts {
-      match shift {
-        :ray_leaves => take_back(team.ray, navy, orange)
-        :sam_leaves => take_back(sam, navy, orange)
-        :kim_agrees => say(team.kim, navy, orange, :distinct)
-        :new_neighbor => _ = add_chart(team.dee, "Growth", [team.revenue, team.margin])
-        :neighbors_shade => adopt(team.kim, propose(team.dee, team.cost, 0))
-      }
-    }
-
-    due = team.kim.send(Server.proposals.one(id)).cautions
-    expect shade_of(team.ray, team.revenue) == blue
-    wait(5s)
-    is_adopted = shade_of(team.ray, team.revenue) == navy
-    expect due.is_empty() or not is_adopted
-
-    // More evidence is no reason to stop them.
-    expect is_adopted or shifts != Set.of([Shift.kim_agrees])
+    team = red_and_green()
+    _ = add_chart(team.dee, "Spending", [team.cost, add_color(team.dee, "Other", gray)])
+    for other in [green, gray] { say(team.dee, blue, other, :distinct) }
+    say(team.ray, blue, gray, :distinct)
+    tab = team.dee.open_tab("/colors/{team.cost}/propose")
+    tab.type("New shade", "#1F77B4")
+    if each(false, true) { tab.click("Propose it") }
+    expect tab.texts(css(".pair-group")) == ["Needs a second person (1)", "Already cleared (1)"]
+    expect tab.texts(css(".pair-list a")) == ["Cost and Revenue", "Cost and Other"]
+    expect tab.texts(css(".pair-list .standing")) == ["Needs a second person", "Cleared"]
+    expect tab.texts(css(".chart-card .badge")) == ["1 for a second person", "All cleared"]
   })
 }
 
@@ -238,5 +186,98 @@ test "an adopted proposal shows when, and the very pairs and people that cleared
     expect patches(tab, ".clearances .pair-patch") == [navy, orange]
     tab.click("Cost, #FF7F0E")
     expect drawn_pair(tab) == [navy, orange]
+  })
+}
+
+// ## Several colors
+
+// Each color's name and shades, in the list that's in this element.
+fn changes_in(tab: BrowserTab, parent: Str) -> List<Text> {
+  tab.texts(css("{parent} > .recolorings div > *"))
+}
+
+const rust_and_teal: List<Text> = ["Cost", "#D62728 to #D55E00", "Revenue", "#2CA02C to #009E73"]
+
+test "a proposal's page shows each change, pair and chart, and a keeper adopts them with one press"
+    with test_tabs {
+  play(() => {
+    team = office()
+    clear(team.dee, [(rust, teal)])
+    tab = team.kim.open_tab("/proposals/{propose_all(team.dee, team.rust_and_teal())}")
+    expect tab.texts(css("h1")) == ["New shades for Cost and Revenue"]
+    expect changes_in(tab, "main") == rust_and_teal
+    expect tab.texts(css(".pair-list a"))
+      == ["Cost and Other", "Cost and Tax", "Revenue and Tax", "Cost and Revenue"]
+    expect tab.texts(css(".outlook")) == [
+      "1 of 4 pairs cleared. It's waiting for reviewers. It needs a second person for Cost and Revenue.",
+    ]
+    expect tab.texts(css(".chart-card .badge"))
+      == ["2 to judge", "1 for a second person", "1 to judge"]
+    expect inks(tab, ".chart-card:first-child g", "fill") == [rust, teal, blue]
+    expect tab.is_disabled("Adopt these shades")
+
+    clear(team.ray, its_pairs)
+    expect becomes_true(20s, () => tab.is_enabled("Adopt these shades"))
+    tab.click("Adopt these shades")
+    expect changes_in(tab, "main") == rust_and_teal
+    expect tab.texts(css(".clearances div > *")) == [
+      "Cost, #D55E00 and Revenue, #009E73", "Cleared by ray, dee",
+      "Cost, #D55E00 and Tax, #1F77B4", "Cleared by ray",
+      "Cost, #D55E00 and Other, #7F7F7F", "Cleared by ray",
+      "Revenue, #009E73 and Tax, #1F77B4", "Cleared by ray",
+    ]
+  })
+}
+
+test "a proposal's row on each of its colors' pages, and its entries in the history, show every change"
+    with test_tabs {
+  set_time_limit(2m)  // Reading a style takes Chromium, which can be slow to start.
+  play(() => {
+    team = office()
+    clear(team.ray, its_pairs)
+    adopt(team.kim, propose_all(team.dee, team.rust_and_teal()))
+    tab = team.ray.open_tab("/colors/{team.tax}")
+    expect tab.count(css(".proposal-list")) == 0
+    for id in [team.cost, team.revenue] {
+      tab.visit("/colors/{id}")
+      expect tab.texts(css(".proposal-list a")) == ["New shades for Cost and Revenue"]
+      expect changes_in(tab, ".proposal-list > li") == rust_and_teal
+    }
+
+    tab.visit("/history")
+    expect tab.texts(css(".history p"))[..2]
+      == ["kim adopted new shades for 2 colors", "dee proposed new shades for 2 colors"]
+    for entry in [".history > li:nth-child(1) > div", ".history > li:nth-child(2) > div"] {
+      expect changes_in(tab, entry) == rust_and_teal
+      expect patches(tab, "{entry} li:last-child .pair-patch") == [green, teal]
+    }
+  })
+}
+
+test "a proposal's page says which colors have their shades already, and stops a press that came too soon"
+    with test_tabs {
+  play(() => {
+    team = office()
+    clear(team.ray, its_pairs + [(rust, green)])
+    tab = team.kim.open_tab("/proposals/{propose_all(team.dee, team.rust_and_teal())}")
+    adopt(team.kim, propose(team.dee, team.cost, rust))
+    expect becomes_true(20s, () => tab.is_visible("Cost already has its proposed shade."))
+    expect changes_in(tab, "main") == ["Cost", "Already #D55E00", "Revenue", "#2CA02C to #009E73"]
+    for shade in [green, teal] {
+      tab.click("Adopt these shades")
+      expect shade_of(team.ray, team.revenue) == shade
+    }
+  })
+}
+
+test "a proposal lists each other open one for its colors or their neighbors once" {
+  play(() => {
+    team = office()
+    own = propose_all(team.dee, [(team.revenue, 0), (team.spare, 0)])
+    for_neighbors = propose_all(team.dee, [(team.cost, 1), (team.tax, 2), (team.revenue, 3)])
+    for_own_color = propose(team.dee, team.spare, 1)
+    _ = propose(team.dee, team.other, 1)
+    team.dee.send(Server.proposing.withdraw(propose(team.dee, team.cost, 2)))
+    expect page_of(team.kim, own).nearby.map(it => it.plan.id) == [for_own_color, for_neighbors]
   })
 }

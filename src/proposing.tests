@@ -1,9 +1,13 @@
-import tasks
+// Making a proposal, and withdrawing or declining it. adopting.tests has the rest.
 import server/scenarios
-import ./helpers { add_chart, add_color, adopt, blue, green, navy, orange, propose, say, shade_of }
+import ../share/shades { Shade }
+import ./helpers {
+  add_color, blue, deeds, gray, green, navy, preview, propose, propose_all, queue_of, red, rust,
+  stakes_of, teal,
+}
 import ./main { play }
 import ./people
-import ./teams { finance }
+import ./teams { finance, office }
 
 with scenarios
 
@@ -54,87 +58,39 @@ test "a color stays while a proposal for it is open, and a closed one outlives i
   })
 }
 
-// ## Adopting
-
-test "a keeper adopts a shade only once every one of its pairs is cleared" {
+test "a proposal has the pairs and charts that were tried, and the queue asks for no others" {
   play(() => {
-    team = finance()
-    id = propose(team.dee, team.cost, navy)
-    expect adopt(team.kim, id) fails e
-      and e.message == "As things stand now, #0B3C6F isn't cleared against Revenue, Margin."
-    say(team.ray, navy, green, :distinct)
-    say(team.ray, navy, blue, :alike)
-    say(team.kim, navy, blue, :distinct)
-    expect adopt(team.kim, id) fails e and e.message.ends_with("against Revenue.")
-    say(team.ray, navy, blue, :distinct)
-    expect adopt(team.dee, id) fails e and e.message == "Only a palette keeper can do that."
-    adopt(team.kim, id)
-    expect shade_of(team.ray, team.cost) == navy
-    expect adopt(team.kim, id) fails e and e.message == "This proposal has already been adopted."
+    team = office()
+    tried = preview(team.dee, team.rust_and_teal())
+    expect stakes_of(team.kim, propose_all(team.dee, team.rust_and_teal())) == tried
+    expect Set.of(queue_of(team.ray)[..4])
+      == Set.of([(teal, rust), (blue, rust), (gray, rust), (teal, blue)])
+    expect queue_of(team.ray)[4..].sorted()
+      == [(blue, green), (blue, red), (green, red), (gray, red)]
   })
 }
 
-test "a neighbor that's added after the pairs were cleared has to be cleared too" {
+test "a proposal is refused whole, with the reason" {
   play(() => {
-    team = finance()
-    id = propose(team.dee, team.revenue, navy)
-    say(team.ray, navy, orange, :distinct)
-    _ = add_chart(team.dee, "Growth", [team.margin, team.revenue])
-    expect adopt(team.kim, id) fails e and e.message.ends_with("against Margin.")
-  })
-}
-
-test "of two neighbors' shades that are adopted at once, the second needs a fresh judgment" (
-  is_swapped: Bool,
-) {
-  play(() => {
-    team = finance()
-    ids = [propose(team.dee, team.revenue, navy), propose(team.dee, team.cost, navy + 1)]
-    for (a, b) in [(navy, orange), (navy + 1, blue), (navy + 1, green)] {
-      say(team.ray, a, b, :distinct)
+    team = office()
+    _ = propose_all(team.dee, team.rust_and_teal())
+    more = List.filled_by(16, i => add_color(team.kim, "Extra {i}", i))
+    all_21: List<(Text, Shade)> =
+      (more + [team.cost, team.revenue, team.tax, team.other, team.spare]).map(id => (id, 0xFFFFFF))
+    entries = deeds(team.ray).size
+    refusals: List<(List<(Text, Shade)>, Text)> = [
+      (team.rust_and_teal().reversed(), "An open proposal already has exactly these shades."),
+      ([(team.cost, 0), (team.cost, 1)], "Cost is listed more than once."),
+      ([(team.cost, 0), (team.tax, blue)], "Tax is already #1F77B4."),
+      ([(team.cost, 0), ("gone", 1)], "That color isn't in the palette."),
+      ([], "Give at least one color a new shade."),
+      (all_21, "A proposal can change up to 20 colors, and this has 21."),
+    ]
+    for (listed, why) in refusals {
+      expect propose_all(team.dee, listed) fails e and e.message == why
     }
 
-    var pages = ids.map(id => team.kim.send(Server.proposals.one(id)))
-    if is_swapped { pages.reverse() }
-    simulate(only: [], () => {
-      replies = tasks.map_index(2, i => {
-        team.kim.post_call(
-          Server.proposing.adopt(Seen.of(pages[i].card.plan), pages[i].grounds, [])
-        )
-      })
-
-      expect replies.count(reply => reply.status() == 200) == 1
-      expect replies.count(reply => reply.contains("cleared against")) == 1
-    })
-  })
-}
-
-test "a color with no neighbors needs no judgment, but a keeper has to see what they replace" {
-  play(() => {
-    team = finance()
-    spare = add_color(team.dee, "Spare", blue)
-    (first, rival) = (propose(team.dee, spare, navy), propose(team.dee, spare, green))
-    stale = Seen.of(team.kim.send(Server.proposals.one(rival)).card.plan)
-    adopt(team.kim, first)
-    expect team.kim.send(Server.proposing.adopt(stale, [], [])) fails e
-      and e.code == "changed_elsewhere"
-    adopt(team.kim, rival)
-    expect shade_of(team.ray, spare) == green
-  })
-}
-
-test "an adoption is saved whole and once, even if the server crashes or its disk fails" {
-  play(() => {
-    team = finance()
-    id = propose(team.dee, team.revenue, navy)
-    say(team.ray, navy, orange, :distinct)
-    page = team.kim.send(Server.proposals.one(id))
-    adoption = Server.proposing.adopt(Seen.of(page.card.plan), page.grounds, [])
-    same_call = team.kim.with_header("idempotency-key", "adoption")
-    _ = simulate(() => same_call.post_call(adoption))
-    same_call.send(adoption)
-    card = team.ray.send(Server.proposals.one(id)).card
-    expect card.status is :closed(ending) and ending.outcome == :adopted
-    expect card.plan.changes[0].color.shade == blue and shade_of(team.ray, team.revenue) == navy
+    expect deeds(team.ray).size == entries and team.ray.send(Server.proposals.list()).size == 1
+    _ = propose_all(team.dee, all_21[1..])
   })
 }

@@ -63,7 +63,7 @@ Each rule in src/state.stet is also checked at every change, and a change that b
 
 - **That the other mutations succeed when they should, and that each query's reply is right.** Four people take random steps on the server and in a plain model (src/model.tests), and the register's queries are compared as they go. What counts as a screen that's up to date is tested there, in the races, and for a verdict that changes and changes back.
 - **Proposing and trying:** the reasons for refusing a proposal, that unchanged colors follow the palette and stay out, the list of overlapping proposals, and that 20 colors fit on a phone (src/proposing.tests, src/proposals.tests and src/trying.tests).
-- **Importing:** that a refusal or a crash saves none of it, the reasons for refusing one, the counts, and the order in the history (src/importing.tests and src/importing_screens.tests). Imports are also raced against each other and an adoption, and test/large_import.py sends the built server 200 of the longest names at a time.
+- **Importing:** that a refusal or a crash saves none of it, the reasons for refusing one, the counts, and the order in the history (src/importing.tests). Imports are also raced against each other and an adoption, and test/large_import.py sends the built server 200 of the longest names at a time.
 - **Races.** An adoption is raced against an objection to its own pair or a nearby one, a changed or withdrawn judgment, a chart's edit, another adoption and an overlapping one, each with about 200 timings (src/races.tests). test/large_register.py also races one against an objection on the built server, after comparing a large register with a model of its own and adopting 20 colors with over 2,000 pairs.
 - **That the drawn pair is the pair that's judged,** in its swatches, lines and dots, even as the queue changes, and that it takes no answer until it has been there to see. test/true_shades.py counts a real browser's pixels, to see that each shade is exact, visible and on white. It's skipped if Chromium doesn't start.
 - **Corrections in the queue:** that it shows when it's saving, says when a press meanwhile didn't count, and never undoes an earlier answer, on a connection that's slow, lossy or down (src/review.tests).

@@ -55,7 +55,8 @@ test "someone who hasn't been let in can't tell whether the register has anythin
   })
 }
 
-test "nor does their open page, which follows changes, get any of it" with scenarios, test_tabs {
+test "the open page of someone who hasn't been let in gets none of the register"
+    with scenarios, test_tabs {
   play(() => {
     (admin, tab) = (signed_in("admin"), joined("new").open_tab("/"))
     _ = add_color(admin, "Revenue", blue)

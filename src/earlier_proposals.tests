@@ -19,7 +19,7 @@ test "an open proposal that an earlier release saved has its one shade" {
   }
 }
 
-test "a closed one keeps its color as it was, and each neighbor with those who cleared it" {
+test "an earlier release's closed proposal keeps its color, its neighbors and who cleared them" {
   (outcome, at) = (Outcome.all[each(0..3)], Moment.epoch() + 1h)
   clearances: List<ClearanceV1> = [
     ClearanceV1 { name: "Cost", shade: orange, reviewer_ids: ["ray", "sam"] },

@@ -39,7 +39,7 @@ test "the history has what was done, newest first, and nothing that was refused"
   })
 }
 
-test "the second page starts where the first one ends" with test_tabs {
+test "the history's second page starts where the first one ends" with test_tabs {
   play(() => {
     dee = designer("dee")
     for number in 1..=51 {
@@ -54,7 +54,7 @@ test "the second page starts where the first one ends" with test_tabs {
   })
 }
 
-test "each entry shows its own time and shades" with test_tabs {
+test "each entry in the history shows its own time and shades" with test_tabs {
   set_time_limit(2m)  // Reading a style takes Chromium, which can be slow to start.
   play(() => {
     dee = designer("dee")

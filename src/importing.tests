@@ -36,7 +36,7 @@ fn numbered(count: Int) -> Text {
   "\{{List.filled_by(count, i => "\"Color {i.zero_pad(3)}\": \"{hex(i)}\"").join(", ")}}"
 }
 
-test "new colors are added in the text's order, and all else is left as it was" {
+test "an import adds new colors in the text's order, and leaves all else as it was" {
   play(() => {
     SmallTeam { ray, dee, cost, profit, .. } = red_and_green()
     (chart, queue) = (ray.send(Server.charts.one(profit)), ray.send(Server.review.queue()))
@@ -54,7 +54,7 @@ test "new colors are added in the text's order, and all else is left as it was" 
   })
 }
 
-test "names and shades are read as they are when a color is added by hand" {
+test "an import's names and shades are read as they are when a color is added by hand" {
   play(() => {
     dee = red_and_green().dee
     longest = "é".repeat(60)
@@ -111,7 +111,7 @@ test "an entry that can't be taken is named, with the reason" {
   })
 }
 
-test "the first such entry is the one that's named, whatever is wrong with each" {
+test "of several entries that can't be taken, the first is named, whatever is wrong with each" {
   play(() => {
     dee = red_and_green().dee
     faults = [`"Fog": "#11223380"`, `"Cost": "navy"`, `"tax": "red"`, `"": "red"`, `"Mud": null`]

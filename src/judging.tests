@@ -56,7 +56,7 @@ test "a late request doesn't undo what the reviewer has said since" {
   })
 }
 
-test "nor does it remove an objection that they've since dropped and made again" {
+test "a late request doesn't remove an objection that has since been dropped and made again" {
   play(() => {
     ray = reviewer("ray")
     say(ray, green, orange, :alike)

@@ -112,7 +112,7 @@ test "no color or person is given a name with an override in it, wherever that's
 
 // ## A color's name that's taken
 
-test "a name that only looks the same is taken too, and one that shows nothing is refused" {
+test "a name that only looks like a color's is taken, and one that shows nothing is refused" {
   play(() => {
     dee = designer("dee")
     _ = add_color(dee, "Net revenue", blue)
@@ -310,7 +310,7 @@ test "two spellings of a name are one name, wherever names are compared" (seed: 
   })
 }
 
-test "names that differ in a sign are still different" {
+test "names that differ only in a sign are different names" {
   play(() => {
     dee = designer("dee")
     names: List<Text> = ["A", "5", "<-5", "Growth 5%", "Growth -5%", "A rated", "A- rated"]

@@ -146,7 +146,7 @@ test "an adoption races an objection, a judgment taken back, a chart's edit or a
 }
 
 // This also shows that the timings above reach both endings.
-test "a millisecond decides it, even while the first to arrive is still being saved" {
+test "a millisecond decides an adoption's race, even while the first to arrive is being saved" {
   (obstacle, is_disk_slow) = (Obstacle.all[each(0..Obstacle.all.size)], each(false, true))
   (delays, expected): ([Delay; 5], List<Bool>) = if each(true, false) {
     ([0, 1, 0, 0, 0], [true, obstacle != :neighbors_shade])

@@ -351,7 +351,7 @@ test "a proposal isn't recorded as adopted while its color keeps its shade" {
   }) == in_effect
 }
 
-test "nor while it's uncleared, even if its color has that shade already" {
+test "a proposal isn't recorded as adopted while it's uncleared, even if its color has that shade" {
   verdicts: List<Verdict?> = [none, :alike]
   var before = judged(navy, verdicts[each(0..2)])
   before.register.colors.put("revenue", Color { name: "Revenue", usage: "", shade: navy })
@@ -359,7 +359,7 @@ test "nor while it's uncleared, even if its color has that shade already" {
     == in_effect
 }
 
-test "nor once it's cleared, if there's nothing left to change" {
+test "a cleared proposal isn't recorded as adopted if there's nothing left to change" {
   var before = judged(navy, :distinct)
   before.register.colors.put("revenue", Color { name: "Revenue", usage: "", shade: navy })
   expect ruling_on(before, "kim", :keeper, db => force_adoption(edit db.register, navy, :adopted))

@@ -266,7 +266,7 @@ test "what's being tried is still there after a look at a pair, or a reload" wit
   })
 }
 
-test "the last color can be dropped too" with test_tabs {
+test "the last color that's being tried can be dropped" with test_tabs {
   play(() => {
     team = office()
     tab = team.dee.open_tab("/colors/{team.cost}/propose")

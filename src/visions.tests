@@ -68,7 +68,7 @@ test "someone's color vision isn't shown while they're disabled, though their ju
   })
 }
 
-test "a late request to share it is refused, even if it's been shared and hidden again since"
+test "a late request to share a color vision is refused, even if it's been shared and hidden again since"
     with test_tabs {
   play(() => {
     team = finance()
@@ -87,7 +87,8 @@ test "a late request to share it is refused, even if it's been shared and hidden
   })
 }
 
-test "a request to hide it gets through, even if what's shared has changed since" with test_tabs {
+test "a request to hide a color vision gets through, even if what's shared has changed since"
+    with test_tabs {
   play(() => {
     team = finance()
     say(team.ray, navy, orange, :distinct)
@@ -117,7 +118,7 @@ fn two_windows() -> (Team, BrowserTab, BrowserTab) {
 
 fn seen_by_kim(team: Team) -> Vision? { record_of(team.kim, navy, orange).opinions[0].vision }
 
-test "hiding it is accepted while it's hidden already, and stops a slow request to share it"
+test "hiding a color vision that's hidden already is accepted, and stops a slow request to share it"
     with test_tabs {
   play(() => {
     (team, a, b) = two_windows()
@@ -149,7 +150,7 @@ test "hiding it is accepted while it's hidden already, and stops a slow request 
 
 const kinds: List<Vision?> = [none, :deutan, :protan]
 
-test "one press hides it, whatever was saved meanwhile, and whether or not the page has heard"
+test "one press hides a color vision, whatever was saved meanwhile, even if the page hasn't heard"
     with test_tabs {
   set_time_limit(2m)
   play(() => {
@@ -166,7 +167,8 @@ test "one press hides it, whatever was saved meanwhile, and whether or not the p
   })
 }
 
-test "one press hides it while the same page is still saving a choice to share it" with test_tabs {
+test "one press hides a color vision while the same page is still saving a choice to share it"
+    with test_tabs {
   play(() => {
     (team, tab, _) = two_windows()
     tab.type("How you see color", "protan")
@@ -181,7 +183,8 @@ test "one press hides it while the same page is still saving a choice to share i
   })
 }
 
-test "a choice to share it that was begun before it was hidden takes a second look" with test_tabs {
+test "a choice to share a color vision that was begun before it was hidden takes a second look"
+    with test_tabs {
   play(() => {
     (team, tab, _) = two_windows()
     tab.type("How you see color", "protan")
@@ -192,7 +195,7 @@ test "a choice to share it that was begun before it was hidden takes a second lo
   })
 }
 
-test "whichever screens their choices come from, it's shown only if the latest was to share it" (
+test "a color vision is shown only if the latest choice, from any screen, was to share it" (
   seed: u32,
 ) {
   play(() => {

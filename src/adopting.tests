@@ -191,6 +191,33 @@ test "two colors change together once each pair has a second person, and the rec
   })
 }
 
+test "a refusal and the warnings name neighbors for one color, and whole pairs for several" {
+  play(() => {
+    team = finance()
+    spare = add_color(team.dee, "Spare", 0x111111)
+    say(team.dee, brown, green, :distinct)
+    say(team.ray, brown + 1, blue, :alike)
+    one = propose(team.dee, team.cost, brown)
+    expect adopt(team.kim, one) fails e
+      and e.message
+        == "As things stand now, #8C564B isn't cleared against Revenue, and needs a second person for Margin."
+    expect page_of(team.kim, one).cautions == [
+      "ray can't tell #8C564C from #1F77B4, and hasn't judged this similar shade against Revenue.",
+      "Nobody who has said they're colorblind has judged it against Margin.",
+    ]
+
+    // Spare is in no chart, so the pairs are the same.
+    several = propose_all(team.dee, [(team.cost, brown), (spare, 0x222222)])
+    expect adopt(team.kim, several) fails e
+      and e.message
+        == "As things stand now, it isn't cleared for Cost and Revenue, and needs a second person for Cost and Margin."
+    expect page_of(team.kim, several).cautions == [
+      "ray can't tell #8C564C from #1F77B4, and hasn't judged the similar shades of Cost and Revenue.",
+      "Nobody who has said they're colorblind has judged its shades for Cost and Margin.",
+    ]
+  })
+}
+
 test "two neighbors swap shades, and only the new pair needs judgment" {
   play(() => {
     team = office()

@@ -9,8 +9,8 @@ import server/scenarios { Reply, TestClient, anonymous, checkpoint, kill, start,
 import ./account { UserName, joined, mailed_code, signed_in }
 import ./charts { Details }
 import ./helpers {
-  Delay, add_color, blue, designer, gray, is_refused, keeper, navy, palette_of, remove_color,
-  rename_color, rename_self, reviewer,
+  Delay, add_chart, add_color, blue, designer, gray, is_refused, keeper, navy, palette_of,
+  remove_color, rename_color, rename_self, reviewer,
 }
 import ./importing
 import ./main { play }
@@ -110,7 +110,60 @@ test "no color or person is given a name with an override in it, wherever that's
   })
 }
 
+test "a name is refused first as unseen, then for an override, and then as taken" {
+  play(() => {
+    (team, unseeable) = (red_and_green(), "Enter a name that can be seen.")
+    for (name, why) in [
+      ("\u{202E}", unseeable),
+      ("Cost\u{202E}", overridden),
+      ("Cost!", "There's already a color called Cost."),
+    ] {
+      expect add_color(team.dee, name, 0) fails e and e.message == why
+    }
+
+    for (name, why) in [
+      ("\u{202E}", unseeable),
+      ("Ray\u{202E}", overridden),
+      ("Ray!", "There's already a teammate called ray."),
+    ] {
+      expect rename_self(team.dee, name) fails e and e.message == why
+    }
+
+    // A chart's name only has to be seen, and the team already has one called Profit.
+    ids = [team.cost, team.revenue]
+    expect add_chart(team.dee, "\u{202E}", ids) fails e and e.message == unseeable
+    for name in ["Profit\u{202E}", "Profit"] { _ = add_chart(team.dee, name, ids) }
+  })
+}
+
+test "an invitation's name is checked for being seen before its role, and for the rest after" {
+  play(() => {
+    kim = keeper("kim")
+    for (name, why) in [
+      ("\u{202E}", "Enter a name that can be seen."),
+      ("Zed\u{202E}", "You can't give that role."),
+      ("Kim", "You can't give that role."),
+    ] {
+      expect kim.send(Server.people.invite(name, "zed@example.com", :admin)) fails e
+        and e.message == why
+    }
+  })
+}
+
 // ## A color's name that's taken
+
+test "a dash between words is both a hyphen and a minus, and one CSS variable is one name" {
+  play(() => {
+    dee = designer("dee")
+    for name in ["Net 5", "Net -5", "Gross-5", "< 5"] { _ = add_color(dee, name, 0) }
+    for (name, holder) in [
+      ("Net-5", "Net -5"), ("Gross 5", "Gross-5"), ("Gross -5", "Gross-5"), ("<-5", "< 5"),
+    ] {
+      expect add_color(dee, name, 0) fails e
+        and e.message == "There's already a color called {holder}."
+    }
+  })
+}
 
 test "a name that only looks like a color's is taken, and one that shows nothing is refused" {
   play(() => {
@@ -202,6 +255,24 @@ test "only a keeper gives a color's old name to another, even after a restart" w
     // A designer can still say what it stands for.
     was = team.dee.send(Server.palette.one(id)).label
     _ = team.dee.send(Server.palette.relabel(id, Edit.of(was, Label { ..was, usage: "Spent" })))
+  })
+}
+
+test "a color can give up one name twice, and holds all its old names until it's removed" {
+  play(() => {
+    dee = designer("dee")
+    id = add_color(dee, "Cost", 0)
+    for name in ["Spend", "Cost", "Outlay"] { rename_color(dee, id, name) }
+    kill()
+    start([])
+    for name in ["Cost", "Spend"] {
+      expect add_color(dee, name, 0) fails e
+        and e.message
+          == "Outlay used to have that name. Only a keeper can give it to another color."
+    }
+
+    remove_color(dee, id)
+    for name in ["Cost", "Spend"] { _ = add_color(dee, name, 0) }
   })
 }
 

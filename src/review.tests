@@ -1,12 +1,15 @@
 // The queue, and the list of one's own judgments.
+import calls { Seen }
 import random
 import test_server { NetworkMode, every_time }
 import test_tabs { BrowserTab, css }
 import server/scenarios { TestClient, becomes_true, wait }
 import ./helpers {
-  add_chart, add_color, blue, brown, green, navy, orange, propose, purple, record_of, say,
+  add_chart, add_color, blue, brown, green, navy, orange, propose, purple, record_of, reviewer, say,
+  take_back,
 }
 import ./history
+import ./judging
 import ./main { play }
 import ./proposals
 import ./proposing
@@ -318,7 +321,7 @@ test "Undo, while a slip is being saved, leaves the objection before it alone" w
     it.tab.click("Undo")
     wait(2s)
     expect it.verdicts() == [:alike, :distinct, none] and it.tally() == (2, 1)
-    expect it.notices() == [missed("Undo")]
+    expect notices(it.tab) == [missed("Undo")]
     it.tab.click("Undo")
     expect it.verdicts() == [:alike, none, none] and drawn_pair(it.tab) == [green, brown]
   })
@@ -363,9 +366,26 @@ test "Undo is refused once a later answer has been given in another window" with
   })
 }
 
+test "Undo is refused after a note on an earlier pair, but the judgment can still be taken back" {
+  play(() => {
+    ray = reviewer("ray")
+    for (a, b, note) in [
+      (0x111111, 0x222222, ""), (0x333333, 0x444444, ""), (0x111111, 0x222222, "Only just"),
+    ] {
+      say(ray, a, b, :distinct, note)
+      wait(1s)
+    }
+
+    expect ray.send(Server.judging.undo(Seen.of(record_of(ray, 0x333333, 0x444444).ballot))) fails e
+      and e.message == "That's no longer your latest answer, so it wasn't taken back."
+    take_back(ray, 0x333333, 0x444444)
+    expect record_of(ray, 0x333333, 0x444444).standing == :unjudged
+  })
+}
+
 // ## Presses while an answer is being saved
 
-fn Sitting.notices(self) -> List<Text> { @tab.texts(css(".review [role=alert]")) }
+fn notices(tab: BrowserTab) -> List<Text> { tab.texts(css(".review [role=alert]")) }
 
 fn missed(label: Str) -> Text {
   "Your press of “{label}” didn't count, because an answer was still being saved."
@@ -386,11 +406,11 @@ test "a correction that comes while the answer is being saved is said not to hav
     it.tab.set_network(:ok)
     expect becomes_true(20s, () => drawn_pair(it.tab) == [green, brown])
     wait(1m)
-    expect it.notices() == [missed(cannot)] and it.verdicts() == [:distinct, none, none]
+    expect notices(it.tab) == [missed(cannot)] and it.verdicts() == [:distinct, none, none]
 
     it.tab.click("Undo")
     wait(1s)
-    expect drawn_pair(it.tab) == [blue, brown] and it.notices().is_empty()
+    expect drawn_pair(it.tab) == [blue, brown] and notices(it.tab).is_empty()
     it.tab.press("n")
     expect it.verdicts() == [:alike, none, none] and it.tally() == (2, 1)
   })
@@ -419,11 +439,11 @@ test "the queue shows that it's saving, and tells of each press meanwhile that i
     }
 
     told: List<Text> = if press == answer { [] } else { [missed(press)] }
-    expect it.notices() == told
+    expect notices(it.tab) == told
     it.tab.set_network(:ok)
     wait(1m)
     expect drawn_pair(it.tab) == [brown, purple]
-    expect it.notices() == told and not it.tab.is_visible(saving)
+    expect notices(it.tab) == told and not it.tab.is_visible(saving)
     expect it.verdicts() == [:alike, verdict, none]
     expect it.ray.send(Server.history.list(none)).entries.count(entry => entry.actor == "ray") == 2
   })
@@ -442,6 +462,27 @@ test "the queue tells of a press that came while an answer was waiting behind a 
     wait(600ms)
     it.tab.click("Undo")
     wait(5s)
-    expect it.notices() == [missed("Undo")] and it.verdicts() == [none, :distinct, none]
+    expect notices(it.tab) == [missed("Undo")] and it.verdicts() == [none, :distinct, none]
+  })
+}
+
+test "the notice of a press that didn't count outlasts a skip, and goes with the next answer"
+    with test_tabs {
+  play(() => {
+    tab = finance().ray.open_tab("/review")
+    wait(1s)
+    tab.set_network(:late_request(1.5s))
+    tab.press("y")
+    wait(500ms)
+    tab.press("s")
+    wait(2s)
+    expect notices(tab) == [missed("Skip")] and drawn_pair(tab) == [green, orange]
+    tab.press("s")
+    expect tab.is_visible("Only skipped pairs are left") and notices(tab) == [missed("Skip")]
+    tab.click("Look at them again")
+    wait(1s)
+    expect notices(tab) == [missed("Skip")]
+    tab.press("n")
+    expect notices(tab).is_empty() and tab.is_visible("You're all caught up")
   })
 }

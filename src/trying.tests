@@ -266,6 +266,36 @@ test "what's being tried is still there after a look at a pair, or a reload" wit
   })
 }
 
+test "an address gives each color's first entry, and passes over an id that's no color's"
+    with test_tabs {
+  play(() => {
+    team = finance()
+    (cost, revenue) = (team.cost, team.revenue)
+    rest = "nobody%3D%23444444%3B{cost}%3D%23555555%3B{revenue}"
+    tab = team.dee.open_tab("/propose?picks={cost}%3D%23333333%3B{rest}")
+    expect tried(tab) == ["Cost", "Revenue"] and headings(tab) == ["From #FF7F0E", "Unchanged"]
+    expect tried(tab).map(name => tab.value("New shade for {name}")) == ["#333333", "#1F77B4"]
+
+    add_to(tab, "Margin")
+    expect tab.address()
+      == "/propose?picks={cost}%3D%23333333%3Bnobody%3D%23444444%3B{revenue}%3B{team.margin}"
+    tab.click("Propose it")
+    expect proposals_seen_by(team.ray) == ["dee: Cost #333333"]
+  })
+}
+
+test "Cancel goes back to where the trying began" with test_tabs {
+  play(() => {
+    team = finance()
+    proposal = propose(team.dee, team.cost, navy)
+    for origin in ["", "/colors/{team.cost}", "/charts/{team.profit}", "/proposals/{proposal}"] {
+      tab = team.dee.open_tab("{origin}/propose")
+      tab.click("Cancel")
+      expect tab.address() == if origin == "" { "/" } else { origin }
+    }
+  })
+}
+
 test "the last color that's being tried can be dropped" with test_tabs {
   play(() => {
     team = office()

@@ -1,19 +1,37 @@
-// What a reader sees of a name.
+// When two names count as the same.
 import calls
 import unicode
+import ./slugs { signs }
 
 // Two names count as the same if they share a key. They then differ only in capitals, spacing,
 // punctuation or what can't be seen. One key won't do, since "Net-5" is both "Net -5" and "Net 5",
-// which differ in a sign. The most exact comes first.
+// which differ in a sign. The most exact comes first, so a refusal names the closest.
+//
+// The keys share one index, and each has a prefix so that it only meets others of its kind.
 pub fn keys(name: Str) -> List<Text> {
-  words = words_in(in_plain_forms(name))
-  hyphenated = closed_up(words.filter(word => word != "-"), signs).replace(" ", "-")
+  words = slugs.words_in(in_plain_forms(name))
   [
-    unicode.name_key("dashes as signs: {closed_up(words, signs + "-")}"),
-    unicode.name_key("dashes as hyphens: {hyphenated}"),
-    unicode.name_key("slug: {slug(name)}"),  // so that each color has a CSS variable of its own
+    spelling_key("dashes as signs: {with_dashes_as_signs(words)}"),
+    spelling_key("dashes as hyphens: {with_dashes_as_hyphens(words)}"),
+
+    // This catches any others that would share a CSS variable, such as "< 5" and "<-5".
+    spelling_key("slug: {slugs.slug(name)}"),
   ]
 }
+
+// Every dash counts, but the spaces beside it don't. This catches "Net-5" and "Net -5".
+fn with_dashes_as_signs(words: [Text]) -> Text { closed_up(words, signs + "-") }
+
+// A dash between words is as good as a space. This catches "Net–5" and "Net 5".
+fn with_dashes_as_hyphens(words: [Text]) -> Text {
+  closed_up(words.filter(word => word != "-"), signs).replace(" ", "-")
+}
+
+// Two names are spelled alike if they differ only in capitals, in spaces at their ends, or in how
+// an accent was typed. Don't use this to see if a name is taken, since it catches far fewer than
+// `keys`. But no release has let two colors be spelled alike, so it picks out one of any two that
+// now count as the same.
+pub fn spelling_key(name: Str) -> Text { unicode.name_key(name) }
 
 pub fn are_same(a: Str, b: Str) -> Bool {
   others = keys(b)
@@ -31,25 +49,6 @@ pub spec fn has_key(name: Str, key: Text) -> Bool {
   opaque
 
   keys(name).has(key)
-}
-
-// These and a minus can be all that tells two names apart, as in "A+" and "A-".
-const signs = "+<>=%#$*"
-
-// A name's words with hyphens between them. Dashboards go by this, so it mustn't change.
-pub fn slug(name: Str) -> Text { words_in(name).filter(word => word != "-").join("-") }
-
-// These are in lower case. Punctuation in ASCII only divides words, unless it's a sign.
-fn words_in(name: Str) -> List<Text> {
-  var spaced = ""
-  for character in unicode.lower(as_seen(name)).chars {
-    is_kept = character is 'a'..='z' | '0'..='9' | '-'
-      or Int(character) > 127
-      or signs.has(u8(Int(character)))
-    spaced.push_char(if is_kept { character } else { ' ' })
-  }
-
-  spaced.words().list().map(word => Text(word))
 }
 
 // Joins words with spaces, but not beside one of these signs.
@@ -106,7 +105,7 @@ const other_quotes: [Char] = [
 
 // This isn't a `where` on the saved types, so that a name from an earlier release still loads.
 pub fn check_is_visible(name: Str, field: Str) {
-  if as_seen(name).words().list().is_empty() {
+  if slugs.as_seen(name).words().list().is_empty() {
     fail calls.invalid("Enter a name that can be seen.", field: field)
   }
 }
@@ -123,22 +122,8 @@ pub fn check_has_no_override(name: Str) {
 
 pub fn without_overrides(name: Str) -> Text { name.replace("\u{202D}", "").replace("\u{202E}", "") }
 
-fn as_seen(name: Str) -> Text {
-  var seen = ""
-  for character in name.chars {
-    if is_gap(character) {
-      seen.add(" ")
-    } else if not unicode.is_default_ignorable(character) {
-      seen.push_char(character)
-    }
+test "each kind of key catches two names that the others miss" {
+  for kind, (a, b) in [("Net-5", "Net -5"), ("Net–5", "Net 5"), ("< 5", "<-5")] {
+    expect List.filled_by(3, i => keys(a)[i] == keys(b)[i]) == List.filled_by(3, i => i == kind)
   }
-
-  seen
-}
-
-// The last three are a blank of braille and two of Hangul.
-fn is_gap(character: Char) -> Bool {
-  character.is_space()
-    or unicode.category(character) is :control
-    or character is '\u{2800}' | '\u{3164}' | '\u{FFA0}'
 }

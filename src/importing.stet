@@ -152,7 +152,7 @@ fn color_called(register: Register, name: Str) -> Text? {
 
   claim if has_name(register, name) { result is not none }
 
-  if register.colors.find(it => it.name, unicode.name_key(name)) is some((id, _)) { return id }
+  if register.colors.find(it => it.name, naming.spelling_key(name)) is some((id, _)) { return id }
   register.holders_of(name).first()
 }
 

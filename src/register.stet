@@ -33,7 +33,7 @@ pub data ColorIndexes { name: store.Index<Text>, as_read: store.Index<Text> }
 
 pub ColorIndexes is store.Indexes<Text, Color> {
   fn add_keys(edit self, _id: Text, color: Color) {
-    @name.add_unique(unicode.name_key(color.name))
+    @name.add_unique(naming.spelling_key(color.name))
     add_name(edit @as_read, color.name)
   }
 }

@@ -5,6 +5,7 @@ import widgets/dialog
 import widgets/tabs
 import ../../share/naming
 import ../../share/shades { hex }
+import ../../share/slugs
 import ../../src/pairs { Swatch }
 
 type Format = css | json
@@ -39,7 +40,7 @@ fn as_json(palette: [Swatch]) -> Text {
 fn as_css(palette: [Swatch]) -> Text {
   var taken = Set<Text>(), lines = List<Text>()
   for color in palette {
-    var variable = escaped(naming.slug(color.name))
+    var variable = escaped(slugs.slug(color.name))
 
     // An earlier release allowed both "Self serve" and "Self-serve", which mustn't be one variable.
     while taken.has(variable) { variable.add("_") }

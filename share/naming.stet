@@ -1,5 +1,4 @@
-// When two names count as the same.
-import calls
+// When two names count as the same. src/names.stet says when a name is allowed.
 import unicode
 import ./slugs { signs }
 
@@ -102,25 +101,6 @@ const other_quotes: [Char] = [
   '\u{201A}', '\u{201E}', '\u{2E42}', '\u{2032}', '\u{2033}', '\u{275B}', '\u{275C}', '\u{275D}',
   '\u{275E}', '\u{B4}', '\u{2BB}', '\u{2BC}',
 ]
-
-// This isn't a `where` on the saved types, so that a name from an earlier release still loads.
-pub fn check_is_visible(name: Str, field: Str) {
-  if slugs.as_seen(name).words().list().is_empty() {
-    fail calls.invalid("Enter a name that can be seen.", field: field)
-  }
-}
-
-// An override can have a name drawn as another: U+202E and then "yar" reads "ray". This is only for
-// a name that's new, so that one from an earlier release keeps working.
-pub fn check_has_no_override(name: Str) {
-  if without_overrides(name) != name {
-    why =
-      "A name can't have U+202D or U+202E, which change the order that its letters are drawn in."
-    fail calls.invalid(why, field: "name")
-  }
-}
-
-pub fn without_overrides(name: Str) -> Text { name.replace("\u{202D}", "").replace("\u{202E}", "") }
 
 test "each kind of key catches two names that the others miss" {
   for kind, (a, b) in [("Net-5", "Net -5"), ("Net–5", "Net 5"), ("< 5", "<-5")] {

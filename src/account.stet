@@ -3,8 +3,8 @@ import calls { Edit }
 import server/backend { Password, Session, Tx, User }
 import server/members { Members }
 import ../share/joining { anyone_may_join }
-import ../share/naming
 import ./account_mail
+import ./names
 import ./roles { Role }
 import ./state { database, Names, State }
 
@@ -26,39 +26,13 @@ export query me(user: User, db: State) -> Me {
 
 export mutation rename(user: User, edit db: State, edit tx: Tx, name: Edit<UserName>) -> UserName {
   new_name = name.over(db.names.get(user.id) else fail calls.not_found())
-  naming.check_is_visible(new_name, "name")
   set_name(edit db, tx.members, user.id, new_name)
   new_name
 }
 
-// Someone who's waiting may take any name, so that a refusal can't tell them who is on the team.
-// Two teammates whom an earlier release let share a name may keep it.
 pub fn set_name(edit db: State, everyone: Members, id: Str, name: UserName) {
-  if db.names.get(id) != name { naming.check_has_no_override(name) }
-  is_new = db.names.get(id).map(was => naming.keys(was)) != naming.keys(name)
-  if is_new
-      and is_teammate(everyone, id)
-      and namesake(db.names, everyone, id, name) is some(taken) {
-    fail calls.invalid("There's already a teammate called {taken}.", field: "name")
-  }
-
+  names.check_person(db.names, everyone, id, name)
   db.names.put(id, name)
-}
-
-// Whether they've been invited or let in, even if they've since been disabled.
-pub fn is_teammate(everyone: Members, id: Str) -> Bool {
-  everyone.get(id) is some(member) and state.may(member.role, :review)
-}
-
-// The name of a teammate other than `id`, if there's one that reads as this does.
-pub fn namesake(names: Names, everyone: Members, id: Str, name: Str) -> Text? {
-  for (other_id, other_name) in names.all().to_list() {
-    if other_id != id and is_teammate(everyone, other_id) and naming.are_same(name, other_name) {
-      return other_name
-    }
-  }
-
-  none
 }
 
 // The page calls this twice: the first call mails a code, and the second brings it. Without that, a
@@ -75,8 +49,7 @@ export mutation join(
   safe to repeat
 
   if not anyone_may_join { fail calls.forbidden("You need an invitation to join.") }
-  naming.check_is_visible(name, "name")
-  naming.check_has_no_override(name)
+  names.check_joiner(name)
   account_mail.check_can_send()
   backend.sign_up_with_code(edit session, email, password, code, database, (draft, user) => {
     draft.state.names.insert(user.id, name)

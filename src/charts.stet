@@ -2,9 +2,9 @@
 import calls { Edit, Seen }
 import unicode
 import server/backend { Tx, User }
-import ../share/naming
 import ./clearing
 import ./history
+import ./names
 import ./pairs { Pair, Swatch, Tally }
 import ./register { Chart, ChartKind, ColorIds, Name, NewShades, Register }
 import ./state { State }
@@ -87,8 +87,7 @@ export mutation remove(edit db: State, edit tx: Tx, id: Text, seen: Seen<Details
 
 fn save(edit register: Register, edit tx: Tx, id: Str, details: Details, verb: Str) {
   Details { name, dashboard, kind, color_ids } = details
-  naming.check_is_visible(name, "name")
-  naming.check_is_visible(dashboard, "dashboard")
+  names.check_chart(name, dashboard)
   if not color_ids.all(color_id => register.colors.has(color_id)) {
     fail calls.invalid("One of those colors is no longer in the palette.")
   }

@@ -1,10 +1,9 @@
 // Adding a theme's colors to the palette, from the JSON that Export gives.
 import calls
 import json
-import unicode
 import server/backend { Tx }
-import ../share/naming
 import ../share/shades { Shade, hex }
+import ./names { has_name, is_called }
 import ./palette
 import ./register { Color, Name, Register }
 import ./rules
@@ -58,7 +57,7 @@ fn take_entries(edit register: Register, edit tx: Tx, entries: [Entry]) -> Impor
     }
 
     (id, is_new) = take_entry(edit register, edit tx, entry, color_ids) catch refusal {
-      quoted = naming.without_overrides(entry.name)  // or the reason could be drawn backward
+      quoted = names.without_overrides(entry.name)  // or the reason could be drawn backward
       fail calls.invalid("Entry {at + 1}, “{quoted}”: {refusal.message}")
     }
 
@@ -114,8 +113,7 @@ fn take_entry(
   }
 
   name = Name.of(entry.name) else fail calls.invalid("Enter a name of up to 60 characters.")
-  naming.check_is_visible(name, "text")
-  id = color_called(register, name) else {
+  id = names.color_called(register, name) else {
     new_id = palette.insert(edit register, edit tx, name, "", shade_in(entry))
 
     // The names before it were checked without this color, so it mustn't have had any of them.
@@ -143,19 +141,6 @@ fn shade_in(entry: Entry) -> Shade {
   shades.parse(written) else fail calls.invalid("Its shade isn't opaque.")
 }
 
-// Returns its id. An earlier release may have saved two whose names now count as one, so the
-// spelling comes first.
-fn color_called(register: Register, name: Str) -> Text? {
-  claim if result is some(id) {
-    register.colors.row(id) is some(color) and is_called(color, name)
-  }
-
-  claim if has_name(register, name) { result is not none }
-
-  if register.colors.find(it => it.name, naming.spelling_key(name)) is some((id, _)) { return id }
-  register.holders_of(name).first()
-}
-
 // ## What the claims mean
 
 spec fn agrees(register: Register, entry: Entry) -> Bool {
@@ -164,10 +149,6 @@ spec fn agrees(register: Register, entry: Entry) -> Bool {
       and entry.shade() == color.shade
       and is_called(color, entry.name)
   }
-}
-
-spec fn is_called(color: Color, name: Str) -> Bool {
-  naming.reads_as(name, color.name) or unicode.name_key(color.name) == unicode.name_key(name)
 }
 
 spec fn adds_only(before: Register, after: Register, entries: [Entry]) -> Bool {
@@ -185,7 +166,7 @@ spec fn adds_by_the_rules(before: Register, after: Register, rank: Int) -> Bool 
   every id: Text {
     if before.colors.row(id) is none and after.colors.row(id) is some(color) {
       rules.adds_entry(before, after, color.shade)
-        and palette.may_have_name(after, id, color.name, rank)
+        and names.may_have_name(after, id, color.name, rank)
     }
   }
 }
@@ -196,12 +177,6 @@ spec fn extends_history(before: Register, after: Register, tx: Tx) -> Bool {
       or (before.history.row(id) is none
         and after.history.row(id) is some(event)
         and (event.actor_id == tx.user_id and event.at == tx.now))
-  }
-}
-
-spec fn has_name(register: Register, name: Text) -> Bool {
-  any id: Text {
-    register.colors.row(id) is some(color) and color.name == name
   }
 }
 

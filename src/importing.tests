@@ -4,7 +4,7 @@ import server/scenarios { TestClient, kill, start, wait }
 import ./account { signed_in }
 import ./charts
 import ./helpers {
-  add_color, adopt, blue, deeds, designer, green, navy, palette_of, propose, red, rename_color, say,
+  add_color, adopt, deeds, designer, green, navy, palette_of, propose, red, rename_color, say,
 }
 import ./main { play }
 import ./palette
@@ -188,14 +188,6 @@ test "an import is saved whole or not at all, even if the server crashes or its 
     expect send(same_call, tax_cost_and_other) == (2, 1)
     expect (palette_of(team.ray).size, deeds(team.ray).size) == (4, 5)
   })
-}
-
-test "of two colors whose names now count as one, an entry means the one that's spelled like it" {
-  var register = Register {}
-  register.colors.put("1", Color { name: "Self serve", usage: "", shade: red })
-  register.colors.put("2", Color { name: "Self-serve", usage: "", shade: blue })
-  expect ["self serve", "SELF-SERVE", "Self/serve"].map(name => color_called(register, name))
-    == ["1", "2", "1"]
 }
 
 // ## Through the page, whose box takes Chromium, which can be slow to start

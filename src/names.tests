@@ -9,7 +9,7 @@ import server/scenarios { Reply, TestClient, anonymous, checkpoint, kill, start,
 import ./account { UserName, joined, mailed_code, signed_in }
 import ./charts { Details }
 import ./helpers {
-  Delay, add_chart, add_color, blue, designer, gray, is_refused, keeper, navy, palette_of,
+  Delay, add_chart, add_color, blue, designer, gray, is_refused, keeper, navy, palette_of, red,
   remove_color, rename_color, rename_self, reviewer,
 }
 import ./importing
@@ -379,6 +379,14 @@ test "two spellings of a name are one name, wherever names are compared" (seed: 
       wait(1s)
     }
   })
+}
+
+test "of two colors whose names now count as one, an import means the one that's spelled like it" {
+  var register = Register {}
+  register.colors.put("1", Color { name: "Self serve", usage: "", shade: red })
+  register.colors.put("2", Color { name: "Self-serve", usage: "", shade: blue })
+  expect ["self serve", "SELF-SERVE", "Self/serve"].map(name => color_called(register, name))
+    == ["1", "2", "1"]
 }
 
 test "names that differ only in a sign are different names" {

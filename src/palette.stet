@@ -2,9 +2,9 @@
 import calls { Edit, Seen }
 import unicode
 import server/backend { Tx, User }
-import ../share/naming
 import ../share/shades { Shade, hex }
 import ./history
+import ./names
 import ./pairs { Swatch }
 import ./register { Color, Name, Register, Remark, one_shade }
 import ./state { State }
@@ -51,7 +51,7 @@ pub fn insert(
   shade: Shade,
 ) -> Text {
   id = tx.new_id()
-  check_name(register, name, id, tx.role)
+  names.check_color(register, id, name, tx.role)
   register.colors.insert(id, Color { name, usage, shade })
   history.record(edit register, edit tx, "added the color {name}, {hex(shade)}", [shade])
   id
@@ -63,7 +63,7 @@ export mutation relabel(edit db: State, edit tx: Tx, id: Text, change: Edit<Labe
   label = change.over(Label { name: saved.name, usage: saved.usage })
   if label.name == saved.name and label.usage == saved.usage { return label }
   if label.name != saved.name {
-    check_name(register, label.name, id, tx.role)
+    names.check_color(register, id, label.name, tx.role)
     register.former_names.insert((id, tx.new_id()), saved.name)
   }
 
@@ -90,33 +90,4 @@ export mutation remove(edit db: State, edit tx: Tx, seen: Seen<Swatch>) {
   register.colors.remove(id)
   _ = register.former_names.remove_range(:under(id))
   history.record(edit register, edit tx, "removed the color {name}", [shade])
-}
-
-// The table's unique index is looser than this, since an earlier release may have saved two that
-// read alike.
-fn check_name(register: Register, name: Str, color_id: Str, rank: Int) {
-  claim if succeeds { may_have_name(register, color_id, name, rank) }
-
-  naming.check_is_visible(name, "name")
-  naming.check_has_no_override(name)
-  if register.holders_of(name).first_where(id => id != color_id) is some(id) {
-    fail calls.invalid("There's already a color called {find(register, id).name}.", field: "name")
-  }
-
-  // Dashboards go by names, so passing one to another color would repaint them.
-  if state.may(rank, :keep) { return }
-  if register.former_holders_of(name).first_where(id => id != color_id) is some(id) {
-    holder = find(register, id)
-    why = "{holder.name} used to have that name. Only a keeper can give it to another color."
-    fail calls.invalid(why, field: "name")
-  }
-}
-
-pub spec fn may_have_name(register: Register, color_id: Str, name: Str, rank: Int) -> Bool {
-  every id: Text {
-    if id != color_id and register.colors.row(id) is some(other) {
-      not naming.reads_as(name, other.name)
-        and (state.may(rank, :keep) or not register.has_given_up(id, name))
-    }
-  }
 }

@@ -10,9 +10,9 @@ import server/backend { After, Staff, Tx }
 import server/members
 import server/password_reset
 import server/rules
-import ../share/naming
 import ./account { UserName }
 import ./account_mail
+import ./names
 import ./roles { Role }
 import ./state { database, Names, State }
 
@@ -25,12 +25,7 @@ pub fn add_first_admin() {
     database,
     Role.admin.rank(),
     (draft, admin) => {
-      var name: UserName = "Admin", number = 1
-      while account.namesake(draft.state.names, draft.tx.members, admin.id, name) is not none {
-        number += 1
-        name = "Admin {number}"
-      }
-
+      name = names.for_new_admin(draft.state.names, draft.tx.members, admin.id)
       draft.state.names.insert(admin.id, name)
     },
   )
@@ -72,7 +67,7 @@ export query list(staff: Staff) -> List<Person> {
 // Checking the mail settings needs a port, which a transaction can't use. So this returns `After`,
 // and Invitation's `save` is the transaction.
 export mutation invite(_: Staff, name: UserName, email: Text, role: Role) -> After<Invitation, ()> {
-  naming.check_is_visible(name, "name")
+  names.check_invitee(name)
   account_mail.check_can_send()
   After(Invitation { name, email, role })
 }
@@ -109,15 +104,12 @@ export mutation set_role(staff: Staff, edit db: State, edit tx: Tx, id: Text, ro
   give_role(staff, db.names, edit tx, id, role)
 }
 
-// Any role lets in someone who's waiting, and their name hasn't been checked until then.
-fn give_role(staff: Staff, names: Names, edit tx: Tx, id: Str, role: Role) {
-  was_waiting = not account.is_teammate(tx.members, id)
+// Any role lets in someone who's waiting.
+fn give_role(staff: Staff, saved: Names, edit tx: Tx, id: Str, role: Role) {
+  was_waiting = not names.is_teammate(tx.members, id)
   members.set_role(edit tx, id, role.rank(), members.as_staff(staff), database)
-  if was_waiting
-      and account.namesake(names, tx.members, id, account.name_of(names, id)) is some(taken) {
-    fail calls.invalid(
-      "There's already a teammate called {taken}. They have to change their name first."
-    )
+  if was_waiting {
+    names.check_letting_in(saved, tx.members, id, account.name_of(saved, id))
   }
 }
 

@@ -28,7 +28,8 @@ fn add_name(edit index: store.Index<Text>, name: Str) {
   }
 }
 
-// `as_read` can't be unique, since an earlier release may have saved two names that read alike.
+// `name` has each color's spelling, and `as_read` has all of its name's keys. That can't be unique,
+// since an earlier release may have saved two names that read alike. names.stet searches both.
 pub data ColorIndexes { name: store.Index<Text>, as_read: store.Index<Text> }
 
 pub ColorIndexes is store.Indexes<Text, Color> {
@@ -141,7 +142,9 @@ pub EventIndexes is store.Indexes<Text, Event> {
 pub data Register {
   colors: store.Table<Text, Color, store.InMemory, ColorIndexes> = store.Table(),
 
-  // The names that the palette's colors have given up, by the color's id and one of their own.
+  // The names that the palette's colors have given up. A key is the color's id, and then a new id
+  // that only keeps its rows apart, since it may give up one name twice. An earlier release put the
+  // name's slug there, so nothing may read that part.
   former_names: store.Table<(Text, Text), Name, store.InMemory, FormerNameIndexes> = store.Table(),
   charts: store.Table<Text, Chart> = store.Table(),
   proposals: store.Table<Text, Proposal, store.InMemory, ProposalIndexes> = store.Table(),
@@ -162,54 +165,6 @@ pub spec fn Register.is_filed_in_order(self) -> Bool {
 // So does any other entry of theirs with just those shades, which only has them look again.
 pub fn Register.revision_of(self, a: Shade, b: Shade, reviewer_id: Str) -> Int {
   @history.count_by(it => it.pair, judgment_key(a, b, reviewer_id))
-}
-
-// The ids of the colors whose names count as this one, with the closest first. One may come again.
-pub fn Register.holders_of(self, name: Str) -> List<Text> {
-  claim every id: Text {
-    result.has(id) == (@colors.row(id) is some(color) and naming.reads_as(name, color.name))
-  }
-
-  naming.keys(name).flat_map(key => @colors_with(key))
-}
-
-fn Register.colors_with(self, key: Text) -> List<Text> {
-  claim every id: Text {
-    result.has(id) == (@colors.row(id) is some(color) and naming.has_key(color.name, key))
-  }
-
-  @colors.all_with_key(it => it.as_read, key).keys()
-}
-
-// The same for the colors in the palette that have given up such a name.
-pub fn Register.former_holders_of(self, name: Str) -> List<Text> {
-  claim every id: Text {
-    result.has(id) == (@colors.row(id) is not none and @has_given_up(id, name))
-  }
-
-  @former_names_like(name).map(row => row.0).filter(id => @colors.has(id))
-}
-
-fn Register.former_names_like(self, name: Str) -> List<(Text, Text)> {
-  claim every row: (Text, Text) {
-    result.has(row) == (@former_names.row(row) is some(former) and naming.reads_as(name, former))
-  }
-
-  naming.keys(name).flat_map(key => @former_names_with(key))
-}
-
-fn Register.former_names_with(self, key: Text) -> List<(Text, Text)> {
-  claim every row: (Text, Text) {
-    result.has(row) == (@former_names.row(row) is some(former) and naming.has_key(former, key))
-  }
-
-  @former_names.all_with_key(it => it.as_read, key).keys()
-}
-
-pub spec fn Register.has_given_up(self, color_id: Str, name: Str) -> Bool {
-  any row_id: Text {
-    @former_names.row((color_id, row_id)) is some(former) and naming.reads_as(name, former)
-  }
 }
 
 pub fn Register.color_in_use(self, id: Str) -> Color {

@@ -1,6 +1,7 @@
 // What each rule in `State.rules` means. These compare the register before a change and after it.
 import ../share/naming
 import ./clearing
+import ./names
 import ./register { Clearance, Color, NamedShade, NewShades, Proposal, Register }
 import ./roles { Role }
 
@@ -38,12 +39,12 @@ pub fn only_keepers_pass_names(before: Register, after: Register, rank: Int) -> 
 fn no_other_has_had(register: Register, color_id: Str, name: Str) -> Bool {
   claim result == every id: Text {
     if id != color_id and register.colors.row(id) is some(other) {
-      not naming.reads_as(name, other.name) and not register.has_given_up(id, name)
+      not naming.reads_as(name, other.name) and not names.has_given_up(register, id, name)
     }
   }
 
-  register.holders_of(name).all(id => id == color_id)
-    and register.former_holders_of(name).all(id => id == color_id)
+  names.holders_of(register, name).all(id => id == color_id)
+    and names.former_holders_of(register, name).all(id => id == color_id)
 }
 
 pub fn remembers_names(before: Register, after: Register) -> Bool {

@@ -1,7 +1,7 @@
 // Objections to pairs that are nearly a proposal's own. They don't count against it, since a
 // judgment is about exact shades, but a keeper has to have seen them.
-import ../share/pair_names
 import ../share/shades { Shade, hex }
+import ../share/wording
 import ./account
 import ./clearing
 import ./pairs
@@ -69,15 +69,13 @@ pub fn warnings(
   keys: [JudgmentKey],
 ) -> List<Text> {
   at_stake = pairs.at_stake(register, proposal.shades)
+  words = wording.of(proposal.shades.values())
   keys.map(key => {
     (a, b, reviewer_id) = key
     against =
       at_stake.filter(((first, second)) => bears_on(register, key, first.shade, second.shade))
     (own, other) = if is_near(a, against[0].0.shade) { (a, b) } else { (b, a) }
     objection = "{account.name_of(names, reviewer_id)} can't tell {hex(own)} from {hex(other)}"
-    count = proposal.shades.size
-    similar = if count == 1 { "this similar shade against" } else { "the similar shades of" }
-    color_names = pair_names.listed(against.map(it => (it.0.name, it.1.name)), count)
-    "{objection}, and hasn't judged {similar} {color_names}."
+    "{objection}, and {words.say(:not_judged, against.map(it => (it.0.name, it.1.name)))}."
   })
 }

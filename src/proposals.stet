@@ -2,8 +2,8 @@
 import calls
 import unicode
 import server/backend { User }
-import ../share/pair_names
 import ../share/shades { Shade }
+import ../share/wording { Wording }
 import ./account
 import ./clearing
 import ./objections
@@ -81,7 +81,7 @@ export query one(user: User, db: State, id: Text) -> ProposalPage {
     surroundings: around,
     nearby: others_open_for(db.names, register, color_ids.keys(), id),
     cautions: objections.warnings(db.names, register, proposal, objected)
-      + cautions_about(around.pairs, proposal.shades.size),
+      + cautions_about(around.pairs, wording.of(proposal.shades.values())),
     grounds: grounds_of(register, proposal),
     objections: objected,
     may_withdraw: state.may_withdraw(user.id, proposal),
@@ -103,17 +103,14 @@ fn others_open_for(
 }
 
 // Where the evidence is thin. These pairs are still cleared, and the keeper decides.
-fn cautions_about(listed: [Pair], color_count: Int) -> List<Text> {
+fn cautions_about(listed: [Pair], words: Wording) -> List<Text> {
   cleared = listed.filter(pair => pair.standing is :cleared | :needs_second)
   unseen = cleared.filter(pair => pair.opinions.all(it => it.vision is none | some(:typical)))
   if unseen.is_empty() { return [] }
   names = unseen
     .map(pair => (pair.first.name, pair.second.name))
     .sorted_by(((a, b)) => (unicode.name_key(a), unicode.name_key(b)))
-  judged = if color_count == 1 { "it against" } else { "its shades for" }
-  [
-    "Nobody who has said they're colorblind has judged {judged} {pair_names.listed(names, color_count)}.",
-  ]
+  ["Nobody who has said they're colorblind {words.say(:judged, names)}."]
 }
 
 // A pair of two of its colors is here under each, so that either one's new neighbor shows.

@@ -1,8 +1,8 @@
 // Proposing shades, and closing a proposal.
 import calls { Seen }
 import server/backend { Tx, User }
-import ../share/pair_names
 import ../share/shades { Shade, hex }
+import ../share/wording
 import ./clearing
 import ./history
 import ./objections
@@ -302,23 +302,11 @@ fn why_not(register: Register, proposal: Proposal) -> Text {
     }
   }
 
-  count = proposal.shades.size
-  (subject, against): (Text, Str) = if count == 1 {
-    (hex(proposal.shades.value_at(0)), "against")
-  } else {
-    ("it", "for")
-  }
-
+  words = wording.of(proposal.shades.values())
   var needs = List<Text>()
-  if not uncleared.is_empty() {
-    needs.push("isn't cleared {against} {pair_names.listed(uncleared, count)}")
-  }
-
-  if not unseconded.is_empty() {
-    needs.push("needs a second person for {pair_names.listed(unseconded, count)}")
-  }
-
-  "As things stand now, {subject} {needs.join(", and ")}."
+  if not uncleared.is_empty() { needs.push(words.say(:uncleared, uncleared)) }
+  if not unseconded.is_empty() { needs.push(words.say(:unseconded, unseconded)) }
+  "As things stand now, {words.subject()} {needs.join(", and ")}."
 }
 
 fn clearances_of(register: Register, proposal: Proposal) -> List<Clearance> {

@@ -2,8 +2,8 @@
 import calls
 import widgets/dialog
 import widgets/relative_time { RelativeTime }
-import ../../share/pair_names
 import ../../share/shades { hex }
+import ../../share/wording { Wording }
 import ../../src/account
 import ../../src/pairs { Pair, Tally }
 import ../../src/proposals { ClearedPair, Ending, ProposalPage }
@@ -73,7 +73,7 @@ view Decision(proposal: ProposalPage, tally: Tally?, may_keep: Bool) {
   var is_declining = false
 
   <p class="outlook" role="status">
-    {outlook(tally, proposal.surroundings?.pairs else [], @changes.size)}
+    {outlook(tally, proposal.surroundings?.pairs else [], wording.of(@changes.map(it => it.shade)))}
   </p>
   if not @met.is_empty() {
     have = if @met.size == 1 { "has its proposed shade" } else { "have their proposed shades" }
@@ -110,7 +110,7 @@ view Decision(proposal: ProposalPage, tally: Tally?, may_keep: Bool) {
   }
 }
 
-fn outlook(progress: Tally?, pairs: [Pair], color_count: Int) -> Text {
+fn outlook(progress: Tally?, pairs: [Pair], words: Wording) -> Text {
   tally = progress else return "Nothing left to change. It can only be declined or withdrawn."
   total = tally.cleared + left_to_settle(tally)
   if total == 0 { return "A keeper can adopt it." }
@@ -123,10 +123,7 @@ fn outlook(progress: Tally?, pairs: [Pair], color_count: Int) -> Text {
 
   names =
     pairs.filter(it => it.standing is :needs_second).map(it => (it.first.name, it.second.name))
-  if not names.is_empty() {
-    text.add(" It needs a second person for {pair_names.listed(names, color_count)}.")
-  }
-
+  if not names.is_empty() { text.add(" It {words.say(:unseconded, names)}.") }
   if left_to_settle(tally) == 0 { text.add(" A keeper can adopt it.") }
   text
 }

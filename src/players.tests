@@ -5,6 +5,7 @@ import server/scenarios { Reply, TestClient }
 import ../share/shades { Shade, hex }
 import ./charts { Details }
 import ./helpers { new_shades }
+import ./grounds { Ground }
 import ./history { Entry }
 import ./importing
 import ./judging { Ballot }
@@ -12,7 +13,7 @@ import ./model { Model, Person, Step }
 import ./pairs { Swatch }
 import ./palette { Label }
 import ./people { invited }
-import ./proposals { Ground, Plan, ShadeChange }
+import ./proposals { Plan, ShadeChange }
 import ./proposing
 import ./register { JudgmentKey, Verdict }
 import ./visions { VisionChoice }

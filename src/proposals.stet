@@ -6,6 +6,7 @@ import ../share/shades { Shade }
 import ../share/wording { Wording }
 import ./account
 import ./clearing
+import ./grounds { Ground, grounds_of }
 import ./objections
 import ./pairs { Pair, Swatch, Tally }
 import ./register { JudgmentKey, NamedShade, Outcome, Proposal, Register }
@@ -17,9 +18,6 @@ pub data ShadeChange { color: Swatch, shade: Shade }
 
 // What a proposal asks for.
 pub data Plan { id: Text, changes: List<ShadeChange> }
-
-// Those who have judged a color's proposed shade against the one that a neighbor would have.
-pub data Ground { color_id: Text, neighbor: Shade, reviewer_ids: List<Text> }
 
 pub data Ending { outcome: Outcome, by: Text, at: Moment, note: Text }
 
@@ -111,25 +109,6 @@ fn cautions_about(listed: [Pair], words: Wording) -> List<Text> {
     .map(pair => (pair.first.name, pair.second.name))
     .sorted_by(((a, b)) => (unicode.name_key(a), unicode.name_key(b)))
   ["Nobody who has said they're colorblind {words.say(:judged, names)}."]
-}
-
-// A pair of two of its colors is here under each, so that either one's new neighbor shows.
-pub fn grounds_of(register: Register, proposal: Proposal) -> List<Ground> {
-  claim if clearing.all_fit(register, proposal.shades) {
-    every ground in result {
-      proposal.shades.get(ground.color_id) is some(shade) and every id in ground.reviewer_ids {
-        clearing.verdict_of(register, shade, ground.neighbor, id) == :distinct
-      }
-    }
-  }
-
-  proposal.shades.keys().flat_map(color_id => {
-    shade = pairs.swatch_after(register, proposal.shades, color_id).shade
-    clearing.neighbors_of(register, color_id).map(id => {
-      neighbor = pairs.swatch_after(register, proposal.shades, id).shade
-      Ground { color_id, neighbor, reviewer_ids: clearing.reviewers_of(register, shade, neighbor) }
-    })
-  })
 }
 
 pub fn find(register: Register, id: Str) -> Proposal {

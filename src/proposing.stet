@@ -4,11 +4,12 @@ import server/backend { Tx, User }
 import ../share/shades { Shade, hex }
 import ../share/wording
 import ./clearing
+import ./grounds { Ground, grounds_of, still_hold }
 import ./history
 import ./objections
 import ./pairs
 import ./palette
-import ./proposals { Ground, Plan }
+import ./proposals { Plan }
 import ./register {
   Clearance, Closing, Color, JudgmentKey, NamedShade, NewShades, Outcome, Proposal, Recoloring,
   Register, Remark, max_new_shades,
@@ -189,7 +190,7 @@ export mutation adopt(
   claim if tx.role >= Role.keeper.rank()
       and before.proposals.row(shown.id) is some(open)
       and (open.is_open() and shown == proposals.plan_of(before, shown.id, open))
-      and grounds == proposals.grounds_of(before, open)
+      and grounds == grounds_of(before, open)
       and warned_of == objections.near(before, open)
       and clearing.is_ready(before, open) {
     succeeds
@@ -201,7 +202,7 @@ export mutation adopt(
   seen.check_unchanged(proposals.plan_of(register, id, proposal))
   if not clearing.is_ready(register, proposal) { fail calls.invalid(why_not(register, proposal)) }
 
-  if not still_hold(grounds, proposals.grounds_of(register, proposal)) {
+  if not still_hold(grounds, grounds_of(register, proposal)) {
     fail calls.invalid("Its pairs or their judgments have just changed. Look at them again.")
   }
 
@@ -248,44 +249,6 @@ spec fn recolored(register: Register, shades: NewShades, proposal_id: Str, id: S
   color = try register.colors.row(id)
   shade = shades.get(id) else return color
   Color { ..color, shade, proposal_id }
-}
-
-// More judgments may have come since, but none has gone, and there's no new shade beside any color.
-fn still_hold(shown: [Ground], current: [Ground]) -> Bool {
-  claim if result {
-    every ground in shown {
-      every id in ground.reviewer_ids {
-        current.any(
-          it => it.color_id == ground.color_id
-            and it.neighbor == ground.neighbor
-            and it.reviewer_ids.has(id)
-        )
-      }
-    }
-  }
-
-  claim if shown == current { result }
-
-  (then, now) = (one_by_one(shown), one_by_one(current))
-  (standing, shown_pairs) = (Set.of(now), Set.of(then.map(it => (it.0, it.1))))
-  then.all(it => standing.has(it)) and now.all(it => shown_pairs.has((it.0, it.1)))
-}
-
-// Each judgment's color, neighboring shade and reviewer.
-fn one_by_one(grounds: [Ground]) -> List<(Text, Shade, Text)> {
-  claim every ground in grounds {
-    every id in ground.reviewer_ids { result.has((ground.color_id, ground.neighbor, id)) }
-  }
-
-  claim every judgment in result {
-    grounds.any(
-      it => it.color_id == judgment.0
-        and it.neighbor == judgment.1
-        and it.reviewer_ids.has(judgment.2)
-    )
-  }
-
-  grounds.flat_map(it => it.reviewer_ids.map(id => (it.color_id, it.neighbor, id)))
 }
 
 fn why_not(register: Register, proposal: Proposal) -> Text {

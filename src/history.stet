@@ -1,8 +1,8 @@
 // Who did what to the register, and when.
 import server/backend { Tx, User }
-import ../share/shades { Shade }
+import ../share/shades { Shade, hex }
 import ./account
-import ./register { Event, Recoloring, Register }
+import ./register { Event, NewShades, Recoloring, Register }
 import ./state { State }
 
 pub data Entry {
@@ -42,5 +42,27 @@ pub fn record(
     shades,
     recolorings,
     at: tx.now,
+  })
+}
+
+// The entry for making or closing a proposal. It shows each color as it is at the time.
+pub fn record_proposal(edit register: Register, edit tx: Tx, verb: Str, shades: NewShades) {
+  recolorings = recolorings_of(register, shades)
+  if recolorings is [Recoloring { name, before, after }] {
+    record(edit register, edit tx, "{verb} {hex(after)} for {name}", [before, after])
+  } else {
+    deed = "{verb} new shades for {shades.size} colors"
+    record(edit register, edit tx, deed, [], recolorings: recolorings)
+  }
+}
+
+fn recolorings_of(register: Register, shades: NewShades) -> List<Recoloring> {
+  claim every id, shade in shades {
+    result.any(it => register.colors.row(id)?.shade == it.before and it.after == shade)
+  }
+
+  shades.map((color_id, after) => {
+    color = register.color_in_use(color_id)
+    Recoloring { name: color.name, before: color.shade, after }
   })
 }

@@ -1,4 +1,4 @@
-// Reading proposals. proposing.stet makes and closes them.
+// Reading proposals. proposing.stet and its parts make and close them.
 import calls
 import unicode
 import server/backend { User }

@@ -21,92 +21,15 @@ export mutation adopt(
   grounds: List<Ground>,
   warned_of: List<JudgmentKey>,
 ) {
+  // What a keeper is promised. Each is spelled out at the end of this file.
   spec shown = seen.value
   spec before = (old db).saved()
-
-  // The keeper gets just the changes that they were shown, and no other color is touched.
-  claim if succeeds {
-    every change in shown.changes {
-      before.colors.row(change.color.id)?.shade == change.color.shade
-        and db.saved().colors.row(change.color.id)?.shade == change.shade
-    }
-  }
-
-  claim if succeeds {
-    every id: Text {
-      shown.changes.any(it => it.color.id == id)
-        or db.saved().colors.row(id) == before.colors.row(id)
-    }
-  }
-
-  // No chart is left with one of these colors beside its twin, beside a shade that anyone can't
-  // tell it from, or beside one that only its proposer has vouched for.
-  claim if succeeds and before.proposals.row(shown.id) is some(adopted) {
-    every id, shade in adopted.shades {
-      every other_id: Text {
-        if clearing.share_a_chart(db.saved(), id, other_id)
-            and db.saved().colors.row(other_id) is some(other) {
-          other.shade != shade
-            and (every who: Text {
-              clearing.verdict_of(db.saved(), shade, other.shade, who) != :alike
-            })
-            and any who: Text {
-              who != adopted.author_id
-                and clearing.verdict_of(db.saved(), shade, other.shade, who) == :distinct
-            }
-        }
-      }
-    }
-  }
-
-  // The proofs of `State.rules` rest on these three.
-  claim if succeeds {
-    identical(db.saved().judgments, before.judgments)
-      and identical(db.saved().charts, before.charts)
-      and db.saved().proposals.differs_only_at(before.proposals, shown.id)
-  }
-
-  claim if succeeds {
-    db.saved().proposals.row(shown.id) is some(closed)
-      and clearing.is_seconded(before, closed.shades, closed.author_id)
-      and clearing.is_seconded(db.saved(), closed.shades, closed.author_id)
-      and every _, shade in closed.shades { rules.adds_entry(before, db.saved(), shade) }
-  }
-
-  claim if succeeds {
-    every id: Text {
-      identical(before.colors.row(id), db.saved().colors.row(id))
-        or (before.colors.row(id) is some(was)
-          and db.saved().colors.row(id) is some(color)
-          and rules.adds_entry(before, db.saved(), was.shade)
-          and rules.adds_entry(before, db.saved(), color.shade))
-    }
-  }
-
-  // Nobody whose word they were relying on has taken it back.
-  claim if succeeds {
-    every ground in grounds {
-      every id in ground.reviewer_ids {
-        db.saved().colors.row(ground.color_id) is some(color)
-          and clearing.verdict_of(before, color.shade, ground.neighbor, id) == :distinct
-      }
-    }
-  }
-
-  // They were warned of every objection to a nearby pair.
-  claim if succeeds and before.proposals.row(shown.id) is some(adopted) {
-    every key: JudgmentKey {
-      if objections.is_due(before, adopted, key) { warned_of.has(key) }
-    }
-  }
-
-  // If it's ready and their screen is up to date, they're never refused.
-  claim if tx.role >= Role.keeper.rank()
-      and before.proposals.row(shown.id) is some(open)
-      and (open.is_open() and shown == proposals.plan_of(before, shown.id, open))
-      and grounds == grounds_of(before, open)
-      and warned_of == objections.near(before, open)
-      and clearing.is_ready(before, open) {
+  claim if succeeds { makes_the_changes_shown(before, db.saved(), shown) }
+  claim if succeeds { touches_no_other_color(before, db.saved(), shown) }
+  claim if succeeds { leaves_its_pairs_distinct(before, db.saved(), shown.id) }
+  claim if succeeds { nobody_took_back_their_word(before, db.saved(), grounds) }
+  claim if succeeds { had_every_warning(before, shown.id, warned_of) }
+  claim if tx.role >= Role.keeper.rank() and is_ready_as_shown(before, shown, grounds, warned_of) {
     succeeds
   }
 
@@ -115,28 +38,12 @@ export mutation adopt(
   proposal = find_open(register, id)
   seen.check_unchanged(proposals.plan_of(register, id, proposal))
   if not clearing.is_ready(register, proposal) { fail calls.invalid(why_not(register, proposal)) }
-
-  if not still_hold(grounds, grounds_of(register, proposal)) {
-    fail calls.invalid("Its pairs or their judgments have just changed. Look at them again.")
-  }
-
-  prove every ground in grounds {
-    every reviewer_id in ground.reviewer_ids {
-      proposal.shades.get(ground.color_id) is some(shade)
-        and before.colors.row(ground.color_id) is not none
-        and clearing.verdict_of(before, shade, ground.neighbor, reviewer_id) == :distinct
-    }
-  }
-
-  known = Set.of(warned_of)
-  if not objections.near(register, proposal).all(key => known.has(key)) {
-    fail calls.invalid("It has a new warning about a similar pair. Look at it again.")
-  }
-
-  close(edit register, edit tx, id, :adopted, clearances: clearances_of(register, proposal))
-  recolor(edit register, proposal.shades, id)
-  proof clearing.stays_cleared(before, register, proposal)
+  check_grounds(register, proposal, grounds)
+  check_warnings(register, proposal, warned_of)
+  carry_out(edit register, edit tx, id, proposal)
 }
+
+// ## Refusing one
 
 fn why_not(register: Register, proposal: Proposal) -> Text {
   if not clearing.changes_anything(register, proposal.shades) {
@@ -157,6 +64,65 @@ fn why_not(register: Register, proposal: Proposal) -> Text {
   if not uncleared.is_empty() { needs.push(words.say(:uncleared, uncleared)) }
   if not unseconded.is_empty() { needs.push(words.say(:unseconded, unseconded)) }
   "As things stand now, {words.subject()} {needs.join(", and ")}."
+}
+
+fn check_grounds(register: Register, proposal: Proposal, grounds: [Ground]) {
+  claim if succeeds and clearing.all_fit(register, proposal.shades) {
+    every ground in grounds {
+      every reviewer_id in ground.reviewer_ids {
+        proposal.shades.get(ground.color_id) is some(shade)
+          and register.colors.row(ground.color_id) is not none
+          and clearing.verdict_of(register, shade, ground.neighbor, reviewer_id) == :distinct
+      }
+    }
+  }
+
+  if not still_hold(grounds, grounds_of(register, proposal)) {
+    fail calls.invalid("Its pairs or their judgments have just changed. Look at them again.")
+  }
+}
+
+fn check_warnings(register: Register, proposal: Proposal, warned_of: [JudgmentKey]) {
+  known = Set.of(warned_of)
+  if not objections.near(register, proposal).all(key => known.has(key)) {
+    fail calls.invalid("It has a new warning about a similar pair. Look at it again.")
+  }
+}
+
+// ## Carrying one out
+
+fn carry_out(edit register: Register, edit tx: Tx, id: Str, proposal: Proposal) {
+  proved require identical(register.proposals.row(id), some(proposal))
+  proved require clearing.is_ready(register, proposal)
+
+  // These are steps that the proofs of `State.rules` rest on.
+  spec before = old register
+  claim if succeeds {
+    identical(register.judgments, before.judgments)
+      and identical(register.charts, before.charts)
+      and register.proposals.differs_only_at(before.proposals, id)
+  }
+
+  claim if succeeds {
+    register.proposals.row(id) is some(closed)
+      and clearing.is_seconded(before, closed.shades, closed.author_id)
+      and clearing.is_seconded(register, closed.shades, closed.author_id)
+      and every _, shade in closed.shades { rules.adds_entry(before, register, shade) }
+  }
+
+  claim if succeeds {
+    every color_id: Text {
+      identical(before.colors.row(color_id), register.colors.row(color_id))
+        or (before.colors.row(color_id) is some(was)
+          and register.colors.row(color_id) is some(color)
+          and rules.adds_entry(before, register, was.shade)
+          and rules.adds_entry(before, register, color.shade))
+    }
+  }
+
+  close(edit register, edit tx, id, :adopted, clearances: clearances_of(register, proposal))
+  recolor(edit register, proposal.shades, id)
+  proof clearing.stays_cleared(before, register, proposal)
 }
 
 fn recolor(edit register: Register, shades: NewShades, proposal_id: Str) {
@@ -209,4 +175,74 @@ fn clearance_of(register: Register, shades: NewShades, ids: (Text, Text)) -> Cle
     second: NamedShade { name: b.name, shade: b.shade },
     reviewer_ids: clearing.reviewers_of(register, a.shade, b.shade),
   }
+}
+
+// ## What a keeper is promised
+
+spec fn makes_the_changes_shown(before: Register, after: Register, shown: Plan) -> Bool {
+  every change in shown.changes {
+    before.colors.row(change.color.id)?.shade == change.color.shade
+      and after.colors.row(change.color.id)?.shade == change.shade
+  }
+}
+
+spec fn touches_no_other_color(before: Register, after: Register, shown: Plan) -> Bool {
+  every id: Text {
+    shown.changes.any(it => it.color.id == id) or after.colors.row(id) == before.colors.row(id)
+  }
+}
+
+// No chart is left with one of its colors beside its twin, beside a shade that anyone can't tell it
+// from, or beside one that only its proposer has vouched for.
+spec fn leaves_its_pairs_distinct(before: Register, after: Register, proposal_id: Text) -> Bool {
+  if before.proposals.row(proposal_id) is some(adopted) {
+    every id, shade in adopted.shades {
+      every other_id: Text {
+        if clearing.share_a_chart(after, id, other_id)
+            and after.colors.row(other_id) is some(other) {
+          other.shade != shade
+            and (every who: Text {
+              clearing.verdict_of(after, shade, other.shade, who) != :alike
+            })
+            and any who: Text {
+              who != adopted.author_id
+                and clearing.verdict_of(after, shade, other.shade, who) == :distinct
+            }
+        }
+      }
+    }
+  }
+}
+
+// Everyone whom the keeper was relying on still said so.
+spec fn nobody_took_back_their_word(before: Register, after: Register, grounds: [Ground]) -> Bool {
+  every ground in grounds {
+    every id in ground.reviewer_ids {
+      after.colors.row(ground.color_id) is some(color)
+        and clearing.verdict_of(before, color.shade, ground.neighbor, id) == :distinct
+    }
+  }
+}
+
+// They were warned of every objection to a nearby pair.
+spec fn had_every_warning(before: Register, proposal_id: Text, warned_of: [JudgmentKey]) -> Bool {
+  if before.proposals.row(proposal_id) is some(adopted) {
+    every key: JudgmentKey {
+      if objections.is_due(before, adopted, key) { warned_of.has(key) }
+    }
+  }
+}
+
+// It's ready and their screen is up to date, so they mustn't be refused.
+spec fn is_ready_as_shown(
+  before: Register,
+  shown: Plan,
+  grounds: [Ground],
+  warned_of: [JudgmentKey],
+) -> Bool {
+  before.proposals.row(shown.id) is some(open)
+    and (open.is_open() and shown == proposals.plan_of(before, shown.id, open))
+    and grounds == grounds_of(before, open)
+    and warned_of == objections.near(before, open)
+    and clearing.is_ready(before, open)
 }

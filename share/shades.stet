@@ -5,6 +5,9 @@ import colors
 // nobody can slip past a judgment by writing it another way.
 pub type Shade = Int where 0 <= it <= 0xFFFFFF, "Enter a shade such as #1F77B4."
 
+// The same message, for code that reads a shade itself. A `where` can't name a constant.
+pub const bad_shade = "Enter a shade such as #1F77B4."
+
 // Reads any opaque color of CSS. The # before hex digits may be left out.
 pub fn parse(text: Str) -> Shade? {
   color = try parse_color(text)

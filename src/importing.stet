@@ -2,10 +2,11 @@
 import calls
 import json
 import server/backend { Tx }
+import ../share/import_size { max_entries }
 import ../share/shades { Shade, hex }
 import ./names { has_name, is_called }
 import ./palette
-import ./register { Color, Name, Register }
+import ./register { Color, Name, Register, bad_name }
 import ./rules
 import ./state { State }
 
@@ -13,8 +14,6 @@ pub data Imported { added: Int, already_there: Int }
 
 // An entry as it's written. `value` is none if it isn't a string.
 data Entry { name: Text, value: Text? }
-
-const max_entries = 200
 
 // This is one change, so a refusal also undoes the entries before it. The text is read here, and
 // not in the page, since the first entry that can't be taken depends on the palette too.
@@ -112,7 +111,7 @@ fn take_entry(
     }
   }
 
-  name = Name.of(entry.name) else fail calls.invalid("Enter a name of up to 60 characters.")
+  name = Name.of(entry.name) else fail calls.invalid(bad_name)
   id = names.color_called(register, name) else {
     new_id = palette.insert(edit register, edit tx, name, "", shade_in(entry))
 
@@ -137,7 +136,7 @@ fn take_entry(
 
 fn shade_in(entry: Entry) -> Shade {
   written = entry.value else fail calls.invalid(`Put its shade in quotes, such as "#1F77B4".`)
-  if shades.parse_color(written) is none { fail calls.invalid("Enter a shade such as #1F77B4.") }
+  if shades.parse_color(written) is none { fail calls.invalid(shades.bad_shade) }
   shades.parse(written) else fail calls.invalid("Its shade isn't opaque.")
 }
 

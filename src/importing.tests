@@ -111,6 +111,11 @@ test "an entry that can't be taken is named, with the reason" {
   })
 }
 
+test "an import words a bad name or shade as the types Name and Shade do" {
+  expect json.decode<Name>(`" "`) fails e and "{e}".contains(bad_name)
+  expect json.decode<Shade>("-1") fails e and "{e}".contains(shades.bad_shade)
+}
+
 test "of several entries that can't be taken, the first is named, whatever is wrong with each" {
   play(() => {
     dee = red_and_green().dee
@@ -217,7 +222,7 @@ test "an import closes its box, says what happened and shows the new colors" wit
     expect tab.texts(css(".color-card h2")) == ["Cost", "Other", "Revenue", "Tax"]
     expect tab.texts(css(".color-card code")) == ["#D62728", "#7F7F7F", "#2CA02C", "#1F77B4"]
     tab.click("Import")
-    expect tab.value(box) == ""
+    expect tab.value(box) == "" and tab.has_text(css("dialog"), "Paste up to 200 colors,")
   })
 }
 

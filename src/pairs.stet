@@ -3,14 +3,17 @@ import unicode
 import ../share/shades { Shade }
 import ./clearing { Standing }
 import ./judging { Opinion }
-import ./register { NewShades, Register }
+import ./register { Color, NewShades, Register }
 import ./state { State }
 
 pub data Swatch { key id: Text, name: Text, shade: Shade }
 
+pub fn Swatch.of(id: Str, color: Color) -> Swatch {
+  Swatch { id, name: color.name, shade: color.shade }
+}
+
 pub fn swatch_of(register: Register, color_id: Str) -> Swatch {
-  color = register.color_in_use(color_id)
-  Swatch { id: color_id, name: color.name, shade: color.shade }
+  Swatch.of(color_id, register.color_in_use(color_id))
 }
 
 // A color as it would be if these shades were adopted.

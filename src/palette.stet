@@ -18,18 +18,17 @@ pub data ColorPage { swatch: Swatch, label: Label, surroundings: Surroundings, m
 export query swatches(user: User, db: State) -> List<Swatch> {
   saved = db.register_for(user).colors.all().to_list()
   saved
-    .map(((id, color)) => Swatch { id, name: color.name, shade: color.shade })
+    .map(((id, color)) => Swatch.of(id, color))
     .sorted_by(swatch => unicode.name_key(swatch.name))
 }
 
 export query one(user: User, db: State, id: Text) -> ColorPage {
   register = db.register_for(user)
-  Color { name, usage, shade, .. } = find(register, id)
-  swatch = Swatch { id, name, shade }
+  color = find(register, id)
   ColorPage {
-    swatch,
-    label: Label { name, usage },
-    surroundings: surroundings.around(db, user, one_shade(id, shade), proposer_id: none),
+    swatch: Swatch.of(id, color),
+    label: Label { name: color.name, usage: color.usage },
+    surroundings: surroundings.around(db, user, one_shade(id, color.shade), proposer_id: none),
     may_remove: not register.uses_color(id),
   }
 }
@@ -81,13 +80,13 @@ export mutation relabel(edit db: State, edit tx: Tx, id: Text, change: Edit<Labe
 export mutation remove(edit db: State, edit tx: Tx, seen: Seen<Swatch>) {
   edit register = db.register_to(:design, tx)
   id = seen.value.id
-  Color { name, shade, .. } = find(register, id)
-  seen.check_unchanged(Swatch { id, name, shade })
+  color = find(register, id)
+  seen.check_unchanged(Swatch.of(id, color))
   if register.uses_color(id) {
-    fail calls.invalid("{name} can't be removed, since a chart or an open proposal uses it.")
+    fail calls.invalid("{color.name} can't be removed, since a chart or an open proposal uses it.")
   }
 
   register.colors.remove(id)
   _ = register.former_names.remove_range(:under(id))
-  history.record(edit register, edit tx, "removed the color {name}", [shade])
+  history.record(edit register, edit tx, "removed the color {color.name}", [color.shade])
 }

@@ -134,7 +134,7 @@ pub fn plan_of(register: Register, id: Str, proposal: Proposal) -> Plan {
 fn color_in(register: Register, proposal: Proposal, color_id: Str) -> Swatch {
   closing = proposal.closing else return pairs.swatch_of(register, color_id)
   color = closing.colors.get(color_id) else panic("a closing has each of its proposal's colors")
-  Swatch { id: color_id, name: color.name, shade: color.shade }
+  Swatch.of(color_id, color)
 }
 
 fn card_of(names: Names, register: Register, id: Str, proposal: Proposal) -> ProposalCard {

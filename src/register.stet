@@ -10,6 +10,9 @@ pub type Name = Text
   where not unicode.trim(it).is_empty() and it.char_count() <= 60,
     "Enter a name of up to 60 characters."
 
+// The same message, for code that reads a name itself. A `where` can't name a constant.
+pub const bad_name = "Enter a name of up to 60 characters."
+
 pub type Remark = Text where it.char_count() <= 300, "Keep this to 300 characters."
 
 // `proposal_id` is the last adopted proposal that it was in, or none while it has its first.

@@ -25,7 +25,7 @@ pub data VisionProfile { kind: Vision?, is_shared: Bool, revision: Int = 0 }
 
 pub type State {
   // By user id. Show these to others, and not email addresses.
-  pub names: store.Table<Text, UserName> = store.Table(),
+  pub names: Names = store.Table(),
   visions: store.Table<Text, Private<VisionProfile>> = store.Table(),  // by user id
 
   // The ids of the accounts that are disabled, since a query can't see the accounts themselves.

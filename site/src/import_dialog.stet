@@ -2,6 +2,7 @@
 import extra/code_view
 import widgets/dialog
 import widgets/toasts
+import ../../share/import_size { max_entries }
 import ../../src/importing
 
 const example = `{"Revenue": "#1F77B4", "Cost": "#FF7F0E"}`
@@ -20,7 +21,7 @@ pub view ImportDialog(on.close) {
       }
     >
       <p class="muted">
-        "Paste up to 200 colors, in the JSON that Export gives. New ones are added. To change the shade of one that's already there, propose it."
+        "Paste up to {max_entries} colors, in the JSON that Export gives. New ones are added. To change the shade of one that's already there, propose it."
       </p>
       <code_view.CodeField
         aria-label="Colors as JSON"

@@ -49,5 +49,5 @@ pub view ShadeField(
 
 // Reads what's in a ShadeField, or else stops its form with a message.
 pub fn entered_shade(text: Str, field: Str = "shade") -> Shade {
-  shades.parse(text) else fail calls.invalid("Enter a shade such as #1F77B4.", field: field)
+  shades.parse(text) else fail calls.invalid(shades.bad_shade, field: field)
 }

@@ -112,14 +112,30 @@ fn take_entry(
   }
 
   name = Name.of(entry.name) else fail calls.invalid(bad_name)
-  id = names.color_called(register, name) else {
-    new_id = palette.insert(edit register, edit tx, name, "", shade_in(entry))
-
-    // The names before it were checked without this color, so it mustn't have had any of them.
-    if register.former_names.count_under(new_id) > 0 { panic("a new id has no former names") }
-    return (new_id, true)
+  match names.color_called(register, name) {
+    none => (add_new(edit register, edit tx, name, shade_in(entry)), true)
+    some(id) => {
+      check_already_there(register, id, entry, earlier_ids)
+      (id, false)
+    }
   }
+}
 
+fn add_new(edit register: Register, edit tx: Tx, name: Name, shade: Shade) -> Text {
+  id = palette.insert(edit register, edit tx, name, "", shade)
+  rule_out_former_names(register, id)
+  id
+}
+
+// This is only for the proof of `adds_by_the_rules`. The earlier entries' names were checked
+// without this color, so it mustn't have had any of them, and the prover can't tell that its id is
+// new.
+fn rule_out_former_names(register: Register, new_id: Text) {
+  if register.former_names.count_under(new_id) > 0 { panic("a new id has no former names") }
+}
+
+// A color that's in the palette may be listed once, in the shade that it has.
+fn check_already_there(register: Register, id: Text, entry: Entry, earlier_ids: [Text]) {
   if earlier_ids.find(id) is some(at) {
     fail calls.invalid("Entry {at + 1} already has that name.")
   }
@@ -130,8 +146,6 @@ fn take_entry(
       "{color.name} is {hex(color.shade)} in the palette, and only an adopted proposal changes a shade. Propose {hex(shade)} for it, or leave it out."
     )
   }
-
-  (id, false)
 }
 
 fn shade_in(entry: Entry) -> Shade {

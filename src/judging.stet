@@ -156,15 +156,21 @@ export mutation undo(edit db: State, edit tx: Tx, seen: Seen<Ballot>) {
       and shown == ballot_of(before, tx.user_id, shown.first, shown.second)
       and is_latest)
 
-  judgments = db.register_to(:review, tx).judgments
-  if judgments.get(judgment_key(seen.value.first, seen.value.second, tx.user_id)) is some(undone)
-      and judgments.all()
-        .to_list()
-        .any(((it, given)) => it.2 == tx.user_id and given.at > undone.at) {
+  register = db.register_to(:review, tx)
+  if has_answered_since(register, tx.user_id, seen.value.first, seen.value.second) {
     fail calls.invalid("That's no longer your latest answer, so it wasn't taken back.")
   }
 
   take_back(edit db, edit tx, seen)
+}
+
+// Whether they've saved an answer or a note for another pair since they last did for this one.
+fn has_answered_since(register: Register, reviewer_id: Text, a: Shade, b: Shade) -> Bool {
+  own = register.judgments.get(judgment_key(a, b, reviewer_id)) else return false
+  register.judgments.all().to_list().any(((key, other)) => {
+    (_, _, author_id) = key
+    author_id == reviewer_id and other.at > own.at
+  })
 }
 
 const judged_elsewhere = "Your judgment of this pair has changed in another window. Look again."

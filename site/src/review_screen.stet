@@ -26,73 +26,69 @@ const commands: List<Command<Press>> = [
   on_key(:judge(:distinct), "y"), on_key(:judge(:alike), "n"), on_key(:skip, "s"),
 ]
 
+// An answer as it's sent, and as the server returns it.
+data Answer { question_id: Text, verdict: Verdict }
+data SavedAnswer { question_id: Text, ballot: Ballot }
+
 view ReviewScreen() at "/review" in Shell {
   live queue = await Server.review.queue()
-  var skipped: List<Text> = []
+  live place = place_in(@queue)
   var listener = shortcuts.Listener()
-  var last_answer: (Question, Ballot)? = none
 
-  // The pair that they're looking at keeps its place, however others' work reorders the queue.
-  var looking_at = ""
-  live waiting = @queue.filter(question => not @skipped.has(question.id))
-  live current = @waiting.first_where(question => question.id == @looking_at) else @waiting.first()
+  // The answer that's on its way while `save` is running, and the one that Undo would take back.
+  var sent: Answer? = none
+  var undoable: SavedAnswer? = none
 
-  // A pair takes no answer at first, so that a double click can't judge one that they haven't seen.
-  var settled_on = ""
-
-  task settle {
-    restart on @current?.id
-
-    @settled_on = ""
-    await sleep(400ms)
-    @looking_at = @current?.id else ""
-    @settled_on = @looking_at
-  }
-
-  // `sent` is the last answer that was sent, with its pair's id. `missed` is a press that came
-  // while one was being saved, which they're told of until they next save something.
-  var sent: (Text?, Press)? = none
+  // A press that didn't count, which they're told of until they next answer or undo.
   var missed: Press? = none
 
+  // This alone decides whether a press counts. None does while an answer is being saved. Otherwise
+  // Undo always does, and the others do once the pair has been there to see.
   fn handle(press: Press) {
     if save.running {
-      if @sent != (@current?.id, press) { @missed = press }
+      if not repeats_the_answer(press) { @missed = press }
       return
     }
 
-    if press is :undo { return undo() }
-    question = copy (@current else return)
-    if question.id != @settled_on { return }
-    if press is :judge(verdict) { save(question, verdict) } else { @skipped.push(question.id) }
+    match (press, copy @place.answerable) {
+      (:undo, _) => undo()
+      (:judge(verdict), some(question)) => save(question, verdict)
+      (:skip, some(question)) => @place.skip(question.id)
+      (_, none) => {}
+    }
+  }
+
+  fn repeats_the_answer(press: Press) -> Bool {
+    @sent is some(sent) and press == :judge(sent.verdict) and @place.current?.id == sent.question_id
   }
 
   action save(question: Question, verdict: Verdict) {
     skip if running
 
-    @sent = (question.id, :judge(verdict))
+    @sent = Answer { question_id: question.id, verdict }
     @missed = none
     blank = Ballot { first: question.first, second: question.second, revision: question.revision }
 
     // allow(unchecked-edit): A queued pair has no answer yet, and it has been there to see.
     ballot = await Server.judging.judge(Seen.of(blank), verdict, "") catch failure {
       // Saved or not, this was their latest, so Undo mustn't take back the one before.
-      @last_answer = none
+      @undoable = none
       fail failure
     }
 
-    @last_answer = (question, ballot)
+    @undoable = SavedAnswer { question_id: question.id, ballot }
   }
 
   action undo() {
     skip if running
 
-    (question, ballot) = copy (@last_answer else return)
+    SavedAnswer { question_id, ballot } = copy (@undoable else return)
     @missed = none
 
     // allow(unchecked-edit): This is the answer that they gave, which no refresh changes.
     await Server.judging.undo(Seen.of(ballot))
-    if @queue.any(it => it.id == question.id) { @looking_at = question.id }
-    @last_answer = none
+    if @queue.any(it => it.id == question_id) { @place.go_back_to(question_id) }
+    @undoable = none
   }
 
   <title>"Review · Distinct"</title>
@@ -113,10 +109,10 @@ view ReviewScreen() at "/review" in Shell {
       <h1>"Can you tell these apart?"</h1>
       <p>"Answer for your own eyes, as you'd read a chart. Nobody can overrule you."</p>
     </hgroup>
-    if @current is some(question) {
+    if @place.current is some(question) {
       <QuestionCard
         question={question}
-        left={@waiting.size}
+        left={@place.waiting.size}
         is_saving={save.running}
         on.press={handle(value)}
       />
@@ -126,12 +122,41 @@ view ReviewScreen() at "/review" in Shell {
       </Empty>
     } else {
       <Empty title="Only skipped pairs are left">
-        <button on.click={@skipped = []}>"Look at them again"</button>
+        <button on.click={@place.bring_back_skipped()}>"Look at them again"</button>
       </Empty>
     }
-    if @last_answer is some((_, ballot)) { <LastAnswer ballot={ballot} on.undo={handle(:undo)}/> }
+    if @undoable is some(answer) {
+      <LastAnswer ballot={answer.ballot} on.undo={handle(:undo)}/>
+    }
     <a href="/review/mine">"Your judgments so far"</a>
   </div>
+}
+
+// Where they are in their queue.
+helper place_in(queue: [Question]) {
+  var skipped_ids: List<Text> = []
+  pub live waiting = queue.filter(question => not @skipped_ids.has(question.id))
+
+  // The pair that they're looking at keeps its place, however others' work reorders the queue.
+  var kept_id: Text? = none
+  pub live current = @waiting.first_where(it => it.id == @kept_id) else @waiting.first()
+
+  // A pair takes no answer at first, so that a double click can't judge one that they haven't seen.
+  var seen_id: Text? = none
+  pub live answerable = if @current?.id == @seen_id { @current } else { none }
+
+  task settle {
+    restart on @current?.id
+
+    @seen_id = none
+    await sleep(400ms)
+    @kept_id = @current?.id
+    @seen_id = @kept_id
+  }
+
+  pub fn skip(id: Text) { @skipped_ids.push(id) }
+  pub fn bring_back_skipped() { @skipped_ids = [] }
+  pub fn go_back_to(id: Text) { @kept_id = id }
 }
 
 view QuestionCard(question: Question, left: Int, is_saving: Bool, on.press: Press) {

@@ -1,5 +1,4 @@
 // Where a designer tries shades, and sees what they would need before proposing them.
-import calls
 import router
 import ../../share/shades { hex }
 import ../../src/account
@@ -7,11 +6,11 @@ import ../../src/charts
 import ../../src/pairs { Swatch }
 import ../../src/palette
 import ../../src/proposals
-import ../../src/proposing { NewShade }
-import ./layout { Empty, Field, Shell }
-import ./stakes { Stakes }
-import ./swatches { entered_shade }
-import ./trials { ColorAdder, Trial, TrialFields }
+import ../../src/proposing
+import ./layout { Field, Shell }
+import ./trial_fields { ColorAdder, TrialFields }
+import ./trial_preview { Preview }
+import ./trials { Trial }
 
 // A color's id, and what's been entered for it.
 data Pick { color_id: Text, typed: Text? = none }
@@ -105,15 +104,11 @@ view Trying(edit written: Text?, start: [Pick], palette: [Swatch], may_design: B
 
   live title = if @tried is [only] { "Try a shade for {only.color.name}" } else { "Try new shades" }
 
-  // An entry that's the color's own shade is forgotten, in the address too. It would otherwise
-  // propose going back to that shade, once someone had adopted another.
   task forget_unchanged {
     restart on @tried
 
     for trial in copy @tried {
-      if trial.typed is some(text) and shades.parse(text) == trial.color.shade {
-        enter(trial.color.id, none)
-      }
+      if trial.has_entry_to_forget() { enter(trial.color.id, none) }
     }
   }
 
@@ -144,15 +139,15 @@ view Trying(edit written: Text?, start: [Pick], palette: [Swatch], may_design: B
       // allow(unchecked-edit): This only adds a proposal, and leaves out the unchanged colors.
       <form
         on.submit={
-          check_entries(@tried)
-          id = await Server.proposing.propose(changes_in(@tried), form)
+          changes = trials.to_propose(@tried)
+          id = await Server.proposing.propose(changes, form)
           router.push("/proposals/{id}")
         }
       >
         for i, trial in @tried key trial.color.id {
           <TrialFields
             trial={trial}
-            field={field_name(i, @tried.size)}
+            field={trials.field_name(i, @tried.size)}
             all={@tried}
             on.enter={enter(trial.color.id, value)}
             on.drop={@written = write_picks(@picks.filter(it => it.color_id != trial.color.id))}
@@ -169,77 +164,6 @@ view Trying(edit written: Text?, start: [Pick], palette: [Swatch], may_design: B
         }
       </form>
     </aside>
-    <div class="stack"><Preview listed={to_preview(@tried)}/></div>
+    <div class="stack"><Preview listed={trials.to_preview(@tried)}/></div>
   </div>
-}
-
-// The server's messages about one color go to the field "shade".
-fn field_name(index: Int, count: Int) -> HtmlName {
-  if count == 1 { "shade" } else { "shade-{index}" }
-}
-
-// A mistyped shade stops the form, so that its color isn't left out unnoticed.
-fn check_entries(tried: [Trial]) {
-  for i, trial in tried {
-    _ = entered_shade(trial.text(), field: field_name(i, tried.size))
-  }
-
-  if tried is [only] and not only.is_changed() {
-    fail calls.invalid("{only.color.name} is already {hex(only.color.shade)}.", field: "shade")
-  }
-}
-
-// The server can't tell that a color was left unchanged, since its shade may have moved by then.
-fn changes_in(tried: [Trial]) -> List<NewShade> {
-  tried.filter(it => it.is_changed()).map(it => new_shade(it))
-}
-
-// One that's alone is previewed even if it's unchanged, which shows its pairs as they stand.
-fn to_preview(tried: [Trial]) -> List<NewShade> {
-  if tried is [only] { [new_shade(only)] } else { changes_in(tried) }
-}
-
-fn new_shade(trial: Trial) -> NewShade {
-  NewShade { color_id: trial.color.id, shade: trial.shade() }
-}
-
-// The last results stay on the screen until the next have come, which may take a while.
-view Preview(listed: [NewShade]) {
-  live latest = Server.proposing.preview(listed)
-  live preview = calls.keep_previous(@latest)
-
-  if @latest.failure is some(refusal) and refusal.kind is :invalid {
-    <p class="alert warning" role="status">{refusal.message}</p>
-    return
-  }
-  if listed.is_empty() {
-    <Empty title="Nothing is changed yet">
-      "Give a color a new shade, to see the pairs and charts at stake."
-    </Empty>
-    return
-  }
-
-  around = @preview.value else return
-  checked = around.colors.map(it => NewShade { color_id: it.id, shade: it.shade })
-
-  if checked.is_empty() {
-    <p role="status" class="outlook">"Checking {in_words(listed)}."</p>
-    return
-  }
-  if not around.pairs.is_empty() or checked != listed {
-    <p role="status" class={if checked == listed { "muted" } else { "outlook" }}>
-      if checked == listed {
-        "These are for {in_words(listed)}."
-      } else if checked is [earlier] {
-        "Checking {in_words(listed)}. Until then, these are for {hex(earlier.shade)}."
-      } else {
-        "Checking {in_words(listed)}. Until then, these are for earlier ones."
-      }
-    </p>
-  }
-  <Stakes around={around}/>
-}
-
-fn in_words(listed: [NewShade]) -> Text {
-  if listed is [only] { hex(only.shade) } else { "your {listed.size} new shades" }
 }

@@ -1,126 +1,56 @@
-// The colors that someone is trying shades for, each with its field and its suggestions.
-import icons { Icon }
-import text_search
-import widgets/combobox
+// A color that someone is trying a shade for, and what it means for it to be unchanged.
+//
+// A color is unchanged unless its entry is a shade other than the palette's. It then stays out of
+// the proposal, and follows the palette. For that, an entry of its own shade has to be forgotten,
+// or it would propose going back once someone had adopted another.
+import calls
 import ../../share/shades { Shade, hex }
-import ../../share/simulation
 import ../../src/pairs { Swatch }
-import ../../src/palette
-import ./recolorings { ChangePatch }
-import ./stakes { BeforeAndAfter }
-import ./swatches { Patch, ShadeField }
+import ../../src/proposing { NewShade }
+import ./swatches { entered_shade }
 
-// `typed` is none while it's unchanged. So if someone changes the color meanwhile, the field
-// follows, and doesn't propose to change it back.
-pub data Trial { color: Swatch, typed: Text? }
+// `color` is as the palette has it now, and `typed` is none until something is entered for it.
+pub data Trial { color: Swatch, typed: Text? = none }
 
-pub fn Trial.text(self) -> Text { @typed else hex(@color.shade) }
+fn Trial.text(self) -> Text { @typed else hex(@color.shade) }
+fn Trial.is_own_shade(self, text: Str) -> Bool { shades.parse(text) == @color.shade }
+
+// While its entry isn't a shade, this is the color's own.
 pub fn Trial.shade(self) -> Shade { shades.parse(@text()) else @color.shade }
 pub fn Trial.is_changed(self) -> Bool { @shade() != @color.shade }
+pub fn Trial.has_entry_to_forget(self) -> Bool { @typed is some(text) and @is_own_shade(text) }
 
-// `field` names its field, for a message about it. `all` includes this one.
-pub view TrialFields(trial: Trial, field: HtmlName, all: [Trial], on.enter: Text, on.drop) {
-  var is_suggesting = false
-  live is_alone = all.size == 1
-  live name = trial.color.name
-
-  // The color's own shade stays as they've spelled it, since "#888" may be the start of another.
-  var spelling = ""
-  live is_spelled = trial.typed is none and shades.parse(@spelling) == trial.color.shade
-
-  <div class="trial">
-    <div class="trial-heading">
-      if not @is_alone {
-        <ChangePatch before={trial.color.shade} after={trial.shade()}/>
-      }
-      <div>
-        <strong>{@name}</strong>
-        if not @is_alone {
-          <small class="muted">
-            if trial.is_changed() { "From {hex(trial.color.shade)}" } else { "Unchanged" }
-          </small>
-        }
-      </div>
-      if not @is_alone {
-        <button
-          type="button"
-          class="ghost small"
-          aria-label="Suggest shades for {@name}"
-          aria-expanded={@is_suggesting}
-          on.click={@is_suggesting = not @is_suggesting}
-        >
-          "Suggest"
-        </button>
-      }
-      <button type="button" class="ghost icon small" aria-label="Drop {@name}" on.click={on.drop()}>
-        <Icon name={icons.x}/>
-      </button>
-    </div>
-    if @is_alone {
-      <BeforeAndAfter before={trial.color.shade} after={trial.shade()}/>
-    }
-    if @is_alone or @is_suggesting {
-      <Suggestions color={trial.color} all={all} on.pick={on.enter(hex(value))}/>
-    }
-    <ShadeField
-      label="New shade"
-      of={if @is_alone { none } else { @name }}
-      name={field}
-      text={if @is_spelled { @spelling } else { trial.text() }}
-      on.enter={
-        @spelling = value
-        on.enter(value)
-      }
-    />
-  </div>
+// A forgotten entry stays in the field as it was spelled, since "#888" may be the start of another.
+pub fn Trial.field_text(self, last_entered: Str) -> Text {
+  if @typed is none and @is_own_shade(last_entered) { last_entered } else { @text() }
 }
 
-view Suggestions(color: Swatch, all: [Trial], on.pick: Shade) {
-  live saved = Server.palette.one(color.id)
-  live neighbors = (@saved?.surroundings.pairs else []).map(pair => {
-    all.first_where(it => it.color.id == pair.second.id)?.shade() else pair.second.shade
-  })
+// The server's messages about one color go to the field "shade".
+pub fn field_name(index: Int, count: Int) -> HtmlName {
+  if count == 1 { "shade" } else { "shade-{index}" }
+}
 
-  live suggested = simulation.suggestions(color.shade, @neighbors)
-
-  if @suggested.is_empty() {
-    if all.size > 1 and @saved is not none {
-      <small class="muted">"No similar shade stands further from its neighbors."</small>
-    }
-    return
+// A mistyped shade stops the form, so that its color isn't left out unnoticed.
+pub fn to_propose(tried: [Trial]) -> List<NewShade> {
+  for i, trial in tried {
+    _ = entered_shade(trial.text(), field: field_name(i, tried.size))
   }
-  <div class="suggestions">
-    <small class="muted">"In a simulation, these stand further from its neighbors:"</small>
-    for shade in @suggested {
-      <button type="button" class="plain" aria-label="Try {hex(shade)}" on.click={on.pick(shade)}>
-        <Patch shade={shade}/>
-        <code>{hex(shade)}</code>
-      </button>
-    }
-  </div>
+
+  if tried is [only] and not only.is_changed() {
+    fail calls.invalid("{only.color.name} is already {hex(only.color.shade)}.", field: "shade")
+  }
+
+  changes_in(tried)
 }
 
-pub view ColorAdder(untried: [Swatch], on.add: Text) {
-  var search = ""
-
-  <div class="color-picker">
-    <label for="add-color">"Add a color to try"</label>
-    <combobox.Combobox
-      id="add-color"
-      placeholder="Search the palette"
-      mode={:auto_highlight}
-      text={@search}
-      options={untried.filter(color => text_search.contains(color.name, @search))}
-      no_options="No other color matches."
-      on.input={@search = value}
-      on.pick={
-        @search = ""
-        on.add(value.id)
-      }
-    >
-      view row(color) {
-        <span class="named-patch"><Patch shade={color.shade}/>{color.name}</span>
-      }
-    </combobox.Combobox>
-  </div>
+// One that's alone is previewed even if it's unchanged, which shows its pairs as they stand.
+pub fn to_preview(tried: [Trial]) -> List<NewShade> {
+  if tried is [only] { [only.new_shade()] } else { changes_in(tried) }
 }
+
+// The server can't tell that a color was left unchanged, since its shade may have moved by then.
+fn changes_in(tried: [Trial]) -> List<NewShade> {
+  tried.filter(it => it.is_changed()).map(it => it.new_shade())
+}
+
+fn Trial.new_shade(self) -> NewShade { NewShade { color_id: @color.id, shade: @shade() } }

@@ -1,79 +1,43 @@
 // Where a designer tries shades, and sees what they would need before proposing them.
 import router
 import ../../share/shades { hex }
-import ../../src/account
+import ../../src/account { Me }
 import ../../src/charts
 import ../../src/pairs { Swatch }
 import ../../src/palette
 import ../../src/proposals
 import ../../src/proposing
 import ./layout { Field, Shell }
+import ./trial_address
 import ./trial_fields { ColorAdder, TrialFields }
 import ./trial_preview { Preview }
 import ./trials { Trial }
 
-// A color's id, and what's been entered for it.
-data Pick { color_id: Text, typed: Text? = none }
-
-// The picks are kept in the address, so that they're still there after a look at a pair or a chart.
-fn write_picks(picks: [Pick]) -> Text {
-  picks
-    .map(it => it.color_id + (it.typed.map(text => "={text.replace(";", "")}") else ""))
-    .join(";")
-}
-
-fn read_picks(text: Str) -> List<Pick> {
-  var picks = List<Pick>()
-  for entry in text.split(';') {
-    (color_id, typed) = entry.cut('=')
-    if color_id != "" and not picks.any(it => it.color_id == color_id) {
-      picks.push(Pick { color_id, typed })
-    }
-  }
-
-  picks
-}
-
+// These four differ in the colors that they start with. Each has to await its own queries, since
+// only a view with an address can.
 view TryFromPalette(edit picks: Text? = none) at "/propose" in Shell {
   live swatches = await Server.palette.swatches()
   live me = await Server.account.me()
 
-  <Trying
-    written={edit @picks}
-    start={[]}
-    palette={@swatches}
-    may_design={@me.may_design}
-    on.cancel={router.push("/")}
-  />
+  <Trying picks={edit @picks} start={[]} back="/" palette={@swatches} me={@me}/>
 }
 
 view TryFromColor(id: Text, edit picks: Text? = none) at "/colors/{id}/propose" in Shell {
   live color = await Server.palette.one(id)
   live swatches = await Server.palette.swatches()
   live me = await Server.account.me()
+  live start = [Trial { color: @color.swatch }]
 
-  <Trying
-    written={edit @picks}
-    start={[Pick { color_id: @color.swatch.id }]}
-    palette={@swatches}
-    may_design={@me.may_design}
-    on.cancel={router.push("/colors/{id}")}
-  />
+  <Trying picks={edit @picks} start={@start} back="/colors/{id}" palette={@swatches} me={@me}/>
 }
 
 view TryFromChart(id: Text, edit picks: Text? = none) at "/charts/{id}/propose" in Shell {
   live chart = await Server.charts.one(id)
   live swatches = await Server.palette.swatches()
   live me = await Server.account.me()
-  live start = @chart.card.series.map(color => Pick { color_id: color.id })
+  live start = @chart.card.series.map(color => Trial { color })
 
-  <Trying
-    written={edit @picks}
-    start={@start}
-    palette={@swatches}
-    may_design={@me.may_design}
-    on.cancel={router.push("/charts/{id}")}
-  />
+  <Trying picks={edit @picks} start={@start} back="/charts/{id}" palette={@swatches} me={@me}/>
 }
 
 view TryFromProposal(id: Text, edit picks: Text? = none) at "/proposals/{id}/propose" in Shell {
@@ -81,27 +45,17 @@ view TryFromProposal(id: Text, edit picks: Text? = none) at "/proposals/{id}/pro
   live swatches = await Server.palette.swatches()
   live me = await Server.account.me()
   live start =
-    @proposal.card.plan.changes.map(it => Pick { color_id: it.color.id, typed: hex(it.shade) })
+    @proposal.card.plan.changes.map(it => Trial { color: it.color, typed: hex(it.shade) })
 
-  <Trying
-    written={edit @picks}
-    start={@start}
-    palette={@swatches}
-    may_design={@me.may_design}
-    on.cancel={router.push("/proposals/{id}")}
-  />
+  <Trying picks={edit @picks} start={@start} back="/proposals/{id}" palette={@swatches} me={@me}/>
 }
 
-// `written` is none until something is changed, added or dropped.
-view Trying(edit written: Text?, start: [Pick], palette: [Swatch], may_design: Bool, on.cancel) {
-  var first: List<Pick> = start
-  live picks = @written.map(it => read_picks(it)) else @first
-
-  // A color that has been removed is left out.
-  live tried = @picks.filter_map(pick => {
-    Trial { color: try palette.first_where(it => it.id == pick.color_id), typed: pick.typed }
-  })
-
+// `picks` is none until something is changed, added or dropped. Cancel leads to `back`.
+view Trying(edit picks: Text?, start: [Trial], back: Href, palette: [Swatch], me: Me) {
+  // This is a var so that it doesn't follow a later edit of the chart that it came from.
+  var first_picks = trial_address.of(start)
+  live written = @picks else @first_picks
+  live tried = trial_address.trials_in(@written, palette)
   live title = if @tried is [only] { "Try a shade for {only.color.name}" } else { "Try new shades" }
 
   task forget_unchanged {
@@ -112,12 +66,8 @@ view Trying(edit written: Text?, start: [Pick], palette: [Swatch], may_design: B
     }
   }
 
-  fn enter(color_id: Str, text: Text?) {
-    @written = write_picks(@picks.map(it => if it.color_id == color_id {
-      Pick { color_id, typed: text }
-    } else {
-      it
-    }))
+  fn enter(color_id: Str, typed: Text?) {
+    @picks = trial_address.with_entry(@written, color_id, typed)
   }
 
   <title>"{@title} · Distinct"</title>
@@ -133,8 +83,8 @@ view Trying(edit written: Text?, start: [Pick], palette: [Swatch], may_design: B
     <aside class="card stack">
       // This is outside the form, so that Enter in it never proposes.
       <ColorAdder
-        untried={palette.filter(color => not @picks.any(it => it.color_id == color.id))}
-        on.add={@written = write_picks(@picks + [Pick { color_id: value }])}
+        untried={palette.filter(color => not @tried.any(it => it.color.id == color.id))}
+        on.add={enter(value, none)}
       />
       // allow(unchecked-edit): This only adds a proposal, and leaves out the unchanged colors.
       <form
@@ -150,13 +100,13 @@ view Trying(edit written: Text?, start: [Pick], palette: [Swatch], may_design: B
             field={trials.field_name(i, @tried.size)}
             all={@tried}
             on.enter={enter(trial.color.id, value)}
-            on.drop={@written = write_picks(@picks.filter(it => it.color_id != trial.color.id))}
+            on.drop={@picks = trial_address.without(@written, trial.color.id)}
           />
         }
-        if may_design {
+        if me.may_design {
           <Field label="Why (optional)" name="reason" autocomplete="off"/>
           <footer>
-            <button type="button" on.click={on.cancel()}>"Cancel"</button>
+            <button type="button" on.click={router.push(back)}>"Cancel"</button>
             <button class="primary">"Propose it"</button>
           </footer>
         } else {
